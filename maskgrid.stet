@@ -3,7 +3,66 @@
 pub module
 
 import ./src/geometry
+import ./src/runs
+import ./src/sizes { check_size }
 
 pub type Cell = geometry.Cell
 pub type Shape = geometry.Shape
+pub type Run = runs.Run
 pub type BadShape = geometry.BadShape
+pub type WrongSize = sizes.WrongSize
+
+// Numbers a mask's active cells from 0, in reading order: x varies fastest, and z slowest. A layout
+// never changes, and holds no values, so any number of arrays can share one.
+pub type Layout {
+  pub readonly shape: Shape,
+  pub readonly size: Size,  // The number of active cells.
+  pub readonly runs: List<Run>,
+  row_starts: List<Size>,  // Row r's runs are runs[row_starts[r]..row_starts[r + 1]].
+}
+
+Layout is Equal
+
+// Makes a layout from a mask of the whole box, in the order of `Shape.index`.
+pub fn Layout.from_mask(shape: Shape, mask: [Bool]) -> Layout fails WrongSize {
+  check_size(mask.size, shape.cell_count())
+  Layout.from_test(shape, cell => mask[shape.index(cell)])
+}
+
+// Makes a layout of the cells that pass a test, which is called once for each, in reading order.
+pub fn Layout.from_test<E>(shape: Shape, is_active: fn(Cell) -> Bool fails E) -> Layout fails E {
+  Layout.from_runs(shape, runs.scan(shape, is_active))
+}
+
+// Numbers the runs afresh, whatever positions they came with.
+fn Layout.from_runs(shape: Shape, take active: List<Run>) -> Layout {
+  var size: Size = 0, row_starts = List<Size>()
+  for at in 0..active.size {
+    edit run = active[at]
+    run.position = size
+    size += run.size
+    row_starts.grow_to(run.z * shape.height + run.y + 1, at)
+  }
+
+  row_starts.grow_to(shape.depth * shape.height + 1, active.size)
+  Layout { shape, size, runs: active, row_starts }
+}
+
+// Returns a cell's packed position, or none if it's inactive or outside the box.
+pub fn Layout.position(self, cell: Cell) -> Size? {
+  if not @shape.has(cell) { return none }
+  row = cell.z * @shape.height + cell.y
+  in_row = @runs[@row_starts[row]..@row_starts[row + 1]]
+  run = try in_row.get(in_row.partition_point(each => each.end() <= cell.x))
+  if run.x <= cell.x { run.position + (cell.x - run.x) } else { none }
+}
+
+pub fn Layout.has(self, cell: Cell) -> Bool { @position(cell) is not none }
+
+// Returns the cell at a packed position.
+pub fn Layout.cell(self, position: Int) -> Cell {
+  require 0 <= position < @size
+
+  run = @runs[@runs.partition_point(each => each.position <= position) - 1]
+  run.cell(position - run.position)
+}

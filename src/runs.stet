@@ -1,0 +1,44 @@
+// Sets of cells, kept as runs along each row.
+//
+// A list of runs is always in reading order (by z, then y, then x), and two runs in one row always
+// have an inactive cell between them.
+
+import ./geometry { Cell, Shape }
+
+// A stretch of `size` active cells that starts at (x, y, z) and goes along x. Their packed
+// positions count up from `position`.
+pub data Run { x: Size, y: Size, z: Size, size: Size, position: Size }
+
+// The x just past the run's last cell.
+pub fn Run.end(self) -> Int { @x + @size }
+
+// Returns the run's cell that's `along` steps from its first.
+pub fn Run.cell(self, along: Int) -> Cell {
+  require 0 <= along < @size
+
+  Cell { x: @x + along, y: @y, z: @z }
+}
+
+// Asks about each cell of the box once, in reading order. The runs' positions are left at 0.
+pub fn scan<E>(shape: Shape, is_active: fn(Cell) -> Bool fails E) -> List<Run> fails E {
+  var runs = List<Run>()
+  for z in 0..shape.depth {
+    for y in 0..shape.height {
+      var start: Size = 0
+      for x in 0..shape.width {
+        if is_active(Cell { x, y, z }) { continue }
+        if start < x {
+          runs.push(Run { x: start, y, z, size: x - start, position: 0 })
+        }
+
+        start = x + 1
+      }
+
+      if start < shape.width {
+        runs.push(Run { x: start, y, z, size: shape.width - start, position: 0 })
+      }
+    }
+  }
+
+  runs
+}

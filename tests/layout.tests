@@ -1,0 +1,53 @@
+import maskgrid { Cell, Layout, Run, Shape, WrongSize }
+import ./model { Box3, Speckle, box_cells, drawn, expect_same, speckled }
+
+test "active cells are numbered along each row" {
+  layout = drawn("##.#/..../.###")
+  expect layout.runs == [
+    Run { x: 0, y: 0, z: 0, size: 2, position: 0 },
+    Run { x: 3, y: 0, z: 0, size: 1, position: 2 },
+    Run { x: 1, y: 2, z: 0, size: 3, position: 3 },
+  ]
+
+  expect layout.position(Cell { x: 2, y: 2 }) == 4
+  expect layout.position(Cell { x: 2, y: 0 }) is none
+  expect layout.cell(2) == Cell { x: 3, y: 0 }
+}
+
+test "a layout agrees with a plain list of cells" (box: Box3, speckle: Speckle) {
+  mask = speckled(box, speckle)
+  expect_same(mask.layout(), mask)
+}
+
+test "a cell far outside the box has no position" {
+  far = each(Int.min_value(), Int.max_value())
+  layout = drawn("##/##")
+  expect layout.position(Cell { x: far, y: 0 }) is none
+  expect layout.position(Cell { x: 0, y: far }) is none
+  expect layout.position(Cell { x: 0, y: 0, z: far }) is none
+}
+
+test "a mask of the wrong size is refused" {
+  size = each(0, 5, 7)
+  expect Layout.from_mask(Shape(3, 2), List.filled(size, true)) fails WrongSize { expected: 6, .. }
+}
+
+test "the test is asked about each cell once, in reading order" {
+  var asked = List<Cell>()
+  shape = Shape(5, 3, 2)
+  _ = Layout.from_test(shape, cell => {
+    asked.push(cell)
+    cell.x % 3 != 1
+  })
+
+  expect asked == box_cells(shape)
+}
+
+data Unreadable { x: Int }
+
+test "the test's own failure reaches the caller" {
+  expect Layout.from_test(Shape(5, 3), cell => {
+    if cell.x == 2 { fail Unreadable { x: cell.x } }
+    true
+  }) fails Unreadable { x: 2 }
+}

@@ -1,0 +1,62 @@
+// A slow and obvious version of the package, written from SPEC.md, and masks to try it on.
+
+import maskgrid { Cell, Layout, Shape }
+import random
+
+// A mask is just a list of its active cells, and a cell's position is its place in that list.
+pub data Mask { shape: Shape, cells: List<Cell> }
+
+// Lists the cells of a box in reading order, with a margin around it.
+pub fn box_cells(shape: Shape, margin: Int = 0) -> List<Cell> {
+  var cells = List<Cell>()
+  for z in -margin..shape.depth + margin {
+    for y in -margin..shape.height + margin {
+      for x in -margin..shape.width + margin { cells.push(Cell { x, y, z }) }
+    }
+  }
+
+  cells
+}
+
+pub fn mask_where(shape: Shape, is_active: fn(Cell) -> Bool) -> Mask {
+  Mask { shape, cells: box_cells(shape).filter(is_active) }
+}
+
+pub fn Mask.layout(self) -> Layout {
+  Layout.from_mask(@shape, box_cells(@shape).map(cell => @cells.has(cell)))
+}
+
+// Reads a picture such as "##./.##", in which # is an active cell and / ends a row.
+pub fn drawn(picture: Str) -> Layout {
+  rows = picture.split('/').list()
+  Layout.from_test(Shape(rows[0].size, rows.size), cell => rows[cell.y][cell.x] == '#')
+}
+
+// What a test generates in place of a mask, so that empty, sparse, dense and full ones all come up.
+pub data Box3 { width: Width, height: Height, depth: Depth }
+pub data Speckle { eighths_active: Eighths, seed: u32 }
+pub type Width = Int where 1 <= it <= 9
+pub type Height = Int where 1 <= it <= 4
+pub type Depth = Int where 1 <= it <= 3
+pub type Eighths = Int where 0 <= it <= 8
+
+pub fn speckled(box: Box3, speckle: Speckle) -> Mask {
+  var rng = random.new(speckle.seed)
+  mask_where(Shape(box.width, box.height, box.depth), _ => rng.below(8) < speckle.eighths_active)
+}
+
+// Checks all that a layout tells its user against a mask.
+pub fn expect_same(layout: Layout, mask: Mask) {
+  expect layout.shape == mask.shape and layout.size == mask.cells.size
+  for cell in box_cells(mask.shape, margin: 1) {
+    expect layout.position(cell) == mask.cells.find(cell)
+    expect layout.has(cell) == mask.cells.has(cell)
+  }
+
+  expect List.filled_by(layout.size, position => layout.cell(position)) == mask.cells
+  expect layout.runs.flat_map(run => List.filled_by(run.size, at => run.cell(at))) == mask.cells
+  for run in layout.runs {
+    expect mask.cells[run.position] == run.cell(0)
+    expect not mask.cells.has(Cell { x: run.end(), y: run.y, z: run.z })
+  }
+}
