@@ -66,3 +66,44 @@ pub fn Layout.cell(self, position: Int) -> Cell {
   run = @runs[@runs.partition_point(each => each.position <= position) - 1]
   run.cell(position - run.position)
 }
+
+// Makes a value array in which every active cell has the same value.
+pub fn Layout.filled<T: Copy>(self, value: T) -> List<T> { List.filled(@size, value) }
+
+// Makes a value array by asking for each active cell's value, in the order of their positions.
+pub fn Layout.filled_by<T, E>(self, value_of: fn(Cell) -> T fails E) -> List<T> fails E {
+  var values = List<T>()
+  values.reserve_exact(@size)
+  for run in @runs {
+    for along in 0..run.size { values.push(value_of(run.cell(along))) }
+  }
+
+  values
+}
+
+// Picks the active cells' values out of an array of the whole box, in the order of `Shape.index`.
+pub fn Layout.pack<T: Copy>(self, whole: [T]) -> List<T> fails WrongSize {
+  check_size(whole.size, @shape.cell_count())
+  var values = List<T>()
+  values.reserve_exact(@size)
+  for run in @runs {
+    start = @shape.index(run.cell(0))
+    values.extend(whole[start..start + run.size])
+  }
+
+  values
+}
+
+// Spreads a value array over the whole box, with `inactive` in the cells that have no value.
+pub fn Layout.unpack<T: Copy>(self, values: [T], inactive: T) -> List<T> fails WrongSize {
+  check_size(values.size, @size)
+  var whole = List<T>()
+  whole.reserve_exact(@shape.cell_count())
+  for run in @runs {
+    whole.grow_to(@shape.index(run.cell(0)), inactive)
+    whole.extend(values[run.position..run.position + run.size])
+  }
+
+  whole.grow_to(@shape.cell_count(), inactive)
+  whole
+}
