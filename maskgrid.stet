@@ -2,13 +2,17 @@
 
 pub module
 
+import ./src/blocks { match_positions }
 import ./src/geometry
+import ./src/plan
 import ./src/runs
 import ./src/sizes { check_size }
 
 pub type Cell = geometry.Cell
 pub type Shape = geometry.Shape
 pub type Run = runs.Run
+pub type Plan = plan.Plan
+pub type Block = blocks.Block
 pub type BadShape = geometry.BadShape
 pub type WrongSize = sizes.WrongSize
 
@@ -106,4 +110,10 @@ pub fn Layout.unpack<T: Copy>(self, values: [T], inactive: T) -> List<T> fails W
 
   whole.grow_to(@shape.cell_count(), inactive)
   whole
+}
+
+// Plans a move to any other layout. A cell survives if both have its coordinates, so their boxes
+// may differ.
+pub fn Layout.plan_to(self, target: Layout) -> Plan {
+  plan.new(@size, target.size, match_positions(@runs, target.runs))
 }

@@ -42,3 +42,19 @@ pub fn scan<E>(shape: Shape, is_active: fn(Cell) -> Bool fails E) -> List<Run> f
 
   runs
 }
+
+// Whether a run's last cell comes before another's last cell. Of two runs that are being compared,
+// the one that ends first can't overlap anything later in the other's list.
+pub fn Run.ends_before(self, other: Run) -> Bool {
+  if @z != other.z { return @z < other.z }
+  if @y != other.y { return @y < other.y }
+  @end() < other.end()
+}
+
+// Returns the part of this run that the other one covers too, with this run's positions.
+pub fn Run.overlap(self, other: Run) -> Run? {
+  x = max(@x, other.x)
+  end = min(@end(), other.end())
+  if @z != other.z or @y != other.y or end <= x { return none }
+  Run { x, y: @y, z: @z, size: end - x, position: @position + (x - @x) }
+}

@@ -1,6 +1,6 @@
 // A slow and obvious version of the package, written from SPEC.md, and masks to try it on.
 
-import maskgrid { Cell, Layout, Shape }
+import maskgrid { Block, Cell, Layout, Plan, Shape }
 import random
 
 // A mask is just a list of its active cells, and a cell's position is its place in that list.
@@ -59,4 +59,30 @@ pub fn expect_same(layout: Layout, mask: Mask) {
     expect mask.cells[run.position] == run.cell(0)
     expect not mask.cells.has(Cell { x: run.end(), y: run.y, z: run.z })
   }
+}
+
+// Checks a plan against one that's made a cell at a time, and then carries an array by it.
+pub fn expect_plan(plan: Plan, before: Mask, after: Mask) {
+  var copies = List<Block>()
+  for to, cell in after.cells {
+    from = before.cells.find(cell) else continue
+    continues = from > 0 and to > 0 and before.cells[from - 1] == after.cells[to - 1]
+    if continues {
+      copies[copies.size - 1].size += 1
+    } else {
+      copies.push(Block { from, to, size: 1 })
+    }
+  }
+
+  expect plan.copies == copies
+  expect plan.old_size == before.cells.size and plan.new_size == after.cells.size
+
+  // Each cell's value is the cell itself, so one that lands in the wrong place shows.
+  fresh = Cell { x: -1, y: -1 }
+  expected = after.cells.map(cell => if before.cells.has(cell) { cell } else { fresh })
+  expect plan.carry(before.cells, fresh) == expected
+
+  var carried = List.filled(after.cells.size, fresh)
+  plan.carry_into(before.cells, edit carried)
+  expect carried == expected
 }
