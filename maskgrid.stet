@@ -6,6 +6,7 @@ import ./src/blocks { match_positions }
 import ./src/geometry
 import ./src/plan
 import ./src/runs
+import ./src/sets
 import ./src/sizes { check_size }
 
 pub type Cell = geometry.Cell
@@ -116,4 +117,43 @@ pub fn Layout.unpack<T: Copy>(self, values: [T], inactive: T) -> List<T> fails W
 // may differ.
 pub fn Layout.plan_to(self, target: Layout) -> Plan {
   plan.new(@size, target.size, match_positions(@runs, target.runs))
+}
+
+// A new layout, and the plan that carries values to it from the layout that it was made from.
+pub data Change { layout: Layout, plan: Plan }
+
+// Masks for different boxes are most likely of different things, or have their axes swapped, and
+// neither box is clearly the one for the result.
+pub data DifferentShapes { first: Shape, second: Shape }
+
+DifferentShapes is Shown {
+  fn text(self) -> Text { "a mask of {@first} can't be combined with one of {@second}" }
+}
+
+// Grows the mask by another's cells.
+pub fn Layout.union(self, other: Layout) -> Change fails DifferentShapes {
+  @check_same_shape(other)
+  @change_to(sets.union(@runs, other.runs))
+}
+
+// Keeps the cells that the other mask has too. To carry the other's arrays as well, use
+// `other.plan_to(change.layout)`.
+pub fn Layout.intersection(self, other: Layout) -> Change fails DifferentShapes {
+  @check_same_shape(other)
+  @change_to(sets.intersection(@runs, other.runs))
+}
+
+// Shrinks the mask by another's cells.
+pub fn Layout.difference(self, other: Layout) -> Change fails DifferentShapes {
+  @check_same_shape(other)
+  @change_to(sets.difference(@runs, other.runs))
+}
+
+fn Layout.check_same_shape(self, other: Layout) fails DifferentShapes {
+  if @shape != other.shape { fail DifferentShapes { first: @shape, second: other.shape } }
+}
+
+fn Layout.change_to(self, take active: List<Run>) -> Change {
+  layout = Layout.from_runs(@shape, active)
+  Change { plan: @plan_to(layout), layout }
 }

@@ -43,18 +43,26 @@ pub fn scan<E>(shape: Shape, is_active: fn(Cell) -> Bool fails E) -> List<Run> f
   runs
 }
 
+pub fn Run.shares_row(self, other: Run) -> Bool { @z == other.z and @y == other.y }
+
+pub fn Run.starts_before(self, other: Run) -> Bool { (@z, @y, @x) < (other.z, other.y, other.x) }
+
 // Whether a run's last cell comes before another's last cell. Of two runs that are being compared,
 // the one that ends first can't overlap anything later in the other's list.
 pub fn Run.ends_before(self, other: Run) -> Bool {
-  if @z != other.z { return @z < other.z }
-  if @y != other.y { return @y < other.y }
-  @end() < other.end()
+  (@z, @y, @end()) < (other.z, other.y, other.end())
 }
 
-// Returns the part of this run that the other one covers too, with this run's positions.
+// Returns the part of a run from x = start up to x = end. Its cells keep their positions.
+pub fn Run.between(self, start: Int, end: Int) -> Run {
+  require @x <= start < end <= @end()
+
+  Run { ..self, x: start, size: end - start, position: @position + (start - @x) }
+}
+
+// Returns the part of this run that the other one covers too.
 pub fn Run.overlap(self, other: Run) -> Run? {
-  x = max(@x, other.x)
+  start = max(@x, other.x)
   end = min(@end(), other.end())
-  if @z != other.z or @y != other.y or end <= x { return none }
-  Run { x, y: @y, z: @z, size: end - x, position: @position + (x - @x) }
+  if @shares_row(other) and start < end { @between(start, end) } else { none }
 }

@@ -1,6 +1,6 @@
 // A slow and obvious version of the package, written from SPEC.md, and masks to try it on.
 
-import maskgrid { Block, Cell, Layout, Plan, Shape }
+import maskgrid { Block, Cell, Change, Layout, Plan, Shape }
 import random
 
 // A mask is just a list of its active cells, and a cell's position is its place in that list.
@@ -85,4 +85,18 @@ pub fn expect_plan(plan: Plan, before: Mask, after: Mask) {
   var carried = List.filled(after.cells.size, fresh)
   plan.carry_into(before.cells, edit carried)
   expect carried == expected
+}
+
+pub fn expect_change(change: Change, before: Mask, is_active: fn(Cell) -> Bool) {
+  after = mask_where(before.shape, is_active)
+  expect_same(change.layout, after)
+  expect_plan(change.plan, before, after)
+}
+
+// Lists all the masks of a small box.
+pub fn every_mask(shape: Shape) -> List<Mask> {
+  cells = box_cells(shape)
+  List.filled_by(1 << cells.size, bits => {
+    mask_where(shape, cell => (bits >> (cells.find(cell) else panic("it's in the box"))) % 2 == 1)
+  })
 }

@@ -1,5 +1,5 @@
 import maskgrid { Block, Shape, WrongSize }
-import ./model { Box3, Speckle, drawn, expect_plan, mask_where, speckled }
+import ./model { Box3, Speckle, drawn, every_mask, expect_plan, speckled }
 
 test "copies are joined across gaps and the ends of rows" {
   plan = drawn("##.#/.##./#..#").plan_to(drawn("##.#/.###/#..#"))
@@ -34,10 +34,7 @@ test "plans between different boxes agree with the model" (a: (Box3, Speckle), b
 }
 
 test "every plan between two masks of 3 x 2 agrees with the model" {
-  masks = List.filled_by(64, bits => {
-    mask_where(Shape(3, 2), cell => (bits >> (cell.y * 3 + cell.x)) % 2 == 1)
-  })
-
+  masks = every_mask(Shape(3, 2))
   for before in masks {
     for after in masks {
       expect_plan(before.layout().plan_to(after.layout()), before, after)
