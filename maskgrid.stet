@@ -8,14 +8,23 @@ import ./src/plan
 import ./src/runs
 import ./src/sets
 import ./src/sizes { check_size }
+import ./src/stencils
 
 pub type Cell = geometry.Cell
+pub type Offset = geometry.Offset
 pub type Shape = geometry.Shape
 pub type Run = runs.Run
 pub type Plan = plan.Plan
 pub type Block = blocks.Block
 pub type BadShape = geometry.BadShape
 pub type WrongSize = sizes.WrongSize
+
+// The steps to the 4 or 6 cells that share a side with a cell, and to the 8 or 26 that touch it at
+// all. Each list is in reading order, so `sides_2d` is -y, -x, +x and +y.
+pub const sides_2d: List<Offset> = stencils.touching(dimensions: 2, max_axes: 1)
+pub const sides_3d: List<Offset> = stencils.touching(dimensions: 3, max_axes: 1)
+pub const around_2d: List<Offset> = stencils.touching(dimensions: 2, max_axes: 2)
+pub const around_3d: List<Offset> = stencils.touching(dimensions: 3, max_axes: 3)
 
 // Numbers a mask's active cells from 0, in reading order: x varies fastest, and z slowest. A layout
 // never changes, and holds no values, so any number of arrays can share one.
@@ -147,6 +156,29 @@ pub fn Layout.intersection(self, other: Layout) -> Change fails DifferentShapes 
 pub fn Layout.difference(self, other: Layout) -> Change fails DifferentShapes {
   @check_same_shape(other)
   @change_to(sets.difference(@runs, other.runs))
+}
+
+// Adds each cell of the box that one of the offsets leads to from an active cell.
+pub fn Layout.grow(self, offsets: [Offset]) -> Change {
+  var active = copy @runs
+  for offset in offsets {
+    if @shape.spans(offset) {
+      active = sets.union(active, sets.moved(@runs, offset, @shape))
+    }
+  }
+
+  @change_to(active)
+}
+
+// Keeps only the cells from which every offset leads to an active cell. There are none outside the
+// box, so a mask shrinks from the box's edges too.
+pub fn Layout.shrink(self, offsets: [Offset]) -> Change {
+  var active = copy @runs
+  for offset in offsets {
+    active = if @shape.spans(offset) { sets.intersection(active, @runs, offset) } else { [] }
+  }
+
+  @change_to(active)
 }
 
 fn Layout.check_same_shape(self, other: Layout) fails DifferentShapes {

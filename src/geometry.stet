@@ -1,10 +1,13 @@
-// The box that a mask fills, and the cells in it.
+// The box that a mask fills, the cells in it, and the steps between them.
 
 // The largest Size. Keeping a box within it lets a Size number all of its cells.
 const max_cells = 1 << 56
 
 // A place in a grid, counted from 0. In two dimensions, leave out z.
 pub data Cell { x: Int, y: Int, z: Int = 0 }
+
+// A step from one cell to another.
+pub data Offset { x: Int = 0, y: Int = 0, z: Int = 0 }
 
 // The box around a mask. A grid in two dimensions has a depth of 1.
 pub type Shape { pub readonly width: Size, pub readonly height: Size, pub readonly depth: Size }
@@ -52,4 +55,10 @@ pub fn Shape.index(self, cell: Cell) -> Size {
   require @has(cell)
 
   (cell.z * @height + cell.y) * @width + cell.x
+}
+
+// Whether some two cells of the box are this far apart. Adding such an offset to a cell of the box
+// can't overflow.
+pub fn Shape.spans(self, offset: Offset) -> Bool {
+  -@width < offset.x < @width and -@height < offset.y < @height and -@depth < offset.z < @depth
 }

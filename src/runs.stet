@@ -3,11 +3,11 @@
 // A list of runs is always in reading order (by z, then y, then x), and two runs in one row always
 // have an inactive cell between them.
 
-import ./geometry { Cell, Shape }
+import ./geometry { Cell, Offset, Shape }
 
 // A stretch of `size` active cells that starts at (x, y, z) and goes along x. Their packed
 // positions count up from `position`.
-pub data Run { x: Size, y: Size, z: Size, size: Size, position: Size }
+pub data Run { x: Int, y: Int, z: Int, size: Size, position: Size }
 
 // The x just past the run's last cell.
 pub fn Run.end(self) -> Int { @x + @size }
@@ -65,4 +65,9 @@ pub fn Run.overlap(self, other: Run) -> Run? {
   start = max(@x, other.x)
   end = min(@end(), other.end())
   if @shares_row(other) and start < end { @between(start, end) } else { none }
+}
+
+// Returns the run from whose cells a step of `offset` leads to this one's.
+pub fn Run.stepped_back(self, offset: Offset) -> Run {
+  Run { ..self, x: @x - offset.x, y: @y - offset.y, z: @z - offset.z }
 }

@@ -1,5 +1,6 @@
 // Combines lists of runs, in one pass over each.
 
+import ./geometry { Offset, Shape }
 import ./runs { Run }
 
 // Returns the cells that are in either list. The positions in the result mean nothing.
@@ -27,15 +28,17 @@ fn push_merged(edit merged: List<Run>, run: Run) {
   }
 }
 
-// Returns the cells that are in both lists, with the positions that they have in the left one.
-pub fn intersection(left: [Run], right: [Run]) -> List<Run> {
-  var shared_runs = List<Run>(), i: Size = 0, j: Size = 0
+// Returns the left list's cells from which a step of `offset` leads to a cell of the right one.
+// They keep their positions.
+pub fn intersection(left: [Run], right: [Run], offset: Offset = Offset {}) -> List<Run> {
+  var kept = List<Run>(), i: Size = 0, j: Size = 0
   while i < left.size and j < right.size {
-    if left[i].overlap(right[j]) is some(both) { shared_runs.push(both) }
-    if left[i].ends_before(right[j]) { i += 1 } else { j += 1 }
+    other = right[j].stepped_back(offset)
+    if left[i].overlap(other) is some(both) { kept.push(both) }
+    if left[i].ends_before(other) { i += 1 } else { j += 1 }
   }
 
-  shared_runs
+  kept
 }
 
 // Returns the cells that are only in the left list, with the positions that they have there.
@@ -57,4 +60,13 @@ pub fn difference(left: [Run], right: [Run]) -> List<Run> {
   }
 
   kept
+}
+
+// Moves every cell by `offset`, and drops those that leave the box.
+pub fn moved(runs: [Run], offset: Offset, shape: Shape) -> List<Run> {
+  runs.filter_map(run => {
+    (x, y, z) = (run.x + offset.x, run.y + offset.y, run.z + offset.z)
+    if not (0 <= y < shape.height and 0 <= z < shape.depth) { return none }
+    Run { ..run, x, y, z }.overlap(Run { x: 0, y, z, size: shape.width, position: 0 })
+  })
 }

@@ -1,6 +1,6 @@
 // A slow and obvious version of the package, written from SPEC.md, and masks to try it on.
 
-import maskgrid { Block, Cell, Change, Layout, Plan, Shape }
+import maskgrid { Block, Cell, Change, Layout, Offset, Plan, Shape }
 import random
 
 // A mask is just a list of its active cells, and a cell's position is its place in that list.
@@ -98,5 +98,22 @@ pub fn every_mask(shape: Shape) -> List<Mask> {
   cells = box_cells(shape)
   List.filled_by(1 << cells.size, bits => {
     mask_where(shape, cell => (bits >> (cells.find(cell) else panic("it's in the box"))) % 2 == 1)
+  })
+}
+
+// What a test generates in place of an offset, since most offsets would leave a small box.
+pub data Step { x: Reach, y: Reach, z: Reach }
+pub type Reach = Int where -2 <= it <= 2
+
+pub fn Step.offset(self) -> Offset { Offset { x: @x, y: @y, z: @z } }
+
+pub fn stepped(cell: Cell, offset: Offset) -> Cell {
+  Cell { x: cell.x + offset.x, y: cell.y + offset.y, z: cell.z + offset.z }
+}
+
+// Offsets that leave every box, and would overflow if they were added to a cell.
+pub fn extreme_offsets() -> List<Offset> {
+  [Int.min_value(), Int.max_value()].flat_map(far => {
+    [Offset { x: far }, Offset { y: far }, Offset { z: far }]
   })
 }

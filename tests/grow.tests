@@ -1,0 +1,57 @@
+import maskgrid { Offset, around_2d, around_3d, sides_2d, sides_3d }
+import ./model {
+  Box3, Mask, Speckle, Step, drawn, expect_change, extreme_offsets, speckled, stepped,
+}
+
+expect sides_2d == [Offset { y: -1 }, Offset { x: -1 }, Offset { x: 1 }, Offset { y: 1 }]
+expect sides_3d == [Offset { z: -1 }] + sides_2d + [Offset { z: 1 }]
+expect around_2d.size == 8 and around_3d.size == 26
+
+test "a mask grows by a layer, as far as the box allows" {
+  seed = drawn("..../#.../....")
+  expect seed.grow(sides_2d).layout == drawn("#.../##../#...")
+  expect seed.grow(around_2d).layout == drawn("##../##../##..")
+  expect seed.grow([Offset { x: 2 }]).layout == drawn("..../#.#./....")
+  expect seed.grow(sides_2d).plan.carry([7], fresh: 0) == [0, 7, 0, 0]
+}
+
+test "a mask shrinks from inactive cells and from the box's edges" {
+  notched = drawn(".###/####/####")
+  expect notched.shrink(sides_2d).layout == drawn("..../.##./....")
+  expect notched.shrink(around_2d).layout == drawn("..../..#./....")
+  expect notched.shrink([Offset { x: 1 }]).layout == drawn(".##./###./###.")
+}
+
+fn expect_grown_and_shrunk(mask: Mask, offsets: [Offset]) {
+  reached = mask.cells.flat_map(cell => offsets.map(offset => stepped(cell, offset)))
+  expect_change(
+    mask.layout().grow(offsets),
+    mask,
+    cell => mask.cells.has(cell) or reached.has(cell),
+  )
+  expect_change(mask.layout().shrink(offsets), mask, cell => {
+    mask.cells.has(cell) and offsets.all(offset => mask.cells.has(stepped(cell, offset)))
+  })
+}
+
+test "the usual stencils agree with the model" (box: Box3, speckle: Speckle) {
+  for offsets in [sides_2d, sides_3d, around_2d, around_3d] {
+    expect_grown_and_shrunk(speckled(box, speckle), offsets)
+  }
+}
+
+test "any offsets agree with the model" (box: Box3, speckle: Speckle, steps: List<Step>) {
+  mask = speckled(box, speckle)
+  offsets = steps.map(step => step.offset())
+  expect_grown_and_shrunk(mask, offsets)
+
+  // Many offsets together leave nothing of a mask that shrinks, which would hide a mistake.
+  expect_grown_and_shrunk(mask, offsets.first_items(1))
+}
+
+test "an offset that leaves the box reaches nothing" {
+  layout = drawn(".##/##.")
+  offset = each(extreme_offsets())
+  expect layout.grow([offset]).layout == layout
+  expect layout.shrink([offset]).layout.size == 0
+}
