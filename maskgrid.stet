@@ -4,6 +4,7 @@ pub module
 
 import ./src/blocks { match_positions }
 import ./src/geometry
+import ./src/neighbors
 import ./src/plan
 import ./src/runs
 import ./src/sets
@@ -16,8 +17,13 @@ pub type Shape = geometry.Shape
 pub type Run = runs.Run
 pub type Plan = plan.Plan
 pub type Block = blocks.Block
+pub type Neighbors = neighbors.Neighbors
 pub type BadShape = geometry.BadShape
 pub type WrongSize = sizes.WrongSize
+pub type TooManyCells = neighbors.TooManyCells
+
+// What a table's column holds for a cell that has no neighbor in its direction.
+pub const no_neighbor: u32 = neighbors.no_neighbor
 
 // The steps to the 4 or 6 cells that share a side with a cell, and to the 8 or 26 that touch it at
 // all. Each list is in reading order, so `sides_2d` is -y, -x, +x and +y.
@@ -120,6 +126,19 @@ pub fn Layout.unpack<T: Copy>(self, values: [T], inactive: T) -> List<T> fails W
 
   whole.grow_to(@shape.cell_count(), inactive)
   whole
+}
+
+// Makes a table of each active cell's neighbors, with a direction for each offset. Two cells are
+// only linked if every cell of the box between them is active, so a long step never jumps over an
+// inactive cell, and a diagonal one never cuts its corner.
+pub fn Layout.neighbors(self, offsets: [Offset]) -> Neighbors fails TooManyCells {
+  neighbors.tabulate(@size, offsets, offset => @links(offset))
+}
+
+// Returns one direction of a neighbor table as blocks, in which the neighbor of `from + k` is
+// `to + k`. They take far less memory than a column, and a loop over one reads values in order.
+pub fn Layout.links(self, offset: Offset) -> List<Block> {
+  if @shape.spans(offset) { neighbors.links(@runs, offset) } else { [] }
 }
 
 // Plans a move to any other layout. A cell survives if both have its coordinates, so their boxes

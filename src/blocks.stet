@@ -1,17 +1,18 @@
 // Matches the positions that cells have in one list of runs with those that they have in another.
 
+import ./geometry { Offset }
 import ./runs { Run }
 
 // Pairs the `size` positions that start at `from` with those that start at `to`, in order.
 pub data Block { from: Size, to: Size, size: Size }
 
-// Returns a pair of positions for each cell that's in both lists, in as few blocks as can hold
-// them.
-pub fn match_positions(sources: [Run], targets: [Run]) -> List<Block> {
+// Pairs the position of each source cell with that of the target cell that's `offset` away, if
+// there is one. The pairs come in as few blocks as can hold them.
+pub fn match_positions(sources: [Run], targets: [Run], offset: Offset = Offset {}) -> List<Block> {
   var blocks = List<Block>(), i: Size = 0, j: Size = 0
   while i < sources.size and j < targets.size {
     source = sources[i]
-    target = targets[j]
+    target = targets[j].stepped_back(offset)
     if source.overlap(target) is some(both) {
       to = target.position + (both.x - target.x)
       push_joined(edit blocks, Block { from: both.position, to, size: both.size })

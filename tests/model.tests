@@ -117,3 +117,17 @@ pub fn extreme_offsets() -> List<Offset> {
     [Offset { x: far }, Offset { y: far }, Offset { z: far }]
   })
 }
+
+// Finds a cell's neighbor by looking at each cell between the two.
+pub fn Mask.neighbor(self, cell: Cell, offset: Offset) -> Int? {
+  far = stepped(cell, offset)
+  for z in min(cell.z, far.z)..=max(cell.z, far.z) {
+    for y in min(cell.y, far.y)..=max(cell.y, far.y) {
+      for x in min(cell.x, far.x)..=max(cell.x, far.x) {
+        if not @cells.has(Cell { x, y, z }) { return none }
+      }
+    }
+  }
+
+  @cells.find(far)
+}

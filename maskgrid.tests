@@ -1,0 +1,25 @@
+// Masks this large would take too long to scan, so these tests make them from runs.
+
+fn full_rows(width: Size, height: Size) -> Layout {
+  rows = List.filled_by(height, y => Run { x: 0, y, z: 0, size: width, position: 0 })
+  Layout.from_runs(Shape(width, height), rows)
+}
+
+test "a table refuses positions that it can't tell from no_neighbor" {
+  expect full_rows(1 << 32, 1).neighbors([]) fails TooManyCells { size: 0x1_0000_0000 }
+  expect full_rows((1 << 32) - 1, 1).neighbors([]).columns.is_empty()
+}
+
+test "everything but a table works on the largest box" {
+  width = 1 << 55
+  layout = full_rows(width, 2)
+  last = Cell { x: width - 1, y: 1 }
+  expect layout.size == 1 << 56
+  expect layout.position(last) == layout.size - 1 and layout.cell(layout.size - 1) == last
+  expect layout.links(Offset { y: 1 }) == [Block { from: 0, to: width, size: width }]
+
+  inner = layout.shrink([Offset { x: -1 }]).layout
+  expect inner.size == layout.size - 2
+  expect inner.grow(sides_2d).layout == layout
+  expect layout.difference(inner).layout.size == 2
+}

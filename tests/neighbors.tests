@@ -1,0 +1,76 @@
+import maskgrid { Block, Offset, Shape, around_3d, no_neighbor, sides_2d }
+import ./model { Box3, Mask, Speckle, Step, drawn, every_mask, extreme_offsets, speckled }
+
+test "a table has a column for each direction" {
+  table = drawn("##./.##").neighbors(sides_2d)
+  wall = no_neighbor
+  expect table.offsets == sides_2d
+  expect table.columns
+    == [[wall, wall, 1, wall], [wall, 0, wall, 2], [1, wall, 3, wall], [wall, 2, wall, wall]]
+  expect table.get(1, direction: 3) == 2 and table.get(0, direction: 3) is none
+}
+
+fn link_count(picture: Str, offset: Offset) -> Int {
+  drawn(picture).neighbors([offset]).columns[0].count(target => target != no_neighbor)
+}
+
+test "cells with adjacent positions aren't linked across a gap or the end of a row" {
+  expect link_count("#.#", Offset { x: 1 }) == 0
+  expect link_count("..#/#..", Offset { x: 1 }) == 0
+}
+
+test "a long step doesn't jump over an inactive cell" {
+  expect link_count("###", Offset { x: 2 }) == 1 and link_count("#.#", Offset { x: 2 }) == 0
+  expect link_count("#/#/#", Offset { y: -2 }) == 1 and link_count("#/./#", Offset { y: -2 }) == 0
+}
+
+test "a diagonal step doesn't cut an inactive cell's corner" {
+  expect link_count("##/##", Offset { x: 1, y: 1 }) == 1
+  expect link_count(each("#./.#", "##/.#", "#./##"), Offset { x: 1, y: 1 }) == 0
+}
+
+test "an offset that leaves the box links nothing" {
+  expect link_count("##/##", each(extreme_offsets())) == 0
+}
+
+test "links that are adjacent at both ends are one block" {
+  expect drawn("###/###/###").links(Offset { y: 1 }) == [Block { from: 0, to: 3, size: 6 }]
+}
+
+fn expect_neighbors(mask: Mask, offsets: [Offset]) {
+  layout = mask.layout()
+  table = layout.neighbors(offsets)
+  expect table.columns.map(column => column.size) == offsets.map(_ => mask.cells.size)
+  for direction, offset in offsets {
+    var pairs = List<(Int, Int)>()
+    for position, cell in mask.cells {
+      neighbor = mask.neighbor(cell, offset)
+      expect table.get(position, direction) == neighbor
+      if neighbor is some(target) { pairs.push((position, target)) }
+    }
+
+    expect pairs == layout.links(offset).flat_map(link => {
+      List.filled_by(link.size, along => (Int(link.from + along), Int(link.to + along)))
+    })
+  }
+}
+
+test "tables agree with the model" (box: Box3, speckle: Speckle, steps: List<Step>) {
+  expect_neighbors(speckled(box, speckle), around_3d + steps.map(step => step.offset()))
+}
+
+test "the table of every mask of 2 x 2 x 2 agrees with the model" {
+  for mask in every_mask(Shape(2, 2, 2)) { expect_neighbors(mask, around_3d) }
+}
+
+test "each link has one that leads back" (box: Box3, speckle: Speckle) {
+  layout = speckled(box, speckle).layout()
+  table = layout.neighbors(around_3d)
+  for direction in 0..26 {
+    for position in 0..layout.size {
+      if table.get(position, direction) is some(target) {
+        expect table.get(target, 25 - direction) == position
+      }
+    }
+  }
+}
