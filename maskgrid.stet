@@ -3,6 +3,7 @@
 pub module
 
 import ./src/blocks { match_positions }
+import ./src/directory { Directory }
 import ./src/geometry
 import ./src/neighbors
 import ./src/plan
@@ -38,7 +39,8 @@ pub type Layout {
   pub readonly shape: Shape,
   pub readonly size: Size,  // The number of active cells.
   pub readonly runs: List<Run>,
-  row_starts: List<Size>,  // Row r's runs are runs[row_starts[r]..row_starts[r + 1]].
+  indexes: Directory,    // Where each run starts in the whole box.
+  positions: Directory,  // Where each run starts in a value array, and then the array's size.
 }
 
 Layout is Equal
@@ -56,25 +58,34 @@ pub fn Layout.from_test<E>(shape: Shape, is_active: fn(Cell) -> Bool fails E) ->
 
 // Numbers the runs afresh, whatever positions they came with.
 fn Layout.from_runs(shape: Shape, take active: List<Run>) -> Layout {
-  var size: Size = 0, row_starts = List<Size>()
-  for at in 0..active.size {
-    edit run = active[at]
+  var size: Size = 0, indexes = List<Size>(), positions = List<Size>()
+  for edit run in active {
     run.position = size
+    indexes.push(shape.index(run.cell(0)))
+    positions.push(size)
     size += run.size
-    row_starts.grow_to(run.z * shape.height + run.y + 1, at)
   }
 
-  row_starts.grow_to(shape.depth * shape.height + 1, active.size)
-  Layout { shape, size, runs: active, row_starts }
+  positions.push(size)
+  Layout {
+    shape,
+    size,
+    runs: active,
+    indexes: Directory(indexes, shape.cell_count()),
+    positions: Directory(positions, size),
+  }
 }
 
 // Returns a cell's packed position, or none if it's inactive or outside the box.
 pub fn Layout.position(self, cell: Cell) -> Size? {
   if not @shape.has(cell) { return none }
-  row = cell.z * @shape.height + cell.y
-  in_row = @runs[@row_starts[row]..@row_starts[row + 1]]
-  run = try in_row.get(in_row.partition_point(each => each.end() <= cell.x))
-  if run.x <= cell.x { run.position + (cell.x - run.x) } else { none }
+  index = @shape.index(cell)
+  at = @indexes.count_up_to(index) - 1
+  if at < 0 { return none }
+
+  // The directories' keys take a fraction of the cache that the runs do.
+  position = @positions.keys[at] + (index - @indexes.keys[at])
+  if position < @positions.keys[at + 1] { position } else { none }
 }
 
 pub fn Layout.has(self, cell: Cell) -> Bool { @position(cell) is not none }
@@ -83,7 +94,7 @@ pub fn Layout.has(self, cell: Cell) -> Bool { @position(cell) is not none }
 pub fn Layout.cell(self, position: Int) -> Cell {
   require 0 <= position < @size
 
-  run = @runs[@runs.partition_point(each => each.position <= position) - 1]
+  run = @runs[@positions.count_up_to(position) - 1]
   run.cell(position - run.position)
 }
 
