@@ -35,10 +35,12 @@ pub fn tabulate(size: Size, offsets: [Offset], links_of: fn(Offset) -> List<Bloc
   Neighbors { offsets, columns: offsets.map(offset => column(size, links_of(offset))) }
 }
 
-fn column(size: Size, links: [Block]) -> List<u32> {
+simd fn column(size: Size, links: [Block]) -> List<u32> {
   var targets = List.filled(size, no_neighbor)
   for link in links {
-    for along in 0..link.size { targets[link.from + along] = u32(link.to + along) }
+    if link.to + link.size > no_neighbor { panic("a link leads past the table's last position") }
+    edit linked = targets[link.from..link.from + link.size]
+    for along in 0..linked.size { linked[along] = u32(link.to + along) }
   }
 
   targets
@@ -54,6 +56,11 @@ pub fn Neighbors.get(self, position: Int, direction: Int) -> Size? {
 
 // Pairs each cell with the one that's `offset` away, if the whole box between the two is active.
 pub fn links(active: [Run], offset: Offset) -> List<Block> {
+  // A step to the next cell has nothing between its two ends.
+  if offset.x.abs() + offset.y.abs() + offset.z.abs() <= 1 {
+    return match_positions(active, active, offset)
+  }
+
   var clear = copy active
   clear = clear_ahead(clear, Offset { x: offset.x.sign() }, offset.x.abs())
   clear = clear_ahead(clear, Offset { y: offset.y.sign() }, offset.y.abs())
