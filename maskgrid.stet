@@ -5,6 +5,10 @@ pub module
 import ./src/blocks { match_positions }
 import ./src/directory { Directory }
 import ./src/geometry
+import ./src/meaning {
+  Point, are_inside, are_numbered, are_ordered, covers, in_box, in_run, index_in, inside_by_cells,
+  places, point_of, rows_in_order, stepped, stepped_back,
+}
 import ./src/neighbors
 import ./src/plan
 import ./src/runs
@@ -42,28 +46,76 @@ pub type Layout {
   indexes: Directory,    // Where each run starts in the whole box.
   positions: Directory,  // Where each run starts in a value array, and then the array's size.
 }
+  claim are_ordered(@runs), are_inside(@runs, @shape), are_numbered(@runs, @size)
+  claim @indexes.keys.size == @runs.size,
+    @positions.keys.size == @runs.size + 1,
+    @positions.keys[@runs.size] == @size
+  claim @indexes.limit == @shape.width * @shape.height * @shape.depth, @positions.limit == @size
+  claim every i, run in @runs {
+    @indexes.keys[i] == index_in(@shape, run.x, run.y, run.z) and @positions.keys[i] == run.position
+  }
 
 Layout is Equal
 
 // Makes a layout from a mask of the whole box, in the order of `Shape.index`.
 pub fn Layout.from_mask(shape: Shape, mask: [Bool]) -> Layout fails WrongSize {
+  claim fails == (mask.size != shape.width * shape.height * shape.depth)
+  claim if succeeds { result.shape == shape }
+  claim if succeeds {
+    every cell: Cell {
+      covers(result.runs, point_of(cell))
+        == (in_box(shape, point_of(cell))
+          and mask.get(index_in(shape, cell.x, cell.y, cell.z)) == true)
+    }
+  }
+
   check_size(mask.size, shape.cell_count())
   Layout.from_test(shape, cell => mask[shape.index(cell)])
 }
 
 // Makes a layout of the cells that pass a test, which is called once for each, in reading order.
 pub fn Layout.from_test<E>(shape: Shape, is_active: fn(Cell) -> Bool fails E) -> Layout fails E {
+  claim if succeeds { result.shape == shape }
+  claim if succeeds {
+    every cell: Cell {
+      covers(result.runs, point_of(cell)) == (in_box(shape, point_of(cell)) and is_active(cell))
+    }
+  }
+
   Layout.from_runs(shape, runs.scan(shape, is_active))
 }
 
 // Numbers the runs afresh, whatever positions they came with.
 fn Layout.from_runs(shape: Shape, take active: List<Run>) -> Layout {
+  proved require are_ordered(active), are_inside(active, shape)
+  claim result.shape == shape
+  claim every point: Point { covers(result.runs, point) == covers(old active, point) }
+
   var size: Size = 0, indexes = List<Size>(), positions = List<Size>()
-  for edit run in active {
+  for at, edit run in active {
+    invariant active.size == (old active).size, indexes.size == at, positions.size == at
+    invariant every i in 0..active.size {
+      active[i] == Run { ..(old active)[i], position: active[i].position }
+    }
+
+    invariant are_numbered(active[..at], size)
+    invariant every i in 0..at {
+      indexes[i] == index_in(shape, active[i].x, active[i].y, active[i].z)
+        and positions[i] == active[i].position
+    }
+
     run.position = size
     indexes.push(shape.index(run.cell(0)))
     positions.push(size)
     size += run.size
+  }
+
+  prove every j in 0..active.size {
+    every i in 0..j { indexes[i] <= indexes[j] }
+  } by {
+    if not active[i].shares_row(active[j]) {
+      rows_in_order(shape, active[i].y, active[i].z, active[j].y, active[j].z)
+    }
   }
 
   positions.push(size)
@@ -78,8 +130,19 @@ fn Layout.from_runs(shape: Shape, take active: List<Run>) -> Layout {
 
 // Returns a cell's packed position, or none if it's inactive or outside the box.
 pub fn Layout.position(self, cell: Cell) -> Size? {
+  claim never panics
+  claim (result is not none) == covers(@runs, point_of(cell))
+  claim if result is some(position) { position < @size and places(@runs, point_of(cell), position) }
+
   if not @shape.has(cell) { return none }
   index = @shape.index(cell)
+  prove every i, run in @runs {
+    in_run(run, point_of(cell)) == (@indexes.keys[i] <= index < @indexes.keys[i] + run.size)
+  } by {
+    if (run.z, run.y) < (cell.z, cell.y) { rows_in_order(@shape, run.y, run.z, cell.y, cell.z) }
+    if (run.z, run.y) > (cell.z, cell.y) { rows_in_order(@shape, cell.y, cell.z, run.y, run.z) }
+  }
+
   at = @indexes.count_up_to(index) - 1
   if at < 0 { return none }
 
@@ -93,6 +156,8 @@ pub fn Layout.has(self, cell: Cell) -> Bool { @position(cell) is not none }
 // Returns the cell at a packed position.
 pub fn Layout.cell(self, position: Int) -> Cell {
   require 0 <= position < @size
+  claim never panics
+  claim places(@runs, point_of(result), position)
 
   run = @runs[@positions.count_up_to(position) - 1]
   run.cell(position - run.position)
@@ -171,6 +236,13 @@ DifferentShapes is Shown {
 
 // Grows the mask by another's cells.
 pub fn Layout.union(self, other: Layout) -> Change fails DifferentShapes {
+  claim fails == (@shape != other.shape)
+  claim if succeeds {
+    every point: Point {
+      covers(result.layout.runs, point) == (covers(@runs, point) or covers(other.runs, point))
+    }
+  }
+
   @check_same_shape(other)
   @change_to(sets.union(@runs, other.runs))
 }
@@ -178,20 +250,47 @@ pub fn Layout.union(self, other: Layout) -> Change fails DifferentShapes {
 // Keeps the cells that the other mask has too. To carry the other's arrays as well, use
 // `other.plan_to(change.layout)`.
 pub fn Layout.intersection(self, other: Layout) -> Change fails DifferentShapes {
+  claim fails == (@shape != other.shape)
+  claim if succeeds {
+    every point: Point {
+      covers(result.layout.runs, point) == (covers(@runs, point) and covers(other.runs, point))
+    }
+  }
+
   @check_same_shape(other)
   @change_to(sets.intersection(@runs, other.runs))
 }
 
 // Shrinks the mask by another's cells.
 pub fn Layout.difference(self, other: Layout) -> Change fails DifferentShapes {
+  claim fails == (@shape != other.shape)
+  claim if succeeds {
+    every point: Point {
+      covers(result.layout.runs, point) == (covers(@runs, point) and not covers(other.runs, point))
+    }
+  }
+
   @check_same_shape(other)
   @change_to(sets.difference(@runs, other.runs))
 }
 
 // Adds each cell of the box that one of the offsets leads to from an active cell.
 pub fn Layout.grow(self, offsets: [Offset]) -> Change {
+  claim every point: Point {
+    covers(result.layout.runs, point) == is_grown(self, offsets, point)
+  }
+
   var active = copy @runs
-  for offset in offsets {
+  for at, offset in offsets {
+    invariant every point: Point {
+      covers(active, point) == is_grown(self, offsets[..at], point)
+    }
+
+    invariant are_ordered(active),
+      every point: Point {
+        if covers(active, point) { in_box(@shape, point) }
+      }
+
     if @shape.spans(offset) {
       active = sets.union(active, sets.moved(@runs, offset, @shape))
     }
@@ -203,8 +302,18 @@ pub fn Layout.grow(self, offsets: [Offset]) -> Change {
 // Keeps only the cells from which every offset leads to an active cell. There are none outside the
 // box, so a mask shrinks from the box's edges too.
 pub fn Layout.shrink(self, offsets: [Offset]) -> Change {
+  claim every point: Point {
+    covers(result.layout.runs, point) == is_left(self, offsets, point)
+  }
+
   var active = copy @runs
-  for offset in offsets {
+  for at, offset in offsets {
+    invariant every point: Point { covers(active, point) == is_left(self, offsets[..at], point) }
+    invariant are_ordered(active),
+      every point: Point {
+        if covers(active, point) { in_box(@shape, point) }
+      }
+
     active = if @shape.spans(offset) { sets.intersection(active, @runs, offset) } else { [] }
   }
 
@@ -216,6 +325,27 @@ fn Layout.check_same_shape(self, other: Layout) fails DifferentShapes {
 }
 
 fn Layout.change_to(self, take active: List<Run>) -> Change {
+  proved require are_ordered(active),
+    every point: Point {
+      if covers(active, point) { in_box(@shape, point) }
+    }
+
+  claim every point: Point {
+    covers(result.layout.runs, point) == covers(old active, point)
+  }
+
+  proof inside_by_cells(active, @shape)
   layout = Layout.from_runs(@shape, active)
   Change { plan: @plan_to(layout), layout }
+}
+
+spec fn is_grown(layout: Layout, offsets: [Offset], point: Point) -> Bool {
+  covers(layout.runs, point)
+    or (in_box(layout.shape, point)
+      and any offset in offsets { covers(layout.runs, stepped_back(point, offset)) })
+}
+
+spec fn is_left(layout: Layout, offsets: [Offset], point: Point) -> Bool {
+  covers(layout.runs, point)
+    and every offset in offsets { covers(layout.runs, stepped(point, offset)) }
 }

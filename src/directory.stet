@@ -4,26 +4,58 @@
 // The numbers are sorted into buckets by their high bits, so a search only looks in one bucket.
 pub type Directory {
   pub readonly keys: List<Size>,
+  pub readonly limit: Size,  // No key, and no search, can be over this.
   shift: Shift,
   bucket_starts: List<Size>,  // Bucket b has keys[bucket_starts[b]..bucket_starts[b + 1]].
 }
+  claim is_rising(@keys), starts_buckets(@bucket_starts, @keys, @shift)
+  claim (@limit >> @shift) + 1 < @bucket_starts.size
 
 type Shift = Int where 0 <= it <= 57
 
 Directory is Equal
 
-// The keys have to be in order, and no more than `limit`. It gets one or two keys to a bucket.
+// It gets one or two keys to a bucket.
 pub fn Directory.new(take keys: List<Size>, limit: Size) -> Directory {
+  proved require is_rising(keys), every key in keys { key <= limit }
+  claim result.keys == old keys, result.limit == limit
+
   shift = u64(limit / max(keys.size, 1)).bit_width()
   var bucket_starts = List<Size>()
-  for at, key in keys { bucket_starts.grow_to((key >> shift) + 1, at) }
+  for at, key in keys {
+    invariant starts_buckets(bucket_starts, keys, shift)
+    invariant every i in 0..at { keys[i] >> shift < bucket_starts.size }
+
+    prove every i in at..keys.size { key >> shift <= keys[i] >> shift }
+    bucket_starts.grow_to((key >> shift) + 1, at)
+  }
+
   bucket_starts.grow_to((limit >> shift) + 2, keys.size)
-  Directory { keys, shift, bucket_starts }
+  Directory { keys, limit, shift, bucket_starts }
 }
 
-// Counts the keys that are no more than `key`, which can't be over the directory's limit.
+// Counts the keys that are no more than `key`.
 pub fn Directory.count_up_to(self, key: Size) -> Size {
+  proved require key <= @limit
+  claim never panics
+  claim result <= @keys.size
+  claim every i in 0..@keys.size { (i < result) == (@keys[i] <= key) }
+
   bucket = key >> @shift
   first = @bucket_starts[bucket]
   first + @keys[first..@bucket_starts[bucket + 1]].partition_point(each => each <= key)
+}
+
+pub spec fn is_rising(keys: [Size]) -> Bool {
+  every j in 0..keys.size {
+    every i in 0..j { keys[i] <= keys[j] }
+  }
+}
+
+// Each bucket starts after exactly those keys that belong to earlier ones.
+spec fn starts_buckets(starts: [Size], keys: [Size], shift: Shift) -> Bool {
+  every bucket in 0..starts.size {
+    starts[bucket] <= keys.size
+      and every i in 0..keys.size { (i < starts[bucket]) == (keys[i] >> shift < bucket) }
+  }
 }

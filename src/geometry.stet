@@ -53,6 +53,8 @@ pub fn Shape.has(self, cell: Cell) -> Bool {
 // Returns where a cell is in an array of the whole box, in which x varies fastest, and z slowest.
 pub fn Shape.index(self, cell: Cell) -> Size {
   require @has(cell)
+  claim never panics
+  claim result < @width * @height * @depth
 
   (cell.z * @height + cell.y) * @width + cell.x
 }

@@ -2,6 +2,7 @@
 
 import ./blocks { Block, match_positions }
 import ./geometry { Offset }
+import ./meaning { are_ordered }
 import ./runs { Run }
 import ./sets
 
@@ -56,6 +57,8 @@ pub fn Neighbors.get(self, position: Int, direction: Int) -> Size? {
 
 // Pairs each cell with the one that's `offset` away, if the whole box between the two is active.
 pub fn links(active: [Run], offset: Offset) -> List<Block> {
+  proved require are_ordered(active)
+
   // A step to the next cell has nothing between its two ends.
   if offset.x.abs() + offset.y.abs() + offset.z.abs() <= 1 {
     return match_positions(active, active, offset)
@@ -71,6 +74,14 @@ pub fn links(active: [Run], offset: Offset) -> List<Block> {
 // Keeps the cells that can take `count` steps without leaving the list's cells. Doing this along
 // each axis in turn keeps those that have a whole box ahead of them.
 fn clear_ahead(take clear: List<Run>, step: Offset, count: Int) -> List<Run> {
-  for _ in 0..count { clear = sets.intersection(clear, clear, step) }
+  proved require are_ordered(clear)
+  claim are_ordered(result)
+
+  for _ in 0..count {
+    invariant are_ordered(clear)
+
+    clear = sets.intersection(clear, clear, step)
+  }
+
   clear
 }

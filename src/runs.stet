@@ -4,6 +4,7 @@
 // have an inactive cell between them.
 
 import ./geometry { Cell, Offset, Shape }
+import ./meaning { are_inside, are_ordered, covers, in_box, point_of }
 
 // A stretch of `size` active cells that starts at (x, y, z) and goes along x. Their packed
 // positions count up from `position`.
@@ -21,11 +22,47 @@ pub fn Run.cell(self, along: Int) -> Cell {
 
 // Asks about each cell of the box once, in reading order. The runs' positions are left at 0.
 pub fn scan<E>(shape: Shape, is_active: fn(Cell) -> Bool fails E) -> List<Run> fails E {
+  claim if succeeds { are_ordered(result) and are_inside(result, shape) }
+  claim if succeeds {
+    every cell: Cell {
+      covers(result, point_of(cell)) == (in_box(shape, point_of(cell)) and is_active(cell))
+    }
+  }
+
   var runs = List<Run>()
   for z in 0..shape.depth {
+    invariant are_ordered(runs), are_inside(runs, shape), every run in runs { run.z < z }
+    invariant every cell: Cell {
+      covers(runs, point_of(cell))
+        == (in_box(shape, point_of(cell)) and cell.z < z and is_active(cell))
+    }
+
     for y in 0..shape.height {
+      invariant are_ordered(runs), are_inside(runs, shape)
+      invariant every run in runs { run.z < z or (run.z == z and run.y < y) }
+      invariant every cell: Cell {
+        covers(runs, point_of(cell))
+          == (in_box(shape, point_of(cell)) and (cell.z, cell.y) < (z, y) and is_active(cell))
+      }
+
       var start: Size = 0
       for x in 0..shape.width {
+        invariant are_ordered(runs), are_inside(runs, shape), start <= x
+        invariant every cell: Cell {
+          if cell.z == z and cell.y == y and start <= cell.x < x { is_active(cell) }
+        }
+
+        invariant every cell: Cell {
+          covers(runs, point_of(cell))
+            == (in_box(shape, point_of(cell))
+              and (cell.z, cell.y, cell.x) < (z, y, start)
+              and is_active(cell))
+        }
+
+        invariant every run in runs {
+          run.z < z or (run.z == z and (run.y < y or (run.y == y and run.x + run.size < start)))
+        }
+
         if is_active(Cell { x, y, z }) { continue }
         if start < x {
           runs.push(Run { x: start, y, z, size: x - start, position: 0 })

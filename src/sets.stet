@@ -1,12 +1,29 @@
 // Combines lists of runs, in one pass over each.
 
 import ./geometry { Offset, Shape }
+import ./meaning {
+  Point, are_inside, are_ordered, covers, in_run, precedes, precedes_by, stepped, stepped_back,
+  in_box,
+}
 import ./runs { Run }
 
 // Returns the cells that are in either list. The positions in the result mean nothing.
 pub fn union(left: [Run], right: [Run]) -> List<Run> {
+  proved require are_ordered(left), are_ordered(right)
+  claim are_ordered(result)
+  claim every point: Point {
+    covers(result, point) == (covers(left, point) or covers(right, point))
+  }
+
   var merged = List<Run>(), i: Size = 0, j: Size = 0
   while i < left.size or j < right.size {
+    invariant i <= left.size, j <= right.size, are_ordered(merged)
+    invariant i == left.size or can_add(merged, left[i])
+    invariant j == right.size or can_add(merged, right[j])
+    invariant every point: Point {
+      covers(merged, point) == (covers(left[..i], point) or covers(right[..j], point))
+    }
+
     if j == right.size or (i < left.size and left[i].starts_before(right[j])) {
       push_merged(edit merged, left[i])
       i += 1
@@ -21,6 +38,15 @@ pub fn union(left: [Run], right: [Run]) -> List<Run> {
 
 // Adds a run that doesn't start before the last one, and makes one of the two if they meet.
 fn push_merged(edit merged: List<Run>, run: Run) {
+  proved require are_ordered(merged), can_add(merged, run), run.size > 0
+  claim are_ordered(merged), merged.size > 0
+  claim merged[merged.size - 1].z == run.z,
+    merged[merged.size - 1].y == run.y,
+    merged[merged.size - 1].x <= run.x
+  claim every point: Point {
+    covers(merged, point) == (covers(old merged, point) or in_run(run, point))
+  }
+
   if edit merged.last() is some(last) and last.shares_row(run) and run.x <= last.end() {
     last.size = max(last.end(), run.end()) - last.x
   } else {
@@ -28,11 +54,36 @@ fn push_merged(edit merged: List<Run>, run: Run) {
   }
 }
 
+// Whether a run doesn't start before the list's last one.
+spec fn can_add(merged: [Run], run: Run) -> Bool {
+  last = merged.last() else return true
+  (last.z, last.y, last.x) <= (run.z, run.y, run.x)
+}
+
 // Returns the left list's cells from which a step of `offset` leads to a cell of the right one.
 // They keep their positions.
 pub fn intersection(left: [Run], right: [Run], offset: Offset = Offset {}) -> List<Run> {
+  proved require are_ordered(left), are_ordered(right)
+  claim are_ordered(result)
+  claim every point: Point {
+    covers(result, point) == (covers(left, point) and covers(right, stepped(point, offset)))
+  }
+
   var kept = List<Run>(), i: Size = 0, j: Size = 0
   while i < left.size and j < right.size {
+    invariant i <= left.size, j <= right.size, are_ordered(kept)
+    invariant every run in kept {
+      (every a in i..left.size {
+        every b in j..right.size { precedes(run, left[a]) or precedes_by(run, offset, right[b]) }
+      })
+    }
+
+    invariant every point: Point {
+      (covers(kept, point)
+          or (covers(left[i..], point) and covers(right[j..], stepped(point, offset))))
+        == (covers(left, point) and covers(right, stepped(point, offset)))
+    }
+
     other = right[j].stepped_back(offset)
     if left[i].overlap(other) is some(both) { kept.push(both) }
     if left[i].ends_before(other) { i += 1 } else { j += 1 }
@@ -43,10 +94,41 @@ pub fn intersection(left: [Run], right: [Run], offset: Offset = Offset {}) -> Li
 
 // Returns the cells that are only in the left list, with the positions that they have there.
 pub fn difference(left: [Run], right: [Run]) -> List<Run> {
+  proved require are_ordered(left), are_ordered(right)
+  claim are_ordered(result)
+  claim every point: Point {
+    covers(result, point) == (covers(left, point) and not covers(right, point))
+  }
+
   var kept = List<Run>(), j: Size = 0
-  for run in left {
+  for i, run in left {
+    invariant j <= right.size, are_ordered(kept)
+    invariant every a in i..left.size {
+      every done in kept { precedes(done, left[a]) }
+    }
+
+    invariant every a in i..left.size {
+      every b in 0..j { precedes(right[b], left[a]) }
+    }
+
+    invariant every point: Point {
+      covers(kept, point) == (covers(left[..i], point) and not covers(right, point))
+    }
+
     var start = run.x
     while j < right.size {
+      invariant j <= right.size, are_ordered(kept), run.x <= start <= run.x + run.size
+      invariant every done in kept { ends_by(done, run, start - 1) }
+      invariant every b in 0..j { ends_by(right[b], run, start) }
+      invariant start == run.x
+        or j == right.size
+        or (right[j].z, right[j].y, right[j].x) > (run.z, run.y, start)
+      invariant every point: Point {
+        covers(kept, point)
+          == ((covers(left[..i], point) or (in_run(run, point) and point.x < start))
+            and not covers(right, point))
+      }
+
       if run.overlap(right[j]) is some(hole) {
         if start < hole.x { kept.push(run.between(start, hole.x)) }
         start = hole.end()
@@ -62,8 +144,20 @@ pub fn difference(left: [Run], right: [Run]) -> List<Run> {
   kept
 }
 
+// Whether a run ends no later than at x in another one's row.
+spec fn ends_by(run: Run, other: Run, x: Int) -> Bool {
+  run.z < other.z
+    or (run.z == other.z and (run.y < other.y or (run.y == other.y and run.x + run.size <= x)))
+}
+
 // Moves every cell by `offset`, and drops those that leave the box.
 pub fn moved(runs: [Run], offset: Offset, shape: Shape) -> List<Run> {
+  proved require are_ordered(runs)
+  claim are_ordered(result), are_inside(result, shape)
+  claim every point: Point {
+    covers(result, point) == (in_box(shape, point) and covers(runs, stepped_back(point, offset)))
+  }
+
   runs.filter_map(run => {
     (x, y, z) = (run.x + offset.x, run.y + offset.y, run.z + offset.z)
     if not (0 <= y < shape.height and 0 <= z < shape.depth) { return none }

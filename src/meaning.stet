@@ -1,0 +1,115 @@
+// What lists of runs mean, for claims. None of this is compiled, and it calls none of the code that
+// it describes.
+
+import ./geometry { Cell, Offset, Shape }
+import ./runs { Run }
+
+// A cell whose coordinates have no limit, so that a proof can take any step from it.
+pub spec data Point { x: Int, y: Int, z: Int }
+
+pub spec fn point_of(cell: Cell) -> Point { Point { x: cell.x, y: cell.y, z: cell.z } }
+
+pub spec fn in_run(run: Run, point: Point) -> Bool {
+  point.z == run.z and point.y == run.y and run.x <= point.x < run.x + run.size
+}
+
+pub spec fn covers(runs: [Run], point: Point) -> Bool {
+  any i in 0..runs.size { in_run(runs[i], point) }
+}
+
+// Whether the runs give a point this position.
+pub spec fn places(runs: [Run], point: Point, position: Int) -> Bool {
+  any i in 0..runs.size {
+    in_run(runs[i], point) and position - runs[i].position == point.x - runs[i].x
+  }
+}
+
+// Whether one run comes before another in reading order, and doesn't touch it.
+pub spec fn precedes(a: Run, b: Run) -> Bool {
+  a.z < b.z or (a.z == b.z and (a.y < b.y or (a.y == b.y and a.x + a.size < b.x)))
+}
+
+pub spec fn is_inside(run: Run, shape: Shape) -> Bool {
+  0 <= run.x
+    and run.x + run.size <= shape.width
+    and 0 <= run.y < shape.height
+    and 0 <= run.z < shape.depth
+}
+
+pub spec fn are_inside(runs: [Run], shape: Shape) -> Bool {
+  every i in 0..runs.size { is_inside(runs[i], shape) }
+}
+
+pub spec fn are_ordered(runs: [Run]) -> Bool {
+  every j in 0..runs.size {
+    runs[j].size > 0 and every i in 0..j { precedes(runs[i], runs[j]) }
+  }
+}
+
+// Where a point is in an array of the whole box.
+pub spec fn index_in(shape: Shape, x: Int, y: Int, z: Int) -> Int {
+  (z * shape.height + y) * shape.width + x
+}
+
+pub spec fn stepped(point: Point, offset: Offset) -> Point {
+  Point { x: point.x + offset.x, y: point.y + offset.y, z: point.z + offset.z }
+}
+
+pub spec fn stepped_back(point: Point, offset: Offset) -> Point {
+  Point { x: point.x - offset.x, y: point.y - offset.y, z: point.z - offset.z }
+}
+
+// Whether one run would precede another after a step of `offset`.
+pub spec fn precedes_by(a: Run, offset: Offset, b: Run) -> Bool {
+  (x, y, z) = (a.x + offset.x, a.y + offset.y, a.z + offset.z)
+  z < b.z or (z == b.z and (y < b.y or (y == b.y and x + a.size < b.x)))
+}
+
+pub spec fn in_box(shape: Shape, point: Point) -> Bool {
+  0 <= point.x < shape.width and 0 <= point.y < shape.height and 0 <= point.z < shape.depth
+}
+
+// Whether the positions start at 0 and go up to `size`, in the runs' order and with no gaps.
+pub spec fn are_numbered(runs: [Run], size: Int) -> Bool {
+  (if runs.size == 0 {
+    size == 0
+  } else {
+    runs[0].position == 0 and size == runs[runs.size - 1].position + runs[runs.size - 1].size
+  })
+    and (every i in 1..runs.size { runs[i].position == runs[i - 1].position + runs[i - 1].size })
+    and positions_rise(runs, size)
+}
+
+// Whether the positions stay below `size` and go up in the runs' order, perhaps with gaps.
+pub spec fn positions_rise(runs: [Run], size: Int) -> Bool {
+  every j in 0..runs.size {
+    runs[j].position + runs[j].size <= size
+      and every i in 0..j { runs[i].position + runs[i].size <= runs[j].position }
+  }
+}
+
+// Runs are inside a box if their cells are.
+pub proof fn inside_by_cells(runs: [Run], shape: Shape) {
+  require are_ordered(runs),
+    every point: Point {
+      if covers(runs, point) { in_box(shape, point) }
+    }
+
+  claim are_inside(runs, shape)
+
+  prove every i in 0..runs.size { is_inside(runs[i], shape) } by {
+    run = runs[i]
+    prove in_run(run, Point { x: run.x, y: run.y, z: run.z })
+    prove covers(runs, Point { x: run.x, y: run.y, z: run.z })
+    prove in_run(run, Point { x: run.x + run.size - 1, y: run.y, z: run.z })
+    prove covers(runs, Point { x: run.x + run.size - 1, y: run.y, z: run.z })
+  }
+}
+
+// Each row of a box ends before any later one starts.
+pub proof fn rows_in_order(shape: Shape, y: Int, z: Int, later_y: Int, later_z: Int) {
+  require 0 <= y < shape.height,
+    0 <= later_y < shape.height,
+    z < later_z or (z == later_z and y < later_y)
+  claim index_in(shape, shape.width, y, z) <= index_in(shape, 0, later_y, later_z)
+}
