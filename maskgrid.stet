@@ -2,12 +2,12 @@
 
 pub module
 
-import ./src/blocks { match_positions }
+import ./src/blocks { is_match, match_positions }
 import ./src/directory { Directory }
 import ./src/geometry
 import ./src/meaning {
   Point, are_inside, are_numbered, are_ordered, covers, in_box, in_run, index_in, inside_by_cells,
-  places, point_of, rows_in_order, stepped, stepped_back,
+  pairs, places, point_of, rows_in_order, stepped, stepped_back,
 }
 import ./src/neighbors
 import ./src/plan
@@ -220,6 +220,8 @@ pub fn Layout.links(self, offset: Offset) -> List<Block> {
 // Plans a move to any other layout. A cell survives if both have its coordinates, so their boxes
 // may differ.
 pub fn Layout.plan_to(self, target: Layout) -> Plan {
+  claim is_plan(result, self, target)
+
   plan.new(@size, target.size, match_positions(@runs, target.runs))
 }
 
@@ -237,6 +239,7 @@ DifferentShapes is Shown {
 // Grows the mask by another's cells.
 pub fn Layout.union(self, other: Layout) -> Change fails DifferentShapes {
   claim fails == (@shape != other.shape)
+  claim if succeeds { is_plan(result.plan, self, result.layout) }
   claim if succeeds {
     every point: Point {
       covers(result.layout.runs, point) == (covers(@runs, point) or covers(other.runs, point))
@@ -251,6 +254,7 @@ pub fn Layout.union(self, other: Layout) -> Change fails DifferentShapes {
 // `other.plan_to(change.layout)`.
 pub fn Layout.intersection(self, other: Layout) -> Change fails DifferentShapes {
   claim fails == (@shape != other.shape)
+  claim if succeeds { is_plan(result.plan, self, result.layout) }
   claim if succeeds {
     every point: Point {
       covers(result.layout.runs, point) == (covers(@runs, point) and covers(other.runs, point))
@@ -264,6 +268,7 @@ pub fn Layout.intersection(self, other: Layout) -> Change fails DifferentShapes 
 // Shrinks the mask by another's cells.
 pub fn Layout.difference(self, other: Layout) -> Change fails DifferentShapes {
   claim fails == (@shape != other.shape)
+  claim if succeeds { is_plan(result.plan, self, result.layout) }
   claim if succeeds {
     every point: Point {
       covers(result.layout.runs, point) == (covers(@runs, point) and not covers(other.runs, point))
@@ -334,9 +339,20 @@ fn Layout.change_to(self, take active: List<Run>) -> Change {
     covers(result.layout.runs, point) == covers(old active, point)
   }
 
+  claim is_plan(result.plan, self, result.layout)
+
   proof inside_by_cells(active, @shape)
   layout = Layout.from_runs(@shape, active)
   Change { plan: @plan_to(layout), layout }
+}
+
+// Whether a plan pairs exactly the positions that are the same cell's in the two layouts.
+pub spec fn is_plan(moves: Plan, before: Layout, after: Layout) -> Bool {
+  moves.old_size == before.size and moves.new_size == after.size and every from: Size {
+    every to: Size {
+      pairs(moves.copies, from, to) == is_match(before.runs, after.runs, Offset {}, from, to)
+    }
+  }
 }
 
 spec fn is_grown(layout: Layout, offsets: [Offset], point: Point) -> Bool {

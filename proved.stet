@@ -1,6 +1,8 @@
 // The package's rules, in terms of its public calls alone. This file is only here for its proofs.
 
-import ./maskgrid { Cell, Layout, Shape }
+import ./maskgrid { Cell, Layout, Offset, Plan, Shape, is_plan }
+import ./src/blocks { match_by_points }
+import ./src/meaning { pairs, places, point_of }
 
 // Exactly the mask's active cells have a position.
 pub fn only_active_cells_have_positions(shape: Shape, mask: [Bool], cell: Cell) -> Bool {
@@ -26,4 +28,49 @@ pub proof fn positions_are_in_reading_order(layout: Layout, a: Cell, b: Cell) {
   claim if layout.position(a) is some(first) and layout.position(b) is some(second) {
     (first < second) == ((a.z, a.y, a.x) < (b.z, b.y, b.x))
   }
+}
+
+// Carrying an array leaves each cell with its old value if it had one, and otherwise with the fresh
+// one. `plan_to` and each change of mask claim to return such a plan.
+pub fn a_change_keeps_values(
+  plan: Plan,
+  before: Layout,
+  after: Layout,
+  values: [Int],
+  fresh: Int,
+  cell: Cell,
+) -> Bool {
+  proved require is_plan(plan, before, after), values.size == before.size
+  claim succeeds and result
+
+  carried = plan.carry(values, fresh)
+  to = after.position(cell) else return true
+  prove every from: Size {
+    pairs(plan.copies, from, to) == places(before.runs, point_of(cell), from)
+  } by {
+    match_by_points(before.runs, after.runs, Offset {}, point_of(cell), from, to)
+  }
+
+  if before.position(cell) is some(from) {
+    prove pairs(plan.copies, from, to)
+    return carried[to] == values[from]
+  }
+
+  prove every block in plan.copies { not (block.to <= to < block.to + block.size) } by {
+    prove if block.to <= to < block.to + block.size {
+      pairs(plan.copies, block.from + to - block.to, to)
+    }
+  }
+
+  carried[to] == fresh
+}
+
+// Carrying into an array that holds only the fresh value gives the same as carrying.
+pub fn both_ways_of_carrying_agree(plan: Plan, values: [Int], fresh: Int) -> Bool {
+  require values.size == plan.old_size
+  claim succeeds and result
+
+  var carried = List.filled(plan.new_size, fresh)
+  plan.carry_into(values, edit carried)
+  carried == plan.carry(values, fresh)
 }

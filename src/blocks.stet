@@ -1,6 +1,9 @@
 // Matches the positions that cells have in one list of runs with those that they have in another.
 
 import ./geometry { Offset }
+import ./meaning {
+  Point, are_joined, are_ordered, in_run, pairs, places, positions_rise, stay_below, stepped,
+}
 import ./runs { Run }
 
 // Pairs the `size` positions that start at `from` with those that start at `to`, in order.
@@ -9,8 +12,38 @@ pub data Block { from: Size, to: Size, size: Size }
 // Pairs the position of each source cell with that of the target cell that's `offset` away, if
 // there is one. The pairs come in as few blocks as can hold them.
 pub fn match_positions(sources: [Run], targets: [Run], offset: Offset = Offset {}) -> List<Block> {
+  proved require are_ordered(sources), are_ordered(targets)
+  proved require positions_rise(sources, 1 << 56), positions_rise(targets, 1 << 56)
+  claim are_joined(result), stay_below(result, end_of(sources), end_of(targets))
+  claim every from: Size {
+    every to: Size {
+      pairs(result, from, to) == is_match(sources, targets, offset, from, to)
+    }
+  }
+
   var blocks = List<Block>(), i: Size = 0, j: Size = 0
   while i < sources.size and j < targets.size {
+    invariant i <= sources.size, j <= targets.size, are_joined(blocks)
+    invariant stay_below(blocks, end_of(sources), end_of(targets))
+    invariant every a in i..sources.size {
+      every b in j..targets.size {
+        if sources[a].z + offset.z == targets[b].z and sources[a].y + offset.y == targets[b].y {
+          stay_below(
+            blocks,
+            sources[a].position + max(0, targets[b].x - offset.x - sources[a].x),
+            targets[b].position + max(0, sources[a].x + offset.x - targets[b].x),
+          )
+        }
+      }
+    }
+
+    invariant every from: Size {
+      every to: Size {
+        (pairs(blocks, from, to) or is_match(sources[i..], targets[j..], offset, from, to))
+          == is_match(sources, targets, offset, from, to)
+      }
+    }
+
     source = sources[i]
     target = targets[j].stepped_back(offset)
     if source.overlap(target) is some(both) {
@@ -27,6 +60,16 @@ pub fn match_positions(sources: [Run], targets: [Run], offset: Offset = Offset {
 // A block that carries on from the last one on both sides becomes part of it, even from another
 // row.
 fn push_joined(edit blocks: List<Block>, block: Block) {
+  proved require are_joined(blocks), stay_below(blocks, block.from, block.to), block.size > 0
+  claim are_joined(blocks), stay_below(blocks, block.from + block.size, block.to + block.size)
+  claim every from: Size {
+    every to: Size {
+      pairs(blocks, from, to)
+        == (pairs(old blocks, from, to)
+          or (block.to <= to < block.to + block.size and from - block.from == to - block.to))
+    }
+  }
+
   if edit blocks.last() is some(last) {
     if last.from + last.size == block.from and last.to + last.size == block.to {
       last.size += block.size
@@ -35,4 +78,44 @@ fn push_joined(edit blocks: List<Block>, block: Block) {
   }
 
   blocks.push(block)
+}
+
+// The position just past the last run.
+spec fn end_of(runs: [Run]) -> Int {
+  last = runs.last() else return 0
+  last.position + last.size
+}
+
+// Whether a step of `offset` leads from the source cell at `from` to the target cell at `to`.
+pub spec fn is_match(sources: [Run], targets: [Run], offset: Offset, from: Int, to: Int) -> Bool {
+  any a in 0..sources.size {
+    any b in 0..targets.size { leads(sources[a], targets[b], offset, from, to) }
+  }
+}
+
+spec fn leads(source: Run, target: Run, offset: Offset, from: Int, to: Int) -> Bool {
+  0 <= from - source.position < source.size
+    and 0 <= to - target.position < target.size
+    and source.z + offset.z == target.z
+    and source.y + offset.y == target.y
+    and source.x + (from - source.position) + offset.x == target.x + (to - target.position)
+}
+
+// Given where a cell and the one that's `offset` away are placed, it says what they match.
+pub proof fn match_by_points(
+  sources: [Run],
+  targets: [Run],
+  offset: Offset,
+  point: Point,
+  from: Int,
+  to: Int,
+) {
+  require positions_rise(sources, 1 << 56), positions_rise(targets, 1 << 56)
+  claim if places(sources, point, from) {
+    is_match(sources, targets, offset, from, to) == places(targets, stepped(point, offset), to)
+  }
+
+  claim if places(targets, stepped(point, offset), to) {
+    is_match(sources, targets, offset, from, to) == places(sources, point, from)
+  }
 }

@@ -1,6 +1,7 @@
 // What lists of runs mean, for claims. None of this is compiled, and it calls none of the code that
 // it describes.
 
+import ./blocks { Block }
 import ./geometry { Cell, Offset, Shape }
 import ./runs { Run }
 
@@ -85,6 +86,42 @@ pub spec fn positions_rise(runs: [Run], size: Int) -> Bool {
   every j in 0..runs.size {
     runs[j].position + runs[j].size <= size
       and every i in 0..j { runs[i].position + runs[i].size <= runs[j].position }
+  }
+}
+
+// Whether another run has all of this one's cells, at the same positions.
+pub spec fn is_part(run: Run, whole: Run) -> Bool {
+  run.z == whole.z
+    and run.y == whole.y
+    and whole.x <= run.x
+    and run.x + run.size <= whole.x + whole.size
+    and run.position - whole.position == run.x - whole.x
+}
+
+// Whether the blocks pair these two positions.
+pub spec fn pairs(blocks: [Block], from: Int, to: Int) -> Bool {
+  any i in 0..blocks.size {
+    blocks[i].to <= to < blocks[i].to + blocks[i].size
+      and from - blocks[i].from == to - blocks[i].to
+  }
+}
+
+// Whether one block comes before another on both sides, and isn't adjacent to it on both.
+pub spec fn stands_before(a: Block, b: Block) -> Bool {
+  a.from + a.size <= b.from
+    and a.to + a.size <= b.to
+    and not (a.from + a.size == b.from and a.to + a.size == b.to)
+}
+
+pub spec fn are_joined(blocks: [Block]) -> Bool {
+  every j in 0..blocks.size {
+    blocks[j].size > 0 and every i in 0..j { stands_before(blocks[i], blocks[j]) }
+  }
+}
+
+pub spec fn stay_below(blocks: [Block], from: Int, to: Int) -> Bool {
+  every block in blocks {
+    block.from + block.size <= from and block.to + block.size <= to
   }
 }
 

@@ -2,7 +2,7 @@
 
 import ./blocks { Block, match_positions }
 import ./geometry { Offset }
-import ./meaning { are_ordered }
+import ./meaning { are_ordered, is_part, positions_rise }
 import ./runs { Run }
 import ./sets
 
@@ -57,7 +57,7 @@ pub fn Neighbors.get(self, position: Int, direction: Int) -> Size? {
 
 // Pairs each cell with the one that's `offset` away, if the whole box between the two is active.
 pub fn links(active: [Run], offset: Offset) -> List<Block> {
-  proved require are_ordered(active)
+  proved require are_ordered(active), positions_rise(active, 1 << 56)
 
   // A step to the next cell has nothing between its two ends.
   if offset.x.abs() + offset.y.abs() + offset.z.abs() <= 1 {
@@ -75,10 +75,16 @@ pub fn links(active: [Run], offset: Offset) -> List<Block> {
 // each axis in turn keeps those that have a whole box ahead of them.
 fn clear_ahead(take clear: List<Run>, step: Offset, count: Int) -> List<Run> {
   proved require are_ordered(clear)
-  claim are_ordered(result)
+  claim are_ordered(result),
+    every run in result {
+      any whole in old clear { is_part(run, whole) }
+    }
 
   for _ in 0..count {
-    invariant are_ordered(clear)
+    invariant are_ordered(clear),
+      every run in clear {
+        any whole in old clear { is_part(run, whole) }
+      }
 
     clear = sets.intersection(clear, clear, step)
   }

@@ -1,6 +1,7 @@
 // Carries value arrays from one layout to another.
 
 import ./blocks { Block }
+import ./meaning { are_joined, pairs, stay_below }
 import ./sizes { WrongSize, check_size }
 
 // Says where the surviving cells' values go when a mask changes. One plan serves every array that
@@ -12,20 +13,38 @@ pub type Plan {
   // They're in order in both layouts, and no two of them are adjacent in both.
   pub readonly copies: List<Block>,
 }
+  claim are_joined(@copies), stay_below(@copies, @old_size, @new_size)
 
 Plan is Equal
 
 pub fn new(old_size: Size, new_size: Size, take copies: List<Block>) -> Plan {
+  proved require are_joined(copies), stay_below(copies, old_size, new_size)
+
   Plan { old_size, new_size, copies }
 }
 
 // Returns an array for the new layout, in which each surviving cell has its old value, and each new
 // cell has `fresh`.
 pub fn Plan.carry<T: Copy>(self, values: [T], fresh: T) -> List<T> fails WrongSize {
+  claim fails == (values.size != @old_size)
+  claim if succeeds {
+    result.size == @new_size and has_copies(result, @copies, values)
+  }
+
+  claim if succeeds {
+    every to in 0..@new_size { is_written(@copies, to) or identical(result[to], fresh) }
+  }
+
   check_size(values.size, @old_size)
   var carried = List<T>()
   carried.reserve_exact(@new_size)
-  for block in @copies {
+  for at, block in @copies {
+    invariant carried.size == if at == 0 { 0 } else { @copies[at - 1].to + @copies[at - 1].size }
+    invariant has_copies(carried, @copies[..at], values)
+    invariant every to in 0..carried.size {
+      is_written(@copies, to) or identical(carried[to], fresh)
+    }
+
     carried.grow_to(block.to, fresh)
     carried.extend(values[block.from..block.from + block.size])
   }
@@ -37,9 +56,34 @@ pub fn Plan.carry<T: Copy>(self, values: [T], fresh: T) -> List<T> fails WrongSi
 // Copies the surviving cells' values into an array that already fits the new layout, and leaves the
 // new cells' values as they are.
 pub fn Plan.carry_into<T: Plain>(self, values: [T], edit carried: [T]) fails WrongSize {
+  claim fails == (values.size != @old_size or carried.size != @new_size)
+  claim if succeeds { has_copies(carried, @copies, values) }
+  claim every to in 0..carried.size {
+    (succeeds and is_written(@copies, to)) or identical(carried[to], (old carried)[to])
+  }
+
   check_size(values.size, @old_size)
   check_size(carried.size, @new_size)
-  for block in @copies {
+  for at, block in @copies {
+    invariant has_copies(carried, @copies[..at], values)
+    invariant every to in 0..carried.size {
+      is_written(@copies, to) or identical(carried[to], (old carried)[to])
+    }
+
     carried[block.to..block.to + block.size].copy_from(values[block.from..block.from + block.size])
   }
+}
+
+pub spec fn has_copies<T: Exact>(carried: [T], copies: [Block], values: [T]) -> Bool {
+  every block in copies {
+    block.to + block.size <= carried.size
+      and block.from + block.size <= values.size
+      and every to in block.to..block.to + block.size {
+        identical(carried[to], values[to - block.to + block.from])
+      }
+  }
+}
+
+pub spec fn is_written(copies: [Block], to: Int) -> Bool {
+  any block in copies { block.to <= to < block.to + block.size }
 }
