@@ -6,8 +6,8 @@ import ./src/blocks { is_match, match_positions }
 import ./src/directory { Directory }
 import ./src/geometry
 import ./src/meaning {
-  Point, are_inside, are_numbered, are_ordered, covers, in_box, in_run, index_in, inside_by_cells,
-  pairs, places, point_of, rows_in_order, stepped, stepped_back,
+  Point, are_inside, are_joined, stay_below, are_numbered, are_ordered, covers, in_box, in_run,
+  index_in, inside_by_cells, pairs, places, point_of, rows_in_order, stepped, stepped_back,
 }
 import ./src/neighbors
 import ./src/plan
@@ -208,12 +208,25 @@ pub fn Layout.unpack<T: Copy>(self, values: [T], inactive: T) -> List<T> fails W
 // only linked if every cell of the box between them is active, so a long step never jumps over an
 // inactive cell, and a diagonal one never cuts its corner.
 pub fn Layout.neighbors(self, offsets: [Offset]) -> Neighbors fails TooManyCells {
+  claim fails == (@size >= 1 << 32)
+  claim if succeeds {
+    result.offsets == offsets and result.columns.size == offsets.size
+  }
+
+  claim if succeeds {
+    every direction, offset in offsets { has_links(result.columns[direction], self, offset) }
+  }
+
   neighbors.tabulate(@size, offsets, offset => @links(offset))
 }
 
 // Returns one direction of a neighbor table as blocks, in which the neighbor of `from + k` is
 // `to + k`. They take far less memory than a column, and a loop over one reads values in order.
 pub fn Layout.links(self, offset: Offset) -> List<Block> {
+  claim neighbors.are_links(result, @runs, offset),
+    are_joined(result),
+    stay_below(result, @size, @size)
+
   if @shape.spans(offset) { neighbors.links(@runs, offset) } else { [] }
 }
 
@@ -351,6 +364,21 @@ pub spec fn is_plan(moves: Plan, before: Layout, after: Layout) -> Bool {
   moves.old_size == before.size and moves.new_size == after.size and every from: Size {
     every to: Size {
       pairs(moves.copies, from, to) == is_match(before.runs, after.runs, Offset {}, from, to)
+    }
+  }
+}
+
+// Whether a column leads from each cell to the one that's `offset` away if the box between them is
+// active, and otherwise nowhere.
+pub spec fn has_links(column: [u32], layout: Layout, offset: Offset) -> Bool {
+  column.size == layout.size and every point: Point {
+    every from in 0..column.size {
+      every to: Size {
+        if places(layout.runs, point, from) {
+          (column[from] != no_neighbor and column[from] == to)
+            == neighbors.is_link(layout.runs, point, offset, to)
+        }
+      }
     }
   }
 }

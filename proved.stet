@@ -2,7 +2,7 @@
 
 import ./maskgrid { Cell, Layout, Offset, Plan, Shape, is_plan }
 import ./src/blocks { match_by_points }
-import ./src/meaning { pairs, places, point_of }
+import ./src/meaning { Point, covers, is_between, is_clear, pairs, places, point_of, stepped }
 
 // Exactly the mask's active cells have a position.
 pub fn only_active_cells_have_positions(shape: Shape, mask: [Bool], cell: Cell) -> Bool {
@@ -73,4 +73,35 @@ pub fn both_ways_of_carrying_agree(plan: Plan, values: [Int], fresh: Int) -> Boo
   var carried = List.filled(plan.new_size, fresh)
   plan.carry_into(values, edit carried)
   carried == plan.carry(values, fresh)
+}
+
+// A table's link leads `offset` away, and any cell between its two ends is active.
+pub fn no_link_crosses_an_inactive_cell(
+  layout: Layout,
+  offsets: [Offset],
+  direction: Size,
+  from: Size,
+  crossed: Cell,
+) -> Bool {
+  require direction < offsets.size, from < layout.size
+  claim if succeeds { result }
+
+  to = layout.neighbors(offsets).get(from, direction) else return true
+  (a, b) = (layout.cell(from), layout.cell(to))
+  is_crossed = min(a.x, b.x) <= crossed.x <= max(a.x, b.x)
+    and min(a.y, b.y) <= crossed.y <= max(a.y, b.y)
+    and min(a.z, b.z) <= crossed.z <= max(a.z, b.z)
+  Offset { x: b.x - a.x, y: b.y - a.y, z: b.z - a.z } == offsets[direction]
+    and (layout.has(crossed) or not is_crossed)
+}
+
+// Two active cells that share a side are always linked.
+pub fn cells_that_share_a_side_are_linked(layout: Layout, from: Size, to: Size) -> Bool {
+  require from < layout.size, to < layout.size
+  claim if succeeds { result }
+
+  (a, b) = (layout.cell(from), layout.cell(to))
+  offset = Offset { x: b.x - a.x, y: b.y - a.y, z: b.z - a.z }
+  offset.x.abs() + offset.y.abs() + offset.z.abs() != 1
+    or layout.neighbors([offset]).get(from, 0) == to
 }

@@ -81,7 +81,7 @@ fn push_joined(edit blocks: List<Block>, block: Block) {
 }
 
 // The position just past the last run.
-spec fn end_of(runs: [Run]) -> Int {
+pub spec fn end_of(runs: [Run]) -> Int {
   last = runs.last() else return 0
   last.position + last.size
 }

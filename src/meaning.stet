@@ -90,12 +90,33 @@ pub spec fn positions_rise(runs: [Run], size: Int) -> Bool {
 }
 
 // Whether another run has all of this one's cells, at the same positions.
-pub spec fn is_part(run: Run, whole: Run) -> Bool {
+spec fn is_part(run: Run, whole: Run) -> Bool {
   run.z == whole.z
     and run.y == whole.y
     and whole.x <= run.x
     and run.x + run.size <= whole.x + whole.size
     and run.position - whole.position == run.x - whole.x
+}
+
+pub spec fn are_parts(parts: [Run], runs: [Run]) -> Bool {
+  every run in parts {
+    any whole in runs { is_part(run, whole) }
+  }
+}
+
+pub spec fn is_between(one_end: Int, value: Int, other_end: Int) -> Bool {
+  one_end <= value <= other_end or other_end <= value <= one_end
+}
+
+// Whether the runs cover the whole box from a point to the one that's `offset` away.
+pub spec fn is_clear(runs: [Run], point: Point, offset: Offset) -> Bool {
+  every other: Point {
+    if is_between(0, other.x - point.x, offset.x)
+        and is_between(0, other.y - point.y, offset.y)
+        and is_between(0, other.z - point.z, offset.z) {
+      covers(runs, other)
+    }
+  }
 }
 
 // Whether the blocks pair these two positions.

@@ -1,8 +1,11 @@
 // Finds each active cell's neighbors, and keeps them in tables.
 
-import ./blocks { Block, match_positions }
+import ./blocks { Block, end_of, is_match, match_positions }
 import ./geometry { Offset }
-import ./meaning { are_ordered, is_part, positions_rise }
+import ./meaning {
+  Point, are_joined, are_ordered, are_parts, covers, is_between, is_clear, pairs, places,
+  positions_rise, stay_below, stepped,
+}
 import ./runs { Run }
 import ./sets
 
@@ -37,8 +40,13 @@ pub fn tabulate(size: Size, offsets: [Offset], links_of: fn(Offset) -> List<Bloc
 }
 
 simd fn column(size: Size, links: [Block]) -> List<u32> {
+  proved require are_joined(links)
+  claim result.size == size, is_column(result, links)
+
   var targets = List.filled(size, no_neighbor)
-  for link in links {
+  for at, link in links {
+    invariant targets.size == size, is_column(targets, links[..at])
+
     if link.to + link.size > no_neighbor { panic("a link leads past the table's last position") }
     edit linked = targets[link.from..link.from + link.size]
     for along in 0..linked.size { linked[along] = u32(link.to + along) }
@@ -58,36 +66,116 @@ pub fn Neighbors.get(self, position: Int, direction: Int) -> Size? {
 // Pairs each cell with the one that's `offset` away, if the whole box between the two is active.
 pub fn links(active: [Run], offset: Offset) -> List<Block> {
   proved require are_ordered(active), positions_rise(active, 1 << 56)
+  claim are_joined(result), stay_below(result, end_of(active), end_of(active))
+  claim are_links(result, active, offset)
 
   // A step to the next cell has nothing between its two ends.
   if offset.x.abs() + offset.y.abs() + offset.z.abs() <= 1 {
+    prove every point: Point {
+      is_clear(active, point, offset)
+        == (covers(active, point) and covers(active, stepped(point, offset)))
+    } by {
+      one_step(active, point, offset)
+    }
+
+    proof links_of_parts(active, active, offset)
     return match_positions(active, active, offset)
   }
 
-  var clear = copy active
-  clear = clear_ahead(clear, Offset { x: offset.x.sign() }, offset.x.abs())
-  clear = clear_ahead(clear, Offset { y: offset.y.sign() }, offset.y.abs())
-  clear = clear_ahead(clear, Offset { z: offset.z.sign() }, offset.z.abs())
+  clear = clear_cells(active, offset)
+  proof links_of_parts(clear, active, offset)
   match_positions(clear, active, offset)
 }
 
-// Keeps the cells that can take `count` steps without leaving the list's cells. Doing this along
-// each axis in turn keeps those that have a whole box ahead of them.
-fn clear_ahead(take clear: List<Run>, step: Offset, count: Int) -> List<Run> {
-  proved require are_ordered(clear)
-  claim are_ordered(result),
-    every run in result {
-      any whole in old clear { is_part(run, whole) }
+// Keeps the cells whose whole box up to `offset` is active. The box is widened a layer at a time,
+// since a cell has a wider box if both it and the next cell have the narrower one.
+fn clear_cells(active: [Run], offset: Offset) -> List<Run> {
+  proved require are_ordered(active)
+  claim are_ordered(result), are_parts(result, active)
+  claim every point: Point { covers(result, point) == is_clear(active, point, offset) }
+
+  var clear = copy active, reached = Offset {}
+  while reached != offset {
+    invariant are_ordered(clear), are_parts(clear, active)
+    invariant is_between(0, reached.x, offset.x),
+      is_between(0, reached.y, offset.y),
+      is_between(0, reached.z, offset.z)
+    invariant every point: Point { covers(clear, point) == is_clear(active, point, reached) }
+    decreases (offset.x - reached.x).abs()
+      + (offset.y - reached.y).abs()
+      + (offset.z - reached.z).abs()
+
+    step = step_toward(reached, offset)
+    wider = Offset { x: reached.x + step.x, y: reached.y + step.y, z: reached.z + step.z }
+    prove every point: Point {
+      is_clear(active, point, wider)
+        == (is_clear(active, point, reached) and is_clear(active, stepped(point, step), reached))
     }
 
-  for _ in 0..count {
-    invariant are_ordered(clear),
-      every run in clear {
-        any whole in old clear { is_part(run, whole) }
-      }
-
     clear = sets.intersection(clear, clear, step)
+    reached = wider
   }
 
   clear
+}
+
+fn step_toward(reached: Offset, goal: Offset) -> Offset {
+  if reached.x != goal.x { return Offset { x: goal.x.sign() } }
+  if reached.y != goal.y { return Offset { y: goal.y.sign() } }
+  Offset { z: goal.z.sign() }
+}
+
+// Whether each cell is paired with the one that's `offset` away if the box between them is active,
+// and with nothing else.
+pub spec fn are_links(blocks: [Block], active: [Run], offset: Offset) -> Bool {
+  every point: Point {
+    every from: Size {
+      every to: Size {
+        if places(active, point, from) {
+          pairs(blocks, from, to) == is_link(active, point, offset, to)
+        }
+      }
+    }
+  }
+}
+
+// Whether a column has exactly the blocks' pairs.
+pub spec fn is_column(targets: [u32], blocks: [Block]) -> Bool {
+  every from in 0..targets.size {
+    every to: Size {
+      pairs(blocks, from, to) == (targets[from] != no_neighbor and targets[from] == to)
+    }
+  }
+}
+
+pub spec fn is_link(active: [Run], point: Point, offset: Offset, to: Int) -> Bool {
+  is_clear(active, point, offset) and places(active, stepped(point, offset), to)
+}
+
+proof fn one_step(active: [Run], point: Point, offset: Offset) {
+  require offset.x.abs() + offset.y.abs() + offset.z.abs() <= 1
+  claim is_clear(active, point, offset)
+    == (covers(active, point) and covers(active, stepped(point, offset)))
+}
+
+proof fn links_of_parts(clear: [Run], active: [Run], offset: Offset) {
+  require are_ordered(active),
+    positions_rise(active, 1 << 56),
+    are_ordered(clear),
+    are_parts(clear, active)
+  require every point: Point {
+    (covers(clear, point) and covers(active, stepped(point, offset)))
+      == is_clear(active, point, offset)
+  }
+
+  claim positions_rise(clear, 1 << 56)
+  claim every point: Point {
+    every from: Size {
+      every to: Size {
+        if places(active, point, from) {
+          is_match(clear, active, offset, from, to) == is_link(active, point, offset, to)
+        }
+      }
+    }
+  }
 }

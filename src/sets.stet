@@ -2,7 +2,7 @@
 
 import ./geometry { Offset, Shape }
 import ./meaning {
-  Point, are_inside, are_ordered, covers, in_run, is_part, precedes, positions_rise, precedes_by,
+  Point, are_inside, are_ordered, covers, in_run, are_parts, precedes, positions_rise, precedes_by,
   stepped, stepped_back, in_box,
 }
 import ./runs { Run }
@@ -65,9 +65,7 @@ spec fn can_add(merged: [Run], run: Run) -> Bool {
 pub fn intersection(left: [Run], right: [Run], offset: Offset = Offset {}) -> List<Run> {
   proved require are_ordered(left), are_ordered(right)
   claim are_ordered(result)
-  claim every run in result {
-    any whole in left { is_part(run, whole) }
-  }
+  claim are_parts(result, left)
 
   claim every point: Point {
     covers(result, point) == (covers(left, point) and covers(right, stepped(point, offset)))
@@ -76,9 +74,7 @@ pub fn intersection(left: [Run], right: [Run], offset: Offset = Offset {}) -> Li
   var kept = List<Run>(), i: Size = 0, j: Size = 0
   while i < left.size and j < right.size {
     invariant i <= left.size, j <= right.size, are_ordered(kept)
-    invariant every run in kept {
-      any whole in left { is_part(run, whole) }
-    }
+    invariant are_parts(kept, left)
 
     invariant every run in kept {
       (every a in i..left.size {
