@@ -93,7 +93,6 @@ fn Layout.from_runs(shape: Shape, take active: List<Run>) -> Layout {
 
   var size: Size = 0, indexes = List<Size>(), positions = List<Size>()
   for at, edit run in active {
-    invariant active.size == (old active).size, indexes.size == at, positions.size == at
     invariant every i in 0..active.size {
       active[i] == Run { ..(old active)[i], position: active[i].position }
     }
@@ -138,9 +137,6 @@ pub fn Layout.position(self, cell: Cell) -> Size? {
   index = @shape.index(cell)
   prove every i, run in @runs {
     in_run(run, point_of(cell)) == (@indexes.keys[i] <= index < @indexes.keys[i] + run.size)
-  } by {
-    if (run.z, run.y) < (cell.z, cell.y) { rows_in_order(@shape, run.y, run.z, cell.y, cell.z) }
-    if (run.z, run.y) > (cell.z, cell.y) { rows_in_order(@shape, cell.y, cell.z, run.y, run.z) }
   }
 
   at = @indexes.count_up_to(index) - 1
@@ -299,16 +295,7 @@ pub fn Layout.grow(self, offsets: [Offset]) -> Change {
   }
 
   var active = copy @runs
-  for at, offset in offsets {
-    invariant every point: Point {
-      covers(active, point) == is_grown(self, offsets[..at], point)
-    }
-
-    invariant are_ordered(active),
-      every point: Point {
-        if covers(active, point) { in_box(@shape, point) }
-      }
-
+  for offset in offsets {
     if @shape.spans(offset) {
       active = sets.union(active, sets.moved(@runs, offset, @shape))
     }
@@ -327,10 +314,6 @@ pub fn Layout.shrink(self, offsets: [Offset]) -> Change {
   var active = copy @runs
   for at, offset in offsets {
     invariant every point: Point { covers(active, point) == is_left(self, offsets[..at], point) }
-    invariant are_ordered(active),
-      every point: Point {
-        if covers(active, point) { in_box(@shape, point) }
-      }
 
     active = if @shape.spans(offset) { sets.intersection(active, @runs, offset) } else { [] }
   }

@@ -51,10 +51,7 @@ pub fn a_change_keeps_values(
     match_by_points(before.runs, after.runs, Offset {}, point_of(cell), from, to)
   }
 
-  if before.position(cell) is some(from) {
-    prove pairs(plan.copies, from, to)
-    return carried[to] == values[from]
-  }
+  if before.position(cell) is some(from) { return carried[to] == values[from] }
 
   prove every block in plan.copies { not (block.to <= to < block.to + block.size) } by {
     prove if block.to <= to < block.to + block.size {

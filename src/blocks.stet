@@ -23,8 +23,6 @@ pub fn match_positions(sources: [Run], targets: [Run], offset: Offset = Offset {
 
   var blocks = List<Block>(), i: Size = 0, j: Size = 0
   while i < sources.size and j < targets.size {
-    invariant i <= sources.size, j <= targets.size, are_joined(blocks)
-    invariant stay_below(blocks, end_of(sources), end_of(targets))
     invariant every a in i..sources.size {
       every b in j..targets.size {
         if sources[a].z + offset.z == targets[b].z and sources[a].y + offset.y == targets[b].y {

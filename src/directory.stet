@@ -26,7 +26,6 @@ pub fn Directory.new(take keys: List<Size>, limit: Size) -> Directory {
     invariant starts_buckets(bucket_starts, keys, shift)
     invariant every i in 0..at { keys[i] >> shift < bucket_starts.size }
 
-    prove every i in at..keys.size { key >> shift <= keys[i] >> shift }
     bucket_starts.grow_to((key >> shift) + 1, at)
   }
 

@@ -158,9 +158,7 @@ pub proof fn inside_by_cells(runs: [Run], shape: Shape) {
   prove every i in 0..runs.size { is_inside(runs[i], shape) } by {
     run = runs[i]
     prove in_run(run, Point { x: run.x, y: run.y, z: run.z })
-    prove covers(runs, Point { x: run.x, y: run.y, z: run.z })
     prove in_run(run, Point { x: run.x + run.size - 1, y: run.y, z: run.z })
-    prove covers(runs, Point { x: run.x + run.size - 1, y: run.y, z: run.z })
   }
 }
 

@@ -44,9 +44,7 @@ simd fn column(size: Size, links: [Block]) -> List<u32> {
   claim result.size == size, is_column(result, links)
 
   var targets = List.filled(size, no_neighbor)
-  for at, link in links {
-    invariant targets.size == size, is_column(targets, links[..at])
-
+  for link in links {
     if link.to + link.size > no_neighbor { panic("a link leads past the table's last position") }
     edit linked = targets[link.from..link.from + link.size]
     for along in 0..linked.size { linked[along] = u32(link.to + along) }
@@ -71,19 +69,10 @@ pub fn links(active: [Run], offset: Offset) -> List<Block> {
 
   // A step to the next cell has nothing between its two ends.
   if offset.x.abs() + offset.y.abs() + offset.z.abs() <= 1 {
-    prove every point: Point {
-      is_clear(active, point, offset)
-        == (covers(active, point) and covers(active, stepped(point, offset)))
-    } by {
-      one_step(active, point, offset)
-    }
-
-    proof links_of_parts(active, active, offset)
     return match_positions(active, active, offset)
   }
 
   clear = clear_cells(active, offset)
-  proof links_of_parts(clear, active, offset)
   match_positions(clear, active, offset)
 }
 
@@ -96,7 +85,6 @@ fn clear_cells(active: [Run], offset: Offset) -> List<Run> {
 
   var clear = copy active, reached = Offset {}
   while reached != offset {
-    invariant are_ordered(clear), are_parts(clear, active)
     invariant is_between(0, reached.x, offset.x),
       is_between(0, reached.y, offset.y),
       is_between(0, reached.z, offset.z)
@@ -150,32 +138,4 @@ pub spec fn is_column(targets: [u32], blocks: [Block]) -> Bool {
 
 pub spec fn is_link(active: [Run], point: Point, offset: Offset, to: Int) -> Bool {
   is_clear(active, point, offset) and places(active, stepped(point, offset), to)
-}
-
-proof fn one_step(active: [Run], point: Point, offset: Offset) {
-  require offset.x.abs() + offset.y.abs() + offset.z.abs() <= 1
-  claim is_clear(active, point, offset)
-    == (covers(active, point) and covers(active, stepped(point, offset)))
-}
-
-proof fn links_of_parts(clear: [Run], active: [Run], offset: Offset) {
-  require are_ordered(active),
-    positions_rise(active, 1 << 56),
-    are_ordered(clear),
-    are_parts(clear, active)
-  require every point: Point {
-    (covers(clear, point) and covers(active, stepped(point, offset)))
-      == is_clear(active, point, offset)
-  }
-
-  claim positions_rise(clear, 1 << 56)
-  claim every point: Point {
-    every from: Size {
-      every to: Size {
-        if places(active, point, from) {
-          is_match(clear, active, offset, from, to) == is_link(active, point, offset, to)
-        }
-      }
-    }
-  }
 }

@@ -40,10 +40,6 @@ pub fn Plan.carry<T: Copy>(self, values: [T], fresh: T) -> List<T> fails WrongSi
   carried.reserve_exact(@new_size)
   for at, block in @copies {
     invariant carried.size == if at == 0 { 0 } else { @copies[at - 1].to + @copies[at - 1].size }
-    invariant has_copies(carried, @copies[..at], values)
-    invariant every to in 0..carried.size {
-      is_written(@copies, to) or identical(carried[to], fresh)
-    }
 
     carried.grow_to(block.to, fresh)
     carried.extend(values[block.from..block.from + block.size])

@@ -17,7 +17,6 @@ pub fn union(left: [Run], right: [Run]) -> List<Run> {
 
   var merged = List<Run>(), i: Size = 0, j: Size = 0
   while i < left.size or j < right.size {
-    invariant i <= left.size, j <= right.size, are_ordered(merged)
     invariant i == left.size or can_add(merged, left[i])
     invariant j == right.size or can_add(merged, right[j])
     invariant every point: Point {
@@ -73,9 +72,6 @@ pub fn intersection(left: [Run], right: [Run], offset: Offset = Offset {}) -> Li
 
   var kept = List<Run>(), i: Size = 0, j: Size = 0
   while i < left.size and j < right.size {
-    invariant i <= left.size, j <= right.size, are_ordered(kept)
-    invariant are_parts(kept, left)
-
     invariant every run in kept {
       (every a in i..left.size {
         every b in j..right.size { precedes(run, left[a]) or precedes_by(run, offset, right[b]) }
@@ -106,15 +102,6 @@ pub fn difference(left: [Run], right: [Run]) -> List<Run> {
 
   var kept = List<Run>(), j: Size = 0
   for i, run in left {
-    invariant j <= right.size, are_ordered(kept)
-    invariant every a in i..left.size {
-      every done in kept { precedes(done, left[a]) }
-    }
-
-    invariant every a in i..left.size {
-      every b in 0..j { precedes(right[b], left[a]) }
-    }
-
     invariant every point: Point {
       covers(kept, point) == (covers(left[..i], point) and not covers(right, point))
     }
