@@ -6,8 +6,8 @@ import ./src/blocks { is_match, match_positions }
 import ./src/directory { Directory }
 import ./src/geometry
 import ./src/meaning {
-  Point, are_inside, are_joined, stay_below, are_numbered, are_ordered, covers, in_box, in_run,
-  index_in, inside_by_cells, pairs, places, point_of, rows_in_order, stepped, stepped_back,
+  Point, are_inside, are_joined, are_numbered, are_ordered, covers, in_box, in_run, index_in,
+  inside_by_cells, pairs, places, point_of, rows_in_order, stay_below, stepped, stepped_back,
 }
 import ./src/neighbors
 import ./src/plan
@@ -217,7 +217,7 @@ pub fn Layout.neighbors(self, offsets: [Offset]) -> Neighbors fails TooManyCells
 }
 
 // Returns one direction of a neighbor table as blocks, in which the neighbor of `from + k` is
-// `to + k`. They take far less memory than a column, and a loop over one reads values in order.
+// `to + k`. With long runs they take far less memory than a column, and loops over them vectorize.
 pub fn Layout.links(self, offset: Offset) -> List<Block> {
   claim neighbors.are_links(result, @runs, offset),
     are_joined(result),
@@ -290,6 +290,7 @@ pub fn Layout.difference(self, other: Layout) -> Change fails DifferentShapes {
 
 // Adds each cell of the box that one of the offsets leads to from an active cell.
 pub fn Layout.grow(self, offsets: [Offset]) -> Change {
+  claim is_plan(result.plan, self, result.layout)
   claim every point: Point {
     covers(result.layout.runs, point) == is_grown(self, offsets, point)
   }
@@ -307,6 +308,7 @@ pub fn Layout.grow(self, offsets: [Offset]) -> Change {
 // Keeps only the cells from which every offset leads to an active cell. There are none outside the
 // box, so a mask shrinks from the box's edges too.
 pub fn Layout.shrink(self, offsets: [Offset]) -> Change {
+  claim is_plan(result.plan, self, result.layout)
   claim every point: Point {
     covers(result.layout.runs, point) == is_left(self, offsets, point)
   }

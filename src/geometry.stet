@@ -55,6 +55,7 @@ pub fn Shape.index(self, cell: Cell) -> Size {
   require @has(cell)
   claim never panics
   claim result < @width * @height * @depth
+  claim result == cell.x + cell.y * @width + cell.z * @width * @height
 
   (cell.z * @height + cell.y) * @width + cell.x
 }

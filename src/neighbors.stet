@@ -1,6 +1,6 @@
 // Finds each active cell's neighbors, and keeps them in tables.
 
-import ./blocks { Block, end_of, is_match, match_positions }
+import ./blocks { Block, end_of, match_positions }
 import ./geometry { Offset }
 import ./meaning {
   Point, are_joined, are_ordered, are_parts, covers, is_between, is_clear, pairs, places,
@@ -45,6 +45,7 @@ simd fn column(size: Size, links: [Block]) -> List<u32> {
 
   var targets = List.filled(size, no_neighbor)
   for link in links {
+    // Testing this once for the block lets the loop below be vectorized.
     if link.to + link.size > no_neighbor { panic("a link leads past the table's last position") }
     edit linked = targets[link.from..link.from + link.size]
     for along in 0..linked.size { linked[along] = u32(link.to + along) }
