@@ -16,3 +16,11 @@
 4. A change of mask keeps each surviving cell's value, and gives no cell another cell's value.
 5. A plan joins copies that are adjacent in both layouts.
 6. An array of the wrong size is refused, and nothing is changed.
+
+## Other rules
+- A changed mask has the box of the one that it came from, and may have no active cells.
+- `grow` and `shrink` only look at where each offset lands, so unlike a link, a long offset does
+  reach past inactive cells.
+- The offset of (0, 0, 0) links each cell to itself, and one that's larger than the box links nothing.
+- A flat grid is a box with a depth of 1, so shrinking it by a 3D list of offsets leaves nothing.
+- A run never continues into the next row, though a plan's copy may.
