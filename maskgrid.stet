@@ -137,6 +137,10 @@ pub fn Layout.position(self, cell: Cell) -> Size? {
   index = @shape.index(cell)
   prove every i, run in @runs {
     in_run(run, point_of(cell)) == (@indexes.keys[i] <= index < @indexes.keys[i] + run.size)
+  } by {
+    // A run in another row lies wholly before or after this cell's row in the box.
+    if (run.z, run.y) < (cell.z, cell.y) { rows_in_order(@shape, run.y, run.z, cell.y, cell.z) }
+    if (run.z, run.y) > (cell.z, cell.y) { rows_in_order(@shape, cell.y, cell.z, run.y, run.z) }
   }
 
   at = @indexes.count_up_to(index) - 1
