@@ -3,6 +3,7 @@
 pub module
 
 import ./src/blocks { is_match, match_positions }
+import ./src/copying
 import ./src/directory { Directory }
 import ./src/geometry
 import ./src/meaning {
@@ -180,12 +181,13 @@ pub fn Layout.filled_by<T, E>(self, value_of: fn(Cell) -> T fails E) -> List<T> 
 // Picks the active cells' values out of an array of the whole box, in the order of `Shape.index`.
 pub fn Layout.pack<T: Copy>(self, whole: [T]) -> List<T> fails WrongSize {
   check_size(whole.size, @shape.cell_count())
-  var values = List<T>()
-  values.reserve_exact(@size)
-  for run in @runs {
-    start = @shape.index(run.cell(0))
-    values.extend(whole[start..start + run.size])
-  }
+  var values = copying.filled(@size, whole[0])
+  copying.copy_blocks(
+    @runs,
+    run => Block { from: @shape.index(run.cell(0)), to: run.position, size: run.size },
+    whole,
+    edit values,
+  )
 
   values
 }
@@ -193,14 +195,14 @@ pub fn Layout.pack<T: Copy>(self, whole: [T]) -> List<T> fails WrongSize {
 // Spreads a value array over the whole box, with `inactive` in the cells that have no value.
 pub fn Layout.unpack<T: Copy>(self, values: [T], inactive: T) -> List<T> fails WrongSize {
   check_size(values.size, @size)
-  var whole = List<T>()
-  whole.reserve_exact(@shape.cell_count())
-  for run in @runs {
-    whole.grow_to(@shape.index(run.cell(0)), inactive)
-    whole.extend(values[run.position..run.position + run.size])
-  }
+  var whole = copying.filled(@shape.cell_count(), inactive)
+  copying.copy_blocks(
+    @runs,
+    run => Block { from: run.position, to: @shape.index(run.cell(0)), size: run.size },
+    values,
+    edit whole,
+  )
 
-  whole.grow_to(@shape.cell_count(), inactive)
   whole
 }
 

@@ -1,6 +1,7 @@
 // Carries value arrays from one layout to another.
 
 import ./blocks { Block }
+import ./copying
 import ./meaning { are_joined, pairs, stay_below }
 import ./sizes { WrongSize, check_size }
 
@@ -26,48 +27,33 @@ pub fn new(old_size: Size, new_size: Size, take copies: List<Block>) -> Plan {
 // Returns an array for the new layout, in which each surviving cell has its old value, and each new
 // cell has `fresh`.
 pub fn Plan.carry<T: Copy>(self, values: [T], fresh: T) -> List<T> fails WrongSize {
-  claim fails == (values.size != @old_size)
-  claim if succeeds {
+  tested claim fails == (values.size != @old_size)
+  tested claim if succeeds {
     result.size == @new_size and has_copies(result, @copies, values)
   }
 
-  claim if succeeds {
+  tested claim if succeeds {
     every to in 0..@new_size { is_written(@copies, to) or identical(result[to], fresh) }
   }
 
   check_size(values.size, @old_size)
-  var carried = List<T>()
-  carried.reserve_exact(@new_size)
-  for at, block in @copies {
-    invariant carried.size == if at == 0 { 0 } else { @copies[at - 1].to + @copies[at - 1].size }
-
-    carried.grow_to(block.to, fresh)
-    carried.extend(values[block.from..block.from + block.size])
-  }
-
-  carried.grow_to(@new_size, fresh)
+  var carried = copying.filled(@new_size, fresh)
+  copying.copy_blocks(@copies, block => block, values, edit carried)
   carried
 }
 
 // Copies the surviving cells' values into an array that already fits the new layout, and leaves the
 // new cells' values as they are.
 pub fn Plan.carry_into<T: Plain>(self, values: [T], edit carried: [T]) fails WrongSize {
-  claim fails == (values.size != @old_size or carried.size != @new_size)
-  claim if succeeds { has_copies(carried, @copies, values) }
-  claim every to in 0..carried.size {
+  tested claim fails == (values.size != @old_size or carried.size != @new_size)
+  tested claim if succeeds { has_copies(carried, @copies, values) }
+  tested claim every to in 0..carried.size {
     (succeeds and is_written(@copies, to)) or identical(carried[to], (old carried)[to])
   }
 
   check_size(values.size, @old_size)
   check_size(carried.size, @new_size)
-  for at, block in @copies {
-    invariant has_copies(carried, @copies[..at], values)
-    invariant every to in 0..carried.size {
-      is_written(@copies, to) or identical(carried[to], (old carried)[to])
-    }
-
-    carried[block.to..block.to + block.size].copy_from(values[block.from..block.from + block.size])
-  }
+  copying.copy_blocks(@copies, block => block, values, edit carried)
 }
 
 pub spec fn has_copies<T: Exact>(carried: [T], copies: [Block], values: [T]) -> Bool {

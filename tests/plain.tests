@@ -1,0 +1,76 @@
+// A plain version of the package, which visits every cell of the box. Unlike the model, it's quick
+// enough for masks that are split among cores.
+
+import maskgrid { Block, Cell, Layout, Plan, Shape }
+import random
+import ./model { box_cells }
+
+// `positions` has an item for each cell of the box, and `cells` has one for each position.
+pub data Grid { shape: Shape, positions: List<Int?>, cells: List<Cell> }
+
+pub fn grid_where(shape: Shape, is_active: fn(Cell) -> Bool) -> Grid {
+  var positions = List<Int?>(), cells = List<Cell>()
+  for cell in box_cells(shape) {
+    if is_active(cell) {
+      positions.push(cells.size)
+      cells.push(cell)
+    } else {
+      positions.push(none)
+    }
+  }
+
+  Grid { shape, positions, cells }
+}
+
+pub fn Grid.position(self, cell: Cell) -> Int? {
+  if @shape.has(cell) { @positions[@shape.index(cell)] } else { none }
+}
+
+pub fn Grid.has(self, cell: Cell) -> Bool { @position(cell) is not none }
+
+pub fn Grid.layout(self) -> Layout {
+  Layout.from_mask(@shape, @positions.map(position => position is not none))
+}
+
+// Makes a mask of active and inactive stretches, which go on through the ends of rows. Their
+// lengths are of every order of magnitude up to 2^`scale`.
+pub fn streaked(shape: Shape, scale: Int, seed: Int) -> Grid {
+  var rng = random.new(seed), is_active = rng.below(2) == 0, left = 0
+  grid_where(shape, _ => {
+    if left == 0 {
+      (is_active, left) = (not is_active, 1 + rng.below(1 << rng.below(scale + 1)))
+    }
+
+    left -= 1
+    is_active
+  })
+}
+
+// Boxes that are split among cores, with rows that are shorter and longer than a core's share.
+pub fn large_shapes() -> List<Shape> {
+  [Shape(64, 48, 48), Shape(67, 45, 47), Shape(3, 7, 6500), Shape(1, 140_000), Shape(70_001, 2)]
+}
+
+// Checks a plan against one that's made a cell at a time, and then carries an array by it.
+pub fn expect_plan(plan: Plan, before: Grid, after: Grid) {
+  var copies = List<Block>(), expected = List<Int>()
+  for to, cell in after.cells {
+    expected.push(before.position(cell) else -1)
+    from = before.position(cell) else continue
+    if from > 0 and to > 0 and expected[to - 1] == from - 1 {
+      copies[copies.size - 1].size += 1
+    } else {
+      copies.push(Block { from, to, size: 1 })
+    }
+  }
+
+  expect plan.copies == copies
+  expect plan.old_size == before.cells.size and plan.new_size == after.cells.size
+
+  values = List.filled_by(before.cells.size, position => position)
+  expect plan.carry(values, -1) == expected
+
+  var carried = List.filled(after.cells.size, -1)
+  plan.carry_into(values, edit carried)
+  expect carried == expected
+}
