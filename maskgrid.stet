@@ -2,9 +2,10 @@
 
 pub module
 
+import ./src/bitmap { Bitmap }
 import ./src/blocks { is_match, match_positions }
 import ./src/copying
-import ./src/directory { Directory }
+import ./src/dense { Dense }
 import ./src/geometry
 import ./src/meaning {
   Point, are_inside, are_joined, are_numbered, are_ordered, covers, in_box, in_run, index_in,
@@ -15,6 +16,7 @@ import ./src/plan
 import ./src/runs
 import ./src/sets
 import ./src/sizes { check_size }
+import ./src/sparse { Sparse }
 import ./src/stencils
 
 pub type Cell = geometry.Cell
@@ -44,25 +46,21 @@ pub type Layout {
   pub readonly shape: Shape,
   pub readonly size: Size,  // The number of active cells.
   pub readonly runs: List<Run>,
-  indexes: Directory,    // Where each run starts in the whole box.
-  positions: Directory,  // Where each run starts in a value array, and then the array's size.
+  lookup: Lookup,
 }
-  claim are_ordered(@runs), are_inside(@runs, @shape), are_numbered(@runs, @size)
-  claim @indexes.keys.size == @runs.size,
-    @positions.keys.size == @runs.size + 1,
-    @positions.keys[@runs.size] == @size
-  claim @indexes.limit == @shape.width * @shape.height * @shape.depth, @positions.limit == @size
-  claim every i, run in @runs {
-    @indexes.keys[i] == index_in(@shape, run.x, run.y, run.z) and @positions.keys[i] == run.position
-  }
+  claim if @lookup is :sparse(found) { found.finds(@shape, @runs, @size) }
+  tested claim if @lookup is :dense(found) { found.finds(@shape, @runs, @size) }
+
+// The mask alone decides which of these it gets, so equal masks have equal layouts.
+type Lookup = dense(Dense) | sparse(Sparse)
 
 Layout is Equal
 
 // Makes a layout from a mask of the whole box, in the order of `Shape.index`.
 pub fn Layout.from_mask(shape: Shape, mask: [Bool]) -> Layout fails WrongSize {
-  claim fails == (mask.size != shape.width * shape.height * shape.depth)
-  claim if succeeds { result.shape == shape }
-  claim if succeeds {
+  tested claim fails == (mask.size != shape.width * shape.height * shape.depth)
+  tested claim if succeeds { result.shape == shape }
+  tested claim if succeeds {
     every cell: Cell {
       covers(result.runs, point_of(cell))
         == (in_box(shape, point_of(cell))
@@ -71,85 +69,76 @@ pub fn Layout.from_mask(shape: Shape, mask: [Bool]) -> Layout fails WrongSize {
   }
 
   check_size(mask.size, shape.cell_count())
-  Layout.from_test(shape, cell => mask[shape.index(cell)])
+  if dense.can_hold(shape) { return Layout.from_bitmap(shape, Bitmap.from_bools(mask)) }
+  Layout.from_runs(shape, runs.scan(shape, cell => mask[shape.index(cell)]))
 }
 
 // Makes a layout of the cells that pass a test, which is called once for each, in reading order.
 pub fn Layout.from_test<E>(shape: Shape, is_active: fn(Cell) -> Bool fails E) -> Layout fails E {
-  claim if succeeds { result.shape == shape }
-  claim if succeeds {
+  tested claim if succeeds { result.shape == shape }
+  tested claim if succeeds {
     every cell: Cell {
       covers(result.runs, point_of(cell)) == (in_box(shape, point_of(cell)) and is_active(cell))
     }
   }
 
+  // A larger box may be nearly empty, and then its bitmap would take far more memory than its runs.
+  if shape.cell_count() <= 1 << 28 {
+    return Layout.from_bitmap(shape, dense.scan(shape, is_active))
+  }
+
   Layout.from_runs(shape, runs.scan(shape, is_active))
+}
+
+fn Layout.from_bitmap(shape: Shape, take cells: Bitmap) -> Layout {
+  require cells.size == shape.cell_count()
+
+  size = cells.count()
+  (active, lookup) = dense.number(shape, cells)
+  if lookup is some(found) {
+    return Layout { shape, size, runs: active, lookup: :dense(found) }
+  }
+
+  runs.check(active, shape, size)
+  Layout.sparse(shape, active)
 }
 
 // Numbers the runs afresh, whatever positions they came with.
 fn Layout.from_runs(shape: Shape, take active: List<Run>) -> Layout {
   proved require are_ordered(active), are_inside(active, shape)
+  tested claim result.shape == shape
+  tested claim every point: Point { covers(result.runs, point) == covers(old active, point) }
+
+  if dense.suits(shape, active.size) {
+    return Layout.from_bitmap(shape, dense.paint(shape, active))
+  }
+
+  Layout.sparse(shape, active)
+}
+
+fn Layout.sparse(shape: Shape, take active: List<Run>) -> Layout {
+  proved require are_ordered(active), are_inside(active, shape)
   claim result.shape == shape
   claim every point: Point { covers(result.runs, point) == covers(old active, point) }
 
-  var size: Size = 0, indexes = List<Size>(), positions = List<Size>()
-  for at, edit run in active {
-    invariant every i in 0..active.size {
-      active[i] == Run { ..(old active)[i], position: active[i].position }
-    }
-
-    invariant are_numbered(active[..at], size)
-    invariant every i in 0..at {
-      indexes[i] == index_in(shape, active[i].x, active[i].y, active[i].z)
-        and positions[i] == active[i].position
-    }
-
-    run.position = size
-    indexes.push(shape.index(run.cell(0)))
-    positions.push(size)
-    size += run.size
-  }
-
-  prove every j in 0..active.size {
-    every i in 0..j { indexes[i] <= indexes[j] }
-  } by {
-    if not active[i].shares_row(active[j]) {
-      rows_in_order(shape, active[i].y, active[i].z, active[j].y, active[j].z)
-    }
-  }
-
-  positions.push(size)
-  Layout {
-    shape,
-    size,
-    runs: active,
-    indexes: Directory(indexes, shape.cell_count()),
-    positions: Directory(positions, size),
-  }
+  (found, size) = sparse.number(shape, edit active)
+  Layout { shape, size, runs: active, lookup: :sparse(found) }
 }
 
 // Returns a cell's packed position, or none if it's inactive or outside the box.
 pub fn Layout.position(self, cell: Cell) -> Size? {
-  claim never panics
-  claim (result is not none) == covers(@runs, point_of(cell))
-  claim if result is some(position) { position < @size and places(@runs, point_of(cell), position) }
+  tested claim never panics
+  tested claim (result is not none) == covers(@runs, point_of(cell))
+  tested claim if result is some(position) {
+    position < @size and places(@runs, point_of(cell), position)
+  }
 
   if not @shape.has(cell) { return none }
   index = @shape.index(cell)
-  prove every i, run in @runs {
-    in_run(run, point_of(cell)) == (@indexes.keys[i] <= index < @indexes.keys[i] + run.size)
-  } by {
-    // A run in another row lies wholly before or after this cell's row in the box.
-    if (run.z, run.y) < (cell.z, cell.y) { rows_in_order(@shape, run.y, run.z, cell.y, cell.z) }
-    if (run.z, run.y) > (cell.z, cell.y) { rows_in_order(@shape, cell.y, cell.z, run.y, run.z) }
+  match @lookup {
+    :dense(found) => found.position(index)
+    :sparse(found) => found.position(index)
   }
-
-  at = @indexes.count_up_to(index) - 1
-  if at < 0 { return none }
-
-  // The directories' keys take a fraction of the cache that the runs do.
-  position = @positions.keys[at] + (index - @indexes.keys[at])
-  if position < @positions.keys[at + 1] { position } else { none }
 }
 
 pub fn Layout.has(self, cell: Cell) -> Bool { @position(cell) is not none }
@@ -157,11 +146,13 @@ pub fn Layout.has(self, cell: Cell) -> Bool { @position(cell) is not none }
 // Returns the cell at a packed position.
 pub fn Layout.cell(self, position: Int) -> Cell {
   require 0 <= position < @size
-  claim never panics
-  claim places(@runs, point_of(result), position)
+  tested claim never panics
+  tested claim places(@runs, point_of(result), position)
 
-  run = @runs[@positions.count_up_to(position) - 1]
-  run.cell(position - run.position)
+  match @lookup {
+    :dense(found) => found.cell(position)
+    :sparse(found) => found.cell(@runs, position)
+  }
 }
 
 // Makes a value array in which every active cell has the same value.
@@ -210,12 +201,12 @@ pub fn Layout.unpack<T: Copy>(self, values: [T], inactive: T) -> List<T> fails W
 // only linked if every cell of the box between them is active, so a long step never jumps over an
 // inactive cell, and a diagonal one never cuts its corner.
 pub fn Layout.neighbors(self, offsets: [Offset]) -> Neighbors fails TooManyCells {
-  claim fails == (@size >= 1 << 32)
-  claim if succeeds {
+  tested claim fails == (@size >= 1 << 32)
+  tested claim if succeeds {
     result.offsets == offsets and result.columns.size == offsets.size
   }
 
-  claim if succeeds {
+  tested claim if succeeds {
     every direction, offset in offsets { has_links(result.columns[direction], self, offset) }
   }
 
@@ -225,7 +216,7 @@ pub fn Layout.neighbors(self, offsets: [Offset]) -> Neighbors fails TooManyCells
 // Returns one direction of a neighbor table as blocks, in which the neighbor of `from + k` is
 // `to + k`. With long runs they take far less memory than a column, and loops over them vectorize.
 pub fn Layout.links(self, offset: Offset) -> List<Block> {
-  claim neighbors.are_links(result, @runs, offset),
+  tested claim neighbors.are_links(result, @runs, offset),
     are_joined(result),
     stay_below(result, @size, @size)
 
@@ -235,7 +226,7 @@ pub fn Layout.links(self, offset: Offset) -> List<Block> {
 // Plans a move to any other layout. A cell survives if both have its coordinates, so their boxes
 // may differ.
 pub fn Layout.plan_to(self, target: Layout) -> Plan {
-  claim is_plan(result, self, target)
+  tested claim is_plan(result, self, target)
 
   plan.new(@size, target.size, match_positions(@runs, target.runs))
 }
@@ -253,9 +244,9 @@ DifferentShapes is Shown {
 
 // Grows the mask by another's cells.
 pub fn Layout.union(self, other: Layout) -> Change fails DifferentShapes {
-  claim fails == (@shape != other.shape)
-  claim if succeeds { is_plan(result.plan, self, result.layout) }
-  claim if succeeds {
+  tested claim fails == (@shape != other.shape)
+  tested claim if succeeds { is_plan(result.plan, self, result.layout) }
+  tested claim if succeeds {
     every point: Point {
       covers(result.layout.runs, point) == (covers(@runs, point) or covers(other.runs, point))
     }
@@ -268,9 +259,9 @@ pub fn Layout.union(self, other: Layout) -> Change fails DifferentShapes {
 // Keeps the cells that the other mask has too. To carry the other's arrays as well, use
 // `other.plan_to(change.layout)`.
 pub fn Layout.intersection(self, other: Layout) -> Change fails DifferentShapes {
-  claim fails == (@shape != other.shape)
-  claim if succeeds { is_plan(result.plan, self, result.layout) }
-  claim if succeeds {
+  tested claim fails == (@shape != other.shape)
+  tested claim if succeeds { is_plan(result.plan, self, result.layout) }
+  tested claim if succeeds {
     every point: Point {
       covers(result.layout.runs, point) == (covers(@runs, point) and covers(other.runs, point))
     }
@@ -282,9 +273,9 @@ pub fn Layout.intersection(self, other: Layout) -> Change fails DifferentShapes 
 
 // Shrinks the mask by another's cells.
 pub fn Layout.difference(self, other: Layout) -> Change fails DifferentShapes {
-  claim fails == (@shape != other.shape)
-  claim if succeeds { is_plan(result.plan, self, result.layout) }
-  claim if succeeds {
+  tested claim fails == (@shape != other.shape)
+  tested claim if succeeds { is_plan(result.plan, self, result.layout) }
+  tested claim if succeeds {
     every point: Point {
       covers(result.layout.runs, point) == (covers(@runs, point) and not covers(other.runs, point))
     }
@@ -296,8 +287,8 @@ pub fn Layout.difference(self, other: Layout) -> Change fails DifferentShapes {
 
 // Adds each cell of the box that one of the offsets leads to from an active cell.
 pub fn Layout.grow(self, offsets: [Offset]) -> Change {
-  claim is_plan(result.plan, self, result.layout)
-  claim every point: Point {
+  tested claim is_plan(result.plan, self, result.layout)
+  tested claim every point: Point {
     covers(result.layout.runs, point) == is_grown(self, offsets, point)
   }
 
@@ -314,8 +305,8 @@ pub fn Layout.grow(self, offsets: [Offset]) -> Change {
 // Keeps only the cells from which every offset leads to an active cell. There are none outside the
 // box, so a mask shrinks from the box's edges too.
 pub fn Layout.shrink(self, offsets: [Offset]) -> Change {
-  claim is_plan(result.plan, self, result.layout)
-  claim every point: Point {
+  tested claim is_plan(result.plan, self, result.layout)
+  tested claim every point: Point {
     covers(result.layout.runs, point) == is_left(self, offsets, point)
   }
 
@@ -339,11 +330,11 @@ fn Layout.change_to(self, take active: List<Run>) -> Change {
       if covers(active, point) { in_box(@shape, point) }
     }
 
-  claim every point: Point {
+  tested claim every point: Point {
     covers(result.layout.runs, point) == covers(old active, point)
   }
 
-  claim is_plan(result.plan, self, result.layout)
+  tested claim is_plan(result.plan, self, result.layout)
 
   proof inside_by_cells(active, @shape)
   layout = Layout.from_runs(@shape, active)

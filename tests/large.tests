@@ -1,7 +1,26 @@
 // Compares the package with its plain version, on masks that are split among cores.
 
-import maskgrid { Shape }
-import ./plain { expect_plan, grid_where, large_shapes, streaked }
+import maskgrid { Layout, Shape }
+import ./plain { Streaks, expect_layout, expect_plan, grid_where, large_shapes, specks, streaked }
+
+test "layouts agree with the plain version" (streaks: Streaks) {
+  grid = streaks.grid()
+  expect_layout(Layout.from_test(grid.shape, cell => grid.has(cell)), grid)
+}
+
+test "large layouts agree with the plain version" {
+  shape = each(large_shapes())
+  for grid in [streaked(shape, 4, seed: 1), streaked(shape, 18, seed: 2), specks(shape, seed: 3)] {
+    expect_layout(Layout.from_test(shape, cell => grid.has(cell)), grid)
+  }
+}
+
+test "a mask may end just where a core's share does" {
+  grid = grid_where(Shape(each(65_535, 65_536, 65_537), 2), cell => cell.y == 1 or cell.x % 3 != 1)
+  expect_layout(grid.layout(), grid)
+  full = grid_where(Shape(256, 256), _ => true)
+  expect_layout(full.layout(), full)
+}
 
 test "large arrays are packed and unpacked" {
   grid = streaked(each(large_shapes()), scale: each(4, 18), seed: 1)

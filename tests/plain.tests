@@ -1,7 +1,7 @@
 // A plain version of the package, which visits every cell of the box. Unlike the model, it's quick
 // enough for masks that are split among cores.
 
-import maskgrid { Block, Cell, Layout, Plan, Shape }
+import maskgrid { Block, Cell, Layout, Plan, Run, Shape }
 import random
 import ./model { box_cells }
 
@@ -46,9 +46,46 @@ pub fn streaked(shape: Shape, scale: Int, seed: Int) -> Grid {
   })
 }
 
+// What a test generates in place of a mask. Its rows span several words of a bitmap, and the larger
+// scales leave too few runs for one.
+pub data Streaks { width: Width, height: Side, depth: Side, scale: Scale, seed: u32 }
+pub type Width = Int where 1 <= it <= 200
+pub type Side = Int where 1 <= it <= 5
+pub type Scale = Int where 0 <= it <= 12
+
+pub fn Streaks.grid(self) -> Grid { streaked(Shape(@width, @height, @depth), @scale, @seed) }
+
+// A few short runs in a large box.
+pub fn specks(shape: Shape, seed: Int) -> Grid {
+  var rng = random.new(seed), left = 0
+  grid_where(shape, _ => {
+    left = if rng.below(20_000) == 0 { 9 } else { left - 1 }
+    left > 0
+  })
+}
+
 // Boxes that are split among cores, with rows that are shorter and longer than a core's share.
 pub fn large_shapes() -> List<Shape> {
   [Shape(64, 48, 48), Shape(67, 45, 47), Shape(3, 7, 6500), Shape(1, 140_000), Shape(70_001, 2)]
+}
+
+// Checks all that a layout tells its user.
+pub fn expect_layout(layout: Layout, grid: Grid) {
+  var runs = List<Run>()
+  for position, cell in grid.cells {
+    if grid.has(Cell { ..cell, x: cell.x - 1 }) {
+      runs[runs.size - 1].size += 1
+    } else {
+      runs.push(Run { x: cell.x, y: cell.y, z: cell.z, size: 1, position })
+    }
+  }
+
+  expect layout.shape == grid.shape and layout.size == grid.cells.size and layout.runs == runs
+  expect List.filled_by(layout.size, position => layout.cell(position)) == grid.cells
+  expect box_cells(grid.shape).all(cell => layout.position(cell) == grid.position(cell))
+
+  // However a layout was made, it equals any other of the same mask.
+  expect layout == grid.layout()
 }
 
 // Checks a plan against one that's made a cell at a time, and then carries an array by it.

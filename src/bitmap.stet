@@ -1,0 +1,147 @@
+// A row of bits that can say, in constant time, how many are set before any one of them.
+//
+// Bit i is bit i % 64 of word i / 64. Words are made a piece at a time, on all cores.
+
+import masks
+import parallel
+
+// A piece fits in a core's first cache, and a count of the bits before one of its words in a u16.
+pub const piece_words = 1024
+pub const piece_bits = 64 * piece_words
+
+pub const all_set: u64 = 0xffff_ffff_ffff_ffff
+
+// The number of bits in a bitmap, or a place in one.
+pub type Place = Int where 0 <= it <= 0xffff_ffff
+
+pub type Bitmap {
+  pub readonly size: Place,
+  pub readonly words: List<u64>,  // There's always at least one spare bit, and those are clear.
+  before_word: List<u16>,         // The bits that are set before a word, within its piece.
+  before_piece: List<u32>,        // The bits that are set before a piece, and then all of them.
+}
+  tested claim @words.size == @size / 64 + 1,
+    @words[@size / 64] >> (@size % 64) == 0,
+    are_counted(@words, @before_word, @before_piece)
+
+Bitmap is Equal
+
+// `fill` is given each piece's first bit and its words, which start clear. Any spare bits that it
+// sets are cleared again.
+pub fn Bitmap.new(size: Place, fill: pure fn(Place, edit [u64])) -> Bitmap {
+  pieces = size / piece_bits + 1
+  var words = List.filled(size / 64 + 1, u64(0)), before_word = List.filled(words.size, u16(0))
+  var before_piece = List.filled(pieces + 1, u32(0))
+  parallel.each_index(pieces, piece => {
+    edit part = words.chunk_up_to(piece, piece_words)
+    fill(piece * piece_bits, edit part)
+    if piece == pieces - 1 { part[part.size - 1] &= bits_below(size) }
+    before_piece[piece] = count_piece(part, edit before_word.chunk_up_to(piece, piece_words))
+  })
+
+  var total: u32 = 0
+  for edit count in before_piece { total += replace(edit count, total) }
+  Bitmap { size, words, before_word, before_piece }
+}
+
+fn count_piece(words: [u64], edit before_word: [u16]) -> u32 {
+  require before_word.size == words.size
+
+  var count = 0
+  for at, word in words {
+    before_word[at] = u16(count)
+    count += word.count_ones()
+  }
+
+  u32(count)
+}
+
+// The bits of a place's word that come before it.
+pub fn bits_below(place: Size) -> u64 { (u64(1) << (place % 64)) - 1 }
+
+pub fn Bitmap.has(self, place: Place) -> Bool { (@words[place / 64] >> (place % 64)) & 1 == 1 }
+
+// Counts the bits that are set before a place, which may be the bitmap's size.
+pub inline fn Bitmap.count_before(self, place: Place) -> Size {
+  Int(@before_piece[place / piece_bits])
+    + @before_word[place / 64]
+    + (@words[place / 64] & bits_below(place)).count_ones()
+}
+
+pub fn Bitmap.count(self) -> Size { @before_piece[@before_piece.size - 1] }
+
+// Makes a bitmap with a bit for each Bool.
+pub fn Bitmap.from_bools(bools: [Bool]) -> Bitmap {
+  Bitmap(bools.size, (first, edit words) => pack_bools(bools[first..], edit words))
+}
+
+simd fn pack_bools(bools: [Bool], edit words: [u64]) {
+  whole_words = min(words.size, bools.size / 64)
+  for at in 0..whole_words {
+    group = bools[64 * at..64 * at + 64]
+    words[at] = masks.bitmask_x64(bit => group[bit])
+  }
+
+  if whole_words < words.size {
+    for bit, is_set in bools[64 * whole_words..] { words[whole_words] |= u64(is_set) << bit }
+  }
+}
+
+// Sets the bits from `start` up to `end`.
+pub fn set_range(edit words: [u64], start: Size, end: Size) {
+  require start < end
+
+  (first, last) = (start / 64, (end - 1) / 64)
+  (head, tail) = (~bits_below(start), all_set >> (63 - (end - 1) % 64))
+  if first == last {
+    words[first] |= head & tail
+  } else {
+    words[first] |= head
+    words[first + 1..last].fill(all_set)
+    words[last] |= tail
+  }
+}
+
+// Lists the places that `mark` sets, and then the bitmap's size. It's given each piece's first bit,
+// and clear words for as many bits as the piece has.
+pub fn Bitmap.list_marks(self, mark: pure fn(Place, edit [u64])) -> List<u32> {
+  found = parallel.filled_by(@before_piece.size - 1, piece => {
+    var marks = List.filled(min(piece_words, @words.size - piece * piece_words), u64(0))
+    mark(piece * piece_bits, edit marks)
+    list_set_bits(marks, piece * piece_bits)
+  })
+
+  var bounds: List<Int> = [0]
+  for at, part in found { bounds.push(bounds[at] + part.size) }
+  var places = List.filled(bounds[found.size] + 1, u32(0))
+  parallel.parts(edit places, bounds, (piece, edit part) => part.copy_from(found[piece]))
+  places[places.size - 1] = u32(@size)
+  places
+}
+
+simd fn list_set_bits(words: [u64], first: Place) -> List<u32> {
+  var places = List.filled(words.sum(word => word.count_ones()), u32(0)), next: Size = 0
+  for at, word in words {
+    var left = word
+    while left != 0 {
+      places[next] = u32(first + 64 * at + masks.first_set_bit(left))
+      left = masks.clear_first_set_bit(left)
+      next += 1
+    }
+  }
+
+  places
+}
+
+spec fn are_counted(words: [u64], before_word: [u16], before_piece: [u32]) -> Bool {
+  before_word.size == words.size
+    and before_piece.size == words.size.ceil_div(piece_words) + 1
+    and (every at in 0..words.size {
+      before_word[at] == count_bits(words[at - at % piece_words..at])
+    })
+    and every piece in 0..before_piece.size {
+      before_piece[piece] == count_bits(words.first_items(piece * piece_words))
+    }
+}
+
+spec fn count_bits(words: [u64]) -> Int { words.sum(word => word.count_ones()) }

@@ -1,0 +1,146 @@
+// Keeps a mask as a bit for each cell of its box, in the order of `Shape.index`. A cell's position
+// is then the number of bits that are set before its own.
+
+import ./bitmap { Bitmap, Place, piece_bits, set_range }
+import ./geometry { Cell, Shape }
+import ./meaning { are_inside, are_numbered, are_ordered, index_in }
+import ./runs { Run }
+import ./spread
+
+// Translates both ways without a search.
+pub type Dense {
+  pub readonly cells: Bitmap,
+  run_heads: Bitmap,  // It has a bit for each position, which is set if a run starts there.
+  gaps: List<u32>,    // The number of inactive cells in the box before each run.
+  locator: Locator,
+}
+
+Dense is Equal
+
+// Whether the runs are those of a layout, and these are their bitmaps and gaps.
+pub spec fn Dense.finds(self, shape: Shape, active: [Run], size: Size) -> Bool {
+  are_ordered(active)
+    and are_inside(active, shape)
+    and are_numbered(active, size)
+    and @cells.size == shape.width * shape.height * shape.depth
+    and @cells.count() == size
+    and @run_heads.size == size
+    and @run_heads.count() == active.size
+    and @gaps.size == active.size
+    and @locator == Locator(shape)
+    and every i, run in active {
+      @run_heads.has(run.position)
+        and run.position + @gaps[i] == index_in(shape, run.x, run.y, run.z)
+        and every x in run.x..run.x + run.size { @cells.has(index_in(shape, x, run.y, run.z)) }
+    }
+}
+
+// Whether a box has few enough cells for a bitmap.
+pub fn can_hold(shape: Shape) -> Bool { shape.cell_count() <= u32.max_value() }
+
+// Whether a mask is better kept as a bitmap. Work on a bitmap takes a step for each word and each
+// row, and work on runs takes a much slower one for each run.
+pub fn suits(shape: Shape, run_count: Size) -> Bool {
+  can_hold(shape) and shape.cell_count() / 64 + shape.height * shape.depth <= 16 * run_count
+}
+
+// Returns a bitmap's runs, and a Dense if that suits them.
+pub fn number(shape: Shape, take cells: Bitmap) -> (List<Run>, Dense?) {
+  // These two have an item for each run, and then one for the end of the box.
+  starts = cells.list_marks((first, edit marks) => mark_runs(cells, shape.width, first, edit marks))
+  positions = spread.filled_by(starts.size, at => u32(cells.count_before(starts[at])))
+
+  locator = Locator(shape)
+  active = spread.filled_by(starts.size - 1, at => {
+    Cell { x, y, z } = locator.cell(starts[at])
+    Run { x, y, z, size: positions[at + 1] - positions[at], position: positions[at] }
+  })
+
+  if not suits(shape, active.size) { return (active, none) }
+  gaps = spread.filled_by(active.size, at => starts[at] - positions[at])
+  run_heads = Bitmap(cells.count(), (first, edit words) => {
+    for position in positions[positions.partition_point(position => position < first)..] {
+      if position - first >= piece_bits { break }
+      words[(position - first) / 64] |= u64(1) << (position % 64)
+    }
+  })
+
+  (active, Dense { cells, run_heads, gaps, locator })
+}
+
+// Marks the active cells that start a row, or come after an inactive cell.
+simd fn mark_runs(cells: Bitmap, width: Size, first: Place, edit marks: [u64]) {
+  require width > 0
+
+  for bit in (-first).floor_mod(width)..64 * marks.size by width {
+    marks[bit / 64] |= u64(1) << (bit % 64)
+  }
+
+  words = cells.words[first / 64..first / 64 + marks.size]
+  marks[0] = words[0] & (marks[0] | ~(words[0] <<% 1 | u64(first > 0 and cells.has(first - 1))))
+  for at in 1..marks.size {
+    marks[at] = words[at] & (marks[at] | ~(words[at] <<% 1 | words[at - 1] >> 63))
+  }
+}
+
+// Asks about each cell of the box once, in reading order.
+pub fn scan<E>(shape: Shape, is_active: fn(Cell) -> Bool fails E) -> Bitmap fails E {
+  var answers = List.filled(shape.cell_count() / 64 + 1, u64(0)), index: Size = 0
+  for z in 0..shape.depth {
+    for y in 0..shape.height {
+      var x: Size = 0
+      while x < shape.width {
+        count = min(shape.width - x, 64 - index % 64)
+        var word: u64 = 0
+        for bit in 0..count { word |= u64(is_active(Cell { x: x + bit, y, z })) << bit }
+        answers[index / 64] |= word << (index % 64)
+        (x, index) = (x + count, index + count)
+      }
+    }
+  }
+
+  Bitmap(index, (first, edit words) => words.copy_from(answers[first / 64..][..words.size]))
+}
+
+// Makes the bitmap of some runs.
+pub fn paint(shape: Shape, active: [Run]) -> Bitmap {
+  Bitmap(shape.cell_count(), (first, edit words) => {
+    done = active.partition_point(run => shape.index(run.cell(0)) + run.size <= first)
+    for run in active[done..] {
+      start = shape.index(run.cell(0)) - first
+      if start >= piece_bits { break }
+      set_range(edit words, max(start, 0), min(start + run.size, piece_bits))
+    }
+  })
+}
+
+// Returns the position of the cell at an index in the box.
+pub inline fn Dense.position(self, index: Place) -> Size? {
+  position = @cells.count_before(index)
+  if @cells.has(index) { position } else { none }
+}
+
+pub inline fn Dense.cell(self, position: Place) -> Cell {
+  @locator.cell(position + @gaps[@run_heads.count_before(position + 1) - 1])
+}
+
+// Goes from an index in the box to its cell, by multiplying in place of dividing.
+type Locator { width: u32, height: u32, per_row: u64, per_plane: u64 }
+
+Locator is Equal
+
+fn Locator.new(shape: Shape) -> Locator {
+  Locator {
+    width: u32(shape.width),
+    height: u32(shape.height),
+    per_row: u64.max_value() / u64(shape.width),
+    per_plane: u64.max_value() / u64(shape.width * shape.height),
+  }
+}
+
+inline fn Locator.cell(self, index: Place) -> Cell {
+  // The reciprocals were rounded down, and adding 1 makes up for that exactly, below 2^32.
+  row = Int(u64(index + 1).mul_high(@per_row))
+  z = Int(u64(index + 1).mul_high(@per_plane))
+  Cell { x: index - row * @width, y: row - z * @height, z }
+}

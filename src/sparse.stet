@@ -1,0 +1,89 @@
+// Translates by searching a mask's runs, so it takes no memory for the rest of the box.
+
+import ./directory { Directory }
+import ./geometry { Cell, Shape }
+import ./meaning {
+  are_inside, are_numbered, are_ordered, covers, in_run, index_in, places, point_of, rows_in_order,
+}
+import ./runs { Run }
+
+pub type Sparse {
+  indexes: Directory,    // Where each run starts in the whole box.
+  positions: Directory,  // Where each run starts in a value array, and then the array's size.
+}
+
+Sparse is Equal
+
+// Whether the runs are those of a layout, and these are their directories.
+pub spec fn Sparse.finds(self, shape: Shape, active: [Run], size: Size) -> Bool {
+  are_ordered(active)
+    and are_inside(active, shape)
+    and are_numbered(active, size)
+    and @indexes.keys.size == active.size
+    and @positions.keys.size == active.size + 1
+    and @positions.keys[active.size] == size
+    and @indexes.limit == shape.width * shape.height * shape.depth
+    and @positions.limit == size
+    and every i, run in active {
+      @indexes.keys[i] == index_in(shape, run.x, run.y, run.z)
+        and @positions.keys[i] == run.position
+    }
+}
+
+// Numbers the runs afresh, whatever positions they came with, and counts their cells.
+pub fn number(shape: Shape, edit active: [Run]) -> (Sparse, Size) {
+  proved require are_ordered(active), are_inside(active, shape)
+  claim result.0.finds(shape, active, result.1)
+  claim every i in 0..active.size {
+    active[i] == Run { ..(old active)[i], position: active[i].position }
+  }
+
+  var size: Size = 0, indexes = List<Size>(), positions = List<Size>()
+  for at, edit run in active {
+    invariant every i in 0..active.size {
+      active[i] == Run { ..(old active)[i], position: active[i].position }
+    }
+
+    invariant are_numbered(active[..at], size)
+    invariant every i in 0..at {
+      indexes[i] == index_in(shape, active[i].x, active[i].y, active[i].z)
+        and positions[i] == active[i].position
+    }
+
+    run.position = size
+    indexes.push(shape.index(run.cell(0)))
+    positions.push(size)
+    size += run.size
+  }
+
+  prove every j in 0..active.size {
+    every i in 0..j { indexes[i] <= indexes[j] }
+  } by {
+    if not active[i].shares_row(active[j]) {
+      rows_in_order(shape, active[i].y, active[i].z, active[j].y, active[j].z)
+    }
+  }
+
+  positions.push(size)
+  found = Sparse {
+    indexes: Directory(indexes, shape.cell_count()),
+    positions: Directory(positions, size),
+  }
+
+  (found, size)
+}
+
+// Returns the position of the cell at an index in the box.
+pub fn Sparse.position(self, index: Size) -> Size? {
+  at = @indexes.count_up_to(index) - 1
+  if at < 0 { return none }
+
+  // The directories' keys take a fraction of the cache that the runs do.
+  position = @positions.keys[at] + (index - @indexes.keys[at])
+  if position < @positions.keys[at + 1] { position } else { none }
+}
+
+pub fn Sparse.cell(self, active: [Run], position: Size) -> Cell {
+  run = active[@positions.count_up_to(position) - 1]
+  run.cell(position - run.position)
+}
