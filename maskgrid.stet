@@ -4,6 +4,7 @@ pub module
 
 import ./src/bitmap { Bitmap }
 import ./src/blocks { is_match, match_positions }
+import ./src/changes
 import ./src/copying
 import ./src/dense { Dense }
 import ./src/geometry
@@ -220,7 +221,7 @@ pub fn Layout.links(self, offset: Offset) -> List<Block> {
     are_joined(result),
     stay_below(result, @size, @size)
 
-  if @shape.spans(offset) { neighbors.links(@runs, offset) } else { [] }
+  if @shape.spans(offset) { neighbors.links(@checked_runs(), offset) } else { [] }
 }
 
 // Plans a move to any other layout. A cell survives if both have its coordinates, so their boxes
@@ -228,7 +229,15 @@ pub fn Layout.links(self, offset: Offset) -> List<Block> {
 pub fn Layout.plan_to(self, target: Layout) -> Plan {
   tested claim is_plan(result, self, target)
 
-  plan.new(@size, target.size, match_positions(@runs, target.runs))
+  if @shape == target.shape and (@is_dense() or target.is_dense()) {
+    return @read_bitmap(before => target.read_bitmap(after => plan_between(before, after)))
+  }
+
+  plan.new(@size, target.size, match_positions(@checked_runs(), target.checked_runs()))
+}
+
+fn plan_between(before: Bitmap, after: Bitmap) -> Plan {
+  plan.new(before.count(), after.count(), changes.copies(before, after))
 }
 
 // A new layout, and the plan that carries values to it from the layout that it was made from.
@@ -253,6 +262,7 @@ pub fn Layout.union(self, other: Layout) -> Change fails DifferentShapes {
   }
 
   @check_same_shape(other)
+  if @is_dense() or other.is_dense() { return @combine(other, (a, b) => a | b) }
   @change_to(sets.union(@runs, other.runs))
 }
 
@@ -268,6 +278,7 @@ pub fn Layout.intersection(self, other: Layout) -> Change fails DifferentShapes 
   }
 
   @check_same_shape(other)
+  if @is_dense() or other.is_dense() { return @combine(other, (a, b) => a & b) }
   @change_to(sets.intersection(@runs, other.runs))
 }
 
@@ -282,6 +293,7 @@ pub fn Layout.difference(self, other: Layout) -> Change fails DifferentShapes {
   }
 
   @check_same_shape(other)
+  if @is_dense() or other.is_dense() { return @combine(other, (a, b) => a & ~b) }
   @change_to(sets.difference(@runs, other.runs))
 }
 
@@ -322,6 +334,41 @@ pub fn Layout.shrink(self, offsets: [Offset]) -> Change {
 
 fn Layout.check_same_shape(self, other: Layout) fails DifferentShapes {
   if @shape != other.shape { fail DifferentShapes { first: @shape, second: other.shape } }
+}
+
+fn Layout.is_dense(self) -> Bool { @lookup is :dense(_) }
+
+// Lends the mask's bitmap. A sparse mask has one made, so only ask if its box has a dense one too.
+fn Layout.read_bitmap<R: Owned>(self, reader: fn(Bitmap) -> R) -> R {
+  match @lookup {
+    :dense(found) => reader(found.cells)
+    :sparse(_) => reader(dense.paint(@shape, @runs))
+  }
+}
+
+// Returns the runs, for the code that's proved to work on them.
+fn Layout.checked_runs(self) -> [Run] {
+  claim result == @runs
+  claim are_ordered(@runs), are_inside(@runs, @shape), are_numbered(@runs, @size)
+
+  if @is_dense() { runs.check(@runs, @shape, @size) }
+  @runs
+}
+
+fn Layout.combine(self, other: Layout, word_of: pure fn(u64, u64) -> u64) -> Change {
+  @read_bitmap(before => {
+    change_between(
+      @shape,
+      before,
+      other.read_bitmap(cells => changes.combine(before, cells, word_of)),
+    )
+  })
+}
+
+fn change_between(shape: Shape, before: Bitmap, take after: Bitmap) -> Change {
+  require before.size == shape.cell_count(), after.size == shape.cell_count()
+
+  Change { plan: plan_between(before, after), layout: Layout.from_bitmap(shape, after) }
 }
 
 fn Layout.change_to(self, take active: List<Run>) -> Change {

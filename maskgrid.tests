@@ -23,3 +23,8 @@ test "everything but a table works on the largest box" {
   expect inner.grow(sides_2d).layout == layout
   expect layout.difference(inner).layout.size == 2
 }
+
+test "a layout has the cells that pass the test, however its rows fall in words" {
+  layout = Layout.from_test(Shape(each(1, 13, 67), 2), cell => (cell.x + cell.y) % 3 != 0)
+  expect layout.has(Cell { x: 0, y: 1 }) and not layout.has(Cell { x: 0, y: 0 })
+}

@@ -70,6 +70,11 @@ pub inline fn Bitmap.count_before(self, place: Place) -> Size {
 
 pub fn Bitmap.count(self) -> Size { @before_piece[@before_piece.size - 1] }
 
+// Whether no bit is set from `start` up to `end`, either of which may be outside the bitmap.
+pub fn Bitmap.is_clear(self, start: Int, end: Int) -> Bool {
+  @count_before(start.clamp(0, @size)) == @count_before(end.clamp(0, @size))
+}
+
 // Makes a bitmap with a bit for each Bool.
 pub fn Bitmap.from_bools(bools: [Bool]) -> Bitmap {
   Bitmap(bools.size, (first, edit words) => pack_bools(bools[first..], edit words))

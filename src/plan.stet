@@ -14,7 +14,7 @@ pub type Plan {
   // They're in order in both layouts, and no two of them are adjacent in both.
   pub readonly copies: List<Block>,
 }
-  claim are_joined(@copies), stay_below(@copies, @old_size, @new_size)
+  tested claim are_joined(@copies), stay_below(@copies, @old_size, @new_size)
 
 Plan is Equal
 

@@ -1,7 +1,10 @@
 // Compares the package with its plain version, on masks that are split among cores.
 
-import maskgrid { Layout, Shape }
-import ./plain { Streaks, expect_layout, expect_plan, grid_where, large_shapes, specks, streaked }
+import maskgrid { Cell, Layout, Shape }
+import ./plain {
+  Grid, Scale, Streaks, expect_change, expect_layout, expect_plan, grid_where, large_shapes, specks,
+  streaked,
+}
 
 test "layouts agree with the plain version" (streaks: Streaks) {
   grid = streaks.grid()
@@ -43,4 +46,36 @@ test "a large array of values that own memory is carried" {
   names = before.cells.map(cell => "{cell.x},{cell.y}")
   expect before.layout().plan_to(after.layout()).carry(names, "new")
     == after.cells.map(cell => if cell.x == 7 { "new" } else { "{cell.x},{cell.y}" })
+}
+
+fn expect_combinations(left: Grid, right: Grid) {
+  (a, b) = (left.layout(), right.layout())
+  expect_plan(a.plan_to(b), left, right)
+  expect_change(a.union(b), left, cell => left.has(cell) or right.has(cell))
+  expect_change(a.intersection(b), left, cell => left.has(cell) and right.has(cell))
+  expect_change(a.difference(b), left, cell => left.has(cell) and not right.has(cell))
+}
+
+test "combined masks agree with the plain version" (streaks: Streaks, scale: Scale, seed: u32) {
+  left = streaks.grid()
+  expect_combinations(left, streaked(left.shape, scale, seed))
+}
+
+test "large masks are combined, whether they have many runs or few" {
+  shape = Shape(67, 45, 47)
+  grids = [streaked(shape, 4, seed: 4), streaked(shape, 18, seed: 5), specks(shape, seed: 6)]
+  expect_combinations(grids[each(0..3)], grids[each(0..3)])
+}
+
+test "one copy goes on past a long stretch that neither mask has, unless a cell there changes" {
+  shape = Shape(512, 512)
+  before = grid_where(shape, cell => (cell.y < 9 or cell.y > 500) and cell.x % 2 == 0)
+  extra = each(Cell { x: 0, y: 0 }, Cell { x: 511, y: 127 }, Cell { x: 0, y: 256 })
+  after = grid_where(shape, cell => before.has(cell) or cell == extra)
+  expect_plan(before.layout().plan_to(after.layout()), before, after)
+}
+
+test "plans between different boxes agree with the plain version" (a: Streaks, b: Streaks) {
+  (before, after) = (a.grid(), b.grid())
+  expect_plan(before.layout().plan_to(after.layout()), before, after)
 }

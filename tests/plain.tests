@@ -1,7 +1,7 @@
 // A plain version of the package, which visits every cell of the box. Unlike the model, it's quick
 // enough for masks that are split among cores.
 
-import maskgrid { Block, Cell, Layout, Plan, Run, Shape }
+import maskgrid { Block, Cell, Change, Layout, Plan, Run, Shape }
 import random
 import ./model { box_cells }
 
@@ -110,4 +110,10 @@ pub fn expect_plan(plan: Plan, before: Grid, after: Grid) {
   var carried = List.filled(after.cells.size, -1)
   plan.carry_into(values, edit carried)
   expect carried == expected
+}
+
+pub fn expect_change(change: Change, before: Grid, is_active: fn(Cell) -> Bool) {
+  after = grid_where(before.shape, is_active)
+  expect_layout(change.layout, after)
+  expect_plan(change.plan, before, after)
 }
