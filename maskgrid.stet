@@ -17,6 +17,7 @@ import ./src/plan
 import ./src/runs
 import ./src/sets
 import ./src/sizes { check_size }
+import ./src/smear { Smear }
 import ./src/sparse { Sparse }
 import ./src/stencils
 
@@ -304,14 +305,16 @@ pub fn Layout.grow(self, offsets: [Offset]) -> Change {
     covers(result.layout.runs, point) == is_grown(self, offsets, point)
   }
 
-  var active = copy @runs
-  for offset in offsets {
-    if @shape.spans(offset) {
-      active = sets.union(active, sets.moved(@runs, offset, @shape))
-    }
+  if @lookup is :dense(found) and offsets.all(smear.is_near) {
+    backward = offsets
+      .filter(offset => @shape.spans(offset))
+      .map(offset => { Offset { x: -offset.x, y: -offset.y, z: -offset.z } })
+
+    grown = Smear(@shape, :any, backward + [Offset {}]).apply(found.cells)
+    return change_between(@shape, found.cells, grown)
   }
 
-  @change_to(active)
+  @change_to(@grown_runs(offsets))
 }
 
 // Keeps only the cells from which every offset leads to an active cell. There are none outside the
@@ -322,14 +325,41 @@ pub fn Layout.shrink(self, offsets: [Offset]) -> Change {
     covers(result.layout.runs, point) == is_left(self, offsets, point)
   }
 
-  var active = copy @runs
+  if @lookup is :dense(found)
+      and offsets.all(offset => smear.is_near(offset) and @shape.spans(offset)) {
+    shrunk = Smear(@shape, :all, offsets.list() + [Offset {}]).apply(found.cells)
+    return change_between(@shape, found.cells, shrunk)
+  }
+
+  @change_to(@shrunk_runs(offsets))
+}
+
+fn Layout.grown_runs(self, offsets: [Offset]) -> List<Run> {
+  claim are_ordered(result)
+  claim every point: Point { covers(result, point) == is_grown(self, offsets, point) }
+
+  var active = copy @checked_runs()
+  for offset in offsets {
+    if @shape.spans(offset) {
+      active = sets.union(active, sets.moved(@runs, offset, @shape))
+    }
+  }
+
+  active
+}
+
+fn Layout.shrunk_runs(self, offsets: [Offset]) -> List<Run> {
+  claim are_ordered(result)
+  claim every point: Point { covers(result, point) == is_left(self, offsets, point) }
+
+  var active = copy @checked_runs()
   for at, offset in offsets {
     invariant every point: Point { covers(active, point) == is_left(self, offsets[..at], point) }
 
     active = if @shape.spans(offset) { sets.intersection(active, @runs, offset) } else { [] }
   }
 
-  @change_to(active)
+  active
 }
 
 fn Layout.check_same_shape(self, other: Layout) fails DifferentShapes {

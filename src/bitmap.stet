@@ -93,17 +93,25 @@ simd fn pack_bools(bools: [Bool], edit words: [u64]) {
 }
 
 // Sets the bits from `start` up to `end`.
-pub fn set_range(edit words: [u64], start: Size, end: Size) {
+pub inline fn set_range(edit words: [u64], start: Size, end: Size) {
+  change_range(edit words, start, end, (word, range) => word | range)
+}
+
+pub inline fn clear_range(edit words: [u64], start: Size, end: Size) {
+  change_range(edit words, start, end, (word, range) => word & ~range)
+}
+
+inline fn change_range(edit words: [u64], start: Size, end: Size, change: fn(u64, u64) -> u64) {
   require start < end
 
   (first, last) = (start / 64, (end - 1) / 64)
   (head, tail) = (~bits_below(start), all_set >> (63 - (end - 1) % 64))
   if first == last {
-    words[first] |= head & tail
+    words[first] = change(words[first], head & tail)
   } else {
-    words[first] |= head
-    words[first + 1..last].fill(all_set)
-    words[last] |= tail
+    words[first] = change(words[first], head)
+    for edit word in words[first + 1..last] { word = change(word, all_set) }
+    words[last] = change(words[last], tail)
   }
 }
 

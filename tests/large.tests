@@ -1,6 +1,7 @@
 // Compares the package with its plain version, on masks that are split among cores.
 
-import maskgrid { Cell, Layout, Shape }
+import maskgrid { Cell, Layout, Offset, Shape, sides_3d }
+import ./model { Reach, box_cells, stepped }
 import ./plain {
   Grid, Scale, Streaks, expect_change, expect_layout, expect_plan, grid_where, large_shapes, specks,
   streaked,
@@ -78,4 +79,50 @@ test "one copy goes on past a long stretch that neither mask has, unless a cell 
 test "plans between different boxes agree with the plain version" (a: Streaks, b: Streaks) {
   (before, after) = (a.grid(), b.grid())
   expect_plan(before.layout().plan_to(after.layout()), before, after)
+}
+
+fn expect_grown_and_shrunk(grid: Grid, offsets: [Offset]) {
+  layout = grid.layout()
+  backward = offsets.map(offset => Offset { x: -offset.x, y: -offset.y, z: -offset.z })
+  expect_change(layout.grow(offsets), grid, cell => {
+    grid.has(cell) or backward.any(offset => grid.has(stepped(cell, offset)))
+  })
+
+  expect_change(layout.shrink(offsets), grid, cell => {
+    grid.has(cell) and offsets.all(offset => grid.has(stepped(cell, offset)))
+  })
+}
+
+// A step that may cross a word of a bitmap, or two.
+data Stride { x: Int where -70 <= it <= 70, y: Reach, z: Reach }
+
+test "growing and shrinking agree with the plain version" (
+  streaks: Streaks,
+  strides: List<Stride>,
+) {
+  offsets = strides.first_items(4).map(stride => Offset { x: stride.x, y: stride.y, z: stride.z })
+  expect_grown_and_shrunk(streaks.grid(), offsets)
+  expect_grown_and_shrunk(streaks.grid(), offsets.first_items(1))
+}
+
+test "a ball grows and shrinks a mask" {
+  ball = box_cells(Shape(1, 1, 1), margin: 3)
+    .filter(cell => cell.x * cell.x + cell.y * cell.y + cell.z * cell.z <= 9)
+    .map(cell => Offset { x: cell.x, y: cell.y, z: cell.z })
+  (shape, is_solid) = (Shape(37, 20, 18), each(true, false))
+  expect_grown_and_shrunk(
+    grid_where(shape, cell => (shape.index(cell) % 499 == 0) != is_solid),
+    ball,
+  )
+}
+
+test "large masks grow and shrink" {
+  shape = each(large_shapes())
+  offsets = [Offset { y: -1 }, Offset { x: 1, y: 1 }, Offset { x: -63 }, Offset { x: 2, z: -30 }]
+  grid = streaked(shape, each(6, 17), seed: 7)
+  expect_grown_and_shrunk(grid, offsets.filter(offset => shape.spans(offset)))
+}
+
+test "a large mask with few runs grows and shrinks" {
+  expect_grown_and_shrunk(specks(Shape(67, 45, 47), seed: 8), each(sides_3d, [Offset { x: 2 }]))
 }
