@@ -5,6 +5,7 @@ pub module
 import ./src/bitmap { Bitmap }
 import ./src/blocks { is_match, match_positions }
 import ./src/changes
+import ./src/columns
 import ./src/copying
 import ./src/dense { Dense }
 import ./src/geometry
@@ -212,7 +213,13 @@ pub fn Layout.neighbors(self, offsets: [Offset]) -> Neighbors fails TooManyCells
     every direction, offset in offsets { has_links(result.columns[direction], self, offset) }
   }
 
-  neighbors.tabulate(@size, offsets, offset => @links(offset))
+  neighbors.tabulate(@size, offsets, offset => {
+    if @lookup is :dense(found) and columns.is_short(offset) and @shape.spans(offset) {
+      return columns.column(@shape, found.cells, offset)
+    }
+
+    neighbors.column(@size, @links(offset))
+  })
 }
 
 // Returns one direction of a neighbor table as blocks, in which the neighbor of `from + k` is

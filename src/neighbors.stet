@@ -32,14 +32,15 @@ TooManyCells is Shown {
   }
 }
 
-// Makes a table for `size` cells, with a column for each offset's links.
-pub fn tabulate(size: Size, offsets: [Offset], links_of: fn(Offset) -> List<Block>) -> Neighbors
+// Makes a table for `size` cells, with a column for each offset.
+pub fn tabulate(size: Size, offsets: [Offset], column_of: fn(Offset) -> List<u32>) -> Neighbors
     fails TooManyCells {
   if size > no_neighbor { fail TooManyCells { size } }
-  Neighbors { offsets, columns: offsets.map(offset => column(size, links_of(offset))) }
+  Neighbors { offsets, columns: offsets.map(offset => column_of(offset)) }
 }
 
-simd fn column(size: Size, links: [Block]) -> List<u32> {
+// Makes the column of some links.
+pub simd fn column(size: Size, links: [Block]) -> List<u32> {
   proved require are_joined(links)
   claim result.size == size, is_column(result, links)
 

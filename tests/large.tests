@@ -3,8 +3,8 @@
 import maskgrid { Cell, Layout, Offset, Shape, sides_3d }
 import ./model { Reach, box_cells, stepped }
 import ./plain {
-  Grid, Scale, Streaks, expect_change, expect_layout, expect_plan, grid_where, large_shapes, specks,
-  streaked,
+  Grid, Scale, Streaks, expect_change, expect_layout, expect_plan, expect_table, grid_where,
+  large_shapes, specks, streaked,
 }
 
 test "layouts agree with the plain version" (streaks: Streaks) {
@@ -125,4 +125,21 @@ test "large masks grow and shrink" {
 
 test "a large mask with few runs grows and shrinks" {
   expect_grown_and_shrunk(specks(Shape(67, 45, 47), seed: 8), each(sides_3d, [Offset { x: 2 }]))
+}
+
+// A step that may be too long for a table to be filled from the bitmap.
+data Hop { x: Int where -6 <= it <= 6, y: Reach, z: Reach }
+
+test "tables agree with the plain version" (streaks: Streaks, hops: List<Hop>) {
+  offsets = hops.first_items(4).map(hop => Offset { x: hop.x, y: hop.y, z: hop.z })
+  expect_table(streaks.grid(), sides_3d + offsets)
+}
+
+test "large tables agree with the plain version" {
+  corners = [Offset { x: -1, y: 1 }, Offset { x: 1, y: -1, z: 1 }]
+  expect_table(streaked(each(large_shapes()), each(6, 17), seed: 9), sides_3d + corners)
+}
+
+test "a large mask with few runs has a table" {
+  expect_table(specks(Shape(67, 45, 47), seed: 10), sides_3d)
 }

@@ -1,9 +1,9 @@
 // A plain version of the package, which visits every cell of the box. Unlike the model, it's quick
 // enough for masks that are split among cores.
 
-import maskgrid { Block, Cell, Change, Layout, Plan, Run, Shape }
+import maskgrid { Block, Cell, Change, Layout, Offset, Plan, Run, Shape, no_neighbor }
 import random
-import ./model { box_cells }
+import ./model { box_cells, stepped }
 
 // `positions` has an item for each cell of the box, and `cells` has one for each position.
 pub data Grid { shape: Shape, positions: List<Int?>, cells: List<Cell> }
@@ -116,4 +116,24 @@ pub fn expect_change(change: Change, before: Grid, is_active: fn(Cell) -> Bool) 
   after = grid_where(before.shape, is_active)
   expect_layout(change.layout, after)
   expect_plan(change.plan, before, after)
+}
+
+// Finds a cell's neighbor by looking at each cell between the two.
+fn Grid.neighbor(self, cell: Cell, offset: Offset) -> Int? {
+  far = stepped(cell, offset)
+  for z in min(cell.z, far.z)..=max(cell.z, far.z) {
+    for y in min(cell.y, far.y)..=max(cell.y, far.y) {
+      for x in min(cell.x, far.x)..=max(cell.x, far.x) {
+        if not @has(Cell { x, y, z }) { return none }
+      }
+    }
+  }
+
+  @position(far)
+}
+
+pub fn expect_table(grid: Grid, offsets: [Offset]) {
+  expect grid.layout().neighbors(offsets).columns == offsets.map(offset => {
+    grid.cells.map(cell => u32(grid.neighbor(cell, offset) else Int(no_neighbor)))
+  })
 }
