@@ -20,6 +20,7 @@ import ./src/sets
 import ./src/sizes { check_size }
 import ./src/smear { Smear }
 import ./src/sparse { Sparse }
+import ./src/spread
 import ./src/stencils
 
 pub type Cell = geometry.Cell
@@ -129,25 +130,23 @@ fn Layout.sparse(shape: Shape, take active: List<Run>) -> Layout {
 }
 
 // Returns a cell's packed position, or none if it's inactive or outside the box.
-pub fn Layout.position(self, cell: Cell) -> Size? {
+pub inline fn Layout.position(self, cell: Cell) -> Size? {
   tested claim never panics
   tested claim (result is not none) == covers(@runs, point_of(cell))
   tested claim if result is some(position) {
     position < @size and places(@runs, point_of(cell), position)
   }
 
-  if not @shape.has(cell) { return none }
-  index = @shape.index(cell)
   match @lookup {
-    :dense(found) => found.position(index)
-    :sparse(found) => found.position(index)
+    :dense(found) => found.position(cell)
+    :sparse(found) => found.position(@shape, cell)
   }
 }
 
 pub fn Layout.has(self, cell: Cell) -> Bool { @position(cell) is not none }
 
 // Returns the cell at a packed position.
-pub fn Layout.cell(self, position: Int) -> Cell {
+pub inline fn Layout.cell(self, position: Int) -> Cell {
   require 0 <= position < @size
   tested claim never panics
   tested claim places(@runs, point_of(result), position)
@@ -175,7 +174,7 @@ pub fn Layout.filled_by<T, E>(self, value_of: fn(Cell) -> T fails E) -> List<T> 
 // Picks the active cells' values out of an array of the whole box, in the order of `Shape.index`.
 pub fn Layout.pack<T: Copy>(self, whole: [T]) -> List<T> fails WrongSize {
   check_size(whole.size, @shape.cell_count())
-  var values = copying.filled(@size, whole[0])
+  var values = spread.filled_by(@size, _ => whole[0])
   copying.copy_blocks(
     @runs,
     run => Block { from: @shape.index(run.cell(0)), to: run.position, size: run.size },
@@ -189,7 +188,7 @@ pub fn Layout.pack<T: Copy>(self, whole: [T]) -> List<T> fails WrongSize {
 // Spreads a value array over the whole box, with `inactive` in the cells that have no value.
 pub fn Layout.unpack<T: Copy>(self, values: [T], inactive: T) -> List<T> fails WrongSize {
   check_size(values.size, @size)
-  var whole = copying.filled(@shape.cell_count(), inactive)
+  var whole = spread.filled_by(@shape.cell_count(), _ => inactive)
   copying.copy_blocks(
     @runs,
     run => Block { from: run.position, to: @shape.index(run.cell(0)), size: run.size },

@@ -20,8 +20,10 @@ pub type Bitmap {
   before_word: List<u16>,         // The bits that are set before a word, within its piece.
   before_piece: List<u32>,        // The bits that are set before a piece, and then all of them.
 }
-  tested claim @words.size == @size / 64 + 1,
-    @words[@size / 64] >> (@size % 64) == 0,
+  where words.size == size / 64 + 1,
+    before_word.size == words.size,
+    before_piece.size == size / piece_bits + 2
+  tested claim @words[@size / 64] >> (@size % 64) == 0,
     are_counted(@words, @before_word, @before_piece)
 
 Bitmap is Equal
@@ -30,7 +32,8 @@ Bitmap is Equal
 // sets are cleared again.
 pub fn Bitmap.new(size: Place, fill: pure fn(Place, edit [u64])) -> Bitmap {
   pieces = size / piece_bits + 1
-  var words = List.filled(size / 64 + 1, u64(0)), before_word = List.filled(words.size, u16(0))
+  var words = List.filled(size / 64 + 1, u64(0))
+  var before_word = List.filled(words.size, u16(0))
   var before_piece = List.filled(pieces + 1, u32(0))
   parallel.each_index(pieces, piece => {
     edit part = words.chunk_up_to(piece, piece_words)
@@ -59,13 +62,28 @@ fn count_piece(words: [u64], edit before_word: [u16]) -> u32 {
 // The bits of a place's word that come before it.
 pub fn bits_below(place: Size) -> u64 { (u64(1) << (place % 64)) - 1 }
 
-pub fn Bitmap.has(self, place: Place) -> Bool { (@words[place / 64] >> (place % 64)) & 1 == 1 }
+pub fn Bitmap.has(self, place: Place) -> Bool {
+  require place <= @size
+
+  (@words[place / 64] >> (place % 64)) & 1 == 1
+}
 
 // Counts the bits that are set before a place, which may be the bitmap's size.
 pub inline fn Bitmap.count_before(self, place: Place) -> Size {
+  require place <= @size
+
   Int(@before_piece[place / piece_bits])
     + @before_word[place / 64]
     + (@words[place / 64] & bits_below(place)).count_ones()
+}
+
+// Counts the bits that are set before a place or at it.
+pub inline fn Bitmap.count_through(self, place: Place) -> Size {
+  require place <= @size
+
+  Int(@before_piece[place / piece_bits])
+    + @before_word[place / 64]
+    + (@words[place / 64] <<% (63 - place % 64)).count_ones()
 }
 
 pub fn Bitmap.count(self) -> Size { @before_piece[@before_piece.size - 1] }
@@ -148,7 +166,6 @@ simd fn list_set_bits(words: [u64], first: Place) -> List<u32> {
 
 spec fn are_counted(words: [u64], before_word: [u16], before_piece: [u32]) -> Bool {
   before_word.size == words.size
-    and before_piece.size == words.size.ceil_div(piece_words) + 1
     and (every at in 0..words.size {
       before_word[at] == count_bits(words[at - at % piece_words..at])
     })

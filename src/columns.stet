@@ -1,6 +1,7 @@
-// Fills a column of a neighbor table from a mask's bitmap, eight cells at a time.
+// Fills a column of a neighbor table from a mask's bitmap, a word at a time.
 
 import arrays
+import masks
 import parallel
 import ./bitmap { Bitmap, Place, all_set, piece_bits, piece_words }
 import ./geometry { Offset, Shape }
@@ -68,18 +69,24 @@ simd fn fill_piece(cells: Bitmap, links: Smear, step: Int, first: Place, edit ta
   links.fill(cells, first, edit linked)
   read_bits(cells.words, first + step, edit reached)
 
-  // `target` counts the active cells before the one that the next word's first step lands on.
   var done: Size = 0, target = cells.count_before((first + step).clamp(0, cells.size))
   var spare = [u32(0); 64]
   for at, active in actives {
+    // Writing a column pushes the bitmap out of the cache, so fetch the next piece's words early.
+    if at % 8 == 0 {
+      cells.words.prefetch(first / 64 + piece_words + at)
+      cells.words.prefetch((first + step) / 64 + piece_words + at)
+    }
+
     count = active.count_ones()
+    word = Word { active, linked: linked[at], reached: reached[at], target: u32(target) }
     if done + 64 > targets.size {
       if count > 0 {
-        fill_word(active, linked[at], reached[at], u32(target), edit spare)
+        word.fill(edit spare)
         targets[done..done + count].copy_from(spare[..count])
       }
     } else if count > 0 {
-      fill_word(active, linked[at], reached[at], u32(target), edit targets[done..done + 64])
+      word.fill(edit targets[done..done + 64])
     }
 
     done += count
@@ -87,27 +94,70 @@ simd fn fill_piece(cells: Bitmap, links: Smear, step: Int, first: Place, edit ta
   }
 }
 
+// For each of 64 cells: whether it's active, whether it has a link, and whether its step lands on
+// an active cell. `target` counts the active cells before the one that the first step lands on.
+type Word { active: u64, linked: u64, reached: u64, target: u32 }
+
 // Writes the neighbors of a word's active cells at the start of `targets`, and anything after them.
-inline fn fill_word(active: u64, linked: u64, reached: u64, target: u32, edit targets: [u32]) {
+// Sums are made for all lanes, and wrap only in those that have no link and don't use them.
+inline fn Word.fill(self, edit targets: [u32]) {
   require targets.size == 64
 
-  // The sums wrap only in lanes that have no link, and those are then overwritten or left out.
-  if linked == all_set {
-    for bit in 0..64 { targets[bit] = target +% u32(bit) }
-    return
+  starts = @linked & ~(@linked <<% 1)
+  if @linked == all_set {
+    for lane in 0..64 { targets[lane] = @target +% u32(lane) }
+  } else if starts.count_ones() <= 2 {
+    @fill_two_stretches(starts, edit targets)
+  } else {
+    @fill_by_bytes(edit targets)
   }
+}
 
-  var done: Size = 0, next = target
+// A stretch of linked cells has the lanes from `low` up to `high`, and each adds `base` to its own.
+type Stretch { low: i32, high: i32, base: u32 }
+
+inline fn Word.fill_two_stretches(self, starts: u64, edit targets: [u32]) {
+  require targets.size == 64
+
+  // Adding the first stretch's lowest bit carries through that stretch, and clears it.
+  later = @linked & (@linked +% (starts ^ masks.clear_first_set_bit(starts)))
+  (a, b) = (@stretch(@linked ^ later), @stretch(later))
+  for lane in 0..64 {
+    targets[lane] = if a.low <= i32(lane) < a.high {
+      a.base +% u32(lane)
+    } else if b.low <= i32(lane) < b.high {
+      b.base +% u32(lane)
+    } else {
+      no_neighbor
+    }
+  }
+}
+
+inline fn Word.stretch(self, bits: u64) -> Stretch {
+  before = ~bits & (bits -% 1)
+  low = (@active & before).count_ones()
+  Stretch {
+    low: i32(low),
+    high: i32(low + bits.count_ones()),
+    base: @target +% u32((@reached & before).count_ones()) -% u32(low),
+  }
+}
+
+// Works out a neighbor for each of eight cells, and then packs those of the active ones together.
+inline fn Word.fill_by_bytes(self, edit targets: [u32]) {
+  require targets.size == 64
+
+  var done: Size = 0, target = @target
   for byte in 0..8 {
-    (here, there) = (u8.wrap(active >> (8 * byte)), u8.wrap(reached >> (8 * byte)))
-    (counts, blanks, order) =
-      (counts_below[there], unlinked[u8.wrap(linked >> (8 * byte))], set_bits[here])
+    (active, reached) = (u8.wrap(@active >> (8 * byte)), u8.wrap(@reached >> (8 * byte)))
+    (counts, order) = (counts_below[reached], set_bits[active])
+    blanks = unlinked[u8.wrap(@linked >> (8 * byte))]
     var row = [u32(0); 8], packed = [u32(0); 8]
-    for lane in 0..8 { row[lane] = (next +% counts[lane]) | blanks[lane] }
+    for lane in 0..8 { row[lane] = (target +% counts[lane]) | blanks[lane] }
     for lane in 0..8 { packed[lane] = row[order[lane] % 8] }
     edit written = targets[done..done + 8]
     for lane in 0..8 { written[lane] = packed[lane] }
-    done += here.count_ones()
-    next +%= u32(there.count_ones())
+    done += active.count_ones()
+    target +%= u32(reached.count_ones())
   }
 }

@@ -1,15 +1,9 @@
-// Fills and copies value arrays on all cores.
+// Copies blocks of values from one array to another, on all cores.
 
-import parallel
 import ./blocks { Block }
 
 // The number of values that a core takes at a time.
 const share = 1 << 16
-
-// Makes an array that's about to be copied into.
-pub fn filled<T: Copy>(size: Size, value: T) -> List<T> {
-  if size <= share { List.filled(size, value) } else { parallel.filled_by(size, _ => value) }
-}
 
 // Makes the copy that each item stands for. The copies have to be in order in `target`.
 pub fn copy_blocks<Item, T: Copy>(
@@ -42,6 +36,20 @@ simd fn copy_part<Item, T: Copy>(
     (low, high) = (max(block.to, start), min(block.to + block.size, start + part.size))
     values = source[block.from + (low - block.to)..block.from + (high - block.to)]
     edit copied = part[low - start..high - start]
-    for at in 0..copied.size { copied[at] = values[at] }
+    if copied.size < 8 {
+      for at in 0..copied.size { copied[at] = values[at] }
+      continue
+    }
+
+    // The last eight overlap the others, which saves a loop for the few that are left over.
+    for at in 0..copied.size - 8 by 8 { copy_eight(values[at..at + 8], edit copied[at..at + 8]) }
+    copy_eight(values[copied.size - 8..], edit copied[copied.size - 8..])
   }
+}
+
+inline fn copy_eight<T: Copy>(source: [T], edit target: [T]) {
+  from source
+  require source.size == 8, target.size == 8
+
+  for at in 0..8 { target[at] = source[at] }
 }

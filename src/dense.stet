@@ -13,7 +13,7 @@ pub type Dense {
   run_heads: Bitmap,  // It has a bit for each position, which is set if a run starts there.
   gaps: List<u32>,    // The number of inactive cells in the box before each run.
   locator: Locator,
-}
+} where cells.size == Int(locator.width) * locator.height * locator.depth
 
 Dense is Equal
 
@@ -114,18 +114,21 @@ pub fn paint(shape: Shape, active: [Run]) -> Bitmap {
   })
 }
 
-// Returns the position of the cell at an index in the box.
-pub inline fn Dense.position(self, index: Place) -> Size? {
+pub inline fn Dense.position(self, cell: Cell) -> Size? {
+  index = try @locator.index(cell)
   position = @cells.count_before(index)
   if @cells.has(index) { position } else { none }
 }
 
-pub inline fn Dense.cell(self, position: Place) -> Cell {
-  @locator.cell(position + @gaps[@run_heads.count_before(position + 1) - 1])
+pub inline fn Dense.cell(self, position: Size) -> Cell {
+  require position < @run_heads.size
+
+  @locator.cell(position + @gaps[@run_heads.count_through(position) - 1])
 }
 
-// Goes from an index in the box to its cell, by multiplying in place of dividing.
-type Locator { width: u32, height: u32, per_row: u64, per_plane: u64 }
+// Goes between a cell and its index in the box, by multiplying in place of dividing.
+type Locator { width: u32, height: u32, depth: u32, per_plane: u64 }
+  where Int(width) * height * depth <= u32.max_value()
 
 Locator is Equal
 
@@ -133,14 +136,21 @@ fn Locator.new(shape: Shape) -> Locator {
   Locator {
     width: u32(shape.width),
     height: u32(shape.height),
-    per_row: u64.max_value() / u64(shape.width),
+    depth: u32(shape.depth),
     per_plane: u64.max_value() / u64(shape.width * shape.height),
   }
 }
 
-inline fn Locator.cell(self, index: Place) -> Cell {
-  // The reciprocals were rounded down, and adding 1 makes up for that exactly, below 2^32.
-  row = Int(u64(index + 1).mul_high(@per_row))
-  z = Int(u64(index + 1).mul_high(@per_plane))
-  Cell { x: index - row * @width, y: row - z * @height, z }
+inline fn Locator.index(self, cell: Cell) -> Int? {
+  if not (0 <= cell.x < @width and 0 <= cell.y < @height and 0 <= cell.z < @depth) { return none }
+  (cell.z * @height + cell.y) * @width + cell.x
+}
+
+// Each product has 64 bits of fraction, and the fraction of one gives the next coordinate. The
+// reciprocal was rounded down, and adding 1 to the index makes up for that exactly, below 2^32.
+inline fn Locator.cell(self, index: Size) -> Cell {
+  scaled = u64(index + 1)
+  rows = i128(scaled *% @per_plane) * i128(@height)
+  cells = i128(u64.wrap(rows)) * i128(@width)
+  Cell { x: Int(cells >> 64), y: Int(rows >> 64), z: Int(scaled.mul_high(@per_plane)) }
 }

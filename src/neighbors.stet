@@ -19,7 +19,10 @@ pub type Neighbors {
   // `columns[direction][position]` is a neighbor's position, or `no_neighbor`. A solver reads these
   // on every step, so they have 32 bits to halve its traffic to memory.
   pub readonly columns: List<List<u32>>,
-}
+
+  // The size of every column. With it, a loop over a cell's directions tests its position once.
+  size: Size,
+} where columns.size == offsets.size, every column in columns { column.size == size }
 
 Neighbors is Equal
 
@@ -36,7 +39,7 @@ TooManyCells is Shown {
 pub fn tabulate(size: Size, offsets: [Offset], column_of: fn(Offset) -> List<u32>) -> Neighbors
     fails TooManyCells {
   if size > no_neighbor { fail TooManyCells { size } }
-  Neighbors { offsets, columns: offsets.map(offset => column_of(offset)) }
+  Neighbors { offsets, columns: offsets.map(offset => column_of(offset)), size }
 }
 
 // Makes the column of some links.
@@ -57,7 +60,7 @@ pub simd fn column(size: Size, links: [Block]) -> List<u32> {
 
 // Returns the position of a cell's neighbor, or none if it has none in that direction.
 pub fn Neighbors.get(self, position: Int, direction: Int) -> Size? {
-  require 0 <= direction < @columns.size, 0 <= position < @columns[direction].size
+  require 0 <= direction < @columns.size, 0 <= position < @size
 
   target = @columns[direction][position]
   if target == no_neighbor { none } else { Size(target) }

@@ -37,7 +37,9 @@ pub fn Plan.carry<T: Copy>(self, values: [T], fresh: T) -> List<T> fails WrongSi
   }
 
   check_size(values.size, @old_size)
-  var carried = copying.filled(@new_size, fresh)
+
+  // `fresh` is usually zero, and a large list of zeros costs nothing until it's written.
+  var carried = List.filled(@new_size, fresh)
   copying.copy_blocks(@copies, block => block, values, edit carried)
   carried
 }

@@ -5,6 +5,7 @@ import ./geometry { Cell, Shape }
 import ./meaning {
   are_inside, are_numbered, are_ordered, covers, in_run, index_in, places, point_of, rows_in_order,
 }
+import hint
 import ./runs { Run }
 
 pub type Sparse {
@@ -73,8 +74,10 @@ pub fn number(shape: Shape, edit active: [Run]) -> (Sparse, Size) {
   (found, size)
 }
 
-// Returns the position of the cell at an index in the box.
-pub fn Sparse.position(self, index: Size) -> Size? {
+pub fn Sparse.position(self, shape: Shape, cell: Cell) -> Size? {
+  hint.no_inline()
+  if not shape.has(cell) { return none }
+  index = shape.index(cell)
   at = @indexes.count_up_to(index) - 1
   if at < 0 { return none }
 
@@ -84,6 +87,7 @@ pub fn Sparse.position(self, index: Size) -> Size? {
 }
 
 pub fn Sparse.cell(self, active: [Run], position: Size) -> Cell {
+  hint.no_inline()
   run = active[@positions.count_up_to(position) - 1]
   run.cell(position - run.position)
 }
