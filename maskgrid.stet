@@ -228,7 +228,12 @@ pub fn Layout.links(self, offset: Offset) -> List<Block> {
     are_joined(result),
     stay_below(result, @size, @size)
 
-  if @shape.spans(offset) { neighbors.links(@checked_runs(), offset) } else { [] }
+  if not @shape.spans(offset) { return [] }
+  if @lookup is :dense(found) and columns.is_short(offset) {
+    return columns.links(@shape, found.cells, offset)
+  }
+
+  neighbors.links(@checked_runs(), offset)
 }
 
 // Plans a move to any other layout. A cell survives if both have its coordinates, so their boxes

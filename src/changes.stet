@@ -25,8 +25,14 @@ simd fn combine_words(
 }
 
 // Pairs the positions that each cell has in two masks of one box, in as few blocks as can hold
-// them. A block starts at a cell that's in both masks, and goes on until one that's in only one.
+// them.
 pub fn copies(before: Bitmap, after: Bitmap) -> List<Block> {
+  blocks(before, after, start => after.count_before(start))
+}
+
+// A block starts at a cell that's in both masks, and goes on until one that's in only one. It's
+// from that cell's position in `before`, and `to_of` is given the cell's place in the box.
+pub fn blocks(before: Bitmap, after: Bitmap, to_of: pure fn(Place) -> Size) -> List<Block> {
   require before.size == after.size
 
   // Starts and ends take turns, and the end of the box closes a block that's still open.
@@ -34,7 +40,7 @@ pub fn copies(before: Bitmap, after: Bitmap) -> List<Block> {
   spread.filled_by(edges.size / 2, at => {
     (start, end) = (edges[2 * at], edges[2 * at + 1])
     from = before.count_before(start)
-    Block { from, to: after.count_before(start), size: before.count_before(end) - from }
+    Block { from, to: to_of(start), size: before.count_before(end) - from }
   })
 }
 

@@ -1,9 +1,11 @@
-// Fills a column of a neighbor table from a mask's bitmap, a word at a time.
+// Finds one direction's neighbors in a mask's bitmap, a word at a time.
 
 import arrays
 import masks
 import parallel
 import ./bitmap { Bitmap, Place, all_set, piece_bits, piece_words }
+import ./blocks { Block }
+import ./changes
 import ./geometry { Offset, Shape }
 import ./neighbors { no_neighbor }
 import ./smear { Smear, read_bits }
@@ -16,8 +18,7 @@ pub fn is_short(offset: Offset) -> Bool {
 pub fn column(shape: Shape, cells: Bitmap, offset: Offset) -> List<u32> {
   require is_short(offset), shape.spans(offset)
 
-  links = Smear(shape, :all, crossed(offset))
-  step = (offset.z * shape.height + offset.y) * shape.width + offset.x
+  (clear, step) = (Smear(shape, :all, crossed(offset)), step_in(shape, offset))
   bounds = List<Int>.filled_by(cells.size / piece_bits + 2, piece => {
     cells.count_before(min(piece * piece_bits, cells.size))
   })
@@ -25,11 +26,33 @@ pub fn column(shape: Shape, cells: Bitmap, offset: Offset) -> List<u32> {
   var targets = List.filled(cells.count(), u32(0))
   parallel.parts(edit targets, bounds, (piece, edit part) => {
     if not part.is_empty() {
-      fill_piece(cells, links, step, piece * piece_bits, edit part)
+      fill_piece(cells, clear, step, piece * piece_bits, edit part)
     }
   })
 
   targets
+}
+
+// Returns the same links as blocks.
+pub fn links(shape: Shape, cells: Bitmap, offset: Offset) -> List<Block> {
+  require is_short(offset), shape.spans(offset)
+
+  // A block ends at an active cell that has no link, or at an inactive one whose step lands on an
+  // active one. Those are the cells in which this bitmap differs from the mask's.
+  (clear, step) = (Smear(shape, :all, crossed(offset)), step_in(shape, offset))
+  other = Bitmap(cells.size, (first, edit words) => {
+    var reached = List.filled(words.size, u64(0))
+    clear.fill(cells, first, edit words)
+    read_bits(cells.words, first + step, edit reached)
+    for at, edit word in words { word |= reached[at] & ~cells.words[first / 64 + at] }
+  })
+
+  changes.blocks(cells, other, start => cells.count_before(start + step))
+}
+
+// How much further on in the box an offset leads.
+fn step_in(shape: Shape, offset: Offset) -> Int {
+  (offset.z * shape.height + offset.y) * shape.width + offset.x
 }
 
 // Lists the steps to each cell of the box between a link's two ends.
@@ -63,10 +86,10 @@ fn lanes_by(lane_of: fn(Int, Int) -> u32) -> List<Lanes> {
 
 // Writes the neighbor of each active cell in the piece that starts at `first`. A neighbor is `step`
 // further on in the box.
-simd fn fill_piece(cells: Bitmap, links: Smear, step: Int, first: Place, edit targets: [u32]) {
+simd fn fill_piece(cells: Bitmap, clear: Smear, step: Int, first: Place, edit targets: [u32]) {
   actives = cells.words[first / 64..].first_items(piece_words)
   var linked = List.filled(actives.size, u64(0)), reached = List.filled(actives.size, u64(0))
-  links.fill(cells, first, edit linked)
+  clear.fill(cells, first, edit linked)
   read_bits(cells.words, first + step, edit reached)
 
   var done: Size = 0, target = cells.count_before((first + step).clamp(0, cells.size))

@@ -6,6 +6,7 @@ import ./meaning {
   Point, are_joined, are_ordered, are_parts, covers, is_between, is_clear, pairs, places,
   positions_rise, stay_below, stepped,
 }
+import parallel
 import ./runs { Run }
 import ./sets
 
@@ -36,10 +37,12 @@ TooManyCells is Shown {
 }
 
 // Makes a table for `size` cells, with a column for each offset.
-pub fn tabulate(size: Size, offsets: [Offset], column_of: fn(Offset) -> List<u32>) -> Neighbors
+pub fn tabulate(size: Size, offsets: [Offset], column_of: pure fn(Offset) -> List<u32>) -> Neighbors
     fails TooManyCells {
   if size > no_neighbor { fail TooManyCells { size } }
-  Neighbors { offsets, columns: offsets.map(offset => column_of(offset)), size }
+  is_large = size > 1 << 14
+  columns = if is_large { parallel.map(offsets, column_of) } else { offsets.map(column_of) }
+  Neighbors { offsets, columns, size }
 }
 
 // Makes the column of some links.

@@ -132,8 +132,24 @@ fn Grid.neighbor(self, cell: Cell, offset: Offset) -> Int? {
   @position(far)
 }
 
+// Checks a table, and the same links as blocks.
 pub fn expect_table(grid: Grid, offsets: [Offset]) {
-  expect grid.layout().neighbors(offsets).columns == offsets.map(offset => {
-    grid.cells.map(cell => u32(grid.neighbor(cell, offset) else Int(no_neighbor)))
-  })
+  layout = grid.layout()
+  columns = offsets.map(offset => grid.cells.map(cell => grid.neighbor(cell, offset)))
+  expect layout.neighbors(offsets).columns
+    == columns.map(column => column.map(target => u32(target else Int(no_neighbor))))
+
+  for direction, column in columns {
+    var links = List<Block>()
+    for from, target in column {
+      to = target else continue
+      if from > 0 and column[from - 1] == to - 1 {
+        links[links.size - 1].size += 1
+      } else {
+        links.push(Block { from, to, size: 1 })
+      }
+    }
+
+    expect layout.links(offsets[direction]) == links
+  }
 }
