@@ -98,7 +98,8 @@ pub fn Bitmap.from_bools(bools: [Bool]) -> Bitmap {
   Bitmap(bools.size, (first, edit words) => pack_bools(bools[first..], edit words))
 }
 
-simd fn pack_bools(bools: [Bool], edit words: [u64]) {
+// Sets a bit for each true Bool that the words have room for. They have to be clear.
+pub simd fn pack_bools(bools: [Bool], edit words: [u64]) {
   whole_words = min(words.size, bools.size / 64)
   for at in 0..whole_words {
     group = bools[64 * at..64 * at + 64]
