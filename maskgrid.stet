@@ -2,16 +2,18 @@
 
 pub module
 
+part by_runs
+
 import ./src/bitmap { Bitmap }
 import ./src/blocks { is_match, match_positions }
-import ./src/changes
+import ./src/changes { Way }
 import ./src/columns
 import ./src/copying
 import ./src/dense { Dense }
 import ./src/geometry
 import ./src/meaning {
-  Point, are_inside, are_joined, are_numbered, are_ordered, covers, in_box, in_run, index_in,
-  inside_by_cells, pairs, places, point_of, rows_in_order, stay_below, stepped, stepped_back,
+  Point, are_inside, are_joined, are_numbered, are_ordered, covers, in_box, index_in,
+  inside_by_cells, pairs, places, point_of, stay_below, stepped, stepped_back,
 }
 import ./src/neighbors
 import ./src/plan
@@ -62,8 +64,8 @@ Layout is Equal
 
 // Makes a layout from a mask of the whole box, in the order of `Shape.index`.
 pub fn Layout.from_mask(shape: Shape, mask: [Bool]) -> Layout fails WrongSize {
-  tested claim fails == (mask.size != shape.width * shape.height * shape.depth)
-  tested claim if succeeds { result.shape == shape }
+  claim fails == (mask.size != shape.width * shape.height * shape.depth)
+  claim if succeeds { result.shape == shape }
   tested claim if succeeds {
     every cell: Cell {
       covers(result.runs, point_of(cell))
@@ -79,7 +81,7 @@ pub fn Layout.from_mask(shape: Shape, mask: [Bool]) -> Layout fails WrongSize {
 
 // Makes a layout of the cells that pass a test, which is called once for each, in reading order.
 pub fn Layout.from_test<E>(shape: Shape, is_active: fn(Cell) -> Bool fails E) -> Layout fails E {
-  tested claim if succeeds { result.shape == shape }
+  claim if succeeds { result.shape == shape }
   tested claim if succeeds {
     every cell: Cell {
       covers(result.runs, point_of(cell)) == (in_box(shape, point_of(cell)) and is_active(cell))
@@ -110,7 +112,7 @@ fn Layout.from_bitmap(shape: Shape, take cells: Bitmap) -> Layout {
 // Numbers the runs afresh, whatever positions they came with.
 fn Layout.from_runs(shape: Shape, take active: List<Run>) -> Layout {
   proved require are_ordered(active), are_inside(active, shape)
-  tested claim result.shape == shape
+  claim result.shape == shape
   tested claim every point: Point { covers(result.runs, point) == covers(old active, point) }
 
   if dense.suits(shape, active.size) {
@@ -139,7 +141,7 @@ pub inline fn Layout.position(self, cell: Cell) -> Size? {
 
   match @lookup {
     :dense(found) => found.position(cell)
-    :sparse(found) => found.position(@shape, cell)
+    :sparse(found) => found.position(@shape, @runs, cell)
   }
 }
 
@@ -153,7 +155,7 @@ pub inline fn Layout.cell(self, position: Int) -> Cell {
 
   match @lookup {
     :dense(found) => found.cell(position)
-    :sparse(found) => found.cell(@runs, position)
+    :sparse(found) => found.cell(@shape, @runs, position)
   }
 }
 
@@ -203,8 +205,8 @@ pub fn Layout.unpack<T: Copy>(self, values: [T], inactive: T) -> List<T> fails W
 // only linked if every cell of the box between them is active, so a long step never jumps over an
 // inactive cell, and a diagonal one never cuts its corner.
 pub fn Layout.neighbors(self, offsets: [Offset]) -> Neighbors fails TooManyCells {
-  tested claim fails == (@size >= 1 << 32)
-  tested claim if succeeds {
+  claim fails == (@size >= 1 << 32)
+  claim if succeeds {
     result.offsets == offsets and result.columns.size == offsets.size
   }
 
@@ -217,7 +219,7 @@ pub fn Layout.neighbors(self, offsets: [Offset]) -> Neighbors fails TooManyCells
       return columns.column(@shape, found.cells, offset)
     }
 
-    neighbors.column(@size, @links(offset))
+    @column_by_runs(offset)
   })
 }
 
@@ -228,12 +230,11 @@ pub fn Layout.links(self, offset: Offset) -> List<Block> {
     are_joined(result),
     stay_below(result, @size, @size)
 
-  if not @shape.spans(offset) { return [] }
-  if @lookup is :dense(found) and columns.is_short(offset) {
+  if @lookup is :dense(found) and columns.is_short(offset) and @shape.spans(offset) {
     return columns.links(@shape, found.cells, offset)
   }
 
-  neighbors.links(@checked_runs(), offset)
+  @links_by_runs(offset)
 }
 
 // Plans a move to any other layout. A cell survives if both have its coordinates, so their boxes
@@ -242,14 +243,10 @@ pub fn Layout.plan_to(self, target: Layout) -> Plan {
   tested claim is_plan(result, self, target)
 
   if @shape == target.shape and (@is_dense() or target.is_dense()) {
-    return @read_bitmap(before => target.read_bitmap(after => plan_between(before, after)))
+    return plan.between(@bitmap().cells(), target.bitmap().cells())
   }
 
-  plan.new(@size, target.size, match_positions(@checked_runs(), target.checked_runs()))
-}
-
-fn plan_between(before: Bitmap, after: Bitmap) -> Plan {
-  plan.new(before.count(), after.count(), changes.copies(before, after))
+  @plan_by_runs(target)
 }
 
 // A new layout, and the plan that carries values to it from the layout that it was made from.
@@ -273,9 +270,7 @@ pub fn Layout.union(self, other: Layout) -> Change fails DifferentShapes {
     }
   }
 
-  @check_same_shape(other)
-  if @is_dense() or other.is_dense() { return @combine(other, (a, b) => a | b) }
-  @change_to(sets.union(@runs, other.runs))
+  @combine(other, :union)
 }
 
 // Keeps the cells that the other mask has too. To carry the other's arrays as well, use
@@ -289,9 +284,7 @@ pub fn Layout.intersection(self, other: Layout) -> Change fails DifferentShapes 
     }
   }
 
-  @check_same_shape(other)
-  if @is_dense() or other.is_dense() { return @combine(other, (a, b) => a & b) }
-  @change_to(sets.intersection(@runs, other.runs))
+  @combine(other, :intersection)
 }
 
 // Shrinks the mask by another's cells.
@@ -304,9 +297,7 @@ pub fn Layout.difference(self, other: Layout) -> Change fails DifferentShapes {
     }
   }
 
-  @check_same_shape(other)
-  if @is_dense() or other.is_dense() { return @combine(other, (a, b) => a & ~b) }
-  @change_to(sets.difference(@runs, other.runs))
+  @combine(other, :difference)
 }
 
 // Adds each cell of the box that one of the offsets leads to from an active cell.
@@ -319,13 +310,13 @@ pub fn Layout.grow(self, offsets: [Offset]) -> Change {
   if @lookup is :dense(found) and offsets.all(smear.is_near) {
     backward = offsets
       .filter(offset => @shape.spans(offset))
-      .map(offset => { Offset { x: -offset.x, y: -offset.y, z: -offset.z } })
+      .map(offset => Offset { x: -offset.x, y: -offset.y, z: -offset.z })
 
     grown = Smear(@shape, :any, backward + [Offset {}]).apply(found.cells)
     return change_between(@shape, found.cells, grown)
   }
 
-  @change_to(@grown_runs(offsets))
+  @change_to(@grow_by_runs(offsets))
 }
 
 // Keeps only the cells from which every offset leads to an active cell. There are none outside the
@@ -342,90 +333,41 @@ pub fn Layout.shrink(self, offsets: [Offset]) -> Change {
     return change_between(@shape, found.cells, shrunk)
   }
 
-  @change_to(@shrunk_runs(offsets))
+  @change_to(@shrink_by_runs(offsets))
 }
 
-fn Layout.grown_runs(self, offsets: [Offset]) -> List<Run> {
-  claim are_ordered(result)
-  claim every point: Point { covers(result, point) == is_grown(self, offsets, point) }
-
-  var active = copy @checked_runs()
-  for offset in offsets {
-    if @shape.spans(offset) {
-      active = sets.union(active, sets.moved(@runs, offset, @shape))
-    }
-  }
-
-  active
-}
-
-fn Layout.shrunk_runs(self, offsets: [Offset]) -> List<Run> {
-  claim are_ordered(result)
-  claim every point: Point { covers(result, point) == is_left(self, offsets, point) }
-
-  var active = copy @checked_runs()
-  for at, offset in offsets {
-    invariant every point: Point { covers(active, point) == is_left(self, offsets[..at], point) }
-
-    active = if @shape.spans(offset) { sets.intersection(active, @runs, offset) } else { [] }
-  }
-
-  active
-}
-
-fn Layout.check_same_shape(self, other: Layout) fails DifferentShapes {
+fn Layout.combine(self, other: Layout, way: Way) -> Change fails DifferentShapes {
   if @shape != other.shape { fail DifferentShapes { first: @shape, second: other.shape } }
+  if not @is_dense() and not other.is_dense() { return @change_to(@combine_by_runs(other, way)) }
+
+  before = @bitmap()
+  after = changes.combine(before.cells(), other.bitmap().cells(), way)
+  change_between(@shape, before.cells(), after)
 }
 
 fn Layout.is_dense(self) -> Bool { @lookup is :dense(_) }
 
-// Lends the mask's bitmap. A sparse mask has one made, so only ask if its box has a dense one too.
-fn Layout.read_bitmap<R: Owned>(self, reader: fn(Bitmap) -> R) -> R {
-  match @lookup {
-    :dense(found) => reader(found.cells)
-    :sparse(_) => reader(dense.paint(@shape, @runs))
+type AnyBitmap = kept(read Bitmap) | made(Bitmap)
+
+// A sparse mask has a bitmap made for it, so only ask for one if its box has a dense mask too.
+fn Layout.bitmap(self) -> AnyBitmap {
+  if @lookup is :dense(found) { :kept(found.cells) } else { :made(dense.paint(@shape, @runs)) }
+}
+
+fn AnyBitmap.cells(self) -> read Bitmap {
+  match self {
+    :kept(cells) => cells
+    :made(cells) => cells
   }
-}
-
-// Returns the runs, for the code that's proved to work on them.
-fn Layout.checked_runs(self) -> [Run] {
-  claim result == @runs
-  claim are_ordered(@runs), are_inside(@runs, @shape), are_numbered(@runs, @size)
-
-  if @is_dense() { runs.check(@runs, @shape, @size) }
-  @runs
-}
-
-fn Layout.combine(self, other: Layout, word_of: pure fn(u64, u64) -> u64) -> Change {
-  @read_bitmap(before => {
-    change_between(
-      @shape,
-      before,
-      other.read_bitmap(cells => changes.combine(before, cells, word_of)),
-    )
-  })
 }
 
 fn change_between(shape: Shape, before: Bitmap, take after: Bitmap) -> Change {
   require before.size == shape.cell_count(), after.size == shape.cell_count()
 
-  Change { plan: plan_between(before, after), layout: Layout.from_bitmap(shape, after) }
+  Change { plan: plan.between(before, after), layout: Layout.from_bitmap(shape, after) }
 }
 
-fn Layout.change_to(self, take active: List<Run>) -> Change {
-  proved require are_ordered(active),
-    every point: Point {
-      if covers(active, point) { in_box(@shape, point) }
-    }
-
-  tested claim every point: Point {
-    covers(result.layout.runs, point) == covers(old active, point)
-  }
-
-  tested claim is_plan(result.plan, self, result.layout)
-
-  proof inside_by_cells(active, @shape)
-  layout = Layout.from_runs(@shape, active)
+fn Layout.change_to(self, take layout: Layout) -> Change {
   Change { plan: @plan_to(layout), layout }
 }
 

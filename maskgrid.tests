@@ -28,3 +28,18 @@ test "a layout has the cells that pass the test, however its rows fall in words"
   layout = Layout.from_test(Shape(each(1, 13, 67), 2), cell => (cell.x + cell.y) % 3 != 0)
   expect layout.has(Cell { x: 0, y: 1 }) and not layout.has(Cell { x: 0, y: 0 })
 }
+
+data Refused {}
+
+test "a test that fails makes no layout" {
+  for refused in [1, 9] {
+    size = Layout.from_test(Shape(3, 2), cell => {
+      if cell.x == refused { fail Refused {} }
+      cell.y == 1
+    }).size catch Refused(_) {
+      -1
+    }
+
+    expect size == if refused == 1 { -1 } else { 3 }
+  }
+}

@@ -1,33 +1,37 @@
-// The package's rules, in terms of its public calls alone. This file is only here for its proofs.
+// The package's rules, in terms of its public calls alone. Each function says whether one held.
+// They rest on the code for bitmaps, which isn't proved yet, so proved.tests tries them instead.
 
 import ./maskgrid { Cell, Layout, Offset, Plan, Shape, is_plan }
-import ./src/blocks { match_by_points }
-import ./src/meaning { Point, covers, is_between, is_clear, pairs, places, point_of, stepped }
 
 // Exactly the mask's active cells have a position.
 pub fn only_active_cells_have_positions(shape: Shape, mask: [Bool], cell: Cell) -> Bool {
-  claim if succeeds { result }
+  tested claim if succeeds { result }
 
   Layout.from_mask(shape, mask).has(cell) == (shape.has(cell) and mask[shape.index(cell)])
 }
 
 // A position leads back to its cell, so no two cells share one.
-pub proof fn a_position_leads_to_its_cell(layout: Layout, cell: Cell) {
-  claim if layout.position(cell) is some(position) {
-    position < layout.size and layout.cell(position) == cell
-  }
+pub fn a_position_leads_to_its_cell(layout: Layout, cell: Cell) -> Bool {
+  tested claim result
+
+  position = layout.position(cell) else return true
+  position < layout.size and layout.cell(position) == cell
 }
 
 // Every position below the size is some cell's, so there are no gaps, and no cell has two.
-pub proof fn a_cell_leads_to_its_position(layout: Layout, position: Size) {
+pub fn a_cell_leads_to_its_position(layout: Layout, position: Size) -> Bool {
   require position < layout.size
-  claim layout.position(layout.cell(position)) == position
+  tested claim result
+
+  layout.position(layout.cell(position)) == position
 }
 
-pub proof fn positions_are_in_reading_order(layout: Layout, a: Cell, b: Cell) {
-  claim if layout.position(a) is some(first) and layout.position(b) is some(second) {
-    (first < second) == ((a.z, a.y, a.x) < (b.z, b.y, b.x))
-  }
+pub fn positions_are_in_reading_order(layout: Layout, a: Cell, b: Cell) -> Bool {
+  tested claim result
+
+  first = layout.position(a) else return true
+  second = layout.position(b) else return true
+  (first < second) == ((a.z, a.y, a.x) < (b.z, b.y, b.x))
 }
 
 // Carrying an array leaves each cell with its old value if it had one, and otherwise with the fresh
@@ -41,31 +45,18 @@ pub fn a_change_keeps_values(
   cell: Cell,
 ) -> Bool {
   proved require is_plan(plan, before, after), values.size == before.size
-  claim succeeds and result
+  tested claim succeeds and result
 
   carried = plan.carry(values, fresh)
   to = after.position(cell) else return true
-  prove every from: Size {
-    pairs(plan.copies, from, to) == places(before.runs, point_of(cell), from)
-  } by {
-    match_by_points(before.runs, after.runs, Offset {}, point_of(cell), from, to)
-  }
-
   if before.position(cell) is some(from) { return carried[to] == values[from] }
-
-  prove every block in plan.copies { not (block.to <= to < block.to + block.size) } by {
-    prove if block.to <= to < block.to + block.size {
-      pairs(plan.copies, block.from + to - block.to, to)
-    }
-  }
-
   carried[to] == fresh
 }
 
 // Carrying into an array that holds only the fresh value gives the same as carrying.
 pub fn both_ways_of_carrying_agree(plan: Plan, values: [Int], fresh: Int) -> Bool {
   require values.size == plan.old_size
-  claim succeeds and result
+  tested claim succeeds and result
 
   var carried = List.filled(plan.new_size, fresh)
   plan.carry_into(values, edit carried)
@@ -81,7 +72,7 @@ pub fn no_link_crosses_an_inactive_cell(
   crossed: Cell,
 ) -> Bool {
   require direction < offsets.size, from < layout.size
-  claim if succeeds { result }
+  tested claim if succeeds { result }
 
   to = layout.neighbors(offsets).get(from, direction) else return true
   (a, b) = (layout.cell(from), layout.cell(to))
@@ -95,7 +86,7 @@ pub fn no_link_crosses_an_inactive_cell(
 // Two active cells that share a side are always linked.
 pub fn cells_that_share_a_side_are_linked(layout: Layout, from: Size, to: Size) -> Bool {
   require from < layout.size, to < layout.size
-  claim if succeeds { result }
+  tested claim if succeeds { result }
 
   (a, b) = (layout.cell(from), layout.cell(to))
   offset = Offset { x: b.x - a.x, y: b.y - a.y, z: b.z - a.z }

@@ -23,8 +23,12 @@ pub type Bitmap {
   where words.size == size / 64 + 1,
     before_word.size == words.size,
     before_piece.size == size / piece_bits + 2
-  tested claim @words[@size / 64] >> (@size % 64) == 0,
-    are_counted(@words, @before_word, @before_piece)
+  claim @words[@size / 64] & ~bits_below(@size) == 0
+  claim every at in 0..@words.size { is_counted(@words, @before_word, at) }
+  claim @before_piece[0] == 0,
+    every piece in 0..@size / piece_bits + 1 {
+      @before_piece[piece + 1] == @before_piece[piece] + piece_count(@words, @before_word, piece)
+    }
 
 Bitmap is Equal
 
@@ -34,29 +38,47 @@ pub fn Bitmap.new(size: Place, fill: pure fn(Place, edit [u64])) -> Bitmap {
   pieces = size / piece_bits + 1
   var words = List.filled(size / 64 + 1, u64(0))
   var before_word = List.filled(words.size, u16(0))
-  var before_piece = List.filled(pieces + 1, u32(0))
   parallel.each_index(pieces, piece => {
+    invariant every at in 0..min(piece * piece_words, words.size) {
+      is_counted(words, before_word, at)
+    }
+
     edit part = words.chunk_up_to(piece, piece_words)
     fill(piece * piece_bits, edit part)
-    if piece == pieces - 1 { part[part.size - 1] &= bits_below(size) }
-    before_piece[piece] = count_piece(part, edit before_word.chunk_up_to(piece, piece_words))
+    count_piece(part, edit before_word.chunk_up_to(piece, piece_words))
   })
 
-  var total: u32 = 0
-  for edit count in before_piece { total += replace(edit count, total) }
+  // No count within a piece includes its last word.
+  spec filled = words[size / 64]
+  words[size / 64] &= bits_below(size)
+  prove (filled & bits_below(size)) & ~bits_below(size) == 0 by bits
+
+  var before_piece: List<u32> = [0]
+  for piece in 0..pieces {
+    invariant before_piece.size == piece + 1, before_piece[0] == 0
+    invariant every done in 0..piece {
+      before_piece[done + 1] == before_piece[done] + piece_count(words, before_word, done)
+    }
+
+    last = min((piece + 1) * piece_words, words.size) - 1
+    before_piece.push(u32(Int(before_piece[piece]) + before_word[last] + words[last].count_ones()))
+  }
+
   Bitmap { size, words, before_word, before_piece }
 }
 
-fn count_piece(words: [u64], edit before_word: [u16]) -> u32 {
-  require before_word.size == words.size
+fn count_piece(words: [u64], edit before_word: [u16]) {
+  require before_word.size == words.size, words.size <= piece_words
+  claim every at in 0..words.size { is_counted(words, before_word, at) }
 
   var count = 0
   for at, word in words {
+    invariant every done in 0..at { is_counted(words, before_word, done) }
+    invariant count == if at == 0 { 0 } else { before_word[at - 1] + words[at - 1].count_ones() }
+
     before_word[at] = u16(count)
     count += word.count_ones()
   }
-
-  u32(count)
 }
 
 // The bits of a place's word that come before it.
@@ -165,14 +187,13 @@ simd fn list_set_bits(words: [u64], first: Place) -> List<u32> {
   places
 }
 
-spec fn are_counted(words: [u64], before_word: [u16], before_piece: [u32]) -> Bool {
-  before_word.size == words.size
-    and (every at in 0..words.size {
-      before_word[at] == count_bits(words[at - at % piece_words..at])
-    })
-    and every piece in 0..before_piece.size {
-      before_piece[piece] == count_bits(words.first_items(piece * piece_words))
-    }
+// Whether a word's count follows from that of the one before it in its piece.
+spec fn is_counted(words: [u64], before_word: [u16], at: Size) -> Bool {
+  before_word[at]
+    == if at % piece_words == 0 { 0 } else { before_word[at - 1] + words[at - 1].count_ones() }
 }
 
-spec fn count_bits(words: [u64]) -> Int { words.sum(word => word.count_ones()) }
+spec fn piece_count(words: [u64], before_word: [u16], piece: Size) -> Int {
+  last = min((piece + 1) * piece_words, words.size) - 1
+  before_word[last] + words[last].count_ones()
+}

@@ -4,24 +4,30 @@ import ./bitmap { Bitmap, Place }
 import ./blocks { Block }
 import ./spread
 
-// Makes each word of a bitmap from the same word of two others.
-pub fn combine(left: Bitmap, right: Bitmap, word_of: pure fn(u64, u64) -> u64) -> Bitmap {
+pub type Way = union | intersection | difference
+
+pub fn combine(left: Bitmap, right: Bitmap, way: Way) -> Bitmap {
   require left.size == right.size
 
   Bitmap(left.size, (first, edit words) => {
-    combine_words(left.words[first / 64..], right.words[first / 64..], word_of, edit words)
+    combine_words(left.words[first / 64..], right.words[first / 64..], way, edit words)
   })
 }
 
-simd fn combine_words(
-  left: [u64],
-  right: [u64],
-  word_of: pure fn(u64, u64) -> u64,
-  edit words: [u64],
-) {
+simd fn combine_words(left: [u64], right: [u64], way: Way, edit words: [u64]) {
   require left.size >= words.size, right.size >= words.size
 
-  for at in 0..words.size { words[at] = word_of(left[at], right[at]) }
+  match way {
+    :union => {
+      for at in 0..words.size { words[at] = left[at] | right[at] }
+    }
+    :intersection => {
+      for at in 0..words.size { words[at] = left[at] & right[at] }
+    }
+    :difference => {
+      for at in 0..words.size { words[at] = left[at] & ~right[at] }
+    }
+  }
 }
 
 // Pairs the positions that each cell has in two masks of one box, in as few blocks as can hold

@@ -1,6 +1,5 @@
 // Finds one direction's neighbors in a mask's bitmap, a word at a time.
 
-import arrays
 import masks
 import parallel
 import ./bitmap { Bitmap, Place, all_set, piece_bits, piece_words }
@@ -81,7 +80,11 @@ const set_bits: List<Lanes> = lanes_by((byte, nth) => {
 })
 
 fn lanes_by(lane_of: fn(Int, Int) -> u32) -> List<Lanes> {
-  List.filled_by(256, byte => arrays.map([0, 1, 2, 3, 4, 5, 6, 7], lane => lane_of(byte, lane)))
+  List.filled_by(256, byte => {
+    var lanes = [u32(0); 8]
+    for lane in 0..8 { lanes[lane] = lane_of(byte, lane) }
+    lanes
+  })
 }
 
 // Writes the neighbor of each active cell in the piece that starts at `first`. A neighbor is `step`

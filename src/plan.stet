@@ -1,6 +1,8 @@
 // Carries value arrays from one layout to another.
 
+import ./bitmap { Bitmap }
 import ./blocks { Block }
+import ./changes
 import ./copying
 import ./meaning { are_joined, pairs, stay_below }
 import ./sizes { WrongSize, check_size }
@@ -24,10 +26,17 @@ pub fn new(old_size: Size, new_size: Size, take copies: List<Block>) -> Plan {
   Plan { old_size, new_size, copies }
 }
 
+// Plans the move between the bitmaps of two masks of one box.
+pub fn between(before: Bitmap, after: Bitmap) -> Plan {
+  require before.size == after.size
+
+  Plan { old_size: before.count(), new_size: after.count(), copies: changes.copies(before, after) }
+}
+
 // Returns an array for the new layout, in which each surviving cell has its old value, and each new
 // cell has `fresh`.
 pub fn Plan.carry<T: Copy>(self, values: [T], fresh: T) -> List<T> fails WrongSize {
-  tested claim fails == (values.size != @old_size)
+  claim fails == (values.size != @old_size)
   tested claim if succeeds {
     result.size == @new_size and has_copies(result, @copies, values)
   }
@@ -47,8 +56,9 @@ pub fn Plan.carry<T: Copy>(self, values: [T], fresh: T) -> List<T> fails WrongSi
 // Copies the surviving cells' values into an array that already fits the new layout, and leaves the
 // new cells' values as they are.
 pub fn Plan.carry_into<T: Plain>(self, values: [T], edit carried: [T]) fails WrongSize {
-  tested claim fails == (values.size != @old_size or carried.size != @new_size)
+  claim fails == (values.size != @old_size or carried.size != @new_size)
   tested claim if succeeds { has_copies(carried, @copies, values) }
+  claim if fails { identical(carried, old carried) }
   tested claim every to in 0..carried.size {
     (succeeds and is_written(@copies, to)) or identical(carried[to], (old carried)[to])
   }

@@ -5,7 +5,6 @@ import ./geometry { Cell, Shape }
 import ./meaning {
   are_inside, are_numbered, are_ordered, covers, in_run, index_in, places, point_of, rows_in_order,
 }
-import hint
 import ./runs { Run }
 
 pub type Sparse {
@@ -74,10 +73,23 @@ pub fn number(shape: Shape, edit active: [Run]) -> (Sparse, Size) {
   (found, size)
 }
 
-pub fn Sparse.position(self, shape: Shape, cell: Cell) -> Size? {
-  hint.no_inline()
+// The lookups' parameters that start with _ are only for their proofs.
+pub fn Sparse.position(self, shape: Shape, _active: [Run], cell: Cell) -> Size? {
+  proved require @finds(shape, _active, @size())
+  claim never panics
+  claim (result is not none) == covers(_active, point_of(cell))
+  claim if result is some(position) { places(_active, point_of(cell), position) }
+
   if not shape.has(cell) { return none }
   index = shape.index(cell)
+  prove every i, run in _active {
+    in_run(run, point_of(cell)) == (@indexes.keys[i] <= index < @indexes.keys[i] + run.size)
+  } by {
+    // A run in another row lies wholly before or after this cell's row in the box.
+    if (run.z, run.y) < (cell.z, cell.y) { rows_in_order(shape, run.y, run.z, cell.y, cell.z) }
+    if (run.z, run.y) > (cell.z, cell.y) { rows_in_order(shape, cell.y, cell.z, run.y, run.z) }
+  }
+
   at = @indexes.count_up_to(index) - 1
   if at < 0 { return none }
 
@@ -86,8 +98,13 @@ pub fn Sparse.position(self, shape: Shape, cell: Cell) -> Size? {
   if position < @positions.keys[at + 1] { position } else { none }
 }
 
-pub fn Sparse.cell(self, active: [Run], position: Size) -> Cell {
-  hint.no_inline()
+pub fn Sparse.cell(self, _shape: Shape, active: [Run], position: Size) -> Cell {
+  proved require @finds(_shape, active, @size()), position < @size()
+  claim never panics
+  claim places(active, point_of(result), position)
+
   run = active[@positions.count_up_to(position) - 1]
   run.cell(position - run.position)
 }
+
+pub spec fn Sparse.size(self) -> Size { @positions.limit }

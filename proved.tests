@@ -1,0 +1,35 @@
+import ./maskgrid { around_3d }
+import ./tests/model { Box3, Speckle, box_cells, speckled }
+
+test "positions and active cells match one to one" (box: Box3, speckle: Speckle, pick: u8) {
+  mask = speckled(box, speckle)
+  (layout, cells) = (mask.layout(), box_cells(mask.shape))
+  bools = cells.map(cell => mask.cells.has(cell))
+  picked = cells[pick % cells.size]
+  for cell in cells + [Cell { x: -1, y: 0 }] {
+    expect only_active_cells_have_positions(mask.shape, bools, cell)
+    expect a_position_leads_to_its_cell(layout, cell)
+    expect positions_are_in_reading_order(layout, picked, cell)
+  }
+
+  for position in 0..layout.size { expect a_cell_leads_to_its_position(layout, position) }
+}
+
+test "a change keeps values" (box: Box3, first: Speckle, second: Speckle) {
+  (before, after) = (speckled(box, first).layout(), speckled(box, second).layout())
+  (plan, values) = (before.plan_to(after), List.filled_by(before.size, position => position))
+  expect both_ways_of_carrying_agree(plan, values, -1)
+  for cell in box_cells(before.shape) {
+    expect a_change_keeps_values(plan, before, after, values, -1, cell)
+  }
+}
+
+test "tables have the right links" (box: Box3, speckle: Speckle, pick: u8, way: u8) {
+  layout = speckled(box, speckle).layout()
+  if layout.size == 0 { return }
+  (from, offset) = (pick % layout.size, around_3d[way % 26])
+  for to in 0..layout.size { expect cells_that_share_a_side_are_linked(layout, from, to) }
+  for cell in box_cells(layout.shape) {
+    expect no_link_crosses_an_inactive_cell(layout, [offset], 0, from, cell)
+  }
+}
