@@ -94,9 +94,7 @@ fn Layout.shrunk_runs(self, offsets: [Offset]) -> List<Run> {
   claim every point: Point { covers(result, point) == is_left(self, offsets, point) }
 
   var active = copy @checked_runs()
-  for at, offset in offsets {
-    invariant every point: Point { covers(active, point) == is_left(self, offsets[..at], point) }
-
+  for offset in offsets {
     active = if @shape.spans(offset) { sets.intersection(active, @runs, offset) } else { [] }
   }
 

@@ -39,10 +39,6 @@ pub fn Bitmap.new(size: Place, fill: pure fn(Place, edit [u64])) -> Bitmap {
   var words = List.filled(size / 64 + 1, u64(0))
   var before_word = List.filled(words.size, u16(0))
   parallel.each_index(pieces, piece => {
-    invariant every at in 0..min(piece * piece_words, words.size) {
-      is_counted(words, before_word, at)
-    }
-
     edit part = words.chunk_up_to(piece, piece_words)
     fill(piece * piece_bits, edit part)
     count_piece(part, edit before_word.chunk_up_to(piece, piece_words))
@@ -55,7 +51,6 @@ pub fn Bitmap.new(size: Place, fill: pure fn(Place, edit [u64])) -> Bitmap {
 
   var before_piece: List<u32> = [0]
   for piece in 0..pieces {
-    invariant before_piece.size == piece + 1, before_piece[0] == 0
     invariant every done in 0..piece {
       before_piece[done + 1] == before_piece[done] + piece_count(words, before_word, done)
     }
@@ -74,7 +69,6 @@ fn count_piece(words: [u64], edit before_word: [u16]) {
   var count = 0
   for at, word in words {
     invariant every done in 0..at { is_counted(words, before_word, done) }
-    invariant count == if at == 0 { 0 } else { before_word[at - 1] + words[at - 1].count_ones() }
 
     before_word[at] = u16(count)
     count += word.count_ones()

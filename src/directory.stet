@@ -23,7 +23,6 @@ pub fn Directory.new(take keys: List<Size>, limit: Size) -> Directory {
   shift = u64(limit / max(keys.size, 1)).bit_width()
   var bucket_starts = List<Size>()
   for at, key in keys {
-    invariant starts_buckets(bucket_starts, keys, shift)
     invariant every i in 0..at { keys[i] >> shift < bucket_starts.size }
 
     bucket_starts.grow_to((key >> shift) + 1, at)

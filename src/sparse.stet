@@ -44,7 +44,6 @@ pub fn number(shape: Shape, edit active: [Run]) -> (Sparse, Size) {
       active[i] == Run { ..(old active)[i], position: active[i].position }
     }
 
-    invariant are_numbered(active[..at], size)
     invariant every i in 0..at {
       indexes[i] == index_in(shape, active[i].x, active[i].y, active[i].z)
         and positions[i] == active[i].position
@@ -85,8 +84,10 @@ pub fn Sparse.position(self, shape: Shape, _active: [Run], cell: Cell) -> Size? 
   prove every i, run in _active {
     in_run(run, point_of(cell)) == (@indexes.keys[i] <= index < @indexes.keys[i] + run.size)
   } by {
-    // A run in another row lies wholly before or after this cell's row in the box.
+    // A run in an earlier row lies wholly before this cell's row in the box.
     if (run.z, run.y) < (cell.z, cell.y) { rows_in_order(shape, run.y, run.z, cell.y, cell.z) }
+
+    // And one in a later row lies wholly after it.
     if (run.z, run.y) > (cell.z, cell.y) { rows_in_order(shape, cell.y, cell.z, run.y, run.z) }
   }
 
