@@ -24,3 +24,4 @@
 - The offset of (0, 0, 0) links each cell to itself, and one that's larger than the box links nothing.
 - A flat grid is a box with a depth of 1, so shrinking it by a 3D list of offsets leaves nothing.
 - A run never continues into the next row, though a plan's copy may.
+- Two layouts are equal exactly when their boxes and masks are, however each was made.

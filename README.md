@@ -73,38 +73,55 @@ own, such as `[Offset { x: -2 }, Offset { x: 2 }]`.
 - Only an array's size is checked, so keep track of which layout it belongs to.
 
 ## Speed
-A layout takes about 70 bytes for each run, whatever the size of the box. A lookup takes constant
-time if the runs are spread about evenly, and logarithmic time at worst. A change of mask works on
-runs and not on cells. A table takes 4 bytes for each cell and direction, and `links` usually far less.
+A mask with many runs for its box also gets a bitmap, with a bit for each cell. A lookup is then a
+count of bits, in constant time, and changes and tables are worked out 64 cells at a time. That
+takes roughly a run for each 1,000 cells and each 16 rows, in a box of under 2^32 cells. Such a
+layout takes 44 bytes for each run, and 1.25 bits for each cell of the box and again for each active
+one.
 
-bench/main.stet gave these times on one core of a busy machine, where runs differed by up to 3x:
+Any other mask is kept as runs alone, in about 70 bytes each, whatever the size of the box. A lookup
+takes constant time if the runs are spread about evenly, and logarithmic time at worst. Runs are
+also used for a plan between two boxes, a link of over 4 cells along an axis, and growing or
+shrinking by 64 cells or more along x.
 
-| | Ocean, 8640 x 4320 | Part, 512 x 512 x 512 | Noise, 4096 x 4096 |
+Large arrays, tables and bitmaps are made on all cores, with the same answers on any number of them.
+Your own closures are still called in order, on your thread. A table takes 4 bytes for each cell and
+direction, and `links` usually far less. `carry` is quickest when `fresh` is zero.
+
+bench/load.stet gave these best times on four cores of a busy machine, where runs differed by up to
+3x. bench/main.stet and bench/odd.stet time other masks, including tiny and nearly empty ones.
+
+| | Ocean, 1440 x 720 x 50 | Part, 512 x 512 x 512 | Pores, 4096 x 4096 |
 |-|-:|-:|-:|
-| Active cells | 27 million | 31 million | 8 million |
-| Runs | 33,000 | 550,000 | 4.2 million |
-| `from_mask` | 30 ms | 170 ms | 250 ms |
-| `position` or `cell`, at random | 30 ns | 90 ns | 200 ns |
-| `neighbors`, for the sides | 140 ms | 280 ms | 600 ms |
-| `grow`, with its plan | 4 ms | 110 ms | 800 ms |
-| `carry`, of F32s | 25 ms | 45 ms | 120 ms |
+| Active cells | 24 million | 30 million | 8 million |
+| Runs | 280,000 | 500,000 | 1 million |
+| `from_mask` | 3 ms | 5 ms | 4 ms |
+| `position` or `cell`, at random | 9 ns | | 8 ns |
+| `neighbors` | 26 ms for 6 | 160 ms for 26 | 10 ms for 8 |
+| `grow` by all touching cells, with its plan | | 9 ms | 6 ms |
+| `carry` | 4 ms, of F32s | 2 ms, of u16s | 3 ms, of F32s |
 
 ## What's proved
-These hold for every mask, in each call that returns. proved.stet states the main ones.
-- `from_mask` gives each active cell exactly one position, and an inactive cell none. The positions
-  are in reading order with no gaps, and `position` and `cell` undo each other. Neither panics on an
-  argument that it allows.
-- A table, and `links`, join a cell to the one at each offset exactly when the whole box between the
-  two is active.
-- `grow`, `shrink`, `union`, `intersection` and `difference` give exactly the cells that they should.
-- Their plans, and those of `plan_to`, leave each surviving cell with its old value and each new cell
-  with the fresh one. No two of a plan's copies are adjacent in both layouts.
-- `carry` and `carry_into` fail exactly when an array has the wrong size, and then change nothing.
+The code for bitmaps and the copying of values aren't proved yet, and most masks use that code. So
+the package's main rules are only tested for now. These hold in each call that returns:
+- `from_mask`, `carry` and `carry_into` fail exactly when an array has the wrong size, and
+  `carry_into` then changes nothing. `neighbors` fails exactly from 2^32 active cells on.
+- In a layout that has no bitmap, the runs are in reading order and numbered with no gaps. Its
+  lookups give exactly the cells of those runs their positions, and don't panic.
+- The steps that work on runs find exactly the cells of a grown, shrunk or combined mask, exactly
+  the links that cross no inactive cell, and a plan that pairs exactly the surviving cells, with no
+  two copies adjacent in both layouts. Making a layout of the cells that they find is only tested.
+  Runs that came from a bitmap are checked for order on every call of those steps.
+- A bitmap's stored counts agree with its bits.
 
-The proofs of carrying are checked for arrays of Int, and that of `from_test` for the closures that
-this package gives it.
+The proofs of carrying are checked for the types of value that the package and its examples use.
 
-**Only tested:** `filled`, `filled_by`, `pack`, `unpack`, the four lists of offsets, and that the
-calls other than `position` and `cell` return without a panic. Their indexes and sums are checked at
-run time. The tests compare the package with a plain list of cells, on random masks and on all the
-masks of some small boxes.
+**Only tested:** everything else. That includes which cells a new layout has, lookups, tables,
+changes and plans that use a bitmap, the values that carrying leaves, `filled`, `filled_by`, `pack`,
+`unpack`, the four lists of offsets, and that calls return without a panic. Their indexes and sums
+are checked at run time. The rules are stated as `tested claim`s, in maskgrid.stet, src/plan.stet
+and proved.stet.
+
+The tests compare the package with a plain list of cells, on random masks and on all the masks of
+some small boxes, and with a version that visits every cell, on masks that are split among cores.
+test/load.sh runs the benchmark on real threads, and checks a sample of its answers.
