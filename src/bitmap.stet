@@ -4,6 +4,7 @@
 
 import masks
 import parallel
+import ./bits { bit, ones_of_low_bits, ones_of_word, ones_through, rank, rank_across, rank_in_word }
 
 // A piece fits in a core's first cache, and a count of the bits before one of its words in a u16.
 pub const piece_words = 1024
@@ -23,12 +24,9 @@ pub type Bitmap {
   where words.size == size / 64 + 1,
     before_word.size == words.size,
     before_piece.size == size / piece_bits + 2
-  claim @words[@size / 64] & ~bits_below(@size) == 0
-  claim every at in 0..@words.size { is_counted(@words, @before_word, at) }
-  claim @before_piece[0] == 0,
-    every piece in 0..@size / piece_bits + 1 {
-      @before_piece[piece + 1] == @before_piece[piece] + piece_count(@words, @before_word, piece)
-    }
+  claim every place in @size..64 * @words.size { not bit(@words, place) }
+  claim are_ranks(@words, @before_word, @before_piece)
+  claim @before_piece[@before_piece.size - 1] == rank(@words, @size)
 
 Bitmap is Equal
 
@@ -47,16 +45,31 @@ pub fn Bitmap.new(size: Place, fill: pure fn(Place, edit [u64])) -> Bitmap {
   // No count within a piece includes its last word.
   spec filled = words[size / 64]
   words[size / 64] &= bits_below(size)
-  prove (filled & bits_below(size)) & ~bits_below(size) == 0 by bits
+  proof keeps_low_bits(filled, size)
+  prove every at in 0..words.size { is_counted(words, before_word, at) }
 
   var before_piece: List<u32> = [0]
   for piece in 0..pieces {
-    invariant every done in 0..piece {
-      before_piece[done + 1] == before_piece[done] + piece_count(words, before_word, done)
+    invariant before_piece.size == piece + 1
+    invariant every done in 0..piece + 1 {
+      before_piece[done] == rank(words, 64 * min(done * piece_words, words.size))
     }
 
     last = min((piece + 1) * piece_words, words.size) - 1
+    proof {
+      counts_are_ranks(words, before_word, last)
+      rank_in_word(words, last, 64)
+      ones_of_word(words[last])
+    }
+
     before_piece.push(u32(Int(before_piece[piece]) + before_word[last] + words[last].count_ones()))
+  }
+
+  proof rank_across(words, size, 64 * words.size)
+  prove every at in 0..words.size {
+    before_piece[at / piece_words] + before_word[at] == rank(words, 64 * at)
+  } by {
+    counts_are_ranks(words, before_word, at)
   }
 
   Bitmap { size, words, before_word, before_piece }
@@ -80,6 +93,7 @@ pub fn bits_below(place: Size) -> u64 { (u64(1) << (place % 64)) - 1 }
 
 pub fn Bitmap.has(self, place: Place) -> Bool {
   require place <= @size
+  claim result == bit(@words, place)
 
   (@words[place / 64] >> (place % 64)) & 1 == 1
 }
@@ -87,6 +101,13 @@ pub fn Bitmap.has(self, place: Place) -> Bool {
 // Counts the bits that are set before a place, which may be the bitmap's size.
 pub inline fn Bitmap.count_before(self, place: Place) -> Size {
   require place <= @size
+  claim never panics
+  claim result == rank(@words, place)
+
+  proof {
+    rank_in_word(@words, place / 64, place % 64)
+    ones_of_low_bits(@words[place / 64], place % 64)
+  }
 
   Int(@before_piece[place / piece_bits])
     + @before_word[place / 64]
@@ -96,16 +117,35 @@ pub inline fn Bitmap.count_before(self, place: Place) -> Size {
 // Counts the bits that are set before a place or at it.
 pub inline fn Bitmap.count_through(self, place: Place) -> Size {
   require place <= @size
+  claim never panics
+  claim result == rank(@words, place + 1)
+
+  proof {
+    rank_in_word(@words, place / 64, place % 64 + 1)
+    ones_through(@words[place / 64], place % 64)
+  }
 
   Int(@before_piece[place / piece_bits])
     + @before_word[place / 64]
     + (@words[place / 64] <<% (63 - place % 64)).count_ones()
 }
 
-pub fn Bitmap.count(self) -> Size { @before_piece[@before_piece.size - 1] }
+pub fn Bitmap.count(self) -> Size {
+  claim result == rank(@words, @size)
+
+  @before_piece[@before_piece.size - 1]
+}
 
 // Whether no bit is set from `start` up to `end`, either of which may be outside the bitmap.
 pub fn Bitmap.is_clear(self, start: Int, end: Int) -> Bool {
+  claim if result {
+    every place in start..end { not bit(@words, place) }
+  }
+
+  proof if start <= end {
+    rank_across(@words, start.clamp(0, @size), end.clamp(0, @size))
+  }
+
   @count_before(start.clamp(0, @size)) == @count_before(end.clamp(0, @size))
 }
 
@@ -119,11 +159,11 @@ pub simd fn pack_bools(bools: [Bool], edit words: [u64]) {
   whole_words = min(words.size, bools.size / 64)
   for at in 0..whole_words {
     group = bools[64 * at..64 * at + 64]
-    words[at] = masks.bitmask_x64(bit => group[bit])
+    words[at] = masks.bitmask_x64(lane => group[lane])
   }
 
   if whole_words < words.size {
-    for bit, is_set in bools[64 * whole_words..] { words[whole_words] |= u64(is_set) << bit }
+    for lane, is_set in bools[64 * whole_words..] { words[whole_words] |= u64(is_set) << lane }
   }
 }
 
@@ -187,7 +227,31 @@ spec fn is_counted(words: [u64], before_word: [u16], at: Size) -> Bool {
     == if at % piece_words == 0 { 0 } else { before_word[at - 1] + words[at - 1].count_ones() }
 }
 
-spec fn piece_count(words: [u64], before_word: [u16], piece: Size) -> Int {
-  last = min((piece + 1) * piece_words, words.size) - 1
-  before_word[last] + words[last].count_ones()
+// Whether each word's two counts add up to the number of bits that are set before it.
+spec fn are_ranks(words: [u64], before_word: [u16], before_piece: [u32]) -> Bool {
+  opaque
+
+  before_word.size == words.size and every at in 0..words.size {
+    at / piece_words < before_piece.size
+      and before_piece[at / piece_words] + before_word[at] == rank(words, 64 * at)
+  }
+}
+
+proof fn counts_are_ranks(words: [u64], before_word: [u16], at: Size) {
+  require before_word.size == words.size, at < words.size
+  require every each in 0..words.size { is_counted(words, before_word, each) }
+  decreases at
+  claim before_word[at] == rank(words, 64 * at) - rank(words, at / piece_words * piece_bits)
+
+  if at % piece_words != 0 {
+    counts_are_ranks(words, before_word, at - 1)
+    rank_in_word(words, at - 1, 64)
+    ones_of_word(words[at - 1])
+  }
+}
+
+proof fn keeps_low_bits(word: u64, place: Size) {
+  claim every lane in 0..64 {
+    has_bit(word & bits_below(place), lane) == (has_bit(word, lane) and lane < place % 64)
+  }
 }
