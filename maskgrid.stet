@@ -16,6 +16,7 @@ import ./src/meaning {
   inside_by_cells, pairs, places, point_of, stay_below, stepped, stepped_back,
 }
 import ./src/neighbors
+import ./src/painting
 import ./src/plan
 import ./src/runs
 import ./src/sets
@@ -90,7 +91,7 @@ pub fn Layout.from_test<E>(shape: Shape, is_active: fn(Cell) -> Bool fails E) ->
 
   // A larger box may be nearly empty, and then its bitmap would take far more memory than its runs.
   if shape.cell_count() <= 1 << 28 {
-    return Layout.from_bitmap(shape, dense.scan(shape, is_active))
+    return Layout.from_bitmap(shape, painting.scan(shape, is_active))
   }
 
   Layout.from_runs(shape, runs.scan(shape, is_active))
@@ -116,7 +117,7 @@ fn Layout.from_runs(shape: Shape, take active: List<Run>) -> Layout {
   tested claim every point: Point { covers(result.runs, point) == covers(old active, point) }
 
   if dense.suits(shape, active.size) {
-    return Layout.from_bitmap(shape, dense.paint(shape, active))
+    return Layout.from_bitmap(shape, painting.paint(shape, active))
   }
 
   Layout.sparse(shape, active)
@@ -351,7 +352,7 @@ type AnyBitmap = kept(read Bitmap) | made(Bitmap)
 
 // A sparse mask has a bitmap made for it, so only ask for one if its box has a dense mask too.
 fn Layout.bitmap(self) -> AnyBitmap {
-  if @lookup is :dense(found) { :kept(found.cells) } else { :made(dense.paint(@shape, @runs)) }
+  if @lookup is :dense(found) { :kept(found.cells) } else { :made(painting.paint(@shape, @runs)) }
 }
 
 fn AnyBitmap.cells(self) -> read Bitmap {

@@ -4,7 +4,9 @@
 
 import masks
 import parallel
-import ./bits { bit, ones_of_low_bits, ones_of_word, ones_through, rank, rank_across, rank_in_word }
+import ./bits {
+  are_clear, bit, ones_of_low_bits, ones_of_word, ones_through, rank, rank_across, rank_in_word,
+}
 
 // A piece fits in a core's first cache, and a count of the bits before one of its words in a u16.
 pub const piece_words = 1024
@@ -30,17 +32,58 @@ pub type Bitmap {
 
 Bitmap is Equal
 
+// A rule for which bits are set, and a way to work them out that's proved to follow it.
+pub trait Pattern {
+  spec has(self, place: Int) -> Bool
+
+  // Works out the words of the piece that starts at `first`.
+  pure fill(self, first: Place, edit words: [u64])
+    proved require first % piece_bits == 0, words.size <= piece_words, are_clear(words)
+    claim every place in 0..64 * words.size { bit(words, place) == @has(first + place) }
+}
+
+// Any bits that the pattern has from `size` on are left clear.
+pub fn Bitmap.of<P: Pattern>(size: Place, pattern: P) -> Bitmap {
+  claim result.size == size
+  claim every place in 0..size { bit(result.words, place) == pattern.has(place) }
+
+  var words = List.filled(size / 64 + 1, u64(0))
+  var before_word = List.filled(words.size, u16(0))
+  parallel.each_index(size / piece_bits + 1, piece => {
+    invariant every place in 0..min(piece * piece_bits, 64 * words.size) {
+      bit(words, place) == pattern.has(place)
+    }
+
+    invariant every at in piece * piece_words..words.size { words[at] == 0 }
+
+    edit part = words.chunk_up_to(piece, piece_words)
+    pattern.fill(piece * piece_bits, edit part)
+    count_piece(part, edit before_word.chunk_up_to(piece, piece_words))
+  })
+
+  Bitmap.counted(size, words, before_word)
+}
+
 // `fill` is given each piece's first bit and its words, which start clear. Any spare bits that it
 // sets are cleared again.
 pub fn Bitmap.new(size: Place, fill: pure fn(Place, edit [u64])) -> Bitmap {
-  pieces = size / piece_bits + 1
   var words = List.filled(size / 64 + 1, u64(0))
   var before_word = List.filled(words.size, u16(0))
-  parallel.each_index(pieces, piece => {
+  parallel.each_index(size / piece_bits + 1, piece => {
     edit part = words.chunk_up_to(piece, piece_words)
     fill(piece * piece_bits, edit part)
     count_piece(part, edit before_word.chunk_up_to(piece, piece_words))
   })
+
+  Bitmap.counted(size, words, before_word)
+}
+
+// Clears the spare bits, and adds up the counts of the pieces.
+fn Bitmap.counted(size: Place, take words: List<u64>, take before_word: List<u16>) -> Bitmap {
+  require words.size == size / 64 + 1, before_word.size == words.size
+  proved require every at in 0..words.size { is_counted(words, before_word, at) }
+  claim result.size == size
+  claim every place in 0..size { bit(result.words, place) == bit(old words, place) }
 
   // No count within a piece includes its last word.
   spec filled = words[size / 64]
@@ -49,7 +92,7 @@ pub fn Bitmap.new(size: Place, fill: pure fn(Place, edit [u64])) -> Bitmap {
   prove every at in 0..words.size { is_counted(words, before_word, at) }
 
   var before_piece: List<u32> = [0]
-  for piece in 0..pieces {
+  for piece in 0..size / piece_bits + 1 {
     invariant before_piece.size == piece + 1
     invariant every done in 0..piece + 1 {
       before_piece[done] == rank(words, 64 * min(done * piece_words, words.size))
@@ -151,43 +194,99 @@ pub fn Bitmap.is_clear(self, start: Int, end: Int) -> Bool {
 
 // Makes a bitmap with a bit for each Bool.
 pub fn Bitmap.from_bools(bools: [Bool]) -> Bitmap {
-  Bitmap(bools.size, (first, edit words) => pack_bools(bools[first..], edit words))
+  claim result.size == bools.size
+  claim every place, is_set in bools { bit(result.words, place) == is_set }
+
+  Bitmap.of(bools.size, Bools { bools })
 }
 
-// Sets a bit for each true Bool that the words have room for. They have to be clear.
+type Bools { bools: [Bool] }
+
+Bools is Pattern {
+  spec fn has(self, place: Int) -> Bool { 0 <= place < @bools.size and @bools[place] }
+
+  fn fill(self, first: Place, edit words: [u64]) { pack_bools(@bools[first..], edit words) }
+}
+
+// Sets a bit for each true Bool that the words have room for.
 pub simd fn pack_bools(bools: [Bool], edit words: [u64]) {
+  proved require are_clear(words)
+  claim every place in 0..64 * words.size {
+    bit(words, place) == (place < bools.size and bools[place])
+  }
+
+  claim every at in bools.size.ceil_div(64)..words.size { words[at] == 0 }
+
   whole_words = min(words.size, bools.size / 64)
   for at in 0..whole_words {
+    invariant every place in 0..64 * at { bit(words, place) == bools[place] }
+    invariant every later in at..words.size { words[later] == 0 }
+
     group = bools[64 * at..64 * at + 64]
     words[at] = masks.bitmask_x64(lane => group[lane])
   }
 
-  if whole_words < words.size {
-    for lane, is_set in bools[64 * whole_words..] { words[whole_words] |= u64(is_set) << lane }
+  if whole_words < words.size { words[whole_words] = pack_few(bools[64 * whole_words..]) }
+}
+
+inline fn pack_few(bools: [Bool]) -> u64 {
+  require bools.size < 64
+  claim every lane in 0..64 { has_bit(result, lane) == (lane < bools.size and bools[lane]) }
+  claim if bools.is_empty() { result == 0 }
+
+  var word = u64(0)
+  for lane, is_set in bools {
+    invariant every done in 0..64 { has_bit(word, done) == (done < lane and bools[done]) }
+    invariant lane > 0 or word == 0
+
+    word |= u64(is_set) << lane
   }
+
+  word
 }
 
 // Sets the bits from `start` up to `end`.
 pub inline fn set_range(edit words: [u64], start: Size, end: Size) {
-  change_range(edit words, start, end, (word, range) => word | range)
+  claim every place in 0..64 * words.size {
+    bit(words, place) == (bit(old words, place) or start <= place < end)
+  }
+
+  change_range(edit words, start, end, is_set: true)
 }
 
 pub inline fn clear_range(edit words: [u64], start: Size, end: Size) {
-  change_range(edit words, start, end, (word, range) => word & ~range)
+  claim every place in 0..64 * words.size {
+    bit(words, place) == (bit(old words, place) and not start <= place < end)
+  }
+
+  change_range(edit words, start, end, is_set: false)
 }
 
-inline fn change_range(edit words: [u64], start: Size, end: Size, change: fn(u64, u64) -> u64) {
+inline fn change_range(edit words: [u64], start: Size, end: Size, is_set: Bool) {
   require start < end
+  claim every place in 0..64 * words.size {
+    bit(words, place) == if start <= place < end { is_set } else { bit(old words, place) }
+  }
 
   (first, last) = (start / 64, (end - 1) / 64)
   (head, tail) = (~bits_below(start), all_set >> (63 - (end - 1) % 64))
+  prove every lane in 0..64 { has_bit(head, lane) == (lane >= start % 64) }
+  prove every lane in 0..64 { has_bit(tail, lane) == (lane <= (end - 1) % 64) }
   if first == last {
-    words[first] = change(words[first], head & tail)
+    words[first] = changed(words[first], head & tail, is_set)
   } else {
-    words[first] = change(words[first], head)
-    for edit word in words[first + 1..last] { word = change(word, all_set) }
-    words[last] = change(words[last], tail)
+    words[first] = changed(words[first], head, is_set)
+    words[first + 1..last].fill(if is_set { all_set } else { 0 })
+    words[last] = changed(words[last], tail, is_set)
   }
+}
+
+inline fn changed(word: u64, lanes: u64, is_set: Bool) -> u64 {
+  claim every lane in 0..64 {
+    has_bit(result, lane) == if has_bit(lanes, lane) { is_set } else { has_bit(word, lane) }
+  }
+
+  if is_set { word | lanes } else { word & ~lanes }
 }
 
 // Lists the places that `mark` sets, and then the bitmap's size. It's given each piece's first bit,

@@ -6,6 +6,10 @@ pub spec fn bit(words: [u64], place: Int) -> Bool {
   0 <= place < 64 * words.size and has_bit(words[place / 64], place % 64)
 }
 
+pub spec fn are_clear(words: [u64]) -> Bool {
+  every word in words { word == 0 }
+}
+
 // The number of bits that are set before a place.
 pub spec fn rank(words: [u64], place: Int) -> Int {
   opaque

@@ -1,7 +1,7 @@
 // Keeps a mask as a bit for each cell of its box, in the order of `Shape.index`. A cell's position
 // is then the number of bits that are set before its own.
 
-import ./bitmap { Bitmap, Place, pack_bools, piece_bits, set_range }
+import ./bitmap { Bitmap, Place, piece_bits }
 import ./geometry { Cell, Shape }
 import ./meaning { are_inside, are_numbered, are_ordered, index_in }
 import ./runs { Run }
@@ -81,46 +81,6 @@ simd fn mark_runs(cells: Bitmap, width: Size, first: Place, edit marks: [u64]) {
   for at in 1..marks.size {
     marks[at] = words[at] & (marks[at] | ~(words[at] <<% 1 | words[at - 1] >> 63))
   }
-}
-
-// The number of answers that `scan` packs at a time.
-const batch = 1024
-
-// Asks about each cell of the box once, in reading order.
-pub fn scan<E>(shape: Shape, is_active: fn(Cell) -> Bool fails E) -> Bitmap fails E {
-  var packed = List.filled(shape.cell_count() / 64 + 1, u64(0)), packed_words: Size = 0
-  var answers = [false; batch], answered: Size = 0
-  for z in 0..shape.depth {
-    for y in 0..shape.height {
-      var x: Size = 0
-      while x < shape.width {
-        edit next = answers[answered..min(answered + shape.width - x, batch)]
-        for along in 0..next.size { next[along] = is_active(Cell { x: x + along, y, z }) }
-        (x, answered) = (x + next.size, answered + next.size)
-        if answered == batch {
-          pack_bools(answers, edit packed[packed_words..])
-          (packed_words, answered) = (packed_words + batch / 64, 0)
-        }
-      }
-    }
-  }
-
-  pack_bools(answers[..answered], edit packed[packed_words..])
-  Bitmap(shape.cell_count(), (first, edit words) => {
-    words.copy_from(packed[first / 64..][..words.size])
-  })
-}
-
-// Makes the bitmap of some runs.
-pub fn paint(shape: Shape, active: [Run]) -> Bitmap {
-  Bitmap(shape.cell_count(), (first, edit words) => {
-    done = active.partition_point(run => shape.index(run.cell(0)) + run.size <= first)
-    for run in active[done..] {
-      start = shape.index(run.cell(0)) - first
-      if start >= piece_bits { break }
-      set_range(edit words, max(start, 0), min(start + run.size, piece_bits))
-    }
-  })
 }
 
 pub inline fn Dense.position(self, cell: Cell) -> Size? {

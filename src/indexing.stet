@@ -1,0 +1,103 @@
+// How a box's points and runs lie in an array of the whole box, for claims. None of this is
+// compiled, and it calls none of the code that it describes.
+
+import ./bits { bit }
+import ./geometry { Cell, Shape }
+import ./meaning {
+  Point, are_inside, are_ordered, covers, in_box, in_run, index_in, is_inside, point_of,
+  rows_in_order,
+}
+import ./runs { Run }
+
+pub spec fn volume(shape: Shape) -> Int { shape.width * shape.height * shape.depth }
+
+pub spec fn index_of(shape: Shape, point: Point) -> Int {
+  index_in(shape, point.x, point.y, point.z)
+}
+
+pub spec fn start_of(shape: Shape, run: Run) -> Int { index_in(shape, run.x, run.y, run.z) }
+
+// The cell at an index. Any other number gives the first cell.
+pub spec fn cell_at(shape: Shape, index: Int) -> Cell {
+  opaque
+
+  if not 0 <= index < volume(shape) { return Cell { x: 0, y: 0 } }
+  row = index / shape.width
+  prove row < shape.height * shape.depth
+  Cell { x: index % shape.width, y: row % shape.height, z: row / shape.height }
+}
+
+// Whether a point is in the box, and its bit is set.
+pub spec fn is_set(shape: Shape, words: [u64], point: Point) -> Bool {
+  in_box(shape, point) and bit(words, index_of(shape, point))
+}
+
+// Whether some run has the cell at an index.
+pub spec fn covers_index(shape: Shape, runs: [Run], index: Int) -> Bool {
+  any run in runs {
+    start_of(shape, run) <= index < start_of(shape, run) + run.size
+  }
+}
+
+// Each index is that of a point of the box.
+pub proof fn cell_leads_back(shape: Shape, index: Int) {
+  require 0 <= index < volume(shape)
+  claim in_box(shape, point_of(cell_at(shape, index)))
+  claim index_of(shape, point_of(cell_at(shape, index))) == index
+
+  unfold cell_at(shape, index)
+}
+
+// Each point of the box has an index of its own.
+pub proof fn index_leads_back(shape: Shape, point: Point) {
+  claim if in_box(shape, point) {
+    0 <= index_of(shape, point) < volume(shape)
+      and point_of(cell_at(shape, index_of(shape, point))) == point
+  }
+
+  if in_box(shape, point) {
+    prove 0 <= index_of(shape, point) < volume(shape)
+    cell_leads_back(shape, index_of(shape, point))
+    other = cell_at(shape, index_of(shape, point))
+    run_by_index(shape, Run { x: other.x, y: other.y, z: other.z, size: 1, position: 0 }, point)
+  }
+}
+
+// A run's cells are next to each other in the array, and no other cell is among them.
+pub proof fn run_by_index(shape: Shape, run: Run, point: Point) {
+  require is_inside(run, shape), in_box(shape, point)
+  claim in_run(run, point)
+    == (start_of(shape, run) <= index_of(shape, point) < start_of(shape, run) + run.size)
+
+  if (run.z, run.y) < (point.z, point.y) { rows_in_order(shape, run.y, run.z, point.y, point.z) }
+  if (run.z, run.y) > (point.z, point.y) { rows_in_order(shape, point.y, point.z, run.y, run.z) }
+}
+
+pub proof fn runs_by_index(shape: Shape, runs: [Run], point: Point) {
+  require are_inside(runs, shape)
+  claim covers(runs, point)
+    == (in_box(shape, point) and covers_index(shape, runs, index_of(shape, point)))
+
+  if in_box(shape, point) {
+    prove every run in runs {
+      in_run(run, point)
+        == (start_of(shape, run) <= index_of(shape, point) < start_of(shape, run) + run.size)
+    } by {
+      run_by_index(shape, run, point)
+    }
+  }
+}
+
+// Each run ends in the array before any later one starts.
+pub proof fn starts_rise(shape: Shape, runs: [Run]) {
+  require are_ordered(runs), are_inside(runs, shape)
+  claim every j in 0..runs.size {
+    every i in 0..j {
+      start_of(shape, runs[i]) + runs[i].size <= start_of(shape, runs[j])
+    }
+  } by {
+    if (runs[i].z, runs[i].y) != (runs[j].z, runs[j].y) {
+      rows_in_order(shape, runs[i].y, runs[i].z, runs[j].y, runs[j].z)
+    }
+  }
+}
