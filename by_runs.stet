@@ -6,15 +6,6 @@
 
 part of maskgrid
 
-// Returns the runs, for the code that's proved to work on them.
-fn Layout.checked_runs(self) -> [Run] {
-  claim result == @runs
-  claim are_ordered(@runs), are_inside(@runs, @shape), are_numbered(@runs, @size)
-
-  if @is_dense() { runs.check(@runs, @shape, @size) }
-  @runs
-}
-
 fn Layout.column_by_runs(self, offset: Offset) -> List<u32> {
   claim has_links(result, self, offset)
 
@@ -25,16 +16,14 @@ fn Layout.links_by_runs(self, offset: Offset) -> List<Block> {
   claim neighbors.are_links(result, @runs, offset),
     are_joined(result),
     stay_below(result, @size, @size)
-  claim are_ordered(@runs), are_numbered(@runs, @size)
 
-  active = @checked_runs()
-  if @shape.spans(offset) { neighbors.links(active, offset) } else { [] }
+  if @shape.spans(offset) { neighbors.links(@runs, offset) } else { [] }
 }
 
 fn Layout.plan_by_runs(self, target: Layout) -> Plan {
   claim is_plan(result, self, target)
 
-  plan.new(@size, target.size, match_positions(@checked_runs(), target.checked_runs()))
+  plan.new(@size, target.size, match_positions(@runs, target.runs))
 }
 
 fn Layout.combine_by_runs(self, other: Layout, way: Way) -> Layout {
@@ -67,7 +56,7 @@ fn Layout.combined_runs(self, other: Layout, way: Way) -> List<Run> {
     }
   }
 
-  (left, right) = (@checked_runs(), other.checked_runs())
+  (left, right) = (@runs, other.runs)
   match way {
     :union => sets.union(left, right)
     :intersection => sets.intersection(left, right)
@@ -79,7 +68,7 @@ fn Layout.grown_runs(self, offsets: [Offset]) -> List<Run> {
   claim are_ordered(result), are_inside(@runs, @shape)
   claim every point: Point { covers(result, point) == is_grown(self, offsets, point) }
 
-  var active = copy @checked_runs()
+  var active = copy @runs
   for offset in offsets {
     if @shape.spans(offset) {
       active = sets.union(active, sets.moved(@runs, offset, @shape))
@@ -93,7 +82,7 @@ fn Layout.shrunk_runs(self, offsets: [Offset]) -> List<Run> {
   claim are_ordered(result), are_inside(@runs, @shape)
   claim every point: Point { covers(result, point) == is_left(self, offsets, point) }
 
-  var active = copy @checked_runs()
+  var active = copy @runs
   for offset in offsets {
     active = if @shape.spans(offset) { sets.intersection(active, @runs, offset) } else { [] }
   }

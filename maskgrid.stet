@@ -11,9 +11,10 @@ import ./src/columns
 import ./src/copying
 import ./src/dense { Dense }
 import ./src/geometry
+import ./src/indexing { covers_by_bit, covers_index, has_cells, is_set, volume }
 import ./src/meaning {
-  Point, are_inside, are_joined, are_numbered, are_ordered, covers, in_box, index_in,
-  inside_by_cells, pairs, places, point_of, stay_below, stepped, stepped_back,
+  Point, are_inside, are_joined, are_ordered, covers, in_box, index_in, inside_by_cells, pairs,
+  places, point_of, stay_below, stepped, stepped_back,
 }
 import ./src/neighbors
 import ./src/painting
@@ -56,7 +57,7 @@ pub type Layout {
   lookup: Lookup,
 }
   claim if @lookup is :sparse(found) { found.finds(@shape, @runs, @size) }
-  tested claim if @lookup is :dense(found) { found.finds(@shape, @runs, @size) }
+  claim if @lookup is :dense(found) { found.finds(@shape, @runs, @size) }
 
 // The mask alone decides which of these it gets, so equal masks have equal layouts.
 type Lookup = dense(Dense) | sparse(Sparse)
@@ -67,7 +68,7 @@ Layout is Equal
 pub fn Layout.from_mask(shape: Shape, mask: [Bool]) -> Layout fails WrongSize {
   claim fails == (mask.size != shape.width * shape.height * shape.depth)
   claim if succeeds { result.shape == shape }
-  tested claim if succeeds {
+  claim if succeeds {
     every cell: Cell {
       covers(result.runs, point_of(cell))
         == (in_box(shape, point_of(cell))
@@ -83,7 +84,7 @@ pub fn Layout.from_mask(shape: Shape, mask: [Bool]) -> Layout fails WrongSize {
 // Makes a layout of the cells that pass a test, which is called once for each, in reading order.
 pub fn Layout.from_test<E>(shape: Shape, is_active: fn(Cell) -> Bool fails E) -> Layout fails E {
   claim if succeeds { result.shape == shape }
-  tested claim if succeeds {
+  claim if succeeds {
     every cell: Cell {
       covers(result.runs, point_of(cell)) == (in_box(shape, point_of(cell)) and is_active(cell))
     }
@@ -98,7 +99,14 @@ pub fn Layout.from_test<E>(shape: Shape, is_active: fn(Cell) -> Bool fails E) ->
 }
 
 fn Layout.from_bitmap(shape: Shape, take cells: Bitmap) -> Layout {
-  require cells.size == shape.cell_count()
+  spec words = (old cells).words
+
+  proved require cells.size == volume(shape)
+  claim result.shape == shape
+  claim has_cells(shape, words, result.runs)
+  claim every point: Point { covers(result.runs, point) == is_set(shape, words, point) } by {
+    covers_by_bit(shape, words, result.runs, point)
+  }
 
   size = cells.count()
   (active, lookup) = dense.number(shape, cells)
@@ -106,7 +114,6 @@ fn Layout.from_bitmap(shape: Shape, take cells: Bitmap) -> Layout {
     return Layout { shape, size, runs: active, lookup: :dense(found) }
   }
 
-  runs.check(active, shape, size)
   Layout.sparse(shape, active)
 }
 
@@ -114,10 +121,15 @@ fn Layout.from_bitmap(shape: Shape, take cells: Bitmap) -> Layout {
 fn Layout.from_runs(shape: Shape, take active: List<Run>) -> Layout {
   proved require are_ordered(active), are_inside(active, shape)
   claim result.shape == shape
-  tested claim every point: Point { covers(result.runs, point) == covers(old active, point) }
+  claim every point: Point { covers(result.runs, point) == covers(old active, point) }
 
   if dense.suits(shape, active.size) {
-    return Layout.from_bitmap(shape, painting.paint(shape, active))
+    cells = painting.paint(shape, active)
+    prove every point: Point { covers(active, point) == is_set(shape, cells.words, point) } by {
+      covers_by_bit(shape, cells.words, active, point)
+    }
+
+    return Layout.from_bitmap(shape, cells)
   }
 
   Layout.sparse(shape, active)
@@ -127,6 +139,9 @@ fn Layout.sparse(shape: Shape, take active: List<Run>) -> Layout {
   proved require are_ordered(active), are_inside(active, shape)
   claim result.shape == shape
   claim every point: Point { covers(result.runs, point) == covers(old active, point) }
+  claim every index: Int {
+    covers_index(shape, result.runs, index) == covers_index(shape, old active, index)
+  }
 
   (found, size) = sparse.number(shape, edit active)
   Layout { shape, size, runs: active, lookup: :sparse(found) }
@@ -134,14 +149,12 @@ fn Layout.sparse(shape: Shape, take active: List<Run>) -> Layout {
 
 // Returns a cell's packed position, or none if it's inactive or outside the box.
 pub inline fn Layout.position(self, cell: Cell) -> Size? {
-  tested claim never panics
-  tested claim (result is not none) == covers(@runs, point_of(cell))
-  tested claim if result is some(position) {
-    position < @size and places(@runs, point_of(cell), position)
-  }
+  claim never panics
+  claim (result is not none) == covers(@runs, point_of(cell))
+  claim if result is some(position) { position < @size and places(@runs, point_of(cell), position) }
 
   match @lookup {
-    :dense(found) => found.position(cell)
+    :dense(found) => found.position(@shape, @runs, cell)
     :sparse(found) => found.position(@shape, @runs, cell)
   }
 }
@@ -151,11 +164,11 @@ pub fn Layout.has(self, cell: Cell) -> Bool { @position(cell) is not none }
 // Returns the cell at a packed position.
 pub inline fn Layout.cell(self, position: Int) -> Cell {
   require 0 <= position < @size
-  tested claim never panics
-  tested claim places(@runs, point_of(result), position)
+  claim never panics
+  claim places(@runs, point_of(result), position)
 
   match @lookup {
-    :dense(found) => found.cell(position)
+    :dense(found) => found.cell(@shape, @runs, position)
     :sparse(found) => found.cell(@shape, @runs, position)
   }
 }

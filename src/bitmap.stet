@@ -245,6 +245,14 @@ inline fn pack_few(bools: [Bool]) -> u64 {
   word
 }
 
+pub inline fn set_bit(edit words: [u64], place: Size) {
+  claim every other in 0..64 * words.size {
+    bit(words, other) == (bit(old words, other) or other == place)
+  }
+
+  words[place / 64] = changed(words[place / 64], u64(1) << (place % 64), is_set: true)
+}
+
 // Sets the bits from `start` up to `end`.
 pub inline fn set_range(edit words: [u64], start: Size, end: Size) {
   claim every place in 0..64 * words.size {

@@ -2,7 +2,7 @@
 
 import ./geometry { Offset }
 import ./meaning {
-  Point, are_joined, are_ordered, in_run, pairs, places, positions_rise, stay_below, stepped,
+  Point, are_joined, are_ordered, pairs, places, positions_rise, stay_below, stepped,
 }
 import ./runs { Run }
 

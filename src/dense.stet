@@ -1,11 +1,16 @@
 // Keeps a mask as a bit for each cell of its box, in the order of `Shape.index`. A cell's position
 // is then the number of bits that are set before its own.
 
-import ./bitmap { Bitmap, Place, piece_bits }
+import ./bitmap { Bitmap, Pattern, Place, piece_bits, set_bit }
+import ./bits { bit, rank, rank_steps }
 import ./geometry { Cell, Shape }
-import ./meaning { are_inside, are_numbered, are_ordered, index_in }
+import ./indexing { mirrors, places_by_rank, run_by_index, run_fits, start_of, volume }
+import ./locator { Locator }
+import ./marks { are_rising, is_listed }
+import ./meaning { are_numbered, are_ordered, covers, places, point_of }
 import ./runs { Run }
 import ./spread
+import ./tracing { Traced, trace_runs }
 
 // Translates both ways without a search.
 pub type Dense {
@@ -13,26 +18,19 @@ pub type Dense {
   run_heads: Bitmap,  // It has a bit for each position, which is set if a run starts there.
   gaps: List<u32>,    // The number of inactive cells in the box before each run.
   locator: Locator,
-} where cells.size == Int(locator.width) * locator.height * locator.depth
+} where cells.size == locator.cell_count()
 
 Dense is Equal
 
 // Whether the runs are those of a layout, and these are their bitmaps and gaps.
 pub spec fn Dense.finds(self, shape: Shape, active: [Run], size: Size) -> Bool {
-  are_ordered(active)
-    and are_inside(active, shape)
-    and are_numbered(active, size)
-    and @cells.size == shape.width * shape.height * shape.depth
-    and @cells.count() == size
+  mirrors(shape, @cells.words, active, size)
+    and @cells.size == volume(shape)
+    and @locator.is_for(shape)
     and @run_heads.size == size
-    and @run_heads.count() == active.size
+    and marks_heads(@run_heads.words, active, size)
     and @gaps.size == active.size
-    and @locator == Locator(shape)
-    and every i, run in active {
-      @run_heads.has(run.position)
-        and run.position + @gaps[i] == index_in(shape, run.x, run.y, run.z)
-        and every x in run.x..run.x + run.size { @cells.has(index_in(shape, x, run.y, run.z)) }
-    }
+    and every i, run in active { run.position + @gaps[i] == start_of(shape, run) }
 }
 
 // Whether a box has few enough cells for a bitmap.
@@ -46,80 +44,104 @@ pub fn suits(shape: Shape, run_count: Size) -> Bool {
 
 // Returns a bitmap's runs, and a Dense if that suits them.
 pub fn number(shape: Shape, take cells: Bitmap) -> (List<Run>, Dense?) {
-  // These two have an item for each run, and then one for the end of the box.
-  starts = cells.list_marks((first, edit marks) => mark_runs(cells, shape.width, first, edit marks))
-  positions = spread.filled_by(starts.size, at => u32(cells.count_before(starts[at])))
+  spec words = (old cells).words
+
+  proved require cells.size == volume(shape)
+  claim mirrors(shape, words, result.0, rank(words, volume(shape)))
+  claim if result.1 is some(found) { found.finds(shape, result.0, rank(words, volume(shape))) }
 
   locator = Locator(shape)
-  active = spread.filled_by(starts.size - 1, at => {
-    Cell { x, y, z } = locator.cell(starts[at])
-    Run { x, y, z, size: positions[at + 1] - positions[at], position: positions[at] }
-  })
-
+  Traced { runs: active, starts, positions } = trace_runs(shape, cells, locator)
   if not suits(shape, active.size) { return (active, none) }
   gaps = spread.filled_by(active.size, at => starts[at] - positions[at])
-  run_heads = Bitmap(cells.count(), (first, edit words) => {
-    for position in positions[positions.partition_point(position => position < first)..] {
-      if position - first >= piece_bits { break }
-      words[(position - first) / 64] |= u64(1) << (position % 64)
-    }
-  })
-
+  run_heads = Bitmap.of(cells.count(), Listed { places: positions })
   (active, Dense { cells, run_heads, gaps, locator })
 }
 
-// Marks the active cells that start a row, or come after an inactive cell.
-simd fn mark_runs(cells: Bitmap, width: Size, first: Place, edit marks: [u64]) {
-  require width > 0
+// The places in a list.
+type Listed { places: [u32] }
+  claim are_rising(@places)
 
-  for bit in (-first).floor_mod(width)..64 * marks.size by width {
-    marks[bit / 64] |= u64(1) << (bit % 64)
-  }
+Listed is Pattern {
+  spec fn has(self, place: Int) -> Bool { is_listed(@places, place) }
 
-  words = cells.words[first / 64..first / 64 + marks.size]
-  marks[0] = words[0] & (marks[0] | ~(words[0] <<% 1 | u64(first > 0 and cells.has(first - 1))))
-  for at in 1..marks.size {
-    marks[at] = words[at] & (marks[at] | ~(words[at] <<% 1 | words[at - 1] >> 63))
+  fn fill(self, first: Place, edit words: [u64]) {
+    done = @places.partition_point(place => place < first)
+    prove every i in 0..@places.size { (i < done) == (@places[i] < first) }
+    for at in done..@places.size {
+      invariant every place in 0..64 * words.size {
+        bit(words, place) == is_listed(@places[..at], first + place)
+      }
+
+      if @places[at] - first >= piece_bits { break }
+      set_bit(edit words, @places[at] - first)
+    }
   }
 }
 
-pub inline fn Dense.position(self, cell: Cell) -> Size? {
-  index = try @locator.index(cell)
+// `_active` is only for the lookups' proofs.
+pub inline fn Dense.position(self, shape: Shape, _active: [Run], cell: Cell) -> Size? {
+  proved require @finds(shape, _active, @size())
+  claim never panics
+  claim (result is not none) == covers(_active, point_of(cell))
+  claim if result is some(position) { places(_active, point_of(cell), position) }
+
+  proof places_by_rank(shape, @cells.words, _active, @size(), point_of(cell))
+  index = try @locator.index(shape, cell)
   position = @cells.count_before(index)
   if @cells.has(index) { position } else { none }
 }
 
-pub inline fn Dense.cell(self, position: Size) -> Cell {
+pub inline fn Dense.cell(self, shape: Shape, _active: [Run], position: Size) -> Cell {
   require position < @run_heads.size
+  proved require @finds(shape, _active, @size())
+  claim never panics
+  claim places(_active, point_of(result), position)
 
-  @locator.cell(position + @gaps[@run_heads.count_through(position) - 1])
+  at = @run_heads.count_through(position) - 1
+  proof {
+    heads_find_run(@run_heads.words, _active, @size(), position)
+    run_fits(shape, _active[at])
+  }
+
+  found = @locator.cell(shape, position + @gaps[at])
+  proof run_by_index(shape, _active[at], point_of(found))
+  found
 }
 
-// Goes between a cell and its index in the box, by multiplying in place of dividing.
-type Locator { width: u32, height: u32, depth: u32, per_plane: u64 }
-  where Int(width) * height * depth <= u32.max_value()
+pub spec fn Dense.size(self) -> Size { @run_heads.size }
 
-Locator is Equal
+// Whether the bits that are set are those of the runs' first positions.
+spec fn marks_heads(heads: [u64], active: [Run], size: Int) -> Bool {
+  opaque
 
-fn Locator.new(shape: Shape) -> Locator {
-  Locator {
-    width: u32(shape.width),
-    height: u32(shape.height),
-    depth: u32(shape.depth),
-    per_plane: u64.max_value() / u64(shape.width * shape.height),
+  every position in 0..size {
+    bit(heads, position) == any run in active { run.position == position }
   }
 }
 
-inline fn Locator.index(self, cell: Cell) -> Int? {
-  if not (0 <= cell.x < @width and 0 <= cell.y < @height and 0 <= cell.z < @depth) { return none }
-  (cell.z * @height + cell.y) * @width + cell.x
-}
+// Counting the heads up to a position finds its run.
+proof fn heads_find_run(heads: [u64], active: [Run], size: Int, position: Int) {
+  spec at = rank(heads, position + 1) - 1
 
-// Each product has 64 bits of fraction, and the fraction of one gives the next coordinate. The
-// reciprocal was rounded down, and adding 1 to the index makes up for that exactly, below 2^32.
-inline fn Locator.cell(self, index: Size) -> Cell {
-  scaled = u64(index + 1)
-  rows = i128(scaled *% @per_plane) * i128(@height)
-  cells = i128(u64.wrap(rows)) * i128(@width)
-  Cell { x: Int(cells >> 64), y: Int(rows >> 64), z: Int(scaled.mul_high(@per_plane)) }
+  require are_ordered(active), are_numbered(active, size), marks_heads(heads, active, size)
+  require 0 <= position < size
+  decreases position
+
+  claim 0 <= at < active.size and 0 <= position - active[at].position < active[at].size
+
+  rank_steps(heads, position)
+  prove bit(heads, position) == (any run in active { run.position == position }) by {
+    unfold marks_heads(heads, active, size)
+  }
+
+  if position > 0 {
+    heads_find_run(heads, active, size, position - 1)
+    last = rank(heads, position) - 1
+    if position == active[last].position + active[last].size {
+      prove last + 1 < active.size and active[last + 1].position == position
+    } else {
+      prove every run in active { run.position != position }
+    }
+  }
 }

@@ -4,10 +4,10 @@ import ./bitmap { Bitmap, Pattern, Place, pack_bools, piece_bits, set_range }
 import ./bits { bit }
 import ./geometry { Cell, Shape }
 import ./indexing {
-  cell_at, covers_index, index_leads_back, index_of, is_set, runs_by_index, start_of, starts_rise,
+  cell_at, covers_index, has_cells, index_leads_back, index_of, is_set, start_of, starts_rise,
   volume,
 }
-import ./meaning { Point, are_inside, are_ordered, covers, index_in, point_of }
+import ./meaning { Point, are_inside, are_ordered, index_in, point_of }
 import ./runs { Run }
 
 // The number of answers that `scan` packs at a time.
@@ -16,6 +16,10 @@ const batch = 1024
 // Asks about each cell of the box once, in reading order.
 pub fn scan<E>(shape: Shape, is_active: fn(Cell) -> Bool fails E) -> Bitmap fails E {
   claim if succeeds { result.size == volume(shape) }
+  claim if succeeds {
+    every cell: Cell { not shape.has(cell) or is_active(cell) succeeds }
+  }
+
   claim if succeeds {
     every cell: Cell {
       is_set(shape, result.words, point_of(cell)) == (shape.has(cell) and is_active(cell))
@@ -114,10 +118,7 @@ Packed is Pattern {
 pub fn paint(shape: Shape, active: [Run]) -> Bitmap {
   proved require are_ordered(active), are_inside(active, shape)
   claim result.size == volume(shape)
-  claim every point: Point { is_set(shape, result.words, point) == covers(active, point) } by {
-    index_leads_back(shape, point)
-    runs_by_index(shape, active, point)
-  }
+  claim has_cells(shape, result.words, active)
 
   Bitmap.of(shape.cell_count(), Painted { shape, active })
 }

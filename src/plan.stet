@@ -4,7 +4,7 @@ import ./bitmap { Bitmap }
 import ./blocks { Block }
 import ./changes
 import ./copying
-import ./meaning { are_joined, pairs, stay_below }
+import ./meaning { are_joined, stay_below }
 import ./sizes { WrongSize, check_size }
 
 // Says where the surviving cells' values go when a mask changes. One plan serves every array that

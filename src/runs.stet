@@ -4,7 +4,7 @@
 // have an inactive cell between them.
 
 import ./geometry { Cell, Offset, Shape }
-import ./meaning { are_inside, are_numbered, are_ordered, covers, in_box, point_of }
+import ./meaning { are_inside, are_ordered, covers, in_box, point_of }
 
 // A stretch of `size` active cells that starts at (x, y, z) and goes along x. Their packed
 // positions count up from `position`.
@@ -24,6 +24,10 @@ pub fn Run.cell(self, along: Int) -> Cell {
 pub fn scan<E>(shape: Shape, is_active: fn(Cell) -> Bool fails E) -> List<Run> fails E {
   claim if succeeds { are_ordered(result) and are_inside(result, shape) }
   claim if succeeds {
+    every cell: Cell { not shape.has(cell) or is_active(cell) succeeds }
+  }
+
+  claim if succeeds {
     every cell: Cell {
       covers(result, point_of(cell)) == (in_box(shape, point_of(cell)) and is_active(cell))
     }
@@ -33,6 +37,10 @@ pub fn scan<E>(shape: Shape, is_active: fn(Cell) -> Bool fails E) -> List<Run> f
   for z in 0..shape.depth {
     invariant are_ordered(runs), are_inside(runs, shape), every run in runs { run.z < z }
     invariant every cell: Cell {
+      not (shape.has(cell) and cell.z < z) or is_active(cell) succeeds
+    }
+
+    invariant every cell: Cell {
       covers(runs, point_of(cell))
         == (in_box(shape, point_of(cell)) and cell.z < z and is_active(cell))
     }
@@ -41,6 +49,10 @@ pub fn scan<E>(shape: Shape, is_active: fn(Cell) -> Bool fails E) -> List<Run> f
       invariant are_ordered(runs), are_inside(runs, shape)
       invariant every run in runs { run.z < z or (run.z == z and run.y < y) }
       invariant every cell: Cell {
+        not (shape.has(cell) and (cell.z, cell.y) < (z, y)) or is_active(cell) succeeds
+      }
+
+      invariant every cell: Cell {
         covers(runs, point_of(cell))
           == (in_box(shape, point_of(cell)) and (cell.z, cell.y) < (z, y) and is_active(cell))
       }
@@ -48,6 +60,10 @@ pub fn scan<E>(shape: Shape, is_active: fn(Cell) -> Bool fails E) -> List<Run> f
       var start: Size = 0
       for x in 0..shape.width {
         invariant are_ordered(runs), are_inside(runs, shape), start <= x
+        invariant every cell: Cell {
+          not (shape.has(cell) and (cell.z, cell.y, cell.x) < (z, y, x)) or is_active(cell) succeeds
+        }
+
         invariant every cell: Cell {
           if cell.z == z and cell.y == y and start <= cell.x < x { is_active(cell) }
         }
@@ -78,28 +94,6 @@ pub fn scan<E>(shape: Shape, is_active: fn(Cell) -> Bool fails E) -> List<Run> f
   }
 
   runs
-}
-
-// Panics unless these are the runs of a layout. The code that works on runs is proved for those,
-// but the code that finds runs in a bitmap is only tested.
-pub fn check(runs: [Run], shape: Shape, size: Size) {
-  claim are_ordered(runs), are_inside(runs, shape), are_numbered(runs, size)
-
-  var next: Size = 0
-  for at, run in runs {
-    invariant are_ordered(runs[..at]), are_inside(runs[..at], shape), are_numbered(runs[..at], next)
-
-    is_apart =
-      at == 0 or (runs[at - 1].z, runs[at - 1].y, runs[at - 1].end()) < (run.z, run.y, run.x)
-    is_inside = shape.has(Cell { x: run.x, y: run.y, z: run.z }) and run.end() <= shape.width
-    if not (is_apart and is_inside and run.size > 0 and run.position == next) {
-      panic("a layout has a run that's out of place")
-    }
-
-    next += run.size
-  }
-
-  if next != size { panic("a layout's runs don't add up to its size") }
 }
 
 pub fn Run.shares_row(self, other: Run) -> Bool { @z == other.z and @y == other.y }

@@ -2,8 +2,8 @@
 
 import ./geometry { Offset, Shape }
 import ./meaning {
-  Point, are_inside, are_ordered, covers, in_run, are_parts, precedes, positions_rise, precedes_by,
-  stepped, stepped_back, in_box,
+  Point, are_inside, are_ordered, are_parts, covers, in_box, in_run, precedes, precedes_by, stepped,
+  stepped_back,
 }
 import ./runs { Run }
 
