@@ -5,20 +5,21 @@ pub module
 part by_runs
 
 import ./src/bitmap { Bitmap }
+import ./src/bits { rank }
 import ./src/blocks { is_match, match_positions }
 import ./src/changes { Way }
 import ./src/columns
 import ./src/copying
 import ./src/dense { Dense }
 import ./src/geometry
-import ./src/indexing { covers_by_bit, covers_index, has_cells, is_set, volume }
+import ./src/indexing { covers_by_bit, covers_index, has_cells, is_set, size_is_rank, volume }
 import ./src/meaning {
   Point, are_inside, are_joined, are_ordered, covers, in_box, index_in, inside_by_cells, pairs,
   places, point_of, stay_below, stepped, stepped_back,
 }
 import ./src/neighbors
 import ./src/painting
-import ./src/plan
+import ./src/plan { bits_move_cells, moves_bits }
 import ./src/runs
 import ./src/sets
 import ./src/sizes { check_size }
@@ -254,10 +255,13 @@ pub fn Layout.links(self, offset: Offset) -> List<Block> {
 // Plans a move to any other layout. A cell survives if both have its coordinates, so their boxes
 // may differ.
 pub fn Layout.plan_to(self, target: Layout) -> Plan {
-  tested claim is_plan(result, self, target)
+  claim is_plan(result, self, target)
 
   if @shape == target.shape and (@is_dense() or target.is_dense()) {
-    return plan.between(@bitmap().cells(), target.bitmap().cells())
+    (before, after) = (@bitmap(), target.bitmap())
+    moves = plan.between(before.cells(), after.cells())
+    proof plans_by_bits(moves, self, before.cells(), target, after.cells())
+    return moves
   }
 
   @plan_by_runs(target)
@@ -365,6 +369,8 @@ type AnyBitmap = kept(read Bitmap) | made(Bitmap)
 
 // A sparse mask has a bitmap made for it, so only ask for one if its box has a dense mask too.
 fn Layout.bitmap(self) -> AnyBitmap {
+  claim is_bitmap_of(result.cells(), self)
+
   if @lookup is :dense(found) { :kept(found.cells) } else { :made(painting.paint(@shape, @runs)) }
 }
 
@@ -392,6 +398,25 @@ pub spec fn is_plan(moves: Plan, before: Layout, after: Layout) -> Bool {
       pairs(moves.copies, from, to) == is_match(before.runs, after.runs, Offset {}, from, to)
     }
   }
+}
+
+spec fn is_bitmap_of(cells: Bitmap, layout: Layout) -> Bool {
+  cells.size == volume(layout.shape) and has_cells(layout.shape, cells.words, layout.runs)
+}
+
+proof fn plans_by_bits(moves: Plan, before: Layout, olds: Bitmap, after: Layout, news: Bitmap) {
+  require before.shape == after.shape, is_bitmap_of(olds, before), is_bitmap_of(news, after)
+  require moves.old_size == rank(olds.words, olds.size),
+    moves.new_size == rank(news.words, news.size)
+  require moves_bits(moves.copies, olds.words, news.words, olds.size)
+  claim is_plan(moves, before, after)
+
+  size_is_rank(before.shape, olds.words, before.runs, before.size)
+  size_is_rank(before.shape, news.words, after.runs, after.size)
+  bits_move_cells(
+    moves.copies, before.shape, olds.words, before.runs, before.size, news.words, after.runs,
+    after.size,
+  )
 }
 
 // Whether a column leads from each cell to the one that's `offset` away if the box between them is

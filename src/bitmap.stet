@@ -6,6 +6,7 @@ import masks
 import parallel
 import ./bits {
   are_clear, bit, ones_of_low_bits, ones_of_word, ones_through, rank, rank_across, rank_in_word,
+  rank_rises,
 }
 
 // A piece fits in a core's first cache, and a count of the bits before one of its words in a u16.
@@ -297,35 +298,14 @@ inline fn changed(word: u64, lanes: u64, is_set: Bool) -> u64 {
   if is_set { word | lanes } else { word & ~lanes }
 }
 
-// Lists the places that `mark` sets, and then the bitmap's size. It's given each piece's first bit,
-// and clear words for as many bits as the piece has.
-pub fn Bitmap.list_marks(self, mark: pure fn(Place, edit [u64])) -> List<u32> {
-  found = parallel.filled_by(@before_piece.size - 1, piece => {
-    var marks = List.filled(min(piece_words, @words.size - piece * piece_words), u64(0))
-    mark(piece * piece_bits, edit marks)
-    list_set_bits(marks, piece * piece_bits)
-  })
+pub proof fn rank_is_at_most_count(cells: Bitmap, place: Int) {
+  claim rank(cells.words, place) <= rank(cells.words, cells.size)
 
-  var bounds: List<Int> = [0]
-  for at, part in found { bounds.push(bounds[at] + part.size) }
-  var places = List.filled(bounds[found.size] + 1, u32(0))
-  parallel.parts(edit places, bounds, (piece, edit part) => part.copy_from(found[piece]))
-  places[places.size - 1] = u32(@size)
-  places
-}
-
-simd fn list_set_bits(words: [u64], first: Place) -> List<u32> {
-  var places = List.filled(words.sum(word => word.count_ones()), u32(0)), next: Size = 0
-  for at, word in words {
-    var left = word
-    while left != 0 {
-      places[next] = u32(first + 64 * at + masks.first_set_bit(left))
-      left = masks.clear_first_set_bit(left)
-      next += 1
-    }
+  if place <= cells.size {
+    rank_rises(cells.words, place, cells.size)
+  } else {
+    rank_across(cells.words, cells.size, place)
   }
-
-  places
 }
 
 // Whether a word's count follows from that of the one before it in its piece.

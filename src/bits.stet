@@ -61,6 +61,18 @@ pub proof fn rank_across(words: [u64], start: Int, end: Int) {
   }
 }
 
+// The set bit from `start` up to `end` that has `count` set bits before it.
+pub spec fn select(words: [u64], start: Int, end: Int, count: Int) -> Int {
+  opaque
+
+  require start <= end, rank(words, start) <= count < rank(words, end)
+  decreases end - start
+  claim start <= result < end, bit(words, result), rank(words, result) == count
+
+  rank_steps(words, end - 1)
+  if count < rank(words, end - 1) { select(words, start, end - 1, count) } else { end - 1 }
+}
+
 pub proof fn rank_in_word(words: [u64], at: Int, count: Int) {
   require 0 <= at < words.size, 0 <= count <= 64
   decreases count

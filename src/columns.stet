@@ -4,7 +4,7 @@ import masks
 import parallel
 import ./bitmap { Bitmap, Place, all_set, piece_bits, piece_words }
 import ./blocks { Block }
-import ./changes
+import ./edges { shared_blocks }
 import ./geometry { Offset, Shape }
 import ./neighbors { no_neighbor }
 import ./smear { Smear, read_bits }
@@ -46,7 +46,7 @@ pub fn links(shape: Shape, cells: Bitmap, offset: Offset) -> List<Block> {
     for at, edit word in words { word |= reached[at] & ~cells.words[first / 64 + at] }
   })
 
-  changes.blocks(cells, other, start => cells.count_before(start + step))
+  shared_blocks(cells, other, cells, step)
 }
 
 // How much further on in the box an offset leads.

@@ -112,6 +112,17 @@ pub spec fn is_listed(places: [u32], place: Int) -> Bool {
   any each in places { each == place }
 }
 
+// The first of the places up to `last` that's after a given one.
+pub spec fn first_after(places: [u32], last: Int, place: Int) -> Int {
+  opaque
+
+  require 0 <= last < places.size, place < places[last]
+  decreases last
+  claim 0 <= result <= last, place < places[result], result == 0 or places[result - 1] <= place
+
+  if last > 0 and place < places[last - 1] { first_after(places, last - 1, place) } else { last }
+}
+
 proof fn join<P: Pattern>(early: [u32], late: [u32], pattern: P, middle: Int, end: Int) {
   require 0 <= middle <= end, lists(early, pattern, 0, middle), lists(late, pattern, middle, end)
   claim lists(early + late, pattern, 0, end)

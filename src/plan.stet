@@ -1,10 +1,16 @@
 // Carries value arrays from one layout to another.
 
 import ./bitmap { Bitmap }
-import ./blocks { Block }
-import ./changes
+import ./bits { rank }
+import ./blocks { Block, is_match }
 import ./copying
-import ./meaning { are_joined, stay_below }
+import ./edges { Shared, shared_blocks }
+import ./geometry { Offset, Shape }
+import ./indexing {
+  cell_at, cell_leads_back, index_leads_back, index_of, mirrors, places_by_rank, volume,
+}
+import ./meaning { Point, are_joined, in_run, pairs, places, point_of, stay_below }
+import ./runs { Run }
 import ./sizes { WrongSize, check_size }
 
 // Says where the surviving cells' values go when a mask changes. One plan serves every array that
@@ -16,7 +22,7 @@ pub type Plan {
   // They're in order in both layouts, and no two of them are adjacent in both.
   pub readonly copies: List<Block>,
 }
-  tested claim are_joined(@copies), stay_below(@copies, @old_size, @new_size)
+  claim are_joined(@copies), stay_below(@copies, @old_size, @new_size)
 
 Plan is Equal
 
@@ -29,8 +35,63 @@ pub fn new(old_size: Size, new_size: Size, take copies: List<Block>) -> Plan {
 // Plans the move between the bitmaps of two masks of one box.
 pub fn between(before: Bitmap, after: Bitmap) -> Plan {
   require before.size == after.size
+  claim result.old_size == rank(before.words, before.size)
+  claim result.new_size == rank(after.words, after.size)
+  claim moves_bits(result.copies, before.words, after.words, before.size)
 
-  Plan { old_size: before.count(), new_size: after.count(), copies: changes.copies(before, after) }
+  new(before.count(), after.count(), shared_blocks(before, after, after, step: 0))
+}
+
+// Whether the copies pair the two ranks of each bit that's set in both lists of words.
+pub spec fn moves_bits(copies: [Block], olds: [u64], news: [u64], size: Int) -> Bool {
+  opaque
+
+  Shared { olds, news, targets: news, step: 0 }.is_paired_by(copies, size)
+}
+
+// Copies that do that pair the two positions of each cell that's in both layouts.
+pub proof fn bits_move_cells(
+  copies: [Block],
+  shape: Shape,
+  olds: [u64],
+  before: [Run],
+  old_size: Int,
+  news: [u64],
+  after: [Run],
+  new_size: Int,
+) {
+  require mirrors(shape, olds, before, old_size), mirrors(shape, news, after, new_size)
+  require moves_bits(copies, olds, news, volume(shape))
+  claim every from: Size {
+    every to: Size {
+      pairs(copies, from, to) == is_match(before, after, Offset {}, from, to)
+    }
+  } by {
+    unfold moves_bits(copies, olds, news, volume(shape))
+    shared = Shared { olds, news, targets: news, step: 0 }
+    prove pairs(copies, from, to) == any place in 0..volume(shape) { shared.leads(place, from, to) }
+    prove every place in 0..volume(shape) {
+      not shared.leads(place, from, to) or is_match(before, after, Offset {}, from, to)
+    } by {
+      point = point_of(cell_at(shape, place))
+      cell_leads_back(shape, place)
+      places_by_rank(shape, olds, before, old_size, point)
+      places_by_rank(shape, news, after, new_size, point)
+    }
+
+    prove every run in before {
+      point = Point { x: run.x + (from - run.position), y: run.y, z: run.z }
+      if in_run(run, point) and places(after, point, to) {
+        any place in 0..volume(shape) { shared.leads(place, from, to) }
+      }
+    } by {
+      point = Point { x: run.x + (from - run.position), y: run.y, z: run.z }
+      index_leads_back(shape, point)
+      places_by_rank(shape, olds, before, old_size, point)
+      places_by_rank(shape, news, after, new_size, point)
+      prove shared.leads(index_of(shape, point), from, to)
+    }
+  }
 }
 
 // Returns an array for the new layout, in which each surviving cell has its old value, and each new

@@ -5,7 +5,7 @@ import ./bits { are_clear, bit, rank, rank_across, rank_rises, rank_steps }
 import ./geometry { Cell, Shape }
 import ./indexing { covers_index, has_cells, mirrors, start_of, volume }
 import ./locator { Locator }
-import ./marks { are_rising, lists }
+import ./marks { are_rising, first_after, lists }
 import ./meaning {
   Point, are_inside, are_numbered, are_ordered, in_box, is_inside, precedes, rows_in_order,
 }
@@ -213,15 +213,6 @@ proof fn runs_are_apart(shape: Shape, words: [u64], early: Run, late: Run, next:
   rows_of_run(shape, late)
 }
 
-// Some run starts last at or before a place.
-proof fn place_has_run(starts: [u32], count: Int, place: Int) {
-  require 0 <= count < starts.size, starts[0] <= place < starts[count]
-  decreases count
-  claim any at in 0..count { starts[at] <= place < starts[at + 1] }
-
-  if place < starts[count - 1] { place_has_run(starts, count - 1, place) }
-}
-
 proof fn starts_give_runs(shape: Shape, cells: Bitmap, starts: [u32], runs: [Run]) {
   spec words = cells.words
 
@@ -262,7 +253,8 @@ proof fn starts_give_runs(shape: Shape, cells: Bitmap, starts: [u32], runs: [Run
   prove every index in 0..volume(shape) {
     bit(words, index) == covers_index(shape, runs, index)
   } by {
-    if index >= starts[0] { place_has_run(starts, runs.size, index) }
+    next = first_after(starts, runs.size, index)
+    if next > 0 { prove fills(shape, words, runs[next - 1], starts[next]) }
   }
 
   unfold has_cells(shape, words, runs)
