@@ -2,17 +2,20 @@
 
 pub module
 
-part by_runs
+part by_runs, proofs/layouts
 
 import ./src/bitmap { Bitmap }
 import ./src/bits { rank }
 import ./src/blocks { is_match, match_positions }
 import ./src/changes { Way }
 import ./src/columns
-import ./src/copying
+import ./src/copying { are_in_order, has_copies, is_written }
 import ./src/dense { Dense }
 import ./src/geometry
-import ./src/indexing { covers_by_bit, covers_index, has_cells, is_set, size_is_rank, volume }
+import ./src/indexing {
+  covers_by_bit, covers_index, has_cells, index_leads_back, index_of, is_set, run_fits,
+  runs_by_index, size_is_rank, start_of, starts_rise, volume,
+}
 import ./src/meaning {
   Point, are_inside, are_joined, are_ordered, covers, in_box, index_in, inside_by_cells, pairs,
   places, point_of, stay_below, stepped, stepped_back,
@@ -175,14 +178,42 @@ pub inline fn Layout.cell(self, position: Int) -> Cell {
 }
 
 // Makes a value array in which every active cell has the same value.
-pub fn Layout.filled<T: Copy>(self, value: T) -> List<T> { List.filled(@size, value) }
+pub fn Layout.filled<T: Copy>(self, value: T) -> List<T> {
+  claim result.size == @size, every each in result { identical(each, value) }
+
+  List.filled(@size, value)
+}
 
 // Makes a value array by asking for each active cell's value, in the order of their positions.
 pub fn Layout.filled_by<T, E>(self, value_of: fn(Cell) -> T fails E) -> List<T> fails E {
+  claim if succeeds { result.size == @size }
+  claim if succeeds {
+    every position in 0..@size {
+      value_of(@cell(position)) returns value and identical(result[position], value)
+    }
+  }
+
   var values = List<T>()
   values.reserve_exact(@size)
-  for run in @runs {
-    for along in 0..run.size { values.push(value_of(run.cell(along))) }
+  for at, run in @runs {
+    invariant values.size == if at < @runs.size { @runs[at].position } else { @size }
+    invariant every position in 0..values.size {
+      position < @size
+        and value_of(@cell(position)) returns value
+        and identical(values[position], value)
+    }
+
+    for along in 0..run.size {
+      invariant values.size == run.position + along
+      invariant every position in 0..values.size {
+        position < @size
+          and value_of(@cell(position)) returns value
+          and identical(values[position], value)
+      }
+
+      prove @cell(values.size) == run.cell(along)
+      values.push(value_of(run.cell(along)))
+    }
   }
 
   values
@@ -190,29 +221,58 @@ pub fn Layout.filled_by<T, E>(self, value_of: fn(Cell) -> T fails E) -> List<T> 
 
 // Picks the active cells' values out of an array of the whole box, in the order of `Shape.index`.
 pub fn Layout.pack<T: Copy>(self, whole: [T]) -> List<T> fails WrongSize {
+  claim fails == (whole.size != volume(@shape))
+  claim if succeeds { result.size == @size }
+  claim if succeeds {
+    every cell: Cell {
+      if @position(cell) is some(position) {
+        identical(result[position], whole[@shape.index(cell)])
+      }
+    }
+  }
+
   check_size(whole.size, @shape.cell_count())
   var values = spread.filled_by(@size, _ => whole[0])
+  spec blocks = packing(self)
   copying.copy_blocks(
     @runs,
     run => Block { from: @shape.index(run.cell(0)), to: run.position, size: run.size },
+    proof_only(blocks),
     whole,
     edit values,
   )
 
+  proof packs_cells(self, blocks, values, whole)
   values
 }
 
 // Spreads a value array over the whole box, with `inactive` in the cells that have no value.
 pub fn Layout.unpack<T: Copy>(self, values: [T], inactive: T) -> List<T> fails WrongSize {
+  claim fails == (values.size != @size)
+  claim if succeeds { result.size == volume(@shape) }
+  claim if succeeds {
+    every cell: Cell {
+      if @shape.has(cell) {
+        identical(
+          result[@shape.index(cell)],
+          if @position(cell) is some(position) { values[position] } else { inactive },
+        )
+      }
+    }
+  }
+
   check_size(values.size, @size)
   var whole = spread.filled_by(@shape.cell_count(), _ => inactive)
+  spec blocks = unpacking(self)
   copying.copy_blocks(
     @runs,
     run => Block { from: run.position, to: @shape.index(run.cell(0)), size: run.size },
+    proof_only(blocks),
     values,
     edit whole,
   )
 
+  proof unpacks_cells(self, blocks, whole, values, inactive)
   whole
 }
 
@@ -398,25 +458,6 @@ pub spec fn is_plan(moves: Plan, before: Layout, after: Layout) -> Bool {
       pairs(moves.copies, from, to) == is_match(before.runs, after.runs, Offset {}, from, to)
     }
   }
-}
-
-spec fn is_bitmap_of(cells: Bitmap, layout: Layout) -> Bool {
-  cells.size == volume(layout.shape) and has_cells(layout.shape, cells.words, layout.runs)
-}
-
-proof fn plans_by_bits(moves: Plan, before: Layout, olds: Bitmap, after: Layout, news: Bitmap) {
-  require before.shape == after.shape, is_bitmap_of(olds, before), is_bitmap_of(news, after)
-  require moves.old_size == rank(olds.words, olds.size),
-    moves.new_size == rank(news.words, news.size)
-  require moves_bits(moves.copies, olds.words, news.words, olds.size)
-  claim is_plan(moves, before, after)
-
-  size_is_rank(before.shape, olds.words, before.runs, before.size)
-  size_is_rank(before.shape, news.words, after.runs, after.size)
-  bits_move_cells(
-    moves.copies, before.shape, olds.words, before.runs, before.size, news.words, after.runs,
-    after.size,
-  )
 }
 
 // Whether a column leads from each cell to the one that's `offset` away if the box between them is

@@ -1,22 +1,40 @@
 // Copies blocks of values from one array to another, on all cores.
 
 import ./blocks { Block }
+import ./meaning { stay_below }
 
 // The number of values that a core takes at a time.
 const share = 1 << 16
 
-// Makes the copy that each item stands for. The copies have to be in order in `target`.
+// Makes the copy that each item stands for. `blocks` lists those for the proof.
 pub fn copy_blocks<Item, T: Copy>(
   items: [Item],
   block_of: pure fn(Item) -> Block,
+  blocks: ProofOnly<List<Block>>,
   source: [T],
   edit target: [T],
 ) {
   from source
+  proved require blocks.size == items.size, every at, item in items { block_of(item) == blocks[at] }
+  proved require are_in_order(blocks), stay_below(blocks, source.size, target.size)
+  claim has_copies(target, blocks, source)
+  claim every to in 0..target.size {
+    is_written(blocks, to) or identical(target[to], (old target)[to])
+  }
 
+  spec was = target
   target.parallel_chunks(share, (start, edit part) => {
-    first = items.partition_point(item => block_of(item).to + block_of(item).size <= start)
-    copy_part(items[first..], block_of, source, start, edit part)
+    invariant every block in blocks {
+      every to in block.to..min(block.to + block.size, start) {
+        identical(target[to], source[to - block.to + block.from])
+      }
+    }
+
+    invariant every to in 0..target.size {
+      (to < start and is_written(blocks, to)) or identical(target[to], was[to])
+    }
+
+    copy_part(items, block_of, blocks, source, start, edit part)
   })
 }
 
@@ -24,32 +42,91 @@ pub fn copy_blocks<Item, T: Copy>(
 simd fn copy_part<Item, T: Copy>(
   items: [Item],
   block_of: pure fn(Item) -> Block,
+  _blocks: ProofOnly<List<Block>>,
   source: [T],
   start: Size,
   edit part: [T],
 ) {
   from source
+  proved require _blocks.size == items.size,
+    every at, item in items { block_of(item) == _blocks[at] }
+  proved require are_in_order(_blocks),
+    every block in _blocks { block.from + block.size <= source.size }
+  claim has_part(part, start, _blocks, source)
+  claim every to in start..start + part.size {
+    is_written(_blocks, to) or identical(part[to - start], (old part)[to - start])
+  }
 
-  for item in items {
-    block = block_of(item)
+  first = items.partition_point(item => block_of(item).to + block_of(item).size <= start)
+  prove every i in 0..first { _blocks[i].to + _blocks[i].size <= start }
+  for at in first..items.size {
+    invariant has_part(part, start, _blocks[..at], source)
+    invariant every to in start..start + part.size {
+      is_written(_blocks, to) or identical(part[to - start], (old part)[to - start])
+    }
+
+    block = block_of(items[at])
     if block.to >= start + part.size { break }
     (low, high) = (max(block.to, start), min(block.to + block.size, start + part.size))
     values = source[block.from + (low - block.to)..block.from + (high - block.to)]
-    edit copied = part[low - start..high - start]
-    if copied.size < 8 {
-      for at in 0..copied.size { copied[at] = values[at] }
-      continue
-    }
-
-    // The last eight overlap the others, which saves a loop for the few that are left over.
-    for at in 0..copied.size - 8 by 8 { copy_eight(values[at..at + 8], edit copied[at..at + 8]) }
-    copy_eight(values[copied.size - 8..], edit copied[copied.size - 8..])
+    copy_values(values, edit part[low - start..high - start])
   }
+}
+
+inline fn copy_values<T: Copy>(source: [T], edit target: [T]) {
+  from source
+  require source.size == target.size
+  claim every at in 0..target.size { identical(target[at], source[at]) }
+
+  if target.size < 8 {
+    for at in 0..target.size { target[at] = source[at] }
+    return
+  }
+
+  // The last eight overlap the others, which saves a loop for the few that are left over.
+  for at in 0..target.size - 8 by 8 {
+    invariant every done in 0..at { identical(target[done], source[done]) }
+
+    copy_eight(source[at..at + 8], edit target[at..at + 8])
+  }
+
+  copy_eight(source[target.size - 8..], edit target[target.size - 8..])
 }
 
 inline fn copy_eight<T: Copy>(source: [T], edit target: [T]) {
   from source
   require source.size == 8, target.size == 8
+  claim every at in 0..8 { identical(target[at], source[at]) }
 
   for at in 0..8 { target[at] = source[at] }
+}
+
+pub spec fn has_copies<T: Exact>(carried: [T], copies: [Block], values: [T]) -> Bool {
+  every block in copies {
+    block.to + block.size <= carried.size
+      and block.from + block.size <= values.size
+      and every to in block.to..block.to + block.size {
+        identical(carried[to], values[to - block.to + block.from])
+      }
+  }
+}
+
+pub spec fn is_written(copies: [Block], to: Int) -> Bool {
+  any block in copies { block.to <= to < block.to + block.size }
+}
+
+// Whether each block ends in the target before any later one starts.
+pub spec fn are_in_order(blocks: [Block]) -> Bool {
+  every j in 0..blocks.size {
+    every i in 0..j { blocks[i].to + blocks[i].size <= blocks[j].to }
+  }
+}
+
+spec fn has_part<T: Exact>(part: [T], start: Int, blocks: [Block], source: [T]) -> Bool {
+  every block in blocks {
+    block.from + block.size <= source.size
+      and every to in max(block.to, start)..min(block.to + block.size, start + part.size) {
+        identical(part[to - start], source[to - block.to + block.from])
+      }
+  }
 }

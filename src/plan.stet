@@ -3,7 +3,7 @@
 import ./bitmap { Bitmap }
 import ./bits { rank }
 import ./blocks { Block, is_match }
-import ./copying
+import ./copying { has_copies, is_written }
 import ./edges { Shared, shared_blocks }
 import ./geometry { Offset, Shape }
 import ./indexing {
@@ -98,11 +98,11 @@ pub proof fn bits_move_cells(
 // cell has `fresh`.
 pub fn Plan.carry<T: Copy>(self, values: [T], fresh: T) -> List<T> fails WrongSize {
   claim fails == (values.size != @old_size)
-  tested claim if succeeds {
+  claim if succeeds {
     result.size == @new_size and has_copies(result, @copies, values)
   }
 
-  tested claim if succeeds {
+  claim if succeeds {
     every to in 0..@new_size { is_written(@copies, to) or identical(result[to], fresh) }
   }
 
@@ -110,7 +110,7 @@ pub fn Plan.carry<T: Copy>(self, values: [T], fresh: T) -> List<T> fails WrongSi
 
   // `fresh` is usually zero, and a large list of zeros costs nothing until it's written.
   var carried = List.filled(@new_size, fresh)
-  copying.copy_blocks(@copies, block => block, values, edit carried)
+  copying.copy_blocks(@copies, block => block, proof_only(@copies), values, edit carried)
   carried
 }
 
@@ -118,27 +118,13 @@ pub fn Plan.carry<T: Copy>(self, values: [T], fresh: T) -> List<T> fails WrongSi
 // new cells' values as they are.
 pub fn Plan.carry_into<T: Plain>(self, values: [T], edit carried: [T]) fails WrongSize {
   claim fails == (values.size != @old_size or carried.size != @new_size)
-  tested claim if succeeds { has_copies(carried, @copies, values) }
+  claim if succeeds { has_copies(carried, @copies, values) }
   claim if fails { identical(carried, old carried) }
-  tested claim every to in 0..carried.size {
+  claim every to in 0..carried.size {
     (succeeds and is_written(@copies, to)) or identical(carried[to], (old carried)[to])
   }
 
   check_size(values.size, @old_size)
   check_size(carried.size, @new_size)
-  copying.copy_blocks(@copies, block => block, values, edit carried)
-}
-
-pub spec fn has_copies<T: Exact>(carried: [T], copies: [Block], values: [T]) -> Bool {
-  every block in copies {
-    block.to + block.size <= carried.size
-      and block.from + block.size <= values.size
-      and every to in block.to..block.to + block.size {
-        identical(carried[to], values[to - block.to + block.from])
-      }
-  }
-}
-
-pub spec fn is_written(copies: [Block], to: Int) -> Bool {
-  any block in copies { block.to <= to < block.to + block.size }
+  copying.copy_blocks(@copies, block => block, proof_only(@copies), values, edit carried)
 }

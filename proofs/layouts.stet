@@ -1,0 +1,117 @@
+// Lemmas that lead from what's proved of bitmaps and blocks to what a layout claims.
+
+part of maskgrid
+
+spec fn is_bitmap_of(cells: Bitmap, layout: Layout) -> Bool {
+  cells.size == volume(layout.shape) and has_cells(layout.shape, cells.words, layout.runs)
+}
+
+proof fn plans_by_bits(moves: Plan, before: Layout, olds: Bitmap, after: Layout, news: Bitmap) {
+  require before.shape == after.shape, is_bitmap_of(olds, before), is_bitmap_of(news, after)
+  require moves.old_size == rank(olds.words, olds.size),
+    moves.new_size == rank(news.words, news.size)
+  require moves_bits(moves.copies, olds.words, news.words, olds.size)
+  claim is_plan(moves, before, after)
+
+  size_is_rank(before.shape, olds.words, before.runs, before.size)
+  size_is_rank(before.shape, news.words, after.runs, after.size)
+  bits_move_cells(
+    moves.copies, before.shape, olds.words, before.runs, before.size, news.words, after.runs,
+    after.size,
+  )
+}
+
+// The copies that `pack` makes.
+spec fn packing(layout: Layout) -> [Block] {
+  claim result.size == layout.runs.size
+  claim every at, run in layout.runs {
+    result[at].from == start_of(layout.shape, run)
+      and result[at].to == run.position
+      and result[at].size == run.size
+  }
+
+  claim are_in_order(result), stay_below(result, volume(layout.shape), layout.size)
+
+  runs_fit(layout.shape, layout.runs)
+  layout.runs.map(run => Block {
+    from: start_of(layout.shape, run),
+    to: run.position,
+    size: run.size,
+  })
+}
+
+// The copies that `unpack` makes.
+spec fn unpacking(layout: Layout) -> [Block] {
+  claim result.size == layout.runs.size
+  claim every at, run in layout.runs {
+    result[at].to == start_of(layout.shape, run)
+      and result[at].from == run.position
+      and result[at].size == run.size
+  }
+
+  claim are_in_order(result), stay_below(result, layout.size, volume(layout.shape))
+
+  runs_fit(layout.shape, layout.runs)
+  starts_rise(layout.shape, layout.runs)
+  layout.runs.map(run => Block {
+    from: run.position,
+    to: start_of(layout.shape, run),
+    size: run.size,
+  })
+}
+
+proof fn runs_fit(shape: Shape, active: [Run]) {
+  require are_inside(active, shape)
+  claim every run in active {
+    0 <= start_of(shape, run) and start_of(shape, run) + run.size <= volume(shape)
+  } by {
+    run_fits(shape, run)
+  }
+}
+
+proof fn packs_cells<T: Exact>(layout: Layout, blocks: [Block], values: [T], whole: [T]) {
+  require blocks == packing(layout), has_copies(values, blocks, whole)
+  claim every point: Point {
+    every position in 0..values.size {
+      if places(layout.runs, point, position) {
+        0 <= index_of(layout.shape, point) < whole.size
+          and identical(values[position], whole[index_of(layout.shape, point)])
+      }
+    }
+  }
+}
+
+proof fn unpacks_cells<T: Exact>(
+  layout: Layout,
+  blocks: [Block],
+  whole: [T],
+  values: [T],
+  inactive: T,
+) {
+  require blocks == unpacking(layout),
+    has_copies(whole, blocks, values),
+    whole.size == volume(layout.shape)
+  require every index in 0..whole.size {
+    is_written(blocks, index) or identical(whole[index], inactive)
+  }
+
+  claim every point: Point {
+    every position in 0..values.size {
+      if places(layout.runs, point, position) {
+        0 <= index_of(layout.shape, point) < whole.size
+          and identical(whole[index_of(layout.shape, point)], values[position])
+      }
+    }
+  }
+
+  claim every point: Point {
+    if in_box(layout.shape, point) and not covers(layout.runs, point) {
+      0 <= index_of(layout.shape, point) < whole.size
+        and identical(whole[index_of(layout.shape, point)], inactive)
+    }
+  } by {
+    index_leads_back(layout.shape, point)
+    runs_by_index(layout.shape, layout.runs, point)
+    prove not is_written(blocks, index_of(layout.shape, point))
+  }
+}
