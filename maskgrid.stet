@@ -340,9 +340,10 @@ DifferentShapes is Shown {
 
 // Grows the mask by another's cells.
 pub fn Layout.union(self, other: Layout) -> Change fails DifferentShapes {
-  tested claim fails == (@shape != other.shape)
-  tested claim if succeeds { is_plan(result.plan, self, result.layout) }
-  tested claim if succeeds {
+  claim fails == (@shape != other.shape)
+  claim if succeeds { result.layout.shape == @shape }
+  claim if succeeds { is_plan(result.plan, self, result.layout) }
+  claim if succeeds {
     every point: Point {
       covers(result.layout.runs, point) == (covers(@runs, point) or covers(other.runs, point))
     }
@@ -354,9 +355,10 @@ pub fn Layout.union(self, other: Layout) -> Change fails DifferentShapes {
 // Keeps the cells that the other mask has too. To carry the other's arrays as well, use
 // `other.plan_to(change.layout)`.
 pub fn Layout.intersection(self, other: Layout) -> Change fails DifferentShapes {
-  tested claim fails == (@shape != other.shape)
-  tested claim if succeeds { is_plan(result.plan, self, result.layout) }
-  tested claim if succeeds {
+  claim fails == (@shape != other.shape)
+  claim if succeeds { result.layout.shape == @shape }
+  claim if succeeds { is_plan(result.plan, self, result.layout) }
+  claim if succeeds {
     every point: Point {
       covers(result.layout.runs, point) == (covers(@runs, point) and covers(other.runs, point))
     }
@@ -367,9 +369,10 @@ pub fn Layout.intersection(self, other: Layout) -> Change fails DifferentShapes 
 
 // Shrinks the mask by another's cells.
 pub fn Layout.difference(self, other: Layout) -> Change fails DifferentShapes {
-  tested claim fails == (@shape != other.shape)
-  tested claim if succeeds { is_plan(result.plan, self, result.layout) }
-  tested claim if succeeds {
+  claim fails == (@shape != other.shape)
+  claim if succeeds { result.layout.shape == @shape }
+  claim if succeeds { is_plan(result.plan, self, result.layout) }
+  claim if succeeds {
     every point: Point {
       covers(result.layout.runs, point) == (covers(@runs, point) and not covers(other.runs, point))
     }
@@ -391,7 +394,7 @@ pub fn Layout.grow(self, offsets: [Offset]) -> Change {
       .map(offset => Offset { x: -offset.x, y: -offset.y, z: -offset.z })
 
     grown = Smear(@shape, :any, backward + [Offset {}]).apply(found.cells)
-    return change_between(@shape, found.cells, grown)
+    return @change_by_bits(found.cells, grown)
   }
 
   @change_to(@grow_by_runs(offsets))
@@ -408,19 +411,35 @@ pub fn Layout.shrink(self, offsets: [Offset]) -> Change {
   if @lookup is :dense(found)
       and offsets.all(offset => smear.is_near(offset) and @shape.spans(offset)) {
     shrunk = Smear(@shape, :all, offsets.list() + [Offset {}]).apply(found.cells)
-    return change_between(@shape, found.cells, shrunk)
+    return @change_by_bits(found.cells, shrunk)
   }
 
   @change_to(@shrink_by_runs(offsets))
 }
 
 fn Layout.combine(self, other: Layout, way: Way) -> Change fails DifferentShapes {
+  claim fails == (@shape != other.shape)
+  claim if succeeds {
+    result.layout.shape == @shape and is_plan(result.plan, self, result.layout)
+  }
+
+  claim if succeeds {
+    every point: Point {
+      covers(result.layout.runs, point)
+        == way.keeps(covers(@runs, point), covers(other.runs, point))
+    }
+  }
+
   if @shape != other.shape { fail DifferentShapes { first: @shape, second: other.shape } }
   if not @is_dense() and not other.is_dense() { return @change_to(@combine_by_runs(other, way)) }
 
-  before = @bitmap()
-  after = changes.combine(before.cells(), other.bitmap().cells(), way)
-  change_between(@shape, before.cells(), after)
+  (left, right) = (@bitmap(), other.bitmap())
+  proof {
+    bits_are_cells(left.cells(), self)
+    bits_are_cells(right.cells(), other)
+  }
+
+  @change_by_bits(left.cells(), changes.combine(@shape, left.cells(), right.cells(), way))
 }
 
 fn Layout.is_dense(self) -> Bool { @lookup is :dense(_) }
@@ -441,13 +460,23 @@ fn AnyBitmap.cells(self) -> read Bitmap {
   }
 }
 
-fn change_between(shape: Shape, before: Bitmap, take after: Bitmap) -> Change {
-  require before.size == shape.cell_count(), after.size == shape.cell_count()
+// Changes to the mask of `after`. `before` is this layout's own bitmap.
+fn Layout.change_by_bits(self, before: Bitmap, take after: Bitmap) -> Change {
+  proved require is_bitmap_of(before, self), after.size == volume(@shape)
+  claim result.layout.shape == @shape, is_plan(result.plan, self, result.layout)
+  claim every point: Point {
+    covers(result.layout.runs, point) == is_set(@shape, (old after).words, point)
+  }
 
-  Change { plan: plan.between(before, after), layout: Layout.from_bitmap(shape, after) }
+  spec news = after
+  change = Change { plan: plan.between(before, after), layout: Layout.from_bitmap(@shape, after) }
+  proof plans_by_bits(change.plan, self, before, change.layout, news)
+  change
 }
 
 fn Layout.change_to(self, take layout: Layout) -> Change {
+  claim identical(result.layout, old layout), is_plan(result.plan, self, result.layout)
+
   Change { plan: @plan_to(layout), layout }
 }
 

@@ -6,6 +6,15 @@ spec fn is_bitmap_of(cells: Bitmap, layout: Layout) -> Bool {
   cells.size == volume(layout.shape) and has_cells(layout.shape, cells.words, layout.runs)
 }
 
+proof fn bits_are_cells(cells: Bitmap, layout: Layout) {
+  require is_bitmap_of(cells, layout)
+  claim every point: Point {
+    covers(layout.runs, point) == is_set(layout.shape, cells.words, point)
+  } by {
+    covers_by_bit(layout.shape, cells.words, layout.runs, point)
+  }
+}
+
 proof fn plans_by_bits(moves: Plan, before: Layout, olds: Bitmap, after: Layout, news: Bitmap) {
   require before.shape == after.shape, is_bitmap_of(olds, before), is_bitmap_of(news, after)
   require moves.old_size == rank(olds.words, olds.size),

@@ -1,19 +1,50 @@
 // Combines the bitmaps of two masks.
 
-import ./bitmap { Bitmap }
+import ./bitmap { Bitmap, Pattern, Place }
+import ./bits { bit }
+import ./geometry { Shape }
+import ./indexing { index_leads_back, is_set, volume }
+import ./meaning { Point }
 
 pub type Way = union | intersection | difference
 
-pub fn combine(left: Bitmap, right: Bitmap, way: Way) -> Bitmap {
-  require left.size == right.size
+// Whether a cell is in the combination, given whether it's in each mask.
+pub spec fn Way.keeps(self, left: Bool, right: Bool) -> Bool {
+  match self {
+    :union => left or right
+    :intersection => left and right
+    :difference => left and not right
+  }
+}
 
-  Bitmap(left.size, (first, edit words) => {
-    combine_words(left.words[first / 64..], right.words[first / 64..], way, edit words)
-  })
+pub fn combine(shape: Shape, left: Bitmap, right: Bitmap, way: Way) -> Bitmap {
+  proved require left.size == volume(shape), right.size == volume(shape)
+  claim result.size == volume(shape)
+  claim every point: Point {
+    is_set(shape, result.words, point)
+      == way.keeps(is_set(shape, left.words, point), is_set(shape, right.words, point))
+  } by {
+    index_leads_back(shape, point)
+  }
+
+  Bitmap.of(shape.cell_count(), Combined { left: left.words, right: right.words, way })
+}
+
+type Combined { left: [u64], right: [u64], way: Way }
+
+Combined is Pattern {
+  spec fn has(self, place: Int) -> Bool { @way.keeps(bit(@left, place), bit(@right, place)) }
+
+  fn fill(self, first: Place, edit words: [u64]) {
+    combine_words(@left[first / 64..], @right[first / 64..], @way, edit words)
+  }
 }
 
 simd fn combine_words(left: [u64], right: [u64], way: Way, edit words: [u64]) {
   require left.size >= words.size, right.size >= words.size
+  claim every place in 0..64 * words.size {
+    bit(words, place) == way.keeps(bit(left, place), bit(right, place))
+  }
 
   match way {
     :union => {
