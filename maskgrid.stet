@@ -383,35 +383,53 @@ pub fn Layout.difference(self, other: Layout) -> Change fails DifferentShapes {
 
 // Adds each cell of the box that one of the offsets leads to from an active cell.
 pub fn Layout.grow(self, offsets: [Offset]) -> Change {
-  tested claim is_plan(result.plan, self, result.layout)
-  tested claim every point: Point {
+  claim result.layout.shape == @shape
+  claim is_plan(result.plan, self, result.layout)
+  claim every point: Point {
     covers(result.layout.runs, point) == is_grown(self, offsets, point)
   }
 
   if @lookup is :dense(found) and offsets.all(smear.is_near) {
-    backward = offsets
-      .filter(offset => @shape.spans(offset))
-      .map(offset => Offset { x: -offset.x, y: -offset.y, z: -offset.z })
-
-    grown = Smear(@shape, :any, backward + [Offset {}]).apply(found.cells)
-    return @change_by_bits(found.cells, grown)
+    growth = Smear(@shape, :any, steps_back(@shape, offsets))
+    proof grows_by_bits(self, found.cells, offsets, growth)
+    return @change_by_bits(found.cells, growth.apply(found.cells))
   }
 
   @change_to(@grow_by_runs(offsets))
 }
 
+// The opposite of each offset that fits in the box, and the step that stays put.
+fn steps_back(shape: Shape, offsets: [Offset]) -> List<Offset> {
+  claim are_steps_back(result, shape, offsets)
+
+  var steps = List<Offset>()
+  steps.reserve_exact(offsets.size + 1)
+  steps.push(Offset {})
+  for at, offset in offsets {
+    invariant are_steps_back(steps, shape, offsets[..at])
+
+    if shape.spans(offset) {
+      steps.push(Offset { x: -offset.x, y: -offset.y, z: -offset.z })
+    }
+  }
+
+  steps
+}
+
 // Keeps only the cells from which every offset leads to an active cell. There are none outside the
 // box, so a mask shrinks from the box's edges too.
 pub fn Layout.shrink(self, offsets: [Offset]) -> Change {
-  tested claim is_plan(result.plan, self, result.layout)
-  tested claim every point: Point {
+  claim result.layout.shape == @shape
+  claim is_plan(result.plan, self, result.layout)
+  claim every point: Point {
     covers(result.layout.runs, point) == is_left(self, offsets, point)
   }
 
   if @lookup is :dense(found)
       and offsets.all(offset => smear.is_near(offset) and @shape.spans(offset)) {
-    shrunk = Smear(@shape, :all, offsets.list() + [Offset {}]).apply(found.cells)
-    return @change_by_bits(found.cells, shrunk)
+    shrinkage = Smear(@shape, :all, offsets.list() + [Offset {}])
+    proof shrinks_by_bits(self, found.cells, offsets, shrinkage)
+    return @change_by_bits(found.cells, shrinkage.apply(found.cells))
   }
 
   @change_to(@shrink_by_runs(offsets))

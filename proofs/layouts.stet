@@ -30,6 +30,57 @@ proof fn plans_by_bits(moves: Plan, before: Layout, olds: Bitmap, after: Layout,
   )
 }
 
+spec fn are_opposite(a: Offset, b: Offset) -> Bool { a.x == -b.x and a.y == -b.y and a.z == -b.z }
+
+spec fn are_steps_back(steps: [Offset], shape: Shape, offsets: [Offset]) -> Bool {
+  steps.size > 0
+    and steps[0] == Offset {}
+    and (every step in steps {
+      shape.spans(step)
+        and (step == Offset {} or any offset in offsets { are_opposite(step, offset) })
+    })
+    and every offset in offsets {
+      not shape.spans(offset) or any step in steps { are_opposite(step, offset) }
+    }
+}
+
+proof fn grows_by_bits(layout: Layout, cells: Bitmap, offsets: [Offset], growth: Smear) {
+  require is_bitmap_of(cells, layout), growth.shape == layout.shape, growth.rule is :any
+  require are_steps_back(growth.offsets, layout.shape, offsets)
+  claim every point: Point {
+    is_grown(layout, offsets, point)
+      == (in_box(layout.shape, point) and growth.sets(cells.words, point))
+  } by {
+    covers_by_bit(layout.shape, cells.words, layout.runs, point)
+    prove every offset in offsets {
+      covers(layout.runs, stepped_back(point, offset))
+        == is_set(layout.shape, cells.words, stepped_back(point, offset))
+    } by {
+      covers_by_bit(layout.shape, cells.words, layout.runs, stepped_back(point, offset))
+    }
+  }
+}
+
+proof fn shrinks_by_bits(layout: Layout, cells: Bitmap, offsets: [Offset], shrinkage: Smear) {
+  require is_bitmap_of(cells, layout), shrinkage.shape == layout.shape, shrinkage.rule is :all
+  require shrinkage.offsets == offsets + [Offset {}]
+  claim every point: Point {
+    is_left(layout, offsets, point)
+      == (in_box(layout.shape, point) and shrinkage.sets(cells.words, point))
+  } by {
+    covers_by_bit(layout.shape, cells.words, layout.runs, point)
+    prove every i, offset in offsets {
+      shrinkage.offsets[i] == offset
+        and covers(layout.runs, stepped(point, offset))
+          == is_set(layout.shape, cells.words, stepped(point, offset))
+    } by {
+      covers_by_bit(layout.shape, cells.words, layout.runs, stepped(point, offset))
+    }
+
+    prove shrinkage.offsets[offsets.size] == Offset {}
+  }
+}
+
 // The copies that `pack` makes.
 spec fn packing(layout: Layout) -> [Block] {
   claim result.size == layout.runs.size

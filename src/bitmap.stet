@@ -44,7 +44,7 @@ pub trait Pattern {
 }
 
 // Any bits that the pattern has from `size` on are left clear.
-pub fn Bitmap.of<P: Pattern>(size: Place, pattern: P) -> Bitmap {
+pub fn Bitmap.new<P: Pattern>(size: Place, pattern: P) -> Bitmap {
   claim result.size == size
   claim every place in 0..size { bit(result.words, place) == pattern.has(place) }
 
@@ -59,20 +59,6 @@ pub fn Bitmap.of<P: Pattern>(size: Place, pattern: P) -> Bitmap {
 
     edit part = words.chunk_up_to(piece, piece_words)
     pattern.fill(piece * piece_bits, edit part)
-    count_piece(part, edit before_word.chunk_up_to(piece, piece_words))
-  })
-
-  Bitmap.counted(size, words, before_word)
-}
-
-// `fill` is given each piece's first bit and its words, which start clear. Any spare bits that it
-// sets are cleared again.
-pub fn Bitmap.new(size: Place, fill: pure fn(Place, edit [u64])) -> Bitmap {
-  var words = List.filled(size / 64 + 1, u64(0))
-  var before_word = List.filled(words.size, u16(0))
-  parallel.each_index(size / piece_bits + 1, piece => {
-    edit part = words.chunk_up_to(piece, piece_words)
-    fill(piece * piece_bits, edit part)
     count_piece(part, edit before_word.chunk_up_to(piece, piece_words))
   })
 
@@ -198,7 +184,7 @@ pub fn Bitmap.from_bools(bools: [Bool]) -> Bitmap {
   claim result.size == bools.size
   claim every place, is_set in bools { bit(result.words, place) == is_set }
 
-  Bitmap.of(bools.size, Bools { bools })
+  Bitmap(bools.size, Bools { bools })
 }
 
 type Bools { bools: [Bool] }

@@ -27,7 +27,7 @@ pub fn combine(shape: Shape, left: Bitmap, right: Bitmap, way: Way) -> Bitmap {
     index_leads_back(shape, point)
   }
 
-  Bitmap.of(shape.cell_count(), Combined { left: left.words, right: right.words, way })
+  Bitmap(shape.cell_count(), Combined { left: left.words, right: right.words, way })
 }
 
 type Combined { left: [u64], right: [u64], way: Way }

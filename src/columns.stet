@@ -2,12 +2,15 @@
 
 import masks
 import parallel
-import ./bitmap { Bitmap, Place, all_set, piece_bits, piece_words }
+import ./bitmap { Bitmap, Pattern, Place, all_set, piece_bits, piece_words }
+import ./bits { bit }
 import ./blocks { Block }
 import ./edges { shared_blocks }
 import ./geometry { Offset, Shape }
+import ./meaning { is_between }
 import ./neighbors { no_neighbor }
-import ./smear { Smear, read_bits }
+import ./shifting { read_bits }
+import ./smear { Smear }
 
 // Whether the box that a link crosses has few enough cells to look at each.
 pub fn is_short(offset: Offset) -> Bool {
@@ -15,9 +18,7 @@ pub fn is_short(offset: Offset) -> Bool {
 }
 
 pub fn column(shape: Shape, cells: Bitmap, offset: Offset) -> List<u32> {
-  require is_short(offset), shape.spans(offset)
-
-  (clear, step) = (Smear(shape, :all, crossed(offset)), step_in(shape, offset))
+  (clear, step) = (clear_of(shape, offset), step_in(shape, offset))
   bounds = List<Int>.filled_by(cells.size / piece_bits + 2, piece => {
     cells.count_before(min(piece * piece_bits, cells.size))
   })
@@ -34,19 +35,27 @@ pub fn column(shape: Shape, cells: Bitmap, offset: Offset) -> List<u32> {
 
 // Returns the same links as blocks.
 pub fn links(shape: Shape, cells: Bitmap, offset: Offset) -> List<Block> {
-  require is_short(offset), shape.spans(offset)
-
-  // A block ends at an active cell that has no link, or at an inactive one whose step lands on an
-  // active one. Those are the cells in which this bitmap differs from the mask's.
-  (clear, step) = (Smear(shape, :all, crossed(offset)), step_in(shape, offset))
-  other = Bitmap(cells.size, (first, edit words) => {
-    var reached = List.filled(words.size, u64(0))
-    clear.fill(cells, first, edit words)
-    read_bits(cells.words, first + step, edit reached)
-    for at, edit word in words { word |= reached[at] & ~cells.words[first / 64 + at] }
-  })
-
+  (clear, step) = (clear_of(shape, offset), step_in(shape, offset))
+  other = Bitmap(cells.size, Breaks { cells, clear, step })
   shared_blocks(cells, other, cells, step)
+}
+
+// A block ends at an active cell that has no link, or at an inactive one whose step lands on an
+// active one. Those are the cells in which this pattern differs from the mask.
+type Breaks { cells: read Bitmap, clear: read Smear, step: Int }
+
+Breaks is Pattern {
+  spec fn has(self, place: Int) -> Bool {
+    @clear.has(@cells.words, place)
+      or (bit(@cells.words, place + @step) and not bit(@cells.words, place))
+  }
+
+  fn fill(self, first: Place, edit words: [u64]) {
+    var reached = List.filled(words.size, u64(0))
+    @clear.fill(@cells, first, edit words)
+    read_bits(@cells.words, first + @step, edit reached)
+    for at in 0..words.size { words[at] |= reached[at] & ~@cells.words[first / 64 + at] }
+  }
 }
 
 // How much further on in the box an offset leads.
@@ -56,14 +65,43 @@ fn step_in(shape: Shape, offset: Offset) -> Int {
 
 // Lists the steps to each cell of the box between a link's two ends.
 fn crossed(offset: Offset) -> List<Offset> {
+  claim every step: Offset { result.has(step) == is_crossed(offset, step) }
+
   var steps = List<Offset>()
-  for z in min(0, offset.z)..=max(0, offset.z) {
-    for y in min(0, offset.y)..=max(0, offset.y) {
-      for x in min(0, offset.x)..=max(0, offset.x) { steps.push(Offset { x, y, z }) }
+  for z in min(0, offset.z)..max(0, offset.z) + 1 {
+    invariant every step: Offset { steps.has(step) == (is_crossed(offset, step) and step.z < z) }
+
+    for y in min(0, offset.y)..max(0, offset.y) + 1 {
+      invariant every step: Offset {
+        steps.has(step) == (is_crossed(offset, step) and (step.z, step.y) < (z, y))
+      }
+
+      for x in min(0, offset.x)..max(0, offset.x) + 1 {
+        invariant every step: Offset {
+          steps.has(step) == (is_crossed(offset, step) and (step.z, step.y, step.x) < (z, y, x))
+        }
+
+        steps.push(Offset { x, y, z })
+      }
     }
   }
 
   steps
+}
+
+spec fn is_crossed(offset: Offset, step: Offset) -> Bool {
+  is_between(0, step.x, offset.x)
+    and is_between(0, step.y, offset.y)
+    and is_between(0, step.z, offset.z)
+}
+
+// Makes the smear that sets each cell from which the whole box up to `offset` is active.
+fn clear_of(shape: Shape, offset: Offset) -> Smear {
+  require is_short(offset), shape.spans(offset)
+  claim result.shape == shape, result.rule is :all
+  claim every step: Offset { result.offsets.has(step) == is_crossed(offset, step) }
+
+  Smear(shape, :all, crossed(offset))
 }
 
 type Lanes = [u32; 8]

@@ -54,7 +54,7 @@ pub fn number(shape: Shape, take cells: Bitmap) -> (List<Run>, Dense?) {
   Traced { runs: active, starts, positions } = trace_runs(shape, cells, locator)
   if not suits(shape, active.size) { return (active, none) }
   gaps = spread.filled_by(active.size, at => starts[at] - positions[at])
-  run_heads = Bitmap.of(cells.count(), Listed { places: positions })
+  run_heads = Bitmap(cells.count(), Listed { places: positions })
   (active, Dense { cells, run_heads, gaps, locator })
 }
 

@@ -83,7 +83,7 @@ pub fn scan<E>(shape: Shape, is_active: fn(Cell) -> Bool fails E) -> Bitmap fail
     prove if shape.has(cell) { cell_at(shape, index_of(shape, point_of(cell))) == cell }
   }
 
-  Bitmap.of(shape.cell_count(), Packed { packed })
+  Bitmap(shape.cell_count(), Packed { packed })
 }
 
 // Packs some answers after the words that are done.
@@ -120,7 +120,7 @@ pub fn paint(shape: Shape, active: [Run]) -> Bitmap {
   claim result.size == volume(shape)
   claim has_cells(shape, result.words, active)
 
-  Bitmap.of(shape.cell_count(), Painted { shape, active })
+  Bitmap(shape.cell_count(), Painted { shape, active })
 }
 
 type Painted { shape: Shape, active: [Run] }

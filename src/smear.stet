@@ -4,85 +4,213 @@
 // first, and shifted along x together. Each step along x starts from the last one's fold if it can,
 // so a ball of radius 3 takes 36 passes, and not 123.
 
-import ./bitmap { Bitmap, Place, clear_range }
+part proofs/smear
+
+import ./bitmap { Bitmap, Pattern, Place }
+import ./bits { are_clear, bit }
 import ./geometry { Offset, Shape }
+import ./indexing { index_leads_back, index_of, is_set, volume }
+import ./meaning { Point, in_box, stepped }
+import ./shifting { Wrap, join_bits, read_bits, wraps, wraps_by_remainder }
 
 // `any` sets a cell if any offset leads from it to a set one, and `all` if they all do.
 pub type Rule = any | all
 
-pub type Smear { shape: Shape, rule: Rule, stages: List<Stage> }
+pub type Smear {
+  pub readonly shape: Shape,
+  pub readonly rule: Rule,
+  pub readonly offsets: ProofOnly<List<Offset>>,
+  stages: List<Stage>,
+}
+  claim @offsets.has(Offset {}), are_stages_of(@stages, @offsets), fit(@stages, @shape)
 
-// The steps along y and z to fold in, and then the step along x that they all take.
-type Stage { starts_afresh: Bool, rows: List<Offset>, x: Int }
+// The steps along y and z to fold in, and then the step along x that they all take. `folded` has
+// the steps that are in the fold by then.
+type Stage { starts_afresh: Bool, rows: List<Offset>, x: Int, folded: ProofOnly<List<Offset>> }
 
 // A piece only looks one word past each of its ends.
 pub fn is_near(offset: Offset) -> Bool { -64 < offset.x < 64 }
 
 // The offsets may come in any order, and more than once.
 pub fn Smear.new(shape: Shape, rule: Rule, offsets: [Offset]) -> Smear {
-  require not offsets.is_empty(), offsets.all(offset => is_near(offset) and shape.spans(offset))
+  proved require offsets.has(Offset {}),
+    every offset in offsets { is_near(offset) and shape.spans(offset) }
+  claim result.shape == shape, result.rule == rule, result.offsets == offsets
 
   var sorted = offsets.sorted_by(offset => (offset.x, offset.z, offset.y))
   sorted.dedup()
-  var stages = List<Stage>(), folded = List<Offset>()
-  for group in sorted.chunks_by(offset => offset.x).sorted_by(group => group.size) {
-    rows = group.map(offset => Offset { ..offset, x: 0 })
-    added = without(rows, folded)
-    starts_afresh = folded.size + added.size != rows.size
-    stages.push(Stage {
-      starts_afresh,
-      rows: if starts_afresh { rows } else { added },
-      x: group[0].x,
-    })
+  prove every offset in sorted { offsets.has(offset) }
+  prove every offset in offsets { sorted.has(offset) }
+  chunks = sorted.chunks_by(offset => offset.x)
+  prove are_groups_of(chunks, offsets)
+  groups = chunks.sorted_by(group => group.size)
+  prove are_groups_of(groups, offsets)
+  Smear {
+    shape,
+    rule,
+    offsets: proof_only(offsets),
+    stages: stages_of(shape, groups, proof_only(offsets)),
+  }
+}
 
+// Makes a stage of each group of offsets that have the same step along x.
+fn stages_of(_shape: Shape, groups: [[Offset]], _offsets: ProofOnly<List<Offset>>) -> List<Stage> {
+  proved require are_groups_of(groups, _offsets),
+    every offset in _offsets { is_near(offset) and _shape.spans(offset) }
+  claim are_stages_of(result, _offsets), fit(result, _shape)
+
+  var stages = List<Stage>(), folded = List<Offset>()
+  for at, group in groups {
+    invariant stages.size == at, folded == folded_before(stages, at)
+    invariant every done in 0..at { follows(stages[done], folded_before(stages, done)) }
+    invariant every done in 0..at { is_stage_of(stages[done], groups[done]) }
+
+    rows = group.map(offset => Offset { ..offset, x: 0 })
+    starts_afresh = not folded.all(row => is_among(row, rows))
+    stage = Stage {
+      starts_afresh,
+      rows: if starts_afresh { rows } else { rows.filter(row => not is_among(row, folded)) },
+      x: group[0].x,
+      folded: proof_only(rows),
+    }
+
+    prove follows(stage, folded), is_stage_of(stage, group)
+    stages.push(stage)
     folded = rows
   }
 
-  Smear { shape, rule, stages }
+  proof groups_give_stages(_shape, groups, stages, _offsets)
+  stages
 }
 
-// Both lists are in reading order.
-fn without(rows: [Offset], others: [Offset]) -> List<Offset> {
-  rows.filter(row => {
-    others.get(others.partition_point(other => (other.z, other.y) < (row.z, row.y))) != row
-  })
+// The rows have to be in reading order, or it may miss one.
+fn is_among(row: Offset, rows: [Offset]) -> Bool {
+  claim if result { rows.has(row) }
+
+  rows.get(rows.partition_point(other => (other.z, other.y) < (row.z, row.y))) == row
 }
 
 pub fn Smear.apply(self, cells: Bitmap) -> Bitmap {
-  Bitmap(cells.size, (first, edit words) => @fill(cells, first, edit words))
+  proved require cells.size == volume(@shape)
+  claim result.size == cells.size
+  claim every point: Point {
+    is_set(@shape, result.words, point) == (in_box(@shape, point) and @sets(cells.words, point))
+  } by {
+    index_leads_back(@shape, point)
+    if in_box(@shape, point) { @has_by_point(cells.words, point) }
+  }
+
+  Bitmap(cells.size, Smeared { smear: self, cells })
 }
 
-// Works out the words that start at `first`. They have to be clear.
+type Smeared { smear: read Smear, cells: read Bitmap }
+
+Smeared is Pattern {
+  spec fn has(self, place: Int) -> Bool { @smear.has(@cells.words, place) }
+
+  fn fill(self, first: Place, edit words: [u64]) { @smear.fill(@cells, first, edit words) }
+}
+
+// Works out the words that start at `first`.
 pub simd fn Smear.fill(self, cells: Bitmap, first: Place, edit words: [u64]) {
-  if @rule is :all and cells.is_clear(first, first + 64 * words.size) { return }
-  (width, plane) = (@shape.width, @shape.width * @shape.height)
+  proved require are_clear(words)
+  claim every place in 0..64 * words.size { bit(words, place) == @has(cells.words, first + place) }
+
+  if @rule is :all and cells.is_clear(first, first + 64 * words.size) {
+    prove every place in first..first + 64 * words.size { not @has(cells.words, place) } by {
+      @all_needs_own_cell(cells.words, place)
+    }
+
+    return
+  }
 
   // `rows` has a word of margin at each end.
   var rows = List.filled(words.size + 2, u64(0)), has_rows = false, has_words = false
-  for stage in @stages {
-    if stage.starts_afresh { has_rows = false }
-    for row in stage.rows {
-      from = first - 64 + row.y * width + row.z * plane
-      if @rule is :any and cells.is_clear(from, from + 64 * rows.size) { continue }
-      wrap = Wrap { first: first - 64, period: plane, step: row.y * width }
-      @fold_in(cells.words, from, wrap, has_rows, edit rows)
-      has_rows = true
+  for at, stage in @stages {
+    invariant rows.size == words.size + 2
+    invariant @is_fold(cells.words, folded_before(@stages, at), first - 64, has_rows, rows)
+    invariant has_words or are_clear(words)
+    invariant has_words or at == 0 or @rule is :any
+    invariant every place in 0..64 * words.size {
+      (has_words and @rule.is_settled_by(bit(words, place)))
+        == @is_settled_by_stages(cells.words, at, first + place)
+    }
+
+    has_rows = @fold_rows(
+      cells,
+      stage,
+      proof_only(folded_before(@stages, at)),
+      first - 64,
+      has_rows,
+      edit rows,
+    )
+    prove every place in 0..64 * words.size {
+      @is_settled_by_stages(cells.words, at + 1, first + place)
+        == (@is_settled_by_stages(cells.words, at, first + place)
+          or (has_rows
+            and @rule.is_settled_by(
+              not wraps(first + place, @shape.width, stage.x) and bit(rows, 64 + stage.x + place)
+            )))
+    } by {
+      @stage_settles(cells.words, at, first, has_rows, rows, place)
     }
 
     if not has_rows { continue }
-    @fold_in(
-      rows,
-      64 + stage.x,
-      Wrap { first, period: width, step: stage.x },
-      has_words,
-      edit words,
-    )
+    wrap = Wrap { first, period: @shape.width, step: stage.x }
+    @rule.fold_in(rows, 64 + stage.x, wrap, has_words, edit words)
     has_words = true
+  }
+
+  prove every place in 0..64 * words.size {
+    bit(words, place) == @has(cells.words, first + place)
+  } by {
+    @stages_settle(cells.words, first + place)
   }
 }
 
+// Folds a stage's steps along y and z into `rows`, which start at `first`. They may be left as they
+// were if all that's folded is clear, so it returns whether they hold the fold.
+inline fn Smear.fold_rows(
+  self,
+  cells: Bitmap,
+  stage: Stage,
+  _before: ProofOnly<List<Offset>>,
+  first: Int,
+  had_rows: Bool,
+  edit rows: [u64],
+) -> Bool {
+  proved require @is_fold(cells.words, _before, first, had_rows, rows),
+    follows(stage, _before),
+    fits(stage, @shape)
+  claim @is_fold(cells.words, stage.folded, first, result, rows)
+
+  (width, plane) = (@shape.width, @shape.width * @shape.height)
+  var has_rows = had_rows and not stage.starts_afresh
+  spec var done: [Offset] = if stage.starts_afresh { [] } else { _before }
+  proof @empty_fold(cells.words, first, rows)
+  for at, row in stage.rows {
+    invariant @is_fold(cells.words, done, first, has_rows, rows)
+    invariant done == (if stage.starts_afresh { [] } else { _before }) + stage.rows[..at]
+
+    spec (was, had) = (rows, has_rows)
+    from = first + row.y * width + row.z * plane
+    if @rule is :all or not cells.is_clear(from, from + 64 * rows.size) {
+      prove -plane < row.y * width < plane
+      wrap = Wrap { first, period: plane, step: row.y * width }
+      @rule.fold_in(cells.words, from, wrap, has_rows, edit rows)
+      has_rows = true
+    }
+
+    proof @fold_grows(cells.words, done, row, first, had, was, has_rows, rows)
+    spec done = done + [row]
+  }
+
+  proof @same_fold(cells.words, done, stage.folded, first, has_rows, rows)
+  has_rows
+}
+
 // Folds in the bits of `source` that start at `from`, or starts the fold with them.
-inline fn Smear.fold_in(
+inline fn Rule.fold_in(
   self,
   source: [u64],
   from: Int,
@@ -90,74 +218,44 @@ inline fn Smear.fold_in(
   has_begun: Bool,
   edit words: [u64],
 ) {
+  proved require -wrap.period < wrap.step < wrap.period
+  claim every place in 0..64 * words.size {
+    @is_settled_by(bit(words, place))
+      == ((has_begun and @is_settled_by(bit(old words, place)))
+        or @is_settled_by(
+          not wraps(wrap.first + place, wrap.period, wrap.step) and bit(source, from + place)
+        ))
+  }
+
   if not has_begun {
     read_bits(source, from, edit words)
     wrap.clear(edit words)
-  } else if @rule is :all {
-    join_bits(source, from, (word, bits) => word & bits, edit words)
+  } else if self is :all {
+    join_bits(source, from, :both, edit words)
     wrap.clear(edit words)
   } else if wrap.first_edge() >= 64 * words.size {
-    join_bits(source, from, (word, bits) => word | bits, edit words)
+    join_bits(source, from, :either, edit words)
   } else {
     var moved = List.filled(words.size, u64(0))
     read_bits(source, from, edit moved)
     wrap.clear(edit moved)
-    for at in 0..words.size { words[at] |= moved[at] }
+    add_bits(moved, edit words)
   }
 }
 
-// Copies the bits that start at any place, with clear ones for those outside `source`.
-pub inline fn read_bits(source: [u64], from: Int, edit words: [u64]) {
-  join_bits(source, from, (_, bits) => bits, edit words)
-}
-
-inline fn join_bits(source: [u64], from: Int, join: fn(u64, u64) -> u64, edit words: [u64]) {
-  (skip, shift) = (from >> 6, from & 63)
-
-  // The words from `low` up to `high` are made from two that are both in the source.
-  low = (-skip).clamp(0, words.size)
-  high = (source.size - 1 - skip).clamp(low, words.size)
-  for at in 0..low {
-    words[at] = join(words[at], word_at_edge(source, skip + at, shift))
+inline fn add_bits(source: [u64], edit words: [u64]) {
+  require source.size == words.size
+  claim every place in 0..64 * words.size {
+    bit(words, place) == (bit(old words, place) or bit(source, place))
   }
 
-  if low < high {
-    edit inner = words[low..high]
-    pairs = source[skip + low..][..inner.size + 1]
-    for at in 0..inner.size {
-      inner[at] = join(inner[at], funnel(pairs[at], pairs[at + 1], shift))
-    }
-  }
-
-  for at in high..words.size {
-    words[at] = join(words[at], word_at_edge(source, skip + at, shift))
-  }
+  for at in 0..words.size { words[at] |= source[at] }
 }
 
-fn word_at_edge(source: [u64], at: Int, shift: Shift) -> u64 {
-  funnel(source.get(at) else 0, source.get(at + 1) else 0, shift)
-}
-
-type Shift = Int where 0 <= it < 64
-
-inline fn funnel(low: u64, high: u64, shift: Shift) -> u64 {
-  low >> shift | (high <<% 1) <<% (63 - shift)
-}
-
-// The bits from which a step would leave their row or their plane, and wrap into another. `period`
-// is the size of one, and `first` is where some words start in the box.
-type Wrap { first: Int, period: Size, step: Int } where period > 0
-
-// Where the first stretch of them starts that reaches into the words.
-inline fn Wrap.first_edge(self) -> Int {
-  if @step == 0 { return Int.max_value() }
-  edge = -@first.floor_mod(@period) - max(@step, 0)
-  if edge + @step.abs() > 0 { edge } else { edge + @period }
-}
-
-inline fn Wrap.clear(self, edit words: [u64]) {
-  end = 64 * words.size
-  for edge in @first_edge()..end by @period {
-    clear_range(edit words, max(edge, 0), min(edge + @step.abs(), end))
+// Whether the smear sets the cell at a point.
+pub spec fn Smear.sets(self, cells: [u64], point: Point) -> Bool {
+  match @rule {
+    :any => any offset in @offsets { is_set(@shape, cells, stepped(point, offset)) }
+    :all => every offset in @offsets { is_set(@shape, cells, stepped(point, offset)) }
   }
 }

@@ -1,0 +1,279 @@
+// Why a smear's stages and folds give the cells that its offsets lead to.
+
+part of smear
+
+// Whether one such bit decides a fold, as a set one does for `any`.
+spec fn Rule.is_settled_by(self, is_on: Bool) -> Bool { is_on == (self is :any) }
+
+// Whether each offset is in a group, and a group's offsets all have the same step along x.
+spec fn are_groups_of(groups: [[Offset]], offsets: [Offset]) -> Bool {
+  (every group in groups {
+    group.size > 0 and every offset in group { offset.x == group[0].x and offsets.has(offset) }
+  })
+    and every offset in offsets {
+      any group in groups { group.has(offset) }
+    }
+}
+
+spec fn is_stage_of(stage: Stage, group: [Offset]) -> Bool {
+  group.size > 0
+    and stage.x == group[0].x
+    and stage.folded.size == group.size
+    and every i, offset in group { stage.folded[i] == Offset { ..offset, x: 0 } }
+}
+
+spec fn folded_before(stages: [Stage], at: Int) -> [Offset] {
+  if 0 < at <= stages.size { stages[at - 1].folded } else { [] }
+}
+
+// Whether a stage's own steps, with any that it keeps, are those that it has folded.
+spec fn follows(stage: Stage, before: [Offset]) -> Bool {
+  (every row in stage.rows { stage.folded.has(row) })
+    and (stage.starts_afresh or every row in before { stage.folded.has(row) })
+    and every row in stage.folded {
+      stage.rows.has(row) or (not stage.starts_afresh and before.has(row))
+    }
+}
+
+spec fn fits(stage: Stage, shape: Shape) -> Bool {
+  stage.folded.size > 0
+    and -64 < stage.x < 64
+    and -shape.width < stage.x < shape.width
+    and every row in stage.folded { -shape.height < row.y < shape.height }
+}
+
+spec fn fit(stages: [Stage], shape: Shape) -> Bool {
+  every at, stage in stages {
+    fits(stage, shape) and follows(stage, folded_before(stages, at))
+  }
+}
+
+// Whether the stages take exactly these steps.
+spec fn are_stages_of(stages: [Stage], offsets: [Offset]) -> Bool {
+  opaque
+
+  (every stage in stages {
+    every row in stage.folded { offsets.has(Offset { ..row, x: stage.x }) }
+  })
+    and every offset in offsets {
+      any stage in stages {
+        stage.x == offset.x and stage.folded.has(Offset { ..offset, x: 0 })
+      }
+    }
+}
+
+proof fn groups_give_stages(shape: Shape, groups: [[Offset]], stages: [Stage], offsets: [Offset]) {
+  require are_groups_of(groups, offsets), stages.size == groups.size
+  require every offset in offsets { is_near(offset) and shape.spans(offset) }
+  require every at, stage in stages { is_stage_of(stage, groups[at]) }
+  claim are_stages_of(stages, offsets), every stage in stages { fits(stage, shape) }
+
+  prove every at, stage in stages {
+    every i, row in stage.folded { Offset { ..row, x: stage.x } == groups[at][i] }
+  }
+
+  prove every at, group in groups {
+    every i, offset in group {
+      stages[at].x == offset.x and stages[at].folded[i] == Offset { ..offset, x: 0 }
+    }
+  }
+
+  unfold are_stages_of(stages, offsets)
+}
+
+// Whether an offset's steps along y and z lead from a place to a set bit, without leaving the box.
+spec fn reads_row(shape: Shape, cells: [u64], place: Int, row: Offset) -> Bool {
+  plane = shape.width * shape.height
+  not wraps(place, plane, row.y * shape.width)
+    and bit(cells, place + row.y * shape.width + row.z * plane)
+}
+
+// The same after a step along x.
+spec fn reads(shape: Shape, cells: [u64], place: Int, x: Int, row: Offset) -> Bool {
+  not wraps(place, shape.width, x) and reads_row(shape, cells, place + x, row)
+}
+
+// Whether the smear sets the bit at a place.
+pub spec fn Smear.has(self, cells: [u64], place: Int) -> Bool {
+  opaque
+
+  (@rule is :any) == any offset in @offsets {
+    @rule.is_settled_by(reads(@shape, cells, place, offset.x, offset))
+  }
+}
+
+// Whether `rows` has the fold of some steps along y and z, for the places from `first` on.
+spec fn Smear.is_fold(
+  self,
+  cells: [u64],
+  folded: [Offset],
+  first: Int,
+  has_rows: Bool,
+  rows: [u64],
+) -> Bool {
+  opaque
+
+  (@rule is :any or has_rows == (folded.size > 0)) and every place in 0..64 * rows.size {
+    (has_rows and @rule.is_settled_by(bit(rows, place))) == any row in folded {
+      @rule.is_settled_by(reads_row(@shape, cells, first + place, row))
+    }
+  }
+}
+
+// Whether one of the first `count` stages decides the bit at a place.
+spec fn Smear.is_settled_by_stages(self, cells: [u64], count: Int, place: Int) -> Bool {
+  opaque
+
+  any at in 0..min(count, @stages.size) {
+    any row in @stages[at].folded {
+      @rule.is_settled_by(reads(@shape, cells, place, @stages[at].x, row))
+    }
+  }
+}
+
+proof fn Smear.empty_fold(self, cells: [u64], first: Int, rows: [u64]) {
+  claim @is_fold(cells, [], first, false, rows)
+}
+
+proof fn Smear.fold_grows(
+  self,
+  cells: [u64],
+  folded: [Offset],
+  row: Offset,
+  first: Int,
+  had_rows: Bool,
+  was: [u64],
+  has_rows: Bool,
+  rows: [u64],
+) {
+  require @is_fold(cells, folded, first, had_rows, was),
+    rows.size == was.size,
+    has_rows or @rule is :any
+  require every place in 0..64 * rows.size {
+    (has_rows and @rule.is_settled_by(bit(rows, place)))
+      == ((had_rows and @rule.is_settled_by(bit(was, place)))
+        or @rule.is_settled_by(reads_row(@shape, cells, first + place, row)))
+  }
+
+  claim @is_fold(cells, folded + [row], first, has_rows, rows)
+
+  prove every i in 0..folded.size { (folded + [row])[i] == folded[i] }
+  prove (folded + [row])[folded.size] == row
+
+  unfold @is_fold(cells, folded, first, had_rows, was)
+  unfold @is_fold(cells, folded + [row], first, has_rows, rows)
+}
+
+proof fn Smear.same_fold(
+  self,
+  cells: [u64],
+  folded: [Offset],
+  same: [Offset],
+  first: Int,
+  has_rows: Bool,
+  rows: [u64],
+) {
+  require @is_fold(cells, folded, first, has_rows, rows)
+  require (every row in folded { same.has(row) }), every row in same { folded.has(row) }
+  claim @is_fold(cells, same, first, has_rows, rows)
+
+  if folded.size > 0 { prove same.has(folded[0]) }
+  if same.size > 0 { prove folded.has(same[0]) }
+  unfold @is_fold(cells, folded, first, has_rows, rows)
+  unfold @is_fold(cells, same, first, has_rows, rows)
+}
+
+proof fn Smear.stage_settles(
+  self,
+  cells: [u64],
+  at: Int,
+  first: Int,
+  has_rows: Bool,
+  rows: [u64],
+  place: Int,
+) {
+  require 0 <= at < @stages.size, 0 <= place < 64 * (rows.size - 2)
+  require @is_fold(cells, @stages[at].folded, first - 64, has_rows, rows)
+  claim @is_settled_by_stages(cells, at + 1, first + place)
+    == (@is_settled_by_stages(cells, at, first + place)
+      or (has_rows
+        and @rule.is_settled_by(
+          not wraps(first + place, @shape.width, @stages[at].x)
+            and bit(rows, 64 + @stages[at].x + place)
+        )))
+
+  stage = @stages[at]
+  prove fits(stage, @shape)
+  unfold @is_fold(cells, stage.folded, first - 64, has_rows, rows)
+  prove (has_rows and @rule.is_settled_by(bit(rows, 64 + stage.x + place)))
+    == any row in stage.folded {
+      @rule.is_settled_by(reads_row(@shape, cells, first + place + stage.x, row))
+    }
+
+  prove (has_rows
+        and @rule.is_settled_by(
+          not wraps(first + place, @shape.width, stage.x) and bit(rows, 64 + stage.x + place)
+        ))
+      == any row in stage.folded {
+        @rule.is_settled_by(reads(@shape, cells, first + place, stage.x, row))
+      } by {
+    prove stage.folded.has(stage.folded[0])
+  }
+
+  unfold @is_settled_by_stages(cells, at + 1, first + place)
+  unfold @is_settled_by_stages(cells, at, first + place)
+}
+
+proof fn Smear.stages_settle(self, cells: [u64], place: Int) {
+  claim @has(cells, place) == ((@rule is :any) == @is_settled_by_stages(cells, @stages.size, place))
+  claim @stages.size > 0
+
+  unfold are_stages_of(@stages, @offsets)
+  unfold @has(cells, place)
+  unfold @is_settled_by_stages(cells, @stages.size, place)
+}
+
+proof fn Smear.all_needs_own_cell(self, cells: [u64], place: Int) {
+  require @rule is :all, not bit(cells, place)
+  claim not @has(cells, place)
+
+  unfold @has(cells, place)
+}
+
+// A step that doesn't wrap lands on the bit of the cell that it leads to, or else outside the box.
+proof fn reads_by_point(shape: Shape, cells: [u64], point: Point, offset: Offset) {
+  require in_box(shape, point),
+    every place in volume(shape)..64 * cells.size { not bit(cells, place) }
+  claim reads(shape, cells, index_of(shape, point), offset.x, offset)
+    == is_set(shape, cells, stepped(point, offset))
+
+  (width, plane, far) = (shape.width, shape.width * shape.height, stepped(point, offset))
+  place = index_of(shape, point)
+  wraps_by_remainder(point.z * shape.height + point.y, point.x, width, offset.x)
+  if not 0 <= far.x < width { return }
+  in_plane = point.y * width + far.x
+  prove 0 <= in_plane < plane
+  prove place + offset.x == point.z * plane + in_plane
+  wraps_by_remainder(point.z, in_plane, plane, offset.y * width)
+  prove (0 <= far.y * width + far.x < plane) == (0 <= far.y < shape.height)
+  prove wraps(place + offset.x, plane, offset.y * width) == not 0 <= far.y < shape.height
+  if not 0 <= far.y < shape.height { return }
+  prove place + offset.x + offset.y * width + offset.z * plane == index_of(shape, far)
+  if far.z < 0 { prove index_of(shape, far) < 0 }
+  if far.z >= shape.depth { prove index_of(shape, far) >= volume(shape) }
+}
+
+pub proof fn Smear.has_by_point(self, cells: [u64], point: Point) {
+  require in_box(@shape, point),
+    every place in volume(@shape)..64 * cells.size { not bit(cells, place) }
+  claim @has(cells, index_of(@shape, point)) == @sets(cells, point)
+
+  prove every offset in @offsets {
+    reads(@shape, cells, index_of(@shape, point), offset.x, offset)
+      == is_set(@shape, cells, stepped(point, offset))
+  } by {
+    reads_by_point(@shape, cells, point, offset)
+  }
+
+  unfold @has(cells, index_of(@shape, point))
+}
