@@ -301,12 +301,13 @@ pub fn Layout.neighbors(self, offsets: [Offset]) -> Neighbors fails TooManyCells
 // Returns one direction of a neighbor table as blocks, in which the neighbor of `from + k` is
 // `to + k`. With long runs they take far less memory than a column, and loops over them vectorize.
 pub fn Layout.links(self, offset: Offset) -> List<Block> {
-  tested claim neighbors.are_links(result, @runs, offset),
+  claim neighbors.are_links(result, @runs, offset),
     are_joined(result),
     stay_below(result, @size, @size)
 
   if @lookup is :dense(found) and columns.is_short(offset) and @shape.spans(offset) {
-    return columns.links(@shape, found.cells, offset)
+    proof size_is_rank(@shape, found.cells.words, @runs, @size)
+    return columns.links(@shape, found.cells, @runs, offset)
   }
 
   @links_by_runs(offset)

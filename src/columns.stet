@@ -1,14 +1,23 @@
 // Finds one direction's neighbors in a mask's bitmap, a word at a time.
 
+part proofs/columns
+
 import masks
 import parallel
 import ./bitmap { Bitmap, Pattern, Place, all_set, piece_bits, piece_words }
-import ./bits { bit }
+import ./bits { bit, rank, rank_rises }
 import ./blocks { Block }
-import ./edges { shared_blocks }
+import ./edges { Shared, shared_blocks }
 import ./geometry { Offset, Shape }
-import ./meaning { is_between }
-import ./neighbors { no_neighbor }
+import ./indexing {
+  cell_at, cell_leads_back, covers_by_bit, index_of, is_set, mirrors, places_by_rank, volume,
+}
+import ./meaning {
+  Point, are_joined, covers, in_box, index_in, is_between, is_clear, pairs, places, point_of,
+  stay_below, stepped,
+}
+import ./neighbors { are_links, is_link, no_neighbor }
+import ./runs { Run }
 import ./shifting { read_bits }
 import ./smear { Smear }
 
@@ -33,11 +42,25 @@ pub fn column(shape: Shape, cells: Bitmap, offset: Offset) -> List<u32> {
   targets
 }
 
-// Returns the same links as blocks.
-pub fn links(shape: Shape, cells: Bitmap, offset: Offset) -> List<Block> {
+// Returns the same links as blocks. `_active` is only for the proof.
+pub fn links(shape: Shape, cells: Bitmap, _active: [Run], offset: Offset) -> List<Block> {
+  spec size = rank(cells.words, cells.size)
+
+  proved require cells.size == volume(shape), mirrors(shape, cells.words, _active, size)
+  claim are_links(result, _active, offset), are_joined(result), stay_below(result, size, size)
+
   (clear, step) = (clear_of(shape, offset), step_in(shape, offset))
   other = Bitmap(cells.size, Breaks { cells, clear, step })
-  shared_blocks(cells, other, cells, step)
+  proof links_join_active_cells(shape, cells, _active, offset, clear)
+  spec shared = Shared { olds: cells.words, news: other.words, targets: cells.words, step }
+  prove shared.keeps_pace(cells.size)
+  prove every place in 0..cells.size {
+    (bit(cells.words, place) and bit(other.words, place)) == clear.has(cells.words, place)
+  }
+
+  blocks = shared_blocks(cells, other, cells, step)
+  proof blocks_are_links(shape, cells, _active, offset, clear, shared, blocks)
+  blocks
 }
 
 // A block ends at an active cell that has no link, or at an inactive one whose step lands on an
@@ -60,6 +83,8 @@ Breaks is Pattern {
 
 // How much further on in the box an offset leads.
 fn step_in(shape: Shape, offset: Offset) -> Int {
+  claim result == step_of(shape, offset)
+
   (offset.z * shape.height + offset.y) * shape.width + offset.x
 }
 
@@ -89,17 +114,10 @@ fn crossed(offset: Offset) -> List<Offset> {
   steps
 }
 
-spec fn is_crossed(offset: Offset, step: Offset) -> Bool {
-  is_between(0, step.x, offset.x)
-    and is_between(0, step.y, offset.y)
-    and is_between(0, step.z, offset.z)
-}
-
 // Makes the smear that sets each cell from which the whole box up to `offset` is active.
 fn clear_of(shape: Shape, offset: Offset) -> Smear {
   require is_short(offset), shape.spans(offset)
-  claim result.shape == shape, result.rule is :all
-  claim every step: Offset { result.offsets.has(step) == is_crossed(offset, step) }
+  claim finds_links(result, shape, offset)
 
   Smear(shape, :all, crossed(offset))
 }

@@ -233,7 +233,7 @@ proof fn Smear.stages_settle(self, cells: [u64], place: Int) {
   unfold @is_settled_by_stages(cells, @stages.size, place)
 }
 
-proof fn Smear.all_needs_own_cell(self, cells: [u64], place: Int) {
+pub proof fn Smear.all_needs_own_cell(self, cells: [u64], place: Int) {
   require @rule is :all, not bit(cells, place)
   claim not @has(cells, place)
 
