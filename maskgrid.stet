@@ -20,7 +20,7 @@ import ./src/meaning {
   Point, are_inside, are_joined, are_ordered, covers, in_box, index_in, inside_by_cells, pairs,
   places, point_of, stay_below, stepped, stepped_back,
 }
-import ./src/neighbors
+import ./src/neighbors { is_column_of }
 import ./src/painting
 import ./src/plan { bits_move_cells, moves_bits }
 import ./src/runs
@@ -285,17 +285,22 @@ pub fn Layout.neighbors(self, offsets: [Offset]) -> Neighbors fails TooManyCells
     result.offsets == offsets and result.columns.size == offsets.size
   }
 
-  tested claim if succeeds {
+  claim if succeeds {
     every direction, offset in offsets { has_links(result.columns[direction], self, offset) }
   }
 
-  neighbors.tabulate(@size, offsets, offset => {
-    if @lookup is :dense(found) and columns.is_short(offset) and @shape.spans(offset) {
-      return columns.column(@shape, found.cells, offset)
-    }
+  neighbors.tabulate(@size, offsets, offset => @column(offset))
+}
 
-    @column_by_runs(offset)
-  })
+fn Layout.column(self, offset: Offset) -> List<u32> {
+  claim has_links(result, self, offset)
+
+  if @lookup is :dense(found) and columns.is_short(offset) and @shape.spans(offset) {
+    proof size_is_rank(@shape, found.cells.words, @runs, @size)
+    return columns.column(@shape, found.cells, @runs, offset)
+  }
+
+  @column_by_runs(offset)
 }
 
 // Returns one direction of a neighbor table as blocks, in which the neighbor of `from + k` is
@@ -511,16 +516,7 @@ pub spec fn is_plan(moves: Plan, before: Layout, after: Layout) -> Bool {
 // Whether a column leads from each cell to the one that's `offset` away if the box between them is
 // active, and otherwise nowhere.
 pub spec fn has_links(column: [u32], layout: Layout, offset: Offset) -> Bool {
-  column.size == layout.size and every point: Point {
-    every from in 0..column.size {
-      every to: Size {
-        if places(layout.runs, point, from) {
-          (column[from] != no_neighbor and column[from] == to)
-            == neighbors.is_link(layout.runs, point, offset, to)
-        }
-      }
-    }
-  }
+  column.size == layout.size and is_column_of(column, layout.runs, offset)
 }
 
 spec fn is_grown(layout: Layout, offsets: [Offset], point: Point) -> Bool {

@@ -284,14 +284,17 @@ inline fn changed(word: u64, lanes: u64, is_set: Bool) -> u64 {
   if is_set { word | lanes } else { word & ~lanes }
 }
 
+pub proof fn rank_is_clamped(cells: Bitmap, place: Int) {
+  claim rank(cells.words, place) == rank(cells.words, max(0, min(place, cells.size)))
+
+  if place > cells.size { rank_across(cells.words, cells.size, place) }
+}
+
 pub proof fn rank_is_at_most_count(cells: Bitmap, place: Int) {
   claim rank(cells.words, place) <= rank(cells.words, cells.size)
 
-  if place <= cells.size {
-    rank_rises(cells.words, place, cells.size)
-  } else {
-    rank_across(cells.words, cells.size, place)
-  }
+  rank_is_clamped(cells, place)
+  rank_rises(cells.words, min(place, cells.size), cells.size)
 }
 
 // Whether a word's count follows from that of the one before it in its piece.

@@ -84,6 +84,42 @@ pub proof fn rank_in_word(words: [u64], at: Int, count: Int) {
   }
 }
 
+// If a word has the bits from some place on, its counts are their ranks.
+pub proof fn ones_are_ranks(word: u64, words: [u64], start: Int, count: Int) {
+  require 0 <= count <= 64, every lane in 0..64 { has_bit(word, lane) == bit(words, start + lane) }
+  decreases count
+  claim rank(words, start + count) == rank(words, start) + ones(word, count)
+
+  if count > 0 {
+    rank_steps(words, start + count - 1)
+    ones_are_ranks(word, words, start, count - 1)
+  }
+}
+
+pub proof fn ones_rise(word: u64, start: Int, end: Int) {
+  require 0 <= start <= end <= 64
+  claim ones(word, start) + Int(start < end and has_bit(word, start)) <= ones(word, end)
+
+  rank_in_word([word], 0, start)
+  rank_in_word([word], 0, end)
+  rank_rises([word], start, end)
+}
+
+pub proof fn ones_across(word: u64, start: Int, end: Int) {
+  require 0 <= start <= end <= 64
+  claim if every lane in start..end { not has_bit(word, lane) } {
+    ones(word, end) == ones(word, start)
+  }
+
+  claim if every lane in start..end { has_bit(word, lane) } {
+    ones(word, end) == ones(word, start) + (end - start)
+  }
+
+  rank_in_word([word], 0, start)
+  rank_in_word([word], 0, end)
+  rank_across([word], start, end)
+}
+
 pub proof fn ones_of_word(word: u64) { claim word.count_ones() == ones(word, 64) }
 
 pub proof fn ones_of_low_bits(word: u64, count: Int) {

@@ -2,21 +2,25 @@
 
 part proofs/columns
 
-import masks
 import parallel
-import ./bitmap { Bitmap, Pattern, Place, all_set, piece_bits, piece_words }
-import ./bits { bit, rank, rank_rises }
+import ./bitmap {
+  Bitmap, Pattern, Place, piece_bits, piece_words, rank_is_at_most_count, rank_is_clamped,
+}
+import ./bits {
+  bit, ones, ones_are_ranks, ones_of_word, ones_rise, rank, rank_across, rank_rises, rank_steps,
+}
 import ./blocks { Block }
 import ./edges { Shared, shared_blocks }
 import ./geometry { Offset, Shape }
 import ./indexing {
   cell_at, cell_leads_back, covers_by_bit, index_of, is_set, mirrors, places_by_rank, volume,
 }
+import ./lanes { Word }
 import ./meaning {
   Point, are_joined, covers, in_box, index_in, is_between, is_clear, pairs, places, point_of,
   stay_below, stepped,
 }
-import ./neighbors { are_links, is_link, no_neighbor }
+import ./neighbors { are_links, is_column_of, is_link, no_neighbor }
 import ./runs { Run }
 import ./shifting { read_bits }
 import ./smear { Smear }
@@ -26,23 +30,35 @@ pub fn is_short(offset: Offset) -> Bool {
   [offset.x, offset.y, offset.z].all(step => -4 <= step <= 4)
 }
 
-pub fn column(shape: Shape, cells: Bitmap, offset: Offset) -> List<u32> {
+// `_active` is only for the proof.
+pub fn column(shape: Shape, cells: Bitmap, _active: [Run], offset: Offset) -> List<u32> {
+  spec size = rank(cells.words, cells.size)
+
+  proved require cells.size == volume(shape), mirrors(shape, cells.words, _active, size)
+  claim result.size == size, is_column_of(result, _active, offset)
+
   (clear, step) = (clear_of(shape, offset), step_in(shape, offset))
+  proof links_join_active_cells(shape, cells, _active, offset, clear)
   bounds = List<Int>.filled_by(cells.size / piece_bits + 2, piece => {
     cells.count_before(min(piece * piece_bits, cells.size))
   })
 
+  prove every piece, bound in bounds { bound == rank(cells.words, piece * piece_bits) } by {
+    rank_is_clamped(cells, piece * piece_bits)
+  }
+
   var targets = List.filled(cells.count(), u32(0))
   parallel.parts(edit targets, bounds, (piece, edit part) => {
-    if not part.is_empty() {
-      fill_piece(cells, clear, step, piece * piece_bits, edit part)
-    }
+    invariant has_neighbors(targets, cells.words, clear, step, 0, piece * piece_bits)
+
+    fill_piece(cells, clear, step, piece * piece_bits, edit part)
   })
 
+  proof neighbors_are_links(shape, cells, _active, offset, clear, targets)
   targets
 }
 
-// Returns the same links as blocks. `_active` is only for the proof.
+// Returns the same links as blocks.
 pub fn links(shape: Shape, cells: Bitmap, _active: [Run], offset: Offset) -> List<Block> {
   spec size = rank(cells.words, cells.size)
 
@@ -122,38 +138,31 @@ fn clear_of(shape: Shape, offset: Offset) -> Smear {
   Smear(shape, :all, crossed(offset))
 }
 
-type Lanes = [u32; 8]
-
-// These have a row for each byte. They give the number of set bits below each bit, `no_neighbor`
-// for each bit that's clear, and the places of the set bits in order.
-const counts_below: List<Lanes> = lanes_by((byte, bit) => u32((byte % (1 << bit)).count_ones()))
-
-const unlinked: List<Lanes> =
-  lanes_by((byte, bit) => if (byte >> bit) % 2 == 1 { 0 } else { no_neighbor })
-
-const set_bits: List<Lanes> = lanes_by((byte, nth) => {
-  u32([0, 1, 2, 3, 4, 5, 6, 7].filter(bit => (byte >> bit) % 2 == 1).get(nth) else 0)
-})
-
-fn lanes_by(lane_of: fn(Int, Int) -> u32) -> List<Lanes> {
-  List.filled_by(256, byte => {
-    var lanes = [u32(0); 8]
-    for lane in 0..8 { lanes[lane] = lane_of(byte, lane) }
-    lanes
-  })
-}
-
 // Writes the neighbor of each active cell in the piece that starts at `first`. A neighbor is `step`
 // further on in the box.
 simd fn fill_piece(cells: Bitmap, clear: Smear, step: Int, first: Place, edit targets: [u32]) {
+  proved require first % 64 == 0, joins_set_bits(clear, cells, step)
+  proved require targets.size == rank(cells.words, first + piece_bits) - rank(cells.words, first)
+  claim has_neighbors(targets, cells.words, clear, step, first, first + piece_bits)
+
+  if targets.is_empty() {
+    proof rank_across(cells.words, first, first + piece_bits)
+    return
+  }
+
   actives = cells.words[first / 64..].first_items(piece_words)
   var linked = List.filled(actives.size, u64(0)), reached = List.filled(actives.size, u64(0))
   clear.fill(cells, first, edit linked)
   read_bits(cells.words, first + step, edit reached)
 
+  proof rank_is_clamped(cells, first + step)
   var done: Size = 0, target = cells.count_before((first + step).clamp(0, cells.size))
   var spare = [u32(0); 64]
   for at, active in actives {
+    invariant done == rank(cells.words, first + 64 * at) - rank(cells.words, first)
+    invariant target == rank(cells.words, first + step + 64 * at)
+    invariant has_neighbors(targets, cells.words, clear, step, first, first + 64 * at)
+
     // Writing a column pushes the bitmap out of the cache, so fetch the next piece's words early.
     if at % 8 == 0 {
       cells.words.prefetch(first / 64 + piece_words + at)
@@ -162,84 +171,45 @@ simd fn fill_piece(cells: Bitmap, clear: Smear, step: Int, first: Place, edit ta
 
     count = active.count_ones()
     word = Word { active, linked: linked[at], reached: reached[at], target: u32(target) }
-    if done + 64 > targets.size {
-      if count > 0 {
-        word.fill(edit spare)
-        targets[done..done + count].copy_from(spare[..count])
-      }
-    } else if count > 0 {
-      word.fill(edit targets[done..done + 64])
+    prove is_word_at(word, cells, clear, step, first + 64 * at) by {
+      prove every lane in 0..64 { has_bit(linked[at], lane) == bit(linked, 64 * at + lane) }
+      prove every lane in 0..64 { has_bit(reached[at], lane) == bit(reached, 64 * at + lane) }
+      unfold is_word_at(word, cells, clear, step, first + 64 * at)
     }
 
+    proof word_is_valid(word, cells, clear, step, first + 64 * at)
+    spec was = targets
+    write_word(word, count, done, edit spare, edit targets)
+    proof word_adds_neighbors(word, cells, clear, step, first, first + 64 * at, was, targets)
     done += count
     target += reached[at].count_ones()
   }
 }
 
-// For each of 64 cells: whether it's active, whether it has a link, and whether its step lands on
-// an active cell. `target` counts the active cells before the one that the first step lands on.
-type Word { active: u64, linked: u64, reached: u64, target: u32 }
+// Writes the neighbors of a word's `count` active cells after the `done` that are there. Near the
+// end there's no room for all 64 lanes, so they go to `spare` first.
+inline fn write_word(
+  word: Word,
+  count: Size,
+  done: Size,
+  edit spare: [u32; 64],
+  edit targets: [u32],
+) {
+  proved require word.is_valid(), count == ones(word.active, 64)
+  claim every at in 0..min(done, targets.size) { targets[at] == (old targets)[at] }
+  claim every lane in 0..64 {
+    not has_bit(word.active, lane)
+      or (done + ones(word.active, lane) < targets.size
+        and targets[done + ones(word.active, lane)] == word.neighbor(lane))
+  } by {
+    ones_rise(word.active, lane, 64)
+  }
 
-// Writes the neighbors of a word's active cells at the start of `targets`, and anything after them.
-// Sums are made for all lanes, and wrap only in those that have no link and don't use them.
-inline fn Word.fill(self, edit targets: [u32]) {
-  require targets.size == 64
-
-  starts = @linked & ~(@linked <<% 1)
-  if @linked == all_set {
-    for lane in 0..64 { targets[lane] = @target +% u32(lane) }
-  } else if starts.count_ones() <= 2 {
-    @fill_two_stretches(starts, edit targets)
+  if count == 0 { return }
+  if done + 64 > targets.size {
+    word.fill(edit spare)
+    targets[done..done + count].copy_from(spare[..count])
   } else {
-    @fill_by_bytes(edit targets)
-  }
-}
-
-// A stretch of linked cells has the lanes from `low` up to `high`, and each adds `base` to its own.
-type Stretch { low: i32, high: i32, base: u32 }
-
-inline fn Word.fill_two_stretches(self, starts: u64, edit targets: [u32]) {
-  require targets.size == 64
-
-  // Adding the first stretch's lowest bit carries through that stretch, and clears it.
-  later = @linked & (@linked +% (starts ^ masks.clear_first_set_bit(starts)))
-  (a, b) = (@stretch(@linked ^ later), @stretch(later))
-  for lane in 0..64 {
-    targets[lane] = if a.low <= i32(lane) < a.high {
-      a.base +% u32(lane)
-    } else if b.low <= i32(lane) < b.high {
-      b.base +% u32(lane)
-    } else {
-      no_neighbor
-    }
-  }
-}
-
-inline fn Word.stretch(self, bits: u64) -> Stretch {
-  before = ~bits & (bits -% 1)
-  low = (@active & before).count_ones()
-  Stretch {
-    low: i32(low),
-    high: i32(low + bits.count_ones()),
-    base: @target +% u32((@reached & before).count_ones()) -% u32(low),
-  }
-}
-
-// Works out a neighbor for each of eight cells, and then packs those of the active ones together.
-inline fn Word.fill_by_bytes(self, edit targets: [u32]) {
-  require targets.size == 64
-
-  var done: Size = 0, target = @target
-  for byte in 0..8 {
-    (active, reached) = (u8.wrap(@active >> (8 * byte)), u8.wrap(@reached >> (8 * byte)))
-    (counts, order) = (counts_below[reached], set_bits[active])
-    blanks = unlinked[u8.wrap(@linked >> (8 * byte))]
-    var row = [u32(0); 8], packed = [u32(0); 8]
-    for lane in 0..8 { row[lane] = (target +% counts[lane]) | blanks[lane] }
-    for lane in 0..8 { packed[lane] = row[order[lane] % 8] }
-    edit written = targets[done..done + 8]
-    for lane in 0..8 { written[lane] = packed[lane] }
-    done += active.count_ones()
-    target +%= u32(reached.count_ones())
+    word.fill(edit targets[done..done + 64])
   }
 }

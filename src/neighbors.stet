@@ -135,6 +135,21 @@ pub spec fn are_links(blocks: [Block], active: [Run], offset: Offset) -> Bool {
   }
 }
 
+// Whether a column leads from each cell to the one that's `offset` away if the box between them is
+// active, and otherwise nowhere.
+pub spec fn is_column_of(targets: [u32], active: [Run], offset: Offset) -> Bool {
+  every point: Point {
+    every from in 0..targets.size {
+      every to: Size {
+        if places(active, point, from) {
+          (targets[from] != no_neighbor and targets[from] == to)
+            == is_link(active, point, offset, to)
+        }
+      }
+    }
+  }
+}
+
 // Whether a column has exactly the blocks' pairs.
 pub spec fn is_column(targets: [u32], blocks: [Block]) -> Bool {
   every from in 0..targets.size {

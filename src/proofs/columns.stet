@@ -158,3 +158,137 @@ proof fn blocks_are_links(
       and shared.leads(own, from, to) == is_link(active, point, offset, to)
   }
 }
+
+spec fn neighbor_at(cells: [u64], clear: Smear, step: Int, place: Int) -> Int {
+  if clear.has(cells, place) { rank(cells, place + step) } else { no_neighbor }
+}
+
+// Whether `targets` has the neighbor of each active cell from `start` up to `end`, in order.
+spec fn has_neighbors(
+  targets: [u32],
+  cells: [u64],
+  clear: Smear,
+  step: Int,
+  start: Int,
+  end: Int,
+) -> Bool {
+  every place in start..end {
+    at = rank(cells, place) - rank(cells, start)
+    not bit(cells, place)
+      or (0 <= at < rank(cells, end) - rank(cells, start)
+        and at < targets.size
+        and targets[at] == neighbor_at(cells, clear, step, place))
+  }
+}
+
+// Whether a word describes the 64 cells from `start` on.
+spec fn is_word_at(word: Word, cells: Bitmap, clear: Smear, step: Int, start: Int) -> Bool {
+  opaque
+
+  0 <= start <= 64 * (cells.words.size - 1)
+    and word.target == rank(cells.words, start + step)
+    and every lane in 0..64 {
+      has_bit(word.active, lane) == bit(cells.words, start + lane)
+        and has_bit(word.linked, lane) == clear.has(cells.words, start + lane)
+        and has_bit(word.reached, lane) == bit(cells.words, start + step + lane)
+    }
+}
+
+proof fn word_is_valid(word: Word, cells: Bitmap, clear: Smear, step: Int, start: Int) {
+  require is_word_at(word, cells, clear, step, start), joins_set_bits(clear, cells, step)
+  claim word.is_valid(), word.active.count_ones() == ones(word.active, 64)
+  claim rank(cells.words, start + 64) == rank(cells.words, start) + word.active.count_ones()
+  claim rank(cells.words, start + step + 64) == word.target + word.reached.count_ones()
+
+  unfold is_word_at(word, cells, clear, step, start)
+  ones_of_word(word.active)
+  ones_of_word(word.reached)
+  ones_are_ranks(word.active, cells.words, start, 64)
+  ones_are_ranks(word.reached, cells.words, start + step, 64)
+  rank_is_at_most_count(cells, start + step + 64)
+}
+
+proof fn word_adds_neighbors(
+  word: Word,
+  cells: Bitmap,
+  clear: Smear,
+  step: Int,
+  first: Int,
+  start: Int,
+  was: [u32],
+  targets: [u32],
+) {
+  spec done = rank(cells.words, start) - rank(cells.words, first)
+
+  require is_word_at(word, cells, clear, step, start),
+    first <= start,
+    done >= 0,
+    was.size == targets.size
+  require has_neighbors(was, cells.words, clear, step, first, start)
+  require every at in 0..min(done, targets.size) { targets[at] == was[at] }
+  require every lane in 0..64 {
+    not has_bit(word.active, lane)
+      or (done + ones(word.active, lane) < targets.size
+        and targets[done + ones(word.active, lane)] == word.neighbor(lane))
+  }
+
+  claim has_neighbors(targets, cells.words, clear, step, first, start + 64)
+
+  unfold is_word_at(word, cells, clear, step, start)
+  rank_rises(cells.words, start, start + 64)
+  prove every place in start..start + 64 {
+    at = rank(cells.words, place) - rank(cells.words, first)
+    not bit(cells.words, place)
+      or (0 <= at < targets.size
+        and rank(cells.words, place) < rank(cells.words, start + 64)
+        and targets[at] == neighbor_at(cells.words, clear, step, place))
+  } by {
+    ones_are_ranks(word.active, cells.words, start, place - start)
+    ones_are_ranks(word.reached, cells.words, start + step, place - start)
+    rank_rises(cells.words, place, start + 64)
+  }
+}
+
+proof fn neighbors_are_links(
+  shape: Shape,
+  cells: Bitmap,
+  active: [Run],
+  offset: Offset,
+  clear: Smear,
+  targets: [u32],
+) {
+  spec step = step_of(shape, offset)
+
+  require is_ready(shape, cells, active, offset, clear)
+  require has_neighbors(
+    targets,
+    cells.words,
+    clear,
+    step,
+    0,
+    (cells.size / piece_bits + 1) * piece_bits,
+  )
+
+  claim is_column_of(targets, active, offset)
+
+  prove every point: Point {
+    every from in 0..targets.size {
+      every to: Size {
+        if places(active, point, from) {
+          (targets[from] != no_neighbor and targets[from] == to)
+            == is_link(active, point, offset, to)
+        }
+      }
+    }
+  } by {
+    own = index_of(shape, point)
+    places_by_rank(shape, cells.words, active, rank(cells.words, cells.size), point)
+    prove in_box(shape, point) and bit(cells.words, own) and from == rank(cells.words, own)
+    prove targets[from] == neighbor_at(cells.words, clear, step, own)
+    link_by_point(shape, cells, active, offset, clear, point, to)
+
+    // No position is as large as `no_neighbor`.
+    rank_steps(cells.words, own + step)
+    rank_is_at_most_count(cells, own + step + 1)
+  }
+}
