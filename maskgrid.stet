@@ -6,7 +6,7 @@ part by_runs, proofs/layouts
 
 import ./src/bitmap { Bitmap }
 import ./src/bits { rank }
-import ./src/blocks { is_match, match_positions }
+import ./src/blocks { is_match, match_by_points, match_positions }
 import ./src/changes { Way }
 import ./src/columns
 import ./src/copying { are_in_order, has_copies, is_written }
@@ -509,6 +509,32 @@ pub spec fn is_plan(moves: Plan, before: Layout, after: Layout) -> Bool {
   moves.old_size == before.size and moves.new_size == after.size and every from: Size {
     every to: Size {
       pairs(moves.copies, from, to) == is_match(before.runs, after.runs, Offset {}, from, to)
+    }
+  }
+}
+
+// Says which of a plan's copies, if any, writes a cell's value. Cite it to prove what `carry` or
+// `carry_into` leaves in that cell.
+pub proof fn plan_leads_to_cell(moves: Plan, before: Layout, after: Layout, cell: Cell) {
+  require is_plan(moves, before, after)
+  claim if after.position(cell) is some(to) {
+    if before.position(cell) is some(from) {
+      pairs(moves.copies, from, to)
+    } else {
+      not is_written(moves.copies, to)
+    }
+  }
+
+  if after.position(cell) is some(to) {
+    prove every from: Size {
+      pairs(moves.copies, from, to) == places(before.runs, point_of(cell), from)
+    } by {
+      match_by_points(before.runs, after.runs, Offset {}, point_of(cell), from, to)
+    }
+
+    prove every block in moves.copies {
+      not block.to <= to < block.to + block.size
+        or pairs(moves.copies, block.from + to - block.to, to)
     }
   }
 }

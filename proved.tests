@@ -33,3 +33,23 @@ test "tables have the right links" (box: Box3, speckle: Speckle, pick: u8, way: 
     expect no_link_crosses_an_inactive_cell(layout, [offset], 0, from, cell)
   }
 }
+
+test "changes lose nothing and invent nothing" (
+  box: Box3,
+  first: Speckle,
+  second: Speckle,
+  way: u8,
+) {
+  (a, b) = (speckled(box, first).layout(), speckled(box, second).layout())
+  (offsets, values) = ([around_3d[way % 26]], List.filled_by(a.size, position => position + 1))
+  for cell in box_cells(a.shape) {
+    expect growing_loses_nothing(a, offsets, values, cell)
+    expect shrinking_invents_nothing(a, offsets, values, cell)
+    expect masks_combine_as_sets(a, b, cell)
+    expect values_are_made_for_their_own_cells(a, cell)
+  }
+
+  for position in 0..a.size { expect packing_undoes_unpacking(a, values, -1, position) }
+  plan = a.plan_to(b)
+  for at in 1..plan.copies.size { expect no_two_copies_could_be_one(plan, at - 1, at) }
+}
