@@ -163,7 +163,12 @@ pub inline fn Layout.position(self, cell: Cell) -> Size? {
   }
 }
 
-pub fn Layout.has(self, cell: Cell) -> Bool { @position(cell) is not none }
+pub fn Layout.has(self, cell: Cell) -> Bool {
+  claim never panics
+  claim result == covers(@runs, point_of(cell))
+
+  @position(cell) is not none
+}
 
 // Returns the cell at a packed position.
 pub inline fn Layout.cell(self, position: Int) -> Cell {

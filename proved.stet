@@ -5,7 +5,7 @@ import ./maskgrid { Cell, Change, Layout, Offset, Plan, Shape, is_plan, plan_lea
 
 // Exactly the mask's active cells have a position.
 pub fn only_active_cells_have_positions(shape: Shape, mask: [Bool], cell: Cell) -> Bool {
-  claim if succeeds { result }
+  claim if mask.size == shape.cell_count() { succeeds and result } else { fails }
 
   Layout.from_mask(shape, mask).has(cell) == (shape.has(cell) and mask[shape.index(cell)])
 }
@@ -73,7 +73,7 @@ pub fn no_link_crosses_an_inactive_cell(
   crossed: Cell,
 ) -> Bool {
   require direction < offsets.size, from < layout.size
-  claim if succeeds { result }
+  claim if layout.size < 1 << 32 { succeeds and result }
 
   to = layout.neighbors(offsets).get(from, direction) else return true
   (a, b) = (layout.cell(from), layout.cell(to))
@@ -87,7 +87,7 @@ pub fn no_link_crosses_an_inactive_cell(
 // Two active cells that share a side are always linked.
 pub fn cells_that_share_a_side_are_linked(layout: Layout, from: Size, to: Size) -> Bool {
   require from < layout.size, to < layout.size
-  claim if succeeds { result }
+  claim if layout.size < 1 << 32 { succeeds and result }
 
   (a, b) = (layout.cell(from), layout.cell(to))
   offset = Offset { x: b.x - a.x, y: b.y - a.y, z: b.z - a.z }
