@@ -1,8 +1,5 @@
 // Each of a layout's jobs, done on its runs. That's for masks that have no bitmap, and for offsets
 // and boxes that don't suit one.
-//
-// The prover won't read into a call that builds a layout or a plan from bitmaps, since their claims
-// are only tested. So whatever has to be proved about runs is kept in these functions.
 
 part of maskgrid
 
@@ -26,46 +23,38 @@ fn Layout.plan_by_runs(self, target: Layout) -> Plan {
   plan.new(@size, target.size, match_positions(@runs, target.runs))
 }
 
-fn Layout.combine_by_runs(self, other: Layout, way: Way) -> Layout {
-  require @shape == other.shape
-
-  @with_runs(@combined_runs(other, way))
-}
-
-fn Layout.grow_by_runs(self, offsets: [Offset]) -> Layout { @with_runs(@grown_runs(offsets)) }
-
-fn Layout.shrink_by_runs(self, offsets: [Offset]) -> Layout { @with_runs(@shrunk_runs(offsets)) }
-
-fn Layout.with_runs(self, take active: List<Run>) -> Layout {
+// Changes to the mask of some runs.
+fn Layout.change_by_runs(self, take active: List<Run>) -> Change {
   proved require are_ordered(active),
     every point: Point {
       if covers(active, point) { in_box(@shape, point) }
     }
 
+  claim result.layout.shape == @shape, is_plan(result.plan, self, result.layout)
+  claim every point: Point {
+    covers(result.layout.runs, point) == covers(old active, point)
+  }
+
   proof inside_by_cells(active, @shape)
-  Layout.from_runs(@shape, active)
+  layout = Layout.from_runs(@shape, active)
+  Change { plan: @plan_to(layout), layout }
 }
 
 fn Layout.combined_runs(self, other: Layout, way: Way) -> List<Run> {
-  claim are_ordered(result), are_inside(@runs, @shape), are_inside(other.runs, other.shape)
+  claim are_ordered(result)
   claim every point: Point {
-    covers(result, point) == match way {
-      :union => covers(@runs, point) or covers(other.runs, point)
-      :intersection => covers(@runs, point) and covers(other.runs, point)
-      :difference => covers(@runs, point) and not covers(other.runs, point)
-    }
+    covers(result, point) == way.keeps(covers(@runs, point), covers(other.runs, point))
   }
 
-  (left, right) = (@runs, other.runs)
   match way {
-    :union => sets.union(left, right)
-    :intersection => sets.intersection(left, right)
-    :difference => sets.difference(left, right)
+    :union => sets.union(@runs, other.runs)
+    :intersection => sets.intersection(@runs, other.runs)
+    :difference => sets.difference(@runs, other.runs)
   }
 }
 
 fn Layout.grown_runs(self, offsets: [Offset]) -> List<Run> {
-  claim are_ordered(result), are_inside(@runs, @shape)
+  claim are_ordered(result)
   claim every point: Point { covers(result, point) == is_grown(self, offsets, point) }
 
   var active = copy @runs
@@ -79,7 +68,7 @@ fn Layout.grown_runs(self, offsets: [Offset]) -> List<Run> {
 }
 
 fn Layout.shrunk_runs(self, offsets: [Offset]) -> List<Run> {
-  claim are_ordered(result), are_inside(@runs, @shape)
+  claim are_ordered(result)
   claim every point: Point { covers(result, point) == is_left(self, offsets, point) }
 
   var active = copy @runs

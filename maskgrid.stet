@@ -406,7 +406,7 @@ pub fn Layout.grow(self, offsets: [Offset]) -> Change {
     return @change_by_bits(found.cells, growth.apply(found.cells))
   }
 
-  @change_to(@grow_by_runs(offsets))
+  @change_by_runs(@grown_runs(offsets))
 }
 
 // The opposite of each offset that fits in the box, and the step that stays put.
@@ -443,7 +443,7 @@ pub fn Layout.shrink(self, offsets: [Offset]) -> Change {
     return @change_by_bits(found.cells, shrinkage.apply(found.cells))
   }
 
-  @change_to(@shrink_by_runs(offsets))
+  @change_by_runs(@shrunk_runs(offsets))
 }
 
 fn Layout.combine(self, other: Layout, way: Way) -> Change fails DifferentShapes {
@@ -460,7 +460,7 @@ fn Layout.combine(self, other: Layout, way: Way) -> Change fails DifferentShapes
   }
 
   if @shape != other.shape { fail DifferentShapes { first: @shape, second: other.shape } }
-  if not @is_dense() and not other.is_dense() { return @change_to(@combine_by_runs(other, way)) }
+  if not @is_dense() and not other.is_dense() { return @change_by_runs(@combined_runs(other, way)) }
 
   (left, right) = (@bitmap(), other.bitmap())
   proof {
@@ -501,12 +501,6 @@ fn Layout.change_by_bits(self, before: Bitmap, take after: Bitmap) -> Change {
   change = Change { plan: plan.between(before, after), layout: Layout.from_bitmap(@shape, after) }
   proof plans_by_bits(change.plan, self, before, change.layout, news)
   change
-}
-
-fn Layout.change_to(self, take layout: Layout) -> Change {
-  claim identical(result.layout, old layout), is_plan(result.plan, self, result.layout)
-
-  Change { plan: @plan_to(layout), layout }
 }
 
 // Whether a plan pairs exactly the positions that are the same cell's in the two layouts.

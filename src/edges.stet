@@ -12,7 +12,12 @@ import ./spread
 
 // Pairs the position in `before` of each cell that's in both bitmaps with the position in `target`
 // of the cell that's `step` further on.
-pub fn shared_blocks(before: Bitmap, after: Bitmap, target: Bitmap, step: Int) -> List<Block> {
+pub inline fn shared_blocks(
+  before: Bitmap,
+  after: Bitmap,
+  target: Bitmap,
+  step: Int,
+) -> List<Block> {
   spec shared = Shared { olds: before.words, news: after.words, targets: target.words, step }
 
   require before.size == after.size
