@@ -1,11 +1,19 @@
-import maskgrid { Offset, around_2d, around_3d, sides_2d, sides_3d }
+import maskgrid { Offset, Shape, around_2d, around_3d, sides_2d, sides_3d }
 import ./model {
-  Box3, Mask, Speckle, Step, drawn, expect_change, extreme_offsets, speckled, stepped,
+  Box3, Mask, Speckle, Step, box_cells, drawn, expect_change, extreme_offsets, speckled, stepped,
 }
 
 expect sides_2d == [Offset { y: -1 }, Offset { x: -1 }, Offset { x: 1 }, Offset { y: 1 }]
 expect sides_3d == [Offset { z: -1 }] + sides_2d + [Offset { z: 1 }]
 expect around_2d.size == 8 and around_3d.size == 26
+
+test "the offsets around a cell lead to each that touches it, in reading order" {
+  touching = box_cells(Shape(1, 1, 1), margin: 1)
+    .map(cell => Offset { x: cell.x, y: cell.y, z: cell.z })
+    .filter(offset => offset != Offset {})
+  expect around_3d == touching
+  expect around_2d == touching.filter(offset => offset.z == 0)
+}
 
 test "a mask grows by a layer, as far as the box allows" {
   seed = drawn("..../#.../....")

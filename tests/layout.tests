@@ -1,5 +1,5 @@
 import maskgrid { Cell, Layout, Run, Shape, WrongSize }
-import ./model { Box3, Speckle, box_cells, drawn, expect_same, speckled }
+import ./model { Box3, Speckle, box_cells, drawn, every_mask, expect_same, speckled }
 
 test "active cells are numbered along each row" {
   layout = drawn("##.#/..../.###")
@@ -50,4 +50,12 @@ test "the test's own failure reaches the caller" {
     if cell.x == 2 { fail Unreadable { x: cell.x } }
     true
   }) fails Unreadable { x: 2 }
+}
+
+test "layouts are equal exactly when their boxes and cells are" {
+  masks = every_mask(Shape(2, 2)) + every_mask(Shape(4, 1)) + every_mask(Shape(2, 1, 2))
+  layouts = masks.map(mask => mask.layout())
+  for i, a in masks {
+    for j, b in masks { expect (layouts[i] == layouts[j]) == (a == b) }
+  }
 }

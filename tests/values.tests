@@ -27,3 +27,23 @@ test "an array of the wrong size is refused" {
   expect layout.pack(List.filled(6 + off_by, 0)) fails WrongSize { expected: 6, .. }
   expect layout.unpack(List.filled(3 + off_by, 0), 0) fails WrongSize { expected: 3, .. }
 }
+
+test "each active cell is asked for its value once, in order" (box: Box3, speckle: Speckle) {
+  mask = speckled(box, speckle)
+  var asked = List<Cell>()
+  _ = mask.layout().filled_by(cell => {
+    asked.push(cell)
+    0
+  })
+
+  expect asked == mask.cells
+}
+
+data Refused { cell: Cell }
+
+test "the first failure to make a value reaches the caller" {
+  expect drawn("#.#/.##").filled_by(cell => {
+    if cell.y == 1 { fail Refused { cell } }
+    0
+  }) fails Refused { cell: Cell { x: 1, y: 1, z: 0 } }
+}
