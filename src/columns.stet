@@ -93,8 +93,17 @@ Breaks is Pattern {
     var reached = List.filled(words.size, u64(0))
     @clear.fill(@cells, first, edit words)
     read_bits(@cells.words, first + @step, edit reached)
-    for at in 0..words.size { words[at] |= reached[at] & ~@cells.words[first / 64 + at] }
+    add_inactive(reached, @cells.words[first / 64..], edit words)
   }
+}
+
+inline fn add_inactive(reached: [u64], cells: [u64], edit words: [u64]) {
+  require reached.size == words.size, cells.size >= words.size
+  claim every place in 0..64 * words.size {
+    bit(words, place) == (bit(old words, place) or (bit(reached, place) and not bit(cells, place)))
+  }
+
+  for at in 0..words.size { words[at] |= reached[at] & ~cells[at] }
 }
 
 // How much further on in the box an offset leads.
