@@ -102,26 +102,47 @@ bench/load.stet gave these best times on four cores of a busy machine, where run
 | `carry` | 4 ms, of F32s | 2 ms, of u16s | 3 ms, of F32s |
 
 ## What's proved
-The code for bitmaps and the copying of values aren't proved yet, and most masks use that code. So
-the package's main rules are only tested for now. These hold in each call that returns:
-- `from_mask`, `carry` and `carry_into` fail exactly when an array has the wrong size, and
-  `carry_into` then changes nothing. `neighbors` fails exactly from 2^32 active cells on.
-- In a layout that has no bitmap, the runs are in reading order and numbered with no gaps. Its
-  lookups give exactly the cells of those runs their positions, and don't panic.
-- The steps that work on runs find exactly the cells of a grown, shrunk or combined mask, exactly
-  the links that cross no inactive cell, and a plan that pairs exactly the surviving cells, with no
-  two copies adjacent in both layouts. Making a layout of the cells that they find is only tested.
-  Runs that came from a bitmap are checked for order on every call of those steps.
-- A bitmap's stored counts agree with its bits.
+These hold for every mask, with a bitmap or without, in each call that returns. They're claims on the
+calls themselves, and proved.stet puts the main ones in terms of the public calls alone.
+- `from_mask` and `from_test` give each active cell exactly one position, and an inactive cell none.
+  The positions are in reading order with no gaps, and `position` and `cell` undo each other.
+- `position` and `has` never panic, and nor does `cell` on a position that's in range.
+- A plan pairs exactly the surviving cells' positions, and no two of its copies are adjacent in both
+  layouts. That's so for `plan_to`, even between two boxes, and for the plan of each change.
+- `carry` leaves each surviving cell with its old value, and each new cell with the fresh one.
+  `carry_into` does the same, but leaves the new cells alone.
+- A table, and `links`, join a cell to the one at each offset exactly when the whole box between the
+  two is active.
+- `grow`, `shrink`, `union`, `intersection` and `difference` give exactly the cells that they should,
+  in the box of the mask that they came from.
+- `pack` and `unpack` leave each active cell with its own value, and `unpack` gives all the others
+  `inactive`. `filled` and `filled_by` give each position its value, in an array of the right size.
+- `from_mask`, `pack`, `unpack`, `carry` and `carry_into` fail exactly when an array has the wrong
+  size, and `carry_into` then changes nothing. Combining fails exactly when the boxes differ, and
+  `neighbors` exactly from 2^32 active cells on.
 
-The proofs of carrying are checked for the types of value that the package and its examples use.
+Your own proofs can rely on these. To prove what carrying leaves in a cell, cite the lemma
+`plan_leads_to_cell`, as the program in test/caller.sh does.
 
-**Only tested:** everything else. That includes which cells a new layout has, lookups, tables,
-changes and plans that use a bitmap, the values that carrying leaves, `filled`, `filled_by`, `pack`,
-`unpack`, the four lists of offsets, and that calls return without a panic. Their indexes and sums
-are checked at run time. The rules are stated as `tested claim`s, in maskgrid.stet, src/plan.stet
-and proved.stet.
+**Where the proofs stop:**
+- A generic call is proved here for the types and closures that the package and its examples use.
+  If a claim of yours relies on one, `stet prove` proves it again for yours.
+- What's proved of `from_test` and `filled_by` only covers a closure that edits nothing and uses no
+  port.
+- Work on all cores is proved as if its parts ran in order. Stet answers for that, and for the
+  vector instructions that it chooses.
+- Three small tables that help to fill a neighbor table are checked entry by entry when the package
+  is built, and the proof relies on that check.
+
+**Checked at run time:** indexes, sums and sizes, in every call but the three lookups. A bug there
+would be a panic, and not a wrong answer.
+
+**Only tested:** that the other calls return, without a panic; the four lists of offsets; that your
+closures are called once for each cell, in order, and that their failures reach you; what a failure
+holds; and that two layouts are equal exactly when their boxes and masks are.
 
 The tests compare the package with a plain list of cells, on random masks and on all the masks of
 some small boxes, and with a version that visits every cell, on masks that are split among cores.
 test/load.sh runs the benchmark on real threads, and checks a sample of its answers.
+test/huge_box.stet gives `from_test` boxes on each side of 2^28 cells, where it changes its method.
+No test gives `from_mask` a box of 2^32 cells or more, so only the proof covers that.
