@@ -13,8 +13,8 @@ import ./src/copying { are_in_order, has_copies, is_written }
 import ./src/dense { Dense }
 import ./src/geometry
 import ./src/indexing {
-  covers_by_bit, covers_index, has_cells, index_leads_back, index_of, is_set, run_fits,
-  runs_by_index, size_is_rank, start_of, starts_rise, volume,
+  covers_by_bit, covers_index, has_cells, index_leads_back, index_of, is_set, size_is_rank,
+  start_of, starts_rise, volume,
 }
 import ./src/meaning {
   Point, are_inside, are_joined, are_ordered, covers, in_box, index_in, inside_by_cells, pairs,
@@ -202,11 +202,6 @@ pub fn Layout.filled_by<T, E>(self, value_of: fn(Cell) -> T fails E) -> List<T> 
   values.reserve_exact(@size)
   for at, run in @runs {
     invariant values.size == if at < @runs.size { @runs[at].position } else { @size }
-    invariant every position in 0..values.size {
-      position < @size
-        and value_of(@cell(position)) returns value
-        and identical(values[position], value)
-    }
 
     for along in 0..run.size {
       invariant values.size == run.position + along
@@ -216,7 +211,6 @@ pub fn Layout.filled_by<T, E>(self, value_of: fn(Cell) -> T fails E) -> List<T> 
           and identical(values[position], value)
       }
 
-      prove @cell(values.size) == run.cell(along)
       values.push(value_of(run.cell(along)))
     }
   }
@@ -416,9 +410,7 @@ fn steps_back(shape: Shape, offsets: [Offset]) -> List<Offset> {
   var steps = List<Offset>()
   steps.reserve_exact(offsets.size + 1)
   steps.push(Offset {})
-  for at, offset in offsets {
-    invariant are_steps_back(steps, shape, offsets[..at])
-
+  for offset in offsets {
     if shape.spans(offset) {
       steps.push(Offset { x: -offset.x, y: -offset.y, z: -offset.z })
     }
@@ -463,10 +455,7 @@ fn Layout.combine(self, other: Layout, way: Way) -> Change fails DifferentShapes
   if not @is_dense() and not other.is_dense() { return @change_by_runs(@combined_runs(other, way)) }
 
   (left, right) = (@bitmap(), other.bitmap())
-  proof {
-    bits_are_cells(left.cells(), self)
-    bits_are_cells(right.cells(), other)
-  }
+  proof bits_are_cells(left.cells(), self)
 
   @change_by_bits(left.cells(), changes.combine(@shape, left.cells(), right.cells(), way))
 }

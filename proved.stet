@@ -2,6 +2,8 @@
 // claims that it always does.
 
 import ./maskgrid { Cell, Change, Layout, Offset, Plan, Shape, is_plan, plan_leads_to_cell }
+import ./src/meaning { point_of }
+import ./src/neighbors { is_link }
 
 // Exactly the mask's active cells have a position.
 pub fn only_active_cells_have_positions(shape: Shape, mask: [Bool], cell: Cell) -> Bool {
@@ -77,6 +79,9 @@ pub fn no_link_crosses_an_inactive_cell(
 
   to = layout.neighbors(offsets).get(from, direction) else return true
   (a, b) = (layout.cell(from), layout.cell(to))
+
+  // The table's claim applies at the link's first cell.
+  prove is_link(layout.runs, point_of(a), offsets[direction], to)
   is_crossed = min(a.x, b.x) <= crossed.x <= max(a.x, b.x)
     and min(a.y, b.y) <= crossed.y <= max(a.y, b.y)
     and min(a.z, b.z) <= crossed.z <= max(a.z, b.z)

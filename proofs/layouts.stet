@@ -23,7 +23,6 @@ proof fn plans_by_bits(moves: Plan, before: Layout, olds: Bitmap, after: Layout,
   claim is_plan(moves, before, after)
 
   size_is_rank(before.shape, olds.words, before.runs, before.size)
-  size_is_rank(before.shape, news.words, after.runs, after.size)
   bits_move_cells(
     moves.copies, before.shape, olds.words, before.runs, before.size, news.words, after.runs,
     after.size,
@@ -55,8 +54,6 @@ proof fn grows_by_bits(layout: Layout, cells: Bitmap, offsets: [Offset], growth:
     prove every offset in offsets {
       covers(layout.runs, stepped_back(point, offset))
         == is_set(layout.shape, cells.words, stepped_back(point, offset))
-    } by {
-      covers_by_bit(layout.shape, cells.words, layout.runs, stepped_back(point, offset))
     }
   }
 }
@@ -69,15 +66,6 @@ proof fn shrinks_by_bits(layout: Layout, cells: Bitmap, offsets: [Offset], shrin
       == (in_box(layout.shape, point) and shrinkage.sets(cells.words, point))
   } by {
     covers_by_bit(layout.shape, cells.words, layout.runs, point)
-    prove every i, offset in offsets {
-      shrinkage.offsets[i] == offset
-        and covers(layout.runs, stepped(point, offset))
-          == is_set(layout.shape, cells.words, stepped(point, offset))
-    } by {
-      covers_by_bit(layout.shape, cells.words, layout.runs, stepped(point, offset))
-    }
-
-    prove shrinkage.offsets[offsets.size] == Offset {}
   }
 }
 
@@ -124,8 +112,6 @@ proof fn runs_fit(shape: Shape, active: [Run]) {
   require are_inside(active, shape)
   claim every run in active {
     0 <= start_of(shape, run) and start_of(shape, run) + run.size <= volume(shape)
-  } by {
-    run_fits(shape, run)
   }
 }
 
@@ -171,7 +157,5 @@ proof fn unpacks_cells<T: Exact>(
     }
   } by {
     index_leads_back(layout.shape, point)
-    runs_by_index(layout.shape, layout.runs, point)
-    prove not is_written(blocks, index_of(layout.shape, point))
   }
 }

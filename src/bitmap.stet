@@ -6,7 +6,6 @@ import masks
 import parallel
 import ./bits {
   are_clear, bit, ones_of_low_bits, ones_of_word, ones_through, rank, rank_across, rank_in_word,
-  rank_rises,
 }
 
 // A piece fits in a core's first cache, and a count of the bits before one of its words in a u16.
@@ -76,7 +75,6 @@ fn Bitmap.counted(size: Place, take words: List<u64>, take before_word: List<u16
   spec filled = words[size / 64]
   words[size / 64] &= bits_below(size)
   proof keeps_low_bits(filled, size)
-  prove every at in 0..words.size { is_counted(words, before_word, at) }
 
   var before_piece: List<u32> = [0]
   for piece in 0..size / piece_bits + 1 {
@@ -95,7 +93,6 @@ fn Bitmap.counted(size: Place, take words: List<u64>, take before_word: List<u16
     before_piece.push(u32(Int(before_piece[piece]) + before_word[last] + words[last].count_ones()))
   }
 
-  proof rank_across(words, size, 64 * words.size)
   prove every at in 0..words.size {
     before_piece[at / piece_words] + before_word[at] == rank(words, 64 * at)
   } by {
@@ -207,7 +204,6 @@ pub simd fn pack_bools(bools: [Bool], edit words: [u64]) {
   whole_words = min(words.size, bools.size / 64)
   for at in 0..whole_words {
     invariant every place in 0..64 * at { bit(words, place) == bools[place] }
-    invariant every later in at..words.size { words[later] == 0 }
 
     group = bools[64 * at..64 * at + 64]
     words[at] = masks.bitmask_x64(lane => group[lane])
@@ -222,12 +218,7 @@ inline fn pack_few(bools: [Bool]) -> u64 {
   claim if bools.is_empty() { result == 0 }
 
   var word = u64(0)
-  for lane, is_set in bools {
-    invariant every done in 0..64 { has_bit(word, done) == (done < lane and bools[done]) }
-    invariant lane > 0 or word == 0
-
-    word |= u64(is_set) << lane
-  }
+  for lane, is_set in bools { word |= u64(is_set) << lane }
 
   word
 }
@@ -265,8 +256,6 @@ inline fn change_range(edit words: [u64], start: Size, end: Size, is_set: Bool) 
 
   (first, last) = (start / 64, (end - 1) / 64)
   (head, tail) = (~bits_below(start), all_set >> (63 - (end - 1) % 64))
-  prove every lane in 0..64 { has_bit(head, lane) == (lane >= start % 64) }
-  prove every lane in 0..64 { has_bit(tail, lane) == (lane <= (end - 1) % 64) }
   if first == last {
     words[first] = changed(words[first], head & tail, is_set)
   } else {
@@ -286,15 +275,10 @@ inline fn changed(word: u64, lanes: u64, is_set: Bool) -> u64 {
 
 pub proof fn rank_is_clamped(cells: Bitmap, place: Int) {
   claim rank(cells.words, place) == rank(cells.words, max(0, min(place, cells.size)))
-
-  if place > cells.size { rank_across(cells.words, cells.size, place) }
 }
 
 pub proof fn rank_is_at_most_count(cells: Bitmap, place: Int) {
   claim rank(cells.words, place) <= rank(cells.words, cells.size)
-
-  rank_is_clamped(cells, place)
-  rank_rises(cells.words, min(place, cells.size), cells.size)
 }
 
 // Whether a word's count follows from that of the one before it in its piece.

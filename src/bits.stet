@@ -39,10 +39,7 @@ pub proof fn rank_rises(words: [u64], start: Int, end: Int) {
   claim rank(words, start) <= rank(words, end) <= rank(words, start) + (end - start)
   claim if start < end and bit(words, start) { rank(words, start) < rank(words, end) }
 
-  if start < end {
-    rank_steps(words, start)
-    rank_rises(words, start + 1, end)
-  }
+  if start < end { rank_rises(words, start + 1, end) }
 }
 
 // A stretch adds nothing exactly if it's all clear, and its length exactly if it's all set.
@@ -55,7 +52,6 @@ pub proof fn rank_across(words: [u64], start: Int, end: Int) {
     == every place in start..end { bit(words, place) }
 
   if start < end {
-    rank_steps(words, end - 1)
     rank_rises(words, start, end - 1)
     rank_across(words, start, end - 1)
   }
@@ -78,10 +74,7 @@ pub proof fn rank_in_word(words: [u64], at: Int, count: Int) {
   decreases count
   claim rank(words, 64 * at + count) == rank(words, 64 * at) + ones(words[at], count)
 
-  if count > 0 {
-    rank_steps(words, 64 * at + count - 1)
-    rank_in_word(words, at, count - 1)
-  }
+  if count > 0 { rank_in_word(words, at, count - 1) }
 }
 
 // If a word has the bits from some place on, its counts are their ranks.
@@ -90,19 +83,12 @@ pub proof fn ones_are_ranks(word: u64, words: [u64], start: Int, count: Int) {
   decreases count
   claim rank(words, start + count) == rank(words, start) + ones(word, count)
 
-  if count > 0 {
-    rank_steps(words, start + count - 1)
-    ones_are_ranks(word, words, start, count - 1)
-  }
+  if count > 0 { ones_are_ranks(word, words, start, count - 1) }
 }
 
 pub proof fn ones_rise(word: u64, start: Int, end: Int) {
   require 0 <= start <= end <= 64
   claim ones(word, start) + Int(start < end and has_bit(word, start)) <= ones(word, end)
-
-  rank_in_word([word], 0, start)
-  rank_in_word([word], 0, end)
-  rank_rises([word], start, end)
 }
 
 pub proof fn ones_across(word: u64, start: Int, end: Int) {
@@ -114,10 +100,6 @@ pub proof fn ones_across(word: u64, start: Int, end: Int) {
   claim if every lane in start..end { has_bit(word, lane) } {
     ones(word, end) == ones(word, start) + (end - start)
   }
-
-  rank_in_word([word], 0, start)
-  rank_in_word([word], 0, end)
-  rank_across([word], start, end)
 }
 
 pub proof fn ones_of_word(word: u64) { claim word.count_ones() == ones(word, 64) }

@@ -3,7 +3,7 @@
 import ./bitmap { Bitmap, Pattern, Place }
 import ./bits { bit }
 import ./geometry { Shape }
-import ./indexing { index_leads_back, is_set, volume }
+import ./indexing { is_set, volume }
 import ./meaning { Point }
 
 pub type Way = union | intersection | difference
@@ -23,8 +23,6 @@ pub fn combine(shape: Shape, left: Bitmap, right: Bitmap, way: Way) -> Bitmap {
   claim every point: Point {
     is_set(shape, result.words, point)
       == way.keeps(is_set(shape, left.words, point), is_set(shape, right.words, point))
-  } by {
-    index_leads_back(shape, point)
   }
 
   Bitmap(shape.cell_count(), Combined { left: left.words, right: right.words, way })

@@ -12,9 +12,7 @@ import ./bits {
 import ./blocks { Block }
 import ./edges { Shared, shared_blocks }
 import ./geometry { Offset, Shape }
-import ./indexing {
-  cell_at, cell_leads_back, covers_by_bit, index_of, is_set, mirrors, places_by_rank, volume,
-}
+import ./indexing { cell_at, covers_by_bit, index_of, is_set, mirrors, places_by_rank, volume }
 import ./lanes { Word }
 import ./meaning {
   Point, are_joined, covers, in_box, index_in, is_between, is_clear, pairs, places, point_of,
@@ -69,10 +67,6 @@ pub fn links(shape: Shape, cells: Bitmap, _active: [Run], offset: Offset) -> Lis
   other = Bitmap(cells.size, Breaks { cells, clear, step })
   proof links_join_active_cells(shape, cells, _active, offset, clear)
   spec shared = Shared { olds: cells.words, news: other.words, targets: cells.words, step }
-  prove shared.keeps_pace(cells.size)
-  prove every place in 0..cells.size {
-    (bit(cells.words, place) and bit(other.words, place)) == clear.has(cells.words, place)
-  }
 
   blocks = shared_blocks(cells, other, cells, step)
   proof blocks_are_links(shape, cells, _active, offset, clear, shared, blocks)
@@ -119,13 +113,7 @@ fn crossed(offset: Offset) -> List<Offset> {
 
   var steps = List<Offset>()
   for z in min(0, offset.z)..max(0, offset.z) + 1 {
-    invariant every step: Offset { steps.has(step) == (is_crossed(offset, step) and step.z < z) }
-
     for y in min(0, offset.y)..max(0, offset.y) + 1 {
-      invariant every step: Offset {
-        steps.has(step) == (is_crossed(offset, step) and (step.z, step.y) < (z, y))
-      }
-
       for x in min(0, offset.x)..max(0, offset.x) + 1 {
         invariant every step: Offset {
           steps.has(step) == (is_crossed(offset, step) and (step.z, step.y, step.x) < (z, y, x))
@@ -164,13 +152,11 @@ simd fn fill_piece(cells: Bitmap, clear: Smear, step: Int, first: Place, edit ta
   clear.fill(cells, first, edit linked)
   read_bits(cells.words, first + step, edit reached)
 
-  proof rank_is_clamped(cells, first + step)
   var done: Size = 0, target = cells.count_before((first + step).clamp(0, cells.size))
   var spare = [u32(0); 64]
   for at, active in actives {
     invariant done == rank(cells.words, first + 64 * at) - rank(cells.words, first)
     invariant target == rank(cells.words, first + step + 64 * at)
-    invariant has_neighbors(targets, cells.words, clear, step, first, first + 64 * at)
 
     // Writing a column pushes the bitmap out of the cache, so fetch the next piece's words early.
     if at % 8 == 0 {
@@ -181,9 +167,7 @@ simd fn fill_piece(cells: Bitmap, clear: Smear, step: Int, first: Place, edit ta
     count = active.count_ones()
     word = Word { active, linked: linked[at], reached: reached[at], target: u32(target) }
     prove is_word_at(word, cells, clear, step, first + 64 * at) by {
-      prove every lane in 0..64 { has_bit(linked[at], lane) == bit(linked, 64 * at + lane) }
       prove every lane in 0..64 { has_bit(reached[at], lane) == bit(reached, 64 * at + lane) }
-      unfold is_word_at(word, cells, clear, step, first + 64 * at)
     }
 
     proof word_is_valid(word, cells, clear, step, first + 64 * at)

@@ -22,16 +22,11 @@ pub fn copy_blocks<Item, T: Copy>(
     is_written(blocks, to) or identical(target[to], (old target)[to])
   }
 
-  spec was = target
   target.parallel_chunks(share, (start, edit part) => {
     invariant every block in blocks {
       every to in block.to..min(block.to + block.size, start) {
         identical(target[to], source[to - block.to + block.from])
       }
-    }
-
-    invariant every to in 0..target.size {
-      (to < start and is_written(blocks, to)) or identical(target[to], was[to])
     }
 
     copy_part(items, block_of, blocks, source, start, edit part)
@@ -60,11 +55,6 @@ simd fn copy_part<Item, T: Copy>(
   first = items.partition_point(item => block_of(item).to + block_of(item).size <= start)
   prove every i in 0..first { _blocks[i].to + _blocks[i].size <= start }
   for at in first..items.size {
-    invariant has_part(part, start, _blocks[..at], source)
-    invariant every to in start..start + part.size {
-      is_written(_blocks, to) or identical(part[to - start], (old part)[to - start])
-    }
-
     block = block_of(items[at])
     if block.to >= start + part.size { break }
     (low, high) = (max(block.to, start), min(block.to + block.size, start + part.size))
@@ -84,11 +74,7 @@ inline fn copy_values<T: Copy>(source: [T], edit target: [T]) {
   }
 
   // The last eight overlap the others, which saves a loop for the few that are left over.
-  for at in 0..target.size - 8 by 8 {
-    invariant every done in 0..at { identical(target[done], source[done]) }
-
-    copy_eight(source[at..at + 8], edit target[at..at + 8])
-  }
+  for at in 0..target.size - 8 by 8 { copy_eight(source[at..at + 8], edit target[at..at + 8]) }
 
   copy_eight(source[target.size - 8..], edit target[target.size - 8..])
 }

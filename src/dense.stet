@@ -2,7 +2,7 @@
 // is then the number of bits that are set before its own.
 
 import ./bitmap { Bitmap, Pattern, Place, piece_bits, set_bit }
-import ./bits { bit, rank, rank_steps }
+import ./bits { bit, rank }
 import ./geometry { Cell, Shape }
 import ./indexing { mirrors, places_by_rank, run_by_index, run_fits, start_of, volume }
 import ./locator { Locator }
@@ -130,18 +130,7 @@ proof fn heads_find_run(heads: [u64], active: [Run], size: Int, position: Int) {
 
   claim 0 <= at < active.size and 0 <= position - active[at].position < active[at].size
 
-  rank_steps(heads, position)
-  prove bit(heads, position) == (any run in active { run.position == position }) by {
-    unfold marks_heads(heads, active, size)
-  }
+  prove bit(heads, position) == (any run in active { run.position == position })
 
-  if position > 0 {
-    heads_find_run(heads, active, size, position - 1)
-    last = rank(heads, position) - 1
-    if position == active[last].position + active[last].size {
-      prove last + 1 < active.size and active[last + 1].position == position
-    } else {
-      prove every run in active { run.position != position }
-    }
-  }
+  if position > 0 { heads_find_run(heads, active, size, position - 1) }
 }

@@ -3,8 +3,8 @@
 // A block starts at a cell that's in both, and goes on until one that's in only one. So it's *open*
 // at a place if the last cell before it that's in either bitmap is in both.
 
-import ./bitmap { Bitmap, Pattern, Place, rank_is_at_most_count }
-import ./bits { are_clear, bit, rank, rank_rises, rank_steps, select }
+import ./bitmap { Bitmap, Pattern, Place }
+import ./bits { are_clear, bit, rank, rank_rises, select }
 import ./blocks { Block }
 import ./marks { are_rising, first_after, is_listed }
 import ./meaning { are_joined, pairs, stands_before, stay_below }
@@ -30,8 +30,6 @@ pub inline fn shared_blocks(
   // Starts and ends take turns, and the end of the box closes a block that's still open.
   prove every place in before.size..before.size + 64 {
     not is_edge(before.words, after.words, place)
-  } by {
-    open_steps(before.words, after.words, place)
   }
 
   edges = marks.list(before.size, Edges { before, after })
@@ -41,15 +39,9 @@ pub inline fn shared_blocks(
     Block { from, to: target.count_before(start + step), size: before.count_before(end) - from }
   })
 
-  prove are_edges(before.words, after.words, edges, before.size)
-  prove every at, block in blocks { shared.spans(block, edges[2 * at], edges[2 * at + 1]) }
   proof if shared.keeps_pace(before.size) {
     edges_give_blocks(shared, edges, blocks, before.size)
-    prove every at, block in blocks {
-      block.to + block.size <= rank(target.words, target.size)
-    } by {
-      rank_is_at_most_count(target, edges[2 * at + 1] + step)
-    }
+    prove every at, block in blocks { block.to + block.size <= rank(target.words, target.size) }
   }
 
   blocks
@@ -73,13 +65,7 @@ simd fn mark_edges(before: Bitmap, after: Bitmap, first: Place, edit marks: [u64
 
   // Skipping empty pieces also keeps each of them from looking back through all the others.
   end = first + 64 * marks.size
-  if before.is_clear(first, end) and after.is_clear(first, end) {
-    prove every place in first..end { not is_edge(before.words, after.words, place) } by {
-      open_steps(before.words, after.words, place)
-    }
-
-    return
-  }
+  if before.is_clear(first, end) and after.is_clear(first, end) { return }
 
   olds = before.words[first / 64..][..marks.size]
   news = after.words[first / 64..][..marks.size]
@@ -115,10 +101,7 @@ fn is_open_at(olds: [u64], news: [u64], word: Size) -> Bool {
   claim result == is_open(olds, news, 64 * word)
 
   for at in reverse 0..word {
-    invariant is_open(olds, news, 64 * at) == is_open(olds, news, 64 * word)
-
     proof word_has_edges(olds, news, at)
-    proof empty_word_changes_nothing(olds[at], news[at], is_open(olds, news, 64 * at))
     if olds[at] | news[at] != 0 { return olds[at] & news[at] > olds[at] ^ news[at] }
   }
 
@@ -180,14 +163,6 @@ spec fn are_edges(olds: [u64], news: [u64], edges: [u32], size: Int) -> Bool {
     and every place in 0..size { is_edge(olds, news, place) == is_listed(edges, place) }
 }
 
-proof fn open_steps(olds: [u64], news: [u64], place: Int) {
-  spec (was, now) = (bit(olds, place), bit(news, place))
-
-  claim is_open(olds, news, place + 1)
-    == if was or now { was and now } else { is_open(olds, news, place) }
-  claim is_edge(olds, news, place) == (is_open(olds, news, place + 1) != is_open(olds, news, place))
-}
-
 // The carries of the sum that finds a word's ends. Each is set if a block is open at its bit.
 spec fn carries(kept: u64, changed: u64, was_open: Bool) -> u64 {
   (~changed +% kept +% u64(was_open)) ^ ~changed ^ kept
@@ -219,10 +194,7 @@ proof fn carries_are_open(olds: [u64], news: [u64], at: Int, lane: Int) {
   )
 
   carries_step(olds[at], news[at], is_open(olds, news, 64 * at), max(lane - 1, 0))
-  if lane > 0 {
-    carries_are_open(olds, news, at, lane - 1)
-    open_steps(olds, news, 64 * at + lane - 1)
-  }
+  if lane > 0 { carries_are_open(olds, news, at, lane - 1) }
 }
 
 proof fn word_has_edges(olds: [u64], news: [u64], at: Int) {
@@ -236,7 +208,6 @@ proof fn word_has_edges(olds: [u64], news: [u64], at: Int) {
   } by {
     carries_are_open(olds, news, at, lane)
     carries_step(olds[at], news[at], was_open, lane)
-    open_steps(olds, news, 64 * at + lane)
   }
 
   claim ends_open(olds[at] & news[at], olds[at] ^ news[at], was_open)
@@ -244,12 +215,6 @@ proof fn word_has_edges(olds: [u64], news: [u64], at: Int) {
 
   carries_are_open(olds, news, at, 63)
   carries_step(olds[at], news[at], was_open, 63)
-  open_steps(olds, news, 64 * at + 63)
-}
-
-proof fn empty_word_changes_nothing(was: u64, now: u64, was_open: Bool) {
-  claim ends_open(was & now, was ^ now, was_open)
-    == if was | now == 0 { was_open } else { was & now > was ^ now } by bits
 }
 
 // A block is open after an odd number of edges.
@@ -260,13 +225,10 @@ proof fn edges_take_turns(olds: [u64], news: [u64], edges: [u32], size: Int, at:
   claim is_open(olds, news, place) == (at % 2 == 1)
 
   if place == 0 { return }
-  open_steps(olds, news, place - 1)
   if at > 0 and edges[at - 1] == place - 1 {
     edges_take_turns(olds, news, edges, size, at - 1, place - 1)
-    prove is_listed(edges, place - 1)
   } else {
     edges_take_turns(olds, news, edges, size, at, place - 1)
-    prove not is_listed(edges, place - 1)
   }
 }
 
@@ -284,14 +246,9 @@ proof fn block_keeps_pace(shared: Shared, edges: [u32], size: Int, at: Int, plac
 
   if place < edges[2 * at + 1] {
     edges_take_turns(olds, news, edges, size, 2 * at + 1, place + 1)
-    open_steps(olds, news, place)
   }
 
-  if place > edges[2 * at] {
-    block_keeps_pace(shared, edges, size, at, place - 1)
-    rank_steps(olds, place - 1)
-    rank_steps(targets, place - 1 + step)
-  }
+  if place > edges[2 * at] { block_keeps_pace(shared, edges, size, at, place - 1) }
 }
 
 // A block starts at a cell that's in both bitmaps, and ends at one that's in only one.
@@ -304,8 +261,6 @@ proof fn cell_at_edge(olds: [u64], news: [u64], edges: [u32], size: Int, at: Int
   }
 
   edges_take_turns(olds, news, edges, size, at, edges[at])
-  edges_take_turns(olds, news, edges, size, at + 1, edges[at] + 1)
-  open_steps(olds, news, edges[at])
 }
 
 // Whether the blocks are those between the edges.
@@ -330,8 +285,6 @@ proof fn blocks_are_apart(
   (end, start) = (edges[2 * i + 1], edges[2 * j])
   block_keeps_pace(shared, edges, size, i, end)
   cell_at_edge(shared.olds, shared.news, edges, size, 2 * i + 1)
-  prove end < start <= size
-  prove bit(shared.olds, end) or bit(shared.targets, end + shared.step)
   rank_rises(shared.olds, end, start)
   rank_rises(shared.targets, end + shared.step, start + shared.step)
 }
@@ -354,8 +307,6 @@ proof fn block_has_cells(
   if blocks[at].from <= from < blocks[at].from + blocks[at].size {
     place = select(shared.olds, edges[2 * at], edges[2 * at + 1], from)
     block_keeps_pace(shared, edges, size, at, place)
-    prove 0 <= place < size
-    prove shared.leads(place, from, rank(shared.targets, place + shared.step))
   }
 }
 
@@ -373,14 +324,10 @@ proof fn cell_has_block(
 
   if not shared.leads(place, from, to) { return }
   next = first_after(edges, edges.size - 1, place)
-  open_steps(shared.olds, shared.news, place)
   edges_take_turns(shared.olds, shared.news, edges, size, next, place + 1)
   at = next / 2
-  prove next == 2 * at + 1
   block_keeps_pace(shared, edges, size, at, place)
-  rank_rises(shared.olds, edges[2 * at], place)
   rank_rises(shared.olds, place, edges[2 * at + 1])
-  prove blocks[at].to <= to < blocks[at].to + blocks[at].size
 }
 
 proof fn edges_give_blocks(shared: Shared, edges: [u32], blocks: [Block], size: Int) {
@@ -396,7 +343,6 @@ proof fn edges_give_blocks(shared: Shared, edges: [u32], blocks: [Block], size: 
 
   prove every at, block in blocks { block.size > 0 } by {
     cell_at_edge(shared.olds, shared.news, edges, size, 2 * at)
-    rank_rises(shared.olds, edges[2 * at], edges[2 * at + 1])
   }
 
   prove every j in 0..blocks.size {

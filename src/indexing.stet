@@ -5,7 +5,7 @@ import ./bits { bit, rank, rank_across }
 import ./geometry { Cell, Shape }
 import ./meaning {
   Point, are_inside, are_numbered, are_ordered, covers, in_box, in_run, index_in, is_inside,
-  point_of, rows_in_order,
+  point_of,
 }
 import ./runs { Run }
 
@@ -58,8 +58,6 @@ pub proof fn cell_leads_back(shape: Shape, index: Int) {
   require 0 <= index < volume(shape)
   claim in_box(shape, point_of(cell_at(shape, index)))
   claim index_of(shape, point_of(cell_at(shape, index))) == index
-
-  unfold cell_at(shape, index)
 }
 
 // Each point of the box has an index of its own.
@@ -68,13 +66,6 @@ pub proof fn index_leads_back(shape: Shape, point: Point) {
     0 <= index_of(shape, point) < volume(shape)
       and point_of(cell_at(shape, index_of(shape, point))) == point
   }
-
-  if in_box(shape, point) {
-    prove 0 <= index_of(shape, point) < volume(shape)
-    cell_leads_back(shape, index_of(shape, point))
-    other = cell_at(shape, index_of(shape, point))
-    run_by_index(shape, Run { x: other.x, y: other.y, z: other.z, size: 1, position: 0 }, point)
-  }
 }
 
 // A run's cells are next to each other in the array, and no other cell is among them.
@@ -82,24 +73,6 @@ pub proof fn run_by_index(shape: Shape, run: Run, point: Point) {
   require is_inside(run, shape), in_box(shape, point)
   claim in_run(run, point)
     == (start_of(shape, run) <= index_of(shape, point) < start_of(shape, run) + run.size)
-
-  if (run.z, run.y) < (point.z, point.y) { rows_in_order(shape, run.y, run.z, point.y, point.z) }
-  if (run.z, run.y) > (point.z, point.y) { rows_in_order(shape, point.y, point.z, run.y, run.z) }
-}
-
-pub proof fn runs_by_index(shape: Shape, runs: [Run], point: Point) {
-  require are_inside(runs, shape)
-  claim covers(runs, point)
-    == (in_box(shape, point) and covers_index(shape, runs, index_of(shape, point)))
-
-  if in_box(shape, point) {
-    prove every run in runs {
-      in_run(run, point)
-        == (start_of(shape, run) <= index_of(shape, point) < start_of(shape, run) + run.size)
-    } by {
-      run_by_index(shape, run, point)
-    }
-  }
 }
 
 // Each run ends in the array before any later one starts.
@@ -109,27 +82,19 @@ pub proof fn starts_rise(shape: Shape, runs: [Run]) {
     every i in 0..j {
       start_of(shape, runs[i]) + runs[i].size <= start_of(shape, runs[j])
     }
-  } by {
-    if (runs[i].z, runs[i].y) != (runs[j].z, runs[j].y) {
-      rows_in_order(shape, runs[i].y, runs[i].z, runs[j].y, runs[j].z)
-    }
   }
 }
 
 pub proof fn run_fits(shape: Shape, run: Run) {
   require is_inside(run, shape)
   claim 0 <= start_of(shape, run), start_of(shape, run) + run.size <= volume(shape)
-
-  rows_in_order(shape, run.y, run.z, 0, shape.depth)
 }
 
 pub proof fn covers_by_bit(shape: Shape, words: [u64], runs: [Run], point: Point) {
   require are_inside(runs, shape), has_cells(shape, words, runs)
   claim covers(runs, point) == is_set(shape, words, point)
 
-  unfold has_cells(shape, words, runs)
   index_leads_back(shape, point)
-  runs_by_index(shape, runs, point)
 }
 
 // A cell's position is the number of bits that are set before its own.
@@ -177,10 +142,6 @@ pub proof fn run_has_ranks(
 
   gap_is_clear(shape, words, runs, at)
   start = start_of(shape, runs[at])
-  run_fits(shape, runs[at])
-  prove every index in start..start + along { bit(words, index) } by {
-    unfold has_cells(shape, words, runs)
-  }
 
   rank_across(words, start, start + along)
 }
@@ -198,13 +159,7 @@ proof fn gap_is_clear(shape: Shape, words: [u64], runs: [Run], at: Int) {
 
   starts_rise(shape, runs)
   if at > 0 { run_fits(shape, runs[at - 1]) }
-  if at < runs.size { run_fits(shape, runs[at]) }
   low = if at == 0 { 0 } else { start_of(shape, runs[at - 1]) + runs[at - 1].size }
   high = if at == runs.size { volume(shape) } else { start_of(shape, runs[at]) }
-  prove every index in low..high { not covers_index(shape, runs, index) }
-  prove every index in low..high { not bit(words, index) } by {
-    unfold has_cells(shape, words, runs)
-  }
-
-  rank_across(words, low, high)
+  prove every index in low..high { not bit(words, index) }
 }

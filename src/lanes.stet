@@ -19,11 +19,6 @@ pub inline fn Word.fill(self, edit targets: [u32]) {
 
   starts = @linked & ~(@linked <<% 1)
   if @linked == all_set {
-    prove every lane in 0..64 { ones(@active, lane) == lane and ones(@reached, lane) == lane } by {
-      ones_across(@active, 0, lane)
-      ones_across(@reached, 0, lane)
-    }
-
     proof ones_across(@reached, 0, 64)
     for lane in 0..64 { targets[lane] = @target +% u32(lane) }
   } else if starts.count_ones() <= 2 {
@@ -98,7 +93,6 @@ inline fn Word.fill_by_bytes(self, edit targets: [u32]) {
   var done: Size = 0, target = @target
   for byte in 0..8 {
     invariant done == ones(@active, 8 * byte), target == @target + ones(@reached, 8 * byte)
-    invariant @is_written(targets, 8 * byte)
 
     (active, reached) = (byte_of(@active, byte), byte_of(@reached, byte))
     packed = pack_byte(active, byte_of(@linked, byte), reached, target)
@@ -219,16 +213,6 @@ proof fn splits_in_two(linked: u64, starts: u64, later: u64) {
   clears_one_bit(starts)
   clears_one_bit(masks.clear_first_set_bit(starts))
   prove masks.clear_first_set_bit(masks.clear_first_set_bit(starts)) == 0
-  two_starts_make_two_stretches(linked)
-}
-
-proof fn two_starts_make_two_stretches(linked: u64) {
-  spec starts = linked & ~(linked <<% 1)
-  spec later = linked & (linked +% (starts ^ masks.clear_first_set_bit(starts)))
-
-  require masks.clear_first_set_bit(masks.clear_first_set_bit(starts)) == 0
-
-  claim is_stretch(later), is_stretch(linked ^ later) by bits
 }
 
 proof fn stretch_has_ends(bits: u64) {
@@ -242,7 +226,6 @@ proof fn ones_before_first(word: u64, bits: u64) {
   claim (word & (~bits & (bits -% 1))).count_ones() == ones(word, masks.first_set_bit(bits))
 
   if bits == 0 {
-    prove word & (~bits & (bits -% 1)) == word
     ones_of_word(word)
   } else {
     prove ~bits & (bits -% 1) == u64((1 << masks.first_set_bit(bits)) - 1)
@@ -270,6 +253,7 @@ proof fn Word.stretch_has_lane(self, bits: u64, lane: Int) {
   ones_across(bits, end, 64)
   prove bits.count_ones() == end - first
   if lane < first {
+    // An active cell before the stretch is packed before it too.
     ones_rise(@active, lane, first)
   } else if lane < end {
     ones_across(@active, first, lane)
@@ -287,14 +271,6 @@ proof fn tables_are_right(byte: u8, lane: Int) {
   claim tables.unlinked[byte][lane] == if has_bit(byte, lane) { 0 } else { no_neighbor }
   claim if has_bit(byte, lane) { tables.set_bits[byte][ones(byte, lane)] == lane }
 
-  prove is_right(
-    tables.counts_below[byte],
-    tables.unlinked[byte],
-    tables.set_bits[byte],
-    byte,
-    lane,
-  )
-
   ones_of_low_bits(byte, lane)
 }
 
@@ -303,15 +279,7 @@ proof fn ones_in_byte(word: u64, byte: Int, count: Int) {
   decreases count
   claim ones(word, 8 * byte + count) == ones(word, 8 * byte) + ones(byte_of(word, byte), count)
 
-  if count > 0 {
-    ones_in_byte(word, byte, count - 1)
-    byte_has_bit(word, byte, count - 1)
-  }
-}
-
-proof fn byte_has_bit(word: u64, byte: Int, lane: Int) {
-  require 0 <= byte < 8, 0 <= lane < 8
-  claim has_bit(byte_of(word, byte), lane) == has_bit(word, 8 * byte + lane)
+  if count > 0 { ones_in_byte(word, byte, count - 1) }
 }
 
 proof fn ones_of_byte(byte: u8) { claim byte.count_ones() == ones(byte, 8) }
@@ -341,19 +309,13 @@ proof fn Word.byte_is_written(self, byte: Int, packed: Lanes, was: [u32], target
   ones_in_byte(@active, byte, 8)
   ones_in_byte(@reached, byte, 8)
   ones_of_byte(byte_of(@active, byte))
-  ones_of_byte(byte_of(@reached, byte))
   ones_rise(@reached, 8 * byte + 8, 64)
   prove every lane in 0..8 * byte + 8 {
     not has_bit(@active, lane) or targets[ones(@active, lane)] == @neighbor(lane)
   } by {
-    if lane < 8 * byte {
-      ones_rise(@active, lane, 8 * byte)
-    } else {
+    if lane >= 8 * byte {
       ones_in_byte(@active, byte, lane - 8 * byte)
       ones_in_byte(@reached, byte, lane - 8 * byte)
-      byte_has_bit(@active, byte, lane - 8 * byte)
-      byte_has_bit(@linked, byte, lane - 8 * byte)
-      ones_rise(@reached, lane, 64)
     }
   }
 }

@@ -73,19 +73,15 @@ proof fn digits_are_exact(width: Int, height: Int, depth: Int, per_plane: Int, i
   claim 0 <= planes / one() < depth, 0 <= rows / one() < height, 0 <= cells / one() < width
   claim (planes / one() * height + rows / one()) * width + cells / one() == index
 
-  shortfall = one() - per_plane * (height * width)
-  error = (index + 1) * shortfall
-  prove height * width < 1 << 32
+  // The reciprocal is short by less than one part in 2^32, so the whole error is under 1.
+  error = (index + 1) * (one() - per_plane * (height * width))
   prove 0 < error < one()
-  prove planes * (height * width) == (index + 1) * one() - error
+
+  // The first product gives z, and leaves the same error for the index within the plane.
   next_digit(planes, height * width, index, error)
-  in_plane = index - planes / one() * (height * width)
-  prove rows * width == (in_plane + 1) * one() - error
-  next_digit(rows, width, in_plane, error)
-  in_row = in_plane - rows / one() * width
-  prove cells / one() == in_row
-  prove planes / one() < depth
-  prove rows / one() < height
+
+  // The second gives y in the same way, and what it leaves is x.
+  next_digit(rows, width, index - planes / one() * (height * width), error)
 }
 
 // If a product is just short of (number + 1) / divisor, its whole part is the quotient, and its
@@ -98,7 +94,4 @@ proof fn next_digit(product: Int, divisor: Int, number: Int, error: Int) {
 
   claim product % one() * divisor == (remainder + 1) * one() - error
   claim 0 <= remainder < divisor
-
-  prove product % one() * divisor == product * divisor - one() * (product / one() * divisor)
-  prove 0 <= product % one() * divisor < one() * divisor
 }

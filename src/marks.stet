@@ -16,10 +16,6 @@ pub fn list<P: Pattern>(size: Place, pattern: P) -> List<u32> {
     list_piece(pattern, piece, min(piece_words, word_count - piece * piece_words))
   })
 
-  prove every piece, part in found {
-    lists(part, pattern, piece * piece_bits, min((piece + 1) * piece_bits, 64 * word_count))
-  }
-
   var bounds: List<Int> = [0]
   spec var joined: [u32] = []
   for at, part in found {
@@ -32,7 +28,6 @@ pub fn list<P: Pattern>(size: Place, pattern: P) -> List<u32> {
         and every i in 0..found[done].size { found[done][i] == joined[bounds[done] + i] }
     }
 
-    proof join(joined, part, pattern, at * piece_bits, min((at + 1) * piece_bits, 64 * word_count))
     spec joined = joined + part
     bounds.push(bounds[at] + part.size)
   }
@@ -45,7 +40,6 @@ pub fn list<P: Pattern>(size: Place, pattern: P) -> List<u32> {
   })
 
   places[places.size - 1] = u32(size)
-  prove places[..places.size - 1] == joined
   places
 }
 
@@ -64,7 +58,6 @@ simd fn list_set_bits(words: [u64], first: Place) -> List<u32> {
   var places = List.filled(words.sum(word => word.count_ones()), u32(0)), next: Size = 0
   for at, word in words {
     invariant next == words[..at].sum(each => each.count_ones()), next <= places.size
-    invariant lists_bits(places[..next], words, first, 64 * at)
 
     var left = word
     spec var done = 0
@@ -121,14 +114,6 @@ pub spec fn first_after(places: [u32], last: Int, place: Int) -> Int {
   claim 0 <= result <= last, place < places[result], result == 0 or places[result - 1] <= place
 
   if last > 0 and place < places[last - 1] { first_after(places, last - 1, place) } else { last }
-}
-
-proof fn join<P: Pattern>(early: [u32], late: [u32], pattern: P, middle: Int, end: Int) {
-  require 0 <= middle <= end, lists(early, pattern, 0, middle), lists(late, pattern, middle, end)
-  claim lists(early + late, pattern, 0, end)
-
-  prove every i in 0..early.size { (early + late)[i] == early[i] }
-  prove every i in 0..late.size { (early + late)[early.size + i] == late[i] }
 }
 
 pub proof fn clears_one_bit(word: u64) {

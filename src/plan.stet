@@ -6,9 +6,7 @@ import ./blocks { Block, is_match }
 import ./copying { has_copies, is_written }
 import ./edges { Shared, shared_blocks }
 import ./geometry { Offset, Shape }
-import ./indexing {
-  cell_at, cell_leads_back, index_leads_back, index_of, mirrors, places_by_rank, volume,
-}
+import ./indexing { cell_at, cell_leads_back, mirrors, places_by_rank, volume }
 import ./meaning { Point, are_joined, in_run, pairs, places, point_of, stay_below }
 import ./runs { Run }
 import ./sizes { WrongSize, check_size }
@@ -67,9 +65,7 @@ pub proof fn bits_move_cells(
       pairs(copies, from, to) == is_match(before, after, Offset {}, from, to)
     }
   } by {
-    unfold moves_bits(copies, olds, news, volume(shape))
     shared = Shared { olds, news, targets: news, step: 0 }
-    prove pairs(copies, from, to) == any place in 0..volume(shape) { shared.leads(place, from, to) }
     prove every place in 0..volume(shape) {
       not shared.leads(place, from, to) or is_match(before, after, Offset {}, from, to)
     } by {
@@ -86,10 +82,8 @@ pub proof fn bits_move_cells(
       }
     } by {
       point = Point { x: run.x + (from - run.position), y: run.y, z: run.z }
-      index_leads_back(shape, point)
       places_by_rank(shape, olds, before, old_size, point)
       places_by_rank(shape, news, after, new_size, point)
-      prove shared.leads(index_of(shape, point), from, to)
     }
   }
 }

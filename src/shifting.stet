@@ -78,10 +78,6 @@ pub inline fn Wrap.first_edge(self) -> Int {
 
   if @step == 0 { return Int.max_value() }
   edge = -@first.floor_mod(@period) - max(@step, 0)
-  proof {
-    period_starts(@first, @period, @step)
-    wraps_after_edge(@first + edge, @period, @step)
-  }
 
   if edge + @step.abs() > 0 { edge } else { edge + @period }
 }
@@ -95,7 +91,6 @@ pub inline fn Wrap.clear(self, edit words: [u64]) {
   end = 64 * words.size
   var edge = @first_edge()
   while edge < end {
-    invariant edge >= end or is_wrap_edge(@first + edge, @period, @step)
     invariant every place in 0..end {
       bit(words, place)
         == (bit(old words, place) and not (place < edge and wraps(@first + place, @period, @step)))
@@ -152,13 +147,6 @@ proof fn funnel_has_bits(low: u64, high: u64, shift: Shift, lane: Int) {
 pub proof fn wraps_by_remainder(count: Int, remainder: Int, period: Int, step: Int) {
   require 0 <= remainder < period
   claim wraps(count * period + remainder, period, step) == not 0 <= remainder + step < period
-
-  prove (count * period + remainder).floor_mod(period) == remainder
-}
-
-proof fn period_starts(first: Int, period: Int, step: Int) {
-  require period > 0
-  claim is_wrap_edge(first - first.floor_mod(period) - max(step, 0), period, step)
 }
 
 proof fn wraps_after_edge(edge: Int, period: Int, step: Int) {
@@ -166,14 +154,5 @@ proof fn wraps_after_edge(edge: Int, period: Int, step: Int) {
   claim is_wrap_edge(edge + period, period, step)
   claim every place in edge..edge + period {
     wraps(place, period, step) == (place < edge + max(step, -step))
-  } by {
-    start = edge + max(step, 0)
-    count = start.floor_div(period)
-    prove start == count * period
-    if place < start {
-      wraps_by_remainder(count - 1, place - start + period, period, step)
-    } else {
-      wraps_by_remainder(count, place - start, period, step)
-    }
   }
 }

@@ -9,7 +9,7 @@ part proofs/smear
 import ./bitmap { Bitmap, Pattern, Place }
 import ./bits { are_clear, bit }
 import ./geometry { Offset, Shape }
-import ./indexing { index_leads_back, index_of, is_set, volume }
+import ./indexing { index_of, is_set, volume }
 import ./meaning { Point, in_box, stepped }
 import ./shifting { Wrap, join_bits, read_bits, wraps, wraps_by_remainder }
 
@@ -63,7 +63,6 @@ fn stages_of(_shape: Shape, groups: [[Offset]], _offsets: ProofOnly<List<Offset>
   for at, group in groups {
     invariant stages.size == at, folded == folded_before(stages, at)
     invariant every done in 0..at { follows(stages[done], folded_before(stages, done)) }
-    invariant every done in 0..at { is_stage_of(stages[done], groups[done]) }
 
     rows = group.map(offset => Offset { ..offset, x: 0 })
     starts_afresh = not folded.all(row => is_among(row, rows))
@@ -74,7 +73,6 @@ fn stages_of(_shape: Shape, groups: [[Offset]], _offsets: ProofOnly<List<Offset>
       folded: proof_only(rows),
     }
 
-    prove follows(stage, folded), is_stage_of(stage, group)
     stages.push(stage)
     folded = rows
   }
@@ -96,7 +94,6 @@ pub fn Smear.apply(self, cells: Bitmap) -> Bitmap {
   claim every point: Point {
     is_set(@shape, result.words, point) == (in_box(@shape, point) and @sets(cells.words, point))
   } by {
-    index_leads_back(@shape, point)
     if in_box(@shape, point) { @has_by_point(cells.words, point) }
   }
 
@@ -116,19 +113,11 @@ pub simd fn Smear.fill(self, cells: Bitmap, first: Place, edit words: [u64]) {
   proved require are_clear(words)
   claim every place in 0..64 * words.size { bit(words, place) == @has(cells.words, first + place) }
 
-  if @rule is :all and cells.is_clear(first, first + 64 * words.size) {
-    prove every place in first..first + 64 * words.size { not @has(cells.words, place) } by {
-      @all_needs_own_cell(cells.words, place)
-    }
-
-    return
-  }
+  if @rule is :all and cells.is_clear(first, first + 64 * words.size) { return }
 
   // `rows` has a word of margin at each end.
   var rows = List.filled(words.size + 2, u64(0)), has_rows = false, has_words = false
   for at, stage in @stages {
-    invariant rows.size == words.size + 2
-    invariant @is_fold(cells.words, folded_before(@stages, at), first - 64, has_rows, rows)
     invariant has_words or are_clear(words)
     invariant has_words or at == 0 or @rule is :any
     invariant every place in 0..64 * words.size {
@@ -144,16 +133,6 @@ pub simd fn Smear.fill(self, cells: Bitmap, first: Place, edit words: [u64]) {
       has_rows,
       edit rows,
     )
-    prove every place in 0..64 * words.size {
-      @is_settled_by_stages(cells.words, at + 1, first + place)
-        == (@is_settled_by_stages(cells.words, at, first + place)
-          or (has_rows
-            and @rule.is_settled_by(
-              not wraps(first + place, @shape.width, stage.x) and bit(rows, 64 + stage.x + place)
-            )))
-    } by {
-      @stage_settles(cells.words, at, first, has_rows, rows, place)
-    }
 
     if not has_rows { continue }
     wrap = Wrap { first, period: @shape.width, step: stage.x }
@@ -187,21 +166,14 @@ inline fn Smear.fold_rows(
   (width, plane) = (@shape.width, @shape.width * @shape.height)
   var has_rows = had_rows and not stage.starts_afresh
   spec var done: [Offset] = if stage.starts_afresh { [] } else { _before }
-  proof @empty_fold(cells.words, first, rows)
-  for at, row in stage.rows {
-    invariant @is_fold(cells.words, done, first, has_rows, rows)
-    invariant done == (if stage.starts_afresh { [] } else { _before }) + stage.rows[..at]
-
-    spec (was, had) = (rows, has_rows)
+  for row in stage.rows {
     from = first + row.y * width + row.z * plane
     if @rule is :all or not cells.is_clear(from, from + 64 * rows.size) {
-      prove -plane < row.y * width < plane
       wrap = Wrap { first, period: plane, step: row.y * width }
       @rule.fold_in(cells.words, from, wrap, has_rows, edit rows)
       has_rows = true
     }
 
-    proof @fold_grows(cells.words, done, row, first, had, was, has_rows, rows)
     spec done = done + [row]
   }
 

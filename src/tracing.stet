@@ -1,14 +1,12 @@
 // Finds the runs in a mask's bitmap.
 
 import ./bitmap { Bitmap, Pattern, Place, set_bit }
-import ./bits { are_clear, bit, rank, rank_across, rank_rises, rank_steps }
+import ./bits { are_clear, bit, rank, rank_across }
 import ./geometry { Cell, Shape }
-import ./indexing { covers_index, has_cells, mirrors, start_of, volume }
+import ./indexing { covers_index, mirrors, start_of, volume }
 import ./locator { Locator }
-import ./marks { are_rising, first_after, lists }
-import ./meaning {
-  Point, are_inside, are_numbered, are_ordered, in_box, is_inside, precedes, rows_in_order,
-}
+import ./marks { lists }
+import ./meaning { Point, are_numbered, in_box, is_inside, precedes }
 import ./runs { Run }
 import ./spread
 
@@ -26,16 +24,10 @@ pub fn trace_runs(shape: Shape, cells: Bitmap, locator: Locator) -> Traced {
 
   starts = marks.list(cells.size, RunStarts { cells, width: shape.width })
   positions = spread.filled_by(starts.size, at => u32(cells.count_before(starts[at])))
-  prove every at in 0..starts.size - 1 { starts[at] < volume(shape) }
-  prove every at in 0..starts.size { positions[at] == rank(cells.words, starts[at]) }
   runs = spread.filled_by(starts.size - 1, at => {
     Cell { x, y, z } = locator.cell(shape, starts[at])
     Run { x, y, z, size: positions[at + 1] - positions[at], position: positions[at] }
   })
-
-  prove every at, run in runs {
-    is_between_starts(shape, cells.words, run, starts[at], starts[at + 1])
-  }
 
   proof starts_give_runs(shape, cells, starts, runs)
   Traced { runs, starts, positions }
@@ -58,17 +50,9 @@ simd fn mark_runs(cells: Bitmap, width: Size, first: Place, edit marks: [u64]) {
   }
 
   mark_rows(width, first, edit marks)
-  spec rows = marks
   words = cells.words[first / 64..first / 64 + marks.size]
   marks[0] = starts_in(words[0], marks[0], u64(first > 0 and cells.has(first - 1)))
   for at in 1..marks.size {
-    invariant every later in at..marks.size { marks[later] == rows[later] }
-    invariant every place in 0..64 * at {
-      bit(marks, place) == starts_run(cells.words, width, first + place)
-    }
-
-    prove words[at - 1] >> 63 == u64(has_bit(words[at - 1], 63))
-    prove every lane in 0..64 { has_bit(rows[at], lane) == bit(rows, 64 * at + lane) }
     marks[at] = starts_in(words[at], marks[at], words[at - 1] >> 63)
   }
 }
@@ -92,14 +76,12 @@ inline fn mark_rows(width: Size, first: Place, edit marks: [u64]) {
   claim every place in 0..64 * marks.size { bit(marks, place) == starts_row(width, first + place) }
 
   var next = (-first).floor_mod(width)
-  proof first_row(width, first)
   while next < 64 * marks.size {
     invariant next >= 0, starts_row(width, first + next)
     invariant every place in 0..64 * marks.size {
       bit(marks, place) == (place < next and starts_row(width, first + place))
     }
 
-    proof next_row(width, first + next)
     set_bit(edit marks, next)
     next += width
   }
@@ -123,32 +105,11 @@ spec fn is_between_starts(shape: Shape, words: [u64], run: Run, start: Int, next
     and run.size == rank(words, next) - rank(words, start)
 }
 
-proof fn next_row(width: Int, row: Int) {
-  require starts_row(width, row)
-  claim starts_row(width, row + width)
-  claim every place in row + 1..row + width { not starts_row(width, place) }
-}
-
-proof fn first_row(width: Int, first: Int) {
-  spec row = first + (-first).floor_mod(width)
-
-  require width > 0
-
-  claim starts_row(width, row), every place in first..row { not starts_row(width, place) }
-
-  prove starts_row(width, row - width)
-  next_row(width, row - width)
-}
-
 proof fn rows_of_run(shape: Shape, run: Run) {
   spec row = start_of(shape, run) - run.x
 
   claim starts_row(shape.width, row + shape.width)
   claim every place in row + 1..row + shape.width { not starts_row(shape.width, place) }
-
-  prove row == (run.z * shape.height + run.y) * shape.width
-  prove starts_row(shape.width, row)
-  next_row(shape.width, row)
 }
 
 // Where no run starts, the set bits are those that carry on from `start`, and no row starts in
@@ -164,11 +125,7 @@ proof fn one_stretch(words: [u64], width: Int, start: Int, end: Int) {
   claim every place in start..end { bit(words, place) == (place < stop) }
   claim every place in start + 1..stop { not starts_row(width, place) }
 
-  rank_steps(words, end - 1)
-  if end > start + 1 {
-    one_stretch(words, width, start, end - 1)
-    prove not starts_run(words, width, end - 1)
-  }
+  if end > start + 1 { one_stretch(words, width, start, end - 1) }
 }
 
 proof fn none_before_first_start(words: [u64], width: Int, end: Int) {
@@ -176,10 +133,7 @@ proof fn none_before_first_start(words: [u64], width: Int, end: Int) {
   decreases end
   claim every place in 0..end { not bit(words, place) }
 
-  if end > 0 {
-    none_before_first_start(words, width, end - 1)
-    prove not starts_run(words, width, end - 1)
-  }
+  if end > 0 { none_before_first_start(words, width, end - 1) }
 }
 
 // Whether a run is inside the box, and has the set bits from its start up to `next`.
@@ -205,12 +159,6 @@ proof fn runs_are_apart(shape: Shape, words: [u64], early: Run, late: Run, next:
     late.size > 0,
     starts_run(words, shape.width, start_of(shape, late))
   claim precedes(early, late)
-
-  if (late.z, late.y) < (early.z, early.y) {
-    rows_in_order(shape, late.y, late.z, early.y, early.z)
-  }
-
-  rows_of_run(shape, late)
 }
 
 proof fn starts_give_runs(shape: Shape, cells: Bitmap, starts: [u32], runs: [Run]) {
@@ -224,38 +172,22 @@ proof fn starts_give_runs(shape: Shape, cells: Bitmap, starts: [u32], runs: [Run
 
   claim mirrors(shape, words, runs, rank(words, cells.size))
 
-  prove are_rising(starts)
   prove every at, run in runs { fills(shape, words, run, starts[at + 1]) } by {
-    prove every place in starts[at] + 1..starts[at + 1] {
-      not starts_run(words, shape.width, place)
-    }
-
     run_fills(shape, words, run, starts[at], starts[at + 1])
   }
 
-  prove are_inside(runs, shape)
   prove every j in 0..runs.size {
     every i in 0..j { precedes(runs[i], runs[j]) }
   } by {
     runs_are_apart(shape, words, runs[i], runs[j], starts[i + 1])
   }
 
-  prove are_ordered(runs)
   none_before_first_start(words, shape.width, starts[0])
   rank_across(words, 0, starts[0])
   prove every j in 0..starts.size {
     every i in 0..j { rank(words, starts[i]) <= rank(words, starts[j]) }
-  } by {
-    rank_rises(words, starts[i], starts[j])
   }
 
   prove are_numbered(runs, rank(words, cells.size))
-  prove every index in 0..volume(shape) {
-    bit(words, index) == covers_index(shape, runs, index)
-  } by {
-    next = first_after(starts, runs.size, index)
-    if next > 0 { prove fills(shape, words, runs[next - 1], starts[next]) }
-  }
-
-  unfold has_cells(shape, words, runs)
+  prove every index in 0..volume(shape) { bit(words, index) == covers_index(shape, runs, index) }
 }

@@ -52,10 +52,7 @@ proof fn clear_by_point(
   }
 
   if is_clear(active, point, offset) {
-    prove every step in clear.offsets { is_set(shape, cells.words, stepped(point, step)) } by {
-      prove clear.offsets.has(step)
-      covers_by_bit(shape, cells.words, active, stepped(point, step))
-    }
+    prove every step in clear.offsets { is_set(shape, cells.words, stepped(point, step)) }
   }
 }
 
@@ -79,12 +76,8 @@ proof fn link_by_point(
   claim if clear.has(cells.words, place) { bit(cells.words, place) and bit(cells.words, far) }
 
   clear_by_point(shape, cells, active, offset, clear, point)
-  prove index_of(shape, stepped(point, offset)) == far
   covers_by_bit(shape, cells.words, active, point)
   places_by_rank(shape, cells.words, active, rank(cells.words, cells.size), stepped(point, offset))
-  if is_clear(active, point, offset) {
-    prove covers(active, point), covers(active, stepped(point, offset))
-  }
 }
 
 // Whether both ends of each link are set.
@@ -110,10 +103,7 @@ proof fn links_join_active_cells(
       or (bit(cells.words, place) and bit(cells.words, place + step_of(shape, offset)))
   } by {
     if place < cells.size {
-      cell_leads_back(shape, place)
       link_by_point(shape, cells, active, offset, clear, point_of(cell_at(shape, place)), 0)
-    } else {
-      clear.all_needs_own_cell(cells.words, place)
     }
   }
 }
@@ -148,7 +138,6 @@ proof fn blocks_are_links(
   } by {
     own = index_of(shape, point)
     places_by_rank(shape, cells.words, active, rank(cells.words, cells.size), point)
-    prove in_box(shape, point) and bit(cells.words, own) and from == rank(cells.words, own)
     link_by_point(shape, cells, active, offset, clear, point, to)
     prove every place in 0..cells.size { place == own or not shared.leads(place, from, to) } by {
       rank_rises(cells.words, min(place, own), max(place, own))
@@ -202,7 +191,6 @@ proof fn word_is_valid(word: Word, cells: Bitmap, clear: Smear, step: Int, start
 
   unfold is_word_at(word, cells, clear, step, start)
   ones_of_word(word.active)
-  ones_of_word(word.reached)
   ones_are_ranks(word.active, cells.words, start, 64)
   ones_are_ranks(word.reached, cells.words, start + step, 64)
   rank_is_at_most_count(cells, start + step + 64)
@@ -234,7 +222,6 @@ proof fn word_adds_neighbors(
 
   claim has_neighbors(targets, cells.words, clear, step, first, start + 64)
 
-  unfold is_word_at(word, cells, clear, step, start)
   rank_rises(cells.words, start, start + 64)
   prove every place in start..start + 64 {
     at = rank(cells.words, place) - rank(cells.words, first)
@@ -283,12 +270,9 @@ proof fn neighbors_are_links(
   } by {
     own = index_of(shape, point)
     places_by_rank(shape, cells.words, active, rank(cells.words, cells.size), point)
-    prove in_box(shape, point) and bit(cells.words, own) and from == rank(cells.words, own)
-    prove targets[from] == neighbor_at(cells.words, clear, step, own)
     link_by_point(shape, cells, active, offset, clear, point, to)
 
     // No position is as large as `no_neighbor`.
     rank_steps(cells.words, own + step)
-    rank_is_at_most_count(cells, own + step + 1)
   }
 }

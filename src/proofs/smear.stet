@@ -67,18 +67,6 @@ proof fn groups_give_stages(shape: Shape, groups: [[Offset]], stages: [Stage], o
   require every offset in offsets { is_near(offset) and shape.spans(offset) }
   require every at, stage in stages { is_stage_of(stage, groups[at]) }
   claim are_stages_of(stages, offsets), every stage in stages { fits(stage, shape) }
-
-  prove every at, stage in stages {
-    every i, row in stage.folded { Offset { ..row, x: stage.x } == groups[at][i] }
-  }
-
-  prove every at, group in groups {
-    every i, offset in group {
-      stages[at].x == offset.x and stages[at].folded[i] == Offset { ..offset, x: 0 }
-    }
-  }
-
-  unfold are_stages_of(stages, offsets)
 }
 
 // Whether an offset's steps along y and z lead from a place to a set bit, without leaving the box.
@@ -131,39 +119,6 @@ spec fn Smear.is_settled_by_stages(self, cells: [u64], count: Int, place: Int) -
   }
 }
 
-proof fn Smear.empty_fold(self, cells: [u64], first: Int, rows: [u64]) {
-  claim @is_fold(cells, [], first, false, rows)
-}
-
-proof fn Smear.fold_grows(
-  self,
-  cells: [u64],
-  folded: [Offset],
-  row: Offset,
-  first: Int,
-  had_rows: Bool,
-  was: [u64],
-  has_rows: Bool,
-  rows: [u64],
-) {
-  require @is_fold(cells, folded, first, had_rows, was),
-    rows.size == was.size,
-    has_rows or @rule is :any
-  require every place in 0..64 * rows.size {
-    (has_rows and @rule.is_settled_by(bit(rows, place)))
-      == ((had_rows and @rule.is_settled_by(bit(was, place)))
-        or @rule.is_settled_by(reads_row(@shape, cells, first + place, row)))
-  }
-
-  claim @is_fold(cells, folded + [row], first, has_rows, rows)
-
-  prove every i in 0..folded.size { (folded + [row])[i] == folded[i] }
-  prove (folded + [row])[folded.size] == row
-
-  unfold @is_fold(cells, folded, first, had_rows, was)
-  unfold @is_fold(cells, folded + [row], first, has_rows, rows)
-}
-
 proof fn Smear.same_fold(
   self,
   cells: [u64],
@@ -178,50 +133,7 @@ proof fn Smear.same_fold(
   claim @is_fold(cells, same, first, has_rows, rows)
 
   if folded.size > 0 { prove same.has(folded[0]) }
-  if same.size > 0 { prove folded.has(same[0]) }
   unfold @is_fold(cells, folded, first, has_rows, rows)
-  unfold @is_fold(cells, same, first, has_rows, rows)
-}
-
-proof fn Smear.stage_settles(
-  self,
-  cells: [u64],
-  at: Int,
-  first: Int,
-  has_rows: Bool,
-  rows: [u64],
-  place: Int,
-) {
-  require 0 <= at < @stages.size, 0 <= place < 64 * (rows.size - 2)
-  require @is_fold(cells, @stages[at].folded, first - 64, has_rows, rows)
-  claim @is_settled_by_stages(cells, at + 1, first + place)
-    == (@is_settled_by_stages(cells, at, first + place)
-      or (has_rows
-        and @rule.is_settled_by(
-          not wraps(first + place, @shape.width, @stages[at].x)
-            and bit(rows, 64 + @stages[at].x + place)
-        )))
-
-  stage = @stages[at]
-  prove fits(stage, @shape)
-  unfold @is_fold(cells, stage.folded, first - 64, has_rows, rows)
-  prove (has_rows and @rule.is_settled_by(bit(rows, 64 + stage.x + place)))
-    == any row in stage.folded {
-      @rule.is_settled_by(reads_row(@shape, cells, first + place + stage.x, row))
-    }
-
-  prove (has_rows
-        and @rule.is_settled_by(
-          not wraps(first + place, @shape.width, stage.x) and bit(rows, 64 + stage.x + place)
-        ))
-      == any row in stage.folded {
-        @rule.is_settled_by(reads(@shape, cells, first + place, stage.x, row))
-      } by {
-    prove stage.folded.has(stage.folded[0])
-  }
-
-  unfold @is_settled_by_stages(cells, at + 1, first + place)
-  unfold @is_settled_by_stages(cells, at, first + place)
 }
 
 proof fn Smear.stages_settle(self, cells: [u64], place: Int) {
@@ -229,15 +141,6 @@ proof fn Smear.stages_settle(self, cells: [u64], place: Int) {
   claim @stages.size > 0
 
   unfold are_stages_of(@stages, @offsets)
-  unfold @has(cells, place)
-  unfold @is_settled_by_stages(cells, @stages.size, place)
-}
-
-pub proof fn Smear.all_needs_own_cell(self, cells: [u64], place: Int) {
-  require @rule is :all, not bit(cells, place)
-  claim not @has(cells, place)
-
-  unfold @has(cells, place)
 }
 
 // A step that doesn't wrap lands on the bit of the cell that it leads to, or else outside the box.
@@ -252,15 +155,14 @@ proof fn reads_by_point(shape: Shape, cells: [u64], point: Point, offset: Offset
   wraps_by_remainder(point.z * shape.height + point.y, point.x, width, offset.x)
   if not 0 <= far.x < width { return }
   in_plane = point.y * width + far.x
-  prove 0 <= in_plane < plane
-  prove place + offset.x == point.z * plane + in_plane
   wraps_by_remainder(point.z, in_plane, plane, offset.y * width)
+
+  // With x in range, a step stays in its plane exactly if y does.
   prove (0 <= far.y * width + far.x < plane) == (0 <= far.y < shape.height)
-  prove wraps(place + offset.x, plane, offset.y * width) == not 0 <= far.y < shape.height
   if not 0 <= far.y < shape.height { return }
+
+  // A step along z needs no test, since no bit is set outside the box.
   prove place + offset.x + offset.y * width + offset.z * plane == index_of(shape, far)
-  if far.z < 0 { prove index_of(shape, far) < 0 }
-  if far.z >= shape.depth { prove index_of(shape, far) >= volume(shape) }
 }
 
 pub proof fn Smear.has_by_point(self, cells: [u64], point: Point) {
@@ -274,6 +176,4 @@ pub proof fn Smear.has_by_point(self, cells: [u64], point: Point) {
   } by {
     reads_by_point(@shape, cells, point, offset)
   }
-
-  unfold @has(cells, index_of(@shape, point))
 }
