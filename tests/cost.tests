@@ -1,8 +1,34 @@
 // Checks that a call's work and memory stay in proportion to what it's given and what it returns.
+//
+// Each pass over some runs makes a new list of them, so the bytes that a call asks for measure its
+// work too, and do so alike on every machine.
 
 import maskgrid { Block, Layout, Offset, Shape }
+import sim
+
+// A run takes 40 bytes, and a list that grows by doubling asks for up to four times its size.
+const bytes_per_run = 160
+
+// The number of passes that it takes to halve a count down to nothing.
+fn halvings(count: Int) -> Int { u64(count.abs()).bit_width() }
 
 test "a link across half of a long channel is found within a test's time" {
   channel = Layout.from_test(Shape(3, 80_000), _ => true)
   expect channel.links(Offset { y: 40_000 }) == [Block { from: 0, to: 120_000, size: 120_000 }]
+}
+
+type Length = Int where -500 <= it <= 500
+
+test "a link's work grows with the logarithm of its length" (length: Length, is_slanted: Bool) {
+  across = Int(is_slanted)
+  for (shape, offset) in [
+    (Shape(1000, 9, 9), Offset { x: length, y: across }),
+    (Shape(9, 1000, 2), Offset { y: length, z: across }),
+    (Shape(9, 2, 1000), Offset { z: length, x: across }),
+  ] {
+    layout = Layout.from_test(shape, _ => true)
+    limit = bytes_per_run * layout.runs.size * (halvings(length) + 4)
+    expect sim.bytes_allocated(() => { _ = layout.links(offset) }) <= limit
+    expect sim.bytes_allocated(() => { _ = layout.neighbors([offset]) }) <= limit + 4 * layout.size
+  }
 }
