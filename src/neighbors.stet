@@ -84,8 +84,8 @@ pub fn links(active: [Run], offset: Offset) -> List<Block> {
   match_positions(clear, active, offset)
 }
 
-// Keeps the cells whose whole box up to `offset` is active. The box is widened a layer at a time,
-// since a cell has a wider box if both it and the next cell have the narrower one.
+// Keeps the cells whose whole box up to `offset` is active. Each pass doubles the box along one
+// axis, since a cell has the wider box if both it and the cell just past its own have the narrower.
 fn clear_cells(active: [Run], offset: Offset) -> List<Run> {
   proved require are_ordered(active)
   claim are_ordered(result), are_parts(result, active)
@@ -116,9 +116,15 @@ fn clear_cells(active: [Run], offset: Offset) -> List<Run> {
 }
 
 fn step_toward(reached: Offset, goal: Offset) -> Offset {
-  if reached.x != goal.x { return Offset { x: goal.x.sign() } }
-  if reached.y != goal.y { return Offset { y: goal.y.sign() } }
-  Offset { z: goal.z.sign() }
+  if reached.x != goal.x { return Offset { x: stride(reached.x, goal.x) } }
+  if reached.y != goal.y { return Offset { y: stride(reached.y, goal.y) } }
+  Offset { z: stride(reached.z, goal.z) }
+}
+
+// The longest step toward `goal` that leaves no gap between a box and its moved copy.
+fn stride(reached: Int, goal: Int) -> Int {
+  side = reached.abs() + 1
+  (goal - reached).clamp(-side, side)
 }
 
 // Whether each cell is paired with the one that's `offset` away if the box between them is active,

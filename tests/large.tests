@@ -1,6 +1,7 @@
 // Compares the package with its plain version, on masks that are split among cores.
 
 import maskgrid { Cell, Layout, Offset, Shape, sides_3d }
+import random
 import ./model { Reach, box_cells, stepped }
 import ./plain {
   Grid, Scale, Streaks, expect_change, expect_layout, expect_plan, expect_table, grid_where,
@@ -133,6 +134,20 @@ data Hop { x: Int where -6 <= it <= 6, y: Reach, z: Reach }
 test "tables agree with the plain version" (streaks: Streaks, hops: List<Hop>) {
   offsets = hops.first_items(4).map(hop => Offset { x: hop.x, y: hop.y, z: hop.z })
   expect_table(streaks.grid(), sides_3d + offsets)
+}
+
+// A step that's reached by doubling several times, and then by a part of that.
+type Leap = Int where -40 <= it <= 40
+
+test "long links agree with the plain version" (leap: Leap, across: Reach, seed: u32) {
+  for (shape, offset) in [
+    (Shape(90, 3, 2), Offset { x: leap, y: across }),
+    (Shape(3, 90, 3), Offset { y: leap, z: across }),
+    (Shape(3, 2, 90), Offset { z: leap, x: across }),
+  ] {
+    var rng = random.new(seed)
+    expect_table(grid_where(shape, _ => rng.below(100) > 0), [offset])
+  }
 }
 
 test "large tables agree with the plain version" {
