@@ -3,8 +3,9 @@
 // Each pass over some runs makes a new list of them, so the bytes that a call asks for measure its
 // work too, and do so alike on every machine.
 
-import maskgrid { Block, Layout, Offset, Shape }
+import maskgrid { Block, Cell, Layout, Offset, Shape }
 import sim
+import ./model { box_cells }
 
 // A run takes 40 bytes, and a list that grows by doubling asks for up to four times its size.
 const bytes_per_run = 160
@@ -31,4 +32,12 @@ test "a link's work grows with the logarithm of its length" (length: Length, is_
     expect sim.bytes_allocated(() => { _ = layout.links(offset) }) <= limit
     expect sim.bytes_allocated(() => { _ = layout.neighbors([offset]) }) <= limit + 4 * layout.size
   }
+}
+
+test "a seed grows by a large ball within a test's time" {
+  ball = box_cells(Shape(1, 1, 1), margin: 64)
+    .filter(cell => cell.x * cell.x + cell.y * cell.y + cell.z * cell.z <= 64 * 64)
+    .map(cell => Offset { x: cell.x, y: cell.y, z: cell.z })
+  seed = Layout.from_test(Shape(129, 129, 129), cell => cell == Cell { x: 64, y: 64, z: 64 })
+  expect seed.grow(ball).layout.size == ball.size
 }
