@@ -4,6 +4,7 @@
 // work too, and do so alike on every machine.
 
 import maskgrid { Block, Cell, Layout, Offset, Shape }
+import random
 import sim
 import ./model { box_cells }
 
@@ -40,4 +41,21 @@ test "a seed grows by a large ball within a test's time" {
     .map(cell => Offset { x: cell.x, y: cell.y, z: cell.z })
   seed = Layout.from_test(Shape(129, 129, 129), cell => cell == Cell { x: 64, y: 64, z: 64 })
   expect seed.grow(ball).layout.size == ball.size
+}
+
+type Count = Int where 0 <= it <= 500
+
+test "a change's work grows little faster than its offsets" (count: Count, seed: u32) {
+  var rng = random.new(seed)
+  offsets = List.filled_by(count, _ => Offset {
+    x: rng.below(200) - 100,
+    y: rng.below(200) - 100,
+    z: rng.below(3) - 1,
+  })
+
+  // The few runs land in other places for each offset, so there are ever more to merge.
+  layout = Layout.from_test(Shape(1000, 200, 3), cell => cell.y == 100 and cell.x % 300 == 100)
+  limit = bytes_per_run * layout.runs.size * (count + 1) * (halvings(count) + 4)
+  expect sim.bytes_allocated(() => { _ = layout.grow(offsets) }) <= limit
+  expect sim.bytes_allocated(() => { _ = layout.shrink(offsets) }) <= limit
 }
