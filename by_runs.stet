@@ -57,14 +57,7 @@ fn Layout.grown_runs(self, offsets: [Offset]) -> List<Run> {
   claim are_ordered(result)
   claim every point: Point { covers(result, point) == is_grown(self, offsets, point) }
 
-  var active = copy @runs
-  for offset in offsets {
-    if @shape.spans(offset) {
-      active = sets.union(active, sets.moved(@runs, offset, @shape))
-    }
-  }
-
-  active
+  sets.union(@runs, sets.reached(@runs, offsets, @shape))
 }
 
 fn Layout.shrunk_runs(self, offsets: [Offset]) -> List<Run> {

@@ -1,4 +1,4 @@
-// Combines lists of runs, in one pass over each.
+// Combines and moves lists of runs.
 
 import ./geometry { Offset, Shape }
 import ./meaning {
@@ -141,8 +141,27 @@ spec fn ends_by(run: Run, other: Run, x: Int) -> Bool {
     or (run.z == other.z and (run.y < other.y or (run.y == other.y and run.x + run.size <= x)))
 }
 
+// Returns the cells of the box that one of the offsets leads to from a cell of the runs.
+pub fn reached(runs: [Run], offsets: [Offset], shape: Shape) -> List<Run> {
+  proved require are_ordered(runs), are_inside(runs, shape)
+  claim are_ordered(result)
+  claim every point: Point {
+    covers(result, point)
+      == (in_box(shape, point)
+        and any offset in offsets { covers(runs, stepped_back(point, offset)) })
+  }
+
+  // Adding one offset's cells at a time would pass over all the earlier ones' again for each.
+  if offsets.size > 1 {
+    half = offsets.size / 2
+    return union(reached(runs, offsets[..half], shape), reached(runs, offsets[half..], shape))
+  }
+
+  if offsets is [offset] and shape.spans(offset) { moved(runs, offset, shape) } else { [] }
+}
+
 // Moves every cell by `offset`, and drops those that leave the box.
-pub fn moved(runs: [Run], offset: Offset, shape: Shape) -> List<Run> {
+fn moved(runs: [Run], offset: Offset, shape: Shape) -> List<Run> {
   proved require are_ordered(runs)
   claim are_ordered(result), are_inside(result, shape)
   claim every point: Point {
