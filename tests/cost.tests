@@ -59,3 +59,10 @@ test "a change's work grows little faster than its offsets" (count: Count, seed:
   expect sim.bytes_allocated(() => { _ = layout.grow(offsets) }) <= limit
   expect sim.bytes_allocated(() => { _ = layout.shrink(offsets) }) <= limit
 }
+
+test "packing doesn't copy the first cell's particles for every active cell" {
+  sea = Layout.from_test(Shape(50, 50), cell => cell.x > 0)
+  var particles = List.filled(2500, List<Int>())
+  particles[0] = List.filled(2500, 1)
+  expect sim.bytes_allocated(() => { _ = sea.pack(particles) }) < 1_000_000
+}
