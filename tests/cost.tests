@@ -3,10 +3,10 @@
 // Each pass over some runs makes a new list of them, so the bytes that a call asks for measure its
 // work too, and do so alike on every machine.
 
-import maskgrid { Block, Cell, Layout, Offset, Shape }
+import maskgrid { Block, Cell, Layout, Offset, Shape, sides_3d }
 import random
 import sim
-import ./model { box_cells }
+import ./model { Box3, Speckle, box_cells, speckled }
 
 // A run takes 40 bytes, and a list that grows by doubling asks for up to four times its size.
 const bytes_per_run = 160
@@ -65,4 +65,20 @@ test "packing doesn't copy the first cell's particles for every active cell" {
   var particles = List.filled(2500, List<Int>())
   particles[0] = List.filled(2500, 1)
   expect sim.bytes_allocated(() => { _ = sea.pack(particles) }) < 1_000_000
+}
+
+test "an array's calls copy a large value a few times at most" (
+  box: Box3,
+  speckle: Speckle,
+  pick: u8,
+) {
+  layout = speckled(box, speckle).layout()
+  plan = layout.grow(sides_3d).plan
+  large_size = 100_000
+  var whole = List.filled(layout.shape.cell_count(), List<u8>())
+  whole[pick % whole.size] = List.filled(large_size, 1)
+  values = layout.pack(whole)
+  expect sim.bytes_allocated(() => { _ = layout.pack(whole) }) < 3 * large_size
+  expect sim.bytes_allocated(() => { _ = layout.unpack(values, []) }) < 3 * large_size
+  expect sim.bytes_allocated(() => { _ = plan.carry(values, []) }) < 3 * large_size
 }
