@@ -231,7 +231,9 @@ pub fn Layout.pack<T: Copy>(self, whole: [T]) -> List<T> fails WrongSize {
   }
 
   check_size(whole.size, @shape.cell_count())
-  var values = spread.filled_by(@size, _ => whole[0])
+
+  // These are all overwritten. They're different items, since any one may own a lot of memory.
+  var values = spread.filled_by(@size, position => whole[position])
   spec blocks = packing(self)
   copying.copy_blocks(
     @runs,

@@ -78,7 +78,9 @@ test "an array's calls copy a large value a few times at most" (
   var whole = List.filled(layout.shape.cell_count(), List<u8>())
   whole[pick % whole.size] = List.filled(large_size, 1)
   values = layout.pack(whole)
-  expect sim.bytes_allocated(() => { _ = layout.pack(whole) }) < 3 * large_size
-  expect sim.bytes_allocated(() => { _ = layout.unpack(values, []) }) < 3 * large_size
-  expect sim.bytes_allocated(() => { _ = plan.carry(values, []) }) < 3 * large_size
+
+  // It may be copied once to start the array, and twice where a block's last eight overlap.
+  expect sim.bytes_allocated(() => { _ = layout.pack(whole) }) < 4 * large_size
+  expect sim.bytes_allocated(() => { _ = layout.unpack(values, []) }) < 4 * large_size
+  expect sim.bytes_allocated(() => { _ = plan.carry(values, []) }) < 4 * large_size
 }
