@@ -48,6 +48,13 @@ test "carry_into leaves the new cells' own values" {
   expect carried == [7, 1, 9]
 }
 
+test "carry_into carries values that own memory" {
+  var names: List<Text> = ["left", "stale", "right"]
+  survivors: List<Text> = ["kept"]
+  drawn(".#.").plan_to(drawn("###")).carry_into(survivors, edit names)
+  expect names == ["left", "kept", "right"]
+}
+
 test "an array of the wrong size is refused, and nothing is changed" {
   plan = drawn("##.").plan_to(drawn("###"))
   off_by = each(-1, 1)
