@@ -1,5 +1,5 @@
-import maskgrid { Cell, WrongSize }
-import ./model { Box3, Speckle, box_cells, drawn, speckled }
+import maskgrid { Cell, Change, WrongSize, sides_3d }
+import ./model { Box3, Mask, Speckle, box_cells, drawn, speckled }
 
 test "arrays of different types share a layout" {
   layout = drawn("#.#/.#.")
@@ -46,4 +46,28 @@ test "the first failure to make a value reaches the caller" {
     if cell.y == 1 { fail Refused { cell } }
     0
   }) fails Refused { cell: Cell { x: 1, y: 1, z: 0 } }
+}
+
+// Takes an array through each call that moves values. That it compiles shows that none asks more
+// of their type than the others do.
+fn expect_moved<T: Copy + Equal>(mask: Mask, value_of: fn(Cell) -> T, other: T) {
+  layout = mask.layout()
+  whole = box_cells(mask.shape).map(value_of)
+  values = layout.filled_by(value_of)
+  expect layout.pack(whole) == values and layout.pack(layout.unpack(values, other)) == values
+
+  Change { layout: grown, plan } = layout.grow(sides_3d)
+  expected = grown.filled_by(cell => if layout.has(cell) { value_of(cell) } else { other })
+  expect plan.carry(values, other) == expected
+
+  var carried = grown.filled(other)
+  plan.carry_into(values, edit carried)
+  expect carried == expected
+}
+
+test "every call takes values that own or borrow memory" (box: Box3, speckle: Speckle) {
+  mask = speckled(box, speckle)
+  expect_moved<Text>(mask, cell => "{cell}", "other")
+  expect_moved<Str>(mask, cell => "123456789"[..cell.x], "other")
+  expect_moved(mask, cell => Frozen.of(cell), Frozen.of(Cell { x: -1, y: -1 }))
 }
