@@ -110,7 +110,8 @@ pub fn Plan.carry<T: Copy>(self, values: [T], fresh: T) -> List<T> fails WrongSi
 
 // Copies the surviving cells' values into an array that already fits the new layout, and leaves the
 // new cells' values as they are.
-pub fn Plan.carry_into<T: Plain>(self, values: [T], edit carried: [T]) fails WrongSize {
+pub fn Plan.carry_into<T: Copy>(self, values: [T], edit carried: [T]) fails WrongSize {
+  from values
   claim fails == (values.size != @old_size or carried.size != @new_size)
   claim if succeeds { has_copies(carried, @copies, values) }
   claim if fails { identical(carried, old carried) }
