@@ -89,15 +89,22 @@ pub fn no_link_crosses_an_inactive_cell(
     and (layout.has(crossed) or not is_crossed)
 }
 
-// Two active cells that share a side are always linked.
-pub fn cells_that_share_a_side_are_linked(layout: Layout, from: Size, to: Size) -> Bool {
-  require from < layout.size, to < layout.size
+// Two active cells that share a side are always linked, in each direction that leads between them.
+pub fn cells_that_share_a_side_are_linked(
+  layout: Layout,
+  offsets: [Offset],
+  direction: Size,
+  from: Size,
+  to: Size,
+) -> Bool {
+  require direction < offsets.size, from < layout.size, to < layout.size
   claim if layout.size < 1 << 32 { succeeds and result }
 
   (a, b) = (layout.cell(from), layout.cell(to))
   offset = Offset { x: b.x - a.x, y: b.y - a.y, z: b.z - a.z }
-  offset.x.abs() + offset.y.abs() + offset.z.abs() != 1
-    or layout.neighbors([offset]).get(from, 0) == to
+  offset != offsets[direction]
+    or offset.x.abs() + offset.y.abs() + offset.z.abs() != 1
+    or layout.neighbors(offsets).get(from, direction) == to
 }
 
 // Growing loses no cell and no value, and stays in the same box.

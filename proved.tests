@@ -1,4 +1,4 @@
-import ./maskgrid { around_3d }
+import ./maskgrid { around_3d, sides_3d }
 import ./tests/model { Box3, Speckle, box_cells, speckled }
 
 test "positions and active cells match one to one" (box: Box3, speckle: Speckle, pick: u8) {
@@ -28,7 +28,12 @@ test "tables have the right links" (box: Box3, speckle: Speckle, pick: u8, way: 
   layout = speckled(box, speckle).layout()
   if layout.size == 0 { return }
   (from, offset) = (pick % layout.size, around_3d[way % 26])
-  for to in 0..layout.size { expect cells_that_share_a_side_are_linked(layout, from, to) }
+  for direction in 0..sides_3d.size {
+    for to in 0..layout.size {
+      expect cells_that_share_a_side_are_linked(layout, sides_3d, direction, from, to)
+    }
+  }
+
   for cell in box_cells(layout.shape) {
     expect no_link_crosses_an_inactive_cell(layout, [offset], 0, from, cell)
   }
