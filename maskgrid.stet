@@ -184,6 +184,7 @@ pub inline fn Layout.cell(self, position: Int) -> Cell {
 
 // Makes a value array in which every active cell has the same value.
 pub fn Layout.filled<T: Copy>(self, value: T) -> List<T> {
+  claim never panics
   claim result.size == @size, every each in result { identical(each, value) }
 
   List.filled(@size, value)
@@ -220,6 +221,7 @@ pub fn Layout.filled_by<T, E>(self, value_of: fn(Cell) -> T fails E) -> List<T> 
 
 // Picks the active cells' values out of an array of the whole box, in the order of `Shape.index`.
 pub fn Layout.pack<T: Copy>(self, whole: [T]) -> List<T> fails WrongSize {
+  claim never panics
   claim fails == (whole.size != volume(@shape))
   claim if succeeds { result.size == @size }
   claim if succeeds {
@@ -231,6 +233,7 @@ pub fn Layout.pack<T: Copy>(self, whole: [T]) -> List<T> fails WrongSize {
   }
 
   check_size(whole.size, @shape.cell_count())
+  proof positions_fit(self, @runs.size - 1)
 
   // These are all overwritten. They're different items, since any one may own a lot of memory.
   var values = spread.filled_by(@size, position => whole[position])
@@ -249,6 +252,7 @@ pub fn Layout.pack<T: Copy>(self, whole: [T]) -> List<T> fails WrongSize {
 
 // Spreads a value array over the whole box, with `inactive` in the cells that have no value.
 pub fn Layout.unpack<T: Copy>(self, values: [T], inactive: T) -> List<T> fails WrongSize {
+  claim never panics
   claim fails == (values.size != @size)
   claim if succeeds { result.size == volume(@shape) }
   claim if succeeds {

@@ -64,6 +64,7 @@ pub simd fn column(size: Size, links: [Block]) -> List<u32> {
 // Returns the position of a cell's neighbor, or none if it has none in that direction.
 pub fn Neighbors.get(self, position: Int, direction: Int) -> Size? {
   require 0 <= direction < @columns.size, 0 <= position < @size
+  claim never panics
   claim (result is none) == (@columns[direction][position] == no_neighbor)
   claim if result is some(target) { target == @columns[direction][position] }
 

@@ -91,6 +91,7 @@ pub proof fn bits_move_cells(
 // Returns an array for the new layout, in which each surviving cell has its old value, and each new
 // cell has `fresh`.
 pub fn Plan.carry<T: Copy>(self, values: [T], fresh: T) -> List<T> fails WrongSize {
+  claim never panics
   claim fails == (values.size != @old_size)
   claim if succeeds {
     result.size == @new_size and has_copies(result, @copies, values)
@@ -112,6 +113,7 @@ pub fn Plan.carry<T: Copy>(self, values: [T], fresh: T) -> List<T> fails WrongSi
 // new cells' values as they are.
 pub fn Plan.carry_into<T: Copy>(self, values: [T], edit carried: [T]) fails WrongSize {
   from values
+  claim never panics
   claim fails == (values.size != @old_size or carried.size != @new_size)
   claim if succeeds { has_copies(carried, @copies, values) }
   claim if fails { identical(carried, old carried) }

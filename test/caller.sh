@@ -10,7 +10,7 @@ cd "$folder"
 cp "$package/package.stet" .
 mkdir src
 cat > src/main.stet <<'END'
-import local/maskgrid { Cell, Layout, Shape, plan_leads_to_cell, sides_2d }
+import local/maskgrid { Cell, Layout, Plan, Shape, plan_leads_to_cell, sides_2d }
 
 fn is_sea(shape: Shape, coast: Int, cell: Cell) -> Bool {
   claim result == (shape.has(cell) and cell.x < coast)
@@ -35,10 +35,19 @@ fn heat_after_flood(sea: Layout, heat: [F32], cell: Cell) -> F32? {
   heat_at(flood.layout, flood.plan.carry(heat, 0.0), cell)
 }
 
+fn names_after_flood(sea: Layout, plan: Plan, chart: [Text], edit names: [Text]) {
+  claim never panics
+
+  plan.carry_into(sea.pack(chart), edit names)
+}
+
 fn main() {
   (shape, cell) = (Shape(4, 3), Cell { x: 1, y: 1 })
   sea = Layout.from_test(shape, each => is_sea(shape, 2, each))
   Console.print("{heat_after_flood(sea, sea.filled(F32(10)), cell) else 0}")
+  var names = sea.filled<Text>("")
+  names_after_flood(sea, sea.plan_to(sea), sea.unpack(sea.filled<Text>("sea"), "land"), edit names)
+  Console.print("{names}")
 }
 END
 stet add "$package" local/maskgrid
