@@ -144,6 +144,7 @@ spec fn ends_by(run: Run, other: Run, x: Int) -> Bool {
 // Returns the cells of the box that one of the offsets leads to from a cell of the runs.
 pub fn reached(runs: [Run], offsets: [Offset], shape: Shape) -> List<Run> {
   proved require are_ordered(runs), are_inside(runs, shape)
+  claim terminates
   claim are_ordered(result)
   claim every point: Point {
     covers(result, point)
@@ -154,6 +155,8 @@ pub fn reached(runs: [Run], offsets: [Offset], shape: Shape) -> List<Run> {
   // Adding one offset's cells at a time would pass over all the earlier ones' again for each.
   if offsets.size > 1 {
     half = offsets.size / 2
+
+    // allow(deep-input): each level halves the list, so there are at most 57.
     return union(reached(runs, offsets[..half], shape), reached(runs, offsets[half..], shape))
   }
 
