@@ -1,5 +1,5 @@
-// Gives `from_test` boxes on each side of 2^28 cells, above which it finds runs without a bitmap.
-// They'd take too long to scan in an ordinary test.
+// Gives `from_test` boxes on each side of 2^28 cells, and `from_mask` boxes on each side of 2^32,
+// where each starts to find runs without a bitmap. They'd take too long in an ordinary test.
 
 import maskgrid { Cell, Layout, Shape }
 
@@ -29,6 +29,29 @@ fn try_box(shape: Shape, is_active: fn(Cell) -> Bool) {
   Console.print("{shape}: {layout.size} cells in {layout.runs.size} runs")
 }
 
+// Checks a layout of a few cells at each end of a mask. The rest is never written, so it takes no
+// memory.
+fn try_mask(shape: Shape) {
+  (right, bottom) = (shape.width - 1, shape.height - 1)
+  active = [
+    (0, 0),
+    (right, 0),
+    (0, 1),
+    (right, bottom - 1),
+    (right - 1, bottom),
+    (right, bottom),
+  ].map(((x, y)) => Cell { x, y })
+  var mask = List.filled(shape.cell_count(), false)
+  for cell in active { mask[shape.index(cell)] = true }
+
+  layout = Layout.from_mask(shape, mask)
+  check(layout.size == active.size and layout.runs.size == 5, "the layout has the active cells")
+  for position, cell in active {
+    check(layout.position(cell) == position, "an active cell has the next position")
+    check(layout.cell(position) == cell, "a position leads to its cell")
+  }
+}
+
 data Refused {}
 
 fn main() {
@@ -41,6 +64,10 @@ fn main() {
     // This has enough runs to be given a bitmap.
     try_box(shape, cell => (cell.x + cell.y + cell.z) % 500 < 2)
   }
+
+  // These have 2^32 - 1 cells, and 2^32 + 2^16.
+  try_mask(Shape(65_535, 65_537))
+  try_mask(Shape(65_536, 65_537))
 
   size = Layout.from_test(Shape(1025, 512, 512), cell => {
     if cell.z == 1 { fail Refused {} }
