@@ -8,6 +8,9 @@
   either, so the package has both, and both kinds of shrinking.
 - **Should a grid's edges wrap around, as a global ocean's do?** SPEC.md doesn't ask for it, so they
   don't. What lies beyond an edge counts as inactive.
+- **Should an array know its layout?** Arrays are plain lists, so one from another mask with as many
+  active cells is accepted, and its values land in the wrong cells. An array type of the package's
+  own could refuse it, but callers couldn't pass their own lists any more.
 
 ## Rules that must always hold
 1. Every active cell has exactly one packed position, and an inactive cell has none.

@@ -82,11 +82,14 @@ one.
 Any other mask is kept as runs alone, in about 70 bytes each, whatever the size of the box. A lookup
 takes constant time if the runs are spread about evenly, and logarithmic time at worst. Runs are
 also used for a plan between two boxes, a link of over 4 cells along an axis, and growing or
-shrinking by 64 cells or more along x.
+shrinking by 64 cells or more along x. There a link takes a pass over the runs for each doubling of
+its length, and growing or shrinking takes about one for each offset.
 
 Large arrays, tables and bitmaps are made on all cores, with the same answers on any number of them.
 Your own closures are still called in order, on your thread. A table takes 4 bytes for each cell and
-direction, and `links` usually far less. `carry` is quickest when `fresh` is zero.
+direction, and `links` usually far less. `carry` is quickest when `fresh` is zero. It starts with a
+copy of `fresh` in every cell, as `unpack` does with `inactive`, so avoid one that owns far more
+memory than your values do. `carry_into` needs no such value.
 
 bench/load.stet gave these best times on four cores of a busy machine, where runs differed by up to
 3x. bench/main.stet and bench/odd.stet time other masks, including tiny and nearly empty ones.
@@ -106,13 +109,14 @@ These hold for every mask, with a bitmap or without, in each call that returns. 
 calls themselves, and proved.stet puts the main ones in terms of the public calls alone.
 - `from_mask` and `from_test` give each active cell exactly one position, and an inactive cell none.
   The positions are in reading order with no gaps, and `position` and `cell` undo each other.
-- `position` and `has` never panic, and nor does `cell` on a position that's in range.
+- `position`, `has`, `filled`, `pack`, `unpack`, `carry` and `carry_into` never panic. Nor do `cell`
+  and a table's `get`, on a position and a direction that are in range.
 - A plan pairs exactly the surviving cells' positions, and no two of its copies are adjacent in both
   layouts. That's so for `plan_to`, even between two boxes, and for the plan of each change.
 - `carry` leaves each surviving cell with its old value, and each new cell with the fresh one.
   `carry_into` does the same, but leaves the new cells alone.
 - A table, and `links`, join a cell to the one at each offset exactly when the whole box between the
-  two is active.
+  two is active. `get` gives just what its column holds.
 - `grow`, `shrink`, `union`, `intersection` and `difference` give exactly the cells that they should,
   in the box of the mask that they came from.
 - `pack` and `unpack` leave each active cell with its own value, and `unpack` gives all the others
@@ -134,15 +138,16 @@ Your own proofs can rely on these. To prove what carrying leaves in a cell, cite
 - Three small tables that help to fill a neighbor table are checked entry by entry when the package
   is built, and the proof relies on that check.
 
-**Checked at run time:** indexes, sums and sizes, in every call but the three lookups. A bug there
-would be a panic, and not a wrong answer.
+**Checked at run time:** indexes, sums and sizes, in the calls that make a layout, a table, links or
+a plan, and in `filled_by`. A bug there would be a panic, and not a wrong answer.
 
-**Only tested:** that the other calls return, without a panic; the four lists of offsets; that your
-closures are called once for each cell, in order, and that their failures reach you; what a failure
-holds; and that two layouts are equal exactly when their boxes and masks are.
+**Only tested:** that those calls don't panic; that calls end, and the work and memory that they
+take; the four lists of offsets; that your closures are called once for each cell, in order, and
+that their failures reach you; what a failure holds; and that two layouts are equal exactly when
+their boxes and masks are.
 
 The tests compare the package with a plain list of cells, on random masks and on all the masks of
 some small boxes, and with a version that visits every cell, on masks that are split among cores.
 test/load.sh runs the benchmark on real threads, and checks a sample of its answers.
-test/huge_box.stet gives `from_test` boxes on each side of 2^28 cells, where it changes its method.
-No test gives `from_mask` a box of 2^32 cells or more, so only the proof covers that.
+test/huge_box.stet gives `from_test` boxes on each side of 2^28 cells, and `from_mask` boxes on each
+side of 2^32, where they change their methods.
