@@ -122,7 +122,6 @@ proof fn positions_fit(layout: Layout, at: Int) {
     layout.runs[at].position <= start_of(layout.shape, layout.runs[at])
   }
 
-  runs_fit(layout.shape, layout.runs)
   starts_rise(layout.shape, layout.runs)
   if at > 0 { positions_fit(layout, at - 1) }
 }
