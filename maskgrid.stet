@@ -33,6 +33,7 @@ import ./src/stencils
 
 pub type Cell = geometry.Cell
 pub type Offset = geometry.Offset
+pub type Axes = geometry.Axes
 pub type Shape = geometry.Shape
 pub type Run = runs.Run
 pub type Plan = plan.Plan
@@ -151,7 +152,17 @@ fn Layout.sparse(shape: Shape, take active: List<Run>) -> Layout {
   Layout { shape, size, runs: active, lookup: :sparse(found) }
 }
 
-// Returns a cell's packed position, or none if it's inactive or outside the box.
+// Returns the layout with the same cells and positions, in a box that wraps along just these axes.
+// The two can share their value arrays.
+pub fn Layout.with_wraps(self, wraps: Axes) -> Layout {
+  claim never panics
+  claim result.shape == @shape.with_wraps(wraps), result.size == @size, result.runs == @runs
+
+  Layout { ..self, shape: @shape.with_wraps(wraps) }
+}
+
+// Returns a cell's packed position, or none if it's inactive or outside the box. That's so even if
+// the box wraps, until `Shape.home` has brought the cell into it.
 pub inline fn Layout.position(self, cell: Cell) -> Size? {
   claim never panics
   claim (result is not none) == covers(@runs, point_of(cell))

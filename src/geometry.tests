@@ -31,3 +31,19 @@ test "a box needs sides of at least 1, and cells that can be numbered" {
 
 expect Shape(1 << 54, 2, 2).cell_count() == 1 << 56
 expect "{Shape(4, 3)} and {Shape(4, 3, 2)}" == "4 x 3 and 4 x 3 x 2"
+
+expect Shape(4, 3).wraps == Axes {} and Shape(4, 3, wraps: Axes { y: true }).wraps.y
+expect Shape(4, 3) != Shape(4, 3, wraps: Axes { z: true })
+
+test "a box shows the axes that it wraps along" {
+  expect "{Shape(4, 3, wraps: Axes { y: true })}" == "4 x 3 (wrapping along y)"
+  expect "{Shape(4, 3, 2, Axes { x: true, z: true })}" == "4 x 3 x 2 (wrapping along x and z)"
+  expect "{Shape(4, 3, 2, Axes { x: true, y: true, z: true })}"
+    == "4 x 3 x 2 (wrapping along x, y and z)"
+}
+
+test "the furthest coordinates are brought home" {
+  far = Cell { x: Int.min_value(), y: Int.max_value(), z: -1 }
+  expect Shape(3, 5, 7, Axes { x: true, y: true, z: true }).home(far) == Cell { x: 1, y: 2, z: 6 }
+  expect Shape(3, 5, 7, Axes { x: true, y: true }).home(far) is none
+}

@@ -70,6 +70,27 @@ pub spec fn in_box(shape: Shape, point: Point) -> Bool {
   0 <= point.x < shape.width and 0 <= point.y < shape.height and 0 <= point.z < shape.depth
 }
 
+// The point that this one stands for. It's outside the box only along axes that don't wrap.
+pub spec fn home_of(shape: Shape, point: Point) -> Point {
+  Point {
+    x: if shape.wraps.x { modulo(point.x, shape.width) } else { point.x },
+    y: if shape.wraps.y { modulo(point.y, shape.height) } else { point.y },
+    z: if shape.wraps.z { modulo(point.z, shape.depth) } else { point.z },
+  }
+}
+
+// Most proofs only need its claims, which spare them a division.
+pub spec fn modulo(value: Int, side: Int) -> Int {
+  opaque
+
+  claim if side > 0 { 0 <= result < side }
+  claim if -side <= value < 0 { result == value + side }
+  claim if 0 <= value < side { result == value }
+  claim if side <= value < 2 * side { result == value - side }
+
+  if side > 0 { value.floor_mod(side) } else { value }
+}
+
 // Whether the positions start at 0 and go up to `size`, in the runs' order and with no gaps.
 pub spec fn are_numbered(runs: [Run], size: Int) -> Bool {
   (if runs.size == 0 {

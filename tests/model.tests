@@ -1,6 +1,6 @@
 // A slow and obvious version of the package, written from SPEC.md, and masks to try it on.
 
-import maskgrid { Block, Cell, Change, Layout, Offset, Plan, Shape }
+import maskgrid { Axes, Block, Cell, Change, Layout, Offset, Plan, Shape }
 import random
 
 // A mask is just a list of its active cells, and a cell's position is its place in that list.
@@ -30,6 +30,10 @@ pub fn Mask.layout(self) -> Layout {
 pub fn drawn(picture: Str) -> Layout {
   rows = picture.split('/').list()
   Layout.from_test(Shape(rows[0].size, rows.size), cell => rows[cell.y][cell.x] == '#')
+}
+
+pub fn Mask.with_wraps(self, wraps: Axes) -> Mask {
+  Mask { ..self, shape: Shape(@shape.width, @shape.height, @shape.depth, wraps) }
 }
 
 // What a test generates in place of a mask, so that empty, sparse, dense and full ones all come up.
