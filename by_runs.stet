@@ -66,7 +66,8 @@ fn Layout.shrunk_runs(self, offsets: [Offset]) -> List<Run> {
 
   var active = copy @runs
   for offset in offsets {
-    active = if @shape.spans(offset) { sets.intersection(active, @runs, offset) } else { [] }
+    step = seams.shortest(@shape, offset)
+    active = if @shape.spans(step) { sets.leading_to(active, @runs, step, @shape) } else { [] }
   }
 
   active

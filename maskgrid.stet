@@ -17,13 +17,14 @@ import ./src/indexing {
   start_of, starts_rise, volume,
 }
 import ./src/meaning {
-  Point, are_inside, are_joined, are_ordered, covers, in_box, index_in, inside_by_cells, pairs,
-  places, point_of, stay_below, stepped, stepped_back,
+  Point, are_inside, are_joined, are_ordered, covers, home_of, in_box, index_in, inside_by_cells,
+  pairs, places, point_of, stay_below, stepped, stepped_back,
 }
 import ./src/neighbors { is_column_of }
 import ./src/painting
 import ./src/plan { bits_move_cells, moves_bits }
 import ./src/runs
+import ./src/seams
 import ./src/sets
 import ./src/sizes { check_size }
 import ./src/smear { Smear }
@@ -403,7 +404,8 @@ pub fn Layout.difference(self, other: Layout) -> Change fails DifferentShapes {
   @combine(other, :difference)
 }
 
-// Adds each cell of the box that one of the offsets leads to from an active cell.
+// Adds each cell of the box that one of the offsets leads to from an active cell, across a seam or
+// not.
 pub fn Layout.grow(self, offsets: [Offset]) -> Change {
   claim result.layout.shape == @shape
   claim is_plan(result.plan, self, result.layout)
@@ -411,7 +413,7 @@ pub fn Layout.grow(self, offsets: [Offset]) -> Change {
     covers(result.layout.runs, point) == is_grown(self, offsets, point)
   }
 
-  if @lookup is :dense(found) and offsets.all(smear.is_near) {
+  if @lookup is :dense(found) and @shape.wraps == Axes {} and offsets.all(smear.is_near) {
     growth = Smear(@shape, :any, steps_back(@shape, offsets))
     proof grows_by_bits(self, found.cells, offsets, growth)
     return @change_by_bits(found.cells, growth.apply(found.cells))
@@ -437,7 +439,7 @@ fn steps_back(shape: Shape, offsets: [Offset]) -> List<Offset> {
 }
 
 // Keeps only the cells from which every offset leads to an active cell. There are none outside the
-// box, so a mask shrinks from the box's edges too.
+// box, so a mask also shrinks from those edges that don't wrap.
 pub fn Layout.shrink(self, offsets: [Offset]) -> Change {
   claim result.layout.shape == @shape
   claim is_plan(result.plan, self, result.layout)
@@ -446,6 +448,7 @@ pub fn Layout.shrink(self, offsets: [Offset]) -> Change {
   }
 
   if @lookup is :dense(found)
+      and @shape.wraps == Axes {}
       and offsets.all(offset => smear.is_near(offset) and @shape.spans(offset)) {
     shrinkage = Smear(@shape, :all, offsets.list() + [Offset {}])
     proof shrinks_by_bits(self, found.cells, offsets, shrinkage)
@@ -552,11 +555,13 @@ pub spec fn has_links(column: [u32], layout: Layout, offset: Offset) -> Bool {
 
 spec fn is_grown(layout: Layout, offsets: [Offset], point: Point) -> Bool {
   covers(layout.runs, point)
-    or (in_box(layout.shape, point)
-      and any offset in offsets { covers(layout.runs, stepped_back(point, offset)) })
+    or (in_box(layout.shape, point) and any offset in offsets {
+      covers(layout.runs, home_of(layout.shape, stepped_back(point, offset)))
+    })
 }
 
 spec fn is_left(layout: Layout, offsets: [Offset], point: Point) -> Bool {
-  covers(layout.runs, point)
-    and every offset in offsets { covers(layout.runs, stepped(point, offset)) }
+  covers(layout.runs, point) and every offset in offsets {
+    covers(layout.runs, home_of(layout.shape, stepped(point, offset)))
+  }
 }

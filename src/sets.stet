@@ -2,10 +2,11 @@
 
 import ./geometry { Offset, Shape }
 import ./meaning {
-  Point, are_inside, are_ordered, are_parts, covers, in_box, in_run, precedes, precedes_by, stepped,
-  stepped_back,
+  Point, are_inside, are_ordered, are_parts, covers, home_of, in_box, in_run, precedes, precedes_by,
+  stepped, stepped_back,
 }
 import ./runs { Run }
+import ./seams
 
 // Returns the cells that are in either list. The positions in the result mean nothing.
 pub fn union(left: [Run], right: [Run]) -> List<Run> {
@@ -92,6 +93,20 @@ pub fn intersection(left: [Run], right: [Run], offset: Offset = Offset {}) -> Li
   kept
 }
 
+// The same as `intersection`, for a step that comes in again if it leaves by a wrapping edge.
+pub fn leading_to(left: [Run], right: [Run], offset: Offset, shape: Shape) -> List<Run> {
+  proved require are_ordered(left), are_ordered(right), shape.spans(offset)
+  proved require are_inside(left, shape), are_inside(right, shape)
+  claim are_ordered(result), are_parts(result, left), are_inside(result, shape)
+  claim every point: Point {
+    covers(result, point)
+      == (covers(left, point) and covers(right, home_of(shape, stepped(point, offset))))
+  }
+
+  if not seams.may_cross(shape, offset) { return intersection(left, right, offset) }
+  intersection(left, turned(right, Offset { x: -offset.x, y: -offset.y, z: -offset.z }, shape))
+}
+
 // Returns the cells that are only in the left list, with the positions that they have there.
 pub fn difference(left: [Run], right: [Run]) -> List<Run> {
   proved require are_ordered(left), are_ordered(right)
@@ -149,7 +164,7 @@ pub fn reached(runs: [Run], offsets: [Offset], shape: Shape) -> List<Run> {
   claim every point: Point {
     covers(result, point)
       == (in_box(shape, point)
-        and any offset in offsets { covers(runs, stepped_back(point, offset)) })
+        and any offset in offsets { covers(runs, home_of(shape, stepped_back(point, offset))) })
   }
 
   // Adding one offset's cells at a time would pass over all the earlier ones' again for each.
@@ -160,7 +175,27 @@ pub fn reached(runs: [Run], offsets: [Offset], shape: Shape) -> List<Run> {
     return union(reached(runs, offsets[..half], shape), reached(runs, offsets[half..], shape))
   }
 
-  if offsets is [offset] and shape.spans(offset) { moved(runs, offset, shape) } else { [] }
+  [offset] = offsets else return []
+  step = seams.shortest(shape, offset)
+  if shape.spans(step) { turned(runs, step, shape) } else { [] }
+}
+
+// Moves every cell by `offset`. One that leaves by a wrapping edge comes in at the opposite one.
+fn turned(runs: [Run], offset: Offset, shape: Shape) -> List<Run> {
+  proved require are_ordered(runs), are_inside(runs, shape), shape.spans(offset)
+  claim are_ordered(result)
+  claim every point: Point {
+    covers(result, point)
+      == (in_box(shape, point) and covers(runs, home_of(shape, stepped_back(point, offset))))
+  }
+
+  if not seams.may_cross(shape, offset) { return moved(runs, offset, shape) }
+
+  // Few runs cross a seam, so they're merged with each other first.
+  var crossed = List<Run>()
+  for alias in seams.aliases(shape, offset) { crossed = union(crossed, moved(runs, alias, shape)) }
+
+  union(moved(runs, offset, shape), crossed)
 }
 
 // Moves every cell by `offset`, and drops those that leave the box.

@@ -1,6 +1,6 @@
-import maskgrid { Offset, Shape, around_2d, around_3d, sides_2d, sides_3d }
+import maskgrid { Axes, Offset, Shape, around_2d, around_3d, sides_2d, sides_3d }
 import ./model {
-  Box3, Mask, Speckle, Step, box_cells, drawn, expect_change, extreme_offsets, speckled, stepped,
+  Box3, Mask, Speckle, Step, box_cells, drawn, expect_change, extreme_offsets, landing, speckled,
 }
 
 expect sides_2d == [Offset { y: -1 }, Offset { x: -1 }, Offset { x: 1 }, Offset { y: 1 }]
@@ -31,14 +31,15 @@ test "a mask shrinks from inactive cells and from the box's edges" {
 }
 
 fn expect_grown_and_shrunk(mask: Mask, offsets: [Offset]) {
-  reached = mask.cells.flat_map(cell => offsets.map(offset => stepped(cell, offset)))
+  reached = mask.cells.flat_map(cell => offsets.map(offset => landing(mask.shape, cell, offset)))
   expect_change(
     mask.layout().grow(offsets),
     mask,
     cell => mask.cells.has(cell) or reached.has(cell),
   )
   expect_change(mask.layout().shrink(offsets), mask, cell => {
-    mask.cells.has(cell) and offsets.all(offset => mask.cells.has(stepped(cell, offset)))
+    mask.cells.has(cell)
+      and offsets.all(offset => mask.cells.has(landing(mask.shape, cell, offset)))
   })
 }
 
@@ -55,6 +56,19 @@ test "any offsets agree with the model" (box: Box3, speckle: Speckle, steps: Lis
 
   // Many offsets together leave nothing of a mask that shrinks, which would hide a mistake.
   expect_grown_and_shrunk(mask, offsets.first_items(1))
+}
+
+test "a mask that wraps agrees with the model" (
+  box: Box3,
+  speckle: Speckle,
+  wraps: Axes,
+  steps: List<Step>,
+) {
+  mask = speckled(box, speckle).with_wraps(wraps)
+  offsets = steps.map(step => step.offset())
+  for stencil in [sides_2d, around_3d, offsets, offsets.first_items(1).list()] {
+    expect_grown_and_shrunk(mask, stencil)
+  }
 }
 
 test "an offset that leaves the box reaches nothing" {

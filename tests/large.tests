@@ -1,8 +1,8 @@
 // Compares the package with its plain version, on masks that are split among cores.
 
-import maskgrid { Cell, Layout, Offset, Shape, sides_3d }
+import maskgrid { Axes, Cell, Layout, Offset, Shape, sides_3d }
 import random
-import ./model { Reach, box_cells, stepped }
+import ./model { Reach, box_cells, landing }
 import ./plain {
   Grid, Scale, Streaks, expect_change, expect_layout, expect_plan, expect_table, grid_where,
   large_shapes, specks, streaked,
@@ -86,11 +86,11 @@ fn expect_grown_and_shrunk(grid: Grid, offsets: [Offset]) {
   layout = grid.layout()
   backward = offsets.map(offset => Offset { x: -offset.x, y: -offset.y, z: -offset.z })
   expect_change(layout.grow(offsets), grid, cell => {
-    grid.has(cell) or backward.any(offset => grid.has(stepped(cell, offset)))
+    grid.has(cell) or backward.any(offset => grid.has(landing(grid.shape, cell, offset)))
   })
 
   expect_change(layout.shrink(offsets), grid, cell => {
-    grid.has(cell) and offsets.all(offset => grid.has(stepped(cell, offset)))
+    grid.has(cell) and offsets.all(offset => grid.has(landing(grid.shape, cell, offset)))
   })
 }
 
@@ -104,6 +104,16 @@ test "growing and shrinking agree with the plain version" (
   offsets = strides.first_items(4).map(stride => Offset { x: stride.x, y: stride.y, z: stride.z })
   expect_grown_and_shrunk(streaks.grid(), offsets)
   expect_grown_and_shrunk(streaks.grid(), offsets.first_items(1))
+}
+
+test "growing and shrinking across seams agree with the plain version" (
+  streaks: Streaks,
+  wraps: Axes,
+  strides: List<Stride>,
+) {
+  offsets = strides.first_items(4).map(stride => Offset { x: stride.x, y: stride.y, z: stride.z })
+  expect_grown_and_shrunk(streaks.grid().with_wraps(wraps), offsets)
+  expect_grown_and_shrunk(streaks.grid().with_wraps(wraps), offsets.first_items(1))
 }
 
 test "a ball grows and shrinks a mask" {

@@ -1,4 +1,5 @@
-// A slow and obvious version of the package, written from SPEC.md, and masks to try it on.
+// A slow and obvious version of the package, written from SPEC.md and NOTES.md, and masks to try it
+// on.
 
 import maskgrid { Axes, Block, Cell, Change, Layout, Offset, Plan, Shape }
 import random
@@ -113,6 +114,26 @@ pub fn Step.offset(self) -> Offset { Offset { x: @x, y: @y, z: @z } }
 
 pub fn stepped(cell: Cell, offset: Offset) -> Cell {
   Cell { x: cell.x + offset.x, y: cell.y + offset.y, z: cell.z + offset.z }
+}
+
+// Goes a side at a time along each wrapping axis, until the cell is within the box along it.
+pub fn brought_home(shape: Shape, cell: Cell) -> Cell {
+  Cell {
+    x: within_side(cell.x, shape.width, shape.wraps.x),
+    y: within_side(cell.y, shape.height, shape.wraps.y),
+    z: within_side(cell.z, shape.depth, shape.wraps.z),
+  }
+}
+
+fn within_side(coordinate: Int, side: Int, wraps: Bool) -> Int {
+  var home = coordinate
+  while wraps and home < 0 { home += side }
+  while wraps and home >= side { home -= side }
+  home
+}
+
+pub fn landing(shape: Shape, cell: Cell, offset: Offset) -> Cell {
+  brought_home(shape, stepped(cell, offset))
 }
 
 // Offsets that leave every box, and would overflow if they were added to a cell.

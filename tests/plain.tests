@@ -1,7 +1,7 @@
 // A plain version of the package, which visits every cell of the box. Unlike the model, it's quick
 // enough for masks that are split among cores.
 
-import maskgrid { Block, Cell, Change, Layout, Offset, Plan, Run, Shape, no_neighbor }
+import maskgrid { Axes, Block, Cell, Change, Layout, Offset, Plan, Run, Shape, no_neighbor }
 import random
 import ./model { box_cells, stepped }
 
@@ -27,6 +27,10 @@ pub fn Grid.position(self, cell: Cell) -> Int? {
 }
 
 pub fn Grid.has(self, cell: Cell) -> Bool { @position(cell) is not none }
+
+pub fn Grid.with_wraps(self, wraps: Axes) -> Grid {
+  Grid { ..self, shape: Shape(@shape.width, @shape.height, @shape.depth, wraps) }
+}
 
 pub fn Grid.layout(self) -> Layout {
   Layout.from_mask(@shape, @positions.map(position => position is not none))

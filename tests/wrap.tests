@@ -1,10 +1,12 @@
 // Boxes whose edges wrap around.
 
-import maskgrid { Axes, Block, Cell, DifferentShapes, Layout, Shape }
+import maskgrid { Axes, Block, Cell, DifferentShapes, Layout, Offset, Shape, sides_2d, sides_3d }
 import ./model { Box3, Speckle, expect_change, expect_plan, expect_same, speckled }
-import ./plain { Streaks, expect_layout, grid_where }
+import ./plain { Streaks, expect_layout }
 
 const along_x = Axes { x: true }
+const along_x_and_y = Axes { x: true, y: true }
+const along_all = Axes { x: true, y: true, z: true }
 
 // Reads a picture such as "oo#/o##|ooo/###", in which o is an active cell, / ends a row and | ends
 // a layer.
@@ -52,8 +54,7 @@ test "a twin is the layout that its box would have given, with many runs or few"
   wraps: Axes,
 ) {
   grid = streaks.grid()
-  wrapped = grid_where(grid.shape.with_wraps(wraps), cell => grid.has(cell))
-  expect_layout(grid.layout().with_wraps(wraps), wrapped)
+  expect_layout(grid.layout().with_wraps(wraps), grid.with_wraps(wraps))
 }
 
 test "plans and combinations take no notice of wrapping" (
@@ -68,4 +69,41 @@ test "plans and combinations take no notice of wrapping" (
   expect_plan(a.plan_to(b.with_wraps(other_wraps)), left, right)
   expect_change(a.union(b), left, cell => left.cells.has(cell) or right.cells.has(cell))
   expect_change(a.difference(b), left, cell => left.cells.has(cell) and not right.cells.has(cell))
+}
+
+test "a mask grows across a seam, and keeps its values" {
+  flood = charted("o###o/o####", along_x).grow(sides_2d)
+  expect flood.layout == charted("oo#oo/oo##o", along_x)
+  expect flood.plan.copies == blocks([(0, 0, 1), (1, 3, 2)])
+  expect flood.plan.carry([10, 20, 30], fresh: 0) == [10, 0, 0, 20, 30, 0, 0]
+  expect charted("o####", along_x).grow([Offset { x: 7 }]).layout == charted("o#o##", along_x)
+}
+
+test "a mask only shrinks from the edges that don't wrap" {
+  full = "oooo/oooo/oooo"
+  ebb = charted(full, along_x).shrink(sides_2d)
+  expect ebb.layout == charted("####/oooo/####", along_x) and ebb.plan.copies == blocks([(4, 0, 4)])
+  expect charted(full, along_x_and_y).shrink(sides_2d).layout == charted(full, along_x_and_y)
+  expect charted(full, along_x_and_y).shrink(sides_3d).layout.size == 0
+  expect charted(full, along_all).shrink(sides_3d).layout == charted(full, along_all)
+  expect charted("oooo/ooo#/oooo", along_x).shrink(sides_2d).layout
+    == charted("####/#o##/####", along_x)
+}
+
+test "the longest offsets grow and shrink a mask by what's left over" {
+  // Both are 1 more than a multiple of 3.
+  far = each(Int.min_value(), Int.max_value())
+  for (picture, offset) in [
+    ("oo#", Offset { x: far }),
+    ("o/o/#", Offset { y: far }),
+    ("o|o|#", Offset { z: far }),
+  ] {
+    layout = charted(picture, along_all)
+    expect layout.grow([offset]).layout.size == 3
+    expect layout.shrink([offset]).layout.filled_by(cell => cell) == [Cell { x: 0, y: 0 }]
+  }
+
+  layout = charted("oo#/ooo", along_x)
+  expect layout.grow([Offset { x: far, y: far }]).layout == layout
+  expect layout.shrink([Offset { x: far, y: far }]).layout.size == 0
 }

@@ -1,0 +1,79 @@
+// Turns a step in a box that wraps into plain steps, which the rest of the package can take.
+//
+// In a row of 10 that wraps, a step of 1 from the last cell lands where a plain step of -9 does. We
+// call -9 an *alias* of 1. From any cell, at most one of an offset and its aliases stays in the
+// box.
+
+import ./geometry { Offset, Shape }
+import ./meaning { Point, home_of, stepped, stepped_back }
+
+// Whether an offset moves along an axis that wraps.
+pub fn may_cross(shape: Shape, offset: Offset) -> Bool {
+  (shape.wraps.x and offset.x != 0)
+    or (shape.wraps.y and offset.y != 0)
+    or (shape.wraps.z and offset.z != 0)
+}
+
+// Returns the shortest offset that always lands where this one does. The box spans it, unless it's
+// too long for an axis that doesn't wrap.
+pub fn shortest(shape: Shape, offset: Offset) -> Offset {
+  claim lands_alike(shape, result, offset)
+
+  Offset {
+    x: if shape.wraps.x { shorter_way(offset.x, shape.width) } else { offset.x },
+    y: if shape.wraps.y { shorter_way(offset.y, shape.height) } else { offset.y },
+    z: if shape.wraps.z { shorter_way(offset.z, shape.depth) } else { offset.z },
+  }
+}
+
+fn shorter_way(step: Int, side: Size) -> Int {
+  forward = step.floor_mod(side)
+  if 2 * forward > side { forward - side } else { forward }
+}
+
+// Lists the offsets that go the other way round one or more of the wrapping axes.
+pub fn aliases(shape: Shape, offset: Offset) -> List<Offset> {
+  proved require shape.spans(offset)
+  claim every alias: Offset { result.has(alias) == is_alias(shape, offset, alias) }
+
+  var found = List<Offset>()
+  if not may_cross(shape, offset) { return found }
+  for z in ways(offset.z, shape.depth, shape.wraps.z) {
+    for y in ways(offset.y, shape.height, shape.wraps.y) {
+      for x in ways(offset.x, shape.width, shape.wraps.x) {
+        if Offset { x, y, z } != offset { found.push(Offset { x, y, z }) }
+      }
+    }
+  }
+
+  found
+}
+
+fn ways(step: Int, side: Size, wraps: Bool) -> List<Int> {
+  if wraps and step != 0 { [step, other_way(step, side)] } else { [step] }
+}
+
+// The step that reaches the same place in a ring by going the opposite way.
+pub fn other_way(step: Int, side: Size) -> Int {
+  if step > 0 { step - side } else { step + side }
+}
+
+pub spec fn is_alias(shape: Shape, offset: Offset, alias: Offset) -> Bool {
+  alias != offset
+    and is_way(alias.x, offset.x, shape.width, shape.wraps.x)
+    and is_way(alias.y, offset.y, shape.height, shape.wraps.y)
+    and is_way(alias.z, offset.z, shape.depth, shape.wraps.z)
+}
+
+pub spec fn is_way(way: Int, step: Int, side: Int, wraps: Bool) -> Bool {
+  way == step
+    or (wraps and ((step > 0 and way == step - side) or (step < 0 and way == step + side)))
+}
+
+// Whether two offsets always lead to the same cell, and come from the same one.
+pub spec fn lands_alike(shape: Shape, a: Offset, b: Offset) -> Bool {
+  every point: Point {
+    home_of(shape, stepped(point, a)) == home_of(shape, stepped(point, b))
+      and home_of(shape, stepped_back(point, a)) == home_of(shape, stepped_back(point, b))
+  }
+}
