@@ -10,11 +10,11 @@ fn Layout.column_by_runs(self, offset: Offset) -> List<u32> {
 }
 
 fn Layout.links_by_runs(self, offset: Offset) -> List<Block> {
-  claim neighbors.are_links(result, @runs, offset),
-    are_joined(result),
-    stay_below(result, @size, @size)
+  claim neighbors.are_links(result, @shape, @runs, offset)
+  claim are_joined_by_start(result), stay_below(result, @size, @size)
+  claim if @shape.wraps == Axes {} { are_joined(result) }
 
-  if @shape.spans(offset) { neighbors.links(@runs, offset) } else { [] }
+  neighbors.links(@shape, @runs, offset)
 }
 
 fn Layout.plan_by_runs(self, target: Layout) -> Plan {

@@ -17,8 +17,8 @@ import ./src/indexing {
   start_of, starts_rise, volume,
 }
 import ./src/meaning {
-  Point, are_inside, are_joined, are_ordered, covers, home_of, in_box, index_in, inside_by_cells,
-  pairs, places, point_of, stay_below, stepped, stepped_back,
+  Point, are_inside, are_joined, are_joined_by_start, are_ordered, covers, home_of, in_box,
+  index_in, inside_by_cells, pairs, places, point_of, stay_below, stepped, stepped_back,
 }
 import ./src/neighbors { is_column_of }
 import ./src/painting
@@ -295,7 +295,8 @@ pub fn Layout.unpack<T: Copy>(self, values: [T], inactive: T) -> List<T> fails W
 
 // Makes a table of each active cell's neighbors, with a direction for each offset. Two cells are
 // only linked if every cell of the box between them is active, so a long step never jumps over an
-// inactive cell, and a diagonal one never cuts its corner.
+// inactive cell, and a diagonal one never cuts its corner. A step that leaves by a wrapping edge
+// comes in at the opposite one, and always goes the way that its offset points.
 pub fn Layout.neighbors(self, offsets: [Offset]) -> Neighbors fails TooManyCells {
   claim fails == (@size >= 1 << 32)
   claim if succeeds {
@@ -312,7 +313,10 @@ pub fn Layout.neighbors(self, offsets: [Offset]) -> Neighbors fails TooManyCells
 fn Layout.column(self, offset: Offset) -> List<u32> {
   claim has_links(result, self, offset)
 
-  if @lookup is :dense(found) and columns.is_short(offset) and @shape.spans(offset) {
+  if @lookup is :dense(found)
+      and @shape.wraps == Axes {}
+      and columns.is_short(offset)
+      and @shape.spans(offset) {
     proof size_is_rank(@shape, found.cells.words, @runs, @size)
     return columns.column(@shape, found.cells, @runs, offset)
   }
@@ -322,12 +326,16 @@ fn Layout.column(self, offset: Offset) -> List<u32> {
 
 // Returns one direction of a neighbor table as blocks, in which the neighbor of `from + k` is
 // `to + k`. With long runs they take far less memory than a column, and loops over them vectorize.
+// They're in order of `from`, and no two are adjacent at both ends.
 pub fn Layout.links(self, offset: Offset) -> List<Block> {
-  claim neighbors.are_links(result, @runs, offset),
-    are_joined(result),
-    stay_below(result, @size, @size)
+  claim neighbors.are_links(result, @shape, @runs, offset)
+  claim are_joined_by_start(result), stay_below(result, @size, @size)
+  claim if @shape.wraps == Axes {} { are_joined(result) }
 
-  if @lookup is :dense(found) and columns.is_short(offset) and @shape.spans(offset) {
+  if @lookup is :dense(found)
+      and @shape.wraps == Axes {}
+      and columns.is_short(offset)
+      and @shape.spans(offset) {
     proof size_is_rank(@shape, found.cells.words, @runs, @size)
     return columns.links(@shape, found.cells, @runs, offset)
   }
@@ -547,10 +555,10 @@ pub proof fn plan_leads_to_cell(moves: Plan, before: Layout, after: Layout, cell
   }
 }
 
-// Whether a column leads from each cell to the one that's `offset` away if the box between them is
-// active, and otherwise nowhere.
+// Whether a column leads from each cell to the one that a step of `offset` lands on if all that it
+// sweeps are active, and otherwise nowhere.
 pub spec fn has_links(column: [u32], layout: Layout, offset: Offset) -> Bool {
-  column.size == layout.size and is_column_of(column, layout.runs, offset)
+  column.size == layout.size and is_column_of(column, layout.shape, layout.runs, offset)
 }
 
 spec fn is_grown(layout: Layout, offsets: [Offset], point: Point) -> Bool {

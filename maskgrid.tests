@@ -43,3 +43,13 @@ test "a test that fails makes no layout" {
     expect size == if refused == 1 { -1 } else { 3 }
   }
 }
+
+test "everything but a table works on the largest boxes when they wrap" {
+  height = each(1, 2)
+  width = (1 << 56) / height
+  ring = full_rows(width, height).with_wraps(Axes { x: true, y: true })
+  expect ring.shrink(around_2d).layout == ring and ring.grow(around_2d).layout == ring
+  expect ring.links(Offset { x: Int.min_value() }) == [Block { from: 0, to: 0, size: 1 << 56 }]
+  expect ring.links(Offset { x: Int.max_value() })[..2]
+    == [Block { from: 0, to: width - 1, size: 1 }, Block { from: 1, to: 0, size: width - 1 }]
+}

@@ -1,7 +1,7 @@
 // The package's rules, in terms of its public calls alone. Each function says whether one held, and
 // claims that it always does.
 
-import ./maskgrid { Cell, Change, Layout, Offset, Plan, Shape, is_plan, plan_leads_to_cell }
+import ./maskgrid { Axes, Cell, Change, Layout, Offset, Plan, Shape, is_plan, plan_leads_to_cell }
 import ./src/meaning { point_of }
 import ./src/neighbors { is_link }
 
@@ -66,7 +66,8 @@ pub fn both_ways_of_carrying_agree(plan: Plan, values: [Int], fresh: Int) -> Boo
   carried == plan.carry(values, fresh)
 }
 
-// A table's link leads `offset` away, and any cell between its two ends is active.
+// In a box that doesn't wrap, a table's link leads `offset` away, and any cell between its two ends
+// is active.
 pub fn no_link_crosses_an_inactive_cell(
   layout: Layout,
   offsets: [Offset],
@@ -74,14 +75,14 @@ pub fn no_link_crosses_an_inactive_cell(
   from: Size,
   crossed: Cell,
 ) -> Bool {
-  require direction < offsets.size, from < layout.size
+  require direction < offsets.size, from < layout.size, layout.shape.wraps == Axes {}
   claim if layout.size < 1 << 32 { succeeds and result }
 
   to = layout.neighbors(offsets).get(from, direction) else return true
   (a, b) = (layout.cell(from), layout.cell(to))
 
   // The table's claim applies at the link's first cell.
-  prove is_link(layout.runs, point_of(a), offsets[direction], to)
+  prove is_link(layout.shape, layout.runs, point_of(a), offsets[direction], to)
   is_crossed = min(a.x, b.x) <= crossed.x <= max(a.x, b.x)
     and min(a.y, b.y) <= crossed.y <= max(a.y, b.y)
     and min(a.z, b.z) <= crossed.z <= max(a.z, b.z)

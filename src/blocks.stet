@@ -2,7 +2,8 @@
 
 import ./geometry { Offset }
 import ./meaning {
-  Point, are_joined, are_ordered, pairs, places, positions_rise, stay_below, stepped,
+  Point, are_joined, are_joined_by_start, are_ordered, pairs, places, positions_rise, stay_below,
+  stepped,
 }
 import ./runs { Run }
 
@@ -55,11 +56,43 @@ pub fn match_positions(sources: [Run], targets: [Run], offset: Offset = Offset {
   blocks
 }
 
+// Makes one list of two that start from different positions.
+pub fn merge(take left: List<Block>, take right: List<Block>) -> List<Block> {
+  proved require are_joined_by_start(left), are_joined_by_start(right), start_apart(left, right)
+  claim are_joined_by_start(result)
+  claim if (old right).is_empty() { result == old left }
+  claim every from: Size {
+    every to: Size {
+      pairs(result, from, to) == (pairs(old left, from, to) or pairs(old right, from, to))
+    }
+  }
+
+  if right.is_empty() { return left }
+  if left.is_empty() { return right }
+  var merged = List<Block>(), i: Size = 0, j: Size = 0
+  merged.reserve_exact(left.size + right.size)
+  while i < left.size or j < right.size {
+    if j == right.size or (i < left.size and left[i].from < right[j].from) {
+      push_joined(edit merged, left[i])
+      i += 1
+    } else {
+      push_joined(edit merged, right[j])
+      j += 1
+    }
+  }
+
+  merged
+}
+
 // A block that carries on from the last one on both sides becomes part of it, even from another
 // row.
 fn push_joined(edit blocks: List<Block>, block: Block) {
-  proved require are_joined(blocks), stay_below(blocks, block.from, block.to), block.size > 0
-  claim are_joined(blocks), stay_below(blocks, block.from + block.size, block.to + block.size)
+  proved require are_joined_by_start(blocks), end_by(blocks, block.from), block.size > 0
+  claim are_joined_by_start(blocks), end_by(blocks, block.from + block.size)
+  claim if are_joined(old blocks) and stay_below(old blocks, block.from, block.to) {
+    are_joined(blocks) and stay_below(blocks, block.from + block.size, block.to + block.size)
+  }
+
   claim every from: Size {
     every to: Size {
       pairs(blocks, from, to)
@@ -76,6 +109,18 @@ fn push_joined(edit blocks: List<Block>, block: Block) {
   }
 
   blocks.push(block)
+}
+
+// Whether the blocks only start from positions below this one.
+spec fn end_by(blocks: [Block], from: Int) -> Bool {
+  every block in blocks { block.from + block.size <= from }
+}
+
+// Whether no position is paired in both lists.
+pub spec fn start_apart(left: [Block], right: [Block]) -> Bool {
+  every a in left {
+    every b in right { a.from + a.size <= b.from or b.from + b.size <= a.from }
+  }
 }
 
 // The position just past the last run.

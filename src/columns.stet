@@ -1,4 +1,4 @@
-// Finds one direction's neighbors in a mask's bitmap, a word at a time.
+// Finds one direction's neighbors in a mask's bitmap, a word at a time, in a box that doesn't wrap.
 
 part proofs/columns
 
@@ -11,7 +11,7 @@ import ./bits {
 }
 import ./blocks { Block }
 import ./edges { Shared, shared_blocks }
-import ./geometry { Offset, Shape }
+import ./geometry { Axes, Offset, Shape }
 import ./indexing { cell_at, covers_by_bit, index_of, is_set, mirrors, places_by_rank, volume }
 import ./lanes { Word }
 import ./meaning {
@@ -32,8 +32,9 @@ pub fn is_short(offset: Offset) -> Bool {
 pub fn column(shape: Shape, cells: Bitmap, _active: [Run], offset: Offset) -> List<u32> {
   spec size = rank(cells.words, cells.size)
 
+  proved require shape.wraps == Axes {}
   proved require cells.size == volume(shape), mirrors(shape, cells.words, _active, size)
-  claim result.size == size, is_column_of(result, _active, offset)
+  claim result.size == size, is_column_of(result, shape, _active, offset)
 
   (clear, step) = (clear_of(shape, offset), step_in(shape, offset))
   proof links_join_active_cells(shape, cells, _active, offset, clear)
@@ -60,8 +61,11 @@ pub fn column(shape: Shape, cells: Bitmap, _active: [Run], offset: Offset) -> Li
 pub fn links(shape: Shape, cells: Bitmap, _active: [Run], offset: Offset) -> List<Block> {
   spec size = rank(cells.words, cells.size)
 
+  proved require shape.wraps == Axes {}
   proved require cells.size == volume(shape), mirrors(shape, cells.words, _active, size)
-  claim are_links(result, _active, offset), are_joined(result), stay_below(result, size, size)
+  claim are_links(result, shape, _active, offset),
+    are_joined(result),
+    stay_below(result, size, size)
 
   (clear, step) = (clear_of(shape, offset), step_in(shape, offset))
   other = Bitmap(cells.size, Breaks { cells, clear, step })

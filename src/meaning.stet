@@ -129,13 +129,13 @@ pub spec fn is_between(one_end: Int, value: Int, other_end: Int) -> Bool {
   one_end <= value <= other_end or other_end <= value <= one_end
 }
 
-// Whether the runs cover the whole box from a point to the one that's `offset` away.
-pub spec fn is_clear(runs: [Run], point: Point, offset: Offset) -> Bool {
+// Whether the runs cover every cell that a step of `offset` from a point sweeps.
+pub spec fn is_clear(shape: Shape, runs: [Run], point: Point, offset: Offset) -> Bool {
   every other: Point {
     if is_between(0, other.x - point.x, offset.x)
         and is_between(0, other.y - point.y, offset.y)
         and is_between(0, other.z - point.z, offset.z) {
-      covers(runs, other)
+      covers(runs, home_of(shape, other))
     }
   }
 }
@@ -158,6 +158,17 @@ pub spec fn stands_before(a: Block, b: Block) -> Bool {
 pub spec fn are_joined(blocks: [Block]) -> Bool {
   every j in 0..blocks.size {
     blocks[j].size > 0 and every i in 0..j { stands_before(blocks[i], blocks[j]) }
+  }
+}
+
+// The same, but only the positions that they start from have to be in order.
+pub spec fn starts_before(a: Block, b: Block) -> Bool {
+  a.from + a.size <= b.from and not (a.from + a.size == b.from and a.to + a.size == b.to)
+}
+
+pub spec fn are_joined_by_start(blocks: [Block]) -> Bool {
+  every j in 0..blocks.size {
+    blocks[j].size > 0 and every i in 0..j { starts_before(blocks[i], blocks[j]) }
   }
 }
 

@@ -1,13 +1,14 @@
 // Finds each active cell's neighbors, and keeps them in tables.
 
-import ./blocks { Block, end_of, match_positions }
-import ./geometry { Offset }
+import ./blocks { Block, end_of, match_positions, merge }
+import ./geometry { Axes, Offset, Shape }
 import ./meaning {
-  Point, are_joined, are_ordered, are_parts, covers, is_between, is_clear, pairs, places,
-  positions_rise, stay_below, stepped,
+  Point, are_inside, are_joined, are_joined_by_start, are_ordered, are_parts, covers, home_of,
+  in_box, is_between, is_clear, pairs, places, positions_rise, stay_below, stepped,
 }
 import parallel
 import ./runs { Run }
+import ./seams
 import ./sets
 
 // What a table's column holds for a cell that has no neighbor in its direction.
@@ -47,7 +48,7 @@ pub fn tabulate(size: Size, offsets: [Offset], column_of: pure fn(Offset) -> Lis
 
 // Makes the column of some links.
 pub simd fn column(size: Size, links: [Block]) -> List<u32> {
-  proved require are_joined(links)
+  proved require are_joined_by_start(links)
   claim result.size == size, is_column(result, links)
 
   var targets = List.filled(size, no_neighbor)
@@ -72,34 +73,55 @@ pub fn Neighbors.get(self, position: Int, direction: Int) -> Size? {
   if target == no_neighbor { none } else { Size(target) }
 }
 
-// Pairs each cell with the one that's `offset` away, if the whole box between the two is active.
-pub fn links(active: [Run], offset: Offset) -> List<Block> {
-  proved require are_ordered(active), positions_rise(active, 1 << 56)
-  claim are_joined(result), stay_below(result, end_of(active), end_of(active))
-  claim are_links(result, active, offset)
+// Pairs each cell with the one that a step of `offset` lands on, if all that it sweeps are active.
+pub fn links(shape: Shape, active: [Run], offset: Offset) -> List<Block> {
+  proved require are_ordered(active), are_inside(active, shape), positions_rise(active, 1 << 56)
+  claim are_joined_by_start(result), stay_below(result, end_of(active), end_of(active))
+  claim if shape.wraps == Axes {} { are_joined(result) }
+  claim are_links(result, shape, active, offset)
 
-  // A step to the next cell has nothing between its two ends.
-  if offset.x.abs() + offset.y.abs() + offset.z.abs() <= 1 {
-    return match_positions(active, active, offset)
+  (step, sweep) = (seams.shortest(shape, offset), seams.sweep(shape, offset))
+  if not shape.spans(step) { return [] }
+  if step == sweep and is_next_cell(step) { return landings(shape, active, active, step) }
+  landings(shape, clear_cells(shape, active, sweep), active, step)
+}
+
+// A step to the next cell has nothing between its two ends.
+fn is_next_cell(offset: Offset) -> Bool { offset.x.abs() + offset.y.abs() + offset.z.abs() <= 1 }
+
+// Pairs each source cell with the active one that a step lands on, if there is one.
+fn landings(shape: Shape, sources: [Run], active: [Run], step: Offset) -> List<Block> {
+  merge(match_positions(sources, active, step), crossings(shape, sources, active, step))
+}
+
+// The same, for only those steps that cross a seam.
+fn crossings(shape: Shape, sources: [Run], active: [Run], step: Offset) -> List<Block> {
+  var found = List<Block>()
+  for alias in seams.aliases(shape, step) {
+    found = merge(found, match_positions(sources, active, alias))
   }
 
-  clear = clear_cells(active, offset)
-  match_positions(clear, active, offset)
+  found
 }
 
 // Keeps the cells whose whole box up to `offset` is active. Each pass doubles the box along one
 // axis, since a cell has the wider box if both it and the cell just past its own have the narrower.
-fn clear_cells(active: [Run], offset: Offset) -> List<Run> {
-  proved require are_ordered(active)
+fn clear_cells(shape: Shape, active: [Run], offset: Offset) -> List<Run> {
+  proved require are_ordered(active), are_inside(active, shape), shape.spans(offset)
   claim are_ordered(result), are_parts(result, active)
-  claim every point: Point { covers(result, point) == is_clear(active, point, offset) }
+  claim every point: Point {
+    covers(result, point) == (in_box(shape, point) and is_clear(shape, active, point, offset))
+  }
 
   var clear = copy active, reached = Offset {}
   while reached != offset {
     invariant is_between(0, reached.x, offset.x),
       is_between(0, reached.y, offset.y),
       is_between(0, reached.z, offset.z)
-    invariant every point: Point { covers(clear, point) == is_clear(active, point, reached) }
+    invariant every point: Point {
+      covers(clear, point) == (in_box(shape, point) and is_clear(shape, active, point, reached))
+    }
+
     decreases (offset.x - reached.x).abs()
       + (offset.y - reached.y).abs()
       + (offset.z - reached.z).abs()
@@ -107,11 +129,12 @@ fn clear_cells(active: [Run], offset: Offset) -> List<Run> {
     step = step_toward(reached, offset)
     wider = Offset { x: reached.x + step.x, y: reached.y + step.y, z: reached.z + step.z }
     prove every point: Point {
-      is_clear(active, point, wider)
-        == (is_clear(active, point, reached) and is_clear(active, stepped(point, step), reached))
+      is_clear(shape, active, point, wider)
+        == (is_clear(shape, active, point, reached)
+          and is_clear(shape, active, stepped(point, step), reached))
     }
 
-    clear = sets.intersection(clear, clear, step)
+    clear = sets.leading_to(clear, clear, step, shape)
     reached = wider
   }
 
@@ -130,29 +153,29 @@ fn stride(reached: Int, goal: Int) -> Int {
   (goal - reached).clamp(-side, side)
 }
 
-// Whether each cell is paired with the one that's `offset` away if the box between them is active,
-// and with nothing else.
-pub spec fn are_links(blocks: [Block], active: [Run], offset: Offset) -> Bool {
+// Whether each cell is paired with the one that a step of `offset` lands on if all that it sweeps
+// are active, and with nothing else.
+pub spec fn are_links(blocks: [Block], shape: Shape, active: [Run], offset: Offset) -> Bool {
   every point: Point {
     every from: Size {
       every to: Size {
         if places(active, point, from) {
-          pairs(blocks, from, to) == is_link(active, point, offset, to)
+          pairs(blocks, from, to) == is_link(shape, active, point, offset, to)
         }
       }
     }
   }
 }
 
-// Whether a column leads from each cell to the one that's `offset` away if the box between them is
-// active, and otherwise nowhere.
-pub spec fn is_column_of(targets: [u32], active: [Run], offset: Offset) -> Bool {
+// Whether a column leads from each cell to the one that a step of `offset` lands on if all that it
+// sweeps are active, and otherwise nowhere.
+pub spec fn is_column_of(targets: [u32], shape: Shape, active: [Run], offset: Offset) -> Bool {
   every point: Point {
     every from in 0..targets.size {
       every to: Size {
         if places(active, point, from) {
           (targets[from] != no_neighbor and targets[from] == to)
-            == is_link(active, point, offset, to)
+            == is_link(shape, active, point, offset, to)
         }
       }
     }
@@ -168,6 +191,7 @@ pub spec fn is_column(targets: [u32], blocks: [Block]) -> Bool {
   }
 }
 
-pub spec fn is_link(active: [Run], point: Point, offset: Offset, to: Int) -> Bool {
-  is_clear(active, point, offset) and places(active, stepped(point, offset), to)
+pub spec fn is_link(shape: Shape, active: [Run], point: Point, offset: Offset, to: Int) -> Bool {
+  is_clear(shape, active, point, offset)
+    and places(active, home_of(shape, stepped(point, offset)), to)
 }

@@ -31,6 +31,16 @@ fn shorter_way(step: Int, side: Size) -> Int {
   if 2 * forward > side { forward - side } else { forward }
 }
 
+// Returns an offset that sweeps the same cells as this one. A step has swept its whole ring when
+// it's one short of going round, so the rest of it adds none.
+pub fn sweep(shape: Shape, offset: Offset) -> Offset {
+  Offset {
+    x: if shape.wraps.x { offset.x.clamp(1 - shape.width, shape.width - 1) } else { offset.x },
+    y: if shape.wraps.y { offset.y.clamp(1 - shape.height, shape.height - 1) } else { offset.y },
+    z: if shape.wraps.z { offset.z.clamp(1 - shape.depth, shape.depth - 1) } else { offset.z },
+  }
+}
+
 // Lists the offsets that go the other way round one or more of the wrapping axes.
 pub fn aliases(shape: Shape, offset: Offset) -> List<Offset> {
   proved require shape.spans(offset)

@@ -146,6 +146,15 @@ test "tables agree with the plain version" (streaks: Streaks, hops: List<Hop>) {
   expect_table(streaks.grid(), sides_3d + offsets)
 }
 
+test "tables that wrap agree with the plain version" (
+  streaks: Streaks,
+  wraps: Axes,
+  hops: List<Hop>,
+) {
+  offsets = hops.first_items(4).map(hop => Offset { x: hop.x, y: hop.y, z: hop.z })
+  expect_table(streaks.grid().with_wraps(wraps), sides_3d + offsets)
+}
+
 // A step that's reached by doubling several times, and then by a part of that.
 type Leap = Int where -40 <= it <= 40
 
@@ -157,6 +166,22 @@ test "long links agree with the plain version" (leap: Leap, across: Reach, seed:
   ] {
     var rng = random.new(seed)
     expect_table(grid_where(shape, _ => rng.below(100) > 0), [offset])
+  }
+}
+
+test "long links across seams agree with the plain version" (
+  leap: Leap,
+  across: Reach,
+  wraps: Axes,
+  seed: u32,
+) {
+  for (shape, offset) in [
+    (Shape(19, 3, 2, wraps), Offset { x: leap, y: across }),
+    (Shape(3, 19, 3, wraps), Offset { y: leap, z: across }),
+    (Shape(3, 2, 19, wraps), Offset { z: leap, x: across }),
+  ] {
+    var rng = random.new(seed)
+    expect_table(grid_where(shape, _ => rng.below(50) > 0), [offset])
   }
 }
 

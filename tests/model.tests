@@ -149,10 +149,10 @@ pub fn Mask.neighbor(self, cell: Cell, offset: Offset) -> Int? {
   for z in min(cell.z, far.z)..=max(cell.z, far.z) {
     for y in min(cell.y, far.y)..=max(cell.y, far.y) {
       for x in min(cell.x, far.x)..=max(cell.x, far.x) {
-        if not @cells.has(Cell { x, y, z }) { return none }
+        if not @cells.has(brought_home(@shape, Cell { x, y, z })) { return none }
       }
     }
   }
 
-  @cells.find(far)
+  @cells.find(brought_home(@shape, far))
 }

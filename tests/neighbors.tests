@@ -1,4 +1,4 @@
-import maskgrid { Block, Offset, Shape, around_3d, no_neighbor, sides_2d }
+import maskgrid { Axes, Block, Offset, Shape, around_3d, no_neighbor, sides_2d }
 import ./model { Box3, Mask, Speckle, Step, drawn, every_mask, extreme_offsets, speckled }
 
 test "a table has a column for each direction" {
@@ -61,6 +61,34 @@ test "tables agree with the model" (box: Box3, speckle: Speckle, steps: List<Ste
 
 test "the table of every mask of 2 x 2 x 2 agrees with the model" {
   for mask in every_mask(Shape(2, 2, 2)) { expect_neighbors(mask, around_3d) }
+}
+
+test "tables that wrap agree with the model" (
+  box: Box3,
+  speckle: Speckle,
+  wraps: Axes,
+  steps: List<Step>,
+) {
+  mask = speckled(box, speckle).with_wraps(wraps)
+  expect_neighbors(mask, around_3d + steps.map(step => step.offset()))
+}
+
+test "the table of every mask of 2 x 2 x 2 agrees with the model, however it wraps" {
+  wraps = Axes { x: each(false, true), y: each(false, true), z: each(false, true) }
+  for mask in every_mask(Shape(2, 2, 2, wraps)) { expect_neighbors(mask, around_3d) }
+}
+
+test "every mask of a small ring agrees with the model, for steps that go round up to three times" {
+  (side, axis) = (each(1..=5), each(0..3))
+  along = [Offset { x: 1 }, Offset { y: 1 }, Offset { z: 1 }][axis]
+  wraps = Axes { x: axis == 0, y: axis == 1, z: axis == 2 }
+  shape = Shape(max(along.x * side, 1), max(along.y * side, 1), max(along.z * side, 1), wraps)
+  offsets = List.filled_by(6 * side + 1, at => {
+    length = at - 3 * side
+    Offset { x: along.x * length, y: along.y * length, z: along.z * length }
+  })
+
+  for mask in every_mask(shape) { expect_neighbors(mask, offsets) }
 }
 
 test "each link has one that leads back" (box: Box3, speckle: Speckle) {

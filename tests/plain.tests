@@ -3,7 +3,7 @@
 
 import maskgrid { Axes, Block, Cell, Change, Layout, Offset, Plan, Run, Shape, no_neighbor }
 import random
-import ./model { box_cells, stepped }
+import ./model { box_cells, brought_home, stepped }
 
 // `positions` has an item for each cell of the box, and `cells` has one for each position.
 pub data Grid { shape: Shape, positions: List<Int?>, cells: List<Cell> }
@@ -128,12 +128,12 @@ fn Grid.neighbor(self, cell: Cell, offset: Offset) -> Int? {
   for z in min(cell.z, far.z)..=max(cell.z, far.z) {
     for y in min(cell.y, far.y)..=max(cell.y, far.y) {
       for x in min(cell.x, far.x)..=max(cell.x, far.x) {
-        if not @has(Cell { x, y, z }) { return none }
+        if not @has(brought_home(@shape, Cell { x, y, z })) { return none }
       }
     }
   }
 
-  @position(far)
+  @position(brought_home(@shape, far))
 }
 
 // Checks a table, and the same links as blocks.

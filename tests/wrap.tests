@@ -20,6 +20,16 @@ fn blocks(triples: [(Size, Size, Size)]) -> List<Block> {
   triples.map(((from, to, size)) => Block { from, to, size })
 }
 
+// Lists each position's neighbor, with - for none.
+fn column(layout: Layout, offset: Offset) -> Text {
+  table = layout.neighbors([offset])
+  List
+    .filled_by(layout.size, position => {
+      if table.get(position, 0) is some(target) { "{target}" } else { "-" }
+    })
+    .join(" ")
+}
+
 test "coordinates outside the box have no position until they're brought home" {
   layout = charted("oooo/oooo/oooo", along_x)
   expect layout.shape.home(Cell { x: -1, y: 2 }) == Cell { x: 3, y: 2 }
@@ -106,4 +116,43 @@ test "the longest offsets grow and shrink a mask by what's left over" {
   layout = charted("oo#/ooo", along_x)
   expect layout.grow([Offset { x: far, y: far }]).layout == layout
   expect layout.shrink([Offset { x: far, y: far }]).layout.size == 0
+}
+
+test "a step that leaves by a wrapping edge comes in at the opposite one" {
+  ring = charted("oo#o/o#oo", along_x)
+  expect column(ring, Offset { x: 1 }) == "1 - 0 - 5 3"
+  expect ring.links(Offset { x: 1 }) == blocks([(0, 1, 1), (2, 0, 1), (4, 5, 1), (5, 3, 1)])
+  expect column(ring, Offset { x: -1 }) == "2 0 - 5 - 4"
+  expect column(ring, Offset { y: 1 }) == "3 - 5 - - -"
+
+  walled = ring.with_wraps(Axes {})
+  expect walled.runs == ring.runs and column(walled, Offset { x: 1 }) == "1 - - - 5 -"
+}
+
+test "a step goes the way that it points" {
+  ring = charted("oo#oo", along_x)
+  expect column(ring, Offset { x: 2 }) == "- - 0 1"
+  expect ring.links(Offset { x: 2 }) == blocks([(2, 0, 2)])
+  expect column(ring, Offset { x: -3 }) == "- 2 - -"
+}
+
+test "a step as long as its side needs the whole ring" {
+  ring = charted("ooo/oo#", along_x)
+  expect column(ring, Offset { x: 3 }) == "0 1 2 - -"
+  far = Offset { x: each(4, Int.min_value(), Int.max_value()) }
+  expect column(ring, far) == "1 2 0 - -" and ring.links(far) == blocks([(0, 1, 2), (2, 0, 1)])
+  expect column(ring, Offset { y: 2 }) == "- - - - -"
+  expect ring.links(Offset { x: 1, y: Int.min_value() }).is_empty()
+  expect column(charted("o/o", along_x), Offset { x: 1 }) == "0 1"
+}
+
+test "a step may cross several seams at once, but cuts no corner" {
+  expect column(charted("o#o/###/o#o", along_x_and_y), Offset { x: 1, y: 1 }) == "- - - 0"
+  expect column(charted("o#o/###/##o", along_x_and_y), Offset { x: 1, y: 1 }) == "- - -"
+}
+
+test "blocks are in order of where they start, though their ends aren't" {
+  stack = charted("oo|o#|oo", Axes { z: true })
+  expect column(stack, Offset { z: 1 }) == "2 - 3 0 1"
+  expect stack.links(Offset { z: 1 }) == blocks([(0, 2, 1), (2, 3, 1), (3, 0, 2)])
 }

@@ -20,7 +20,8 @@ spec fn finds_links(clear: Smear, shape: Shape, offset: Offset) -> Bool {
 }
 
 spec fn is_ready(shape: Shape, cells: Bitmap, active: [Run], offset: Offset, clear: Smear) -> Bool {
-  cells.size == volume(shape)
+  shape.wraps == Axes {}
+    and cells.size == volume(shape)
     and mirrors(shape, cells.words, active, rank(cells.words, cells.size))
     and finds_links(clear, shape, offset)
 }
@@ -34,7 +35,7 @@ proof fn clear_by_point(
   point: Point,
 ) {
   require is_ready(shape, cells, active, offset, clear), in_box(shape, point)
-  claim clear.has(cells.words, index_of(shape, point)) == is_clear(active, point, offset)
+  claim clear.has(cells.words, index_of(shape, point)) == is_clear(shape, active, point, offset)
 
   clear.has_by_point(cells.words, point)
   if clear.sets(cells.words, point) {
@@ -51,7 +52,7 @@ proof fn clear_by_point(
     }
   }
 
-  if is_clear(active, point, offset) {
+  if is_clear(shape, active, point, offset) {
     prove every step in clear.offsets { is_set(shape, cells.words, stepped(point, step)) }
   }
 }
@@ -71,7 +72,7 @@ proof fn link_by_point(
 
   require is_ready(shape, cells, active, offset, clear), in_box(shape, point)
 
-  claim is_link(active, point, offset, to)
+  claim is_link(shape, active, point, offset, to)
     == (clear.has(cells.words, place) and to == rank(cells.words, far))
   claim if clear.has(cells.words, place) { bit(cells.words, place) and bit(cells.words, far) }
 
@@ -125,13 +126,13 @@ proof fn blocks_are_links(
     (bit(cells.words, place) and bit(shared.news, place)) == clear.has(cells.words, place)
   }
 
-  claim are_links(blocks, active, offset)
+  claim are_links(blocks, shape, active, offset)
 
   prove every point: Point {
     every from: Size {
       every to: Size {
         if places(active, point, from) {
-          pairs(blocks, from, to) == is_link(active, point, offset, to)
+          pairs(blocks, from, to) == is_link(shape, active, point, offset, to)
         }
       }
     }
@@ -144,7 +145,7 @@ proof fn blocks_are_links(
     }
 
     prove 0 <= own < cells.size
-      and shared.leads(own, from, to) == is_link(active, point, offset, to)
+      and shared.leads(own, from, to) == is_link(shape, active, point, offset, to)
   }
 }
 
@@ -256,14 +257,14 @@ proof fn neighbors_are_links(
     (cells.size / piece_bits + 1) * piece_bits,
   )
 
-  claim is_column_of(targets, active, offset)
+  claim is_column_of(targets, shape, active, offset)
 
   prove every point: Point {
     every from in 0..targets.size {
       every to: Size {
         if places(active, point, from) {
           (targets[from] != no_neighbor and targets[from] == to)
-            == is_link(active, point, offset, to)
+            == is_link(shape, active, point, offset, to)
         }
       }
     }
