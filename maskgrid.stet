@@ -421,9 +421,10 @@ pub fn Layout.grow(self, offsets: [Offset]) -> Change {
     covers(result.layout.runs, point) == is_grown(self, offsets, point)
   }
 
-  if @lookup is :dense(found) and @shape.wraps == Axes {} and offsets.all(smear.is_near) {
-    growth = Smear(@shape, :any, steps_back(@shape, offsets))
-    proof grows_by_bits(self, found.cells, offsets, growth)
+  steps = offsets.map(offset => seams.shortest(@shape, offset))
+  if @lookup is :dense(found) and smear.suits(@shape) and steps.all(smear.is_near) {
+    growth = Smear(@shape, :any, steps_back(@shape, steps))
+    proof grows_by_bits(self, found.cells, steps, growth)
     return @change_by_bits(found.cells, growth.apply(found.cells))
   }
 
@@ -455,11 +456,13 @@ pub fn Layout.shrink(self, offsets: [Offset]) -> Change {
     covers(result.layout.runs, point) == is_left(self, offsets, point)
   }
 
+  steps = offsets.map(offset => seams.shortest(@shape, offset))
   if @lookup is :dense(found)
-      and @shape.wraps == Axes {}
-      and offsets.all(offset => smear.is_near(offset) and @shape.spans(offset)) {
-    shrinkage = Smear(@shape, :all, offsets.list() + [Offset {}])
-    proof shrinks_by_bits(self, found.cells, offsets, shrinkage)
+      and smear.suits(@shape)
+      and steps.all(step => smear.is_near(step) and @shape.spans(step)) {
+    spec shortest = steps
+    shrinkage = Smear(@shape, :all, steps + [Offset {}])
+    proof shrinks_by_bits(self, found.cells, shortest, shrinkage)
     return @change_by_bits(found.cells, shrinkage.apply(found.cells))
   }
 

@@ -75,9 +75,13 @@ pub spec fn is_alias(shape: Shape, offset: Offset, alias: Offset) -> Bool {
     and is_way(alias.z, offset.z, shape.depth, shape.wraps.z)
 }
 
-pub spec fn is_way(way: Int, step: Int, side: Int, wraps: Bool) -> Bool {
-  way == step
-    or (wraps and ((step > 0 and way == step - side) or (step < 0 and way == step + side)))
+spec fn is_way(way: Int, step: Int, side: Int, wraps: Bool) -> Bool {
+  way == step or way == way_back(step, side, wraps)
+}
+
+// The step that goes the other way round, or the same one if there's no other.
+pub spec fn way_back(step: Int, side: Int, wraps: Bool) -> Int {
+  if not wraps or step == 0 { step } else if step > 0 { step - side } else { step + side }
 }
 
 // Whether two offsets always lead to the same cell, and come from the same one.

@@ -3,14 +3,17 @@
 // Either is a fold over shifted copies of the bitmap. The copies for one step along x are folded
 // first, and shifted along x together. Each step along x starts from the last one's fold if it can,
 // so a ball of radius 3 takes 36 passes, and not 123.
+//
+// Along an axis that wraps, a copy is made by joining those of a step and its aliases.
 
 part proofs/smear
 
-import ./bitmap { Bitmap, Pattern, Place }
+import ./bitmap { Bitmap, Pattern, Place, piece_bits }
 import ./bits { are_clear, bit }
 import ./geometry { Offset, Shape }
 import ./indexing { index_of, is_set, volume }
-import ./meaning { Point, in_box, stepped }
+import ./meaning { Point, home_of, in_box, stepped }
+import ./seams { way_back }
 import ./shifting { Wrap, join_bits, read_bits, wraps, wraps_by_remainder }
 
 // `any` sets a cell if any offset leads from it to a set one, and `all` if they all do.
@@ -28,8 +31,11 @@ pub type Smear {
 // the steps that are in the fold by then.
 type Stage { starts_afresh: Bool, rows: List<Offset>, x: Int, folded: ProofOnly<List<Offset>> }
 
-// A piece only looks one word past each of its ends.
+// A piece only looks one word past each of its ends, or one row if the box wraps along x.
 pub fn is_near(offset: Offset) -> Bool { -64 < offset.x < 64 }
+
+// With longer rows, each piece would spend most of its time past its ends.
+pub fn suits(shape: Shape) -> Bool { not shape.wraps.x or shape.width <= piece_bits }
 
 // The offsets may come in any order, and more than once.
 pub fn Smear.new(shape: Shape, rule: Rule, offsets: [Offset]) -> Smear {
@@ -115,8 +121,9 @@ pub simd fn Smear.fill(self, cells: Bitmap, first: Place, edit words: [u64]) {
 
   if @rule is :all and cells.is_clear(first, first + 64 * words.size) { return }
 
-  // `rows` has a word of margin at each end.
-  var rows = List.filled(words.size + 2, u64(0)), has_rows = false, has_words = false
+  // `rows` has this many words of margin at each end.
+  margin = if @shape.wraps.x { @shape.width.ceil_div(64) } else { 1 }
+  var rows = List.filled(words.size + 2 * margin, u64(0)), has_rows = false, has_words = false
   for at, stage in @stages {
     invariant has_words or are_clear(words)
     invariant has_words or at == 0 or @rule is :any
@@ -129,14 +136,19 @@ pub simd fn Smear.fill(self, cells: Bitmap, first: Place, edit words: [u64]) {
       cells,
       stage,
       proof_only(folded_before(@stages, at)),
-      first - 64,
+      first - 64 * margin,
       has_rows,
       edit rows,
     )
 
     if not has_rows { continue }
     wrap = Wrap { first, period: @shape.width, step: stage.x }
-    @rule.fold_in(rows, 64 + stage.x, wrap, has_words, edit words)
+    if @shape.wraps.x and stage.x != 0 {
+      @rule.fold_whole(read_round_x(rows, 64 * margin, wrap, words.size), has_words, edit words)
+    } else {
+      @rule.fold_in(rows, 64 * margin + stage.x, wrap, has_words, edit words)
+    }
+
     has_words = true
   }
 
@@ -168,7 +180,10 @@ inline fn Smear.fold_rows(
   spec var done: [Offset] = if stage.starts_afresh { [] } else { _before }
   for row in stage.rows {
     from = first + row.y * width + row.z * plane
-    if @rule is :all or not cells.is_clear(from, from + 64 * rows.size) {
+    if seams.may_cross(@shape, row) {
+      @rule.fold_whole(read_round_rows(@shape, cells, first, row, rows.size), has_rows, edit rows)
+      has_rows = true
+    } else if @rule is :all or not cells.is_clear(from, from + 64 * rows.size) {
       wrap = Wrap { first, period: plane, step: row.y * width }
       @rule.fold_in(cells.words, from, wrap, has_rows, edit rows)
       has_rows = true
@@ -179,6 +194,72 @@ inline fn Smear.fold_rows(
 
   proof @same_fold(cells.words, done, stage.folded, first, has_rows, rows)
   has_rows
+}
+
+// Reads `count` words from a step along x away, in rows that wrap. With no step, they'd start at
+// `start`.
+simd fn read_round_x(rows: [u64], start: Int, wrap: Wrap, count: Size) -> List<u64> {
+  spec back = way_back(wrap.step, wrap.period, true)
+
+  proved require -wrap.period < wrap.step < wrap.period, wrap.step != 0
+  claim result.size == count
+  claim every place in 0..64 * count {
+    bit(result, place)
+      == ((not wraps(wrap.first + place, wrap.period, wrap.step)
+          and bit(rows, start + wrap.step + place))
+        or (not wraps(wrap.first + place, wrap.period, back) and bit(rows, start + back + place)))
+  }
+
+  alias = Wrap { ..wrap, step: seams.other_way(wrap.step, wrap.period) }
+  var words = List.filled(count, u64(0))
+  Rule.any.fold_in(rows, start + wrap.step, wrap, has_begun: false, edit words)
+  Rule.any.fold_in(rows, start + alias.step, alias, has_begun: true, edit words)
+  words
+}
+
+// Reads `count` words from a step along y and z away, which may cross a seam. With no step, they'd
+// start at `first`.
+simd fn read_round_rows(
+  shape: Shape,
+  cells: Bitmap,
+  first: Int,
+  row: Offset,
+  count: Size,
+) -> List<u64> {
+  proved require shape.spans(row)
+  claim result.size == count
+  claim every place in 0..64 * count {
+    bit(result, place) == reads_row(shape, cells.words, first + place, row)
+  }
+
+  (width, plane) = (shape.width, shape.width * shape.height)
+  var words = List.filled(count, u64(0)), has_words = false
+  for way in [row] + seams.aliases(shape, row) {
+    from = first + way.y * width + way.z * plane
+    if cells.is_clear(from, from + 64 * count) { continue }
+    wrap = Wrap { first, period: plane, step: way.y * width }
+    Rule.any.fold_in(cells.words, from, wrap, has_words, edit words)
+    has_words = true
+  }
+
+  words
+}
+
+// Folds in all of `source`, or starts the fold with it.
+inline fn Rule.fold_whole(self, source: [u64], has_begun: Bool, edit words: [u64]) {
+  claim every place in 0..64 * words.size {
+    @is_settled_by(bit(words, place))
+      == ((has_begun and @is_settled_by(bit(old words, place)))
+        or @is_settled_by(bit(source, place)))
+  }
+
+  if not has_begun {
+    read_bits(source, 0, edit words)
+  } else if self is :all {
+    join_bits(source, 0, :both, edit words)
+  } else {
+    join_bits(source, 0, :either, edit words)
+  }
 }
 
 // Folds in the bits of `source` that start at `from`, or starts the fold with them.
@@ -227,7 +308,11 @@ inline fn add_bits(source: [u64], edit words: [u64]) {
 // Whether the smear sets the cell at a point.
 pub spec fn Smear.sets(self, cells: [u64], point: Point) -> Bool {
   match @rule {
-    :any => any offset in @offsets { is_set(@shape, cells, stepped(point, offset)) }
-    :all => every offset in @offsets { is_set(@shape, cells, stepped(point, offset)) }
+    :any => any offset in @offsets {
+      is_set(@shape, cells, home_of(@shape, stepped(point, offset)))
+    }
+    :all => every offset in @offsets {
+      is_set(@shape, cells, home_of(@shape, stepped(point, offset)))
+    }
   }
 }

@@ -134,6 +134,14 @@ test "large masks grow and shrink" {
   expect_grown_and_shrunk(grid, offsets.filter(offset => shape.spans(offset)))
 }
 
+test "large masks grow and shrink across seams" {
+  shape = each(large_shapes() + [Shape(65_536, 2)])
+  wraps = each(Axes { x: true }, Axes { x: true, y: true, z: true })
+  offsets = [Offset { y: -1 }, Offset { x: 1, y: 1 }, Offset { x: -63 }, Offset { x: 2, z: -30 }]
+  grid = streaked(shape, 9, seed: 7).with_wraps(wraps)
+  expect_grown_and_shrunk(grid, offsets.filter(offset => shape.spans(offset)))
+}
+
 test "a large mask with few runs grows and shrinks" {
   expect_grown_and_shrunk(specks(Shape(67, 45, 47), seed: 8), each(sides_3d, [Offset { x: 2 }]))
 }

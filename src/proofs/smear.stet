@@ -69,16 +69,29 @@ proof fn groups_give_stages(shape: Shape, groups: [[Offset]], stages: [Stage], o
   claim are_stages_of(stages, offsets), every stage in stages { fits(stage, shape) }
 }
 
-// Whether an offset's steps along y and z lead from a place to a set bit, without leaving the box.
-spec fn reads_row(shape: Shape, cells: [u64], place: Int, row: Offset) -> Bool {
+// Whether steps along y and z lead from a place to a set bit, without leaving the box.
+spec fn reads_inner_row(shape: Shape, cells: [u64], place: Int, y: Int, z: Int) -> Bool {
   plane = shape.width * shape.height
-  not wraps(place, plane, row.y * shape.width)
-    and bit(cells, place + row.y * shape.width + row.z * plane)
+  not wraps(place, plane, y * shape.width) and bit(cells, place + y * shape.width + z * plane)
+}
+
+// The same, or across a seam.
+spec fn reads_row(shape: Shape, cells: [u64], place: Int, row: Offset) -> Bool {
+  opaque
+
+  (y, z) =
+    (way_back(row.y, shape.height, shape.wraps.y), way_back(row.z, shape.depth, shape.wraps.z))
+  reads_inner_row(shape, cells, place, row.y, row.z)
+    or reads_inner_row(shape, cells, place, y, row.z)
+    or reads_inner_row(shape, cells, place, row.y, z)
+    or reads_inner_row(shape, cells, place, y, z)
 }
 
 // The same after a step along x.
 spec fn reads(shape: Shape, cells: [u64], place: Int, x: Int, row: Offset) -> Bool {
-  not wraps(place, shape.width, x) and reads_row(shape, cells, place + x, row)
+  back = way_back(x, shape.width, shape.wraps.x)
+  (not wraps(place, shape.width, x) and reads_row(shape, cells, place + x, row))
+    or (not wraps(place, shape.width, back) and reads_row(shape, cells, place + back, row))
 }
 
 // Whether the smear sets the bit at a place.
