@@ -313,12 +313,11 @@ pub fn Layout.neighbors(self, offsets: [Offset]) -> Neighbors fails TooManyCells
 fn Layout.column(self, offset: Offset) -> List<u32> {
   claim has_links(result, self, offset)
 
-  if @lookup is :dense(found)
-      and @shape.wraps == Axes {}
-      and columns.is_short(offset)
-      and @shape.spans(offset) {
+  if @lookup is :dense(found) and columns.is_short(offset) and @shape.spans(offset) {
     proof size_is_rank(@shape, found.cells.words, @runs, @size)
-    return columns.column(@shape, found.cells, @runs, offset)
+    var targets = columns.column(@shape.with_wraps(Axes {}), found.cells, @runs, offset)
+    neighbors.write_links(neighbors.seam_links(@shape, @runs, offset), edit targets)
+    return targets
   }
 
   @column_by_runs(offset)
@@ -332,12 +331,10 @@ pub fn Layout.links(self, offset: Offset) -> List<Block> {
   claim are_joined_by_start(result), stay_below(result, @size, @size)
   claim if @shape.wraps == Axes {} { are_joined(result) }
 
-  if @lookup is :dense(found)
-      and @shape.wraps == Axes {}
-      and columns.is_short(offset)
-      and @shape.spans(offset) {
+  if @lookup is :dense(found) and columns.is_short(offset) and @shape.spans(offset) {
     proof size_is_rank(@shape, found.cells.words, @runs, @size)
-    return columns.links(@shape, found.cells, @runs, offset)
+    inner = columns.links(@shape.with_wraps(Axes {}), found.cells, @runs, offset)
+    return blocks.merge(inner, neighbors.seam_links(@shape, @runs, offset))
   }
 
   @links_by_runs(offset)

@@ -69,19 +69,25 @@ pub fn merge(take left: List<Block>, take right: List<Block>) -> List<Block> {
 
   if right.is_empty() { return left }
   if left.is_empty() { return right }
-  var merged = List<Block>(), i: Size = 0, j: Size = 0
+  var merged = List<Block>(), done: Size = 0
   merged.reserve_exact(left.size + right.size)
-  while i < left.size or j < right.size {
-    if j == right.size or (i < left.size and left[i].from < right[j].from) {
-      push_joined(edit merged, left[i])
-      i += 1
-    } else {
-      push_joined(edit merged, right[j])
-      j += 1
-    }
+  for block in right {
+    var next = done
+    while next < left.size and left[next].from < block.from { next += 1 }
+    extend_joined(edit merged, left[done..next])
+    push_joined(edit merged, block)
+    done = next
   }
 
+  extend_joined(edit merged, left[done..])
   merged
+}
+
+// Only the first of the later blocks can carry on from the last one, so the rest are just copied.
+fn extend_joined(edit blocks: List<Block>, later: [Block]) {
+  if later.is_empty() { return }
+  push_joined(edit blocks, later[0])
+  blocks.extend(later[1..])
 }
 
 // A block that carries on from the last one on both sides becomes part of it, even from another
@@ -109,6 +115,10 @@ fn push_joined(edit blocks: List<Block>, block: Block) {
   }
 
   blocks.push(block)
+}
+
+pub spec fn is_paired(blocks: [Block], from: Int) -> Bool {
+  any block in blocks { block.from <= from < block.from + block.size }
 }
 
 // Whether the blocks only start from positions below this one.

@@ -1,6 +1,6 @@
 // Finds each active cell's neighbors, and keeps them in tables.
 
-import ./blocks { Block, end_of, match_positions, merge }
+import ./blocks { Block, end_of, is_paired, match_positions, merge }
 import ./geometry { Axes, Offset, Shape }
 import ./meaning {
   Point, are_inside, are_joined, are_joined_by_start, are_ordered, are_parts, covers, home_of,
@@ -47,19 +47,33 @@ pub fn tabulate(size: Size, offsets: [Offset], column_of: pure fn(Offset) -> Lis
 }
 
 // Makes the column of some links.
-pub simd fn column(size: Size, links: [Block]) -> List<u32> {
+pub fn column(size: Size, links: [Block]) -> List<u32> {
   proved require are_joined_by_start(links)
   claim result.size == size, is_column(result, links)
 
   var targets = List.filled(size, no_neighbor)
+  write_links(links, edit targets)
+  targets
+}
+
+// Writes some links into a column, and leaves the other positions alone.
+pub simd fn write_links(links: [Block], edit targets: [u32]) {
+  proved require are_joined_by_start(links)
+  claim every from in 0..targets.size {
+    if is_paired(links, from) {
+      targets[from] != no_neighbor
+        and every to: Size { pairs(links, from, to) == (targets[from] == to) }
+    } else {
+      targets[from] == (old targets)[from]
+    }
+  }
+
   for link in links {
     // Testing this once for the block lets the loop below be vectorized.
     if link.to + link.size > no_neighbor { panic("a link leads past the table's last position") }
     edit linked = targets[link.from..link.from + link.size]
     for along in 0..linked.size { linked[along] = u32(link.to + along) }
   }
-
-  targets
 }
 
 // Returns the position of a cell's neighbor, or none if it has none in that direction.
@@ -84,6 +98,20 @@ pub fn links(shape: Shape, active: [Run], offset: Offset) -> List<Block> {
   if not shape.spans(step) { return [] }
   if step == sweep and is_next_cell(step) { return landings(shape, active, active, step) }
   landings(shape, clear_cells(shape, active, sweep), active, step)
+}
+
+// Finds only the links that cross a seam, and only works on the runs that are near one.
+pub fn seam_links(shape: Shape, active: [Run], offset: Offset) -> List<Block> {
+  proved require are_ordered(active), are_inside(active, shape), positions_rise(active, 1 << 56)
+  proved require shape.spans(offset)
+  claim are_joined_by_start(result), stay_below(result, end_of(active), end_of(active))
+  claim if shape.wraps == Axes {} { result.is_empty() }
+  claim are_seam_links(result, shape, active, offset)
+
+  if not seams.may_cross(shape, offset) { return [] }
+  near = seams.within_reach(shape, active, offset)
+  if is_next_cell(offset) { return crossings(shape, near, near, offset) }
+  crossings(shape, clear_cells(shape, near, offset), near, offset)
 }
 
 // A step to the next cell has nothing between its two ends.
@@ -161,6 +189,21 @@ pub spec fn are_links(blocks: [Block], shape: Shape, active: [Run], offset: Offs
       every to: Size {
         if places(active, point, from) {
           pairs(blocks, from, to) == is_link(shape, active, point, offset, to)
+        }
+      }
+    }
+  }
+}
+
+// The same, for only those steps that leave the box.
+pub spec fn are_seam_links(blocks: [Block], shape: Shape, active: [Run], offset: Offset) -> Bool {
+  every point: Point {
+    every from: Size {
+      every to: Size {
+        if places(active, point, from) {
+          pairs(blocks, from, to)
+            == (not in_box(shape, stepped(point, offset))
+              and is_link(shape, active, point, offset, to))
         }
       }
     }

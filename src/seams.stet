@@ -5,7 +5,10 @@
 // box.
 
 import ./geometry { Offset, Shape }
-import ./meaning { Point, home_of, stepped, stepped_back }
+import ./meaning {
+  Point, are_inside, are_ordered, are_parts, covers, home_of, stepped, stepped_back,
+}
+import ./runs { Run }
 
 // Whether an offset moves along an axis that wraps.
 pub fn may_cross(shape: Shape, offset: Offset) -> Bool {
@@ -39,6 +42,36 @@ pub fn sweep(shape: Shape, offset: Offset) -> Offset {
     y: if shape.wraps.y { offset.y.clamp(1 - shape.height, shape.height - 1) } else { offset.y },
     z: if shape.wraps.z { offset.z.clamp(1 - shape.depth, shape.depth - 1) } else { offset.z },
   }
+}
+
+// Returns the parts of the runs that a step of `offset` could sweep as it crosses a seam. They keep
+// their positions.
+pub fn within_reach(shape: Shape, runs: [Run], offset: Offset) -> List<Run> {
+  proved require are_ordered(runs), are_inside(runs, shape), shape.spans(offset)
+  claim are_ordered(result), are_parts(result, runs)
+  claim every point: Point {
+    covers(result, point) == (covers(runs, point) and is_within_reach(shape, point, offset))
+  }
+
+  // Each pair holds the start and the end of the stretch that's out of reach along one axis.
+  (left, right) = middle(shape.width, shape.wraps.x, offset.x)
+  (top, bottom) = middle(shape.height, shape.wraps.y, offset.y)
+  (front, back) = middle(shape.depth, shape.wraps.z, offset.z)
+  var near = List<Run>()
+  for run in runs {
+    if left < right and top <= run.y < bottom and front <= run.z < back {
+      if run.x < left { near.push(run.between(run.x, min(run.end(), left))) }
+      if run.end() > right { near.push(run.between(max(run.x, right), run.end())) }
+    } else {
+      near.push(run)
+    }
+  }
+
+  near
+}
+
+fn middle(side: Size, wraps: Bool, step: Int) -> (Int, Int) {
+  if wraps { (step.abs(), side - step.abs()) } else { (0, side) }
 }
 
 // Lists the offsets that go the other way round one or more of the wrapping axes.
@@ -90,4 +123,15 @@ pub spec fn lands_alike(shape: Shape, a: Offset, b: Offset) -> Bool {
     home_of(shape, stepped(point, a)) == home_of(shape, stepped(point, b))
       and home_of(shape, stepped_back(point, a)) == home_of(shape, stepped_back(point, b))
   }
+}
+
+// Whether a point is no further from a seam than the offset is long, along that seam's axis.
+pub spec fn is_within_reach(shape: Shape, point: Point, offset: Offset) -> Bool {
+  (shape.wraps.x and is_near_an_end(point.x, shape.width, offset.x))
+    or (shape.wraps.y and is_near_an_end(point.y, shape.height, offset.y))
+    or (shape.wraps.z and is_near_an_end(point.z, shape.depth, offset.z))
+}
+
+spec fn is_near_an_end(at: Int, side: Int, step: Int) -> Bool {
+  at < max(step, -step) or at >= side - max(step, -step)
 }

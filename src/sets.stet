@@ -16,6 +16,7 @@ pub fn union(left: [Run], right: [Run]) -> List<Run> {
     covers(result, point) == (covers(left, point) or covers(right, point))
   }
 
+  if left.is_empty() { return copy right }
   var merged = List<Run>(), i: Size = 0, j: Size = 0
   while i < left.size or j < right.size {
     invariant i == left.size or can_add(merged, left[i])

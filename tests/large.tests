@@ -198,6 +198,12 @@ test "large tables agree with the plain version" {
   expect_table(streaked(each(large_shapes()), each(6, 17), seed: 9), sides_3d + corners)
 }
 
+test "large tables that wrap agree with the plain version" {
+  corners = [Offset { x: -1, y: 1 }, Offset { x: 1, y: -1, z: 1 }]
+  wraps = each(Axes { x: true }, Axes { x: true, y: true, z: true })
+  expect_table(streaked(each(large_shapes()), 9, seed: 9).with_wraps(wraps), sides_3d + corners)
+}
+
 test "a large mask with few runs has a table" {
   expect_table(specks(Shape(67, 45, 47), seed: 10), sides_3d)
 }
