@@ -53,3 +53,17 @@ test "everything but a table works on the largest boxes when they wrap" {
   expect ring.links(Offset { x: Int.max_value() })[..2]
     == [Block { from: 0, to: width - 1, size: 1 }, Block { from: 1, to: 0, size: width - 1 }]
 }
+
+test "a huge box with few runs stays cheap when it wraps" {
+  side = 1 << 18
+  corner = Run { x: 0, y: 0, z: 0, size: 1, position: 0 }
+  shape = Shape(side, side, side, Axes { x: true, y: true, z: true })
+  seed = Layout.from_runs(shape, [corner])
+  cube = seed.grow(around_3d).layout
+  expect cube.size == 27 and cube.has(Cell { x: side - 1, y: side - 1, z: side - 1 })
+  expect cube.shrink(around_3d).layout == seed
+  expect cube.neighbors(around_3d).columns.all(column => column[0] != no_neighbor)
+  expect cube.links(Offset { x: -1, y: -1, z: -1 }).sum(link => link.size) == 8
+  expect cube.links(Offset { x: Int.max_value(), y: Int.min_value(), z: side }).is_empty()
+  expect cube.with_wraps(Axes {}).shrink(sides_3d).layout.size == 0
+}

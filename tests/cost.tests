@@ -3,7 +3,7 @@
 // Each pass over some runs makes a new list of them, so the bytes that a call asks for measure its
 // work too, and do so alike on every machine.
 
-import maskgrid { Block, Cell, Layout, Offset, Shape, sides_3d }
+import maskgrid { Axes, Block, Cell, Layout, Offset, Shape, around_3d, sides_3d }
 import random
 import sim
 import ./model { Box3, Speckle, box_cells, speckled }
@@ -83,4 +83,35 @@ test "an array's calls copy a large value a few times at most" (
   expect sim.bytes_allocated(() => { _ = layout.pack(whole) }) < 4 * large_size
   expect sim.bytes_allocated(() => { _ = layout.unpack(values, []) }) < 4 * large_size
   expect sim.bytes_allocated(() => { _ = plan.carry(values, []) }) < 4 * large_size
+}
+
+// The bytes that a table, links, growing and shrinking each ask for.
+fn bytes_of_calls(layout: Layout, offsets: [Offset]) -> List<Int> {
+  [
+    sim.bytes_allocated(() => { _ = layout.neighbors(offsets) }),
+    sim.bytes_allocated(() => { _ = offsets.map(offset => layout.links(offset)) }),
+    sim.bytes_allocated(() => { _ = layout.grow(offsets) }),
+    sim.bytes_allocated(() => { _ = layout.shrink(offsets) }),
+  ]
+}
+
+test "going round many times costs no more than going round once" (laps: u32, is_backward: Bool) {
+  sign = if is_backward { -1 } else { 1 }
+  shape = Shape(90, 20, 3, Axes { x: true, y: true })
+  for layout in [
+    Layout.from_test(shape, cell => cell.x != 2 * cell.y + 30 * cell.z + 40),
+    Layout.from_test(shape, cell => cell.y == 3 and cell.z == 0),
+  ] {
+    (once, often) = (sign, sign * (Int(laps) + 1))
+    expect bytes_of_calls(layout, [Offset { x: 90 * often + sign }, Offset { y: 20 * often }])
+      == bytes_of_calls(layout, [Offset { x: 90 * once + sign }, Offset { y: 20 * once }])
+  }
+}
+
+test "wrapping adds little to the work on a mask with many runs" {
+  sea = Layout.from_test(Shape(1440, 30, 5), cell => (cell.x + 7 * cell.y + cell.z) % 100 < 60)
+  walled = bytes_of_calls(sea, around_3d)
+  for call, bytes in bytes_of_calls(sea.with_wraps(Axes { x: true }), around_3d) {
+    expect bytes <= 2 * walled[call]
+  }
 }

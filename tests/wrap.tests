@@ -1,7 +1,9 @@
 // Boxes whose edges wrap around.
 
-import maskgrid { Axes, Block, Cell, DifferentShapes, Layout, Offset, Shape, sides_2d, sides_3d }
-import ./model { Box3, Speckle, expect_change, expect_plan, expect_same, speckled }
+import maskgrid {
+  Axes, Block, Cell, DifferentShapes, Layout, Offset, Shape, around_3d, sides_2d, sides_3d,
+}
+import ./model { Box3, Speckle, Step, expect_change, expect_plan, expect_same, landing, speckled }
 import ./plain { Streaks, expect_layout }
 
 const along_x = Axes { x: true }
@@ -155,4 +157,59 @@ test "blocks are in order of where they start, though their ends aren't" {
   stack = charted("oo|o#|oo", Axes { z: true })
   expect column(stack, Offset { z: 1 }) == "2 - 3 0 1"
   expect stack.links(Offset { z: 1 }) == blocks([(0, 2, 1), (2, 3, 1), (3, 0, 2)])
+}
+
+// Moves each cell by `turn`, which only goes along wrapping axes.
+fn turned(layout: Layout, turn: Offset) -> Layout {
+  back = Offset { x: -turn.x, y: -turn.y, z: -turn.z }
+  Layout.from_test(layout.shape, cell => layout.has(landing(layout.shape, cell, back)))
+}
+
+fn expect_turning_changes_nothing(layout: Layout, by: Offset, offsets: [Offset]) {
+  Axes { x, y, z } = layout.shape.wraps
+  turn = Offset { x: by.x * Int(x), y: by.y * Int(y), z: by.z * Int(z) }
+  other = turned(layout, turn)
+  for stencil in [offsets, offsets.first_items(1)] {
+    expect other.grow(stencil).layout == turned(layout.grow(stencil).layout, turn)
+    expect other.shrink(stencil).layout == turned(layout.shrink(stencil).layout, turn)
+  }
+
+  moved = layout.filled_by(cell => {
+    other.position(landing(layout.shape, cell, turn)) else panic("each cell was turned")
+  })
+
+  (table, other_table) = (layout.neighbors(offsets), other.neighbors(offsets))
+  for direction in 0..offsets.size {
+    expect moved.map(position => other_table.get(position, direction)) == List.filled_by(
+      layout.size,
+      position => table.get(position, direction).map(to => moved[to]),
+    )
+  }
+}
+
+test "the seam is nowhere special" (
+  box: Box3,
+  speckle: Speckle,
+  wraps: Axes,
+  turn: [i8; 3],
+  steps: List<Step>,
+) {
+  layout = speckled(box, speckle).with_wraps(wraps).layout()
+  by = Offset { x: turn[0], y: turn[1], z: turn[2] }
+  expect_turning_changes_nothing(layout, by, steps.map(step => step.offset()))
+  expect_turning_changes_nothing(layout, by, around_3d)
+}
+
+test "the seam is nowhere special in long rows, or for long steps" (
+  streaks: Streaks,
+  wraps: Axes,
+  turn: [i8; 3],
+  length: i16,
+  step: Step,
+) {
+  expect_turning_changes_nothing(
+    streaks.grid().with_wraps(wraps).layout(),
+    Offset { x: turn[0], y: turn[1], z: turn[2] },
+    [Offset { ..step.offset(), x: length }, step.offset()],
+  )
 }
