@@ -20,7 +20,7 @@ import ./src/meaning {
   Point, are_inside, are_joined, are_joined_by_start, are_ordered, covers, home_of, in_box,
   index_in, inside_by_cells, pairs, places, point_of, stay_below, stepped, stepped_back,
 }
-import ./src/neighbors { is_column_of }
+import ./src/neighbors { is_column_of, is_link }
 import ./src/painting
 import ./src/plan { bits_move_cells, moves_bits }
 import ./src/runs
@@ -316,6 +316,7 @@ fn Layout.column(self, offset: Offset) -> List<u32> {
   if @lookup is :dense(found) and columns.is_short(offset) and @shape.spans(offset) {
     proof size_is_rank(@shape, found.cells.words, @runs, @size)
     var targets = columns.column(@shape.with_wraps(Axes {}), found.cells, @runs, offset)
+    proof links_split(self, offset)
     neighbors.write_links(neighbors.seam_links(@shape, @runs, offset), edit targets)
     return targets
   }
@@ -334,7 +335,16 @@ pub fn Layout.links(self, offset: Offset) -> List<Block> {
   if @lookup is :dense(found) and columns.is_short(offset) and @shape.spans(offset) {
     proof size_is_rank(@shape, found.cells.words, @runs, @size)
     inner = columns.links(@shape.with_wraps(Axes {}), found.cells, @runs, offset)
-    return blocks.merge(inner, neighbors.seam_links(@shape, @runs, offset))
+    crossing = neighbors.seam_links(@shape, @runs, offset)
+    proof {
+      links_split(self, offset)
+      kinds_start_apart(self, offset, inner, crossing)
+    }
+
+    spec (left, right) = (inner, crossing)
+    both = blocks.merge(inner, crossing)
+    proof blocks.both_stay_below(both, left, right, @size, @size)
+    return both
   }
 
   @links_by_runs(offset)

@@ -29,6 +29,43 @@ proof fn plans_by_bits(moves: Plan, before: Layout, olds: Bitmap, after: Layout,
   )
 }
 
+// A link either crosses a seam, or is one that the box would have with walls.
+proof fn links_split(layout: Layout, offset: Offset) {
+  spec (shape, walled) = (layout.shape, layout.shape.with_wraps(Axes {}))
+
+  claim every point: Point {
+    every to: Size {
+      if in_box(shape, point) {
+        is_link(walled, layout.runs, point, offset, to)
+          == (in_box(shape, stepped(point, offset))
+            and is_link(shape, layout.runs, point, offset, to))
+      }
+    }
+  }
+}
+
+// So the two kinds of block never start from the same position.
+proof fn kinds_start_apart(layout: Layout, offset: Offset, inner: [Block], crossing: [Block]) {
+  require neighbors.are_links(inner, layout.shape.with_wraps(Axes {}), layout.runs, offset)
+  require neighbors.are_seam_links(crossing, layout.shape, layout.runs, offset)
+  require stay_below(inner, layout.size, layout.size),
+    stay_below(crossing, layout.size, layout.size)
+  require are_joined_by_start(inner), are_joined_by_start(crossing)
+  claim blocks.start_apart(inner, crossing)
+
+  prove every a in inner {
+    every b in crossing { a.from + a.size <= b.from or b.from + b.size <= a.from }
+  } by {
+    from = max(a.from, b.from)
+    if from < a.from + a.size and from < b.from + b.size {
+      point = point_of(layout.cell(from))
+      prove pairs(inner, from, a.to + (from - a.from))
+      prove pairs(crossing, from, b.to + (from - b.from))
+      prove in_box(layout.shape, stepped(point, offset))
+    }
+  }
+}
+
 spec fn are_opposite(a: Offset, b: Offset) -> Bool { a.x == -b.x and a.y == -b.y and a.z == -b.z }
 
 spec fn are_steps_back(steps: [Offset], shape: Shape, offsets: [Offset]) -> Bool {
@@ -46,14 +83,15 @@ spec fn are_steps_back(steps: [Offset], shape: Shape, offsets: [Offset]) -> Bool
 proof fn grows_by_bits(layout: Layout, cells: Bitmap, offsets: [Offset], growth: Smear) {
   require is_bitmap_of(cells, layout), growth.shape == layout.shape, growth.rule is :any
   require are_steps_back(growth.offsets, layout.shape, offsets)
+  require every offset in offsets { seams.is_under_a_lap(layout.shape, offset) }
   claim every point: Point {
     is_grown(layout, offsets, point)
       == (in_box(layout.shape, point) and growth.sets(cells.words, point))
   } by {
     covers_by_bit(layout.shape, cells.words, layout.runs, point)
     prove every offset in offsets {
-      covers(layout.runs, stepped_back(point, offset))
-        == is_set(layout.shape, cells.words, stepped_back(point, offset))
+      source = home_of(layout.shape, stepped_back(point, offset))
+      covers(layout.runs, source) == is_set(layout.shape, cells.words, source)
     }
   }
 }

@@ -60,18 +60,19 @@ pub fn match_positions(sources: [Run], targets: [Run], offset: Offset = Offset {
 pub fn merge(take left: List<Block>, take right: List<Block>) -> List<Block> {
   proved require are_joined_by_start(left), are_joined_by_start(right), start_apart(left, right)
   claim are_joined_by_start(result)
+  claim has_both(result, old left, old right)
   claim if (old right).is_empty() { result == old left }
-  claim every from: Size {
-    every to: Size {
-      pairs(result, from, to) == (pairs(old left, from, to) or pairs(old right, from, to))
-    }
-  }
 
   if right.is_empty() { return left }
   if left.is_empty() { return right }
   var merged = List<Block>(), done: Size = 0
   merged.reserve_exact(left.size + right.size)
-  for block in right {
+  for at, block in right {
+    invariant done <= left.size, are_joined_by_start(merged)
+    invariant done == left.size or end_by(merged, left[done].from)
+    invariant at == right.size or end_by(merged, right[at].from)
+    invariant has_both(merged, left[..done], right[..at])
+
     var next = done
     while next < left.size and left[next].from < block.from { next += 1 }
     extend_joined(edit merged, left[done..next])
@@ -85,6 +86,13 @@ pub fn merge(take left: List<Block>, take right: List<Block>) -> List<Block> {
 
 // Only the first of the later blocks can carry on from the last one, so the rest are just copied.
 fn extend_joined(edit blocks: List<Block>, later: [Block]) {
+  proved require are_joined_by_start(blocks), are_joined_by_start(later)
+  proved require later.is_empty() or end_by(blocks, later[0].from)
+  claim are_joined_by_start(blocks), has_both(blocks, old blocks, later)
+  claim every from: Size {
+    if end_by(old blocks, from) and end_by(later, from) { end_by(blocks, from) }
+  }
+
   if later.is_empty() { return }
   push_joined(edit blocks, later[0])
   blocks.extend(later[1..])
@@ -99,8 +107,8 @@ fn push_joined(edit blocks: List<Block>, block: Block) {
     are_joined(blocks) and stay_below(blocks, block.from + block.size, block.to + block.size)
   }
 
-  claim every from: Size {
-    every to: Size {
+  claim every from: Int {
+    every to: Int {
       pairs(blocks, from, to)
         == (pairs(old blocks, from, to)
           or (block.to <= to < block.to + block.size and from - block.from == to - block.to))
@@ -115,6 +123,15 @@ fn push_joined(edit blocks: List<Block>, block: Block) {
   }
 
   blocks.push(block)
+}
+
+// Whether the blocks have exactly the pairs that are in either list.
+pub spec fn has_both(blocks: [Block], left: [Block], right: [Block]) -> Bool {
+  every from: Int {
+    every to: Int {
+      pairs(blocks, from, to) == (pairs(left, from, to) or pairs(right, from, to))
+    }
+  }
 }
 
 pub spec fn is_paired(blocks: [Block], from: Int) -> Bool {
@@ -170,5 +187,18 @@ pub proof fn match_by_points(
 
   claim if places(targets, stepped(point, offset), to) {
     is_match(sources, targets, offset, from, to) == places(sources, point, from)
+  }
+}
+
+// Blocks stay below a limit if their pairs do.
+pub proof fn both_stay_below(blocks: [Block], left: [Block], right: [Block], from: Size, to: Size) {
+  require has_both(blocks, left, right), are_joined_by_start(blocks)
+  require stay_below(left, from, to), stay_below(right, from, to)
+  claim stay_below(blocks, from, to)
+
+  prove every block in blocks {
+    block.from + block.size <= from and block.to + block.size <= to
+  } by {
+    prove pairs(blocks, block.from + block.size - 1, block.to + block.size - 1)
   }
 }

@@ -1,6 +1,10 @@
 // Finds each active cell's neighbors, and keeps them in tables.
 
-import ./blocks { Block, end_of, is_paired, match_positions, merge }
+part proofs/neighbors
+
+import ./blocks {
+  Block, both_stay_below, end_of, is_match, is_paired, start_apart, match_positions, merge,
+}
 import ./geometry { Axes, Offset, Shape }
 import ./meaning {
   Point, are_inside, are_joined, are_joined_by_start, are_ordered, are_parts, covers, home_of,
@@ -96,8 +100,25 @@ pub fn links(shape: Shape, active: [Run], offset: Offset) -> List<Block> {
 
   (step, sweep) = (seams.shortest(shape, offset), seams.sweep(shape, offset))
   if not shape.spans(step) { return [] }
-  if step == sweep and is_next_cell(step) { return landings(shape, active, active, step) }
-  landings(shape, clear_cells(shape, active, sweep), active, step)
+  prove every point: Point {
+    is_clear(shape, active, point, sweep) == is_clear(shape, active, point, offset)
+  } by {
+    seams.first_lap_sweeps_all(shape, active, point, offset)
+  }
+
+  var ways = seams.aliases(shape, step)
+  spec aliases = ways
+  ways.push(step)
+  if step == sweep and is_next_cell(step) {
+    found = landings(shape, active, active, ways)
+    proof landings_are_links(shape, active, active, offset, step, aliases, found)
+    return found
+  }
+
+  clear = clear_cells(shape, active, sweep)
+  found = landings(shape, clear, active, ways)
+  proof landings_are_links(shape, clear, active, offset, step, aliases, found)
+  found
 }
 
 // Finds only the links that cross a seam, and only works on the runs that are near one.
@@ -110,23 +131,43 @@ pub fn seam_links(shape: Shape, active: [Run], offset: Offset) -> List<Block> {
 
   if not seams.may_cross(shape, offset) { return [] }
   near = seams.within_reach(shape, active, offset)
-  if is_next_cell(offset) { return crossings(shape, near, near, offset) }
-  crossings(shape, clear_cells(shape, near, offset), near, offset)
+  aliases = seams.aliases(shape, offset)
+  if is_next_cell(offset) {
+    found = landings(shape, near, near, aliases)
+    proof landings_are_seam_links(shape, near, near, active, offset, aliases, found)
+    return found
+  }
+
+  clear = clear_cells(shape, near, offset)
+  found = landings(shape, clear, near, aliases)
+  proof landings_are_seam_links(shape, clear, near, active, offset, aliases, found)
+  found
 }
 
 // A step to the next cell has nothing between its two ends.
 fn is_next_cell(offset: Offset) -> Bool { offset.x.abs() + offset.y.abs() + offset.z.abs() <= 1 }
 
-// Pairs each source cell with the active one that a step lands on, if there is one.
-fn landings(shape: Shape, sources: [Run], active: [Run], step: Offset) -> List<Block> {
-  merge(match_positions(sources, active, step), crossings(shape, sources, active, step))
-}
+// Pairs each source cell with the target that one of the ways leads to, if there is one. `_shape`
+// is only for the proof.
+fn landings(_shape: Shape, sources: [Run], targets: [Run], ways: [Offset]) -> List<Block> {
+  proved require are_ordered(sources), are_ordered(targets), are_inside(targets, _shape)
+  proved require positions_rise(sources, 1 << 56), positions_rise(targets, 1 << 56)
+  proved require seams.are_laps_apart(ways, _shape)
+  claim are_joined_by_start(result), stay_below(result, end_of(sources), end_of(targets))
+  claim if ways.size == 1 { are_joined(result) }
+  claim are_landings(result, sources, targets, ways)
 
-// The same, for only those steps that cross a seam.
-fn crossings(shape: Shape, sources: [Run], active: [Run], step: Offset) -> List<Block> {
   var found = List<Block>()
-  for alias in seams.aliases(shape, step) {
-    found = merge(found, match_positions(sources, active, alias))
+  for at, way in ways {
+    invariant are_joined_by_start(found), stay_below(found, end_of(sources), end_of(targets))
+    invariant at > 0 or found.is_empty(), at != 1 or are_joined(found)
+    invariant are_landings(found, sources, targets, ways[..at])
+
+    matched = match_positions(sources, targets, way)
+    spec (left, right) = (matched, found)
+    proof ways_start_apart(_shape, sources, targets, ways[..at], way, matched, found)
+    found = merge(matched, found)
+    proof both_stay_below(found, left, right, end_of(sources), end_of(targets))
   }
 
   found
@@ -160,6 +201,15 @@ fn clear_cells(shape: Shape, active: [Run], offset: Offset) -> List<Run> {
       is_clear(shape, active, point, wider)
         == (is_clear(shape, active, point, reached)
           and is_clear(shape, active, stepped(point, step), reached))
+    }
+
+    prove every point: Point {
+      far = stepped(point, step)
+      is_clear(shape, active, home_of(shape, far), reached) == is_clear(shape, active, far, reached)
+    } by {
+      far = stepped(point, step)
+      seams.clear_by_home(shape, active, far, home_of(shape, far), reached)
+      seams.clear_by_home(shape, active, home_of(shape, far), far, reached)
     }
 
     clear = sets.leading_to(clear, clear, step, shape)

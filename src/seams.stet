@@ -4,9 +4,12 @@
 // call -9 an *alias* of 1. From any cell, at most one of an offset and its aliases stays in the
 // box.
 
+part proofs/seams
+
 import ./geometry { Offset, Shape }
 import ./meaning {
-  Point, are_inside, are_ordered, are_parts, covers, home_of, stepped, stepped_back,
+  Point, are_inside, are_ordered, are_parts, covers, home_of, in_box, is_between, is_clear, modulo,
+  stepped, stepped_back,
 }
 import ./runs { Run }
 
@@ -20,7 +23,13 @@ pub fn may_cross(shape: Shape, offset: Offset) -> Bool {
 // Returns the shortest offset that always lands where this one does. The box spans it, unless it's
 // too long for an axis that doesn't wrap.
 pub fn shortest(shape: Shape, offset: Offset) -> Offset {
-  claim lands_alike(shape, result, offset)
+  claim is_under_a_lap(shape, result)
+  claim every point: Point {
+    home_of(shape, stepped(point, result)) == home_of(shape, stepped(point, offset))
+      and home_of(shape, stepped_back(point, result)) == home_of(shape, stepped_back(point, offset))
+  } by {
+    sums_agree(shape, point_at(result), point_at(offset), point)
+  }
 
   Offset {
     x: if shape.wraps.x { shorter_way(offset.x, shape.width) } else { offset.x },
@@ -30,6 +39,9 @@ pub fn shortest(shape: Shape, offset: Offset) -> Offset {
 }
 
 fn shorter_way(step: Int, side: Size) -> Int {
+  require side > 0
+  claim -side < result < side, modulo(result, side) == modulo(step, side)
+
   forward = step.floor_mod(side)
   if 2 * forward > side { forward - side } else { forward }
 }
@@ -77,7 +89,7 @@ fn middle(side: Size, wraps: Bool, step: Int) -> (Int, Int) {
 // Lists the offsets that go the other way round one or more of the wrapping axes.
 pub fn aliases(shape: Shape, offset: Offset) -> List<Offset> {
   proved require shape.spans(offset)
-  claim every alias: Offset { result.has(alias) == is_alias(shape, offset, alias) }
+  claim are_aliases(result, shape, offset), are_laps_apart(result, shape)
 
   var found = List<Offset>()
   if not may_cross(shape, offset) { return found }
@@ -99,39 +111,4 @@ fn ways(step: Int, side: Size, wraps: Bool) -> List<Int> {
 // The step that reaches the same place in a ring by going the opposite way.
 pub fn other_way(step: Int, side: Size) -> Int {
   if step > 0 { step - side } else { step + side }
-}
-
-pub spec fn is_alias(shape: Shape, offset: Offset, alias: Offset) -> Bool {
-  alias != offset
-    and is_way(alias.x, offset.x, shape.width, shape.wraps.x)
-    and is_way(alias.y, offset.y, shape.height, shape.wraps.y)
-    and is_way(alias.z, offset.z, shape.depth, shape.wraps.z)
-}
-
-spec fn is_way(way: Int, step: Int, side: Int, wraps: Bool) -> Bool {
-  way == step or way == way_back(step, side, wraps)
-}
-
-// The step that goes the other way round, or the same one if there's no other.
-pub spec fn way_back(step: Int, side: Int, wraps: Bool) -> Int {
-  if not wraps or step == 0 { step } else if step > 0 { step - side } else { step + side }
-}
-
-// Whether two offsets always lead to the same cell, and come from the same one.
-pub spec fn lands_alike(shape: Shape, a: Offset, b: Offset) -> Bool {
-  every point: Point {
-    home_of(shape, stepped(point, a)) == home_of(shape, stepped(point, b))
-      and home_of(shape, stepped_back(point, a)) == home_of(shape, stepped_back(point, b))
-  }
-}
-
-// Whether a point is no further from a seam than the offset is long, along that seam's axis.
-pub spec fn is_within_reach(shape: Shape, point: Point, offset: Offset) -> Bool {
-  (shape.wraps.x and is_near_an_end(point.x, shape.width, offset.x))
-    or (shape.wraps.y and is_near_an_end(point.y, shape.height, offset.y))
-    or (shape.wraps.z and is_near_an_end(point.z, shape.depth, offset.z))
-}
-
-spec fn is_near_an_end(at: Int, side: Int, step: Int) -> Bool {
-  at < max(step, -step) or at >= side - max(step, -step)
 }

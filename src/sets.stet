@@ -194,7 +194,31 @@ fn turned(runs: [Run], offset: Offset, shape: Shape) -> List<Run> {
 
   // Few runs cross a seam, so they're merged with each other first.
   var crossed = List<Run>()
-  for alias in seams.aliases(shape, offset) { crossed = union(crossed, moved(runs, alias, shape)) }
+  aliases = seams.aliases(shape, offset)
+  for at, alias in aliases {
+    invariant every point: Point {
+      covers(crossed, point)
+        == (in_box(shape, point)
+          and any done in aliases[..at] { covers(runs, stepped_back(point, done)) })
+    }
+
+    crossed = union(crossed, moved(runs, alias, shape))
+  }
+
+  prove every point: Point {
+    if in_box(shape, point) {
+      covers(runs, home_of(shape, stepped_back(point, offset)))
+        == (covers(runs, stepped_back(point, offset)) or covers(crossed, point))
+    }
+  } by {
+    seams.alias_leads_home(
+      shape,
+      aliases,
+      offset,
+      home_of(shape, stepped_back(point, offset)),
+      point,
+    )
+  }
 
   union(moved(runs, offset, shape), crossed)
 }

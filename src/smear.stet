@@ -26,6 +26,7 @@ pub type Smear {
   stages: List<Stage>,
 }
   claim @offsets.has(Offset {}), are_stages_of(@stages, @offsets), fit(@stages, @shape)
+  claim every offset in @offsets { @shape.spans(offset) }
 
 // The steps along y and z to fold in, and then the step along x that they all take. `folded` has
 // the steps that are in the fold by then.
@@ -234,12 +235,28 @@ simd fn read_round_rows(
 
   (width, plane) = (shape.width, shape.width * shape.height)
   var words = List.filled(count, u64(0)), has_words = false
-  for way in [row] + seams.aliases(shape, row) {
+  var ways = seams.aliases(shape, row)
+  spec aliases = ways
+  ways.push(row)
+  for at, way in ways {
+    invariant has_words or are_clear(words)
+    invariant every place in 0..64 * count {
+      bit(words, place) == any done in ways[..at] {
+        reads_inner_row(shape, cells.words, first + place, done.y, done.z)
+      }
+    }
+
     from = first + way.y * width + way.z * plane
     if cells.is_clear(from, from + 64 * count) { continue }
     wrap = Wrap { first, period: plane, step: way.y * width }
     Rule.any.fold_in(cells.words, from, wrap, has_words, edit words)
     has_words = true
+  }
+
+  prove every place in 0..64 * count {
+    bit(words, place) == reads_row(shape, cells.words, first + place, row)
+  } by {
+    reads_by_ways(shape, cells.words, first + place, row, aliases)
   }
 
   words

@@ -39,7 +39,7 @@ spec fn fits(stage: Stage, shape: Shape) -> Bool {
   stage.folded.size > 0
     and -64 < stage.x < 64
     and -shape.width < stage.x < shape.width
-    and every row in stage.folded { -shape.height < row.y < shape.height }
+    and every row in stage.folded { shape.spans(row) }
 }
 
 spec fn fit(stages: [Stage], shape: Shape) -> Bool {
@@ -92,6 +92,19 @@ spec fn reads(shape: Shape, cells: [u64], place: Int, x: Int, row: Offset) -> Bo
   back = way_back(x, shape.width, shape.wraps.x)
   (not wraps(place, shape.width, x) and reads_row(shape, cells, place + x, row))
     or (not wraps(place, shape.width, back) and reads_row(shape, cells, place + back, row))
+}
+
+proof fn reads_by_ways(shape: Shape, cells: [u64], place: Int, row: Offset, aliases: [Offset]) {
+  require shape.spans(row), seams.are_aliases(aliases, shape, row)
+  claim reads_row(shape, cells, place, row)
+    == any way in aliases + [row] { reads_inner_row(shape, cells, place, way.y, way.z) }
+
+  y = way_back(row.y, shape.height, shape.wraps.y)
+  z = way_back(row.z, shape.depth, shape.wraps.z)
+  prove (aliases + [row]).has(row)
+  prove (aliases + [row]).has(Offset { ..row, y })
+  prove (aliases + [row]).has(Offset { ..row, z })
+  prove (aliases + [row]).has(Offset { ..row, y, z })
 }
 
 // Whether the smear sets the bit at a place.
@@ -157,14 +170,17 @@ proof fn Smear.stages_settle(self, cells: [u64], place: Int) {
 }
 
 // A step that doesn't wrap lands on the bit of the cell that it leads to, or else outside the box.
-proof fn reads_by_point(shape: Shape, cells: [u64], point: Point, offset: Offset) {
+proof fn reads_inner_by_point(shape: Shape, cells: [u64], point: Point, offset: Offset) {
+  spec place = index_of(shape, point)
+
   require in_box(shape, point),
-    every place in volume(shape)..64 * cells.size { not bit(cells, place) }
-  claim reads(shape, cells, index_of(shape, point), offset.x, offset)
-    == is_set(shape, cells, stepped(point, offset))
+    every spare in volume(shape)..64 * cells.size { not bit(cells, spare) }
+
+  claim is_set(shape, cells, stepped(point, offset))
+    == (not wraps(place, shape.width, offset.x)
+      and reads_inner_row(shape, cells, place + offset.x, offset.y, offset.z))
 
   (width, plane, far) = (shape.width, shape.width * shape.height, stepped(point, offset))
-  place = index_of(shape, point)
   wraps_by_remainder(point.z * shape.height + point.y, point.x, width, offset.x)
   if not 0 <= far.x < width { return }
   in_plane = point.y * width + far.x
@@ -178,6 +194,26 @@ proof fn reads_by_point(shape: Shape, cells: [u64], point: Point, offset: Offset
   prove place + offset.x + offset.y * width + offset.z * plane == index_of(shape, far)
 }
 
+// Of a step and its aliases, only the one that leads to the cell's home can stay in the box.
+proof fn reads_by_point(shape: Shape, cells: [u64], point: Point, offset: Offset) {
+  require in_box(shape, point), shape.spans(offset)
+  require every place in volume(shape)..64 * cells.size { not bit(cells, place) }
+  claim reads(shape, cells, index_of(shape, point), offset.x, offset)
+    == is_set(shape, cells, home_of(shape, stepped(point, offset)))
+
+  x = way_back(offset.x, shape.width, shape.wraps.x)
+  y = way_back(offset.y, shape.height, shape.wraps.y)
+  z = way_back(offset.z, shape.depth, shape.wraps.z)
+  reads_inner_by_point(shape, cells, point, offset)
+  reads_inner_by_point(shape, cells, point, Offset { ..offset, x })
+  reads_inner_by_point(shape, cells, point, Offset { ..offset, y })
+  reads_inner_by_point(shape, cells, point, Offset { ..offset, z })
+  reads_inner_by_point(shape, cells, point, Offset { ..offset, x, y })
+  reads_inner_by_point(shape, cells, point, Offset { ..offset, x, z })
+  reads_inner_by_point(shape, cells, point, Offset { ..offset, y, z })
+  reads_inner_by_point(shape, cells, point, Offset { x, y, z })
+}
+
 pub proof fn Smear.has_by_point(self, cells: [u64], point: Point) {
   require in_box(@shape, point),
     every place in volume(@shape)..64 * cells.size { not bit(cells, place) }
@@ -185,7 +221,7 @@ pub proof fn Smear.has_by_point(self, cells: [u64], point: Point) {
 
   prove every offset in @offsets {
     reads(@shape, cells, index_of(@shape, point), offset.x, offset)
-      == is_set(@shape, cells, stepped(point, offset))
+      == is_set(@shape, cells, home_of(@shape, stepped(point, offset)))
   } by {
     reads_by_point(@shape, cells, point, offset)
   }
