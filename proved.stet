@@ -1,9 +1,12 @@
 // The package's rules, in terms of its public calls alone. Each function says whether one held, and
 // claims that it always does.
 
+part proofs/turning
+
 import ./maskgrid { Axes, Cell, Change, Layout, Offset, Plan, Shape, is_plan, plan_leads_to_cell }
-import ./src/meaning { point_of }
+import ./src/meaning { Point, covers, home_of, in_box, is_clear, point_of, stepped, stepped_back }
 import ./src/neighbors { is_link }
+import ./src/seams { sums_agree }
 
 // Exactly the mask's active cells have a position.
 pub fn only_active_cells_have_positions(shape: Shape, mask: [Bool], cell: Cell) -> Bool {
@@ -180,4 +183,123 @@ pub fn values_are_made_for_their_own_cells(layout: Layout, cell: Cell) -> Bool {
 
   position = layout.position(cell) else return true
   layout.filled_by(each => each)[position] == cell and layout.filled(cell)[position] == cell
+}
+
+// Bringing a cell home moves it by whole sides along the wrapping axes, and leaves the others
+// alone.
+pub fn home_is_modulo_the_sides(shape: Shape, cell: Cell) -> Bool {
+  claim result
+
+  home = Cell {
+    x: if shape.wraps.x { cell.x.floor_mod(shape.width) } else { cell.x },
+    y: if shape.wraps.y { cell.y.floor_mod(shape.height) } else { cell.y },
+    z: if shape.wraps.z { cell.z.floor_mod(shape.depth) } else { cell.z },
+  }
+
+  if shape.has(home) { shape.home(cell) == home } else { shape.home(cell) is none }
+}
+
+pub fn a_twin_has_the_same_positions(layout: Layout, wraps: Axes, cell: Cell) -> Bool {
+  claim result
+
+  twin = layout.with_wraps(wraps)
+  twin.shape.wraps == wraps and twin.position(cell) == layout.position(cell)
+}
+
+// In any box, a table's link leads to where its offset lands, and each part of that step lands on
+// an active cell, on either side of a seam.
+pub fn no_link_sweeps_an_inactive_cell(
+  layout: Layout,
+  offsets: [Offset],
+  direction: Size,
+  from: Size,
+  part: Offset,
+) -> Bool {
+  require direction < offsets.size, from < layout.size
+  claim if layout.size < 1 << 32 { succeeds and result }
+
+  to = layout.neighbors(offsets).get(from, direction) else return true
+  (start, offset) = (layout.cell(from), offsets[direction])
+
+  // The table's claim applies at the link's first cell.
+  prove is_link(layout.shape, layout.runs, point_of(start), offset, to)
+  is_part = min(0, offset.x) <= part.x <= max(0, offset.x)
+    and min(0, offset.y) <= part.y <= max(0, offset.y)
+    and min(0, offset.z) <= part.z <= max(0, offset.z)
+  layout.shape.home(moved(start, offset)) == layout.cell(to)
+    and (not is_part
+      or (layout.shape.home(moved(start, part)) is some(swept) and layout.has(swept)))
+}
+
+// A step to the next cell is linked whenever it lands on an active one, across a seam or not.
+pub fn a_seam_is_no_wall(layout: Layout, offsets: [Offset], direction: Size, from: Size) -> Bool {
+  require direction < offsets.size, from < layout.size
+  claim if layout.size < 1 << 32 { succeeds and result }
+
+  offset = offsets[direction]
+  if offset.x.abs() + offset.y.abs() + offset.z.abs() != 1 { return true }
+  start = layout.cell(from)
+  landing = layout.shape.home(moved(start, offset)) else return true
+  to = layout.position(landing) else return true
+  prove is_link(layout.shape, layout.runs, point_of(start), offset, to)
+  layout.neighbors(offsets).get(from, direction) == to
+}
+
+fn moved(cell: Cell, offset: Offset) -> Cell {
+  Cell { x: cell.x + offset.x, y: cell.y + offset.y, z: cell.z + offset.z }
+}
+
+// The seam is nowhere special: a turned mask grows and shrinks to the turned cells.
+pub fn changes_turn_with_the_mask(
+  layout: Layout,
+  turned: Layout,
+  turn: Offset,
+  offsets: [Offset],
+  cell: Cell,
+) -> Bool {
+  proved require is_turned(turned, layout, turn), layout.shape.has(cell)
+  claim result
+
+  other = layout.shape.home(moved(cell, turn)) else return false
+  proof steps_turn(layout, turned, turn, point_of(cell))
+  layout.grow(offsets).layout.has(cell) == turned.grow(offsets).layout.has(other)
+    and layout.shrink(offsets).layout.has(cell) == turned.shrink(offsets).layout.has(other)
+}
+
+// And a turned cell has the turned neighbor, or none if it had none.
+pub fn links_turn_with_the_mask(
+  layout: Layout,
+  turned: Layout,
+  turn: Offset,
+  offsets: [Offset],
+  direction: Size,
+  from: Size,
+) -> Bool {
+  require direction < offsets.size, from < layout.size
+  proved require is_turned(turned, layout, turn)
+  claim if layout.size < 1 << 32 and turned.size < 1 << 32 { succeeds and result }
+
+  (shape, cell) = (layout.shape, layout.cell(from))
+  other = shape.home(moved(cell, turn)) else return false
+  other_from = turned.position(other) else return false
+  to = layout.neighbors(offsets).get(from, direction)
+  other_to = turned.neighbors(offsets).get(other_from, direction)
+  proof links_turn(layout, turned, turn, point_of(cell), offsets[direction])
+  if to is some(target) {
+    prove is_link(shape, layout.runs, point_of(cell), offsets[direction], target)
+    end = shape.home(moved(layout.cell(target), turn)) else return false
+    prove point_of(end) == home_of(shape, stepped(point_of(other), offsets[direction]))
+    other_target = turned.position(end) else return false
+    prove is_link(shape, turned.runs, point_of(other), offsets[direction], other_target)
+    return other_to == other_target
+  }
+
+  if other_to is some(target) {
+    prove is_link(shape, turned.runs, point_of(other), offsets[direction], target)
+    end = shape.home(moved(cell, offsets[direction])) else return false
+    missed = layout.position(end) else return false
+    prove is_link(shape, layout.runs, point_of(cell), offsets[direction], missed)
+  }
+
+  other_to is none
 }

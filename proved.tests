@@ -1,5 +1,5 @@
 import ./maskgrid { around_3d, sides_3d }
-import ./tests/model { Box3, Speckle, box_cells, speckled }
+import ./tests/model { Box3, Speckle, Step, box_cells, landing, speckled }
 
 test "positions and active cells match one to one" (box: Box3, speckle: Speckle, pick: u8) {
   mask = speckled(box, speckle)
@@ -57,4 +57,45 @@ test "changes lose nothing and invent nothing" (
   for position in 0..a.size { expect packing_undoes_unpacking(a, values, -1, position) }
   plan = a.plan_to(b)
   for at in 1..plan.copies.size { expect no_two_copies_could_be_one(plan, at - 1, at) }
+}
+
+test "wrapping moves no cell, and its links are right" (
+  box: Box3,
+  speckle: Speckle,
+  wraps: Axes,
+  step: Step,
+  part: Step,
+) {
+  walled = speckled(box, speckle).layout()
+  layout = walled.with_wraps(wraps)
+  for cell in box_cells(layout.shape, margin: 2) {
+    expect home_is_modulo_the_sides(layout.shape, cell)
+    expect a_twin_has_the_same_positions(walled, wraps, cell)
+  }
+
+  for from in 0..layout.size {
+    expect no_link_sweeps_an_inactive_cell(layout, [step.offset()], 0, from, part.offset())
+    expect a_seam_is_no_wall(layout, sides_3d, from % 6, from)
+  }
+}
+
+test "a turned mask has turned links and changes" (
+  box: Box3,
+  speckle: Speckle,
+  by: u8,
+  step: Step,
+) {
+  layout = speckled(box, speckle).layout().with_wraps(Axes { x: true })
+  turned = Layout.from_test(layout.shape, cell => {
+    layout.has(landing(layout.shape, cell, Offset { x: -Int(by) }))
+  })
+
+  (turn, offsets) = (Offset { x: by }, [step.offset()])
+  for cell in box_cells(layout.shape) {
+    expect changes_turn_with_the_mask(layout, turned, turn, offsets, cell)
+  }
+
+  for from in 0..layout.size {
+    expect links_turn_with_the_mask(layout, turned, turn, offsets, 0, from)
+  }
 }
