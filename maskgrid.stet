@@ -428,8 +428,10 @@ pub fn Layout.grow(self, offsets: [Offset]) -> Change {
     covers(result.layout.runs, point) == is_grown(self, offsets, point)
   }
 
-  steps = offsets.map(offset => seams.shortest(@shape, offset))
-  if @lookup is :dense(found) and smear.suits(@shape) and steps.all(smear.is_near) {
+  if @lookup is :dense(found)
+      and smear.suits(@shape)
+      and offsets.all(offset => smear.is_near(seams.shortest(@shape, offset))) {
+    steps = offsets.map(offset => seams.shortest(@shape, offset))
     growth = Smear(@shape, :any, steps_back(@shape, steps))
     proof grows_by_bits(self, found.cells, steps, growth)
     return @change_by_bits(found.cells, growth.apply(found.cells))
@@ -463,10 +465,10 @@ pub fn Layout.shrink(self, offsets: [Offset]) -> Change {
     covers(result.layout.runs, point) == is_left(self, offsets, point)
   }
 
-  steps = offsets.map(offset => seams.shortest(@shape, offset))
   if @lookup is :dense(found)
       and smear.suits(@shape)
-      and steps.all(step => smear.is_near(step) and @shape.spans(step)) {
+      and offsets.all(offset => can_smear(@shape, seams.shortest(@shape, offset))) {
+    steps = offsets.map(offset => seams.shortest(@shape, offset))
     spec shortest = steps
     shrinkage = Smear(@shape, :all, steps + [Offset {}])
     proof shrinks_by_bits(self, found.cells, shortest, shrinkage)
@@ -475,6 +477,8 @@ pub fn Layout.shrink(self, offsets: [Offset]) -> Change {
 
   @change_by_runs(@shrunk_runs(offsets))
 }
+
+fn can_smear(shape: Shape, step: Offset) -> Bool { smear.is_near(step) and shape.spans(step) }
 
 fn Layout.combine(self, other: Layout, way: Way) -> Change fails DifferentShapes {
   claim fails == (@shape != other.shape)
