@@ -48,8 +48,10 @@ z slowest. In two dimensions, leave out `depth` and `z`.
 | Call | What it gives |
 |-|-|
 | `Shape(width, height, depth)` | The box. `shape.index(cell)` is a cell's place in an array of all of it. |
+| `Shape(width, height, depth, wraps: Axes { x: true })` | A box that wraps. `shape.wraps` has its axes, and `shape.home(cell)` brings any coordinates into it. |
 | `Layout.from_mask(shape, bools)`, `Layout.from_test(shape, cell => …)` | A layout, with its `shape`, its `size` in active cells, and its `runs`. |
 | `position(cell)`, `has(cell)`, `cell(position)` | Each way of translating. An inactive cell, or one outside the box, has no position. |
+| `with_wraps(axes)` | The layout's twin, with the same cells and positions, in a box that wraps along just those axes. A `Shape` has the same call. |
 | `filled(value)`, `filled_by(cell => …)` | A new value array. |
 | `pack(whole)`, `unpack(values, inactive)` | A value array from an array of the whole box, and back. |
 | `neighbors(offsets)` | A table. Use `get(position, direction)`, or read `columns[direction]`, which has `no_neighbor` where there's no link. |
@@ -65,12 +67,60 @@ own, such as `[Offset { x: -2 }, Offset { x: 2 }]`.
 
 - Two cells are linked only if the whole box between them is active. So a long step never jumps an
   inactive cell, and a diagonal one never cuts its corner.
-- Edges don't wrap around. Nothing outside the box is active, so `shrink` eats in from the edges too.
+- Nothing outside the box is active, so `shrink` eats in from the edges too, unless they wrap.
 - Calls fail with `BadShape` for a side below 1 or over 2^56 cells, `WrongSize` for an array that
   doesn't fit, and `DifferentShapes` for masks of two boxes. A table's positions have 32 bits, so it
   fails with `TooManyCells` from 2^32 active cells on.
 - A position or a direction that's out of range panics, as a list's index does.
 - Only an array's size is checked, so keep track of which layout it belongs to.
+
+## Edges that wrap
+A global ocean has no edge at the date line. Give its box the axes that wrap, and a step that leaves
+by one edge comes in at the opposite one. By default, none does.
+
+```stet
+import local/maskgrid { Axes, Cell, Layout, Offset, Shape }
+
+fn main() {
+  chart = ["~~#~", "~#~~"]
+  globe = Shape(4, 2, wraps: Axes { x: true })
+  sea = Layout.from_test(globe, cell => chart[cell.y][cell.x] == '~')
+  Console.print("{globe}")
+
+  // Coordinates outside the box have no position until they're brought home.
+  west = globe.home(Cell { x: -1, y: 0 }) else panic("that's past a pole")
+  from = sea.position(west) else panic("that's land")
+
+  // A step east from the last column comes in at the first.
+  east = [Offset { x: 1 }]
+  to = sea.neighbors(east).get(from, 0) else panic("that's a shore")
+  Console.print("East of {west} is {sea.cell(to)}")
+
+  // Its twin with walls has the same positions, so the two can share their arrays.
+  basin = sea.with_wraps(Axes {})
+  Console.print("With walls, it has a link: {basin.neighbors(east).get(from, 0) is not none}")
+  Console.print("Shrinking leaves {sea.shrink(east).layout.size} cells")
+  Console.print("With walls, it leaves {basin.shrink(east).layout.size}")
+}
+```
+```text
+4 x 2 (wrapping along x)
+East of Cell { x: 3, y: 0, z: 0 } is Cell { x: 0, y: 0, z: 0 }
+With walls, it has a link: false
+Shrinking leaves 4 cells
+With walls, it leaves 2
+```
+
+- Wrapping changes no position, run or packed array. `home` takes coordinates modulo the side along
+  each wrapping axis, and gives none if they're outside the box along another.
+- A link may have any length, and cross several seams. It goes the way that its offset points, even
+  if the other way round is shorter, and every cell that it sweeps must be active. So one as long as
+  its side needs that whole ring active, and may link a cell to itself.
+- The blocks of `links` are in order of `from`. Across a seam, their `to`s may be out of order.
+- `grow` and `shrink` look where each offset lands once it's brought home. The new mask wraps as the
+  old one did.
+- Boxes that wrap differently are different boxes, so their layouts are unequal and can't be
+  combined. `plan_to` matches cells by their plain coordinates, however either box wraps.
 
 ## Speed
 A mask with many runs for its box also gets a bitmap, with a bit for each cell. A lookup is then a
@@ -84,6 +134,13 @@ takes constant time if the runs are spread about evenly, and logarithmic time at
 also used for a plan between two boxes, a link of over 4 cells along an axis, and growing or
 shrinking by 64 cells or more along x. There a link takes a pass over the runs for each doubling of
 its length, and growing or shrinking takes about one for each offset.
+
+In a box that wraps, the links that cross a seam are found from the runs near it. Runs are also used
+for growing and shrinking if it wraps along an x of over 65,536 cells, and for a link that's as long
+as its side. An offset that goes round many times costs no more than one that goes round once.
+bench/wrap.stet times the ocean below as it wraps along x. Its tables, growing and shrinking take
+1.1 to 1.2 times as long as with walls, and `links` across the seam 1.7 to 2 times. In an ocean
+whose every run touches the seam, the worst is about 2.5 times. `with_wraps` copies the layout.
 
 Large arrays, tables and bitmaps are made on all cores, with the same answers on any number of them.
 Your own closures are still called in order, on your thread. A table takes 4 bytes for each cell and
@@ -105,20 +162,27 @@ bench/load.stet gave these best times on four cores of a busy machine, where run
 | `carry` | 4 ms, of F32s | 2 ms, of u16s | 3 ms, of F32s |
 
 ## What's proved
-These hold for every mask, with a bitmap or without, in each call that returns. They're claims on the
-calls themselves, and proved.stet puts the main ones in terms of the public calls alone.
+These hold for every mask, with a bitmap or without and however its box wraps, in each call that
+returns. They're claims on the calls themselves, and proved.stet puts the main ones in terms of the
+public calls alone.
 - `from_mask` and `from_test` give each active cell exactly one position, and an inactive cell none.
   The positions are in reading order with no gaps, and `position` and `cell` undo each other.
-- `position`, `has`, `filled`, `pack`, `unpack`, `carry` and `carry_into` never panic. Nor do `cell`
-  and a table's `get`, on a position and a direction that are in range.
+- `position`, `has`, `home`, `with_wraps`, `filled`, `pack`, `unpack`, `carry` and `carry_into` never
+  panic. Nor do `cell` and a table's `get`, on a position and a direction that are in range.
+- `home` takes coordinates modulo each wrapping side, and gives none exactly when that leaves them
+  outside the box. A twin has the same runs and positions.
 - A plan pairs exactly the surviving cells' positions, and no two of its copies are adjacent in both
   layouts. That's so for `plan_to`, even between two boxes, and for the plan of each change.
 - `carry` leaves each surviving cell with its old value, and each new cell with the fresh one.
   `carry_into` does the same, but leaves the new cells alone.
-- A table, and `links`, join a cell to the one at each offset exactly when the whole box between the
-  two is active. `get` gives just what its column holds.
+- A table, and `links`, join a cell to the one that each offset lands on exactly when every cell that
+  the step sweeps is active, on both sides of any seam. `get` gives just what its column holds.
+- The blocks of `links` are in order of `from`, and no two are adjacent at both ends. If the
+  box doesn't wrap, they're in order of `to` as well.
 - `grow`, `shrink`, `union`, `intersection` and `difference` give exactly the cells that they should,
-  in the box of the mask that they came from.
+  in the box of the mask that they came from, which wraps as it did.
+- The seam is nowhere special. If a mask is turned any distance round its wrapping axes, its tables
+  and its grown and shrunk masks turn with it.
 - `pack` and `unpack` leave each active cell with its own value, and `unpack` gives all the others
   `inactive`. `filled` and `filled_by` give each position its value, in an array of the right size.
 - `from_mask`, `pack`, `unpack`, `carry` and `carry_into` fail exactly when an array has the wrong
@@ -143,11 +207,13 @@ a plan, and in `filled_by`. A bug there would be a panic, and not a wrong answer
 
 **Only tested:** that those calls don't panic; that calls end, and the work and memory that they
 take; the four lists of offsets; that your closures are called once for each cell, in order, and
-that their failures reach you; what a failure holds; and that two layouts are equal exactly when
-their boxes and masks are.
+that their failures reach you; what a failure holds; how a box is printed; and that two layouts are
+equal exactly when their boxes and masks are.
 
 The tests compare the package with a plain list of cells, on random masks and on all the masks of
 some small boxes, and with a version that visits every cell, on masks that are split among cores.
 test/load.sh runs the benchmark on real threads, and checks a sample of its answers.
+test/global_ocean.stet does the same for an ocean that wraps, and test/readme.sh runs the examples
+above.
 test/huge_box.stet gives `from_test` boxes on each side of 2^28 cells, and `from_mask` boxes on each
 side of 2^32, where they change their methods.
