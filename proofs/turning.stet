@@ -76,7 +76,5 @@ proof fn links_turn(layout: Layout, turned: Layout, turn: Offset, point: Point, 
   prove every far: Point {
     covers(turned.runs, home_of(shape, far))
       == covers(layout.runs, home_of(shape, shifted(far, other, point)))
-  } by {
-    step_turns(layout, turned, turn, point, shifted(far, other, point))
   }
 }

@@ -68,7 +68,6 @@ pub fn merge(take left: List<Block>, take right: List<Block>) -> List<Block> {
   var merged = List<Block>(), done: Size = 0
   merged.reserve_exact(left.size + right.size)
   for at, block in right {
-    invariant done <= left.size, are_joined_by_start(merged)
     invariant done == left.size or end_by(merged, left[done].from)
     invariant at == right.size or end_by(merged, right[at].from)
     invariant has_both(merged, left[..done], right[..at])

@@ -159,8 +159,9 @@ fn landings(_shape: Shape, sources: [Run], targets: [Run], ways: [Offset]) -> Li
 
   var found = List<Block>()
   for at, way in ways {
-    invariant are_joined_by_start(found), stay_below(found, end_of(sources), end_of(targets))
     invariant at > 0 or found.is_empty(), at != 1 or are_joined(found)
+
+    // The blocks so far are those of the ways so far.
     invariant are_landings(found, sources, targets, ways[..at])
 
     matched = match_positions(sources, targets, way)
@@ -197,19 +198,21 @@ fn clear_cells(shape: Shape, active: [Run], offset: Offset) -> List<Run> {
 
     step = step_toward(reached, offset)
     wider = Offset { x: reached.x + step.x, y: reached.y + step.y, z: reached.z + step.z }
+
+    // The narrower box and its moved copy make up the wider one.
     prove every point: Point {
       is_clear(shape, active, point, wider)
         == (is_clear(shape, active, point, reached)
           and is_clear(shape, active, stepped(point, step), reached))
     }
 
+    // That copy may start beyond a seam.
     prove every point: Point {
       far = stepped(point, step)
       is_clear(shape, active, home_of(shape, far), reached) == is_clear(shape, active, far, reached)
     } by {
       far = stepped(point, step)
       seams.clear_by_home(shape, active, far, home_of(shape, far), reached)
-      seams.clear_by_home(shape, active, home_of(shape, far), far, reached)
     }
 
     clear = sets.leading_to(clear, clear, step, shape)

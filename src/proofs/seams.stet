@@ -128,7 +128,6 @@ pub proof fn clear_by_home(shape: Shape, runs: [Run], a: Point, b: Point, offset
   } by {
     part = Point { x: other.x - b.x, y: other.y - b.y, z: other.z - b.z }
     sums_agree(shape, a, b, part)
-    prove covers(runs, home_of(shape, Point { x: part.x + a.x, y: part.y + a.y, z: part.z + a.z }))
   }
 }
 
@@ -141,8 +140,6 @@ spec fn last_lap(part: Int, side: Int, wraps: Bool) -> Int {
 proof fn last_lap_lands_alike(part: Int, side: Int) {
   require side > 0
   claim modulo(last_lap(part, side, true), side) == modulo(part, side)
-
-  remainders_agree(modulo(-part, side), -part, 0, side)
 }
 
 // Whatever a step sweeps on a later lap, it has swept on its first.
@@ -164,14 +161,10 @@ pub proof fn first_lap_sweeps_all(shape: Shape, runs: [Run], point: Point, offse
       z: last_lap(part.z, shape.depth, shape.wraps.z),
     }
 
+    // Dropping whole laps changes nothing along any of the three axes.
     last_lap_lands_alike(part.x, shape.width)
     last_lap_lands_alike(part.y, shape.height)
     last_lap_lands_alike(part.z, shape.depth)
     sums_agree(shape, part, last, point)
-    prove covers(runs, home_of(shape, Point {
-      x: point.x + last.x,
-      y: point.y + last.y,
-      z: point.z + last.z,
-    }))
   }
 }

@@ -101,7 +101,6 @@ proof fn reads_by_ways(shape: Shape, cells: [u64], place: Int, row: Offset, alia
 
   y = way_back(row.y, shape.height, shape.wraps.y)
   z = way_back(row.z, shape.depth, shape.wraps.z)
-  prove (aliases + [row]).has(row)
   prove (aliases + [row]).has(Offset { ..row, y })
   prove (aliases + [row]).has(Offset { ..row, z })
   prove (aliases + [row]).has(Offset { ..row, y, z })
