@@ -1,7 +1,10 @@
 # Notes
 
 ## Open questions
-None.
+1. Should runs that overlap be merged, or refused? The ticket for `from_runs` says that the size is
+   the sum of the lengths, and doesn't list an overlap among its refusals. But a cell that's listed
+   twice can't have two positions (rule 1). For now they're merged, so the size is then less than
+   that sum. The same goes for a run that's longer than its wrapping row, and so overlaps itself.
 
 ## Rules that must always hold
 1. Every active cell has exactly one packed position, and an inactive cell has none.
@@ -14,6 +17,8 @@ None.
 7. The seam is nowhere special. If a mask is turned any distance round a wrapping axis, its links
    and its grown and shrunk masks turn with it, and are otherwise the same.
 8. Wrapping changes no position, run or packed array.
+9. A layout that's made from another's box and runs is equal to it.
+10. The order of a list of runs makes no difference to the layout that's made from it.
 
 ## Other rules
 - A changed mask has the box of the one that it came from, wraps as it does, and may have no active
@@ -33,3 +38,4 @@ None.
 - Boxes that wrap differently are different boxes, even along a side of 1. Their masks can't be
   combined, but a plan between them still matches cells by their plain coordinates.
 - Two layouts are equal exactly when their boxes and masks are, however each was made.
+- A refused run is reported as it was given, and not as it would be once it's brought home.
