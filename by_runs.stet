@@ -36,7 +36,7 @@ fn Layout.change_by_runs(self, take active: List<Run>) -> Change {
   }
 
   proof inside_by_cells(active, @shape)
-  layout = Layout.from_runs(@shape, active)
+  layout = Layout.from_ordered_runs(@shape, active)
   Change { plan: @plan_to(layout), layout }
 }
 

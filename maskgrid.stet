@@ -84,7 +84,7 @@ pub fn Layout.from_mask(shape: Shape, mask: [Bool]) -> Layout fails WrongSize {
 
   check_size(mask.size, shape.cell_count())
   if dense.can_hold(shape) { return Layout.from_bitmap(shape, Bitmap.from_bools(mask)) }
-  Layout.from_runs(shape, runs.scan(shape, cell => mask[shape.index(cell)]))
+  Layout.from_ordered_runs(shape, runs.scan(shape, cell => mask[shape.index(cell)]))
 }
 
 // Makes a layout of the cells that pass a test, which is called once for each, in reading order.
@@ -101,7 +101,7 @@ pub fn Layout.from_test<E>(shape: Shape, is_active: fn(Cell) -> Bool fails E) ->
     return Layout.from_bitmap(shape, painting.scan(shape, is_active))
   }
 
-  Layout.from_runs(shape, runs.scan(shape, is_active))
+  Layout.from_ordered_runs(shape, runs.scan(shape, is_active))
 }
 
 fn Layout.from_bitmap(shape: Shape, take cells: Bitmap) -> Layout {
@@ -124,7 +124,7 @@ fn Layout.from_bitmap(shape: Shape, take cells: Bitmap) -> Layout {
 }
 
 // Numbers the runs afresh, whatever positions they came with.
-fn Layout.from_runs(shape: Shape, take active: List<Run>) -> Layout {
+fn Layout.from_ordered_runs(shape: Shape, take active: List<Run>) -> Layout {
   proved require are_ordered(active), are_inside(active, shape)
   claim result.shape == shape
   claim every point: Point { covers(result.runs, point) == covers(old active, point) }

@@ -2,7 +2,7 @@
 
 fn full_rows(width: Size, height: Size) -> Layout {
   rows = List.filled_by(height, y => Run { x: 0, y, z: 0, size: width, position: 0 })
-  Layout.from_runs(Shape(width, height), rows)
+  Layout.from_ordered_runs(Shape(width, height), rows)
 }
 
 test "a table refuses positions that it can't tell from no_neighbor" {
@@ -58,7 +58,7 @@ test "a huge box with few runs stays cheap when it wraps" {
   side = 1 << 18
   corner = Run { x: 0, y: 0, z: 0, size: 1, position: 0 }
   shape = Shape(side, side, side, Axes { x: true, y: true, z: true })
-  seed = Layout.from_runs(shape, [corner])
+  seed = Layout.from_ordered_runs(shape, [corner])
   cube = seed.grow(around_3d).layout
   expect cube.size == 27 and cube.has(Cell { x: side - 1, y: side - 1, z: side - 1 })
   expect cube.shrink(around_3d).layout == seed
