@@ -16,6 +16,7 @@ import ./src/indexing {
   covers_by_bit, covers_index, has_cells, index_leads_back, index_of, is_set, size_is_rank,
   start_of, starts_rise, volume,
 }
+import ./src/loading
 import ./src/meaning {
   Point, are_inside, are_joined, are_joined_by_start, are_ordered, covers, home_of, in_box,
   index_in, inside_by_cells, pairs, places, point_of, stay_below, stepped, stepped_back,
@@ -41,6 +42,7 @@ pub type Plan = plan.Plan
 pub type Block = blocks.Block
 pub type Neighbors = neighbors.Neighbors
 pub type BadShape = geometry.BadShape
+pub type BadRun = loading.BadRun
 pub type WrongSize = sizes.WrongSize
 pub type TooManyCells = neighbors.TooManyCells
 
@@ -102,6 +104,14 @@ pub fn Layout.from_test<E>(shape: Shape, is_active: fn(Cell) -> Bool fails E) ->
   }
 
   Layout.from_ordered_runs(shape, runs.scan(shape, is_active))
+}
+
+// Makes a layout of the cells that some runs reach. They may be in any order, and their positions
+// are ignored. A run's first cell is brought home, and if the box wraps along x, the run goes on
+// round its own row. A cell that's reached twice still gets one position. It fails with the first
+// run that has no cells, or that leaves the box along an axis that doesn't wrap.
+pub fn Layout.from_runs(shape: Shape, listed: [Run]) -> Layout fails BadRun {
+  Layout.from_ordered_runs(shape, loading.ordered_runs(shape, listed))
 }
 
 fn Layout.from_bitmap(shape: Shape, take cells: Bitmap) -> Layout {

@@ -37,6 +37,13 @@ pub fn union(left: [Run], right: [Run]) -> List<Run> {
   merged
 }
 
+// Makes one of any runs that touch or overlap. They have to be sorted by their first cells.
+pub fn merge(sorted: [Run]) -> List<Run> {
+  var merged = List<Run>()
+  for run in sorted { push_merged(edit merged, run) }
+  merged
+}
+
 // Adds a run that doesn't start before the last one, and makes one of the two if they meet.
 fn push_merged(edit merged: List<Run>, run: Run) {
   proved require are_ordered(merged), can_add(merged, run), run.size > 0

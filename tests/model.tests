@@ -33,6 +33,18 @@ pub fn drawn(picture: Str) -> Layout {
   Layout.from_test(Shape(rows[0].size, rows.size), cell => rows[cell.y][cell.x] == '#')
 }
 
+// Reads a picture such as "oo#/o##|ooo/###", in which o is an active cell, / ends a row and | ends
+// a layer.
+pub fn charted(picture: Str, wraps: Axes = Axes {}) -> Layout {
+  layers = picture.split('|').map(layer => layer.split('/').list())
+  shape = Shape(layers[0][0].size, layers[0].size, layers.size, wraps)
+  Layout.from_test(shape, cell => layers[cell.z][cell.y][cell.x] == 'o')
+}
+
+pub fn blocks(triples: [(Size, Size, Size)]) -> List<Block> {
+  triples.map(((from, to, size)) => Block { from, to, size })
+}
+
 pub fn Mask.with_wraps(self, wraps: Axes) -> Mask {
   Mask { ..self, shape: Shape(@shape.width, @shape.height, @shape.depth, wraps) }
 }

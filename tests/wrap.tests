@@ -3,24 +3,14 @@
 import maskgrid {
   Axes, Block, Cell, DifferentShapes, Layout, Offset, Shape, around_3d, sides_2d, sides_3d,
 }
-import ./model { Box3, Speckle, Step, expect_change, expect_plan, expect_same, landing, speckled }
+import ./model {
+  Box3, Speckle, Step, blocks, charted, expect_change, expect_plan, expect_same, landing, speckled,
+}
 import ./plain { Streaks, expect_layout }
 
 const along_x = Axes { x: true }
 const along_x_and_y = Axes { x: true, y: true }
 const along_all = Axes { x: true, y: true, z: true }
-
-// Reads a picture such as "oo#/o##|ooo/###", in which o is an active cell, / ends a row and | ends
-// a layer.
-fn charted(picture: Str, wraps: Axes) -> Layout {
-  layers = picture.split('|').map(layer => layer.split('/').list())
-  shape = Shape(layers[0][0].size, layers[0].size, layers.size, wraps)
-  Layout.from_test(shape, cell => layers[cell.z][cell.y][cell.x] == 'o')
-}
-
-fn blocks(triples: [(Size, Size, Size)]) -> List<Block> {
-  triples.map(((from, to, size)) => Block { from, to, size })
-}
 
 // Lists each position's neighbor, with - for none.
 fn column(layout: Layout, offset: Offset) -> Text {

@@ -1,0 +1,121 @@
+// Layouts that are made from a list of runs.
+
+import maskgrid { Axes, BadRun, Cell, Layout, Offset, Run, Shape }
+import ./model { blocks, charted }
+
+const along_x = Axes { x: true }
+
+test "a list of runs gives the layout of its mask, in either order" {
+  shape = Shape(4, 2)
+  listed = [
+    Run { x: 0, y: 0, size: 2 },
+    Run { x: 3, y: 0, size: 1 },
+    Run { x: 0, y: 1, size: 1 },
+    Run { x: 2, y: 1, size: 2 },
+  ]
+
+  layout = Layout.from_runs(shape, listed)
+  expect layout == charted("oo#o/o#oo")
+  expect layout.size == 6 and layout.position(Cell { x: 2, y: 1 }) == 4
+  expect Layout.from_runs(shape, listed.reversed()) == layout
+  expect Layout.from_runs(shape, layout.runs) == layout
+}
+
+test "runs that touch are shown as one" {
+  layout = Layout.from_runs(Shape(5, 1), [Run { x: 2, y: 0, size: 2 }, Run { x: 0, y: 0, size: 2 }])
+  expect layout == charted("oooo#") and layout.runs == [Run { x: 0, y: 0, size: 4 }]
+}
+
+const past_the_edges: List<Run> = [Run { x: 3, y: 0, size: 4 }, Run { x: -1, y: 1, size: 1 }]
+
+test "a run goes on round its own row if the box wraps along x" {
+  layout = Layout.from_runs(Shape(5, 2, wraps: along_x), past_the_edges)
+  expect layout == charted("oo#oo/####o", along_x) and layout.size == 5
+  expect layout.runs == [
+    Run { x: 0, y: 0, size: 2, position: 0 },
+    Run { x: 3, y: 0, size: 2, position: 2 },
+    Run { x: 4, y: 1, size: 1, position: 4 },
+  ]
+}
+
+test "the first run that passes a wall is refused" {
+  shape = Shape(5, 2)
+  expect refusal(shape, past_the_edges) == BadRun { run: Run { x: 3, y: 0, size: 4 }, shape }
+  expect Layout.from_runs(shape, [Run { x: 3, y: 0, size: 2 }]) == charted("###oo/#####")
+}
+
+fn refusal(shape: Shape, listed: [Run]) -> BadRun? {
+  _ = Layout.from_runs(shape, listed) catch bad { return bad }
+  none
+}
+
+test "a run is only brought home along the axes that wrap, and needs a cell" {
+  shape = Shape(2, 1, 3, Axes { z: true })
+  expect Layout.from_runs(shape, [Run { x: 0, y: 0, z: -1, size: 2 }])
+    == charted("##|##|oo", shape.wraps)
+
+  run = each(Run { x: 0, y: 1, z: 0, size: 1 }, Run { x: 0, y: 0, z: 0, size: 0 })
+  expect refusal(shape, [run]) == BadRun { run, shape }
+}
+
+test "no runs give a layout with no cells" {
+  layout = Layout.from_runs(Shape(3, 2), [])
+  expect layout.size == 0 and layout == charted("###/###")
+}
+
+test "two runs in the largest box make a layout" {
+  (side, depth) = (1 << 20, 1 << 16)
+  layout = Layout.from_runs(Shape(side, side, depth), [
+    Run { x: 0, y: side - 1, z: depth - 1, size: side },
+    Run { x: 5, y: 7, z: 9, size: 3 },
+  ])
+
+  expect layout.size == 1_048_579
+  expect layout.position(Cell { x: side - 1, y: side - 1, z: depth - 1 }) == 1_048_578
+  expect layout.links(Offset { x: 1 }) == blocks([(0, 1, 2), (3, 4, 1_048_575)])
+}
+
+test "a cell that several runs reach has one position" {
+  (long, short) = (Run { x: 1, y: 0, size: 4 }, Run { x: 2, y: 0, size: 1 })
+  expect Layout.from_runs(Shape(7, 1), [long, long]) == charted("#oooo##")
+  expect Layout.from_runs(Shape(7, 1), [long, short]) == charted("#oooo##")
+  expect Layout.from_runs(Shape(7, 1), [long, short, Run { x: 4, y: 0, size: 2 }]).size == 5
+
+  // These only meet once they're brought home.
+  expect Layout.from_runs(Shape(7, 1, wraps: along_x), [long, Run { x: -1, y: 0, size: 4 }])
+    == charted("ooooo#o", along_x)
+}
+
+test "a run that's as long as its ring, or longer, fills just that row" {
+  run = Run { x: each(0, 2, Int.min_value(), Int.max_value()), y: 0, size: each(3, 4, 7, 1 << 56) }
+  expect Layout.from_runs(Shape(3, 2, wraps: along_x), [run]) == charted("ooo/###", along_x)
+}
+
+test "a run that's far outside the box is refused, or brought home" {
+  // Both are 1 more than a multiple of 3.
+  far = each(Int.min_value(), Int.max_value())
+  shape = Shape(3, 3, 3)
+  for run in [
+    Run { x: far, y: 0, size: 1 << 56 },
+    Run { x: 0, y: far, size: 1 },
+    Run { x: 0, y: 0, z: far, size: 1 },
+  ] {
+    expect refusal(shape, [run]) == BadRun { run, shape }
+  }
+
+  torus = shape.with_wraps(Axes { x: true, y: true, z: true })
+  expect Layout.from_runs(torus, [Run { x: far, y: far, z: far, size: 2 }]).runs
+    == [Run { x: 1, y: 1, z: 1, size: 2 }]
+}
+
+fn message(shape: Shape, run: Run) -> Text { "{refusal(shape, [run]) else panic("it's accepted")}" }
+
+test "a refusal shows the run as it was given, and the box" {
+  expect message(Shape(5, 2), Run { x: 3, y: 0, size: 4 })
+    == "a grid of 5 x 2 can't have the run (3, 0) for 4: it leaves the box"
+  expect message(Shape(5, 2), Run { x: 0, y: 0, z: 1, size: 1 })
+    == "a grid of 5 x 2 can't have the run (0, 0, 1) for 1: it leaves the box"
+  expect message(Shape(2, 1, 3, along_x), Run { x: -1, y: 0, size: 0 })
+    == "a grid of 2 x 1 x 3 (wrapping along x) can't have the run (-1, 0, 0) for 0: "
+      + "it needs a length of at least 1"
+}
