@@ -1,7 +1,7 @@
 // A slow and obvious version of the package, written from SPEC.md and NOTES.md, and masks to try it
 // on.
 
-import maskgrid { Axes, Block, Cell, Change, Layout, Offset, Plan, Shape }
+import maskgrid { Axes, Block, Cell, Change, Layout, Offset, Plan, Run, Shape }
 import random
 
 // A mask is just a list of its active cells, and a cell's position is its place in that list.
@@ -146,6 +146,15 @@ fn within_side(coordinate: Int, side: Int, wraps: Bool) -> Int {
 
 pub fn landing(shape: Shape, cell: Cell, offset: Offset) -> Cell {
   brought_home(shape, stepped(cell, offset))
+}
+
+// Walks along a run a cell at a time, and brings each one home.
+pub fn walked(shape: Shape, run: Run) -> List<Cell> {
+  List.filled_by(run.size, along => brought_home(shape, run.cell(along)))
+}
+
+pub fn is_refused(shape: Shape, run: Run) -> Bool {
+  run.size < 1 or walked(shape, run).any(cell => not shape.has(cell))
 }
 
 // Offsets that leave every box, and would overflow if they were added to a cell.

@@ -1,7 +1,9 @@
 // Layouts that are made from a list of runs.
 
 import maskgrid { Axes, BadRun, Cell, Layout, Offset, Run, Shape }
-import ./model { blocks, charted }
+import random
+import ./model { Box3, blocks, charted, expect_same, is_refused, mask_where, walked }
+import ./plain { Streaks, expect_layout, large_shapes, specks, streaked }
 
 const along_x = Axes { x: true }
 
@@ -118,4 +120,79 @@ test "a refusal shows the run as it was given, and the box" {
   expect message(Shape(2, 1, 3, along_x), Run { x: -1, y: 0, size: 0 })
     == "a grid of 2 x 1 x 3 (wrapping along x) can't have the run (-1, 0, 0) for 0: "
       + "it needs a length of at least 1"
+}
+
+// What a test generates in place of a run, since most runs would be far from a small box.
+data Stroke { x: Column, y: Row, z: Row, size: Length, position: Size }
+type Column = Int where -3 <= it <= 10
+type Row = Int where -1 <= it <= 3
+type Length = Int where 0 <= it <= 11
+
+fn Stroke.run(self) -> Run {
+  Run { x: @x, y: @y, z: @z, size: @size, position: @position }
+}
+
+test "a list of runs agrees with walking along each" (
+  box: Box3,
+  wraps: Axes,
+  strokes: List<Stroke>,
+) {
+  shape = Shape(box.width, box.height, box.depth, wraps)
+  listed = strokes.map(stroke => stroke.run())
+  expect refusal(shape, listed)
+    == listed.first_where(run => is_refused(shape, run)).map(run => BadRun { run, shape })
+
+  expect_walked(shape, listed.filter(run => not is_refused(shape, run)))
+}
+
+fn expect_walked(shape: Shape, listed: [Run]) {
+  cells = listed.flat_map(run => walked(shape, run))
+  mask = mask_where(shape, cell => cells.has(cell))
+  layout = Layout.from_runs(shape, listed)
+  expect_same(layout, mask)
+  expect layout == mask.layout() and layout == Layout.from_runs(shape, listed.reversed())
+  expect (layout.size == listed.sum(run => run.size)) == (Set.of(cells).size == cells.size)
+}
+
+test "every three runs round a short ring agree with walking along each" {
+  all = List.filled_by(5 * 6, at => Run { x: at % 5, y: 0, size: at / 5 + 1 })
+  shape = Shape(5, 1, wraps: along_x)
+  for i, a in all {
+    for j, b in all[..=i] {
+      for c in all[..=j] { expect_walked(shape, [a, b, c]) }
+    }
+  }
+}
+
+// Cuts each run in two, or in two that overlap, and shuffles the pieces.
+fn scrambled(runs: [Run], seed: Int) -> List<Run> {
+  var rng = random.new(seed), pieces = List<Run>()
+  for run in runs {
+    cut = rng.below(run.size)
+    pieces.push(Run { ..run, x: run.x + cut, size: run.size - cut })
+    if cut > 0 { pieces.push(Run { ..run, size: cut + rng.below(2) }) }
+  }
+
+  rng.shuffle(edit pieces)
+  pieces
+}
+
+test "a layout's runs lead back to it, however they're cut and ordered" (
+  streaks: Streaks,
+  wraps: Axes,
+  seed: u32,
+) {
+  grid = streaks.grid().with_wraps(wraps)
+  layout = grid.layout()
+  expect Layout.from_runs(layout.shape, layout.runs) == layout
+  expect_layout(Layout.from_runs(layout.shape, scrambled(layout.runs, seed)), grid)
+}
+
+test "so do those of a mask that's split among cores" {
+  shape = each(large_shapes())
+  for grid in [streaked(shape, 6, 1), specks(shape, 1)] {
+    layout = grid.layout()
+    expect Layout.from_runs(shape, layout.runs) == layout
+    expect Layout.from_runs(shape, scrambled(layout.runs, 1)) == layout
+  }
 }
