@@ -3,7 +3,7 @@
 // Each pass over some runs makes a new list of them, so the bytes that a call asks for measure its
 // work too, and do so alike on every machine.
 
-import maskgrid { Axes, Block, Cell, Layout, Offset, Shape, around_3d, sides_3d }
+import maskgrid { Axes, Block, Cell, Layout, Offset, Run, Shape, around_3d, sides_3d }
 import random
 import sim
 import ./model { Box3, Speckle, box_cells, speckled }
@@ -113,5 +113,26 @@ test "wrapping adds little to the work on a mask with many runs" {
   walled = bytes_of_calls(sea, around_3d)
   for call, bytes in bytes_of_calls(sea.with_wraps(Axes { x: true }), around_3d) {
     expect bytes <= 2 * walled[call]
+  }
+}
+
+test "a layout's work goes by its runs, whatever its box and their lengths" (
+  count: Count,
+  seed: u32,
+) {
+  var rng = random.new(seed)
+  for bits in 0..=18 {
+    side = 1 << bits
+    shape = Shape(4 * side, side, side, Axes { x: true })
+    listed = List.filled_by(count, _ => Run {
+      x: rng.below(4 * side),
+      y: rng.below(side),
+      z: rng.below(side),
+      size: 1 + rng.below(4 * side),
+    })
+
+    // Each run may be cut in two at the seam. The pieces are listed, sorted, merged and numbered.
+    limit = bytes_per_run * 2 * (count + 1) * 4
+    expect sim.bytes_allocated(() => { _ = Layout.from_runs(shape, listed) }) <= limit
   }
 }

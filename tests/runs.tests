@@ -1,8 +1,10 @@
 // Layouts that are made from a list of runs.
 
-import maskgrid { Axes, BadRun, Cell, Layout, Offset, Run, Shape }
+import maskgrid { Axes, BadRun, Cell, Layout, Offset, Run, Shape, WrongSize, around_3d }
 import random
-import ./model { Box3, blocks, charted, expect_same, is_refused, mask_where, walked }
+import ./model {
+  Box3, Speckle, Step, blocks, charted, expect_same, is_refused, mask_where, speckled, walked,
+}
 import ./plain { Streaks, expect_layout, large_shapes, specks, streaked }
 
 const along_x = Axes { x: true }
@@ -195,4 +197,75 @@ test "so do those of a mask that's split among cores" {
     expect Layout.from_runs(shape, layout.runs) == layout
     expect Layout.from_runs(shape, scrambled(layout.runs, 1)) == layout
   }
+}
+
+// Moves some runs so that the origin is at `corner`.
+fn placed(runs: [Run], corner: Cell) -> List<Run> {
+  runs.map(run => Run { ..run, x: run.x + corner.x, y: run.y + corner.y, z: run.z + corner.z })
+}
+
+// Makes a box of nearly 2^56 cells, by lengthening some sides of a small one.
+fn stretched(small: Shape, axes: Axes) -> Shape {
+  spare_bits = 56 - u64(small.cell_count() - 1).bit_width()
+  factor = 1 << (spare_bits / (Int(axes.x) + Int(axes.y) + Int(axes.z)))
+  Shape(
+    small.width * if axes.x { factor } else { 1 },
+    small.height * if axes.y { factor } else { 1 },
+    small.depth * if axes.z { factor } else { 1 },
+    small.wraps,
+  )
+}
+
+test "the other calls work at the far end of a huge box as they do in a small one" (
+  box: Box3,
+  first: Speckle,
+  second: Speckle,
+  wraps: Axes,
+  long_sides: Axes,
+  step: Step,
+) {
+  // No step reaches the small box's near edges, so only the far ones matter. If they wrap, the mask
+  // keeps away from those too.
+  shape = Shape(box.width + 4, box.height + 4, box.depth + 4, wraps)
+  start = Cell { x: 4 - 2 * Int(wraps.x), y: 4 - 2 * Int(wraps.y), z: 4 - 2 * Int(wraps.z) }
+  small = Layout.from_runs(shape, placed(speckled(box, first).layout().runs, start))
+  other = Layout.from_runs(shape, placed(speckled(box, second).layout().runs, start))
+
+  vast = stretched(shape, if long_sides == Axes {} { along_x } else { long_sides })
+  corner = Cell {
+    x: vast.width - shape.width,
+    y: vast.height - shape.height,
+    z: vast.depth - shape.depth,
+  }
+
+  huge = Layout.from_runs(vast, placed(small.runs, corner))
+  huge_other = Layout.from_runs(vast, placed(other.runs, corner))
+  expect huge.runs == placed(small.runs, corner) and Layout.from_runs(vast, huge.runs) == huge
+  for position, cell in huge.filled_by(cell => cell) {
+    expect huge.position(cell) == position and huge.cell(position) == cell
+  }
+
+  offsets = around_3d + [step.offset()]
+  expect huge.neighbors(offsets) == small.neighbors(offsets)
+  expect huge.links(step.offset()) == small.links(step.offset())
+  expect huge.plan_to(huge_other) == small.plan_to(other)
+  expect huge.pack([0]) fails WrongSize { .. }
+  for (found, expected) in [
+    (huge.grow(offsets), small.grow(offsets)),
+    (huge.shrink([step.offset()]), small.shrink([step.offset()])),
+    (huge.union(huge_other), small.union(other)),
+    (huge.intersection(huge_other), small.intersection(other)),
+    (huge.difference(huge_other), small.difference(other)),
+  ] {
+    expect found.layout.runs == placed(expected.layout.runs, corner) and found.plan == expected.plan
+  }
+}
+
+test "the longest run fills the longest ring, and no runs leave it empty" {
+  ring = Shape(1 << 56, 1, wraps: along_x)
+  run = Run { x: each(0, -1, Int.max_value()), y: 0, size: 1 << 56 }
+  (full, empty) = (Layout.from_runs(ring, List.filled(200, run)), Layout.from_runs(ring, []))
+  expect full.size == 1 << 56 and full.runs == [Run { x: 0, y: 0, size: 1 << 56 }]
+  expect not empty.has(Cell { x: (1 << 56) - 1, y: 0 }) and empty.grow(around_3d).layout == empty
+  expect full.difference(full).layout == empty and empty.union(full).layout == full
 }
