@@ -19,7 +19,8 @@ import ./src/indexing {
 import ./src/loading
 import ./src/meaning {
   Point, are_inside, are_joined, are_joined_by_start, are_ordered, covers, home_of, in_box,
-  index_in, inside_by_cells, pairs, places, point_of, stay_below, stepped, stepped_back,
+  index_in, inside_by_cells, is_allowed, is_first_refused, pairs, places, point_of, reaches,
+  stay_below, stepped, stepped_back,
 }
 import ./src/neighbors { is_column_of, is_link }
 import ./src/painting
@@ -111,6 +112,18 @@ pub fn Layout.from_test<E>(shape: Shape, is_active: fn(Cell) -> Bool fails E) ->
 // round its own row. A cell that's reached twice still gets one position. It fails with the first
 // run that has no cells, or that leaves the box along an axis that doesn't wrap.
 pub fn Layout.from_runs(shape: Shape, listed: [Run]) -> Layout fails BadRun {
+  claim succeeds == every run in listed { is_allowed(shape, run) }
+  claim if fails BadRun(bad) {
+    bad.shape == shape and is_first_refused(shape, listed, bad.run)
+  }
+
+  claim if succeeds { result.shape == shape }
+  claim if succeeds {
+    every point: Point {
+      covers(result.runs, point) == any run in listed { reaches(shape, run, point) }
+    }
+  }
+
   Layout.from_ordered_runs(shape, loading.ordered_runs(shape, listed))
 }
 

@@ -91,6 +91,26 @@ pub spec fn modulo(value: Int, side: Int) -> Int {
   if side > 0 { value.floor_mod(side) } else { value }
 }
 
+// Where a caller's run is after some steps from its first cell. It needn't start in the box.
+pub spec fn step_along(shape: Shape, run: Run, along: Int) -> Point {
+  home_of(shape, Point { x: run.x + along, y: run.y, z: run.z })
+}
+
+pub spec fn reaches(shape: Shape, run: Run, point: Point) -> Bool {
+  any along in 0..run.size { step_along(shape, run, along) == point }
+}
+
+// Whether a caller's run has a cell, and never leaves the box.
+pub spec fn is_allowed(shape: Shape, run: Run) -> Bool {
+  run.size >= 1 and every along in 0..run.size { in_box(shape, step_along(shape, run, along)) }
+}
+
+pub spec fn is_first_refused(shape: Shape, listed: [Run], run: Run) -> Bool {
+  not is_allowed(shape, run) and any at in 0..listed.size {
+    listed[at] == run and every i in 0..at { is_allowed(shape, listed[i]) }
+  }
+}
+
 // Whether the positions start at 0 and go up to `size`, in the runs' order and with no gaps.
 pub spec fn are_numbered(runs: [Run], size: Int) -> Bool {
   (if runs.size == 0 {

@@ -39,8 +39,21 @@ pub fn union(left: [Run], right: [Run]) -> List<Run> {
 
 // Makes one of any runs that touch or overlap. They have to be sorted by their first cells.
 pub fn merge(sorted: [Run]) -> List<Run> {
+  proved require every j in 0..sorted.size {
+    sorted[j].size > 0 and every i in 0..j { not sorted[j].starts_before(sorted[i]) }
+  }
+
+  claim are_ordered(result)
+  claim every point: Point { covers(result, point) == covers(sorted, point) }
+
   var merged = List<Run>()
-  for run in sorted { push_merged(edit merged, run) }
+  for at, run in sorted {
+    invariant at == sorted.size or can_add(merged, sorted[at])
+    invariant every point: Point { covers(merged, point) == covers(sorted[..at], point) }
+
+    push_merged(edit merged, run)
+  }
+
   merged
 }
 

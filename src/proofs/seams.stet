@@ -57,7 +57,7 @@ spec fn point_at(offset: Offset) -> Point { Point { x: offset.x, y: offset.y, z:
 
 // Two numbers with the same remainder still have the same when they're added to a third, or taken
 // from it.
-proof fn remainders_agree(a: Int, b: Int, other: Int, side: Int) {
+pub proof fn remainders_agree(a: Int, b: Int, other: Int, side: Int) {
   require side > 0
   claim if modulo(a, side) == modulo(b, side) {
     modulo(other + a, side) == modulo(other + b, side)
