@@ -20,7 +20,7 @@ import ./src/loading
 import ./src/meaning {
   Point, are_inside, are_joined, are_joined_by_start, are_ordered, covers, home_of, in_box,
   index_in, inside_by_cells, is_allowed, is_first_refused, pairs, places, point_of, reaches,
-  stay_below, stepped, stepped_back,
+  runs_are_equal, stay_below, stepped, stepped_back,
 }
 import ./src/neighbors { is_column_of, is_link }
 import ./src/painting
@@ -67,6 +67,7 @@ pub type Layout {
 }
   claim if @lookup is :sparse(found) { found.finds(@shape, @runs, @size) }
   claim if @lookup is :dense(found) { found.finds(@shape, @runs, @size) }
+  claim (@lookup is :dense(_)) == dense.suits(@shape, @runs.size)
 
 // The mask alone decides which of these it gets, so equal masks have equal layouts.
 type Lookup = dense(Dense) | sparse(Sparse)
@@ -165,7 +166,7 @@ fn Layout.from_ordered_runs(shape: Shape, take active: List<Run>) -> Layout {
 }
 
 fn Layout.sparse(shape: Shape, take active: List<Run>) -> Layout {
-  proved require are_ordered(active), are_inside(active, shape)
+  proved require are_ordered(active), are_inside(active, shape), not dense.suits(shape, active.size)
   claim result.shape == shape
   claim every point: Point { covers(result.runs, point) == covers(old active, point) }
   claim every index: Int {
@@ -181,6 +182,15 @@ fn Layout.sparse(shape: Shape, take active: List<Run>) -> Layout {
 pub fn Layout.with_wraps(self, wraps: Axes) -> Layout {
   claim never panics
   claim result.shape == @shape.with_wraps(wraps), result.size == @size, result.runs == @runs
+
+  // Wrapping moves no cell in the box, so the same lookup serves.
+  prove every index: Int {
+    covers_index(@shape.with_wraps(wraps), @runs, index) == covers_index(@shape, @runs, index)
+  }
+
+  prove if @lookup is :dense(found) {
+    has_cells(@shape.with_wraps(wraps), found.cells.words, @runs)
+  }
 
   Layout { ..self, shape: @shape.with_wraps(wraps) }
 }
@@ -589,6 +599,21 @@ pub proof fn plan_leads_to_cell(moves: Plan, before: Layout, after: Layout, cell
       not block.to <= to < block.to + block.size
         or pairs(moves.copies, block.from + to - block.to, to)
     }
+  }
+}
+
+// A box and a mask have only one layout, however it was made.
+internal proof fn layouts_are_equal(a: Layout, b: Layout) {
+  require a.shape == b.shape, every point: Point { covers(a.runs, point) == covers(b.runs, point) }
+  claim a == b
+
+  runs_are_equal(a.runs, a.size, b.runs, b.size)
+  if a.lookup is :dense(left) and b.lookup is :dense(right) {
+    dense.is_unique(left, right, a.shape, a.runs, a.size)
+  }
+
+  if a.lookup is :sparse(left) and b.lookup is :sparse(right) {
+    sparse.is_unique(left, right, a.shape, a.runs, a.size)
   }
 }
 

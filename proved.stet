@@ -3,8 +3,14 @@
 
 part proofs/turning
 
-import ./maskgrid { Axes, Cell, Change, Layout, Offset, Plan, Shape, is_plan, plan_leads_to_cell }
-import ./src/meaning { Point, covers, home_of, in_box, is_clear, point_of, stepped, stepped_back }
+import ./maskgrid {
+  Axes, Cell, Change, Layout, Offset, Plan, Run, Shape, is_plan, layouts_are_equal,
+  plan_leads_to_cell,
+}
+import ./src/meaning {
+  Point, covers, home_of, in_box, is_clear, point_of, reaches, in_run, is_allowed, step_along,
+  stepped, stepped_back,
+}
 import ./src/neighbors { is_link }
 import ./src/seams { sums_agree }
 
@@ -37,6 +43,37 @@ pub fn positions_are_in_reading_order(layout: Layout, a: Cell, b: Cell) -> Bool 
   first = layout.position(a) else return true
   second = layout.position(b) else return true
   (first < second) == ((a.z, a.y, a.x) < (b.z, b.y, b.x))
+}
+
+// A layout's own runs are never refused, and make an equal layout.
+pub fn a_layouts_runs_lead_back_to_it(layout: Layout) -> Bool {
+  claim succeeds and result
+
+  prove every run in layout.runs { is_allowed(layout.shape, run) }
+  prove every run in layout.runs {
+    every point: Point { reaches(layout.shape, run, point) == in_run(run, point) }
+  } by {
+    prove if in_run(run, point) { step_along(layout.shape, run, point.x - run.x) == point }
+  }
+
+  loaded = Layout.from_runs(layout.shape, layout.runs)
+  proof layouts_are_equal(loaded, layout)
+  loaded == layout
+}
+
+// Two lists of the same runs make equal layouts, or are both refused, whatever their orders and
+// however often either repeats a run.
+pub fn the_order_of_runs_makes_no_difference(shape: Shape, a: [Run], b: [Run]) -> Bool {
+  require a.all(run => b.has(run)), b.all(run => a.has(run))
+  claim result
+
+  (first, second) = (layout_of(shape, a), layout_of(shape, b))
+  proof if first is some(left) and second is some(right) { layouts_are_equal(left, right) }
+  first == second
+}
+
+fn layout_of(shape: Shape, listed: [Run]) -> Layout? {
+  Layout.from_runs(shape, listed) catch _ { return none }
 }
 
 // Carrying an array leaves each cell with its old value if it had one, and otherwise with the fresh

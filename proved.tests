@@ -15,6 +15,19 @@ test "positions and active cells match one to one" (box: Box3, speckle: Speckle,
   for position in 0..layout.size { expect a_cell_leads_to_its_position(layout, position) }
 }
 
+test "runs lead back to their layout, in any order" (
+  box: Box3,
+  speckle: Speckle,
+  wraps: Axes,
+  extra: Run,
+) {
+  layout = speckled(box, speckle).with_wraps(wraps).layout()
+  expect a_layouts_runs_lead_back_to_it(layout)
+  for listed in [layout.runs, layout.runs + [extra]] {
+    expect the_order_of_runs_makes_no_difference(layout.shape, listed, listed.reversed())
+  }
+}
+
 test "a change keeps values" (box: Box3, first: Speckle, second: Speckle) {
   (before, after) = (speckled(box, first).layout(), speckled(box, second).layout())
   (plan, values) = (before.plan_to(after), List.filled_by(before.size, position => position))

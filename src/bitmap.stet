@@ -2,6 +2,7 @@
 //
 // Bit i is bit i % 64 of word i / 64. Words are made a piece at a time, on all cores.
 
+import lemmas
 import masks
 import parallel
 import ./bits {
@@ -27,7 +28,7 @@ pub type Bitmap {
     before_word.size == words.size,
     before_piece.size == size / piece_bits + 2
   claim every place in @size..64 * @words.size { not bit(@words, place) }
-  claim are_ranks(@words, @before_word, @before_piece)
+  claim are_ranks(@words, @before_word, @before_piece), start_at_zero(@before_word)
   claim @before_piece[@before_piece.size - 1] == rank(@words, @size)
 
 Bitmap is Equal
@@ -295,6 +296,40 @@ spec fn are_ranks(words: [u64], before_word: [u16], before_piece: [u32]) -> Bool
     at / piece_words < before_piece.size
       and before_piece[at / piece_words] + before_word[at] == rank(words, 64 * at)
   }
+}
+
+// Whether the count starts afresh in each piece.
+spec fn start_at_zero(before_word: [u16]) -> Bool {
+  opaque
+
+  every at in 0..before_word.size { at % piece_words != 0 or before_word[at] == 0 }
+}
+
+// The bits decide all else about a bitmap.
+pub proof fn bitmaps_are_equal(a: Bitmap, b: Bitmap) {
+  require a.size == b.size, every place in 0..a.size { bit(a.words, place) == bit(b.words, place) }
+  claim a == b
+
+  prove every at in 0..a.words.size { a.words[at] == b.words[at] } by {
+    prove every lane in 0..64 { has_bit(a.words[at], lane) == has_bit(b.words[at], lane) } by {
+      prove bit(a.words, 64 * at + lane) == bit(b.words, 64 * at + lane)
+    }
+
+    lemmas.same_bits_are_equal(a.words[at], b.words[at])
+  }
+
+  prove a.words == b.words
+  prove every piece in 0..a.before_piece.size {
+    a.before_piece[piece] == b.before_piece[piece]
+  } by {
+    if piece < a.before_piece.size - 1 {
+      prove a.before_word[piece * piece_words] == 0, b.before_word[piece * piece_words] == 0
+      prove a.before_piece[piece] == rank(a.words, piece * piece_bits)
+      prove b.before_piece[piece] == rank(b.words, piece * piece_bits)
+    }
+  }
+
+  prove every at in 0..a.words.size { a.before_word[at] == b.before_word[at] }
 }
 
 proof fn counts_are_ranks(words: [u64], before_word: [u16], at: Size) {

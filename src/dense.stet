@@ -1,11 +1,11 @@
 // Keeps a mask as a bit for each cell of its box, in the order of `Shape.index`. A cell's position
 // is then the number of bits that are set before its own.
 
-import ./bitmap { Bitmap, Pattern, Place, piece_bits, set_bit }
+import ./bitmap { Bitmap, Pattern, Place, bitmaps_are_equal, piece_bits, set_bit }
 import ./bits { bit, rank }
 import ./geometry { Cell, Shape }
 import ./indexing { mirrors, places_by_rank, run_by_index, run_fits, start_of, volume }
-import ./locator { Locator }
+import ./locator { Locator, locators_are_equal }
 import ./marks { are_rising, is_listed }
 import ./meaning { are_numbered, are_ordered, covers, places, point_of }
 import ./runs { Run }
@@ -49,6 +49,7 @@ pub fn number(shape: Shape, take cells: Bitmap) -> (List<Run>, Dense?) {
   proved require cells.size == volume(shape)
   claim mirrors(shape, words, result.0, rank(words, volume(shape)))
   claim if result.1 is some(found) { found.finds(shape, result.0, rank(words, volume(shape))) }
+  claim (result.1 is not none) == suits(shape, result.0.size)
 
   locator = Locator(shape)
   Traced { runs: active, starts, positions } = trace_runs(shape, cells, locator)
@@ -133,4 +134,14 @@ proof fn heads_find_run(heads: [u64], active: [Run], size: Int, position: Int) {
   prove bit(heads, position) == (any run in active { run.position == position })
 
   if position > 0 { heads_find_run(heads, active, size, position - 1) }
+}
+
+// A box and its runs have only one Dense.
+pub proof fn is_unique(a: Dense, b: Dense, shape: Shape, active: [Run], size: Size) {
+  require a.finds(shape, active, size), b.finds(shape, active, size)
+  claim a == b
+
+  bitmaps_are_equal(a.cells, b.cells)
+  bitmaps_are_equal(a.run_heads, b.run_heads)
+  locators_are_equal(a.locator, b.locator, shape)
 }

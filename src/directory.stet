@@ -9,18 +9,20 @@ pub type Directory {
   bucket_starts: List<Size>,  // Bucket b has keys[bucket_starts[b]..bucket_starts[b + 1]].
 }
   claim is_rising(@keys), starts_buckets(@bucket_starts, @keys, @shift)
-  claim (@limit >> @shift) + 1 < @bucket_starts.size
+  claim @shift == shift_for(@keys.size, @limit), @bucket_starts.size == (@limit >> @shift) + 2
 
 type Shift = Int where 0 <= it <= 57
 
 Directory is Equal
 
 // It gets one or two keys to a bucket.
+fn shift_for(key_count: Size, limit: Size) -> Shift { u64(limit / max(key_count, 1)).bit_width() }
+
 pub fn Directory.new(take keys: List<Size>, limit: Size) -> Directory {
   proved require is_rising(keys), every key in keys { key <= limit }
   claim result.keys == old keys, result.limit == limit
 
-  shift = u64(limit / max(keys.size, 1)).bit_width()
+  shift = shift_for(keys.size, limit)
   var bucket_starts = List<Size>()
   for at, key in keys {
     invariant every i in 0..at { keys[i] >> shift < bucket_starts.size }
@@ -55,5 +57,21 @@ spec fn starts_buckets(starts: [Size], keys: [Size], shift: Shift) -> Bool {
   every bucket in 0..starts.size {
     starts[bucket] <= keys.size
       and every i in 0..keys.size { (i < starts[bucket]) == (keys[i] >> shift < bucket) }
+  }
+}
+
+// The keys and the limit decide all else about a directory.
+pub proof fn directories_are_equal(a: Directory, b: Directory) {
+  require a.keys == b.keys, a.limit == b.limit
+  claim a == b
+
+  prove every bucket in 0..a.bucket_starts.size {
+    a.bucket_starts[bucket] == b.bucket_starts[bucket]
+  } by {
+    first = min(a.bucket_starts[bucket], b.bucket_starts[bucket])
+    if first < a.keys.size {
+      prove (first < a.bucket_starts[bucket]) == (a.keys[first] >> a.shift < bucket)
+      prove (first < b.bucket_starts[bucket]) == (b.keys[first] >> b.shift < bucket)
+    }
   }
 }

@@ -29,6 +29,11 @@ pub spec fn Locator.is_for(self, shape: Shape) -> Bool {
   @width == shape.width and @height == shape.height and @depth == shape.depth
 }
 
+pub proof fn locators_are_equal(a: Locator, b: Locator, shape: Shape) {
+  require a.is_for(shape), b.is_for(shape)
+  claim a == b
+}
+
 pub fn Locator.cell_count(self) -> Int { Int(@width) * @height * @depth }
 
 // The parameters that start with _ are only for the proofs.

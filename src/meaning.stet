@@ -214,6 +214,47 @@ pub proof fn inside_by_cells(runs: [Run], shape: Shape) {
   }
 }
 
+// A mask can only be written as numbered runs in one way.
+pub proof fn runs_are_equal(a: [Run], a_size: Int, b: [Run], b_size: Int) {
+  require are_ordered(a), are_ordered(b), are_numbered(a, a_size), are_numbered(b, b_size)
+  require every point: Point { covers(a, point) == covers(b, point) }
+  claim a == b, a_size == b_size
+
+  count = min(a.size, b.size)
+  first_runs_are_equal(a, a_size, b, b_size, count)
+  if count < a.size { next_run_is_covered(a, b, count) }
+  if count < b.size { next_run_is_covered(b, a, count) }
+}
+
+proof fn first_runs_are_equal(a: [Run], a_size: Int, b: [Run], b_size: Int, count: Int) {
+  require are_ordered(a), are_ordered(b), are_numbered(a, a_size), are_numbered(b, b_size)
+  require every point: Point { covers(a, point) == covers(b, point) }
+  require 0 <= count <= min(a.size, b.size)
+  decreases count
+  claim every i in 0..count { a[i] == b[i] }
+
+  if count == 0 { return }
+  at = count - 1
+  first_runs_are_equal(a, a_size, b, b_size, at)
+  next_run_is_covered(a, b, at)
+  next_run_is_covered(b, a, at)
+
+  // So they start together, and the cell just past the shorter one is in neither mask.
+  past = Point { x: a[at].x + min(a[at].size, b[at].size), y: a[at].y, z: a[at].z }
+  prove covers(a, past) == in_run(a[at], past), covers(b, past) == in_run(b[at], past)
+}
+
+// If two lists of the same cells agree before `at`, neither one's next run starts first.
+proof fn next_run_is_covered(a: [Run], b: [Run], at: Int) {
+  require are_ordered(a), are_ordered(b), 0 <= at < a.size, at <= b.size
+  require every point: Point { covers(a, point) == covers(b, point) }
+  require every i in 0..at { a[i] == b[i] }
+  claim at < b.size and (b[at].z, b[at].y, b[at].x) <= (a[at].z, a[at].y, a[at].x)
+
+  first = Point { x: a[at].x, y: a[at].y, z: a[at].z }
+  prove in_run(a[at], first), covers(b, first)
+}
+
 // Each row of a box ends before any later one starts.
 pub proof fn rows_in_order(shape: Shape, y: Int, z: Int, later_y: Int, later_z: Int) {
   require 0 <= y < shape.height,

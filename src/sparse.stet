@@ -1,6 +1,6 @@
 // Translates by searching a mask's runs, so it takes no memory for the rest of the box.
 
-import ./directory { Directory }
+import ./directory { Directory, directories_are_equal }
 import ./geometry { Cell, Shape }
 import ./meaning {
   are_inside, are_numbered, are_ordered, covers, in_run, index_in, places, point_of, rows_in_order,
@@ -109,3 +109,12 @@ pub fn Sparse.cell(self, _shape: Shape, active: [Run], position: Size) -> Cell {
 }
 
 pub spec fn Sparse.size(self) -> Size { @positions.limit }
+
+// A box and its runs have only one Sparse.
+pub proof fn is_unique(a: Sparse, b: Sparse, shape: Shape, active: [Run], size: Size) {
+  require a.finds(shape, active, size), b.finds(shape, active, size)
+  claim a == b
+
+  directories_are_equal(a.indexes, b.indexes)
+  directories_are_equal(a.positions, b.positions)
+}
