@@ -50,6 +50,7 @@ z slowest. In two dimensions, leave out `depth` and `z`.
 | `Shape(width, height, depth)` | The box. `shape.index(cell)` is a cell's place in an array of all of it. |
 | `Shape(width, height, depth, wraps: Axes { x: true })` | A box that wraps. `shape.wraps` has its axes, and `shape.home(cell)` brings any coordinates into it. |
 | `Layout.from_mask(shape, bools)`, `Layout.from_test(shape, cell => …)` | A layout, with its `shape`, its `size` in active cells, and its `runs`. |
+| `Layout.from_runs(shape, runs)` | The same from a list of runs, which may be your own or a layout's. |
 | `position(cell)`, `has(cell)`, `cell(position)` | Each way of translating. An inactive cell, or one outside the box, has no position. |
 | `with_wraps(axes)` | The layout's twin, with the same cells and positions, in a box that wraps along just those axes. A `Shape` has the same call. |
 | `filled(value)`, `filled_by(cell => …)` | A new value array. |
@@ -69,8 +70,9 @@ own, such as `[Offset { x: -2 }, Offset { x: 2 }]`.
   inactive cell, and a diagonal one never cuts its corner.
 - Nothing outside the box is active, so `shrink` eats in from the edges too, unless they wrap.
 - Calls fail with `BadShape` for a side below 1 or over 2^56 cells, `WrongSize` for an array that
-  doesn't fit, and `DifferentShapes` for masks of two boxes. A table's positions have 32 bits, so it
-  fails with `TooManyCells` from 2^32 active cells on.
+  doesn't fit, `BadRun` for a run that's empty or leaves its box, and `DifferentShapes` for masks of
+  two boxes. A table's positions have 32 bits, so it fails with `TooManyCells` from 2^32 active
+  cells on.
 - A position or a direction that's out of range panics, as a list's index does.
 - Only an array's size is checked, so keep track of which layout it belongs to.
 
@@ -122,6 +124,46 @@ With walls, it leaves 2
 - Boxes that wrap differently are different boxes, so their layouts are unequal and can't be
   combined. `plan_to` matches cells by their plain coordinates, however either box wraps.
 
+## A layout from runs
+A segmented scan often comes as runs, and a layout can be saved as its box and its runs. `from_runs`
+takes them in any order, and never visits the rest of the box.
+
+```stet
+import local/maskgrid { Axes, Layout, Run, Shape }
+
+fn main() {
+  // A run is its first cell, and its length along x. The second of these crosses the seam.
+  listed = [Run { x: 1, y: 1, size: 2 }, Run { x: 3, y: 0, size: 4 }]
+  globe = Shape(5, 2, wraps: Axes { x: true })
+  sea = Layout.from_runs(globe, listed)
+  for run in sea.runs {
+    Console.print("({run.x}, {run.y}) for {run.size} starts at position {run.position}")
+  }
+
+  Console.print("Its own runs lead back to it: {Layout.from_runs(sea.shape, sea.runs) == sea}")
+
+  _ = Layout.from_runs(Shape(5, 2), listed) catch refusal { Console.print("{refusal}") }
+}
+```
+```text
+(0, 0) for 2 starts at position 0
+(3, 0) for 2 starts at position 2
+(1, 1) for 2 starts at position 4
+Its own runs lead back to it: true
+a grid of 5 x 2 can't have the run (3, 0) for 4: it leaves the box
+```
+
+- Positions are in reading order, and not in the list's. Any that the runs carry are ignored. Runs
+  that touch in a row become one, and an empty list gives a layout with no cells.
+- The layout's size is the sum of the lengths, unless runs overlap. A cell that's reached twice
+  still has one position, so the size is then less. To rule that out, compare the two.
+- A run's first cell is brought home. If the box wraps along x, a run that passes the end of its row
+  goes on at the start of that same row, and one that's as long as the row, or longer, fills it.
+- It fails with `BadRun` if a run's length is 0, or it leaves the box along an axis that doesn't
+  wrap. That holds the first such `run` in the list, and the `shape`.
+- A run's `size` is a `Size`, so making a run with a negative one panics. Check a length from a file
+  with `Size.of`.
+
 ## Speed
 A mask with many runs for its box also gets a bitmap, with a bit for each cell. A lookup is then a
 count of bits, in constant time, and changes and tables are worked out 64 cells at a time. That
@@ -141,6 +183,9 @@ as its side. An offset that goes round many times costs no more than one that go
 bench/wrap.stet times the ocean below as it wraps along x. Its tables, growing and shrinking take
 1.1 to 1.2 times as long as with walls, and `links` across the seam 1.7 to 2 times. In an ocean
 whose every run touches the seam, the worst is about 2.5 times. `with_wraps` copies the layout.
+
+`from_runs` sorts its list, so its time and memory go by the number of runs. In a box of 2^31 cells
+or of 2^56, 28 runs take under 0.1 ms. A million take about 90 ms in order, and 160 ms shuffled.
 
 Large arrays, tables and bitmaps are made on all cores, with the same answers on any number of them.
 Your own closures are still called in order, on your thread. A table takes 4 bytes for each cell and
@@ -167,6 +212,11 @@ returns. They're claims on the calls themselves, and proved.stet puts the main o
 public calls alone.
 - `from_mask` and `from_test` give each active cell exactly one position, and an inactive cell none.
   The positions are in reading order with no gaps, and `position` and `cell` undo each other.
+- `from_runs` does the same for exactly the cells that its runs reach, once those are brought home.
+  It fails exactly when a run is empty or leaves the box, and gives the first such run and the box.
+- Two layouts are equal if their boxes and masks are, however each was made. So `from_runs` accepts
+  any layout's box and runs, and gives an equal layout. Two lists of the same runs, in any orders,
+  give equal layouts or are both refused.
 - `position`, `has`, `home`, `with_wraps`, `filled`, `pack`, `unpack`, `carry` and `carry_into` never
   panic. Nor do `cell` and a table's `get`, on a position and a direction that are in range.
 - `home` takes coordinates modulo each wrapping side, and gives none exactly when that leaves them
@@ -207,8 +257,8 @@ a plan, and in `filled_by`. A bug there would be a panic, and not a wrong answer
 
 **Only tested:** that those calls don't panic; that calls end, and the work and memory that they
 take; the four lists of offsets; that your closures are called once for each cell, in order, and
-that their failures reach you; what a failure holds; how a box is printed; and that two layouts are
-equal exactly when their boxes and masks are.
+that their failures reach you; what a failure other than `BadRun` holds; how a box or a failure is
+printed; and that the lengths of runs that don't overlap add up to their layout's size.
 
 The tests compare the package with a plain list of cells, on random masks and on all the masks of
 some small boxes, and with a version that visits every cell, on masks that are split among cores.
@@ -216,4 +266,5 @@ test/load.sh runs the benchmark on real threads, and checks a sample of its answ
 test/global_ocean.stet does the same for an ocean that wraps, and test/readme.sh runs the examples
 above.
 test/huge_box.stet gives `from_test` boxes on each side of 2^28 cells, and `from_mask` boxes on each
-side of 2^32, where they change their methods.
+side of 2^32, where they change their methods. test/many_runs.stet gives `from_runs` four million
+shuffled runs, in boxes of 2^31 and 2^56 cells.
