@@ -126,7 +126,7 @@ With walls, it leaves 2
 
 ## A layout from runs
 A segmented scan often comes as runs, and a layout can be saved as its box and its runs. `from_runs`
-takes them in any order, and never visits the rest of the box.
+takes them in any order, and a few are ready at once in even the largest box.
 
 ```stet
 import local/maskgrid { Axes, Layout, Run, Shape }

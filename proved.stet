@@ -8,8 +8,8 @@ import ./maskgrid {
   plan_leads_to_cell,
 }
 import ./src/meaning {
-  Point, covers, home_of, in_box, is_clear, point_of, reaches, in_run, is_allowed, step_along,
-  stepped, stepped_back,
+  Point, covers, home_of, in_box, in_run, is_clear, point_of, reaches, step_along, stepped,
+  stepped_back,
 }
 import ./src/neighbors { is_link }
 import ./src/seams { sums_agree }
@@ -49,7 +49,6 @@ pub fn positions_are_in_reading_order(layout: Layout, a: Cell, b: Cell) -> Bool 
 pub fn a_layouts_runs_lead_back_to_it(layout: Layout) -> Bool {
   claim succeeds and result
 
-  prove every run in layout.runs { is_allowed(layout.shape, run) }
   prove every run in layout.runs {
     every point: Point { reaches(layout.shape, run, point) == in_run(run, point) }
   } by {

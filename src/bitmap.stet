@@ -311,25 +311,16 @@ pub proof fn bitmaps_are_equal(a: Bitmap, b: Bitmap) {
   claim a == b
 
   prove every at in 0..a.words.size { a.words[at] == b.words[at] } by {
-    prove every lane in 0..64 { has_bit(a.words[at], lane) == has_bit(b.words[at], lane) } by {
-      prove bit(a.words, 64 * at + lane) == bit(b.words, 64 * at + lane)
-    }
-
     lemmas.same_bits_are_equal(a.words[at], b.words[at])
   }
 
-  prove a.words == b.words
   prove every piece in 0..a.before_piece.size {
     a.before_piece[piece] == b.before_piece[piece]
   } by {
     if piece < a.before_piece.size - 1 {
       prove a.before_word[piece * piece_words] == 0, b.before_word[piece * piece_words] == 0
-      prove a.before_piece[piece] == rank(a.words, piece * piece_bits)
-      prove b.before_piece[piece] == rank(b.words, piece * piece_bits)
     }
   }
-
-  prove every at in 0..a.words.size { a.before_word[at] == b.before_word[at] }
 }
 
 proof fn counts_are_ranks(words: [u64], before_word: [u16], at: Size) {

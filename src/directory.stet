@@ -68,6 +68,7 @@ pub proof fn directories_are_equal(a: Directory, b: Directory) {
   prove every bucket in 0..a.bucket_starts.size {
     a.bucket_starts[bucket] == b.bucket_starts[bucket]
   } by {
+    // If the two starts differed, the key at the lower one would be both before the bucket and not.
     first = min(a.bucket_starts[bucket], b.bucket_starts[bucket])
     if first < a.keys.size {
       prove (first < a.bucket_starts[bucket]) == (a.keys[first] >> a.shift < bucket)

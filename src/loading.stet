@@ -2,8 +2,8 @@
 
 import ./geometry { Cell, Shape }
 import ./meaning {
-  Point, are_inside, are_ordered, covers, in_box, in_run, inside_by_cells, is_allowed,
-  is_first_refused, is_inside, modulo, point_of, reaches, rows_in_order, step_along,
+  Point, are_inside, are_ordered, covers, in_box, inside_by_cells, is_allowed, is_first_refused,
+  is_inside, point_of, reaches, step_along,
 }
 import ./runs { Run }
 import ./seams { remainders_agree }
@@ -38,7 +38,7 @@ pub fn ordered_runs(shape: Shape, listed: [Run]) -> List<Run> fails BadRun {
   var pieces = List<Run>()
   pieces.reserve_exact(listed.size)
   for at, run in listed {
-    invariant are_pieces(pieces, shape), every i in 0..at { is_allowed(shape, listed[i]) }
+    // The pieces have just the cells that the runs so far reach.
     invariant every point: Point {
       covers(pieces, point) == any i in 0..at { reaches(shape, listed[i], point) }
     }
@@ -57,10 +57,6 @@ fn first_cell(shape: Shape, run: Run) -> Cell? {
   claim (result is not none) == is_allowed(shape, run)
   claim if result is some(first) {
     point_of(first) == step_along(shape, run, 0) and shape.has(first)
-  }
-
-  prove if is_allowed(shape, run) {
-    in_box(shape, step_along(shape, run, 0)) and in_box(shape, step_along(shape, run, run.size - 1))
   }
 
   first = try shape.home(Cell { x: run.x, y: run.y, z: run.z })
@@ -83,21 +79,13 @@ fn push_pieces(edit pieces: List<Run>, shape: Shape, first: Cell, size: Size) {
   if end > shape.width { pieces.push(Run { x: 0, y, z, size: end - shape.width }) }
 }
 
+// Sorts the pieces, and makes one of any that touch or overlap.
 fn in_order(shape: Shape, take pieces: List<Run>) -> List<Run> {
   proved require are_pieces(pieces, shape)
   claim are_ordered(result), are_inside(result, shape)
   claim every point: Point { covers(result, point) == covers(old pieces, point) }
 
   pieces.sort_by_int(piece => shape.index(piece.cell(0)))
-  prove are_pieces(pieces, shape)
-  prove every j in 0..pieces.size {
-    every i in 0..j { not pieces[j].starts_before(pieces[i]) }
-  } by {
-    if (pieces[j].z, pieces[j].y) < (pieces[i].z, pieces[i].y) {
-      rows_in_order(shape, pieces[j].y, pieces[j].z, pieces[i].y, pieces[i].z)
-    }
-  }
-
   merged = sets.merge(pieces)
   proof inside_by_cells(merged, shape)
   merged
@@ -120,19 +108,8 @@ proof fn reaches_two_stretches(shape: Shape, run: Run, first: Cell) {
   claim every point: Point {
     reaches(shape, run, point) == is_in_stretches(shape, first, run.size, point)
   } by {
+    // This is how far the run goes before it first comes to the point's x.
     along = if point.x >= first.x { point.x - first.x } else { point.x + shape.width - first.x }
     remainders_agree(run.x, first.x, along, shape.width)
-    prove if is_in_stretches(shape, first, run.size, point) {
-      step_along(shape, run, along) == point
-    }
-
-    prove every step in 0..run.size {
-      is_in_stretches(shape, first, run.size, step_along(shape, run, step))
-    } by {
-      remainders_agree(run.x, first.x, step, shape.width)
-    }
   }
-
-  prove in_box(shape, step_along(shape, run, 0)),
-    in_box(shape, step_along(shape, run, run.size - 1))
 }

@@ -236,6 +236,8 @@ proof fn first_runs_are_equal(a: [Run], a_size: Int, b: [Run], b_size: Int, coun
   if count == 0 { return }
   at = count - 1
   first_runs_are_equal(a, a_size, b, b_size, at)
+
+  // Neither of the next two runs starts before the other.
   next_run_is_covered(a, b, at)
   next_run_is_covered(b, a, at)
 

@@ -47,13 +47,7 @@ pub fn merge(sorted: [Run]) -> List<Run> {
   claim every point: Point { covers(result, point) == covers(sorted, point) }
 
   var merged = List<Run>()
-  for at, run in sorted {
-    invariant at == sorted.size or can_add(merged, sorted[at])
-    invariant every point: Point { covers(merged, point) == covers(sorted[..at], point) }
-
-    push_merged(edit merged, run)
-  }
-
+  for run in sorted { push_merged(edit merged, run) }
   merged
 }
 
