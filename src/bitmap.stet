@@ -2,11 +2,11 @@
 //
 // Bit i is bit i % 64 of word i / 64. Words are made a piece at a time, on all cores.
 
-import lemmas
 import masks
 import parallel
 import ./bits {
   are_clear, bit, ones_of_low_bits, ones_of_word, ones_through, rank, rank_across, rank_in_word,
+  words_are_equal,
 }
 
 // A piece fits in a core's first cache, and a count of the bits before one of its words in a u16.
@@ -311,7 +311,7 @@ pub proof fn bitmaps_are_equal(a: Bitmap, b: Bitmap) {
   claim a == b
 
   prove every at in 0..a.words.size { a.words[at] == b.words[at] } by {
-    lemmas.same_bits_are_equal(a.words[at], b.words[at])
+    words_are_equal(a.words[at], b.words[at])
   }
 
   prove every piece in 0..a.before_piece.size {

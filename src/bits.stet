@@ -130,3 +130,8 @@ pub proof fn ones_through(word: u64, last: Int) {
   prove (word <<% (63 - last)).count_ones()
     == (word & u64((1 << last) - 1)).count_ones() + Int(has_bit(word, last))
 }
+
+pub proof fn words_are_equal(a: u64, b: u64) {
+  require every lane in 0..64 { has_bit(a, lane) == has_bit(b, lane) }
+  claim a == b by bits
+}
