@@ -208,29 +208,33 @@ bench/load.stet gave these best times on four cores of a busy machine, where run
 
 ## What's proved
 These hold for every mask, with a bitmap or without and however its box wraps, in each call that
-returns. They're claims on the calls themselves, and proved.stet puts the main ones in terms of the
-public calls alone.
+returns. proved.stet states the main ones using only the public calls.
 - `from_mask` and `from_test` give each active cell exactly one position, and an inactive cell none.
   The positions are in reading order with no gaps, and `position` and `cell` undo each other.
 - `from_runs` does the same for exactly the cells that its runs reach, once those are brought home.
-  It fails exactly when a run is empty or leaves the box, and gives the first such run and the box.
+  It fails exactly when a run's length is 0, or it leaves the box along an axis that doesn't wrap,
+  and gives the first such run and the box. Runs that overlap aren't refused.
 - Two layouts are equal if their boxes and masks are, however each was made. So `from_runs` accepts
   any layout's box and runs, and gives an equal layout. Two lists of the same runs, in any orders,
   give equal layouts or are both refused.
 - `position`, `has`, `home`, `with_wraps`, `filled`, `pack`, `unpack`, `carry` and `carry_into` never
-  panic. Nor do `cell` and a table's `get`, on a position and a direction that are in range.
+  panic, unless memory runs out. Nor do `cell` and a table's `get`, on a position and a direction
+  that are in range.
 - `home` takes coordinates modulo each wrapping side, and gives none exactly when that leaves them
-  outside the box. A twin has the same runs and positions.
-- A plan pairs exactly the surviving cells' positions, and no two of its copies are adjacent in both
-  layouts. That's so for `plan_to`, even between two boxes, and for the plan of each change.
+  outside the box. `with_wraps` changes no run or position.
+- A plan copies each surviving cell from its old position to its new one, and copies nothing else.
+  No two of its copies are adjacent in both layouts. That's so for `plan_to`, even between two
+  boxes, and for the plan of each change.
 - `carry` leaves each surviving cell with its old value, and each new cell with the fresh one.
   `carry_into` does the same, but leaves the new cells alone.
 - A table, and `links`, join a cell to the one that each offset lands on exactly when every cell that
   the step sweeps is active, on both sides of any seam. `get` gives just what its column holds.
 - The blocks of `links` are in order of `from`, and no two are adjacent at both ends. If the
   box doesn't wrap, they're in order of `to` as well.
-- `grow`, `shrink`, `union`, `intersection` and `difference` give exactly the cells that they should,
-  in the box of the mask that they came from, which wraps as it did.
+- `grow` adds exactly the cells of the box that an offset leads to from an active cell. `shrink`
+  keeps exactly the active cells from which every offset leads to an active one.
+- `union`, `intersection` and `difference` give exactly the cells that are in either mask, in both,
+  and in only the first. Every changed mask keeps its box, and wraps as it did.
 - The seam is nowhere special. If a mask is turned any distance round its wrapping axes, its tables
   and its grown and shrunk masks turn with it.
 - `pack` and `unpack` leave each active cell with its own value, and `unpack` gives all the others
@@ -243,12 +247,18 @@ Your own proofs can rely on these. To prove what carrying leaves in a cell, cite
 `plan_leads_to_cell`, as the program in test/caller.sh does.
 
 **Where the proofs stop:**
-- A generic call is proved here for the types and closures that the package and its examples use.
-  If a claim of yours relies on one, `stet prove` proves it again for yours.
+- Any call that allocates can run out of memory, which is a panic. `unpack` makes a value for every
+  cell of the box, so it runs out in a huge box, however few cells are active.
+- The rules on values assume that you pass an array of the right layout. One from another layout of
+  the same size is accepted, and its values land in the wrong cells.
+- A run with a negative length never reaches `from_runs`. It panics where you make it.
+- Calls that take values or closures are proved here for those that the package and its examples
+  use. If a claim of yours relies on such a call, `stet prove` proves it again for your types and
+  closures.
 - What's proved of `from_test` and `filled_by` only covers a closure that edits nothing and uses no
   port.
-- Work on all cores is proved as if its parts ran in order. Stet answers for that, and for the
-  vector instructions that it chooses.
+- Work on all cores is proved as if its parts ran in order. The proofs trust Stet to give the same
+  answers on several cores, and with the vector instructions that it chooses.
 - Three small tables that help to fill a neighbor table are checked entry by entry when the package
   is built, and the proof relies on that check.
 
