@@ -45,3 +45,56 @@ README.md or NOTES.md names each of these gaps. I tried them, and each could hur
    NOTES.md.
 3. **An array of another layout is accepted if its size fits.** In 4 x 1, the values [1, 2] of
    `oo##` unpack through `##oo` to [0, 0, 1, 2], in the wrong cells and with no failure.
+
+## 2027-01-09, at a133915
+I looked where the review above didn't. I found no wrong answer, and one more bug in speed. The code
+is the same as it was then, so that review's bug and questions are still open.
+
+### What I tried
+All of it was from a separate project that adds the package.
+- Other builds: a release, `--dev`, `--min`, `--no-avx512`, JavaScript and Wasm, and on one core and
+  three. In 9,000 random boxes (200 for JavaScript and Wasm), a mask was changed four times in a
+  row. Each layout, table, list of links, plan and carried array matched a plain array.
+- The largest table, of 2^32 - 1 active cells, and one nearly as large from a bitmap. Three million
+  sampled links of each were right. With 2^32 cells it fails with `TooManyCells`.
+- A layout as a `const`, and calls in a canceled task, inside a parallel loop, and after others were
+  stopped by a limit on time or memory.
+- Values that are optionals, variants, arrays, Maps or Boxes, and one array as both arguments of
+  `carry_into`. Editing a layout, its box or a plan from outside doesn't compile.
+- Times for flat, thin and long boxes along each axis, and for hollow and tilted lists of offsets.
+  Apart from the bug, the worst was a table of `around_3d` in a box that's 1 to 4 cells wide and
+  wraps along every axis. For 34 million cells that took 7 to 10 s, and under 0.7 s with walls.
+
+### Bugs
+1. **`shrink` takes minutes to return an empty mask, if the box wraps and is too shallow for an
+   offset.** The box is 1440 x 720 x 20, and the mask is `(cell.x / 16 + cell.y / 16) % 2 == 0`,
+   which has 648,000 runs. The balls are as in the review above, listed in reading order.
+
+   | Box | Shrunk by a ball of radius | Cells left | Took |
+   |-|-:|-:|-:|
+   | Wrapping along x | 20 | 0 | 190 s, and 217 s in another run |
+   | Wrapping along x | 19 | 0 | 0.07 s |
+   | With walls | 20 | 0 | 0.008 s |
+
+   It should take under a second, as the other two do. The ball's first offset, (0, 0, -20), leaves
+   the box from every cell, so that alone settles the answer. `grow` by the same ball takes 0.03 s.
+   With a depth and a radius of 10, it's 6.8 s against 0.008 s for a radius of 9.
+
+   A global ocean with few levels has such a box. This isn't one of the cases in the review above,
+   nor one that README.md lists as slow: the mask has a bitmap, every offset is under 64 along x,
+   and the rows are far under 65,536 cells.
+
+### For the owner to decide
+README.md names the first two of these gaps. I tried them, and each could hurt a user.
+1. **`carry` takes memory for a copy of `fresh` in every cell, even if only one is new.** In
+   1000 x 1000, grow the mask of all but (0, 0) by `sides_2d`, and carry empty lists with a `fresh`
+   of 4,000 bytes. The result holds that once, but the program peaked at 4.2 GB and took 3.5 s. With
+   `carry_into`, it was 47 MB and 0.01 s. Should `carry` only copy `fresh` into the new cells?
+2. **`unpack` in a huge box ends the program.** With the one run (5, 7, 9) for 3 in
+   2^20 x 2^20 x 2^16, it stops with "ran out of memory", which `catch` doesn't see. The ticket says
+   that "every other call works on that layout as on any other". No such array could fit, so should
+   it fail in a way that can be caught?
+3. **A box can't be saved as JSON as it is.** README.md says that "a layout can be saved as its box
+   and its runs", but `Saved is Json` doesn't compile for `data Saved { shape: Shape, runs:
+   List<Run> }`. A caller has to save the sides and `wraps` separately, and one who forgets `wraps`
+   gets walls back without warning. Should a `Shape` be savable?
