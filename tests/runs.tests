@@ -62,6 +62,17 @@ test "a run is only brought home along the axes that wrap, and needs a cell" {
   expect refusal(shape, [run]) == BadRun { run, shape }
 }
 
+test "a negative length that's read from a file is refused, as 0 is" {
+  shape = Shape(5, 2, wraps: each(Axes {}, along_x))
+  written = each("-1", "-9223372036854775808")
+  length = written.to_int() else panic("that's a whole number")
+  damaged = Run { x: 1, y: 1, size: length }
+  listed = [Run { x: 0, y: 0, size: 2 }, damaged, Run { x: 3, y: 0, size: 0 }]
+  expect refusal(shape, listed) == BadRun { run: damaged, shape }
+  expect message(shape, damaged)
+    == "a grid of {shape} can't have the run (1, 1) for {written}: it needs a length of at least 1"
+}
+
 test "no runs give a layout with no cells" {
   layout = Layout.from_runs(Shape(3, 2), [])
   expect layout.size == 0 and layout == charted("###/###")
