@@ -45,6 +45,14 @@ pub fn positions_are_in_reading_order(layout: Layout, a: Cell, b: Cell) -> Bool 
   (first < second) == ((a.z, a.y, a.x) < (b.z, b.y, b.x))
 }
 
+// Any four numbers make a run, so it's `from_runs` that judges them.
+pub fn any_numbers_make_a_run(x: Int, y: Int, z: Int, length: Int) -> Bool {
+  claim never panics
+  claim result
+
+  Run { x, y, z, size: length }.size == length
+}
+
 // A layout's own runs are never refused, and make an equal layout.
 pub fn a_layouts_runs_lead_back_to_it(layout: Layout) -> Bool {
   claim succeeds and result

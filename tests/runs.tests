@@ -139,7 +139,7 @@ test "a refusal shows the run as it was given, and the box" {
 data Stroke { x: Column, y: Row, z: Row, size: Length, position: Size }
 type Column = Int where -3 <= it <= 10
 type Row = Int where -1 <= it <= 3
-type Length = Int where 0 <= it <= 11
+type Length = Int where -2 <= it <= 11
 
 fn Stroke.run(self) -> Run {
   Run { x: @x, y: @y, z: @z, size: @size, position: @position }
@@ -156,6 +156,21 @@ test "a list of runs agrees with walking along each" (
     == listed.first_where(run => is_refused(shape, run)).map(run => BadRun { run, shape })
 
   expect_walked(shape, listed.filter(run => not is_refused(shape, run)))
+}
+
+test "any four numbers make a run that's taken or refused" (wraps: Axes, far: Cell, length: Int) {
+  shape = Shape(5, 2, 3, wraps)
+  for size in [length, Int.min_value(), (1 << 56) + 1, Int.max_value()] {
+    run = Run { x: far.x, y: far.y, z: far.z, size }
+    if shape.home(far) is some(home) and size >= 1 and (wraps.x or size <= 5 - home.x) {
+      first_lap = Run { x: home.x, y: home.y, z: home.z, size: min(size, 5) }
+      cells = walked(shape, first_lap)
+      expect_same(Layout.from_runs(shape, [run]), mask_where(shape, cell => cells.has(cell)))
+    } else {
+      expect refusal(shape, [run]) == BadRun { run, shape }
+      expect message(shape, run).contains(" for {size}: ")
+    }
+  }
 }
 
 fn expect_walked(shape: Shape, listed: [Run]) {
