@@ -19,6 +19,7 @@
 8. Wrapping changes no position, run or packed array.
 9. A layout that's made from another's box and runs is equal to it.
 10. The order of a list of runs makes no difference to the layout that's made from it.
+11. No run's coordinates or length can stop a program that makes a layout from it.
 
 ## Other rules
 - A changed mask has the box of the one that it came from, wraps as it does, and may have no active

@@ -70,9 +70,9 @@ own, such as `[Offset { x: -2 }, Offset { x: 2 }]`.
   inactive cell, and a diagonal one never cuts its corner.
 - Nothing outside the box is active, so `shrink` eats in from the edges too, unless they wrap.
 - Calls fail with `BadShape` for a side below 1 or over 2^56 cells, `WrongSize` for an array that
-  doesn't fit, `BadRun` for a run that's empty or leaves its box, and `DifferentShapes` for masks of
-  two boxes. A table's positions have 32 bits, so it fails with `TooManyCells` from 2^32 active
-  cells on.
+  doesn't fit, `BadRun` for a run that has no cells or leaves its box, and `DifferentShapes` for
+  masks of two boxes. A table's positions have 32 bits, so it fails with `TooManyCells` from 2^32
+  active cells on.
 - A position or a direction that's out of range panics, as a list's index does.
 - Only an array's size is checked, so keep track of which layout it belongs to.
 
@@ -159,10 +159,10 @@ a grid of 5 x 2 can't have the run (3, 0) for 4: it leaves the box
   still has one position, so the size is then less. To rule that out, compare the two.
 - A run's first cell is brought home. If the box wraps along x, a run that passes the end of its row
   goes on at the start of that same row, and one that's as long as the row, or longer, fills it.
-- It fails with `BadRun` if a run's length is 0, or it leaves the box along an axis that doesn't
-  wrap. That holds the first such `run` in the list, and the `shape`.
-- A run's `size` is a `Size`, so making a run with a negative one panics. Check a length from a file
-  with `Size.of`.
+- It fails with `BadRun` if a run's length is below 1, or it leaves the box along an axis that
+  doesn't wrap. That holds the first such `run` in the list, as you wrote it, and the `shape`.
+- A run's coordinates and length may be any Ints, so pass them straight from a file. Leave a run's
+  own methods, such as `end()`, for a layout's runs, since their sums can overflow on any others.
 
 ## Speed
 A mask with many runs for its box also gets a bitmap, with a bit for each cell. A lookup is then a
@@ -212,8 +212,9 @@ returns. proved.stet states the main ones using only the public calls.
 - `from_mask` and `from_test` give each active cell exactly one position, and an inactive cell none.
   The positions are in reading order with no gaps, and `position` and `cell` undo each other.
 - `from_runs` does the same for exactly the cells that its runs reach, once those are brought home.
-  It fails exactly when a run's length is 0, or it leaves the box along an axis that doesn't wrap,
-  and gives the first such run and the box. Runs that overlap aren't refused.
+  It fails exactly when a run's length is below 1, or it leaves the box along an axis that doesn't
+  wrap, and gives the first such run and the box. Runs that overlap aren't refused. Making a run
+  never panics, whatever its coordinates and length.
 - Two layouts are equal if their boxes and masks are, however each was made. So `from_runs` accepts
   any layout's box and runs, and gives an equal layout. Two lists of the same runs, in any orders,
   give equal layouts or are both refused.
@@ -251,7 +252,6 @@ Your own proofs can rely on these. To prove what carrying leaves in a cell, cite
   cell of the box, so it runs out in a huge box, however few cells are active.
 - The rules on values assume that you pass an array of the right layout. One from another layout of
   the same size is accepted, and its values land in the wrong cells.
-- A run with a negative length never reaches `from_runs`. It panics where you make it.
 - Calls that take values or closures are proved here for those that the package and its examples
   use. If a claim of yours relies on such a call, `stet prove` proves it again for your types and
   closures.

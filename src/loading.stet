@@ -60,11 +60,11 @@ fn first_cell(shape: Shape, run: Run) -> Cell? {
   }
 
   first = try shape.home(Cell { x: run.x, y: run.y, z: run.z })
-  if run.size >= 1 and (shape.wraps.x or first.x + run.size <= shape.width) { first } else { none }
+  if run.size >= 1 and (shape.wraps.x or run.size <= shape.width - first.x) { first } else { none }
 }
 
 // Adds a run as far as the end of its row, and any rest of it from the start of that row.
-fn push_pieces(edit pieces: List<Run>, shape: Shape, first: Cell, size: Size) {
+fn push_pieces(edit pieces: List<Run>, shape: Shape, first: Cell, size: Int) {
   proved require are_pieces(pieces, shape), shape.has(first), size >= 1
   claim are_pieces(pieces, shape)
   claim every point: Point {

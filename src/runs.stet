@@ -8,8 +8,8 @@ import ./meaning { are_inside, are_ordered, covers, in_box, point_of }
 
 // A stretch of `size` active cells that starts at (x, y, z) and goes along x. Their packed
 // positions count up from `position`. In one of your own, leave that out, and z too in two
-// dimensions.
-pub data Run { x: Int, y: Int, z: Int = 0, size: Size, position: Size = 0 }
+// dimensions. Its size may then be any number, which `Layout.from_runs` checks.
+pub data Run { x: Int, y: Int, z: Int = 0, size: Int, position: Size = 0 }
 
 // The x just past the run's last cell.
 pub fn Run.end(self) -> Int { @x + @size }
