@@ -1,10 +1,7 @@
 # Notes
 
 ## Open questions
-1. Should runs that overlap be merged, or refused? The ticket for `from_runs` says that the size is
-   the sum of the lengths, and doesn't list an overlap among its refusals. But a cell that's listed
-   twice can't have two positions (rule 1). For now they're merged, so the size is then less than
-   that sum. The same goes for a run that's longer than its wrapping row, and so overlaps itself.
+None.
 
 ## Rules that must always hold
 1. Every active cell has exactly one packed position, and an inactive cell has none.
