@@ -3,6 +3,8 @@
 
 part proofs/turning
 
+import bytes { Bytes }
+import json { Json }
 import ./maskgrid {
   Axes, Cell, Change, Layout, Offset, Plan, Run, Shape, is_plan, layouts_are_equal,
   plan_leads_to_cell,
@@ -66,6 +68,17 @@ pub fn a_layouts_runs_lead_back_to_it(layout: Layout) -> Bool {
   loaded = Layout.from_runs(layout.shape, layout.runs)
   proof layouts_are_equal(loaded, layout)
   loaded == layout
+}
+
+data Saved is Json, Bytes { shape: Shape, runs: List<Run> }
+
+// A box and its runs load as they were saved, in both forms, and so lead back to their layout.
+pub fn a_saved_layout_loads(layout: Layout) -> Bool {
+  claim result
+
+  saved = Saved { shape: layout.shape, runs: layout.runs }
+  json.try_decode<Saved>(json.encode(saved)) == saved
+    and bytes.try_decode<Saved>(bytes.encode(saved)) == saved
 }
 
 // Two lists of the same runs make equal layouts, or are both refused, whatever their orders and

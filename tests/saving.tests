@@ -2,8 +2,9 @@
 
 import bytes { Bytes }
 import json { Json }
-import maskgrid { Axes, Cell, Layout, Offset, Run, Shape }
+import maskgrid { Axes, BadRun, Cell, Layout, Offset, Run, Shape }
 import ./model { charted }
+import ./plain { Streaks }
 
 data Saved is Json, Bytes { shape: Shape, runs: List<Run> }
 
@@ -36,4 +37,44 @@ test "a saved box with impossible sides fails to load" {
   (width, height) = each((0, 2), (-1, 2), (1 << 40, 1 << 40))
   damaged = written.replace(`"width":5,"height":2`, "\"width\":{width},\"height\":{height}")
   expect from_json(damaged) fails json.Error { .. }
+}
+
+test "any layout is equal to the one that's loaded" (streaks: Streaks, wraps: Axes) {
+  layout = streaks.grid().with_wraps(wraps).layout()
+  expect from_json(json.encode(saved(layout))) == layout
+  expect from_bytes(bytes.encode(saved(layout))) == layout
+}
+
+// These are written just as a box and a saved layout are, but can hold any numbers.
+data Sides is Json, Bytes { width: Int, height: Int, depth: Int, wraps: Axes }
+data Forged is Json, Bytes { shape: Sides, runs: List<Run> }
+
+fn expect_loaded_as_made(sides: Sides) {
+  made: Shape? = Shape(sides.width, sides.height, sides.depth, sides.wraps) catch _ { none }
+  expect json.try_decode<Shape>(json.encode(sides)) == made
+  expect bytes.try_decode<Shape>(bytes.encode(sides)) == made
+}
+
+test "a box loads exactly if its sides could make one" (sides: Sides) {
+  expect_loaded_as_made(sides)
+}
+
+test "so it does when their product is at the limit, or would overflow" (wraps: Axes) {
+  edges = [Int.min_value(), -1, 0, 1, 2, 1 << 28, (1 << 28) + 1, 1 << 32, 1 << 56, Int.max_value()]
+  for width in edges {
+    for height in edges {
+      for depth in edges { expect_loaded_as_made(Sides { width, height, depth, wraps }) }
+    }
+  }
+}
+
+test "a damaged run loads, and is then refused" {
+  run = Run { x: 1, y: 1, size: each(-1, Int.min_value(), Int.max_value()) }
+  forged = Forged { shape: Sides { width: 5, height: 2, depth: 1, wraps: Axes {} }, runs: [run] }
+  expect from_json(json.encode(forged)) fails BadRun { .. }
+  expect from_bytes(bytes.encode(forged)) fails BadRun { .. }
+}
+
+test "a box that doesn't say how it wraps isn't taken to have walls" {
+  expect json.decode<Shape>(`{"width":5,"height":2,"depth":1}`) fails json.Error { .. }
 }
