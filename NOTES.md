@@ -14,9 +14,11 @@ None.
 7. The seam is nowhere special. If a mask is turned any distance round a wrapping axis, its links
    and its grown and shrunk masks turn with it, and are otherwise the same.
 8. Wrapping changes no position, run or packed array.
-9. A layout that's made from another's box and runs is equal to it.
+9. A layout that's made from another's box and runs is equal to it, even if they were saved and
+   loaded first.
 10. The order of a list of runs makes no difference to the layout that's made from it.
-11. No run's coordinates or length can stop a program that makes a layout from it.
+11. No run's coordinates or length, and no saved box's sides, can stop a program that loads them and
+    makes a layout.
 
 ## Other rules
 - A changed mask has the box of the one that it came from, wraps as it does, and may have no active

@@ -164,6 +164,36 @@ a grid of 5 x 2 can't have the run (3, 0) for 4: it leaves the box
 - A run's coordinates and length may be any Ints, so pass them straight from a file. Leave a run's
   own methods, such as `end()`, for a layout's runs, since their sums can overflow on any others.
 
+## Saving a layout
+A `Shape` can be saved as JSON or as bytes, with its wrapping, by itself or in a record of yours.
+
+```stet
+import bytes { Bytes }
+import json { Json }
+import local/maskgrid { Axes, Layout, Run, Shape }
+
+data Saved is Json, Bytes { shape: Shape, runs: List<Run> }
+
+fn main() {
+  sea = Layout.from_test(Shape(5, 2, wraps: Axes { x: true }), cell => cell.x != 2)
+  text = json.encode(Saved { shape: sea.shape, runs: sea.runs })
+  loaded = json.decode<Saved>(text)
+  Console.print("{json.encode(loaded.shape)}")
+  Console.print("It's the same layout: {Layout.from_runs(loaded.shape, loaded.runs) == sea}")
+
+  damaged = text.replace(`"width":5`, `"width":0`)
+  _ = json.decode<Saved>(damaged) catch refusal { Console.print("{refusal}") }
+}
+```
+```text
+{"width":5,"height":2,"depth":1,"wraps":{"x":true,"y":false,"z":false}}
+It's the same layout: true
+"shape": needs sides of at least 1
+```
+
+A box doesn't load if it has a side below 1 or over 2^56 cells, or doesn't say how it wraps.
+`json.decode` then fails, and `bytes.try_decode` gives none.
+
 ## Speed
 A mask with many runs for its box also gets a bitmap, with a bit for each cell. A lookup is then a
 count of bits, in constant time, and changes and tables are worked out 64 cells at a time. That
@@ -218,6 +248,8 @@ returns. proved.stet states the main ones using only the public calls.
 - Two layouts are equal if their boxes and masks are, however each was made. So `from_runs` accepts
   any layout's box and runs, and gives an equal layout. Two lists of the same runs, in any orders,
   give equal layouts or are both refused.
+- A layout's box and runs load as they were saved, as JSON and as bytes. No box that loads has a
+  side below 1, or over 2^56 cells.
 - `position`, `has`, `home`, `with_wraps`, `filled`, `pack`, `unpack`, `carry` and `carry_into` never
   panic, unless memory runs out. Nor do `cell` and a table's `get`, on a position and a direction
   that are in range.

@@ -1,5 +1,7 @@
 // The box that a mask fills, the cells in it, and the steps between them.
 
+import bytes { Bytes }
+import json { Json }
 import ./meaning { home_of, in_box, point_of }
 
 // The largest Size. Keeping a box within it lets a Size number all of its cells.
@@ -23,9 +25,13 @@ pub type Shape {
   // Along these axes, a step that leaves by one edge comes in at the opposite one.
   pub readonly wraps: Axes,
 }
-  claim @width >= 1, @height >= 1, @depth >= 1, @width * @height * @depth <= max_cells
+  claim @width >= 1, @height >= 1, @depth >= 1, "needs sides of at least 1"
+  claim @width * @height * @depth <= max_cells, "can have at most 2^56 cells"
 
 Shape is Equal
+
+// A box that's loaded is tested against the claims above.
+pub Shape is Json, Bytes
 
 Shape is Shown {
   fn text(self) -> Text {
