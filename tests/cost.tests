@@ -3,7 +3,7 @@
 // Each pass over some runs makes a new list of them, so the bytes that a call asks for measure its
 // work too, and do so alike on every machine.
 
-import maskgrid { Axes, Block, Cell, Layout, Offset, Run, Shape, around_3d, sides_3d }
+import maskgrid { Axes, Block, Cell, Layout, Offset, Run, Shape, around_3d, sides_2d, sides_3d }
 import random
 import sim
 import ./model { Box3, Speckle, box_cells, speckled }
@@ -83,6 +83,16 @@ test "an array's calls copy a large value a few times at most" (
   expect sim.bytes_allocated(() => { _ = layout.pack(whole) }) < 4 * large_size
   expect sim.bytes_allocated(() => { _ = layout.unpack(values, []) }) < 4 * large_size
   expect sim.bytes_allocated(() => { _ = plan.carry(values, []) }) < 4 * large_size
+}
+
+test "one new cell takes one copy of a large fresh value" {
+  sea = Layout.from_test(Shape(100, 100), cell => cell != Cell { x: 0, y: 0 })
+  (values, fresh) = (sea.filled(List<u8>()), List.filled(4000, u8(1)))
+  plan = sea.grow(sides_2d).plan
+  expect plan.carry(values, fresh) == [fresh].list() + values
+  expect sea.unpack(values, fresh) == [fresh].list() + values
+  expect sim.bytes_allocated(() => { _ = plan.carry(values, fresh) }) < 1_000_000
+  expect sim.bytes_allocated(() => { _ = sea.unpack(values, fresh) }) < 1_000_000
 }
 
 // The bytes that a table, links, growing and shrinking each ask for.
