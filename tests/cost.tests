@@ -95,6 +95,31 @@ test "one new cell takes one copy of a large fresh value" {
   expect sim.bytes_allocated(() => { _ = sea.unpack(values, fresh) }) < 1_000_000
 }
 
+// Whether a call asked for no more than its result holds, counting a list's header and rounding.
+fn is_lean(bytes: Int, result: [List<u8>]) -> Bool {
+  bytes <= result.sum(value => value.size * 9 / 8 + 64) + 1024
+}
+
+// Any of the values may be large, whether they're kept, dropped or new.
+test "an array's calls take memory for what their results hold" (
+  box: Box3,
+  first: Speckle,
+  second: Speckle,
+  large: Speckle,
+  is_fresh_large: Bool,
+) {
+  (before, after) = (speckled(box, first).layout(), speckled(box, second).layout())
+  has_large = speckled(box, large).layout()
+  whole = box_cells(before.shape).map(cell => List.filled(4096 * Int(has_large.has(cell)), u8(1)))
+  (values, fresh) = (before.pack(whole), List.filled(4096 * Int(is_fresh_large), u8(2)))
+  plan = before.plan_to(after)
+
+  var made = List<List<u8>>()
+  expect is_lean(sim.bytes_allocated(() => { made = plan.carry(values, fresh) }), made)
+  expect is_lean(sim.bytes_allocated(() => { made = before.unpack(values, fresh) }), made)
+  expect is_lean(sim.bytes_allocated(() => { made = before.pack(whole) }), made)
+}
+
 // The bytes that a table, links, growing and shrinking each ask for.
 fn bytes_of_calls(layout: Layout, offsets: [Offset]) -> List<Int> {
   [

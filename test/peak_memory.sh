@@ -1,0 +1,50 @@
+#!/bin/sh
+# Carries and unpacks empty lists with a fresh list of 4,000 bytes, in a built program, and checks
+# its peak memory. The second box has enough cells for the calls to use all cores.
+set -eu
+
+package=$(pwd)
+folder=$(mktemp -d)
+trap 'rm -r "$folder"' EXIT
+cd "$folder"
+cp "$package/package.stet" .
+mkdir src
+cat > src/main.stet <<'END'
+import local/maskgrid { Cell, Layout, Shape, sides_2d }
+
+fn main() {
+  [call, written] = Env.args() else panic("give a call and a side")
+  side = written.to_int() else panic("a side is a number")
+  sea = Layout.from_test(Shape(side, side), cell => cell != Cell { x: 0, y: 0 })
+  (values, fresh) = (sea.filled(List<u8>()), List.filled(4000, u8(1)))
+  made = if call == "carry" {
+    sea.grow(sides_2d).plan.carry(values, fresh)
+  } else {
+    sea.unpack(values, fresh)
+  }
+
+  if made.size != side * side or made[0] != fresh or made[1..] != values {
+    panic("only the first cell should have the fresh list")
+  }
+}
+END
+stet add "$package" local/maskgrid
+stet build -o program
+
+# Takes a call, a side and a limit in MB.
+check() {
+  python3 - "$@" <<'END'
+import resource, subprocess, sys
+
+subprocess.run(["./program", *sys.argv[1:3]], check=True)
+unit = 1 if sys.platform == "darwin" else 1024
+peak = resource.getrusage(resource.RUSAGE_CHILDREN).ru_maxrss * unit // 1_000_000
+print(*sys.argv[1:3], "peaked at", peak, "MB")
+sys.exit(peak >= int(sys.argv[3]))
+END
+}
+
+check carry 1000 150
+check unpack 1000 150
+check carry 2100 300
+check unpack 2100 300
