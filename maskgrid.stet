@@ -9,7 +9,7 @@ import ./src/bits { rank }
 import ./src/blocks { is_match, match_by_points, match_positions }
 import ./src/changes { Way }
 import ./src/columns
-import ./src/copying { are_in_order, has_copies, is_written }
+import ./src/copying { Copies, are_in_order, has_copies, is_written }
 import ./src/dense { Dense }
 import ./src/geometry
 import ./src/indexing {
@@ -282,17 +282,23 @@ pub fn Layout.pack<T: Copy>(self, whole: [T]) -> List<T> fails WrongSize {
 
   // These are all overwritten. They're different items, since any one may own a lot of memory.
   var values = spread.filled_by(@size, position => whole[position])
-  spec blocks = packing(self)
-  copying.copy_blocks(
-    @runs,
-    run => Block { from: @shape.index(run.cell(0)), to: run.position, size: run.size },
-    proof_only(blocks),
-    whole,
-    edit values,
-  )
-
-  proof packs_cells(self, blocks, values, whole)
+  copying.copy_blocks(Packing { layout: self }, whole, edit values)
+  proof packs_cells(self, packing(self), values, whole)
   values
+}
+
+// The copies that take each run from its place in the box to its positions.
+type Packing { layout: read Layout }
+
+Packing is Copies {
+  spec fn blocks(self) -> [Block] { packing(@layout) }
+
+  fn count(self) -> Size { @layout.runs.size }
+
+  inline fn block(self, at: Size) -> Block {
+    run = @layout.runs[at]
+    Block { from: @layout.shape.index(run.cell(0)), to: run.position, size: run.size }
+  }
 }
 
 // Spreads a value array over the whole box, with `inactive` in the cells that have no value.
@@ -313,17 +319,23 @@ pub fn Layout.unpack<T: Copy>(self, values: [T], inactive: T) -> List<T> fails W
 
   check_size(values.size, @size)
   var whole = spread.filled_by(@shape.cell_count(), _ => inactive)
-  spec blocks = unpacking(self)
-  copying.copy_blocks(
-    @runs,
-    run => Block { from: run.position, to: @shape.index(run.cell(0)), size: run.size },
-    proof_only(blocks),
-    values,
-    edit whole,
-  )
-
-  proof unpacks_cells(self, blocks, whole, values, inactive)
+  copying.copy_blocks(Unpacking { layout: self }, values, edit whole)
+  proof unpacks_cells(self, unpacking(self), whole, values, inactive)
   whole
+}
+
+// The copies that take each run back.
+type Unpacking { layout: read Layout }
+
+Unpacking is Copies {
+  spec fn blocks(self) -> [Block] { unpacking(@layout) }
+
+  fn count(self) -> Size { @layout.runs.size }
+
+  inline fn block(self, at: Size) -> Block {
+    run = @layout.runs[at]
+    Block { from: run.position, to: @layout.shape.index(run.cell(0)), size: run.size }
+  }
 }
 
 // Makes a table of each active cell's neighbors, with a direction for each offset. Two cells are

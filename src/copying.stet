@@ -6,16 +6,42 @@ import ./meaning { stay_below }
 // The number of values that a core takes at a time.
 const share = 1 << 16
 
-// Makes the copy that each item stands for. `blocks` lists those for the proof.
-pub fn copy_blocks<Item, T: Copy>(
-  items: [Item],
-  block_of: pure fn(Item) -> Block,
-  blocks: ProofOnly<List<Block>>,
-  source: [T],
-  edit target: [T],
-) {
+// Some blocks to copy, which needn't be stored as a list.
+pub trait Copies {
+  spec blocks(self) -> [Block]
+
+  pure count(self) -> Size
+    claim result == @blocks().size
+
+  pure block(self, at: Size) -> Block
+    proved require at < @blocks().size
+    claim result == @blocks()[at]
+}
+
+pub data Listed { list: [Block] }
+
+pub Listed is Copies {
+  spec fn blocks(self) -> [Block] { @list }
+
+  fn count(self) -> Size { @list.size }
+
+  fn block(self, at: Size) -> Block { @list[at] }
+}
+
+// Counts the blocks that land wholly before `start`.
+fn count_before<C: Copies>(copies: C, start: Size) -> Size {
+  proved require are_in_order(copies.blocks())
+  claim result <= copies.blocks().size
+  claim every at, block in copies.blocks() { (at < result) == (block.to + block.size <= start) }
+
+  copies.count().partition_point(at => copies.block(at).to + copies.block(at).size <= start)
+}
+
+// Makes each copy, and leaves the rest of the target alone.
+pub fn copy_blocks<C: Copies, T: Copy>(copies: C, source: [T], edit target: [T]) {
   from source
-  proved require blocks.size == items.size, every at, item in items { block_of(item) == blocks[at] }
+  spec blocks = copies.blocks()
+
   proved require are_in_order(blocks), stay_below(blocks, source.size, target.size)
   claim has_copies(target, blocks, source)
   claim every to in 0..target.size {
@@ -29,33 +55,24 @@ pub fn copy_blocks<Item, T: Copy>(
       }
     }
 
-    copy_part(items, block_of, blocks, source, start, edit part)
+    copy_part(copies, source, start, edit part)
   })
 }
 
 // Makes as much of each copy as lands in the part of the target that begins at `start`.
-simd fn copy_part<Item, T: Copy>(
-  items: [Item],
-  block_of: pure fn(Item) -> Block,
-  _blocks: ProofOnly<List<Block>>,
-  source: [T],
-  start: Size,
-  edit part: [T],
-) {
+simd fn copy_part<C: Copies, T: Copy>(copies: C, source: [T], start: Size, edit part: [T]) {
   from source
-  proved require _blocks.size == items.size,
-    every at, item in items { block_of(item) == _blocks[at] }
-  proved require are_in_order(_blocks),
-    every block in _blocks { block.from + block.size <= source.size }
-  claim has_part(part, start, _blocks, source)
+  spec blocks = copies.blocks()
+
+  proved require are_in_order(blocks),
+    every block in blocks { block.from + block.size <= source.size }
+  claim has_part(part, start, blocks, source)
   claim every to in start..start + part.size {
-    is_written(_blocks, to) or identical(part[to - start], (old part)[to - start])
+    is_written(blocks, to) or identical(part[to - start], (old part)[to - start])
   }
 
-  first = items.partition_point(item => block_of(item).to + block_of(item).size <= start)
-  prove every i in 0..first { _blocks[i].to + _blocks[i].size <= start }
-  for at in first..items.size {
-    block = block_of(items[at])
+  for at in count_before(copies, start)..copies.count() {
+    block = copies.block(at)
     if block.to >= start + part.size { break }
     (low, high) = (max(block.to, start), min(block.to + block.size, start + part.size))
     values = source[block.from + (low - block.to)..block.from + (high - block.to)]

@@ -3,7 +3,7 @@
 import ./bitmap { Bitmap }
 import ./bits { rank }
 import ./blocks { Block, is_match }
-import ./copying { has_copies, is_written }
+import ./copying { Listed, has_copies, is_written }
 import ./edges { Shared, shared_blocks }
 import ./geometry { Offset, Shape }
 import ./indexing { cell_at, cell_leads_back, mirrors, places_by_rank, volume }
@@ -105,7 +105,7 @@ pub fn Plan.carry<T: Copy>(self, values: [T], fresh: T) -> List<T> fails WrongSi
 
   // `fresh` is usually zero, and a large list of zeros costs nothing until it's written.
   var carried = List.filled(@new_size, fresh)
-  copying.copy_blocks(@copies, block => block, proof_only(@copies), values, edit carried)
+  copying.copy_blocks(Listed { list: @copies }, values, edit carried)
   carried
 }
 
@@ -123,5 +123,5 @@ pub fn Plan.carry_into<T: Copy>(self, values: [T], edit carried: [T]) fails Wron
 
   check_size(values.size, @old_size)
   check_size(carried.size, @new_size)
-  copying.copy_blocks(@copies, block => block, proof_only(@copies), values, edit carried)
+  copying.copy_blocks(Listed { list: @copies }, values, edit carried)
 }
