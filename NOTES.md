@@ -1,7 +1,10 @@
 # Notes
 
 ## Open questions
-None.
+1. For large arrays, which matters more: `carry`'s memory, or its speed? Several cores can only write
+   to an array that's already full, and Stet can't tell whether a value owns memory. So a result of
+   over 2^22 values starts as a copy of the old array, which may briefly double what the old values
+   own. On one core the memory would be exact, but arrays of numbers would take twice as long again.
 
 ## Rules that must always hold
 1. Every active cell has exactly one packed position, and an inactive cell has none.

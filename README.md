@@ -219,9 +219,12 @@ or of 2^56, 28 runs take under 0.1 ms. A million take about 90 ms in order, and 
 
 Large arrays, tables and bitmaps are made on all cores, with the same answers on any number of them.
 Your own closures are still called in order, on your thread. A table takes 4 bytes for each cell and
-direction, and `links` usually far less. `carry` is quickest when `fresh` is zero. It starts with a
-copy of `fresh` in every cell, as `unpack` does with `inactive`, so avoid one that owns far more
-memory than your values do. `carry_into` needs no such value.
+direction, and `links` usually far less.
+
+`carry`, `pack` and `unpack` take memory for what their result holds, with one copy of `fresh` or
+`inactive` for each cell that gets it. A result of over 2^22 values (4 million) is made on all
+cores, and starts as a copy of the array that you pass. If your values own memory, such a call may
+briefly hold one more copy of them. `carry_into` never does, and is the quickest way to carry.
 
 bench/load.stet gave these best times on four cores of a busy machine, where runs differed by up to
 3x. bench/main.stet and bench/odd.stet time other masks, including tiny and nearly empty ones.
@@ -234,7 +237,7 @@ bench/load.stet gave these best times on four cores of a busy machine, where run
 | `position` or `cell`, at random | 9 ns | | 8 ns |
 | `neighbors` | 26 ms for 6 | 160 ms for 26 | 10 ms for 8 |
 | `grow` by all touching cells, with its plan | | 9 ms | 6 ms |
-| `carry` | 4 ms, of F32s | 2 ms, of u16s | 3 ms, of F32s |
+| `carry` | 5 ms, of F32s | 4 ms, of u16s | 4 ms, of F32s |
 
 ## What's proved
 These hold for every mask, with a bitmap or without and however its box wraps, in each call that

@@ -31,7 +31,6 @@ import ./src/sets
 import ./src/sizes { check_size }
 import ./src/smear { Smear }
 import ./src/sparse { Sparse }
-import ./src/spread
 import ./src/stencils
 
 pub type Cell = geometry.Cell
@@ -278,11 +277,9 @@ pub fn Layout.pack<T: Copy>(self, whole: [T]) -> List<T> fails WrongSize {
   }
 
   check_size(whole.size, @shape.cell_count())
-  proof positions_fit(self, @runs.size - 1)
 
-  // These are all overwritten. They're different items, since any one may own a lot of memory.
-  var values = spread.filled_by(@size, position => whole[position])
-  copying.copy_blocks(Packing { layout: self }, whole, edit values)
+  // The copies leave no gaps, so the filler is never used.
+  values = copying.gather(Packing { layout: self }, whole, @size, filler: whole[0])
   proof packs_cells(self, packing(self), values, whole)
   values
 }
@@ -318,8 +315,7 @@ pub fn Layout.unpack<T: Copy>(self, values: [T], inactive: T) -> List<T> fails W
   }
 
   check_size(values.size, @size)
-  var whole = spread.filled_by(@shape.cell_count(), _ => inactive)
-  copying.copy_blocks(Unpacking { layout: self }, values, edit whole)
+  whole = copying.gather(Unpacking { layout: self }, values, @shape.cell_count(), inactive)
   proof unpacks_cells(self, unpacking(self), whole, values, inactive)
   whole
 }

@@ -153,17 +153,6 @@ proof fn runs_fit(shape: Shape, active: [Run]) {
   }
 }
 
-// No run's position is past its place in the box, so there are no more positions than cells.
-proof fn positions_fit(layout: Layout, at: Int) {
-  require at < layout.runs.size
-  claim if at >= 0 {
-    layout.runs[at].position <= start_of(layout.shape, layout.runs[at])
-  }
-
-  starts_rise(layout.shape, layout.runs)
-  if at > 0 { positions_fit(layout, at - 1) }
-}
-
 proof fn packs_cells<T: Exact>(layout: Layout, blocks: [Block], values: [T], whole: [T]) {
   require blocks == packing(layout), has_copies(values, blocks, whole)
   claim every point: Point {

@@ -1,10 +1,14 @@
 // Copies blocks of values from one array to another, on all cores.
 
+import parallel
 import ./blocks { Block }
 import ./meaning { stay_below }
 
 // The number of values that a core takes at a time.
 const share = 1 << 16
+
+// The most values that are gathered on one core, which takes a millisecond or two for numbers.
+const most_appended = 1 << 22
 
 // Some blocks to copy, which needn't be stored as a list.
 pub trait Copies {
@@ -35,6 +39,122 @@ fn count_before<C: Copies>(copies: C, start: Size) -> Size {
   claim every at, block in copies.blocks() { (at < result) == (block.to + block.size <= start) }
 
   copies.count().partition_point(at => copies.block(at).to + copies.block(at).size <= start)
+}
+
+// Makes an array from the copies, with `filler` wherever none lands.
+pub fn gather<C: Copies, T: Copy>(copies: C, source: [T], size: Size, filler: T) -> List<T> {
+  from source, filler
+  spec blocks = copies.blocks()
+
+  proved require are_in_order(blocks), stay_below(blocks, source.size, size)
+  claim result.size == size, has_copies(result, blocks, source), has_filler(result, blocks, filler)
+
+  if size <= most_appended { return append_blocks(copies, source, size, filler) }
+  overwrite_blocks(copies, source, size, filler)
+}
+
+// Gathers on one core, and copies no value but those that the result holds.
+fn append_blocks<C: Copies, T: Copy>(copies: C, source: [T], size: Size, filler: T) -> List<T> {
+  from source, filler
+  spec blocks = copies.blocks()
+
+  proved require are_in_order(blocks), stay_below(blocks, source.size, size)
+  claim result.size == size, has_copies(result, blocks, source), has_filler(result, blocks, filler)
+
+  var target = List<T>()
+  target.reserve_exact(size)
+  for at in 0..copies.count() {
+    invariant target.size == if at == 0 { 0 } else { blocks[at - 1].to + blocks[at - 1].size }
+    invariant has_copies(target, blocks[..at], source), has_filler(target, blocks, filler)
+
+    // A speckled mask has many gaps and blocks of one, for which a push takes half as long.
+    block = copies.block(at)
+    if block.to == target.size + 1 { target.push(filler) } else { target.grow_to(block.to, filler) }
+    if block.size == 1 {
+      target.push(source[block.from])
+    } else {
+      target.extend(source[block.from..block.from + block.size])
+    }
+  }
+
+  target.grow_to(size, filler)
+  target
+}
+
+// Gathers on all cores, which need a full array to write to. Any one value may own a lot of memory,
+// so that array starts as a copy of the source. The gaps are filled last, so that it never has more
+// of `filler` than the result will.
+fn overwrite_blocks<C: Copies, T: Copy>(copies: C, source: [T], size: Size, filler: T) -> List<T> {
+  from source, filler
+  spec blocks = copies.blocks()
+
+  proved require are_in_order(blocks), stay_below(blocks, source.size, size)
+  claim result.size == size, has_copies(result, blocks, source), has_filler(result, blocks, filler)
+
+  var target = parallel.filled_by(size, to => if to < source.size { source[to] } else { filler })
+  copy_blocks(copies, source, edit target)
+  spec copied = target
+  edit stale = target[..min(size, source.size)]
+  stale.parallel_chunks(share, (start, edit part) => {
+    invariant every to in 0..stale.size {
+      identical(
+        stale[to],
+        if to < start and not is_written(blocks, to) { filler } else { copied[to] },
+      )
+    }
+
+    fill_gaps(copies, filler, start, edit part)
+  })
+
+  target
+}
+
+// Puts `filler` wherever no copy lands, in the part of the target that begins at `start`.
+simd fn fill_gaps<C: Copies, T: Copy>(copies: C, filler: T, start: Size, edit part: [T]) {
+  from filler
+  spec blocks = copies.blocks()
+
+  proved require are_in_order(blocks)
+  claim every to in start..start + part.size {
+    identical(
+      part[to - start],
+      if is_written(blocks, to) { (old part)[to - start] } else { filler },
+    )
+  }
+
+  first = count_before(copies, start)
+  var done = 0
+  for at in first..copies.count() {
+    // Each gap before `done` is filled, and that's where the last block ended.
+    invariant done == if at == first { 0 } else { blocks[at - 1].to + blocks[at - 1].size - start }
+    invariant every to in start..start + part.size {
+      identical(
+        part[to - start],
+        if to < start + done and not is_written(blocks, to) {
+          filler
+        } else {
+          (old part)[to - start]
+        },
+      )
+    }
+
+    block = copies.block(at)
+    if block.to >= start + part.size { break }
+    fill_between(done, block.to - start, filler, edit part)
+    done = block.to + block.size - start
+  }
+
+  fill_between(done, part.size, filler, edit part)
+}
+
+inline fn fill_between<T: Copy>(start: Int, end: Int, filler: T, edit target: [T]) {
+  from filler
+  require 0 <= start, end <= target.size
+  claim every at in 0..target.size {
+    identical(target[at], if start <= at < end { filler } else { (old target)[at] })
+  }
+
+  for at in start..end { target[at] = filler }
 }
 
 // Makes each copy, and leaves the rest of the target alone.
@@ -112,6 +232,10 @@ pub spec fn has_copies<T: Exact>(carried: [T], copies: [Block], values: [T]) -> 
         identical(carried[to], values[to - block.to + block.from])
       }
   }
+}
+
+spec fn has_filler<T: Exact>(target: [T], blocks: [Block], filler: T) -> Bool {
+  every to in 0..target.size { is_written(blocks, to) or identical(target[to], filler) }
 }
 
 pub spec fn is_written(copies: [Block], to: Int) -> Bool {

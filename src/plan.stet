@@ -102,11 +102,7 @@ pub fn Plan.carry<T: Copy>(self, values: [T], fresh: T) -> List<T> fails WrongSi
   }
 
   check_size(values.size, @old_size)
-
-  // `fresh` is usually zero, and a large list of zeros costs nothing until it's written.
-  var carried = List.filled(@new_size, fresh)
-  copying.copy_blocks(Listed { list: @copies }, values, edit carried)
-  carried
+  copying.gather(Listed { list: @copies }, values, @new_size, fresh)
 }
 
 // Copies the surviving cells' values into an array that already fits the new layout, and leaves the
