@@ -6,7 +6,7 @@
 import maskgrid { Axes, Block, Cell, Layout, Offset, Run, Shape, around_3d, sides_2d, sides_3d }
 import random
 import sim
-import ./model { Box3, Speckle, box_cells, speckled }
+import ./model { Box3, Speckle, ball, box_cells, speckled, squares }
 
 // A run takes 40 bytes, and a list that grows by doubling asks for up to four times its size.
 const bytes_per_run = 160
@@ -36,11 +36,9 @@ test "a link's work grows with the logarithm of its length" (length: Length, is_
 }
 
 test "a seed grows by a large ball within a test's time" {
-  ball = box_cells(Shape(1, 1, 1), margin: 64)
-    .filter(cell => cell.x * cell.x + cell.y * cell.y + cell.z * cell.z <= 64 * 64)
-    .map(cell => Offset { x: cell.x, y: cell.y, z: cell.z })
+  offsets = ball(64)
   seed = Layout.from_test(Shape(129, 129, 129), cell => cell == Cell { x: 64, y: 64, z: 64 })
-  expect seed.grow(ball).layout.size == ball.size
+  expect seed.grow(offsets).layout.size == offsets.size
 }
 
 type Count = Int where 0 <= it <= 500
@@ -58,6 +56,14 @@ test "a change's work grows little faster than its offsets" (count: Count, seed:
   limit = bytes_per_run * layout.runs.size * (count + 1) * (halvings(count) + 4)
   expect sim.bytes_allocated(() => { _ = layout.grow(offsets) }) <= limit
   expect sim.bytes_allocated(() => { _ = layout.shrink(offsets) }) <= limit
+}
+
+test "a shallow box that wraps shrinks to nothing with no pass over its runs" {
+  sea = squares(Shape(1440, 48, 5, Axes { x: true }), 16)
+  offsets = ball(5)
+  change = sea.shrink(offsets)
+  expect change.layout.size == 0 and change.plan.copies.is_empty()
+  expect sim.bytes_allocated(() => { _ = sea.shrink(offsets) }) <= bytes_per_run * sea.runs.size
 }
 
 test "packing doesn't copy the first cell's particles for every active cell" {

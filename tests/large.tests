@@ -2,7 +2,7 @@
 
 import maskgrid { Axes, Cell, Layout, Offset, Shape, sides_3d }
 import random
-import ./model { Reach, box_cells, landing }
+import ./model { Reach, ball, landing }
 import ./plain {
   Grid, Scale, Streaks, expect_change, expect_layout, expect_plan, expect_table, grid_where,
   large_shapes, specks, streaked,
@@ -117,13 +117,10 @@ test "growing and shrinking across seams agree with the plain version" (
 }
 
 test "a ball grows and shrinks a mask" {
-  ball = box_cells(Shape(1, 1, 1), margin: 3)
-    .filter(cell => cell.x * cell.x + cell.y * cell.y + cell.z * cell.z <= 9)
-    .map(cell => Offset { x: cell.x, y: cell.y, z: cell.z })
   (shape, is_solid) = (Shape(37, 20, 18), each(true, false))
   expect_grown_and_shrunk(
     grid_where(shape, cell => (shape.index(cell) % 499 == 0) != is_solid),
-    ball,
+    ball(3),
   )
 }
 

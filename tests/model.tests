@@ -124,6 +124,17 @@ pub type Reach = Int where -2 <= it <= 2
 
 pub fn Step.offset(self) -> Offset { Offset { x: @x, y: @y, z: @z } }
 
+// Every offset that's no longer than the radius, in reading order.
+pub fn ball(radius: Int) -> List<Offset> {
+  box_cells(Shape(1, 1, 1), margin: radius)
+    .filter(cell => cell.x * cell.x + cell.y * cell.y + cell.z * cell.z <= radius * radius)
+    .map(cell => Offset { x: cell.x, y: cell.y, z: cell.z })
+}
+
+pub fn squares(shape: Shape, side: Int) -> Layout {
+  Layout.from_test(shape, cell => (cell.x / side + cell.y / side) % 2 == 0)
+}
+
 pub fn stepped(cell: Cell, offset: Offset) -> Cell {
   Cell { x: cell.x + offset.x, y: cell.y + offset.y, z: cell.z + offset.z }
 }
