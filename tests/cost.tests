@@ -66,6 +66,32 @@ test "a shallow box that wraps shrinks to nothing with no pass over its runs" {
   expect sim.bytes_allocated(() => { _ = sea.shrink(offsets) }) <= bytes_per_run * sea.runs.size
 }
 
+// What it takes to sort an offset, and to list it a few times.
+const bytes_per_offset = 400
+
+test "an offset that leaves the box settles a shrink, wherever it is in the list" (
+  wraps: Axes,
+  has_few_runs: Bool,
+  is_backward: Bool,
+  place: u8,
+) {
+  shape = Shape(if has_few_runs { 1 << 30 } else { 400 }, 40, 9, Axes { ..wraps, z: false })
+  sea = Layout.from_runs(shape, squares(Shape(400, 40, 9), 20).runs)
+  var offsets = ball(3)
+  offsets.insert(place % offsets.size, Offset { z: if is_backward { -9 } else { 9 } })
+  expect sim.bytes_allocated(() => { _ = sea.shrink(offsets) })
+    <= bytes_per_run * sea.runs.size + bytes_per_offset * offsets.size
+}
+
+test "a shrink stops once nothing is left" (wraps: Axes, is_backward: Bool) {
+  sheet = Layout.from_runs(Shape(1 << 30, 200, 20, wraps), squares(Shape(400, 200), 10).runs)
+  offsets = if is_backward { ball(6).reversed() } else { ball(6) }
+
+  // The sheet is one cell thick, so any step along z leaves nothing. That takes a few passes.
+  expect sim.bytes_allocated(() => { _ = sheet.shrink(offsets) })
+    <= 8 * bytes_per_run * sheet.runs.size + bytes_per_offset * offsets.size
+}
+
 test "packing doesn't copy the first cell's particles for every active cell" {
   sea = Layout.from_test(Shape(50, 50), cell => cell.x > 0)
   var particles = List.filled(2500, List<Int>())
