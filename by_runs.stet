@@ -60,14 +60,15 @@ fn Layout.grown_runs(self, offsets: [Offset]) -> List<Run> {
   sets.union(@runs, sets.reached(@runs, offsets, @shape))
 }
 
-fn Layout.shrunk_runs(self, offsets: [Offset]) -> List<Run> {
+fn Layout.shrunk_runs(self, steps: [Offset]) -> List<Run> {
+  proved require every step in steps { @shape.spans(step) }
   claim are_ordered(result)
-  claim every point: Point { covers(result, point) == is_left(self, offsets, point) }
+  claim every point: Point { covers(result, point) == is_left(self, steps, point) }
 
   var active = copy @runs
-  for offset in offsets {
-    step = seams.shortest(@shape, offset)
-    active = if @shape.spans(step) { sets.leading_to(active, @runs, step, @shape) } else { [] }
+  for step in steps {
+    if active.is_empty() { break }
+    active = sets.leading_to(active, @runs, step, @shape)
   }
 
   active

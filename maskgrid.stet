@@ -506,20 +506,19 @@ pub fn Layout.shrink(self, offsets: [Offset]) -> Change {
     covers(result.layout.runs, point) == is_left(self, offsets, point)
   }
 
-  if @lookup is :dense(found)
-      and smear.suits(@shape)
-      and offsets.all(offset => can_smear(@shape, seams.shortest(@shape, offset))) {
-    steps = offsets.map(offset => seams.shortest(@shape, offset))
+  // An offset that leaves the box from every cell settles it, wherever it is in the list.
+  steps = offsets.map(offset => seams.shortest(@shape, offset))
+  if not steps.all(step => @shape.spans(step)) { return @change_by_runs([]) }
+
+  if @lookup is :dense(found) and smear.suits(@shape) and steps.all(smear.is_near) {
     spec shortest = steps
     shrinkage = Smear(@shape, :all, steps + [Offset {}])
     proof shrinks_by_bits(self, found.cells, shortest, shrinkage)
     return @change_by_bits(found.cells, shrinkage.apply(found.cells))
   }
 
-  @change_by_runs(@shrunk_runs(offsets))
+  @change_by_runs(@shrunk_runs(steps))
 }
-
-fn can_smear(shape: Shape, step: Offset) -> Bool { smear.is_near(step) and shape.spans(step) }
 
 fn Layout.combine(self, other: Layout, way: Way) -> Change fails DifferentShapes {
   claim fails == (@shape != other.shape)

@@ -11,7 +11,9 @@ fn ball(radius: Int, half_depth: Int) -> List<Offset> {
   for z in -half_depth..=half_depth {
     for y in -radius..=radius {
       for x in -radius..=radius {
-        if length_squared(Offset { x, y, z }) <= radius * radius { offsets.push(Offset { x, y, z }) }
+        if length_squared(Offset { x, y, z }) <= radius * radius {
+          offsets.push(Offset { x, y, z })
+        }
       }
     }
   }
@@ -41,6 +43,4 @@ fn try_shallow_ocean() {
   check("With the nearest offsets first", 0, 1s, () => sea.shrink(nearest_first))
 }
 
-fn main() {
-  try_shallow_ocean()
-}
+fn main() { try_shallow_ocean() }
