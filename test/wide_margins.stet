@@ -35,6 +35,40 @@ fn check<E>(name: Str, size: Int, limit: Duration, call: fn() -> Change fails E)
   if time > limit { panic("that took too long") }
 }
 
+fn try_wide_disc() {
+  (shape, disc) = (Shape(4096, 4096), ball(64, half_depth: 0))
+  board = squares(shape, 8)
+  check("Squares by a disc of 64", 16_777_216, 5s, () => board.grow(disc))
+  dots = Layout.from_test(shape, cell => {
+    (cell.x % 150 < 2 and cell.y % 150 < 2) or (cell.x % 2 == 0 and cell.y < 512)
+  })
+
+  if dots.size != 1_051_488 { panic("that's the wrong mask") }
+  check("Dots and stripes", 10_857_614, 5s, () => dots.grow(disc))
+}
+
+// A solid sphere in the middle of a cube.
+fn sphere(radius: Int, side: Int) -> Layout {
+  Layout.from_test(Shape(side, side, side), cell => {
+    length_squared(Offset { x: cell.x - side / 2, y: cell.y - side / 2, z: cell.z - side / 2 })
+      <= radius * radius
+  })
+}
+
+fn try_sphere() {
+  (part, margin) = (sphere(210, 512), ball(20, half_depth: 20))
+  if part.size != 38_791_437 { panic("that's the wrong mask") }
+  check("A grown sphere", 50_874_685, 5s, () => part.grow(margin))
+  check("A shrunk sphere", 28_785_669, 5s, () => part.shrink(margin))
+}
+
+fn try_long_rings() {
+  (shape, disc) = (Shape(65_537, 256, wraps: Axes { x: true }), ball(10, half_depth: 0))
+  (small, large) = (squares(shape, 8), squares(shape, 32))
+  check("Grown rings", 16_777_472, 5s, () => small.grow(disc))
+  check("Shrunk rings", 1_179_696, 5s, () => large.shrink(disc))
+}
+
 fn try_shallow_ocean() {
   sea = squares(Shape(1440, 720, 20, Axes { x: true }), 16)
   offsets = ball(20, half_depth: 20)
@@ -43,4 +77,9 @@ fn try_shallow_ocean() {
   check("With the nearest offsets first", 0, 1s, () => sea.shrink(nearest_first))
 }
 
-fn main() { try_shallow_ocean() }
+fn main() {
+  try_long_rings()
+  try_sphere()
+  try_wide_disc()
+  try_shallow_ocean()
+}
