@@ -25,14 +25,19 @@ fn squares(shape: Shape, side: Int) -> Layout {
   Layout.from_test(shape, cell => (cell.x / side + cell.y / side) % 2 == 0)
 }
 
-fn check<E>(name: Str, size: Int, limit: Duration, call: fn() -> Change fails E) fails E {
+fn timed(name: Str, limit: Duration, call: fn() -> Change) -> Change {
   start = Clock.monotonic()
   change = call()
   time = Clock.monotonic() - start
   Console.print("{name}: {change.layout.size} cells in {time.ms()} ms")
+  if time > limit { panic("that took too long") }
+  change
+}
+
+fn check(name: Str, size: Int, limit: Duration, call: fn() -> Change) {
+  change = timed(name, limit, call)
   if change.layout.size != size { panic("that's the wrong number of cells") }
   if size == 0 and not change.plan.copies.is_empty() { panic("there's nothing to copy") }
-  if time > limit { panic("that took too long") }
 }
 
 fn try_wide_disc() {
@@ -69,6 +74,41 @@ fn try_long_rings() {
   check("Shrunk rings", 1_179_696, 5s, () => large.shrink(disc))
 }
 
+// Changes a mask in its own box, and in one that's too large for a bitmap. The first box has room
+// for the margin, so the two have to agree.
+fn compare(name: Str, part: Layout, margin: [Offset]) {
+  shape = part.shape
+  vast = Layout.from_runs(Shape(shape.width, shape.height, 1 << 32, shape.wraps), part.runs)
+  for is_growing in [true, false] {
+    change = timed("{name}, in {shape}", 5s, () => changed(part, margin, is_growing))
+    other = timed("{name}, in {vast.shape}", 20s, () => changed(vast, margin, is_growing))
+    if change.layout.runs != other.layout.runs or change.plan != other.plan {
+      panic("the two boxes disagree")
+    }
+  }
+}
+
+fn changed(part: Layout, margin: [Offset], is_growing: Bool) -> Change {
+  if is_growing { part.grow(margin) } else { part.shrink(margin) }
+}
+
+// Tries each side of the sizes at which the package might change its method.
+fn try_others() {
+  board = squares(Shape(4096, 4096), 500)
+  for radius in [63, 64, 65, 128, 240] {
+    compare("A disc of {radius}", board, ball(radius, half_depth: 0))
+  }
+
+  for radius in [60, 150, 230] {
+    compare("A sphere of {radius}", sphere(radius, 512), ball(20, half_depth: 20))
+  }
+
+  for width in [65_536, 65_537, 300_001] {
+    rings = squares(Shape(width, 256, wraps: Axes { x: true, y: true }), 100)
+    compare("Rings", rings, ball(40, half_depth: 0))
+  }
+}
+
 fn try_shallow_ocean() {
   sea = squares(Shape(1440, 720, 20, Axes { x: true }), 16)
   offsets = ball(20, half_depth: 20)
@@ -82,4 +122,5 @@ fn main() {
   try_sphere()
   try_wide_disc()
   try_shallow_ocean()
+  try_others()
 }

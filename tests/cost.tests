@@ -6,7 +6,7 @@
 import maskgrid { Axes, Block, Cell, Layout, Offset, Run, Shape, around_3d, sides_2d, sides_3d }
 import random
 import sim
-import ./model { Box3, Speckle, ball, box_cells, speckled, squares }
+import ./model { Box3, Speckle, ball, box_cells, disc, speckled, squares }
 
 // A run takes 40 bytes, and a list that grows by doubling asks for up to four times its size.
 const bytes_per_run = 160
@@ -58,6 +58,28 @@ test "a change's work grows little faster than its offsets" (count: Count, seed:
   expect sim.bytes_allocated(() => { _ = layout.shrink(offsets) }) <= limit
 }
 
+// What it takes to sort an offset, and to list it a few times.
+const bytes_per_offset = 400
+
+type Radius = Int where 0 <= it <= 70
+type WidthBits = Int where 10 <= it <= 40
+
+// Between them, these masks have a bitmap, could have one, and are in a box that's too large.
+test "a margin's work goes by its rows, whatever its width and the box" (
+  radius: Radius,
+  width_bits: WidthBits,
+  wraps: Axes,
+  seed: u32,
+) {
+  shape = Shape((1 << width_bits) + 1, 150, wraps: wraps)
+  part = Layout.from_runs(shape, squares(Shape(1000, 150), 145).runs)
+  var offsets = disc(radius), rng = random.new(seed)
+  rng.shuffle(edit offsets)
+  limit = 6 * bytes_per_run * part.runs.size * (2 * radius + 3) + bytes_per_offset * offsets.size
+  expect sim.bytes_allocated(() => { _ = part.grow(offsets) }) <= limit
+  expect sim.bytes_allocated(() => { _ = part.shrink(offsets) }) <= limit
+}
+
 test "a shallow box that wraps shrinks to nothing with no pass over its runs" {
   sea = squares(Shape(1440, 48, 5, Axes { x: true }), 16)
   offsets = ball(5)
@@ -65,9 +87,6 @@ test "a shallow box that wraps shrinks to nothing with no pass over its runs" {
   expect change.layout.size == 0 and change.plan.copies.is_empty()
   expect sim.bytes_allocated(() => { _ = sea.shrink(offsets) }) <= bytes_per_run * sea.runs.size
 }
-
-// What it takes to sort an offset, and to list it a few times.
-const bytes_per_offset = 400
 
 test "an offset that leaves the box settles a shrink, wherever it is in the list" (
   wraps: Axes,

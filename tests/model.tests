@@ -131,6 +131,14 @@ pub fn ball(radius: Int) -> List<Offset> {
     .map(cell => Offset { x: cell.x, y: cell.y, z: cell.z })
 }
 
+// The offsets of a ball whose z is 0.
+pub fn disc(radius: Int) -> List<Offset> {
+  side = 2 * radius + 1
+  List
+    .filled_by(side * side, at => Offset { x: at % side - radius, y: at / side - radius })
+    .filter(offset => offset.x * offset.x + offset.y * offset.y <= radius * radius)
+}
+
 pub fn squares(shape: Shape, side: Int) -> Layout {
   Layout.from_test(shape, cell => (cell.x / side + cell.y / side) % 2 == 0)
 }
