@@ -203,16 +203,15 @@ one.
 
 Any other mask is kept as runs alone, in about 70 bytes each, whatever the size of the box. A lookup
 takes constant time if the runs are spread about evenly, and logarithmic time at worst. Runs are
-also used for a plan between two boxes, a link of over 4 cells along an axis, and growing or
-shrinking by 64 cells or more along x. There a link takes a pass over the runs for each doubling of
-its length, and growing or shrinking takes about one for each offset.
+also used for a plan between two boxes, and a link of over 4 cells along an axis. There a link takes
+a pass over the runs for each doubling of its length.
 
 In a box that wraps, the links that cross a seam are found from the runs near it. Runs are also used
-for growing and shrinking if it wraps along an x of over 65,536 cells, and for a link that's as long
-as its side. An offset that goes round many times costs no more than one that goes round once.
-bench/wrap.stet times the ocean below as it wraps along x. Its tables, growing and shrinking take
-1.1 to 1.2 times as long as with walls, and `links` across the seam 1.7 to 2 times. In an ocean
-whose every run touches the seam, the worst is about 2.5 times. `with_wraps` copies the layout.
+for a link that's as long as its side. An offset that goes round many times costs no more than one
+that goes round once. bench/wrap.stet times the ocean below as it wraps along x. Its tables, growing
+and shrinking take 1.1 to 1.2 times as long as with walls, and `links` across the seam 1.7 to 2
+times. In an ocean whose every run touches the seam, the worst is about 2.5 times. `with_wraps`
+copies the layout.
 
 `from_runs` sorts its list, so its time and memory go by the number of runs. In a box of 2^31 cells
 or of 2^56, 28 runs take under 0.1 ms. A million take about 90 ms in order, and 160 ms shuffled.
@@ -238,6 +237,29 @@ bench/load.stet gave these best times on four cores of a busy machine, where run
 | `neighbors` | 26 ms for 6 | 160 ms for 26 | 10 ms for 8 |
 | `grow` by all touching cells, with its plan | | 9 ms | 6 ms |
 | `carry` | 5 ms, of F32s | 4 ms, of u16s | 4 ms, of F32s |
+
+### Wide margins
+`grow` and `shrink` work on a bitmap or on the runs, whichever they estimate to be quicker, and may
+make a bitmap just for the call. The order of the offsets doesn't matter. Either way, a disc or a
+ball takes about one pass for each of its rows, which is 129 for a disc of radius 64, and 1,257 for
+a ball of radius 20. A shrink stops once nothing is left, and at once if an offset leaves the box.
+
+| Growing, on four cores | Takes |
+|-|-:|
+| Squares of 8 in 4096 x 4096, by a disc of radius 64, or 500 | 0.01 s, or 0.1 s |
+| A sphere of radius 210 in 512 x 512 x 512, by a ball of radius 20, or 64 | 0.1 s, or 1.2 s |
+| A sphere of radius 420 in 1024 x 1024 x 1024, by a ball of radius 20 | 0.6 s |
+
+Shrinking takes a little less. Wrapping along every axis takes up to four times as long. These
+margins are still slow:
+- **Many runs in a box that's too large for a bitmap,** which is from 2^32 cells. It takes about
+  7 ns for each run and each row of the margin, on one core. For the sphere of radius 210, which has
+  139,000 runs, that's 1.2 s by a ball of radius 20, and 5 s by one of 40. A million runs would take
+  9 s and 35 s.
+- **A large margin that's tilted, hollow or scattered.** On a bitmap it may take a pass for each
+  offset, at about 0.3 ms for each billion cells of the box. On the runs it takes one for each
+  stretch of offsets along x. A tilted ball of radius 20 takes 1.4 s on the smaller sphere above,
+  and 15 s on the larger.
 
 ## What's proved
 These hold for every mask, with a bitmap or without and however its box wraps, in each call that
@@ -312,4 +334,5 @@ test/global_ocean.stet does the same for an ocean that wraps, and test/readme.sh
 above.
 test/huge_box.stet gives `from_test` boxes on each side of 2^28 cells, and `from_mask` boxes on each
 side of 2^32, where they change their methods. test/many_runs.stet gives `from_runs` four million
-shuffled runs, in boxes of 2^31 and 2^56 cells.
+shuffled runs, in boxes of 2^31 and 2^56 cells. test/wide_margins.stet limits the time that wide
+margins take, and test/peak_memory.sh the memory that carrying and unpacking do.

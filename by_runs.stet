@@ -53,11 +53,20 @@ fn Layout.combined_runs(self, other: Layout, way: Way) -> List<Run> {
   }
 }
 
-fn Layout.grown_runs(self, offsets: [Offset]) -> List<Run> {
+fn Layout.grown_runs(self, steps: [Offset]) -> List<Run> {
+  proved require every step in steps { @shape.spans(step) }
   claim are_ordered(result)
-  claim every point: Point { covers(result, point) == is_grown(self, offsets, point) }
+  claim every point: Point { covers(result, point) == is_grown(self, steps, point) }
 
-  sets.union(@runs, sets.reached(@runs, offsets, @shape))
+  margin = slabs.of(@shape, steps)
+  prove every point: Point {
+    (any slab in margin { slab.reaches(@runs, @shape, point) })
+      == any step in steps { covers(@runs, home_of(@shape, stepped_back(point, step))) }
+  } by {
+    slabs.act_as_steps(margin, steps, @runs, @shape, point)
+  }
+
+  sets.union(@runs, slabs.reached(@runs, margin, @shape))
 }
 
 fn Layout.shrunk_runs(self, steps: [Offset]) -> List<Run> {
@@ -65,11 +74,25 @@ fn Layout.shrunk_runs(self, steps: [Offset]) -> List<Run> {
   claim are_ordered(result)
   claim every point: Point { covers(result, point) == is_left(self, steps, point) }
 
-  var active = copy @runs
-  for step in steps {
-    if active.is_empty() { break }
-    active = sets.leading_to(active, @runs, step, @shape)
+  margin = slabs.of(@shape, steps)
+  prove every point: Point {
+    (every slab in margin { slab.keeps(@runs, @shape, point) })
+      == every step in steps { covers(@runs, home_of(@shape, stepped(point, step))) }
+  } by {
+    slabs.act_as_steps(margin, steps, @runs, @shape, point)
   }
 
-  active
+  slabs.leading_to(@runs, margin, @shape)
+}
+
+// Whether a few of many steps already leave nothing of a sparse mask. Trying those is far quicker
+// than sorting them all, or making a bitmap.
+fn Layout.is_too_thin_for(self, steps: [Offset]) -> Bool {
+  proved require every step in steps { @shape.spans(step) }
+  claim if result {
+    every point: Point { not is_left(self, steps, point) }
+  }
+
+  if @is_dense() or steps.size < 256 { return false }
+  @shrunk_runs(List.filled_by(8, at => steps[at * (steps.size / 8)])).is_empty()
 }

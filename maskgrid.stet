@@ -29,7 +29,8 @@ import ./src/runs
 import ./src/seams
 import ./src/sets
 import ./src/sizes { check_size }
-import ./src/smear { Smear }
+import ./src/slabs
+import ./src/smear { Rule, Smear }
 import ./src/sparse { Sparse }
 import ./src/stencils
 
@@ -469,16 +470,14 @@ pub fn Layout.grow(self, offsets: [Offset]) -> Change {
     covers(result.layout.runs, point) == is_grown(self, offsets, point)
   }
 
-  if @lookup is :dense(found)
-      and smear.suits(@shape)
-      and offsets.all(offset => smear.is_near(seams.shortest(@shape, offset))) {
-    steps = offsets.map(offset => seams.shortest(@shape, offset))
-    growth = Smear(@shape, :any, steps_back(@shape, steps))
-    proof grows_by_bits(self, found.cells, steps, growth)
-    return @change_by_bits(found.cells, growth.apply(found.cells))
+  steps = offsets.map(offset => seams.shortest(@shape, offset))
+  if @quicker_smear(:any, steps_back(@shape, steps)) is some(growth) {
+    before = @bitmap()
+    proof grows_by_bits(self, before.cells(), steps, growth)
+    return @change_by_bits(before.cells(), growth.apply(before.cells()))
   }
 
-  @change_by_runs(@grown_runs(offsets))
+  @change_by_runs(@grown_runs(steps.filter(step => @shape.spans(step))))
 }
 
 // The opposite of each offset that fits in the box, and the step that stays put.
@@ -508,16 +507,44 @@ pub fn Layout.shrink(self, offsets: [Offset]) -> Change {
 
   // An offset that leaves the box from every cell settles it, wherever it is in the list.
   steps = offsets.map(offset => seams.shortest(@shape, offset))
-  if not steps.all(step => @shape.spans(step)) { return @change_by_runs([]) }
+  if not steps.all(step => @shape.spans(step)) or @is_too_thin_for(steps) {
+    return @change_by_runs([])
+  }
 
-  if @lookup is :dense(found) and smear.suits(@shape) and steps.all(smear.is_near) {
-    spec shortest = steps
-    shrinkage = Smear(@shape, :all, steps + [Offset {}])
-    proof shrinks_by_bits(self, found.cells, shortest, shrinkage)
-    return @change_by_bits(found.cells, shrinkage.apply(found.cells))
+  if @quicker_smear(:all, steps + [Offset {}]) is some(shrinkage) {
+    before = @bitmap()
+    proof shrinks_by_bits(self, before.cells(), steps, shrinkage)
+    return @change_by_bits(before.cells(), shrinkage.apply(before.cells()))
   }
 
   @change_by_runs(@shrunk_runs(steps))
+}
+
+// These are measured in the units of `Smear.work`: the time that a pass over the runs takes for
+// each run, and the time for each word to give a sparse mask a bitmap and to find its runs again.
+const work_per_run = 100.0
+const work_per_new_word = 100.0
+
+// Plans a change on the bitmap, unless it's likely to be quicker on the runs. Either may be the
+// quicker by hundreds of times, whichever way the mask is kept.
+fn Layout.quicker_smear(self, rule: Rule, steps: [Offset]) -> Smear? {
+  proved require steps.has(Offset {}), every step in steps { @shape.spans(step) }
+  claim if result is some(found) {
+    found.shape == @shape and found.rule == rule and found.offsets == steps
+  }
+
+  (words, pass) = (F64(@shape.cell_count() / 64), work_per_run * F64(@runs.size))
+  setup = if @is_dense() { 0.0 } else { work_per_new_word * words }
+  if not dense.can_hold(@shape) or words > pass or setup > pass * F64(steps.size) { return none }
+  found = Smear(@shape, rule, steps)
+
+  // The runs take two passes at least, which usually saves counting them.
+  work = setup + found.work()
+  if work <= 2.0 * pass or work <= pass * F64(slabs.count_passes(slabs.of(@shape, steps))) {
+    return found
+  }
+
+  none
 }
 
 fn Layout.combine(self, other: Layout, way: Way) -> Change fails DifferentShapes {
@@ -546,7 +573,7 @@ fn Layout.is_dense(self) -> Bool { @lookup is :dense(_) }
 
 type AnyBitmap = kept(read Bitmap) | made(Bitmap)
 
-// A sparse mask has a bitmap made for it, so only ask for one if its box has a dense mask too.
+// A sparse mask has a bitmap made for it, so only ask for one if its box can hold that.
 fn Layout.bitmap(self) -> AnyBitmap {
   claim is_bitmap_of(result.cells(), self)
 

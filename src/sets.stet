@@ -174,6 +174,7 @@ spec fn ends_by(run: Run, other: Run, x: Int) -> Bool {
 // Returns the cells of the box that one of the offsets leads to from a cell of the runs.
 pub fn reached(runs: [Run], offsets: [Offset], shape: Shape) -> List<Run> {
   proved require are_ordered(runs), are_inside(runs, shape)
+  proved require every offset in offsets { shape.spans(offset) }
   claim terminates
   claim are_ordered(result)
   claim every point: Point {
@@ -191,8 +192,7 @@ pub fn reached(runs: [Run], offsets: [Offset], shape: Shape) -> List<Run> {
   }
 
   [offset] = offsets else return []
-  step = seams.shortest(shape, offset)
-  if shape.spans(step) { turned(runs, step, shape) } else { [] }
+  turned(runs, offset, shape)
 }
 
 // Moves every cell by `offset`. One that leaves by a wrapping edge comes in at the opposite one.
@@ -235,6 +235,47 @@ fn turned(runs: [Run], offset: Offset, shape: Shape) -> List<Run> {
   }
 
   union(moved(runs, offset, shape), crossed)
+}
+
+// Moves the start of each run along x by one step, and its end by another. It drops what's then
+// empty or outside the box's rows, and makes one of any runs that meet.
+pub fn resized(runs: [Run], start_step: Int, end_step: Int, shape: Shape) -> List<Run> {
+  proved require are_ordered(runs)
+  claim are_ordered(result)
+  claim every point: Point {
+    covers(result, point)
+      == (0 <= point.x < shape.width
+        and any run in runs { is_between_ends(run, start_step, end_step, point) })
+  }
+
+  var merged = List<Run>()
+  for at, run in runs {
+    invariant are_ordered(merged)
+    invariant every i in at..runs.size { can_follow(merged, runs[i], start_step) }
+    invariant every point: Point {
+      covers(merged, point)
+        == (0 <= point.x < shape.width
+          and any i in 0..at { is_between_ends(runs[i], start_step, end_step, point) })
+    }
+
+    (start, end) = (max(run.x + start_step, 0), min(run.end() + end_step, shape.width))
+    if start < end {
+      push_merged(edit merged, Run { ..run, x: start, size: end - start })
+    }
+  }
+
+  merged
+}
+
+spec fn can_follow(merged: [Run], run: Run, step: Int) -> Bool {
+  last = merged.last() else return true
+  (last.z, last.y, last.x) <= (run.z, run.y, max(run.x + step, 0))
+}
+
+pub spec fn is_between_ends(run: Run, start_step: Int, end_step: Int, point: Point) -> Bool {
+  point.z == run.z
+    and point.y == run.y
+    and run.x + start_step <= point.x < run.x + run.size + end_step
 }
 
 // Moves every cell by `offset`, and drops those that leave the box.

@@ -24,24 +24,19 @@ pub type Smear {
   pub readonly rule: Rule,
   pub readonly offsets: ProofOnly<List<Offset>>,
   stages: List<Stage>,
+  reach: Size,  // The longest step along x.
 }
   claim @offsets.has(Offset {}), are_stages_of(@stages, @offsets), fit(@stages, @shape)
+  claim every stage in @stages { -@reach <= stage.x <= @reach }
   claim every offset in @offsets { @shape.spans(offset) }
 
 // The steps along y and z to fold in, and then the step along x that they all take. `folded` has
 // the steps that are in the fold by then.
 type Stage { starts_afresh: Bool, rows: List<Offset>, x: Int, folded: ProofOnly<List<Offset>> }
 
-// A piece only looks one word past each of its ends, or one row if the box wraps along x.
-pub fn is_near(offset: Offset) -> Bool { -64 < offset.x < 64 }
-
-// With longer rows, each piece would spend most of its time past its ends.
-pub fn suits(shape: Shape) -> Bool { not shape.wraps.x or shape.width <= piece_bits }
-
 // The offsets may come in any order, and more than once.
 pub fn Smear.new(shape: Shape, rule: Rule, offsets: [Offset]) -> Smear {
-  proved require offsets.has(Offset {}),
-    every offset in offsets { is_near(offset) and shape.spans(offset) }
+  proved require offsets.has(Offset {}), every offset in offsets { shape.spans(offset) }
   claim result.shape == shape, result.rule == rule, result.offsets == offsets
 
   var sorted = offsets.sorted_by(offset => (offset.x, offset.z, offset.y))
@@ -52,18 +47,14 @@ pub fn Smear.new(shape: Shape, rule: Rule, offsets: [Offset]) -> Smear {
   prove are_groups_of(chunks, offsets)
   groups = chunks.sorted_by(group => group.size)
   prove are_groups_of(groups, offsets)
-  Smear {
-    shape,
-    rule,
-    offsets: proof_only(offsets),
-    stages: stages_of(shape, groups, proof_only(offsets)),
-  }
+  stages = stages_of(shape, groups, proof_only(offsets))
+  reach = stages.map(stage => stage.x.abs()).max() else 0
+  Smear { shape, rule, offsets: proof_only(offsets), stages, reach }
 }
 
 // Makes a stage of each group of offsets that have the same step along x.
 fn stages_of(_shape: Shape, groups: [[Offset]], _offsets: ProofOnly<List<Offset>>) -> List<Stage> {
-  proved require are_groups_of(groups, _offsets),
-    every offset in _offsets { is_near(offset) and _shape.spans(offset) }
+  proved require are_groups_of(groups, _offsets), every offset in _offsets { _shape.spans(offset) }
   claim are_stages_of(result, _offsets), fit(result, _shape)
 
   var stages = List<Stage>(), folded = List<Offset>()
@@ -95,6 +86,15 @@ fn is_among(row: Offset, rows: [Offset]) -> Bool {
   rows.get(rows.partition_point(other => (other.z, other.y) < (row.z, row.y))) == row
 }
 
+// Estimates the time that `apply` takes, in folds of one word. Clearing the end of a row or of a
+// plane takes about as long as 16 of those.
+pub fn Smear.work(self) -> F64 {
+  (words, planes) = (F64(@shape.cell_count() / 64), F64(@shape.depth))
+  with_margins = words * (1.0 + 2.0 * F64(@reach) / F64(piece_bits))
+  F64(@stages.sum(stage => stage.rows.size)) * (with_margins + 16.0 * planes)
+    + F64(@stages.size) * (words + 16.0 * planes * F64(@shape.height))
+}
+
 pub fn Smear.apply(self, cells: Bitmap) -> Bitmap {
   proved require cells.size == volume(@shape)
   claim result.size == cells.size
@@ -122,8 +122,9 @@ pub simd fn Smear.fill(self, cells: Bitmap, first: Place, edit words: [u64]) {
 
   if @rule is :all and cells.is_clear(first, first + 64 * words.size) { return }
 
-  // `rows` has this many words of margin at each end.
-  margin = if @shape.wraps.x { @shape.width.ceil_div(64) } else { 1 }
+  // `rows` has this many words of margin at each end. Across a seam, a step leads a row away.
+  meets_seam = @meets_seam(first, 64 * words.size)
+  margin = if meets_seam { @shape.width.ceil_div(64) } else { @reach.ceil_div(64) }
   var rows = List.filled(words.size + 2 * margin, u64(0)), has_rows = false, has_words = false
   for at, stage in @stages {
     invariant has_words or are_clear(words)
@@ -144,13 +145,23 @@ pub simd fn Smear.fill(self, cells: Bitmap, first: Place, edit words: [u64]) {
 
     if not has_rows { continue }
     wrap = Wrap { first, period: @shape.width, step: stage.x }
-    if @shape.wraps.x and stage.x != 0 {
+    if meets_seam and stage.x != 0 {
       @rule.fold_whole(read_round_x(rows, 64 * margin, wrap, words.size), has_words, edit words)
     } else {
       @rule.fold_in(rows, 64 * margin + stage.x, wrap, has_words, edit words)
     }
 
     has_words = true
+
+    // A wide margin often leaves nothing long before its last stage.
+    if @rule is :all and words.all(word => word == 0) {
+      prove every place in 0..64 * words.size { not @has(cells.words, first + place) } by {
+        prove not bit(words, place), @is_settled_by_stages(cells.words, at + 1, first + place)
+        @stages_settle(cells.words, first + place)
+      }
+
+      return
+    }
   }
 
   prove every place in 0..64 * words.size {
@@ -158,6 +169,28 @@ pub simd fn Smear.fill(self, cells: Bitmap, first: Place, edit words: [u64]) {
   } by {
     @stages_settle(cells.words, first + place)
   }
+}
+
+// Whether a step along x might cross a seam, from one of the `count` places that start at `first`.
+fn Smear.meets_seam(self, first: Place, count: Size) -> Bool {
+  claim if result { @shape.wraps.x }
+  claim every place in first..first + count {
+    every step in -@reach..=@reach {
+      if @shape.wraps.x and not result and step != 0 {
+        not wraps(place, @shape.width, step)
+          and wraps(place, @shape.width, way_back(step, @shape.width, true))
+      }
+    }
+  } by {
+    (row, along) = (first / @shape.width, first % @shape.width + place - first)
+    if along < @shape.width {
+      wraps_by_remainder(row, along, @shape.width, step)
+      wraps_by_remainder(row, along, @shape.width, way_back(step, @shape.width, true))
+    }
+  }
+
+  x = first % @shape.width
+  @shape.wraps.x and (x < @reach or x + count + @reach > @shape.width)
 }
 
 // Folds a stage's steps along y and z into `rows`, which start at `first`. They may be left as they

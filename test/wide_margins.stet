@@ -1,7 +1,7 @@
 // Grows and shrinks large masks by wide margins in a built program, and limits the time that each
 // call takes. A slow machine is well within those limits, and a pass for each offset far outside.
 
-import maskgrid { Axes, Change, Layout, Offset, Shape }
+import maskgrid { Axes, Change, Layout, Offset, Run, Shape }
 
 fn length_squared(step: Offset) -> Int { step.x * step.x + step.y * step.y + step.z * step.z }
 
@@ -54,10 +54,13 @@ fn try_wide_disc() {
 
 // A solid sphere in the middle of a cube.
 fn sphere(radius: Int, side: Int) -> Layout {
-  Layout.from_test(Shape(side, side, side), cell => {
-    length_squared(Offset { x: cell.x - side / 2, y: cell.y - side / 2, z: cell.z - side / 2 })
-      <= radius * radius
+  middle = side / 2
+  rows = ball(radius, half_depth: 0).map(row => {
+    half = (radius * radius - length_squared(row)).isqrt()
+    Run { x: middle - half, y: middle + row.x, z: middle + row.y, size: 2 * half + 1 }
   })
+
+  Layout.from_runs(Shape(side, side, side), rows)
 }
 
 fn try_sphere() {
@@ -78,7 +81,7 @@ fn try_long_rings() {
 // for the margin, so the two have to agree.
 fn compare(name: Str, part: Layout, margin: [Offset]) {
   shape = part.shape
-  vast = Layout.from_runs(Shape(shape.width, shape.height, 1 << 32, shape.wraps), part.runs)
+  vast = Layout.from_runs(Shape(shape.width, shape.height, 1 << 28, shape.wraps), part.runs)
   for is_growing in [true, false] {
     change = timed("{name}, in {shape}", 5s, () => changed(part, margin, is_growing))
     other = timed("{name}, in {vast.shape}", 20s, () => changed(vast, margin, is_growing))

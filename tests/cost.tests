@@ -102,6 +102,14 @@ test "an offset that leaves the box settles a shrink, wherever it is in the list
     <= bytes_per_run * sea.runs.size + bytes_per_offset * offsets.size
 }
 
+test "a part that's far thinner than its margin shrinks with no bitmap" {
+  sheet = Layout.from_runs(Shape(400, 400, 60), squares(Shape(400, 400), 20).runs)
+  offsets = ball(12)
+  expect sheet.shrink(offsets).layout.size == 0
+  expect sim.bytes_allocated(() => { _ = sheet.shrink(offsets) })
+    <= bytes_per_run * sheet.runs.size + 48 * offsets.size
+}
+
 test "a shrink stops once nothing is left" (wraps: Axes, is_backward: Bool) {
   sheet = Layout.from_runs(Shape(1 << 30, 200, 20, wraps), squares(Shape(400, 200), 10).runs)
   offsets = if is_backward { ball(6).reversed() } else { ball(6) }

@@ -139,6 +139,15 @@ test "large masks grow and shrink across seams" {
   expect_grown_and_shrunk(grid, offsets.filter(offset => shape.spans(offset)))
 }
 
+// The middle shares of these rows are out of reach of both ends, unless the steps are long.
+test "rows of several cores' shares grow and shrink by steps of any length" {
+  shape = Shape(200_003, 2, wraps: each(Axes {}, Axes { x: true, y: true }))
+  far = each(64, 3395, 3396, 65_537, 100_001)
+  offsets = [Offset { x: far }, Offset { x: -far, y: shape.height - 1 }]
+  grid = streaked(shape, 9, seed: 7)
+  expect_grown_and_shrunk(grid, offsets[..each(1, 2)])
+}
+
 test "a large mask with few runs grows and shrinks" {
   expect_grown_and_shrunk(specks(Shape(67, 45, 47), seed: 8), each(sides_3d, [Offset { x: 2 }]))
 }

@@ -37,7 +37,6 @@ spec fn follows(stage: Stage, before: [Offset]) -> Bool {
 
 spec fn fits(stage: Stage, shape: Shape) -> Bool {
   stage.folded.size > 0
-    and -64 < stage.x < 64
     and -shape.width < stage.x < shape.width
     and every row in stage.folded { shape.spans(row) }
 }
@@ -64,7 +63,7 @@ spec fn are_stages_of(stages: [Stage], offsets: [Offset]) -> Bool {
 
 proof fn groups_give_stages(shape: Shape, groups: [[Offset]], stages: [Stage], offsets: [Offset]) {
   require are_groups_of(groups, offsets), stages.size == groups.size
-  require every offset in offsets { is_near(offset) and shape.spans(offset) }
+  require every offset in offsets { shape.spans(offset) }
   require every at, stage in stages { is_stage_of(stage, groups[at]) }
   claim are_stages_of(stages, offsets), every stage in stages { fits(stage, shape) }
 }
