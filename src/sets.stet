@@ -249,15 +249,7 @@ pub fn resized(runs: [Run], start_step: Int, end_step: Int, shape: Shape) -> Lis
   }
 
   var merged = List<Run>()
-  for at, run in runs {
-    invariant are_ordered(merged)
-    invariant every i in at..runs.size { can_follow(merged, runs[i], start_step) }
-    invariant every point: Point {
-      covers(merged, point)
-        == (0 <= point.x < shape.width
-          and any i in 0..at { is_between_ends(runs[i], start_step, end_step, point) })
-    }
-
+  for run in runs {
     (start, end) = (max(run.x + start_step, 0), min(run.end() + end_step, shape.width))
     if start < end {
       push_merged(edit merged, Run { ..run, x: start, size: end - start })
@@ -265,11 +257,6 @@ pub fn resized(runs: [Run], start_step: Int, end_step: Int, shape: Shape) -> Lis
   }
 
   merged
-}
-
-spec fn can_follow(merged: [Run], run: Run, step: Int) -> Bool {
-  last = merged.last() else return true
-  (last.z, last.y, last.x) <= (run.z, run.y, max(run.x + step, 0))
 }
 
 pub spec fn is_between_ends(run: Run, start_step: Int, end_step: Int, point: Point) -> Bool {

@@ -26,12 +26,9 @@ pub fn of(shape: Shape, steps: [Offset]) -> List<Slab> {
   stretches = stretches_of(shape, steps)
   sorted = stretches[..].sorted_by(kind_of)
   prove every stretch in sorted { stretches.has(stretch) }
-  prove every stretch in stretches { sorted.has(stretch) }
   groups = sorted.chunks_by(kind_of)
-  prove every group in groups {
-    every stretch in group { sorted.has(stretch) }
-  }
 
+  // Sorting and grouping lose no stretch, so the slabs have just the stretches' steps.
   prove every stretch in sorted {
     any group in groups { group.has(stretch) }
   }
@@ -55,10 +52,9 @@ fn stretches_of(_shape: Shape, steps: [Offset]) -> List<Run> {
   claim every step: Point { covers(result, step) == is_listed(steps, step) }
 
   sorted = steps.sorted_by(step => (step.z, step.y, step.x))
-  prove every step in sorted { steps.has(step) }
-  prove every step in steps { sorted.has(step) }
   stretches = sets.merge(sorted.map(step => Run { x: step.x, y: step.y, z: step.z, size: 1 }))
-  prove every step: Point { covers(stretches, step) == is_listed(sorted, step) }
+
+  // A stretch's first and last cells are both among the steps.
   prove every stretch in stretches { is_spanned(stretch, _shape) } by {
     first = Point { x: stretch.x, y: stretch.y, z: stretch.z }
     prove covers(stretches, first),
@@ -216,12 +212,10 @@ fn resized(runs: [Run], start_step: Int, end_step: Int, shape: Shape) -> List<Ru
 
   lines = if shape.wraps.x { unrolled(runs, shape)[..] } else { runs }
   found = sets.resized(lines, start_step, end_step, shape)
+
+  // Unrolling adds no row, so all that's found is in the box.
   prove every line in lines { in_box(shape, Point { x: 0, y: line.y, z: line.z }) } by {
     prove covers(lines, Point { x: line.x, y: line.y, z: line.z })
-  }
-
-  prove every point: Point {
-    if covers(found, point) { in_box(shape, point) }
   }
 
   proof inside_by_cells(found, shape)

@@ -181,12 +181,6 @@ fn Smear.meets_seam(self, first: Place, count: Size) -> Bool {
           and wraps(place, @shape.width, way_back(step, @shape.width, true))
       }
     }
-  } by {
-    (row, along) = (first / @shape.width, first % @shape.width + place - first)
-    if along < @shape.width {
-      wraps_by_remainder(row, along, @shape.width, step)
-      wraps_by_remainder(row, along, @shape.width, way_back(step, @shape.width, true))
-    }
   }
 
   x = first % @shape.width

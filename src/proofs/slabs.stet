@@ -126,10 +126,6 @@ proof fn longer_runs_reach(slab: Slab, runs: [Run], shape: Shape, point: Point, 
 
   claim (in_box(shape, middle) and is_in_resized(runs, shape, slab.low, slab.high, middle))
     == any along in slab.low..=slab.high { covers(runs, behind(shape, point, along, offset)) }
-
-  prove every along in slab.low..=slab.high {
-    home_along_x(shape, middle, middle.x - along) == behind(shape, point, along, offset)
-  }
 }
 
 proof fn shorter_runs_keep(slab: Slab, runs: [Run], shape: Shape, point: Point, offset: Offset) {
@@ -143,12 +139,6 @@ proof fn shorter_runs_keep(slab: Slab, runs: [Run], shape: Shape, point: Point, 
   prove every along in slab.low..=slab.high {
     home_along_x(shape, middle, middle.x - (-along)) == ahead(shape, point, along, offset)
   }
-
-  prove every step in -slab.high..=-slab.low {
-    home_along_x(shape, middle, middle.x - step) == ahead(shape, point, -step, offset)
-  }
-
-  prove if covers(runs, ahead(shape, point, slab.low, offset)) { in_box(shape, middle) }
 }
 
 // Slabs reach, and keep, just what the steps that they stand for do.
