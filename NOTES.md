@@ -4,7 +4,9 @@
 1. For large arrays, which matters more: `carry`'s memory, or its speed? Several cores can only write
    to an array that's already full, and Stet can't tell whether a value owns memory. So a result of
    over 2^22 values starts as a copy of the old array, which may briefly double what the old values
-   own. On one core the memory would be exact, but arrays of numbers would take twice as long again.
+   own. That start makes `carry` and `unpack` on numbers 1.2 to 2 times as slow as filling the array
+   with zeros would be, though they're meant to stay as quick. On one core the memory would be exact,
+   but they'd take twice as long again. `most_appended`, in src/copying.stet, sets the size.
 
 ## Rules that must always hold
 1. Every active cell has exactly one packed position, and an inactive cell has none.

@@ -236,13 +236,13 @@ bench/load.stet gave these best times on four cores of a busy machine, where run
 | `position` or `cell`, at random | 9 ns | | 8 ns |
 | `neighbors` | 26 ms for 6 | 160 ms for 26 | 10 ms for 8 |
 | `grow` by all touching cells, with its plan | | 9 ms | 6 ms |
-| `carry` | 5 ms, of F32s | 4 ms, of u16s | 4 ms, of F32s |
+| `carry` | 5 ms, of F32s | 4 ms, of u16s | 5 ms, of F32s |
 
 ### Wide margins
 `grow` and `shrink` work on a bitmap or on the runs, whichever they estimate to be quicker, and may
-make a bitmap just for the call. The order of the offsets doesn't matter. Either way, a disc or a
-ball takes about one pass for each of its rows, which is 129 for a disc of radius 64, and 1,257 for
-a ball of radius 20. A shrink stops once nothing is left, and at once if an offset leaves the box.
+make a bitmap just for the call. Either way, and with its offsets in any order, a disc or a ball
+takes about one pass for each of its rows. That's 129 for a disc of radius 64, and 1,257 for a ball
+of radius 20. A shrink stops once nothing is left, and at once if an offset leaves the box.
 
 | Growing, on four cores | Takes |
 |-|-:|
@@ -273,8 +273,7 @@ returns. proved.stet states the main ones using only the public calls.
 - Two layouts are equal if their boxes and masks are, however each was made. So `from_runs` accepts
   any layout's box and runs, and gives an equal layout. Two lists of the same runs, in any orders,
   give equal layouts or are both refused.
-- A layout's box and runs load as they were saved, as JSON and as bytes. No box that loads has a
-  side below 1, or over 2^56 cells.
+- A layout's box and runs load as they were saved, as JSON and as bytes.
 - `position`, `has`, `home`, `with_wraps`, `filled`, `pack`, `unpack`, `carry` and `carry_into` never
   panic, unless memory runs out. Nor do `cell` and a table's `get`, on a position and a direction
   that are in range.
@@ -320,12 +319,14 @@ Your own proofs can rely on these. To prove what carrying leaves in a cell, cite
   is built, and the proof relies on that check.
 
 **Checked at run time:** indexes, sums and sizes, in the calls that make a layout, a table, links or
-a plan, and in `filled_by`. A bug there would be a panic, and not a wrong answer.
+a plan, and in `filled_by`. A bug there would be a panic, and not a wrong answer. A box's sides are
+checked each time that one is loaded.
 
-**Only tested:** that those calls don't panic; that calls end, and the work and memory that they
-take; the four lists of offsets; that your closures are called once for each cell, in order, and
-that their failures reach you; what a failure other than `BadRun` holds; how a box or a failure is
-printed; and that the lengths of runs that don't overlap add up to their layout's size.
+**Only tested:** that those calls don't panic, and nor does loading a box; that calls end, and the
+work and memory that they take; the four lists of offsets; that your closures are called once for
+each cell, in order, and that their failures reach you; what a failure other than `BadRun` holds;
+how a box or a failure is printed; and that the lengths of runs that don't overlap add up to their
+layout's size.
 
 The tests compare the package with a plain list of cells, on random masks and on all the masks of
 some small boxes, and with a version that visits every cell, on masks that are split among cores.

@@ -505,7 +505,7 @@ pub fn Layout.shrink(self, offsets: [Offset]) -> Change {
     covers(result.layout.runs, point) == is_left(self, offsets, point)
   }
 
-  // An offset that leaves the box from every cell settles it, wherever it is in the list.
+  // Nothing is left if an offset leaves the box from every cell, wherever it is in the list.
   steps = offsets.map(offset => seams.shortest(@shape, offset))
   if not steps.all(step => @shape.spans(step)) or @is_too_thin_for(steps) {
     return @change_by_runs([])
