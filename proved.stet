@@ -163,9 +163,13 @@ pub fn cells_that_share_a_side_are_linked(
 
   (a, b) = (layout.cell(from), layout.cell(to))
   offset = Offset { x: b.x - a.x, y: b.y - a.y, z: b.z - a.z }
-  offset != offsets[direction]
-    or offset.x.abs() + offset.y.abs() + offset.z.abs() != 1
-    or layout.neighbors(offsets).get(from, direction) == to
+  if offset != offsets[direction] or offset.x.abs() + offset.y.abs() + offset.z.abs() != 1 {
+    return true
+  }
+
+  // The table's claim applies at the first cell.
+  prove is_link(layout.shape, layout.runs, point_of(a), offset, to)
+  layout.neighbors(offsets).get(from, direction) == to
 }
 
 // Growing loses no cell and no value, and stays in the same box.
