@@ -213,6 +213,9 @@ and shrinking take 1.1 to 1.2 times as long as with walls, and `links` across th
 times. In an ocean whose every run touches the seam, the worst is about 2.5 times. `with_wraps`
 copies the layout.
 
+A table of `around_3d` is slow in a box that's 1 to 4 cells wide and wraps along every axis. For 34
+million cells it takes 8 to 20 s, against 0.2 to 1.1 s with walls.
+
 `from_runs` sorts its list, so its time and memory go by the number of runs. In a box of 2^31 cells
 or of 2^56, 28 runs take under 0.1 ms. A million take about 90 ms in order, and 160 ms shuffled.
 
