@@ -1,6 +1,6 @@
 import maskgrid { Axes, Offset, Shape, around_2d, around_3d, sides_2d, sides_3d }
 import ./model {
-  Box3, Mask, Speckle, Step, box_cells, drawn, expect_change, extreme_offsets, landing, speckled,
+  Box3, Mask, Speckle, Step, box_cells, charted, expect_change, extreme_offsets, landing, speckled,
 }
 
 expect sides_2d == [Offset { y: -1 }, Offset { x: -1 }, Offset { x: 1 }, Offset { y: 1 }]
@@ -16,18 +16,18 @@ test "the offsets around a cell lead to each that touches it, in reading order" 
 }
 
 test "a mask grows by a layer, as far as the box allows" {
-  seed = drawn("..../#.../....")
-  expect seed.grow(sides_2d).layout == drawn("#.../##../#...")
-  expect seed.grow(around_2d).layout == drawn("##../##../##..")
-  expect seed.grow([Offset { x: 2 }]).layout == drawn("..../#.#./....")
+  seed = charted("####/o###/####")
+  expect seed.grow(sides_2d).layout == charted("o###/oo##/o###")
+  expect seed.grow(around_2d).layout == charted("oo##/oo##/oo##")
+  expect seed.grow([Offset { x: 2 }]).layout == charted("####/o#o#/####")
   expect seed.grow(sides_2d).plan.carry([7], fresh: 0) == [0, 7, 0, 0]
 }
 
 test "a mask shrinks from inactive cells and from the box's edges" {
-  notched = drawn(".###/####/####")
-  expect notched.shrink(sides_2d).layout == drawn("..../.##./....")
-  expect notched.shrink(around_2d).layout == drawn("..../..#./....")
-  expect notched.shrink([Offset { x: 1 }]).layout == drawn(".##./###./###.")
+  notched = charted("#ooo/oooo/oooo")
+  expect notched.shrink(sides_2d).layout == charted("####/#oo#/####")
+  expect notched.shrink(around_2d).layout == charted("####/##o#/####")
+  expect notched.shrink([Offset { x: 1 }]).layout == charted("#oo#/ooo#/ooo#")
 }
 
 fn expect_grown_and_shrunk(mask: Mask, offsets: [Offset]) {
@@ -72,7 +72,7 @@ test "a mask that wraps agrees with the model" (
 }
 
 test "an offset that leaves the box reaches nothing" {
-  layout = drawn(".##/##.")
+  layout = charted("#oo/oo#")
   offset = each(extreme_offsets())
   expect layout.grow([offset]).layout == layout
   expect layout.shrink([offset]).layout.size == 0

@@ -1,8 +1,8 @@
 import maskgrid { Cell, Layout, Run, Shape, WrongSize }
-import ./model { Box3, Speckle, box_cells, drawn, every_mask, expect_same, speckled }
+import ./model { Box3, Speckle, box_cells, charted, every_mask, expect_same, speckled }
 
 test "active cells are numbered along each row" {
-  layout = drawn("##.#/..../.###")
+  layout = charted("oo#o/####/#ooo")
   expect layout.runs == [
     Run { x: 0, y: 0, z: 0, size: 2, position: 0 },
     Run { x: 3, y: 0, z: 0, size: 1, position: 2 },
@@ -21,7 +21,7 @@ test "a layout agrees with a plain list of cells" (box: Box3, speckle: Speckle) 
 
 test "a cell far outside the box has no position" {
   far = each(Int.min_value(), Int.max_value())
-  layout = drawn("##/##")
+  layout = charted("oo/oo")
   expect layout.position(Cell { x: far, y: 0 }) is none
   expect layout.position(Cell { x: 0, y: far }) is none
   expect layout.position(Cell { x: 0, y: 0, z: far }) is none

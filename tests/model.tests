@@ -27,14 +27,8 @@ pub fn Mask.layout(self) -> Layout {
   Layout.from_mask(@shape, box_cells(@shape).map(cell => @cells.has(cell)))
 }
 
-// Reads a picture such as "##./.##", in which # is an active cell and / ends a row.
-pub fn drawn(picture: Str) -> Layout {
-  rows = picture.split('/').list()
-  Layout.from_test(Shape(rows[0].size, rows.size), cell => rows[cell.y][cell.x] == '#')
-}
-
-// Reads a picture such as "oo#/o##|ooo/###", in which o is an active cell, / ends a row and | ends
-// a layer.
+// Reads a picture such as "oo#/o##|ooo/###", in which o is an active cell and # an inactive one.
+// A / ends a row, and a | ends a layer.
 pub fn charted(picture: Str, wraps: Axes = Axes {}) -> Layout {
   layers = picture.split('|').map(layer => layer.split('/').list())
   shape = Shape(layers[0][0].size, layers[0].size, layers.size, wraps)

@@ -1,8 +1,8 @@
 import maskgrid { Axes, Block, Offset, Shape, around_3d, no_neighbor, sides_2d }
-import ./model { Box3, Mask, Speckle, Step, drawn, every_mask, extreme_offsets, speckled }
+import ./model { Box3, Mask, Speckle, Step, charted, every_mask, extreme_offsets, speckled }
 
 test "a table has a column for each direction" {
-  table = drawn("##./.##").neighbors(sides_2d)
+  table = charted("oo#/#oo").neighbors(sides_2d)
   wall = no_neighbor
   expect table.offsets == sides_2d
   expect table.columns
@@ -11,30 +11,30 @@ test "a table has a column for each direction" {
 }
 
 fn link_count(picture: Str, offset: Offset) -> Int {
-  drawn(picture).neighbors([offset]).columns[0].count(target => target != no_neighbor)
+  charted(picture).neighbors([offset]).columns[0].count(target => target != no_neighbor)
 }
 
 test "cells with adjacent positions aren't linked across a gap or the end of a row" {
-  expect link_count("#.#", Offset { x: 1 }) == 0
-  expect link_count("..#/#..", Offset { x: 1 }) == 0
+  expect link_count("o#o", Offset { x: 1 }) == 0
+  expect link_count("##o/o##", Offset { x: 1 }) == 0
 }
 
 test "a long step doesn't jump over an inactive cell" {
-  expect link_count("###", Offset { x: 2 }) == 1 and link_count("#.#", Offset { x: 2 }) == 0
-  expect link_count("#/#/#", Offset { y: -2 }) == 1 and link_count("#/./#", Offset { y: -2 }) == 0
+  expect link_count("ooo", Offset { x: 2 }) == 1 and link_count("o#o", Offset { x: 2 }) == 0
+  expect link_count("o/o/o", Offset { y: -2 }) == 1 and link_count("o/#/o", Offset { y: -2 }) == 0
 }
 
 test "a diagonal step doesn't cut an inactive cell's corner" {
-  expect link_count("##/##", Offset { x: 1, y: 1 }) == 1
-  expect link_count(each("#./.#", "##/.#", "#./##"), Offset { x: 1, y: 1 }) == 0
+  expect link_count("oo/oo", Offset { x: 1, y: 1 }) == 1
+  expect link_count(each("o#/#o", "oo/#o", "o#/oo"), Offset { x: 1, y: 1 }) == 0
 }
 
 test "an offset that leaves the box links nothing" {
-  expect link_count("##/##", each(extreme_offsets())) == 0
+  expect link_count("oo/oo", each(extreme_offsets())) == 0
 }
 
 test "links that are adjacent at both ends are one block" {
-  expect drawn("###/###/###").links(Offset { y: 1 }) == [Block { from: 0, to: 3, size: 6 }]
+  expect charted("ooo/ooo/ooo").links(Offset { y: 1 }) == [Block { from: 0, to: 3, size: 6 }]
 }
 
 fn expect_neighbors(mask: Mask, offsets: [Offset]) {

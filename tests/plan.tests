@@ -1,23 +1,23 @@
 import maskgrid { Block, Shape, WrongSize }
-import ./model { Box3, Speckle, drawn, every_mask, expect_plan, speckled }
+import ./model { Box3, Speckle, charted, every_mask, expect_plan, speckled }
 
 test "copies are joined across gaps and the ends of rows" {
-  plan = drawn("##.#/.##./#..#").plan_to(drawn("##.#/.###/#..#"))
+  plan = charted("oo#o/#oo#/o##o").plan_to(charted("oo#o/#ooo/o##o"))
   expect plan.copies == [Block { from: 0, to: 0, size: 5 }, Block { from: 5, to: 6, size: 2 }]
 }
 
 test "copies that are adjacent in only one layout stay apart" {
-  expect drawn("###").plan_to(drawn("#.#")).copies.size == 2
-  expect drawn("#.#").plan_to(drawn("###")).copies.size == 2
+  expect charted("ooo").plan_to(charted("o#o")).copies.size == 2
+  expect charted("o#o").plan_to(charted("ooo")).copies.size == 2
 }
 
 test "copies stay apart when a lost cell and a new one leave them the same distance apart" {
-  plan = drawn("##.#").plan_to(drawn("#.##"))
+  plan = charted("oo#o").plan_to(charted("o#oo"))
   expect plan.carry(["a", "b", "d"], fresh: "new") == ["a", "new", "d"]
 }
 
 test "a mask that doesn't change takes one copy" {
-  layout = drawn("#.#/.#./#.#")
+  layout = charted("o#o/#o#/o#o")
   expect layout.plan_to(layout).copies == [Block { from: 0, to: 0, size: 5 }]
 }
 
@@ -44,19 +44,19 @@ test "every plan between two masks of 3 x 2 agrees with the model" {
 
 test "carry_into leaves the new cells' own values" {
   var carried = [7, 8, 9]
-  drawn(".#.").plan_to(drawn("###")).carry_into([1], edit carried)
+  charted("#o#").plan_to(charted("ooo")).carry_into([1], edit carried)
   expect carried == [7, 1, 9]
 }
 
 test "carry_into carries values that own memory" {
   var names: List<Text> = ["left", "stale", "right"]
   survivors: List<Text> = ["kept"]
-  drawn(".#.").plan_to(drawn("###")).carry_into(survivors, edit names)
+  charted("#o#").plan_to(charted("ooo")).carry_into(survivors, edit names)
   expect names == ["left", "kept", "right"]
 }
 
 test "an array of the wrong size is refused, and nothing is changed" {
-  plan = drawn("##.").plan_to(drawn("###"))
+  plan = charted("oo#").plan_to(charted("ooo"))
   off_by = each(-1, 1)
   wrong = List.filled(2 + off_by, 1)
   expect plan.carry(wrong, 0) fails WrongSize { expected: 2, .. }

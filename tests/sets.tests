@@ -1,12 +1,12 @@
 import maskgrid { DifferentShapes, Shape }
-import ./model { Box3, Mask, Speckle, drawn, every_mask, expect_change, speckled }
+import ./model { Box3, Mask, Speckle, charted, every_mask, expect_change, speckled }
 
 test "two masks are combined in three ways" {
-  left = drawn("###.../.####.")
-  right = drawn("...##./..#..#")
-  expect left.union(right).layout == drawn("#####./.#####")
-  expect left.intersection(right).layout == drawn("....../..#...")
-  expect left.difference(right).layout == drawn("###.../.#.##.")
+  left = charted("ooo###/#oooo#")
+  right = charted("###oo#/##o##o")
+  expect left.union(right).layout == charted("ooooo#/#ooooo")
+  expect left.intersection(right).layout == charted("######/##o###")
+  expect left.difference(right).layout == charted("ooo###/#o#oo#")
 }
 
 fn expect_combinations(left: Mask, right: Mask) {
@@ -28,8 +28,8 @@ test "every two masks of a small box combine as in the model" {
 }
 
 test "masks for different boxes aren't combined" {
-  wide = drawn("###/###")
-  tall = drawn("##/##/##")
+  wide = charted("ooo/ooo")
+  tall = charted("oo/oo/oo")
   expect wide.union(tall) fails DifferentShapes { .. }
   expect wide.intersection(tall) fails DifferentShapes { .. }
   expect wide.difference(tall) fails DifferentShapes { .. }

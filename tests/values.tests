@@ -1,8 +1,8 @@
 import maskgrid { Cell, Change, WrongSize, sides_3d }
-import ./model { Box3, Mask, Speckle, box_cells, drawn, speckled }
+import ./model { Box3, Mask, Speckle, box_cells, charted, speckled }
 
 test "arrays of different types share a layout" {
-  layout = drawn("#.#/.#.")
+  layout = charted("o#o/#o#")
   expect layout.filled(1.5) == [1.5, 1.5, 1.5]
   expect layout.filled_by(cell => "{cell.x},{cell.y}") == ["0,0", "2,0", "1,1"]
   expect layout.pack([1, 2, 3, 4, 5, 6]) == [1, 3, 5]
@@ -22,7 +22,7 @@ test "packing and unpacking leave each value with its cell" (box: Box3, speckle:
 }
 
 test "an array of the wrong size is refused" {
-  layout = drawn("#.#/.#.")
+  layout = charted("o#o/#o#")
   off_by = each(-1, 1)
   expect layout.pack(List.filled(6 + off_by, 0)) fails WrongSize { expected: 6, .. }
   expect layout.unpack(List.filled(3 + off_by, 0), 0) fails WrongSize { expected: 3, .. }
@@ -42,7 +42,7 @@ test "each active cell is asked for its value once, in order" (box: Box3, speckl
 data Refused { cell: Cell }
 
 test "the first failure to make a value reaches the caller" {
-  expect drawn("#.#/.##").filled_by(cell => {
+  expect charted("o#o/#oo").filled_by(cell => {
     if cell.y == 1 { fail Refused { cell } }
     0
   }) fails Refused { cell: Cell { x: 1, y: 1, z: 0 } }
