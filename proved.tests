@@ -1,5 +1,6 @@
 import ./maskgrid { around_3d, sides_3d }
-import ./tests/model { Box3, Speckle, Step, box_cells, landing, speckled }
+import ./tests/generators { Box3, Speckle, Step, speckled }
+import ./tests/model { box_cells, landing }
 
 test "positions and active cells match one to one" (box: Box3, speckle: Speckle, pick: u8) {
   mask = speckled(box, speckle)

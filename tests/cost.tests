@@ -6,7 +6,9 @@
 import maskgrid { Axes, Block, Cell, Layout, Offset, Run, Shape, around_3d, sides_2d, sides_3d }
 import random
 import sim
-import ./model { Box3, Speckle, ball, box_cells, disc, speckled, squares }
+import ./generators { Box3, Speckle, speckled }
+import ./model { box_cells }
+import /support/samples { ball, disc, squares }
 
 // A run takes 40 bytes, and a list that grows by doubling asks for up to four times its size.
 const bytes_per_run = 160

@@ -1,7 +1,7 @@
 import maskgrid { Axes, Offset, Shape, around_2d, around_3d, sides_2d, sides_3d }
-import ./model {
-  Box3, Mask, Speckle, Step, box_cells, charted, expect_change, extreme_offsets, landing, speckled,
-}
+import ./generators { Box3, Speckle, Step, extreme_offsets, speckled }
+import ./model { Mask, box_cells, expect_change, landing }
+import ./notation { charted }
 
 expect sides_2d == [Offset { y: -1 }, Offset { x: -1 }, Offset { x: 1 }, Offset { y: 1 }]
 expect sides_3d == [Offset { z: -1 }] + sides_2d + [Offset { z: 1 }]

@@ -2,11 +2,10 @@
 
 import maskgrid { Axes, Cell, Layout, Offset, Shape, sides_3d }
 import random
-import ./model { Reach, ball, landing }
-import ./plain {
-  Grid, Scale, Streaks, expect_change, expect_layout, expect_plan, expect_table, grid_where,
-  large_shapes, specks, streaked,
-}
+import ./generators { Reach, Scale, Streaks, large_shapes, specks, streaked }
+import ./model { landing }
+import ./plain { Grid, expect_change, expect_layout, expect_plan, expect_table, grid_where }
+import /support/samples { ball }
 
 test "layouts agree with the plain version" (streaks: Streaks) {
   grid = streaks.grid()

@@ -1,5 +1,7 @@
 import maskgrid { Cell, Layout, Run, Shape, WrongSize }
-import ./model { Box3, Speckle, box_cells, charted, every_mask, expect_same, speckled }
+import ./generators { Box3, Speckle, every_mask, speckled }
+import ./model { box_cells, expect_same }
+import ./notation { charted }
 
 test "active cells are numbered along each row" {
   layout = charted("oo#o/####/#ooo")

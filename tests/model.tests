@@ -1,8 +1,6 @@
-// A slow and obvious version of the package, written from SPEC.md and NOTES.md, and masks to try it
-// on.
+// A slow and obvious version of the package, written from SPEC.md and NOTES.md.
 
 import maskgrid { Axes, Block, Cell, Change, Layout, Offset, Plan, Run, Shape }
-import random
 
 // A mask is just a list of its active cells, and a cell's position is its place in that list.
 pub data Mask { shape: Shape, cells: List<Cell> }
@@ -27,33 +25,8 @@ pub fn Mask.layout(self) -> Layout {
   Layout.from_mask(@shape, box_cells(@shape).map(cell => @cells.has(cell)))
 }
 
-// Reads a picture such as "oo#/o##|ooo/###", in which o is an active cell and # an inactive one.
-// A / ends a row, and a | ends a layer.
-pub fn charted(picture: Str, wraps: Axes = Axes {}) -> Layout {
-  layers = picture.split('|').map(layer => layer.split('/').list())
-  shape = Shape(layers[0][0].size, layers[0].size, layers.size, wraps)
-  Layout.from_test(shape, cell => layers[cell.z][cell.y][cell.x] == 'o')
-}
-
-pub fn blocks(triples: [(Size, Size, Size)]) -> List<Block> {
-  triples.map(((from, to, size)) => Block { from, to, size })
-}
-
 pub fn Mask.with_wraps(self, wraps: Axes) -> Mask {
   Mask { ..self, shape: Shape(@shape.width, @shape.height, @shape.depth, wraps) }
-}
-
-// What a test generates in place of a mask, so that empty, sparse, dense and full ones all come up.
-pub data Box3 { width: Width, height: Height, depth: Depth }
-pub data Speckle { eighths_active: Eighths, seed: u32 }
-pub type Width = Int where 1 <= it <= 9
-pub type Height = Int where 1 <= it <= 4
-pub type Depth = Int where 1 <= it <= 3
-pub type Eighths = Int where 0 <= it <= 8
-
-pub fn speckled(box: Box3, speckle: Speckle) -> Mask {
-  var rng = random.new(speckle.seed)
-  mask_where(Shape(box.width, box.height, box.depth), _ => rng.below(8) < speckle.eighths_active)
 }
 
 // Checks all that a layout tells its user against a mask.
@@ -104,39 +77,6 @@ pub fn expect_change(change: Change, before: Mask, is_active: fn(Cell) -> Bool) 
   expect_plan(change.plan, before, after)
 }
 
-// Lists all the masks of a small box.
-pub fn every_mask(shape: Shape) -> List<Mask> {
-  cells = box_cells(shape)
-  List.filled_by(1 << cells.size, bits => {
-    mask_where(shape, cell => (bits >> (cells.find(cell) else panic("it's in the box"))) % 2 == 1)
-  })
-}
-
-// What a test generates in place of an offset, since most offsets would leave a small box.
-pub data Step { x: Reach, y: Reach, z: Reach }
-pub type Reach = Int where -2 <= it <= 2
-
-pub fn Step.offset(self) -> Offset { Offset { x: @x, y: @y, z: @z } }
-
-// Every offset that's no longer than the radius, in reading order.
-pub fn ball(radius: Int) -> List<Offset> {
-  box_cells(Shape(1, 1, 1), margin: radius)
-    .filter(cell => cell.x * cell.x + cell.y * cell.y + cell.z * cell.z <= radius * radius)
-    .map(cell => Offset { x: cell.x, y: cell.y, z: cell.z })
-}
-
-// The offsets of a ball whose z is 0.
-pub fn disc(radius: Int) -> List<Offset> {
-  side = 2 * radius + 1
-  List
-    .filled_by(side * side, at => Offset { x: at % side - radius, y: at / side - radius })
-    .filter(offset => offset.x * offset.x + offset.y * offset.y <= radius * radius)
-}
-
-pub fn squares(shape: Shape, side: Int) -> Layout {
-  Layout.from_test(shape, cell => (cell.x / side + cell.y / side) % 2 == 0)
-}
-
 pub fn stepped(cell: Cell, offset: Offset) -> Cell {
   Cell { x: cell.x + offset.x, y: cell.y + offset.y, z: cell.z + offset.z }
 }
@@ -168,13 +108,6 @@ pub fn walked(shape: Shape, run: Run) -> List<Cell> {
 
 pub fn is_refused(shape: Shape, run: Run) -> Bool {
   run.size < 1 or walked(shape, run).any(cell => not shape.has(cell))
-}
-
-// Offsets that leave every box, and would overflow if they were added to a cell.
-pub fn extreme_offsets() -> List<Offset> {
-  [Int.min_value(), Int.max_value()].flat_map(far => {
-    [Offset { x: far }, Offset { y: far }, Offset { z: far }]
-  })
 }
 
 // Finds a cell's neighbor by looking at each cell between the two.

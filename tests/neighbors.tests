@@ -1,5 +1,7 @@
 import maskgrid { Axes, Block, Offset, Shape, around_3d, no_neighbor, sides_2d }
-import ./model { Box3, Mask, Speckle, Step, charted, every_mask, extreme_offsets, speckled }
+import ./generators { Box3, Speckle, Step, every_mask, extreme_offsets, speckled }
+import ./model { Mask }
+import ./notation { charted }
 
 test "a table has a column for each direction" {
   table = charted("oo#/#oo").neighbors(sides_2d)

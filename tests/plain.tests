@@ -2,7 +2,6 @@
 // enough for masks that are split among cores.
 
 import maskgrid { Axes, Block, Cell, Change, Layout, Offset, Plan, Run, Shape, no_neighbor }
-import random
 import ./model { box_cells, brought_home, stepped }
 
 // `positions` has an item for each cell of the box, and `cells` has one for each position.
@@ -34,43 +33,6 @@ pub fn Grid.with_wraps(self, wraps: Axes) -> Grid {
 
 pub fn Grid.layout(self) -> Layout {
   Layout.from_mask(@shape, @positions.map(position => position is not none))
-}
-
-// Makes a mask of active and inactive stretches, which go on through the ends of rows. Their
-// lengths are of every order of magnitude up to 2^`scale`.
-pub fn streaked(shape: Shape, scale: Int, seed: Int) -> Grid {
-  var rng = random.new(seed), is_active = rng.below(2) == 0, left = 0
-  grid_where(shape, _ => {
-    if left == 0 {
-      (is_active, left) = (not is_active, 1 + rng.below(1 << rng.below(scale + 1)))
-    }
-
-    left -= 1
-    is_active
-  })
-}
-
-// What a test generates in place of a mask. Its rows span several words of a bitmap, and the larger
-// scales leave too few runs for one.
-pub data Streaks { width: Width, height: Side, depth: Side, scale: Scale, seed: u32 }
-pub type Width = Int where 1 <= it <= 200
-pub type Side = Int where 1 <= it <= 5
-pub type Scale = Int where 0 <= it <= 12
-
-pub fn Streaks.grid(self) -> Grid { streaked(Shape(@width, @height, @depth), @scale, @seed) }
-
-// A few short runs in a large box.
-pub fn specks(shape: Shape, seed: Int) -> Grid {
-  var rng = random.new(seed), left = 0
-  grid_where(shape, _ => {
-    left = if rng.below(20_000) == 0 { 9 } else { left - 1 }
-    left > 0
-  })
-}
-
-// Boxes that are split among cores, with rows that are shorter and longer than a core's share.
-pub fn large_shapes() -> List<Shape> {
-  [Shape(64, 48, 48), Shape(67, 45, 47), Shape(3, 7, 6500), Shape(1, 140_000), Shape(70_001, 2)]
 }
 
 // Checks all that a layout tells its user.

@@ -1,5 +1,7 @@
 import maskgrid { Block, Shape, WrongSize }
-import ./model { Box3, Speckle, charted, every_mask, expect_plan, speckled }
+import ./generators { Box3, Speckle, every_mask, speckled }
+import ./model { expect_plan }
+import ./notation { charted }
 
 test "copies are joined across gaps and the ends of rows" {
   plan = charted("oo#o/#oo#/o##o").plan_to(charted("oo#o/#ooo/o##o"))

@@ -2,10 +2,10 @@
 
 import maskgrid { Axes, BadRun, Cell, Layout, Offset, Run, Shape, WrongSize, around_3d }
 import random
-import ./model {
-  Box3, Speckle, Step, blocks, charted, expect_same, is_refused, mask_where, speckled, walked,
-}
-import ./plain { Streaks, expect_layout, large_shapes, specks, streaked }
+import ./generators { Box3, Speckle, Step, Streaks, large_shapes, speckled, specks, streaked }
+import ./model { expect_same, is_refused, mask_where, walked }
+import ./notation { blocks, charted }
+import ./plain { expect_layout }
 
 const along_x = Axes { x: true }
 

@@ -3,8 +3,8 @@
 import bytes { Bytes }
 import json { Json }
 import maskgrid { Axes, BadRun, Cell, Layout, Offset, Run, Shape }
-import ./model { charted }
-import ./plain { Streaks }
+import ./generators { Streaks }
+import ./notation { charted }
 
 data Saved is Json, Bytes { shape: Shape, runs: List<Run> }
 

@@ -1,5 +1,7 @@
 import maskgrid { DifferentShapes, Shape }
-import ./model { Box3, Mask, Speckle, charted, every_mask, expect_change, speckled }
+import ./generators { Box3, Speckle, every_mask, speckled }
+import ./model { Mask, expect_change }
+import ./notation { charted }
 
 test "two masks are combined in three ways" {
   left = charted("ooo###/#oooo#")

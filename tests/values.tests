@@ -1,5 +1,7 @@
 import maskgrid { Cell, Change, WrongSize, sides_3d }
-import ./model { Box3, Mask, Speckle, box_cells, charted, speckled }
+import ./generators { Box3, Speckle, speckled }
+import ./model { Mask, box_cells }
+import ./notation { charted }
 
 test "arrays of different types share a layout" {
   layout = charted("o#o/#o#")

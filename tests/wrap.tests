@@ -3,10 +3,10 @@
 import maskgrid {
   Axes, Block, Cell, DifferentShapes, Layout, Offset, Shape, around_3d, sides_2d, sides_3d,
 }
-import ./model {
-  Box3, Speckle, Step, blocks, charted, expect_change, expect_plan, expect_same, landing, speckled,
-}
-import ./plain { Streaks, expect_layout }
+import ./generators { Box3, Speckle, Step, Streaks, speckled }
+import ./model { expect_change, expect_plan, expect_same, landing }
+import ./notation { blocks, charted }
+import ./plain { expect_layout }
 
 const along_x = Axes { x: true }
 const along_x_and_y = Axes { x: true, y: true }

@@ -1,0 +1,30 @@
+// The masks and margins that the tests, the scripts and the benchmarks share.
+
+import maskgrid { Layout, Offset, Shape }
+
+pub fn length_squared(step: Offset) -> Int { step.x * step.x + step.y * step.y + step.z * step.z }
+
+// Every offset that's no longer than the radius, in reading order. That includes (0, 0, 0).
+pub fn ball(radius: Int) -> List<Offset> { offsets_within(radius, z_reach: radius) }
+
+// The offsets of a ball whose z is 0.
+pub fn disc(radius: Int) -> List<Offset> { offsets_within(radius, z_reach: 0) }
+
+fn offsets_within(radius: Int, z_reach: Int) -> List<Offset> {
+  var offsets = List<Offset>()
+  for z in -z_reach..=z_reach {
+    for y in -radius..=radius {
+      for x in -radius..=radius {
+        offset = Offset { x, y, z }
+        if length_squared(offset) <= radius * radius { offsets.push(offset) }
+      }
+    }
+  }
+
+  offsets
+}
+
+// A checkerboard, which is the same in each layer.
+pub fn squares(shape: Shape, side: Int) -> Layout {
+  Layout.from_test(shape, cell => (cell.x / side + cell.y / side) % 2 == 0)
+}
