@@ -54,6 +54,26 @@ test "the test's own failure reaches the caller" {
   }) fails Unreadable { x: 2 }
 }
 
+test "a layout has the cells that pass the test, however its rows fall in words" {
+  layout = Layout.from_test(Shape(each(1, 13, 67), 2), cell => (cell.x + cell.y) % 3 != 0)
+  expect layout.has(Cell { x: 0, y: 1 }) and not layout.has(Cell { x: 0, y: 0 })
+}
+
+data Refused {}
+
+test "a test that fails makes no layout" {
+  for refused in [1, 9] {
+    size = Layout.from_test(Shape(3, 2), cell => {
+      if cell.x == refused { fail Refused {} }
+      cell.y == 1
+    }).size catch Refused(_) {
+      -1
+    }
+
+    expect size == if refused == 1 { -1 } else { 3 }
+  }
+}
+
 test "layouts are equal exactly when their boxes and cells are" {
   masks = every_mask(Shape(2, 2)) + every_mask(Shape(4, 1)) + every_mask(Shape(2, 1, 2))
   layouts = masks.map(mask => mask.layout())
