@@ -2,14 +2,9 @@
 # Adds the package to a new program, and proves that program's own claims. They only hold if the
 # package's do, for a caller's types and closures.
 set -eu
+. support/new_caller.sh
 
-package=$(pwd)
-folder=$(mktemp -d)
-trap 'rm -r "$folder"' EXIT
-cd "$folder"
-cp "$package/package.stet" .
-mkdir src
-cat > src/main.stet <<'END'
+new_caller <<'END'
 import local/maskgrid { Cell, Layout, Plan, Shape, plan_leads_to_cell, sides_2d }
 
 fn is_sea(shape: Shape, coast: Int, cell: Cell) -> Bool {
@@ -50,5 +45,4 @@ fn main() {
   Console.print("{names}")
 }
 END
-stet add "$package" local/maskgrid
 stet prove --thorough

@@ -2,10 +2,7 @@
 // and checks a sample of its cells one at a time. Half of the sample is at the seam along x.
 
 import maskgrid { Axes, Cell, Layout, Offset, Shape, around_3d }
-
-fn check(holds: Bool, rule: Str) {
-  if not holds { panic("it should be that {rule}") }
-}
+import /support/checks { check }
 
 // The position of the cell that a step lands on.
 fn landing(sea: Layout, cell: Cell, x: Int, y: Int, z: Int) -> Size? {

@@ -2,10 +2,7 @@
 // where each starts to find runs without a bitmap. They'd take too long in an ordinary test.
 
 import maskgrid { Cell, Layout, Shape }
-
-fn check(holds: Bool, rule: Str) {
-  if not holds { panic("it should be that {rule}") }
-}
+import /support/checks { check }
 
 // Checks a layout against the test that made it, and against a mask of the same cells.
 fn try_box(shape: Shape, is_active: fn(Cell) -> Bool) {

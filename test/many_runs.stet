@@ -3,10 +3,7 @@
 
 import maskgrid { Axes, Cell, Layout, Run, Shape }
 import random
-
-fn check(holds: Bool, rule: Str) {
-  if not holds { panic("it should be that {rule}") }
-}
+import /support/checks { check }
 
 // Gives each of 2^20 evenly spread rows four runs, of which one crosses the seam.
 fn try_box(shape: Shape) {

@@ -2,14 +2,9 @@
 # Carries and unpacks empty lists with a fresh list of 4,000 bytes, in a built program, and checks
 # its peak memory. The second box has enough cells for the calls to use all cores.
 set -eu
+. support/new_caller.sh
 
-package=$(pwd)
-folder=$(mktemp -d)
-trap 'rm -r "$folder"' EXIT
-cd "$folder"
-cp "$package/package.stet" .
-mkdir src
-cat > src/main.stet <<'END'
+new_caller <<'END'
 import local/maskgrid { Cell, Layout, Shape, sides_2d }
 
 fn main() {
@@ -28,11 +23,10 @@ fn main() {
   }
 }
 END
-stet add "$package" local/maskgrid
 stet build -o program
 
 # Takes a call, a side and a limit in MB.
-check() {
+check_peak() {
   python3 - "$@" <<'END'
 import resource, subprocess, sys
 
@@ -44,7 +38,7 @@ sys.exit(peak >= int(sys.argv[3]))
 END
 }
 
-check carry 1000 150
-check unpack 1000 150
-check carry 2100 300
-check unpack 2100 300
+check_peak carry 1000 150
+check_peak unpack 1000 150
+check_peak carry 2100 300
+check_peak unpack 2100 300

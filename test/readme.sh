@@ -1,13 +1,7 @@
 #!/bin/sh
 # Runs each of the README's programs as a user would, and checks that it prints what's shown there.
 set -eu
-
-package=$(pwd)
-folder=$(mktemp -d)
-trap 'rm -r "$folder"' EXIT
-cd "$folder"
-cp "$package/package.stet" .
-mkdir src
+. support/new_caller.sh
 
 # Prints the README's code block of a given language and number.
 block() {
@@ -16,8 +10,9 @@ block() {
     inside' "$package/README.md"
 }
 
-block stet 1 > src/main.stet
-stet add "$package" local/maskgrid
+new_caller <<END
+$(block stet 1)
+END
 for example in $(seq "$(grep -c '^```stet' "$package/README.md")"); do
   block stet "$example" > src/main.stet
   stet run src/main.stet > printed
