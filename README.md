@@ -229,7 +229,7 @@ cores, and starts as a copy of the array that you pass. If your values own memor
 briefly hold one more copy of them. `carry_into` never does, and is the quickest way to carry.
 
 bench/load.stet gave these best times on four cores of a busy machine, where runs differed by up to
-3x. bench/main.stet and bench/odd.stet time other masks, including tiny and nearly empty ones.
+3x. bench/odd.stet times other masks, including tiny and nearly empty ones.
 
 | | Ocean, 1440 x 720 x 50 | Part, 512 x 512 x 512 | Pores, 4096 x 4096 |
 |-|-:|-:|-:|

@@ -1,30 +1,22 @@
-// The three jobs of TICKET.md, written as a caller would write them. It prints a checksum of each
-// job's answers, and the time that each kind of call takes in an average round.
+// Times three large jobs, written as a caller would write them: an ocean with tides, a scanned part
+// and a slice of porous rock. It prints a checksum of each job's answers, and the time that each
+// kind of call takes in an average round.
 //
 //     load [ocean | part | porous] [ROUNDS]
 
 import maskgrid { Cell, Layout, Neighbors, Offset, Shape, around_2d, around_3d, sides_3d }
 import random
+import /support/samples { ball, sea_floor }
+import /support/stopwatch { Stopwatch, milliseconds }
 
 const translations = 10_000_000
 
-// Adds up the time that's spent under each name.
-type Stopwatch { spent: Map<Text, Duration> = Map() }
-
-fn Stopwatch.time<T, E>(edit self, name: Str, work: fn() -> T fails E) -> T fails E {
-  start = Clock.monotonic()
-  answer = work()
-  @spent.get_or_insert(name, 0s) += Clock.monotonic() - start
-  answer
-}
-
 fn repeat<E>(job: Str, rounds: Int, round: fn(edit Stopwatch) -> Int fails E) fails E {
-  var watch = Stopwatch {}, checksum = 0
-  start = Clock.monotonic()
-  for _ in 0..rounds { checksum = round(edit watch) }
-  Console.print("{job}: {((Clock.monotonic() - start) / rounds).ms()} ms a round")
-  for name, spent in watch.spent {
-    Console.print("{(F64((spent / rounds).micros()) / 1000.0).to_fixed(1).pad_start(10)} ms {name}")
+  var whole = Stopwatch(), watch = Stopwatch(), checksum = 0
+  for _ in 0..rounds { checksum = whole.time(job, () => round(edit watch)) }
+  Console.print("{job}: {(whole.total(job) / rounds).ms()} ms a round")
+  for name in watch.names() {
+    Console.print("{milliseconds(watch.total(name) / rounds).to_fixed(1).pad_start(10)} ms {name}")
   }
 
   Console.print("{job}: checksum {checksum}")
@@ -117,18 +109,9 @@ fn sweep(table: Neighbors, values: [F32], edit swept: [F32]) {
   }
 }
 
-// The depth of the sea in levels, which is negative on land.
-fn sea_floor(x: F64, y: F64) -> F64 {
-  21.5
-    + 42.0 * (x / 130.0).sin() * (y / 95.0).cos()
-    + 14.0 * (x / 23.0 + y / 31.0).sin()
-    + 5.5 * (x / 7.1 - y / 5.3).sin()
-    + 1.55 * (x / 1.9 + y / 2.3).sin()
-}
-
 fn ocean(rounds: Int) {
   shape = Shape(1440, 720, 50)
-  floor = List.filled_by(1440 * 720, at => sea_floor(F64(at % 1440), F64(at / 1440)))
+  floor = sea_floor()
   masks = List.filled_by(11, tide => {
     level = 0.35 * F64(min(tide, 10 - tide))
     mask_of(shape, cell => F64(cell.z) < floor[cell.y * 1440 + cell.x] + level)
@@ -173,19 +156,6 @@ fn drilled(shape: Shape, moved: Int) -> List<Bool> {
   })
 }
 
-fn ball(radius: Int) -> List<Offset> {
-  var offsets = List<Offset>()
-  for z in -radius..=radius {
-    for y in -radius..=radius {
-      for x in -radius..=radius {
-        if 0 < x * x + y * y + z * z <= radius * radius { offsets.push(Offset { x, y, z }) }
-      }
-    }
-  }
-
-  offsets
-}
-
 fn carry<T: Copy>(
   edit watch: Stopwatch,
   change: maskgrid.Change,
@@ -213,8 +183,8 @@ fn part(rounds: Int) {
       total += carry(edit watch, shrunk, density, 0, value => Int(value))
     }
 
-    for way in 0..3 {
-      change = watch.time("combine", () => match way {
+    for operation in 0..3 {
+      change = watch.time("combine", () => match operation {
         0 => solid.intersection(other)
         1 => solid.union(other)
         else => solid.difference(other)

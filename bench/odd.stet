@@ -1,17 +1,19 @@
-// Times inputs that are unlike the usual large masks, since tuning for those could slow these.
+// Times masks that are unlike those of load.stet, since tuning for those could slow these.
 
 import maskgrid { Cell, Layout, Offset, Shape, around_2d, around_3d, sides_2d, sides_3d }
+import random
+import /support/stopwatch { Stopwatch, milliseconds }
 
 // Prints the time of the quickest of five batches of calls.
-fn time<E>(name: Str, calls: Int, work: fn(Int) -> Int fails E) fails E {
-  var best = 1h, total = 0
+fn report<E>(name: Str, calls: Int, work: fn(Int) -> Int fails E) fails E {
+  var watch = Stopwatch(), total = 0
   for _ in 0..5 {
-    start = Clock.monotonic()
-    for call in 0..calls { total += work(call) }
-    best = min(best, Clock.monotonic() - start)
+    watch.time(name, () => {
+      for call in 0..calls { total += work(call) }
+    })
   }
 
-  micros = best.float_seconds() * 1e6 / F64(calls)
+  micros = 1000.0 * milliseconds(watch.best(name)) / F64(calls)
   Console.print("  {name.pad_end(16)}{micros.to_fixed(2).pad_start(12)} us, giving {total}")
 }
 
@@ -23,9 +25,9 @@ fn measure(name: Str, shape: Shape, calls: Int, is_active: fn(Cell) -> Bool) {
   values = layout.filled(F32(1))
   far = [Offset { x: 70 }, Offset { y: 5 }]
   Console.print("{name}, {shape}: {layout.size} cells in {layout.runs.size} runs")
-  time("from_test", calls, _ => Layout.from_test(shape, is_active).size)
-  time("from_mask", calls, _ => Layout.from_mask(shape, mask).size)
-  time("1000 lookups", calls, call => {
+  report("from_test", calls, _ => Layout.from_test(shape, is_active).size)
+  report("from_mask", calls, _ => Layout.from_mask(shape, mask).size)
+  report("1000 lookups", calls, call => {
     var total = 0
     for at in call..call + 1000 {
       total += layout.position(layout.cell(at * 7919 % layout.size)) else 0
@@ -34,13 +36,15 @@ fn measure(name: Str, shape: Shape, calls: Int, is_active: fn(Cell) -> Bool) {
     total
   })
 
-  time("neighbors", calls, _ => layout.neighbors(sides).columns.size)
-  time("far neighbors", calls, _ => layout.neighbors(far).columns.size)
-  time("links", calls, _ => layout.links(Offset { y: 1 }).size)
-  time("grow", calls, _ => layout.grow(around).layout.size)
-  time("far grow", calls, _ => layout.grow(far).layout.size)
-  time("difference", calls, _ => grown.layout.difference(layout).layout.size)
-  time("carry", calls, _ => grown.plan.carry(values, -1.0).size)
+  report("neighbors", calls, _ => layout.neighbors(sides).columns.size)
+  report("far neighbors", calls, _ => layout.neighbors(far).columns.size)
+  report("links", calls, _ => layout.links(Offset { y: 1 }).size)
+  report("grow", calls, _ => layout.grow(around).layout.size)
+  report("far grow", calls, _ => layout.grow(far).layout.size)
+  report("shrink", calls, _ => layout.shrink(sides).layout.size)
+  report("difference", calls, _ => grown.layout.difference(layout).layout.size)
+  report("pack", calls, _ => layout.pack(mask).size)
+  report("carry", calls, _ => grown.plan.carry(values, -1.0).size)
 }
 
 fn main() {
@@ -53,4 +57,12 @@ fn main() {
   measure("Nearly full box", Shape(4000, 4000), 1, cell => cell.x != cell.y)
   measure("Narrow box", Shape(3, 2_000_000), 1, cell => cell.y % 7 != 0)
   measure("Checkerboard", Shape(2000, 2000), 1, cell => (cell.x + cell.y) % 2 == 0)
+  measure("Flat ocean", Shape(8640, 4320), 1, cell => {
+    (x, y) = (F64(cell.x), F64(cell.y))
+    (x / 700.0).sin() * (y / 500.0).cos() + (x / 61.0 + y / 97.0).sin() / 4.0 < 0.3
+  })
+
+  var rng = random.new(2)
+  noise = List.filled_by(4096 * 4096, _ => rng.below(2) == 0)
+  measure("Noise", Shape(4096, 4096), 1, cell => noise[cell.y * 4096 + cell.x])
 }

@@ -1,23 +1,18 @@
 // Times an ocean of 1440 x 720 x 50 with walls, wrapping along x, and wrapping along every axis.
 
 import maskgrid { Axes, Cell, Layout, Offset, Shape, around_2d, around_3d, sides_2d, sides_3d }
+import /support/samples { sea_floor }
+import /support/stopwatch { Stopwatch, milliseconds }
 
 // Prints the quickest of some calls on each twin, and how it compares with the first twin's.
 fn compare<E>(name: Str, twins: [Layout], work: fn(Layout) -> Int fails E) fails E {
-  var best = List.filled(twins.size, 1h), total = 0
+  var watch = Stopwatch(), total = 0
   for _ in 0..9 {
-    for at, twin in twins {
-      start = Clock.monotonic()
-      total += work(twin)
-      best[at] = min(best[at], Clock.monotonic() - start)
-    }
+    for twin in twins { total += watch.time("{twin.shape}", () => work(twin)) }
   }
 
-  times = best.map(time => {
-    ms = (time.float_seconds() * 1000.0).to_fixed(2)
-    "{ms.pad_start(8)} ms ({(time.float_seconds() / best[0].float_seconds()).to_fixed(1)}x)"
-  })
-
+  best = twins.map(twin => milliseconds(watch.best("{twin.shape}")))
+  times = best.map(ms => "{ms.to_fixed(2).pad_start(8)} ms ({(ms / best[0]).to_fixed(1)}x)")
   Console.print("  {name.pad_end(18)}{times.join("")}, giving {total}")
 }
 
@@ -43,17 +38,8 @@ fn measure_offsets(twins: [Layout], offsets: [Offset]) {
   compare("shrink by {offsets.size}", twins, twin => twin.shrink(offsets).layout.size)
 }
 
-// The same as in load.stet.
-fn sea_floor(x: F64, y: F64) -> F64 {
-  21.5
-    + 42.0 * (x / 130.0).sin() * (y / 95.0).cos()
-    + 14.0 * (x / 23.0 + y / 31.0).sin()
-    + 5.5 * (x / 7.1 - y / 5.3).sin()
-    + 1.55 * (x / 1.9 + y / 2.3).sin()
-}
-
 fn main() {
-  floor = List.filled_by(1440 * 720, at => sea_floor(F64(at % 1440), F64(at / 1440)))
+  floor = sea_floor()
   measure("Ocean", cell => F64(cell.z) < floor[cell.y * 1440 + cell.x])
 
   // In these two, every run touches the seam. The second has too few runs for a bitmap.

@@ -4,11 +4,12 @@
 import maskgrid { Axes, Change, Layout, Offset, Run, Shape }
 import /support/checks { check }
 import /support/samples { ball, disc, length_squared, squares }
+import /support/stopwatch { Stopwatch }
 
 fn timed(name: Str, limit: Duration, call: fn() -> Change) -> Change {
-  start = Clock.monotonic()
-  change = call()
-  time = Clock.monotonic() - start
+  var watch = Stopwatch()
+  change = watch.time(name, call)
+  time = watch.total(name)
   Console.print("{name}: {change.layout.size} cells in {time.ms()} ms")
   check(time <= limit, "the call takes at most {limit}")
   change
