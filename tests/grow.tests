@@ -1,7 +1,7 @@
 import maskgrid { Axes, Offset, Shape, around_2d, around_3d, sides_2d, sides_3d }
 import ./generators { Box3, Speckle, Step, extreme_offsets, speckled }
 import ./model { Mask, box_cells, expect_change, landing }
-import ./notation { charted }
+import ./notation { blocks, charted }
 
 expect sides_2d == [Offset { y: -1 }, Offset { x: -1 }, Offset { x: 1 }, Offset { y: 1 }]
 expect sides_3d == [Offset { z: -1 }] + sides_2d + [Offset { z: 1 }]
@@ -28,6 +28,29 @@ test "a mask shrinks from inactive cells and from the box's edges" {
   expect notched.shrink(sides_2d).layout == charted("####/#oo#/####")
   expect notched.shrink(around_2d).layout == charted("####/##o#/####")
   expect notched.shrink([Offset { x: 1 }]).layout == charted("#oo#/ooo#/ooo#")
+}
+
+test "no offsets change nothing" {
+  layout = charted("oo#o/#oo#")
+  for change in [layout.grow([]), layout.shrink([])] {
+    expect change.layout == layout and change.plan.copies == blocks([(0, 0, 5)])
+  }
+}
+
+test "offsets may be out of order, and come more than once" {
+  offsets = [Offset { x: 3 }, Offset { x: 2 }, Offset { x: 3 }]
+  (values, along_x) = ([1, 2, 3, 4, 5], Axes { x: true })
+  ring = charted("#ooo####oo", along_x)
+  expect ring.grow(offsets).layout == charted("ooooooo#oo", along_x)
+  expect ring.grow(offsets).plan.carry(values, fresh: 0) == [0, 1, 2, 3, 0, 0, 0, 4, 5]
+  expect ring.shrink(offsets).layout == charted("#########o", along_x)
+  expect ring.shrink(offsets).plan.carry(values, fresh: 0) == [5]
+
+  walled = ring.with_wraps(Axes {})
+  expect walled.grow(offsets).layout == charted("#oooooo#oo")
+  expect walled.grow(offsets).plan.carry(values, fresh: 0) == [1, 2, 3, 0, 0, 0, 4, 5]
+  expect walled.shrink(offsets).layout == charted("##########")
+  expect walled.shrink(offsets).plan.carry(values, fresh: 0).is_empty()
 }
 
 fn expect_grown_and_shrunk(mask: Mask, offsets: [Offset]) {

@@ -1,4 +1,4 @@
-import maskgrid { Cell, Layout, Run, Shape, WrongSize }
+import maskgrid { Cell, Layout, Offset, Run, Shape, WrongSize }
 import ./generators { Box3, Speckle, every_mask, speckled }
 import ./model { box_cells, expect_same }
 import ./notation { charted }
@@ -14,6 +14,22 @@ test "active cells are numbered along each row" {
   expect layout.position(Cell { x: 2, y: 2 }) == 4
   expect layout.position(Cell { x: 2, y: 0 }) is none
   expect layout.cell(2) == Cell { x: 3, y: 0 }
+}
+
+test "a caller can use a run's own calls, and a box's" {
+  layout = charted("o#ooo")
+  (run, shape) = (layout.runs[1], layout.shape)
+  expect run.end() == 5 and run.cell(2) == Cell { x: 4, y: 0 }
+  expect run.between(3, 5) == Run { x: 3, y: 0, size: 2, position: 2 }
+  expect shape.cell_count() == 5 and not shape.has(Cell { x: 5, y: 0 })
+  expect shape.spans(Offset { x: -4 }) and not shape.spans(Offset { x: 5 })
+}
+
+test "a caller can also reach the calls on runs that are meant for the package" {
+  [first, second] = charted("o#ooo").runs else panic("it has two runs")
+  expect first.shares_row(second) and first.starts_before(second) and first.ends_before(second)
+  expect first.overlap(second) is none and second.overlap(second) == second
+  expect second.stepped_back(Offset { x: 1 }) == Run { ..second, x: 1 }
 }
 
 test "a layout agrees with a plain list of cells" (box: Box3, speckle: Speckle) {

@@ -12,6 +12,12 @@ test "a table has a column for each direction" {
   expect table.get(1, direction: 3) == 2 and table.get(0, direction: 3) is none
 }
 
+test "a table keeps an offset that's repeated, and one that stays put" {
+  table = charted("oo#o").neighbors([Offset { x: 1 }, Offset {}, Offset { x: 1 }])
+  wall = no_neighbor
+  expect table.columns == [[1, wall, wall], [0, 1, 2], [1, wall, wall]]
+}
+
 fn link_count(picture: Str, offset: Offset) -> Int {
   charted(picture).neighbors([offset]).columns[0].count(target => target != no_neighbor)
 }

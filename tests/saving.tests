@@ -32,6 +32,19 @@ test "a layout that's saved as its box and runs still wraps when it's loaded" {
   }
 }
 
+test "JSON that's written by hand may leave out what has a default" {
+  loaded = from_json(
+    `{"shape":{"width":5,"height":2,"depth":1,"wraps":{"x":true}},`
+      + `"runs":[{"x":-2,"y":1,"size":3},{"x":1,"y":0,"size":1,"position":9}]}`
+  )
+
+  expect loaded == charted("#o###/o##oo", Axes { x: true })
+  expect json.encode(saved(loaded))
+    == `{"shape":{"width":5,"height":2,"depth":1,"wraps":{"x":true,"y":false,"z":false}},`
+      + `"runs":[{"x":1,"y":0,"z":0,"size":1,"position":0},`
+      + `{"x":0,"y":1,"z":0,"size":1,"position":1},{"x":3,"y":1,"z":0,"size":2,"position":2}]}`
+}
+
 test "a saved box with impossible sides fails to load" {
   written = json.encode(saved(charted("oo#oo/####o", Axes { x: true })))
   (width, height) = each((0, 2), (-1, 2), (1 << 40, 1 << 40))
