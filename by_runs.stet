@@ -40,13 +40,13 @@ fn Layout.change_by_runs(self, take active: List<Run>) -> Change {
   Change { plan: @plan_to(layout), layout }
 }
 
-fn Layout.combined_runs(self, other: Layout, way: Way) -> List<Run> {
+fn Layout.combined_runs(self, other: Layout, operation: Operation) -> List<Run> {
   claim are_ordered(result)
   claim every point: Point {
-    covers(result, point) == way.keeps(covers(@runs, point), covers(other.runs, point))
+    covers(result, point) == operation.keeps(covers(@runs, point), covers(other.runs, point))
   }
 
-  match way {
+  match operation {
     :union => sets.union(@runs, other.runs)
     :intersection => sets.intersection(@runs, other.runs)
     :difference => sets.difference(@runs, other.runs)

@@ -7,7 +7,7 @@ part by_runs, proofs/layouts
 import ./src/bitmap { Bitmap }
 import ./src/bits { rank }
 import ./src/blocks { is_match, match_by_points, match_positions }
-import ./src/changes { Way }
+import ./src/changes { Operation }
 import ./src/columns
 import ./src/copying { Copies, are_in_order, has_copies, is_written }
 import ./src/dense { Dense }
@@ -547,7 +547,7 @@ fn Layout.quicker_smear(self, rule: Rule, steps: [Offset]) -> Smear? {
   none
 }
 
-fn Layout.combine(self, other: Layout, way: Way) -> Change fails DifferentShapes {
+fn Layout.combine(self, other: Layout, operation: Operation) -> Change fails DifferentShapes {
   claim fails == (@shape != other.shape)
   claim if succeeds {
     result.layout.shape == @shape and is_plan(result.plan, self, result.layout)
@@ -556,17 +556,19 @@ fn Layout.combine(self, other: Layout, way: Way) -> Change fails DifferentShapes
   claim if succeeds {
     every point: Point {
       covers(result.layout.runs, point)
-        == way.keeps(covers(@runs, point), covers(other.runs, point))
+        == operation.keeps(covers(@runs, point), covers(other.runs, point))
     }
   }
 
   if @shape != other.shape { fail DifferentShapes { first: @shape, second: other.shape } }
-  if not @is_dense() and not other.is_dense() { return @change_by_runs(@combined_runs(other, way)) }
+  if not @is_dense() and not other.is_dense() {
+    return @change_by_runs(@combined_runs(other, operation))
+  }
 
   (left, right) = (@bitmap(), other.bitmap())
   proof bits_are_cells(left.cells(), self)
 
-  @change_by_bits(left.cells(), changes.combine(@shape, left.cells(), right.cells(), way))
+  @change_by_bits(left.cells(), changes.combine(@shape, left.cells(), right.cells(), operation))
 }
 
 fn Layout.is_dense(self) -> Bool { @lookup is :dense(_) }

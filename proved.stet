@@ -205,7 +205,8 @@ pub fn shrinking_invents_nothing(
   carried[to] == values[from]
 }
 
-// Two masks of one box can always be combined, and each way has the cells that its name says.
+// Two masks of one box can always be combined, and each operation gives the cells that its name
+// says.
 pub fn masks_combine_as_sets(a: Layout, b: Layout, cell: Cell) -> Bool {
   require a.shape == b.shape
   claim succeeds and result

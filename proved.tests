@@ -38,10 +38,10 @@ test "a change keeps values" (box: Box3, first: Speckle, second: Speckle) {
   }
 }
 
-test "tables have the right links" (box: Box3, speckle: Speckle, pick: u8, way: u8) {
+test "tables have the right links" (box: Box3, speckle: Speckle, pick: u8, side: u8) {
   layout = speckled(box, speckle).layout()
   if layout.size == 0 { return }
-  (from, offset) = (pick % layout.size, around_3d[way % 26])
+  (from, offset) = (pick % layout.size, around_3d[side % 26])
   for direction in 0..sides_3d.size {
     for to in 0..layout.size {
       expect cells_that_share_a_side_are_linked(layout, sides_3d, direction, from, to)
@@ -57,10 +57,10 @@ test "changes lose nothing and invent nothing" (
   box: Box3,
   first: Speckle,
   second: Speckle,
-  way: u8,
+  side: u8,
 ) {
   (a, b) = (speckled(box, first).layout(), speckled(box, second).layout())
-  (offsets, values) = ([around_3d[way % 26]], List.filled_by(a.size, position => position + 1))
+  (offsets, values) = ([around_3d[side % 26]], List.filled_by(a.size, position => position + 1))
   for cell in box_cells(a.shape) {
     expect growing_loses_nothing(a, offsets, values, cell)
     expect shrinking_invents_nothing(a, offsets, values, cell)

@@ -6,10 +6,10 @@ import ./geometry { Shape }
 import ./indexing { is_set, volume }
 import ./meaning { Point }
 
-pub type Way = union | intersection | difference
+pub type Operation = union | intersection | difference
 
 // Whether a cell is in the combination, given whether it's in each mask.
-pub spec fn Way.keeps(self, left: Bool, right: Bool) -> Bool {
+pub spec fn Operation.keeps(self, left: Bool, right: Bool) -> Bool {
   match self {
     :union => left or right
     :intersection => left and right
@@ -17,34 +17,34 @@ pub spec fn Way.keeps(self, left: Bool, right: Bool) -> Bool {
   }
 }
 
-pub fn combine(shape: Shape, left: Bitmap, right: Bitmap, way: Way) -> Bitmap {
+pub fn combine(shape: Shape, left: Bitmap, right: Bitmap, operation: Operation) -> Bitmap {
   proved require left.size == volume(shape), right.size == volume(shape)
   claim result.size == volume(shape)
   claim every point: Point {
     is_set(shape, result.words, point)
-      == way.keeps(is_set(shape, left.words, point), is_set(shape, right.words, point))
+      == operation.keeps(is_set(shape, left.words, point), is_set(shape, right.words, point))
   }
 
-  Bitmap(shape.cell_count(), Combined { left: left.words, right: right.words, way })
+  Bitmap(shape.cell_count(), Combined { left: left.words, right: right.words, operation })
 }
 
-type Combined { left: [u64], right: [u64], way: Way }
+type Combined { left: [u64], right: [u64], operation: Operation }
 
 Combined is Pattern {
-  spec fn has(self, place: Int) -> Bool { @way.keeps(bit(@left, place), bit(@right, place)) }
+  spec fn has(self, place: Int) -> Bool { @operation.keeps(bit(@left, place), bit(@right, place)) }
 
   fn fill(self, first: Place, edit words: [u64]) {
-    combine_words(@left[first / 64..], @right[first / 64..], @way, edit words)
+    combine_words(@left[first / 64..], @right[first / 64..], @operation, edit words)
   }
 }
 
-simd fn combine_words(left: [u64], right: [u64], way: Way, edit words: [u64]) {
+simd fn combine_words(left: [u64], right: [u64], operation: Operation, edit words: [u64]) {
   require left.size >= words.size, right.size >= words.size
   claim every place in 0..64 * words.size {
-    bit(words, place) == way.keeps(bit(left, place), bit(right, place))
+    bit(words, place) == operation.keeps(bit(left, place), bit(right, place))
   }
 
-  match way {
+  match operation {
     :union => {
       for at in 0..words.size { words[at] = left[at] | right[at] }
     }

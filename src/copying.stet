@@ -22,9 +22,9 @@ pub trait Copies {
     claim result == @blocks()[at]
 }
 
-pub data Listed { list: [Block] }
+pub data StoredCopies { list: [Block] }
 
-pub Listed is Copies {
+pub StoredCopies is Copies {
   spec fn blocks(self) -> [Block] { @list }
 
   fn count(self) -> Size { @list.size }

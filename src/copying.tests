@@ -18,7 +18,7 @@ test "both ways of gathering agree with copying a value at a time" (
   expected.grow_by(last_gap, "filler")
   needed = blocks.map(block => block.from + block.size).max() else 0
   source = List.filled_by(needed + spare, from => "{from}")
-  copies = Listed { list: blocks }
+  copies = StoredCopies { list: blocks }
   expect append_blocks(copies, source, expected.size, "filler") == expected
   expect overwrite_blocks(copies, source, expected.size, "filler") == expected
 }
@@ -27,6 +27,6 @@ test "gathering on all cores fills gaps that start, end or lie wholly in any cor
   (gap, size) = (each(1, 7, share, 2 * share + 1), each(share - 1, share, 3000))
   blocks = List.filled_by(3, at => Block { from: at * size, to: gap + at * (size + gap), size })
   source = List.filled_by(each(3 * size, 3 * size + 9 * share), from => from)
-  (copies, total) = (Listed { list: blocks }, 3 * size + 4 * gap)
+  (copies, total) = (StoredCopies { list: blocks }, 3 * size + 4 * gap)
   expect overwrite_blocks(copies, source, total, -1) == append_blocks(copies, source, total, -1)
 }

@@ -55,15 +55,15 @@ pub fn number(shape: Shape, take cells: Bitmap) -> (List<Run>, Dense?) {
   Traced { runs: active, starts, positions } = trace_runs(shape, cells, locator)
   if not suits(shape, active.size) { return (active, none) }
   gaps = spread.filled_by(active.size, at => starts[at] - positions[at])
-  run_heads = Bitmap(cells.count(), Listed { places: positions })
+  run_heads = Bitmap(cells.count(), ListedPlaces { places: positions })
   (active, Dense { cells, run_heads, gaps, locator })
 }
 
 // The places in a list.
-type Listed { places: [u32] }
+type ListedPlaces { places: [u32] }
   claim are_rising(@places)
 
-Listed is Pattern {
+ListedPlaces is Pattern {
   spec fn has(self, place: Int) -> Bool { is_listed(@places, place) }
 
   fn fill(self, first: Place, edit words: [u64]) {

@@ -182,13 +182,13 @@ pub spec fn are_joined(blocks: [Block]) -> Bool {
 }
 
 // The same, but only the positions that they start from have to be in order.
-pub spec fn starts_before(a: Block, b: Block) -> Bool {
+pub spec fn stands_before_by_start(a: Block, b: Block) -> Bool {
   a.from + a.size <= b.from and not (a.from + a.size == b.from and a.to + a.size == b.to)
 }
 
 pub spec fn are_joined_by_start(blocks: [Block]) -> Bool {
   every j in 0..blocks.size {
-    blocks[j].size > 0 and every i in 0..j { starts_before(blocks[i], blocks[j]) }
+    blocks[j].size > 0 and every i in 0..j { stands_before_by_start(blocks[i], blocks[j]) }
   }
 }
 

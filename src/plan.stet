@@ -3,7 +3,7 @@
 import ./bitmap { Bitmap }
 import ./bits { rank }
 import ./blocks { Block, is_match }
-import ./copying { Listed, has_copies, is_written }
+import ./copying { StoredCopies, has_copies, is_written }
 import ./edges { Shared, shared_blocks }
 import ./geometry { Offset, Shape }
 import ./indexing { cell_at, cell_leads_back, mirrors, places_by_rank, volume }
@@ -102,7 +102,7 @@ pub fn Plan.carry<T: Copy>(self, values: [T], fresh: T) -> List<T> fails WrongSi
   }
 
   check_size(values.size, @old_size)
-  copying.gather(Listed { list: @copies }, values, @new_size, fresh)
+  copying.gather(StoredCopies { list: @copies }, values, @new_size, fresh)
 }
 
 // Copies the surviving cells' values into an array that already fits the new layout, and leaves the
@@ -119,5 +119,5 @@ pub fn Plan.carry_into<T: Copy>(self, values: [T], edit carried: [T]) fails Wron
 
   check_size(values.size, @old_size)
   check_size(carried.size, @new_size)
-  copying.copy_blocks(Listed { list: @copies }, values, edit carried)
+  copying.copy_blocks(StoredCopies { list: @copies }, values, edit carried)
 }

@@ -1,14 +1,16 @@
 // Sets of cells, kept as runs along each row.
 //
-// A list of runs is always in reading order (by z, then y, then x), and two runs in one row always
-// have an inactive cell between them.
+// The type alone promises nothing, since a caller can write any Run, and slabs.stet uses one for a
+// stretch of offsets. So a function that needs more of a list says so by `are_ordered`: the runs
+// are in reading order (by z, then y, then x), none is empty, and two in one row have a gap between
+// them. A layout's runs are always like that, and loading.stet makes a caller's so.
 
 import ./geometry { Cell, Offset, Shape }
 import ./meaning { are_inside, are_ordered, covers, in_box, point_of }
 
-// A stretch of `size` active cells that starts at (x, y, z) and goes along x. Their packed
-// positions count up from `position`. In one of your own, leave that out, and z too in two
-// dimensions. Its size may then be any number, which `Layout.from_runs` checks.
+// The `size` cells that start at (x, y, z) and go along x. In a layout, their packed positions
+// count up from `position`. In one of your own, leave that out, and z too in two dimensions. Its
+// size may then be any number, which `Layout.from_runs` checks.
 pub data Run { x: Int, y: Int, z: Int = 0, size: Int, position: Size = 0 }
 
 // The x just past the run's last cell.

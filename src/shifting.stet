@@ -1,4 +1,4 @@
-// Reads a bitmap's words from any place, and clears the bits that a shift brings round an edge.
+// Reads a bitmap's words from any place, and clears the bits that a shift spills over an edge.
 
 import ./bitmap { clear_range }
 import ./bits { bit }
@@ -66,15 +66,15 @@ inline fn funnel(low: u64, high: u64, shift: Shift) -> u64 {
   low >> shift | (high <<% 1) <<% (63 - shift)
 }
 
-// The bits from which a step would leave their row or their plane, and wrap into another. `period`
+// The bits from which a step would leave their row or their plane, and spill into another. `period`
 // is the size of one, and `first` is where some words start in the box.
-pub data Wrap { first: Int, period: Size, step: Int } where period > 0
+pub data Spill { first: Int, period: Size, step: Int } where period > 0
 
 // Where the first stretch of them starts that reaches into the words.
-pub inline fn Wrap.first_edge(self) -> Int {
+pub inline fn Spill.first_edge(self) -> Int {
   proved require -@period < @step < @period
-  claim every place in 0..min(result, 1 << 62) { not wraps(@first + place, @period, @step) }
-  claim if @step == 0 { result >= 1 << 62 } else { is_wrap_edge(@first + result, @period, @step) }
+  claim every place in 0..min(result, 1 << 62) { not spills(@first + place, @period, @step) }
+  claim if @step == 0 { result >= 1 << 62 } else { is_spill_edge(@first + result, @period, @step) }
 
   if @step == 0 { return Int.max_value() }
   edge = -@first.floor_mod(@period) - max(@step, 0)
@@ -82,10 +82,10 @@ pub inline fn Wrap.first_edge(self) -> Int {
   if edge + @step.abs() > 0 { edge } else { edge + @period }
 }
 
-pub inline fn Wrap.clear(self, edit words: [u64]) {
+pub inline fn Spill.clear(self, edit words: [u64]) {
   proved require -@period < @step < @period
   claim every place in 0..64 * words.size {
-    bit(words, place) == (bit(old words, place) and not wraps(@first + place, @period, @step))
+    bit(words, place) == (bit(old words, place) and not spills(@first + place, @period, @step))
   }
 
   end = 64 * words.size
@@ -93,10 +93,10 @@ pub inline fn Wrap.clear(self, edit words: [u64]) {
   while edge < end {
     invariant every place in 0..end {
       bit(words, place)
-        == (bit(old words, place) and not (place < edge and wraps(@first + place, @period, @step)))
+        == (bit(old words, place) and not (place < edge and spills(@first + place, @period, @step)))
     }
 
-    proof wraps_after_edge(@first + edge, @period, @step)
+    proof spills_after_edge(@first + edge, @period, @step)
     clear_range(edit words, max(edge, 0), min(edge + @step.abs(), end))
     edge += @period
   }
@@ -111,14 +111,14 @@ pub spec fn Join.gives(self, kept: Bool, read: Bool) -> Bool {
 }
 
 // Whether a step from a place leaves its row or its plane.
-pub spec fn wraps(place: Int, period: Int, step: Int) -> Bool {
+pub spec fn spills(place: Int, period: Int, step: Int) -> Bool {
   opaque
 
   period > 0 and not 0 <= place.floor_mod(period) + step < period
 }
 
 // Whether a stretch of such places starts here.
-pub spec fn is_wrap_edge(place: Int, period: Int, step: Int) -> Bool {
+pub spec fn is_spill_edge(place: Int, period: Int, step: Int) -> Bool {
   opaque
 
   period > 0 and (place + max(step, 0)).floor_mod(period) == 0
@@ -143,16 +143,16 @@ proof fn funnel_has_bits(low: u64, high: u64, shift: Shift, lane: Int) {
     == (has_bit(low, lane + shift) or has_bit(high, lane + shift - 64))
 }
 
-// What's left over after some whole periods decides whether a step wraps.
-pub proof fn wraps_by_remainder(count: Int, remainder: Int, period: Int, step: Int) {
+// What's left over after some whole periods decides whether a step spills.
+pub proof fn spills_by_remainder(count: Int, remainder: Int, period: Int, step: Int) {
   require 0 <= remainder < period
-  claim wraps(count * period + remainder, period, step) == not 0 <= remainder + step < period
+  claim spills(count * period + remainder, period, step) == not 0 <= remainder + step < period
 }
 
-proof fn wraps_after_edge(edge: Int, period: Int, step: Int) {
-  require is_wrap_edge(edge, period, step), -period < step < period
-  claim is_wrap_edge(edge + period, period, step)
+proof fn spills_after_edge(edge: Int, period: Int, step: Int) {
+  require is_spill_edge(edge, period, step), -period < step < period
+  claim is_spill_edge(edge + period, period, step)
   claim every place in edge..edge + period {
-    wraps(place, period, step) == (place < edge + max(step, -step))
+    spills(place, period, step) == (place < edge + max(step, -step))
   }
 }

@@ -13,6 +13,10 @@ import ./meaning {
 import ./runs { Run }
 import ./sets
 
+// Offsets that are next to each other along x. It's kept as a run so that `sets` can merge them,
+// but it has no cells or positions.
+type Stretch = Run
+
 // Stands for each of its offsets, with any of the steps from `low` to `high` added to its x.
 pub type Slab { low: Int, high: Int, offsets: List<Offset> }
   claim @low <= @high, @offsets.size > 0
@@ -45,14 +49,14 @@ pub fn of(shape: Shape, steps: [Offset]) -> List<Slab> {
   slabs
 }
 
-// Joins the steps into runs, as if they were cells. `_shape` is only for the proof.
-fn stretches_of(_shape: Shape, steps: [Offset]) -> List<Run> {
+// Joins the steps into as few stretches as can hold them. `_shape` is only for the proof.
+fn stretches_of(_shape: Shape, steps: [Offset]) -> List<Stretch> {
   proved require every step in steps { _shape.spans(step) }
   claim every stretch in result { is_spanned(stretch, _shape) }
-  claim every step: Point { covers(result, step) == is_listed(steps, step) }
+  claim every step: Point { covers(result, step) == has_step(steps, step) }
 
   sorted = steps.sorted_by(step => (step.z, step.y, step.x))
-  stretches = sets.merge(sorted.map(step => Run { x: step.x, y: step.y, z: step.z, size: 1 }))
+  stretches = sets.merge(sorted.map(step => Stretch { x: step.x, y: step.y, z: step.z, size: 1 }))
 
   // A stretch's first and last cells are both among the steps.
   prove every stretch in stretches { is_spanned(stretch, _shape) } by {
@@ -65,11 +69,11 @@ fn stretches_of(_shape: Shape, steps: [Offset]) -> List<Run> {
 }
 
 // Offsets with no neighbor along x all go in one slab, which needs no pass of its own.
-fn kind_of(stretch: Run) -> (Int, Int) {
+fn kind_of(stretch: Stretch) -> (Int, Int) {
   (stretch.size, if stretch.size == 1 { 0 } else { stretch.x })
 }
 
-fn Slab.new(_shape: Shape, stretches: [Run]) -> Slab {
+fn Slab.new(_shape: Shape, stretches: [Stretch]) -> Slab {
   proved require stretches.size > 0,
     every stretch in stretches {
       is_spanned(stretch, _shape) and kind_of(stretch) == kind_of(stretches[0])

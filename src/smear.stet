@@ -14,7 +14,7 @@ import ./geometry { Offset, Shape }
 import ./indexing { index_of, is_set, volume }
 import ./meaning { Point, home_of, in_box, stepped }
 import ./seams { way_back }
-import ./shifting { Wrap, join_bits, read_bits, wraps, wraps_by_remainder }
+import ./shifting { Spill, join_bits, read_bits, spills, spills_by_remainder }
 
 // `any` sets a cell if any offset leads from it to a set one, and `all` if they all do.
 pub type Rule = any | all
@@ -144,11 +144,11 @@ pub simd fn Smear.fill(self, cells: Bitmap, first: Place, edit words: [u64]) {
     )
 
     if not has_rows { continue }
-    wrap = Wrap { first, period: @shape.width, step: stage.x }
+    spill = Spill { first, period: @shape.width, step: stage.x }
     if meets_seam and stage.x != 0 {
-      @rule.fold_whole(read_round_x(rows, 64 * margin, wrap, words.size), has_words, edit words)
+      @rule.fold_whole(read_round_x(rows, 64 * margin, spill, words.size), has_words, edit words)
     } else {
-      @rule.fold_in(rows, 64 * margin + stage.x, wrap, has_words, edit words)
+      @rule.fold_in(rows, 64 * margin + stage.x, spill, has_words, edit words)
     }
 
     has_words = true
@@ -177,8 +177,8 @@ fn Smear.meets_seam(self, first: Place, count: Size) -> Bool {
   claim every place in first..first + count {
     every step in -@reach..=@reach {
       if @shape.wraps.x and not result and step != 0 {
-        not wraps(place, @shape.width, step)
-          and wraps(place, @shape.width, way_back(step, @shape.width, true))
+        not spills(place, @shape.width, step)
+          and spills(place, @shape.width, way_back(step, @shape.width, true))
       }
     }
   }
@@ -212,8 +212,8 @@ inline fn Smear.fold_rows(
       @rule.fold_whole(read_round_rows(@shape, cells, first, row, rows.size), has_rows, edit rows)
       has_rows = true
     } else if @rule is :all or not cells.is_clear(from, from + 64 * rows.size) {
-      wrap = Wrap { first, period: plane, step: row.y * width }
-      @rule.fold_in(cells.words, from, wrap, has_rows, edit rows)
+      spill = Spill { first, period: plane, step: row.y * width }
+      @rule.fold_in(cells.words, from, spill, has_rows, edit rows)
       has_rows = true
     }
 
@@ -226,21 +226,22 @@ inline fn Smear.fold_rows(
 
 // Reads `count` words from a step along x away, in rows that wrap. With no step, they'd start at
 // `start`.
-simd fn read_round_x(rows: [u64], start: Int, wrap: Wrap, count: Size) -> List<u64> {
-  spec back = way_back(wrap.step, wrap.period, true)
+simd fn read_round_x(rows: [u64], start: Int, spill: Spill, count: Size) -> List<u64> {
+  spec back = way_back(spill.step, spill.period, true)
 
-  proved require -wrap.period < wrap.step < wrap.period, wrap.step != 0
+  proved require -spill.period < spill.step < spill.period, spill.step != 0
   claim result.size == count
   claim every place in 0..64 * count {
     bit(result, place)
-      == ((not wraps(wrap.first + place, wrap.period, wrap.step)
-          and bit(rows, start + wrap.step + place))
-        or (not wraps(wrap.first + place, wrap.period, back) and bit(rows, start + back + place)))
+      == ((not spills(spill.first + place, spill.period, spill.step)
+          and bit(rows, start + spill.step + place))
+        or (not spills(spill.first + place, spill.period, back)
+          and bit(rows, start + back + place)))
   }
 
-  alias = Wrap { ..wrap, step: seams.other_way(wrap.step, wrap.period) }
+  alias = Spill { ..spill, step: seams.other_way(spill.step, spill.period) }
   var words = List.filled(count, u64(0))
-  Rule.any.fold_in(rows, start + wrap.step, wrap, has_begun: false, edit words)
+  Rule.any.fold_in(rows, start + spill.step, spill, has_begun: false, edit words)
   Rule.any.fold_in(rows, start + alias.step, alias, has_begun: true, edit words)
   words
 }
@@ -275,8 +276,8 @@ simd fn read_round_rows(
 
     from = first + way.y * width + way.z * plane
     if cells.is_clear(from, from + 64 * count) { continue }
-    wrap = Wrap { first, period: plane, step: way.y * width }
-    Rule.any.fold_in(cells.words, from, wrap, has_words, edit words)
+    spill = Spill { first, period: plane, step: way.y * width }
+    Rule.any.fold_in(cells.words, from, spill, has_words, edit words)
     has_words = true
   }
 
@@ -311,31 +312,31 @@ inline fn Rule.fold_in(
   self,
   source: [u64],
   from: Int,
-  wrap: Wrap,
+  spill: Spill,
   has_begun: Bool,
   edit words: [u64],
 ) {
-  proved require -wrap.period < wrap.step < wrap.period
+  proved require -spill.period < spill.step < spill.period
   claim every place in 0..64 * words.size {
     @is_settled_by(bit(words, place))
       == ((has_begun and @is_settled_by(bit(old words, place)))
         or @is_settled_by(
-          not wraps(wrap.first + place, wrap.period, wrap.step) and bit(source, from + place)
+          not spills(spill.first + place, spill.period, spill.step) and bit(source, from + place)
         ))
   }
 
   if not has_begun {
     read_bits(source, from, edit words)
-    wrap.clear(edit words)
+    spill.clear(edit words)
   } else if self is :all {
     join_bits(source, from, :both, edit words)
-    wrap.clear(edit words)
-  } else if wrap.first_edge() >= 64 * words.size {
+    spill.clear(edit words)
+  } else if spill.first_edge() >= 64 * words.size {
     join_bits(source, from, :either, edit words)
   } else {
     var moved = List.filled(words.size, u64(0))
     read_bits(source, from, edit moved)
-    wrap.clear(edit moved)
+    spill.clear(edit moved)
     add_bits(moved, edit words)
   }
 }

@@ -9,7 +9,7 @@ spec fn Slab.has(self, step: Point) -> Bool {
   }
 }
 
-spec fn is_listed(steps: [Offset], step: Point) -> Bool {
+spec fn has_step(steps: [Offset], step: Point) -> Bool {
   any listed in steps {
     listed.x == step.x and listed.y == step.y and listed.z == step.z
   }
@@ -20,7 +20,7 @@ pub spec fn stand_for(slabs: [Slab], steps: [Offset]) -> Bool {
   opaque
 
   every step: Point {
-    is_listed(steps, step) == any slab in slabs { slab.has(step) }
+    has_step(steps, step) == any slab in slabs { slab.has(step) }
   }
 }
 
@@ -160,7 +160,7 @@ pub proof fn act_as_steps(slabs: [Slab], steps: [Offset], runs: [Run], shape: Sh
       }
     }
   } by {
-    prove is_listed(steps, Point { x: step.x, y: step.y, z: step.z })
+    prove has_step(steps, Point { x: step.x, y: step.y, z: step.z })
   }
 
   prove every slab in slabs {
@@ -174,12 +174,12 @@ pub proof fn act_as_steps(slabs: [Slab], steps: [Offset], runs: [Run], shape: Sh
     }
   } by {
     step = Point { x: offset.x + along, y: offset.y, z: offset.z }
-    prove slab.has(step), is_listed(steps, step)
+    prove slab.has(step), has_step(steps, step)
   }
 }
 
 // Whether a stretch of steps starts and ends within what the box spans.
-spec fn is_spanned(stretch: Run, shape: Shape) -> Bool {
+spec fn is_spanned(stretch: Stretch, shape: Shape) -> Bool {
   stretch.size > 0
     and -shape.width < stretch.x
     and stretch.x + stretch.size <= shape.width

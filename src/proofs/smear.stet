@@ -71,7 +71,7 @@ proof fn groups_give_stages(shape: Shape, groups: [[Offset]], stages: [Stage], o
 // Whether steps along y and z lead from a place to a set bit, without leaving the box.
 spec fn reads_inner_row(shape: Shape, cells: [u64], place: Int, y: Int, z: Int) -> Bool {
   plane = shape.width * shape.height
-  not wraps(place, plane, y * shape.width) and bit(cells, place + y * shape.width + z * plane)
+  not spills(place, plane, y * shape.width) and bit(cells, place + y * shape.width + z * plane)
 }
 
 // The same, or across a seam.
@@ -89,8 +89,8 @@ spec fn reads_row(shape: Shape, cells: [u64], place: Int, row: Offset) -> Bool {
 // The same after a step along x.
 spec fn reads(shape: Shape, cells: [u64], place: Int, x: Int, row: Offset) -> Bool {
   back = way_back(x, shape.width, shape.wraps.x)
-  (not wraps(place, shape.width, x) and reads_row(shape, cells, place + x, row))
-    or (not wraps(place, shape.width, back) and reads_row(shape, cells, place + back, row))
+  (not spills(place, shape.width, x) and reads_row(shape, cells, place + x, row))
+    or (not spills(place, shape.width, back) and reads_row(shape, cells, place + back, row))
 }
 
 proof fn reads_by_ways(shape: Shape, cells: [u64], place: Int, row: Offset, aliases: [Offset]) {
@@ -167,7 +167,7 @@ proof fn Smear.stages_settle(self, cells: [u64], place: Int) {
   unfold are_stages_of(@stages, @offsets)
 }
 
-// A step that doesn't wrap lands on the bit of the cell that it leads to, or else outside the box.
+// A step that doesn't spill lands on the bit of the cell that it leads to, or else outside the box.
 proof fn reads_inner_by_point(shape: Shape, cells: [u64], point: Point, offset: Offset) {
   spec place = index_of(shape, point)
 
@@ -175,14 +175,14 @@ proof fn reads_inner_by_point(shape: Shape, cells: [u64], point: Point, offset: 
     every spare in volume(shape)..64 * cells.size { not bit(cells, spare) }
 
   claim is_set(shape, cells, stepped(point, offset))
-    == (not wraps(place, shape.width, offset.x)
+    == (not spills(place, shape.width, offset.x)
       and reads_inner_row(shape, cells, place + offset.x, offset.y, offset.z))
 
   (width, plane, far) = (shape.width, shape.width * shape.height, stepped(point, offset))
-  wraps_by_remainder(point.z * shape.height + point.y, point.x, width, offset.x)
+  spills_by_remainder(point.z * shape.height + point.y, point.x, width, offset.x)
   if not 0 <= far.x < width { return }
   in_plane = point.y * width + far.x
-  wraps_by_remainder(point.z, in_plane, plane, offset.y * width)
+  spills_by_remainder(point.z, in_plane, plane, offset.y * width)
 
   // With x in range, a step stays in its plane exactly if y does.
   prove (0 <= far.y * width + far.x < plane) == (0 <= far.y < shape.height)
