@@ -66,7 +66,7 @@ fn Layout.grown_runs(self, steps: [Offset]) -> List<Run> {
     slabs.act_as_steps(margin, steps, @runs, @shape, point)
   }
 
-  sets.union(@runs, slabs.reached(@runs, margin, @shape))
+  sets.union(@runs, sets.reached(@runs, margin, @shape))
 }
 
 fn Layout.shrunk_runs(self, steps: [Offset]) -> List<Run> {

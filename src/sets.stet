@@ -171,28 +171,52 @@ spec fn ends_by(run: Run, other: Run, x: Int) -> Bool {
     or (run.z == other.z and (run.y < other.y or (run.y == other.y and run.x + run.size <= x)))
 }
 
-// Returns the cells of the box that one of the offsets leads to from a cell of the runs.
-pub fn reached(runs: [Run], offsets: [Offset], shape: Shape) -> List<Run> {
+// One offset, or a slab of them.
+pub trait Steps {
+  spec fits(self, shape: Shape) -> Bool
+
+  // Whether one of the steps leads to a point from a cell of the runs.
+  spec reaches(self, runs: [Run], shape: Shape, point: Point) -> Bool
+
+  pure reached(self, runs: [Run], shape: Shape) -> List<Run>
+    proved require are_ordered(runs), are_inside(runs, shape), @fits(shape)
+    claim are_ordered(result)
+    claim every point: Point {
+      covers(result, point) == (in_box(shape, point) and @reaches(runs, shape, point))
+    }
+}
+
+pub Offset is Steps {
+  spec fn fits(self, shape: Shape) -> Bool { shape.spans(self) }
+
+  spec fn reaches(self, runs: [Run], shape: Shape, point: Point) -> Bool {
+    covers(runs, home_of(shape, stepped_back(point, self)))
+  }
+
+  fn reached(self, runs: [Run], shape: Shape) -> List<Run> { turned(runs, self, shape) }
+}
+
+// Returns the cells of the box that one of the steps leads to from a cell of the runs.
+pub fn reached<S: Steps>(runs: [Run], margin: [S], shape: Shape) -> List<Run> {
   proved require are_ordered(runs), are_inside(runs, shape)
-  proved require every offset in offsets { shape.spans(offset) }
+  proved require every steps in margin { steps.fits(shape) }
   claim terminates
   claim are_ordered(result)
   claim every point: Point {
     covers(result, point)
-      == (in_box(shape, point)
-        and any offset in offsets { covers(runs, home_of(shape, stepped_back(point, offset))) })
+      == (in_box(shape, point) and any steps in margin { steps.reaches(runs, shape, point) })
   }
 
-  // Adding one offset's cells at a time would pass over all the earlier ones' again for each.
-  if offsets.size > 1 {
-    half = offsets.size / 2
+  // Adding one item's cells at a time would pass over all the earlier ones' again for each.
+  if margin.size > 1 {
+    half = margin.size / 2
 
     // allow(deep-input): each level halves the list, so there are at most 57.
-    return union(reached(runs, offsets[..half], shape), reached(runs, offsets[half..], shape))
+    return union(reached(runs, margin[..half], shape), reached(runs, margin[half..], shape))
   }
 
-  [offset] = offsets else return []
-  turned(runs, offset, shape)
+  [steps] = margin else return []
+  steps.reached(runs, shape)
 }
 
 // Moves every cell by `offset`. One that leaves by a wrapping edge comes in at the opposite one.

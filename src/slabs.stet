@@ -11,7 +11,7 @@ import ./meaning {
   stepped_back,
 }
 import ./runs { Run }
-import ./sets
+import ./sets { Steps }
 
 // Offsets that are next to each other along x. It's kept as a run so that `sets` can merge them,
 // but it has no cells or positions.
@@ -89,49 +89,33 @@ fn Slab.new(_shape: Shape, stretches: [Stretch]) -> Slab {
 // About how many passes over the runs it takes to grow or shrink by the slabs.
 pub fn count_passes(slabs: [Slab]) -> Int { slabs.sum(slab => slab.offsets.size + 1) }
 
-// Returns the cells of the box that one of the slabs' steps leads to from a cell of the runs.
-pub fn reached(runs: [Run], slabs: [Slab], shape: Shape) -> List<Run> {
-  proved require are_ordered(runs), are_inside(runs, shape), fit(slabs, shape)
-  claim terminates
-  claim are_ordered(result)
-  claim every point: Point {
-    covers(result, point)
-      == (in_box(shape, point) and any slab in slabs { slab.reaches(runs, shape, point) })
+pub Slab is Steps {
+  spec fn fits(self, shape: Shape) -> Bool {
+    -shape.width < @low and @high < shape.width and every offset in @offsets { shape.spans(offset) }
   }
 
-  // Adding one slab's cells at a time would pass over all the earlier ones' again for each.
-  if slabs.size > 1 {
-    half = slabs.size / 2
-
-    // allow(deep-input): each level halves the list, so there are at most 57.
-    return sets.union(reached(runs, slabs[..half], shape), reached(runs, slabs[half..], shape))
-  }
-
-  [slab] = slabs else return []
-  slab.reached(runs, shape)
-}
-
-fn Slab.reached(self, runs: [Run], shape: Shape) -> List<Run> {
-  proved require are_ordered(runs), are_inside(runs, shape), @fits(shape)
-  claim are_ordered(result)
-  claim every point: Point {
-    covers(result, point) == (in_box(shape, point) and @reaches(runs, shape, point))
-  }
-
-  if @is_thin() { return sets.reached(runs, @offsets, shape) }
-  longer = resized(runs, @low, @high, shape)
-  prove every point: Point {
-    every offset in @offsets {
-      if in_box(shape, point) {
-        covers(longer, home_of(shape, stepped_back(point, offset)))
-          == any along in @low..=@high { covers(runs, behind(shape, point, along, offset)) }
-      }
+  spec fn reaches(self, runs: [Run], shape: Shape, point: Point) -> Bool {
+    any offset in @offsets {
+      any along in @low..=@high { covers(runs, behind(shape, point, along, offset)) }
     }
-  } by {
-    if in_box(shape, point) { longer_runs_reach(self, runs, shape, point, offset) }
   }
 
-  sets.reached(longer, @offsets, shape)
+  fn reached(self, runs: [Run], shape: Shape) -> List<Run> {
+    if @is_thin() { return sets.reached(runs, @offsets, shape) }
+    longer = resized(runs, @low, @high, shape)
+    prove every point: Point {
+      every offset in @offsets {
+        if in_box(shape, point) {
+          covers(longer, home_of(shape, stepped_back(point, offset)))
+            == any along in @low..=@high { covers(runs, behind(shape, point, along, offset)) }
+        }
+      }
+    } by {
+      if in_box(shape, point) { longer_runs_reach(self, runs, shape, point, offset) }
+    }
+
+    sets.reached(longer, @offsets, shape)
+  }
 }
 
 fn Slab.is_thin(self) -> Bool { @low == 0 and @high == 0 }

@@ -24,10 +24,6 @@ pub spec fn stand_for(slabs: [Slab], steps: [Offset]) -> Bool {
   }
 }
 
-pub spec fn Slab.fits(self, shape: Shape) -> Bool {
-  -shape.width < @low and @high < shape.width and every offset in @offsets { shape.spans(offset) }
-}
-
 pub spec fn fit(slabs: [Slab], shape: Shape) -> Bool {
   every slab in slabs { slab.fits(shape) }
 }
@@ -39,13 +35,6 @@ spec fn ahead(shape: Shape, point: Point, along: Int, offset: Offset) -> Point {
 
 spec fn behind(shape: Shape, point: Point, along: Int, offset: Offset) -> Point {
   home_of(shape, stepped_back(Point { ..point, x: point.x - along }, offset))
-}
-
-// Whether one of a slab's steps leads to a point from a cell of the runs.
-pub spec fn Slab.reaches(self, runs: [Run], shape: Shape, point: Point) -> Bool {
-  any offset in @offsets {
-    any along in @low..=@high { covers(runs, behind(shape, point, along, offset)) }
-  }
 }
 
 // Whether each of a slab's steps leads from a point to a cell of the runs.
