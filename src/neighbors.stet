@@ -109,15 +109,8 @@ pub fn links(shape: Shape, active: [Run], offset: Offset) -> List<Block> {
   var ways = seams.aliases(shape, step)
   spec aliases = ways
   ways.push(step)
-  if step == sweep and is_next_cell(step) {
-    found = landings(shape, active, active, ways)
-    proof landings_are_links(shape, active, active, offset, step, aliases, found)
-    return found
-  }
-
-  clear = clear_cells(shape, active, sweep)
-  found = landings(shape, clear, active, ways)
-  proof landings_are_links(shape, clear, active, offset, step, aliases, found)
+  (found, sources) = clear_landings(shape, active, step, sweep, ways)
+  proof landings_are_links(shape, sources, active, offset, step, aliases, found)
   found
 }
 
@@ -132,16 +125,33 @@ pub fn seam_links(shape: Shape, active: [Run], offset: Offset) -> List<Block> {
   if not seams.may_cross(shape, offset) { return [] }
   near = seams.within_reach(shape, active, offset)
   aliases = seams.aliases(shape, offset)
-  if is_next_cell(offset) {
-    found = landings(shape, near, near, aliases)
-    proof landings_are_seam_links(shape, near, near, active, offset, aliases, found)
-    return found
-  }
-
-  clear = clear_cells(shape, near, offset)
-  found = landings(shape, clear, near, aliases)
-  proof landings_are_seam_links(shape, clear, near, active, offset, aliases, found)
+  (found, sources) = clear_landings(shape, near, offset, offset, aliases)
+  proof landings_are_seam_links(shape, sources, near, active, offset, aliases, found)
   found
+}
+
+// Pairs each cell whose `sweep` is clear with the one that `step` lands on by one of the ways. The
+// proofs also get the cells that it tried.
+fn clear_landings(
+  shape: Shape,
+  runs: [Run],
+  step: Offset,
+  sweep: Offset,
+  ways: [Offset],
+) -> (List<Block>, ProofOnly<List<Run>>) {
+  spec found = result.0
+  spec tried = result.1
+
+  proved require are_ordered(runs), are_inside(runs, shape), positions_rise(runs, 1 << 56)
+  proved require shape.spans(sweep), seams.are_laps_apart(ways, shape)
+  claim are_joined_by_start(found), stay_below(found, end_of(runs), end_of(runs))
+  claim if ways.size == 1 { are_joined(found) }
+  claim are_parts(tried, runs), are_sources(tried, shape, runs, step, sweep)
+  claim are_landings(found, tried, runs, ways)
+
+  has_nothing_between = step == sweep and is_next_cell(step)
+  sources = if has_nothing_between { runs } else { clear_cells(shape, runs, sweep)[..] }
+  (landings(shape, sources, runs, ways), proof_only(sources))
 }
 
 // A step to the next cell has nothing between its two ends.

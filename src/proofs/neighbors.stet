@@ -64,12 +64,18 @@ proof fn parts_match(
   }
 }
 
-// Whether a cell's step is clear exactly if it's a source, and lands on an active cell.
-spec fn are_sources(sources: [Run], shape: Shape, active: [Run], offset: Offset) -> Bool {
+// Whether the sources are those with a clear `sweep`, among the cells whose `step` lands on an
+// active one.
+spec fn are_sources(
+  sources: [Run],
+  shape: Shape,
+  active: [Run],
+  step: Offset,
+  sweep: Offset,
+) -> Bool {
   every point: Point {
-    if in_box(shape, point) {
-      is_clear(shape, active, point, offset)
-        == (covers(sources, point) and covers(active, home_of(shape, stepped(point, offset))))
+    if in_box(shape, point) and covers(active, home_of(shape, stepped(point, step))) {
+      is_clear(shape, active, point, sweep) == covers(sources, point)
     }
   }
 }
@@ -89,7 +95,7 @@ proof fn landings_are_links(
     home_of(shape, stepped(point, step)) == home_of(shape, stepped(point, offset))
   }
 
-  require are_parts(sources, active), are_sources(sources, shape, active, offset)
+  require are_parts(sources, active), are_sources(sources, shape, active, step, offset)
   require are_landings(found, sources, active, aliases + [step])
   claim are_links(found, shape, active, offset)
 
@@ -145,7 +151,8 @@ proof fn landings_are_seam_links(
   }
 
   require are_parts(sources, active), are_parts(near, active)
-  require are_sources(sources, shape, near, offset), are_landings(found, sources, near, aliases)
+  require are_sources(sources, shape, near, offset, offset)
+  require are_landings(found, sources, near, aliases)
   claim are_seam_links(found, shape, active, offset)
 
   prove every point: Point {
