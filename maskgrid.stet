@@ -1,8 +1,10 @@
 // Dense storage for only the active cells of a masked grid, in two or three dimensions.
+//
+// This file has a layout's public calls, and their claims. Its private ones are in layout/.
 
 pub module
 
-part by_runs, proofs/layouts
+part layout/changing, layout/linking, layout/making, layout/margins, layout/packing, proofs/layouts
 
 import ./src/bitmap { Bitmap }
 import ./src/bits { rank }
@@ -128,55 +130,6 @@ pub fn Layout.from_runs(shape: Shape, listed: [Run]) -> Layout fails BadRun {
   Layout.from_ordered_runs(shape, loading.ordered_runs(shape, listed))
 }
 
-fn Layout.from_bitmap(shape: Shape, take cells: Bitmap) -> Layout {
-  spec words = (old cells).words
-
-  proved require cells.size == volume(shape)
-  claim result.shape == shape
-  claim has_cells(shape, words, result.runs)
-  claim every point: Point { covers(result.runs, point) == is_set(shape, words, point) } by {
-    covers_by_bit(shape, words, result.runs, point)
-  }
-
-  size = cells.count()
-  (active, lookup) = dense.number(shape, cells)
-  if lookup is some(found) {
-    return Layout { shape, size, runs: active, lookup: :dense(found) }
-  }
-
-  Layout.sparse(shape, active)
-}
-
-// Numbers the runs afresh, whatever positions they came with.
-fn Layout.from_ordered_runs(shape: Shape, take active: List<Run>) -> Layout {
-  proved require are_ordered(active), are_inside(active, shape)
-  claim result.shape == shape
-  claim every point: Point { covers(result.runs, point) == covers(old active, point) }
-
-  if dense.suits(shape, active.size) {
-    cells = painting.paint(shape, active)
-    prove every point: Point { covers(active, point) == is_set(shape, cells.words, point) } by {
-      covers_by_bit(shape, cells.words, active, point)
-    }
-
-    return Layout.from_bitmap(shape, cells)
-  }
-
-  Layout.sparse(shape, active)
-}
-
-fn Layout.sparse(shape: Shape, take active: List<Run>) -> Layout {
-  proved require are_ordered(active), are_inside(active, shape), not dense.suits(shape, active.size)
-  claim result.shape == shape
-  claim every point: Point { covers(result.runs, point) == covers(old active, point) }
-  claim every index: Int {
-    covers_index(shape, result.runs, index) == covers_index(shape, old active, index)
-  }
-
-  (found, size) = sparse.number(shape, edit active)
-  Layout { shape, size, runs: active, lookup: :sparse(found) }
-}
-
 // Returns the layout with the same cells and positions, in a box that wraps along just these axes.
 // The two can share their value arrays.
 pub fn Layout.with_wraps(self, wraps: Axes) -> Layout {
@@ -285,20 +238,6 @@ pub fn Layout.pack<T: Copy>(self, whole: [T]) -> List<T> fails WrongSize {
   values
 }
 
-// The copies that take each run from its place in the box to its positions.
-type Packing { layout: read Layout }
-
-Packing is Copies {
-  spec fn blocks(self) -> [Block] { packing(@layout) }
-
-  fn count(self) -> Size { @layout.runs.size }
-
-  inline fn block(self, at: Size) -> Block {
-    run = @layout.runs[at]
-    Block { from: @layout.shape.index(run.cell(0)), to: run.position, size: run.size }
-  }
-}
-
 // Spreads a value array over the whole box, with `inactive` in the cells that have no value.
 pub fn Layout.unpack<T: Copy>(self, values: [T], inactive: T) -> List<T> fails WrongSize {
   claim never panics
@@ -321,20 +260,6 @@ pub fn Layout.unpack<T: Copy>(self, values: [T], inactive: T) -> List<T> fails W
   whole
 }
 
-// The copies that take each run back.
-type Unpacking { layout: read Layout }
-
-Unpacking is Copies {
-  spec fn blocks(self) -> [Block] { unpacking(@layout) }
-
-  fn count(self) -> Size { @layout.runs.size }
-
-  inline fn block(self, at: Size) -> Block {
-    run = @layout.runs[at]
-    Block { from: run.position, to: @layout.shape.index(run.cell(0)), size: run.size }
-  }
-}
-
 // Makes a table of each active cell's neighbors, with a direction for each offset. Two cells are
 // only linked if every cell of the box between them is active, so a long step never jumps over an
 // inactive cell, and a diagonal one never cuts its corner. A step that leaves by a wrapping edge
@@ -350,20 +275,6 @@ pub fn Layout.neighbors(self, offsets: [Offset]) -> Neighbors fails TooManyCells
   }
 
   neighbors.tabulate(@size, offsets, offset => @column(offset))
-}
-
-fn Layout.column(self, offset: Offset) -> List<u32> {
-  claim has_links(result, self, offset)
-
-  if @lookup is :dense(found) and columns.is_short(offset) and @shape.spans(offset) {
-    proof size_is_rank(@shape, found.cells.words, @runs, @size)
-    var targets = columns.column(@shape.with_wraps(Axes {}), found.cells, @runs, offset)
-    proof links_split(self, offset)
-    neighbors.write_links(neighbors.seam_links(@shape, @runs, offset), edit targets)
-    return targets
-  }
-
-  @column_by_runs(offset)
 }
 
 // Returns one direction of a neighbor table as blocks, in which the neighbor of `from + k` is
@@ -480,22 +391,6 @@ pub fn Layout.grow(self, offsets: [Offset]) -> Change {
   @change_by_runs(@grown_runs(steps.filter(step => @shape.spans(step))))
 }
 
-// The opposite of each offset that fits in the box, and the step that stays put.
-fn steps_back(shape: Shape, offsets: [Offset]) -> List<Offset> {
-  claim are_steps_back(result, shape, offsets)
-
-  var steps = List<Offset>()
-  steps.reserve_exact(offsets.size + 1)
-  steps.push(Offset {})
-  for offset in offsets {
-    if shape.spans(offset) {
-      steps.push(Offset { x: -offset.x, y: -offset.y, z: -offset.z })
-    }
-  }
-
-  steps
-}
-
 // Keeps only the cells from which every offset leads to an active cell. There are none outside the
 // box, so a mask also shrinks from those edges that don't wrap.
 pub fn Layout.shrink(self, offsets: [Offset]) -> Change {
@@ -518,89 +413,6 @@ pub fn Layout.shrink(self, offsets: [Offset]) -> Change {
   }
 
   @change_by_runs(@shrunk_runs(steps))
-}
-
-// These are measured in the units of `Smear.work`: the time that a pass over the runs takes for
-// each run, and the time for each word to give a sparse mask a bitmap and to find its runs again.
-const work_per_run = 100.0
-const work_per_new_word = 100.0
-
-// Plans a change on the bitmap, unless it's likely to be quicker on the runs. Either may be the
-// quicker by hundreds of times, whichever way the mask is kept.
-fn Layout.quicker_smear(self, rule: Rule, steps: [Offset]) -> Smear? {
-  proved require steps.has(Offset {}), every step in steps { @shape.spans(step) }
-  claim if result is some(found) {
-    found.shape == @shape and found.rule == rule and found.offsets == steps
-  }
-
-  (words, pass) = (F64(@shape.cell_count() / 64), work_per_run * F64(@runs.size))
-  setup = if @is_dense() { 0.0 } else { work_per_new_word * words }
-  if not dense.can_hold(@shape) or words > pass or setup > pass * F64(steps.size) { return none }
-  found = Smear(@shape, rule, steps)
-
-  // The runs take two passes at least, which usually saves counting them.
-  work = setup + found.work()
-  if work <= 2.0 * pass or work <= pass * F64(slabs.count_passes(slabs.of(@shape, steps))) {
-    return found
-  }
-
-  none
-}
-
-fn Layout.combine(self, other: Layout, operation: Operation) -> Change fails DifferentShapes {
-  claim fails == (@shape != other.shape)
-  claim if succeeds {
-    result.layout.shape == @shape and is_plan(result.plan, self, result.layout)
-  }
-
-  claim if succeeds {
-    every point: Point {
-      covers(result.layout.runs, point)
-        == operation.keeps(covers(@runs, point), covers(other.runs, point))
-    }
-  }
-
-  if @shape != other.shape { fail DifferentShapes { first: @shape, second: other.shape } }
-  if not @is_dense() and not other.is_dense() {
-    return @change_by_runs(@combined_runs(other, operation))
-  }
-
-  (left, right) = (@bitmap(), other.bitmap())
-  proof bits_are_cells(left.cells(), self)
-
-  @change_by_bits(left.cells(), changes.combine(@shape, left.cells(), right.cells(), operation))
-}
-
-fn Layout.is_dense(self) -> Bool { @lookup is :dense(_) }
-
-type AnyBitmap = kept(read Bitmap) | made(Bitmap)
-
-// A sparse mask has a bitmap made for it, so only ask for one if its box can hold that.
-fn Layout.bitmap(self) -> AnyBitmap {
-  claim is_bitmap_of(result.cells(), self)
-
-  if @lookup is :dense(found) { :kept(found.cells) } else { :made(painting.paint(@shape, @runs)) }
-}
-
-fn AnyBitmap.cells(self) -> read Bitmap {
-  match self {
-    :kept(cells) => cells
-    :made(cells) => cells
-  }
-}
-
-// Changes to the mask of `after`. `before` is this layout's own bitmap.
-fn Layout.change_by_bits(self, before: Bitmap, take after: Bitmap) -> Change {
-  proved require is_bitmap_of(before, self), after.size == volume(@shape)
-  claim result.layout.shape == @shape, is_plan(result.plan, self, result.layout)
-  claim every point: Point {
-    covers(result.layout.runs, point) == is_set(@shape, (old after).words, point)
-  }
-
-  spec news = after
-  change = Change { plan: plan.between(before, after), layout: Layout.from_bitmap(@shape, after) }
-  proof plans_by_bits(change.plan, self, before, change.layout, news)
-  change
 }
 
 // Whether a plan pairs exactly the positions that are the same cell's in the two layouts.
@@ -635,21 +447,6 @@ pub proof fn plan_leads_to_cell(moves: Plan, before: Layout, after: Layout, cell
       not block.to <= to < block.to + block.size
         or pairs(moves.copies, block.from + to - block.to, to)
     }
-  }
-}
-
-// A box and a mask have only one layout, however it was made.
-internal proof fn layouts_are_equal(a: Layout, b: Layout) {
-  require a.shape == b.shape, every point: Point { covers(a.runs, point) == covers(b.runs, point) }
-  claim a == b
-
-  runs_are_equal(a.runs, a.size, b.runs, b.size)
-  if a.lookup is :dense(left) and b.lookup is :dense(right) {
-    dense.is_unique(left, right, a.shape, a.runs, a.size)
-  }
-
-  if a.lookup is :sparse(left) and b.lookup is :sparse(right) {
-    sparse.is_unique(left, right, a.shape, a.runs, a.size)
   }
 }
 

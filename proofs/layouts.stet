@@ -2,6 +2,21 @@
 
 part of maskgrid
 
+// A box and a mask have only one layout, however it was made.
+internal proof fn layouts_are_equal(a: Layout, b: Layout) {
+  require a.shape == b.shape, every point: Point { covers(a.runs, point) == covers(b.runs, point) }
+  claim a == b
+
+  runs_are_equal(a.runs, a.size, b.runs, b.size)
+  if a.lookup is :dense(left) and b.lookup is :dense(right) {
+    dense.is_unique(left, right, a.shape, a.runs, a.size)
+  }
+
+  if a.lookup is :sparse(left) and b.lookup is :sparse(right) {
+    sparse.is_unique(left, right, a.shape, a.runs, a.size)
+  }
+}
+
 spec fn is_bitmap_of(cells: Bitmap, layout: Layout) -> Bool {
   cells.size == volume(layout.shape) and has_cells(layout.shape, cells.words, layout.runs)
 }
