@@ -285,22 +285,18 @@ pub fn Layout.links(self, offset: Offset) -> List<Block> {
   claim are_joined_by_start(result), stay_below(result, @size, @size)
   claim if @shape.wraps == Axes {} { are_joined(result) }
 
-  if @lookup is :dense(found) and columns.is_short(offset) and @shape.spans(offset) {
-    proof size_is_rank(@shape, found.cells.words, @runs, @size)
-    inner = columns.links(@shape.with_wraps(Axes {}), found.cells, @runs, offset)
-    crossing = neighbors.seam_links(@shape, @runs, offset)
-    proof {
-      links_split(self, offset)
-      kinds_start_apart(self, offset, inner, crossing)
-    }
-
-    spec (left, right) = (inner, crossing)
-    both = blocks.merge(inner, crossing)
-    proof blocks.both_stay_below(both, left, right, @size, @size)
-    return both
+  cells = @bitmap_for_links(offset) else return neighbors.links(@shape, @runs, offset)
+  inner = columns.links(@shape.with_wraps(Axes {}), cells, @runs, offset)
+  crossing = neighbors.seam_links(@shape, @runs, offset)
+  proof {
+    links_split(self, offset)
+    kinds_start_apart(self, offset, inner, crossing)
   }
 
-  @links_by_runs(offset)
+  spec (left, right) = (inner, crossing)
+  both = blocks.merge(inner, crossing)
+  proof blocks.both_stay_below(both, left, right, @size, @size)
+  both
 }
 
 // Plans a move to any other layout. A cell survives if both have its coordinates, so their boxes
@@ -315,7 +311,7 @@ pub fn Layout.plan_to(self, target: Layout) -> Plan {
     return moves
   }
 
-  @plan_by_runs(target)
+  plan.new(@size, target.size, match_positions(@runs, target.runs))
 }
 
 // A new layout, and the plan that carries values to it from the layout that it was made from.

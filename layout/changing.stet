@@ -69,9 +69,3 @@ fn Layout.change_by_runs(self, take active: List<Run>) -> Change {
   layout = Layout.from_ordered_runs(@shape, active)
   Change { plan: @plan_to(layout), layout }
 }
-
-fn Layout.plan_by_runs(self, target: Layout) -> Plan {
-  claim is_plan(result, self, target)
-
-  plan.new(@size, target.size, match_positions(@runs, target.runs))
-}

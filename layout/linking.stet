@@ -2,30 +2,25 @@
 
 part of maskgrid
 
+// Returns the bitmap if an offset's links are found on it. Those that cross a seam never are.
+fn Layout.bitmap_for_links(self, offset: Offset) -> read Bitmap? {
+  claim if result is some(cells) {
+    is_bitmap_of(cells, self) and @size == rank(cells.words, cells.size) and @shape.spans(offset)
+  }
+
+  :dense(found) = @lookup else return none
+  proof size_is_rank(@shape, found.cells.words, @runs, @size)
+  if columns.is_short(offset) and @shape.spans(offset) { found.cells } else { none }
+}
+
 fn Layout.column(self, offset: Offset) -> List<u32> {
   claim has_links(result, self, offset)
 
-  if @lookup is :dense(found) and columns.is_short(offset) and @shape.spans(offset) {
-    proof size_is_rank(@shape, found.cells.words, @runs, @size)
-    var targets = columns.column(@shape.with_wraps(Axes {}), found.cells, @runs, offset)
-    proof links_split(self, offset)
-    neighbors.write_links(neighbors.seam_links(@shape, @runs, offset), edit targets)
-    return targets
-  }
+  cells = @bitmap_for_links(offset)
+    else return neighbors.column(@size, neighbors.links(@shape, @runs, offset))
 
-  @column_by_runs(offset)
-}
-
-fn Layout.column_by_runs(self, offset: Offset) -> List<u32> {
-  claim has_links(result, self, offset)
-
-  neighbors.column(@size, @links_by_runs(offset))
-}
-
-fn Layout.links_by_runs(self, offset: Offset) -> List<Block> {
-  claim neighbors.are_links(result, @shape, @runs, offset)
-  claim are_joined_by_start(result), stay_below(result, @size, @size)
-  claim if @shape.wraps == Axes {} { are_joined(result) }
-
-  neighbors.links(@shape, @runs, offset)
+  var targets = columns.column(@shape.with_wraps(Axes {}), cells, @runs, offset)
+  proof links_split(self, offset)
+  neighbors.write_links(neighbors.seam_links(@shape, @runs, offset), edit targets)
+  targets
 }
