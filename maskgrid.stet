@@ -377,14 +377,16 @@ pub fn Layout.grow(self, offsets: [Offset]) -> Change {
     covers(result.layout.runs, point) == is_grown(self, offsets, point)
   }
 
-  steps = offsets.map(offset => seams.shortest(@shape, offset))
-  if @quicker_smear(:any, steps_back(@shape, steps)) is some(growth) {
+  // A step that doesn't fit in the box adds no cell.
+  var steps = offsets.map(offset => seams.shortest(@shape, offset))
+  steps.retain(step => @shape.spans(step))
+  if @quicker_smear(:any, steps_back(steps)) is some(growth) {
     before = @bitmap()
     proof grows_by_bits(self, before.cells(), steps, growth)
     return @change_by_bits(before.cells(), growth.apply(before.cells()))
   }
 
-  @change_by_runs(@grown_runs(steps.filter(step => @shape.spans(step))))
+  @change_by_runs(@grown_runs(steps))
 }
 
 // Keeps only the cells from which every offset leads to an active cell. There are none outside the
@@ -396,12 +398,8 @@ pub fn Layout.shrink(self, offsets: [Offset]) -> Change {
     covers(result.layout.runs, point) == is_left(self, offsets, point)
   }
 
-  // Nothing is left if an offset leaves the box from every cell, wherever it is in the list.
   steps = offsets.map(offset => seams.shortest(@shape, offset))
-  if not steps.all(step => @shape.spans(step)) or @is_too_thin_for(steps) {
-    return @change_by_runs([])
-  }
-
+  if @plainly_vanishes(steps) { return @change_by_runs([]) }
   if @quicker_smear(:all, steps + [Offset {}]) is some(shrinkage) {
     before = @bitmap()
     proof shrinks_by_bits(self, before.cells(), steps, shrinkage)

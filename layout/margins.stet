@@ -1,23 +1,42 @@
-// Chooses how to grow or shrink a mask, and does it on the runs.
+// Chooses how to grow or shrink a mask, and does it on the runs. src/smear.stet does it on a
+// bitmap.
+//
+// A shrink first looks for a quick sign that nothing is left. Either change is then made on a
+// bitmap if `quicker_smear` gives one, and otherwise on the runs. The numbers here only affect the
+// time and memory that a call takes, and never its answer.
 
 part of maskgrid
 
-// Whether a few of many steps already leave nothing of a sparse mask. Trying those is far quicker
-// than sorting them all, or making a bitmap.
-fn Layout.is_too_thin_for(self, steps: [Offset]) -> Bool {
-  proved require every step in steps { @shape.spans(step) }
-  claim if result {
-    every point: Point { not is_left(self, steps, point) }
-  }
+// How many of a long list's steps a shrink tries first. They're spread evenly through the list, so
+// those of a ball point in several directions, and each takes a pass over the runs.
+const trial_size = 8
 
-  if @is_dense() or steps.size < 256 { return false }
-  @shrunk_runs(List.filled_by(8, at => steps[at * (steps.size / 8)])).is_empty()
-}
+// The shortest list that gets such a trial, which then takes 1 in 32 of its steps at most. A
+// shorter list is quick to sort, and takes few passes itself, so there's little for a trial to
+// save.
+const fewest_steps_for_trial = 32 * trial_size
 
 // These are measured in the units of `Smear.work`: the time that a pass over the runs takes for
 // each run, and the time for each word to give a sparse mask a bitmap and to find its runs again.
 const work_per_run = 100.0
 const work_per_new_word = 100.0
+
+// Whether it's quick to see that shrinking leaves nothing. A step may leave the box from every
+// cell, wherever it is in the list. Or a few of many steps may already leave nothing of a sparse
+// mask, and trying those is far quicker than sorting them all, or making a bitmap.
+fn Layout.plainly_vanishes(self, steps: [Offset]) -> Bool {
+  proved require every step in steps { seams.is_under_a_lap(@shape, step) }
+  claim if result {
+    every point: Point { not is_left(self, steps, point) }
+  } else {
+    every step in steps { @shape.spans(step) }
+  }
+
+  if not steps.all(step => @shape.spans(step)) { return true }
+  if @is_dense() or steps.size < fewest_steps_for_trial { return false }
+  trial = List.filled_by(trial_size, at => steps[at * (steps.size / trial_size)])
+  @shrunk_runs(trial).is_empty()
+}
 
 // Plans a change on the bitmap, unless it's likely to be quicker on the runs. Either may be the
 // quicker by hundreds of times, whichever way the mask is kept.
@@ -27,9 +46,17 @@ fn Layout.quicker_smear(self, rule: Rule, steps: [Offset]) -> Smear? {
     found.shape == @shape and found.rule == rule and found.offsets == steps
   }
 
+  if not dense.can_hold(@shape) { return none }
   (words, pass) = (F64(@shape.cell_count() / 64), work_per_run * F64(@runs.size))
+
+  // Each row of a margin takes at least a fold of every word, and usually one pass over the runs.
+  // So if a fold is the slower, the steps needn't be sorted to see that the runs are likely to win.
+  // This also keeps a bitmap's memory in proportion to the runs, however many steps there are.
+  if words > pass { return none }
+
+  // Nor need they be if making the bitmap is slower than a pass for each step.
   setup = if @is_dense() { 0.0 } else { work_per_new_word * words }
-  if not dense.can_hold(@shape) or words > pass or setup > pass * F64(steps.size) { return none }
+  if setup > pass * F64(steps.size) { return none }
   found = Smear(@shape, rule, steps)
 
   // The runs take two passes at least, which usually saves counting them.
@@ -41,20 +68,16 @@ fn Layout.quicker_smear(self, rule: Rule, steps: [Offset]) -> Smear? {
   none
 }
 
-// The opposite of each offset that fits in the box, and the step that stays put.
-fn steps_back(shape: Shape, offsets: [Offset]) -> List<Offset> {
-  claim are_steps_back(result, shape, offsets)
+// The opposite of each step, and the step that stays put. A smear looks from a new cell to the old
+// ones, so it grows a mask by these.
+fn steps_back(steps: [Offset]) -> List<Offset> {
+  claim are_steps_back(result, steps)
 
-  var steps = List<Offset>()
-  steps.reserve_exact(offsets.size + 1)
-  steps.push(Offset {})
-  for offset in offsets {
-    if shape.spans(offset) {
-      steps.push(Offset { x: -offset.x, y: -offset.y, z: -offset.z })
-    }
-  }
-
-  steps
+  var back = List<Offset>()
+  back.reserve_exact(steps.size + 1)
+  back.push(Offset {})
+  for step in steps { back.push(Offset { x: -step.x, y: -step.y, z: -step.z }) }
+  back
 }
 
 fn Layout.grown_runs(self, steps: [Offset]) -> List<Run> {

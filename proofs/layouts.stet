@@ -83,22 +83,15 @@ proof fn kinds_start_apart(layout: Layout, offset: Offset, inner: [Block], cross
 
 spec fn are_opposite(a: Offset, b: Offset) -> Bool { a.x == -b.x and a.y == -b.y and a.z == -b.z }
 
-spec fn are_steps_back(steps: [Offset], shape: Shape, offsets: [Offset]) -> Bool {
-  steps.size > 0
-    and steps[0] == Offset {}
-    and (every step in steps {
-      shape.spans(step)
-        and (step == Offset {} or any offset in offsets { are_opposite(step, offset) })
-    })
-    and every offset in offsets {
-      not shape.spans(offset) or any step in steps { are_opposite(step, offset) }
-    }
+spec fn are_steps_back(back: [Offset], steps: [Offset]) -> Bool {
+  back.size == steps.size + 1
+    and back[0] == Offset {}
+    and every at, step in steps { are_opposite(back[at + 1], step) }
 }
 
 proof fn grows_by_bits(layout: Layout, cells: Bitmap, offsets: [Offset], growth: Smear) {
   require is_bitmap_of(cells, layout), growth.shape == layout.shape, growth.rule is :any
-  require are_steps_back(growth.offsets, layout.shape, offsets)
-  require every offset in offsets { seams.is_under_a_lap(layout.shape, offset) }
+  require are_steps_back(growth.offsets, offsets)
   claim every point: Point {
     is_grown(layout, offsets, point)
       == (in_box(layout.shape, point) and growth.sets(cells.words, point))
