@@ -11,7 +11,7 @@ import ./src/bits { rank }
 import ./src/blocks { is_match, match_by_points, match_positions }
 import ./src/changes { Operation }
 import ./src/columns
-import ./src/copying { Copies, are_in_order, has_copies, is_written }
+import ./src/copying { Copies, are_in_order, has_copies, is_written, leave_no_gaps }
 import ./src/dense { Dense }
 import ./src/geometry
 import ./src/indexing {
@@ -231,9 +231,8 @@ pub fn Layout.pack<T: Copy>(self, whole: [T]) -> List<T> fails WrongSize {
   }
 
   check_size(whole.size, @shape.cell_count())
-
-  // The copies leave no gaps, so the filler is never used.
-  values = copying.gather(Packing { layout: self }, whole, @size, filler: whole[0])
+  proof size_fits_box(self)
+  values = copying.concatenate(Packing { layout: self }, whole, @size)
   proof packs_cells(self, packing(self), values, whole)
   values
 }

@@ -125,6 +125,7 @@ spec fn packing(layout: Layout) -> [Block] {
   }
 
   claim are_in_order(result), stay_below(result, volume(layout.shape), layout.size)
+  claim leave_no_gaps(result, layout.size)
 
   runs_fit(layout.shape, layout.runs)
   layout.runs.map(run => Block {
@@ -159,6 +160,23 @@ proof fn runs_fit(shape: Shape, active: [Run]) {
   claim every run in active {
     0 <= start_of(shape, run) and start_of(shape, run) + run.size <= volume(shape)
   }
+}
+
+proof fn size_fits_box(layout: Layout) {
+  claim layout.size <= volume(layout.shape)
+
+  runs_fit(layout.shape, layout.runs)
+  if layout.runs.size > 0 { position_is_at_most_index(layout, layout.runs.size - 1) }
+}
+
+proof fn position_is_at_most_index(layout: Layout, at: Int) {
+  require 0 <= at < layout.runs.size
+  decreases at
+  claim layout.runs[at].position <= start_of(layout.shape, layout.runs[at])
+
+  runs_fit(layout.shape, layout.runs)
+  starts_rise(layout.shape, layout.runs)
+  if at > 0 { position_is_at_most_index(layout, at - 1) }
 }
 
 proof fn packs_cells<T: Exact>(layout: Layout, blocks: [Block], values: [T], whole: [T]) {

@@ -53,6 +53,32 @@ pub fn gather<C: Copies, T: Copy>(copies: C, source: [T], size: Size, filler: T)
   overwrite_blocks(copies, source, size, filler)
 }
 
+// The same for copies that leave no gaps, in an array that's no longer than the source.
+pub fn concatenate<C: Copies, T: Copy>(copies: C, source: [T], size: Size) -> List<T> {
+  from source
+  spec blocks = copies.blocks()
+
+  proved require are_in_order(blocks), stay_below(blocks, source.size, size)
+  proved require leave_no_gaps(blocks, size), size <= source.size
+  claim result.size == size, has_copies(result, blocks, source)
+
+  if size > most_appended {
+    var overwritten = parallel.filled_by(size, to => source[to])
+    copy_blocks(copies, source, edit overwritten)
+    return overwritten
+  }
+
+  var target = List<T>()
+  target.reserve_exact(size)
+  for at in 0..copies.count() {
+    invariant target.size == end_before(blocks, at), has_copies(target, blocks[..at], source)
+
+    append_block(copies.block(at), source, edit target)
+  }
+
+  target
+}
+
 // Gathers on one core, and copies no value but those that the result holds.
 fn append_blocks<C: Copies, T: Copy>(copies: C, source: [T], size: Size, filler: T) -> List<T> {
   from source, filler
@@ -67,18 +93,25 @@ fn append_blocks<C: Copies, T: Copy>(copies: C, source: [T], size: Size, filler:
     invariant target.size == if at == 0 { 0 } else { blocks[at - 1].to + blocks[at - 1].size }
     invariant has_copies(target, blocks[..at], source), has_filler(target, blocks, filler)
 
-    // A speckled mask has many gaps and blocks of one, for which a push takes half as long.
+    // A speckled mask has many gaps of one, for which a push takes half as long.
     block = copies.block(at)
     if block.to == target.size + 1 { target.push(filler) } else { target.grow_to(block.to, filler) }
-    if block.size == 1 {
-      target.push(source[block.from])
-    } else {
-      target.extend(source[block.from..block.from + block.size])
-    }
+    append_block(block, source, edit target)
   }
 
   target.grow_to(size, filler)
   target
+}
+
+// A push takes half as long for a block of one, and a speckled mask has many.
+inline fn append_block<T: Copy>(block: Block, source: [T], edit target: List<T>) {
+  from source
+
+  if block.size == 1 {
+    target.push(source[block.from])
+  } else {
+    target.extend(source[block.from..block.from + block.size])
+  }
 }
 
 // Gathers on all cores, which need a full array to write to. Any one value may own a lot of memory,
@@ -247,6 +280,16 @@ pub spec fn are_in_order(blocks: [Block]) -> Bool {
   every j in 0..blocks.size {
     every i in 0..j { blocks[i].to + blocks[i].size <= blocks[j].to }
   }
+}
+
+// Whether the blocks land end to end, from 0 up to `size`.
+pub spec fn leave_no_gaps(blocks: [Block], size: Int) -> Bool {
+  end_before(blocks, blocks.size) == size
+    and every at, block in blocks { block.to == end_before(blocks, at) }
+}
+
+spec fn end_before(blocks: [Block], at: Int) -> Int {
+  if 0 < at <= blocks.size { blocks[at - 1].to + blocks[at - 1].size } else { 0 }
 }
 
 spec fn has_part<T: Exact>(part: [T], start: Int, blocks: [Block], source: [T]) -> Bool {
