@@ -16,6 +16,8 @@ import ./src/meaning {
 import ./src/neighbors { is_link }
 import ./src/seams { sums_agree }
 
+// ## Positions
+
 // Exactly the mask's active cells have a position.
 pub fn only_active_cells_have_positions(shape: Shape, mask: [Bool], cell: Cell) -> Bool {
   claim if mask.size == shape.cell_count() { succeeds and result } else { fails }
@@ -47,6 +49,8 @@ pub fn positions_are_in_reading_order(layout: Layout, a: Cell, b: Cell) -> Bool 
   (first < second) == ((a.z, a.y, a.x) < (b.z, b.y, b.x))
 }
 
+// ## Making a layout from runs, and saving one
+
 // Any four numbers make a run, so it's `from_runs` that judges them.
 pub fn any_numbers_make_a_run(x: Int, y: Int, z: Int, length: Int) -> Bool {
   claim never panics
@@ -70,17 +74,6 @@ pub fn a_layouts_runs_lead_back_to_it(layout: Layout) -> Bool {
   loaded == layout
 }
 
-data Saved is Json, Bytes { shape: Shape, runs: List<Run> }
-
-// A box and its runs load as they were saved, in both forms, and so lead back to their layout.
-pub fn a_saved_layout_loads(layout: Layout) -> Bool {
-  claim result
-
-  saved = Saved { shape: layout.shape, runs: layout.runs }
-  json.try_decode<Saved>(json.encode(saved)) == saved
-    and bytes.try_decode<Saved>(bytes.encode(saved)) == saved
-}
-
 // Two lists of the same runs make equal layouts, or are both refused, whatever their orders and
 // however often either repeats a run.
 pub fn the_order_of_runs_makes_no_difference(shape: Shape, a: [Run], b: [Run]) -> Bool {
@@ -96,156 +89,18 @@ fn layout_of(shape: Shape, listed: [Run]) -> Layout? {
   Layout.from_runs(shape, listed) catch _ { return none }
 }
 
-// Carrying an array leaves each cell with its old value if it had one, and otherwise with the fresh
-// one. `plan_to` and each change of mask claim to return such a plan.
-pub fn a_change_keeps_values(
-  plan: Plan,
-  before: Layout,
-  after: Layout,
-  values: [Int],
-  fresh: Int,
-  cell: Cell,
-) -> Bool {
-  proved require is_plan(plan, before, after), values.size == before.size
-  claim succeeds and result
+data Saved is Json, Bytes { shape: Shape, runs: List<Run> }
 
-  carried = plan.carry(values, fresh)
-  to = after.position(cell) else return true
-  proof plan_leads_to_cell(plan, before, after, cell)
-  if before.position(cell) is some(from) { return carried[to] == values[from] }
-  carried[to] == fresh
-}
-
-// Carrying into an array that holds only the fresh value gives the same as carrying.
-pub fn both_ways_of_carrying_agree(plan: Plan, values: [Int], fresh: Int) -> Bool {
-  require values.size == plan.old_size
-  claim succeeds and result
-
-  var carried = List.filled(plan.new_size, fresh)
-  plan.carry_into(values, edit carried)
-  carried == plan.carry(values, fresh)
-}
-
-// In a box that doesn't wrap, a table's link leads `offset` away, and any cell between its two ends
-// is active.
-pub fn no_link_crosses_an_inactive_cell(
-  layout: Layout,
-  offsets: [Offset],
-  direction: Size,
-  from: Size,
-  crossed: Cell,
-) -> Bool {
-  require direction < offsets.size, from < layout.size, layout.shape.wraps == Axes {}
-  claim if layout.size < 1 << 32 { succeeds and result }
-
-  to = layout.neighbors(offsets).get(from, direction) else return true
-  (a, b) = (layout.cell(from), layout.cell(to))
-
-  // The table's claim applies at the link's first cell.
-  prove is_link(layout.shape, layout.runs, point_of(a), offsets[direction], to)
-  is_crossed = min(a.x, b.x) <= crossed.x <= max(a.x, b.x)
-    and min(a.y, b.y) <= crossed.y <= max(a.y, b.y)
-    and min(a.z, b.z) <= crossed.z <= max(a.z, b.z)
-  Offset { x: b.x - a.x, y: b.y - a.y, z: b.z - a.z } == offsets[direction]
-    and (layout.has(crossed) or not is_crossed)
-}
-
-// Two active cells that share a side are always linked, in each direction that leads between them.
-pub fn cells_that_share_a_side_are_linked(
-  layout: Layout,
-  offsets: [Offset],
-  direction: Size,
-  from: Size,
-  to: Size,
-) -> Bool {
-  require direction < offsets.size, from < layout.size, to < layout.size
-  claim if layout.size < 1 << 32 { succeeds and result }
-
-  (a, b) = (layout.cell(from), layout.cell(to))
-  offset = Offset { x: b.x - a.x, y: b.y - a.y, z: b.z - a.z }
-  if offset != offsets[direction] or offset.x.abs() + offset.y.abs() + offset.z.abs() != 1 {
-    return true
-  }
-
-  // The table's claim applies at the first cell.
-  prove is_link(layout.shape, layout.runs, point_of(a), offset, to)
-  layout.neighbors(offsets).get(from, direction) == to
-}
-
-// Growing loses no cell and no value, and stays in the same box.
-pub fn growing_loses_nothing(layout: Layout, offsets: [Offset], values: [Int], cell: Cell) -> Bool {
-  require values.size == layout.size
-  claim succeeds and result
-
-  Change { layout: grown, plan } = layout.grow(offsets)
-  carried = plan.carry(values, 0)
-  if grown.shape != layout.shape { return false }
-  from = layout.position(cell) else return true
-  to = grown.position(cell) else return false
-  proof plan_leads_to_cell(plan, layout, grown, cell)
-  carried[to] == values[from]
-}
-
-// Shrinking adds no cell, so each that's left has its old value and none has the fresh one.
-pub fn shrinking_invents_nothing(
-  layout: Layout,
-  offsets: [Offset],
-  values: [Int],
-  cell: Cell,
-) -> Bool {
-  require values.size == layout.size
-  claim succeeds and result
-
-  Change { layout: shrunk, plan } = layout.shrink(offsets)
-  carried = plan.carry(values, 0)
-  if shrunk.shape != layout.shape { return false }
-  to = shrunk.position(cell) else return true
-  from = layout.position(cell) else return false
-  proof plan_leads_to_cell(plan, layout, shrunk, cell)
-  carried[to] == values[from]
-}
-
-// Two masks of one box can always be combined, and each operation gives the cells that its name
-// says.
-pub fn masks_combine_as_sets(a: Layout, b: Layout, cell: Cell) -> Bool {
-  require a.shape == b.shape
-  claim succeeds and result
-
-  a.union(b).layout.has(cell) == (a.has(cell) or b.has(cell))
-    and a.intersection(b).layout.has(cell) == (a.has(cell) and b.has(cell))
-    and a.difference(b).layout.has(cell) == (a.has(cell) and not b.has(cell))
-}
-
-// A plan never has an empty copy, or two that could have been one.
-pub fn no_two_copies_could_be_one(plan: Plan, i: Size, j: Size) -> Bool {
-  require i < plan.copies.size, j < plan.copies.size
+// A box and its runs load as they were saved, in both forms, and so lead back to their layout.
+pub fn a_saved_layout_loads(layout: Layout) -> Bool {
   claim result
 
-  (a, b) = (plan.copies[i], plan.copies[j])
-  a.size > 0 and not (a.from + a.size == b.from and a.to + a.size == b.to)
+  saved = Saved { shape: layout.shape, runs: layout.runs }
+  json.try_decode<Saved>(json.encode(saved)) == saved
+    and bytes.try_decode<Saved>(bytes.encode(saved)) == saved
 }
 
-// Packing what was unpacked gives each position its own value back.
-pub fn packing_undoes_unpacking(
-  layout: Layout,
-  values: [Int],
-  inactive: Int,
-  position: Size,
-) -> Bool {
-  require values.size == layout.size, position < layout.size
-  claim succeeds and result
-
-  prove layout.position(layout.cell(position)) == position
-  layout.pack(layout.unpack(values, inactive))[position] == values[position]
-}
-
-// A value that's made from each cell is at that cell's position.
-pub fn values_are_made_for_their_own_cells(layout: Layout, cell: Cell) -> Bool {
-  claim result
-
-  position = layout.position(cell) else return true
-  layout.filled_by(each => each)[position] == cell and layout.filled(cell)[position] == cell
-}
+// ## Boxes that wrap
 
 // Bringing a cell home moves it by whole sides along the wrapping axes, and leaves the others
 // alone.
@@ -268,7 +123,33 @@ pub fn a_twin_has_the_same_positions(layout: Layout, wraps: Axes, cell: Cell) ->
   twin.shape.wraps == wraps and twin.position(cell) == layout.position(cell)
 }
 
-// In any box, a table's link leads to where its offset lands, and each part of that step lands on
+// ## Value arrays
+
+// A value that's made from each cell is at that cell's position.
+pub fn values_are_made_for_their_own_cells(layout: Layout, cell: Cell) -> Bool {
+  claim result
+
+  position = layout.position(cell) else return true
+  layout.filled_by(each => each)[position] == cell and layout.filled(cell)[position] == cell
+}
+
+// Packing what was unpacked gives each position its own value back.
+pub fn packing_undoes_unpacking(
+  layout: Layout,
+  values: [Int],
+  inactive: Int,
+  position: Size,
+) -> Bool {
+  require values.size == layout.size, position < layout.size
+  claim succeeds and result
+
+  prove layout.position(layout.cell(position)) == position
+  layout.pack(layout.unpack(values, inactive))[position] == values[position]
+}
+
+// ## Links, in any box
+
+// A table's link leads to where its offset lands, and each part of that step lands on
 // an active cell, on either side of a seam.
 pub fn no_link_sweeps_an_inactive_cell(
   layout: Layout,
@@ -285,6 +166,9 @@ pub fn no_link_sweeps_an_inactive_cell(
 
   // The table's claim applies at the link's first cell.
   prove is_link(layout.shape, layout.runs, point_of(start), offset, to)
+
+  // A link out of a box with walls would be wrong even if it were too long for `moved` to add.
+  if layout.shape.wraps == Axes {} and not layout.shape.spans(offset) { return false }
   is_part = min(0, offset.x) <= part.x <= max(0, offset.x)
     and min(0, offset.y) <= part.y <= max(0, offset.y)
     and min(0, offset.z) <= part.z <= max(0, offset.z)
@@ -293,7 +177,7 @@ pub fn no_link_sweeps_an_inactive_cell(
       or (layout.shape.home(moved(start, part)) is some(swept) and layout.has(swept)))
 }
 
-// A step to the next cell is linked whenever it lands on an active one, across a seam or not.
+// Two active cells that share a side are always linked, across a seam or not.
 pub fn a_seam_is_no_wall(layout: Layout, offsets: [Offset], direction: Size, from: Size) -> Bool {
   require direction < offsets.size, from < layout.size
   claim if layout.size < 1 << 32 { succeeds and result }
@@ -307,28 +191,7 @@ pub fn a_seam_is_no_wall(layout: Layout, offsets: [Offset], direction: Size, fro
   layout.neighbors(offsets).get(from, direction) == to
 }
 
-fn moved(cell: Cell, offset: Offset) -> Cell {
-  Cell { x: cell.x + offset.x, y: cell.y + offset.y, z: cell.z + offset.z }
-}
-
-// The seam is nowhere special: a turned mask grows and shrinks to the turned cells.
-pub fn changes_turn_with_the_mask(
-  layout: Layout,
-  turned: Layout,
-  turn: Offset,
-  offsets: [Offset],
-  cell: Cell,
-) -> Bool {
-  proved require is_turned(turned, layout, turn), layout.shape.has(cell)
-  claim result
-
-  other = layout.shape.home(moved(cell, turn)) else return false
-  proof steps_turn(layout, turned, turn, point_of(cell))
-  layout.grow(offsets).layout.has(cell) == turned.grow(offsets).layout.has(other)
-    and layout.shrink(offsets).layout.has(cell) == turned.shrink(offsets).layout.has(other)
-}
-
-// And a turned cell has the turned neighbor, or none if it had none.
+// The seam is nowhere special: a turned cell has the turned neighbor, or none if it had none.
 pub fn links_turn_with_the_mask(
   layout: Layout,
   turned: Layout,
@@ -364,4 +227,112 @@ pub fn links_turn_with_the_mask(
   }
 
   other_to is none
+}
+
+fn moved(cell: Cell, offset: Offset) -> Cell {
+  Cell { x: cell.x + offset.x, y: cell.y + offset.y, z: cell.z + offset.z }
+}
+
+// ## Changes of mask
+
+// Two masks of one box can always be combined, and each operation gives the cells that its name
+// says.
+pub fn masks_combine_as_sets(a: Layout, b: Layout, cell: Cell) -> Bool {
+  require a.shape == b.shape
+  claim succeeds and result
+
+  a.union(b).layout.has(cell) == (a.has(cell) or b.has(cell))
+    and a.intersection(b).layout.has(cell) == (a.has(cell) and b.has(cell))
+    and a.difference(b).layout.has(cell) == (a.has(cell) and not b.has(cell))
+}
+
+// Growing loses no cell and no value, and stays in the same box.
+pub fn growing_loses_nothing(layout: Layout, offsets: [Offset], values: [Int], cell: Cell) -> Bool {
+  require values.size == layout.size
+  claim succeeds and result
+
+  Change { layout: grown, plan } = layout.grow(offsets)
+  carried = plan.carry(values, 0)
+  if grown.shape != layout.shape { return false }
+  from = layout.position(cell) else return true
+  to = grown.position(cell) else return false
+  proof plan_leads_to_cell(plan, layout, grown, cell)
+  carried[to] == values[from]
+}
+
+// Shrinking adds no cell, so each that's left has its old value and none has the fresh one.
+pub fn shrinking_invents_nothing(
+  layout: Layout,
+  offsets: [Offset],
+  values: [Int],
+  cell: Cell,
+) -> Bool {
+  require values.size == layout.size
+  claim succeeds and result
+
+  Change { layout: shrunk, plan } = layout.shrink(offsets)
+  carried = plan.carry(values, 0)
+  if shrunk.shape != layout.shape { return false }
+  to = shrunk.position(cell) else return true
+  from = layout.position(cell) else return false
+  proof plan_leads_to_cell(plan, layout, shrunk, cell)
+  carried[to] == values[from]
+}
+
+// The seam is nowhere special: a turned mask grows and shrinks to the turned cells.
+pub fn changes_turn_with_the_mask(
+  layout: Layout,
+  turned: Layout,
+  turn: Offset,
+  offsets: [Offset],
+  cell: Cell,
+) -> Bool {
+  proved require is_turned(turned, layout, turn), layout.shape.has(cell)
+  claim result
+
+  other = layout.shape.home(moved(cell, turn)) else return false
+  proof steps_turn(layout, turned, turn, point_of(cell))
+  layout.grow(offsets).layout.has(cell) == turned.grow(offsets).layout.has(other)
+    and layout.shrink(offsets).layout.has(cell) == turned.shrink(offsets).layout.has(other)
+}
+
+// ## Plans
+
+// Carrying an array leaves each cell with its old value if it had one, and otherwise with the fresh
+// one. `plan_to` and each change of mask claim to return such a plan.
+pub fn a_change_keeps_values(
+  plan: Plan,
+  before: Layout,
+  after: Layout,
+  values: [Int],
+  fresh: Int,
+  cell: Cell,
+) -> Bool {
+  proved require is_plan(plan, before, after), values.size == before.size
+  claim succeeds and result
+
+  carried = plan.carry(values, fresh)
+  to = after.position(cell) else return true
+  proof plan_leads_to_cell(plan, before, after, cell)
+  if before.position(cell) is some(from) { return carried[to] == values[from] }
+  carried[to] == fresh
+}
+
+// Carrying into an array that holds only the fresh value gives the same as carrying.
+pub fn both_ways_of_carrying_agree(plan: Plan, values: [Int], fresh: Int) -> Bool {
+  require values.size == plan.old_size
+  claim succeeds and result
+
+  var carried = List.filled(plan.new_size, fresh)
+  plan.carry_into(values, edit carried)
+  carried == plan.carry(values, fresh)
+}
+
+// A plan never has an empty copy, or two that could have been one.
+pub fn no_two_copies_could_be_one(plan: Plan, i: Size, j: Size) -> Bool {
+  require i < plan.copies.size, j < plan.copies.size
+  claim result
+
+  (a, b) = (plan.copies[i], plan.copies[j])
+  a.size > 0 and not (a.from + a.size == b.from and a.to + a.size == b.to)
 }

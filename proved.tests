@@ -42,14 +42,12 @@ test "tables have the right links" (box: Box3, speckle: Speckle, pick: u8, side:
   layout = speckled(box, speckle).layout()
   if layout.size == 0 { return }
   (from, offset) = (pick % layout.size, around_3d[side % 26])
-  for direction in 0..sides_3d.size {
-    for to in 0..layout.size {
-      expect cells_that_share_a_side_are_linked(layout, sides_3d, direction, from, to)
-    }
-  }
+  for direction in 0..sides_3d.size { expect a_seam_is_no_wall(layout, sides_3d, direction, from) }
 
+  start = layout.cell(from)
   for cell in box_cells(layout.shape) {
-    expect no_link_crosses_an_inactive_cell(layout, [offset], 0, from, cell)
+    part = Offset { x: cell.x - start.x, y: cell.y - start.y, z: cell.z - start.z }
+    expect no_link_sweeps_an_inactive_cell(layout, [offset], 0, from, part)
   }
 }
 

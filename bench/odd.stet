@@ -57,10 +57,13 @@ fn main() {
   measure("Nearly full box", Shape(4000, 4000), 1, cell => cell.x != cell.y)
   measure("Narrow box", Shape(3, 2_000_000), 1, cell => cell.y % 7 != 0)
   measure("Checkerboard", Shape(2000, 2000), 1, cell => (cell.x + cell.y) % 2 == 0)
-  measure("Flat ocean", Shape(8640, 4320), 1, cell => {
-    (x, y) = (F64(cell.x), F64(cell.y))
+
+  sea = List.filled_by(8640 * 4320, at => {
+    (x, y) = (F64(at % 8640), F64(at / 8640))
     (x / 700.0).sin() * (y / 500.0).cos() + (x / 61.0 + y / 97.0).sin() / 4.0 < 0.3
   })
+
+  measure("Flat ocean", Shape(8640, 4320), 1, cell => sea[cell.y * 8640 + cell.x])
 
   var rng = random.new(2)
   noise = List.filled_by(4096 * 4096, _ => rng.below(2) == 0)

@@ -7,7 +7,7 @@ import /support/checks { check }
 fn main() {
   shape = Shape(2048, 2049)
   (sea, full) = (Layout.from_test(shape, cell => cell.x != 0), Layout.from_test(shape, _ => true))
-  names = sea.filled_by(cell => "{cell.x},{cell.y}")
+  names = sea.filled_by(cell => cell).map(cell => "{cell.x},{cell.y}")
   carried = sea.plan_to(full).carry(names, fresh: "new")
   check(carried.size == 4_196_352, "each cell of the box has a value")
   check(carried.count(name => name == "new") == 2049, "each row has one fresh value")
@@ -20,7 +20,7 @@ fn main() {
   holed = Layout.from_test(shape, cell => cell.x != 7 or cell.y % 2 == 0)
   check(holed.size > 1 << 22, "this is packed on all cores")
   check(
-    holed.pack(carried) == holed.filled_by(cell => carried[shape.index(cell)]),
+    holed.pack(carried) == holed.filled_by(cell => cell).map(cell => carried[shape.index(cell)]),
     "packing leaves each value with its cell",
   )
 }
