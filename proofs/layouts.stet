@@ -174,7 +174,6 @@ proof fn position_is_at_most_index(layout: Layout, at: Int) {
   decreases at
   claim layout.runs[at].position <= start_of(layout.shape, layout.runs[at])
 
-  runs_fit(layout.shape, layout.runs)
   starts_rise(layout.shape, layout.runs)
   if at > 0 { position_is_at_most_index(layout, at - 1) }
 }

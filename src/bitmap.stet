@@ -75,6 +75,8 @@ fn Bitmap.counted(size: Place, take words: List<u64>, take before_word: List<u16
   // No count within a piece includes its last word.
   spec filled = words[size / 64]
   words[size / 64] &= bits_below(size)
+
+  // The bits below `size` are as they were.
   proof keeps_low_bits(filled, size)
 
   var before_piece: List<u32> = [0]

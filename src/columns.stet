@@ -146,10 +146,7 @@ simd fn fill_piece(cells: Bitmap, clear: Smear, step: Int, first: Place, edit ta
   proved require targets.size == rank(cells.words, first + piece_bits) - rank(cells.words, first)
   claim has_neighbors(targets, cells.words, clear, step, first, first + piece_bits)
 
-  if targets.is_empty() {
-    proof rank_across(cells.words, first, first + piece_bits)
-    return
-  }
+  if targets.is_empty() { return }
 
   actives = cells.words[first / 64..].first_items(piece_words)
   var linked = List.filled(actives.size, u64(0)), reached = List.filled(actives.size, u64(0))

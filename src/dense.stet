@@ -131,6 +131,7 @@ proof fn heads_find_run(heads: [u64], active: [Run], size: Int, position: Int) {
 
   claim 0 <= at < active.size and 0 <= position - active[at].position < active[at].size
 
+  // The count only goes up where a run starts.
   prove bit(heads, position) == (any run in active { run.position == position })
 
   if position > 0 { heads_find_run(heads, active, size, position - 1) }

@@ -72,6 +72,8 @@ pub proof fn directories_are_equal(a: Directory, b: Directory) {
     first = min(a.bucket_starts[bucket], b.bucket_starts[bucket])
     if first < a.keys.size {
       prove (first < a.bucket_starts[bucket]) == (a.keys[first] >> a.shift < bucket)
+
+      // The other directory says the same of that key.
       prove (first < b.bucket_starts[bucket]) == (b.keys[first] >> b.shift < bucket)
     }
   }

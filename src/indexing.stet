@@ -161,5 +161,7 @@ proof fn gap_is_clear(shape: Shape, words: [u64], runs: [Run], at: Int) {
   if at > 0 { run_fits(shape, runs[at - 1]) }
   low = if at == 0 { 0 } else { start_of(shape, runs[at - 1]) + runs[at - 1].size }
   high = if at == runs.size { volume(shape) } else { start_of(shape, runs[at]) }
+
+  // No run has a cell in the gap, so the rank is the same at both of its ends.
   prove every index in low..high { not bit(words, index) }
 }

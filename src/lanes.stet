@@ -19,7 +19,6 @@ pub inline fn Word.fill(self, edit targets: [u32]) {
 
   starts = @linked & ~(@linked <<% 1)
   if @linked == all_set {
-    proof ones_across(@reached, 0, 64)
     for lane in 0..64 { targets[lane] = @target +% u32(lane) }
   } else if starts.count_ones() <= 2 {
     @fill_two_stretches(starts, edit targets)
@@ -282,8 +281,6 @@ proof fn ones_in_byte(word: u64, byte: Int, count: Int) {
   if count > 0 { ones_in_byte(word, byte, count - 1) }
 }
 
-proof fn ones_of_byte(byte: u8) { claim byte.count_ones() == ones(byte, 8) }
-
 proof fn Word.byte_is_written(self, byte: Int, packed: Lanes, was: [u32], targets: [u32]) {
   spec done = ones(@active, 8 * byte)
   spec target = @target + ones(@reached, 8 * byte)
@@ -308,7 +305,6 @@ proof fn Word.byte_is_written(self, byte: Int, packed: Lanes, was: [u32], target
 
   ones_in_byte(@active, byte, 8)
   ones_in_byte(@reached, byte, 8)
-  ones_of_byte(byte_of(@active, byte))
   ones_rise(@reached, 8 * byte + 8, 64)
   prove every lane in 0..8 * byte + 8 {
     not has_bit(@active, lane) or targets[ones(@active, lane)] == @neighbor(lane)

@@ -80,7 +80,6 @@ proof fn digits_are_exact(width: Int, height: Int, depth: Int, per_plane: Int, i
 
   // The reciprocal is short by less than one part in 2^32, so the whole error is under 1.
   error = (index + 1) * (one() - per_plane * (height * width))
-  prove 0 < error < one()
 
   // The first product gives z, and leaves the same error for the index within the plane.
   next_digit(planes, height * width, index, error)

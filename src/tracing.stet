@@ -188,6 +188,5 @@ proof fn starts_give_runs(shape: Shape, cells: Bitmap, starts: [u32], runs: [Run
     every i in 0..j { rank(words, starts[i]) <= rank(words, starts[j]) }
   }
 
-  prove are_numbered(runs, rank(words, cells.size))
   prove every index in 0..volume(shape) { bit(words, index) == covers_index(shape, runs, index) }
 }

@@ -103,6 +103,7 @@ proof fn links_join_active_cells(
     not clear.has(cells.words, place)
       or (bit(cells.words, place) and bit(cells.words, place + step_of(shape, offset)))
   } by {
+    // A clear step sweeps both of its own ends.
     if place < cells.size {
       link_by_point(shape, cells, active, offset, clear, point_of(cell_at(shape, place)), 0)
     }
@@ -143,9 +144,6 @@ proof fn blocks_are_links(
     prove every place in 0..cells.size { place == own or not shared.leads(place, from, to) } by {
       rank_rises(cells.words, min(place, own), max(place, own))
     }
-
-    prove 0 <= own < cells.size
-      and shared.leads(own, from, to) == is_link(shape, active, point, offset, to)
   }
 }
 
@@ -190,7 +188,6 @@ proof fn word_is_valid(word: Word, cells: Bitmap, clear: Smear, step: Int, start
   claim rank(cells.words, start + 64) == rank(cells.words, start) + word.active.count_ones()
   claim rank(cells.words, start + step + 64) == word.target + word.reached.count_ones()
 
-  unfold is_word_at(word, cells, clear, step, start)
   ones_of_word(word.active)
   ones_are_ranks(word.active, cells.words, start, 64)
   ones_are_ranks(word.reached, cells.words, start + step, 64)
@@ -223,7 +220,6 @@ proof fn word_adds_neighbors(
 
   claim has_neighbors(targets, cells.words, clear, step, first, start + 64)
 
-  rank_rises(cells.words, start, start + 64)
   prove every place in start..start + 64 {
     at = rank(cells.words, place) - rank(cells.words, first)
     not bit(cells.words, place)

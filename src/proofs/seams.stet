@@ -161,9 +161,11 @@ pub proof fn first_lap_sweeps_all(shape: Shape, runs: [Run], point: Point, offse
       z: last_lap(part.z, shape.depth, shape.wraps.z),
     }
 
-    // Dropping whole laps changes nothing along any of the three axes.
+    // Dropping whole laps changes nothing along x or y.
     last_lap_lands_alike(part.x, shape.width)
     last_lap_lands_alike(part.y, shape.height)
+
+    // Nor does it along z.
     last_lap_lands_alike(part.z, shape.depth)
     sums_agree(shape, part, last, point)
   }

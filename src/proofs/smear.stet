@@ -155,9 +155,6 @@ proof fn Smear.same_fold(
   require @is_fold(cells, folded, first, has_rows, rows)
   require (every row in folded { same.has(row) }), every row in same { folded.has(row) }
   claim @is_fold(cells, same, first, has_rows, rows)
-
-  if folded.size > 0 { prove same.has(folded[0]) }
-  unfold @is_fold(cells, folded, first, has_rows, rows)
 }
 
 proof fn Smear.stages_settle(self, cells: [u64], place: Int) {
