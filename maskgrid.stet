@@ -376,9 +376,7 @@ pub fn Layout.grow(self, offsets: [Offset]) -> Change {
     covers(result.layout.runs, point) == is_grown(self, offsets, point)
   }
 
-  // A step that doesn't fit in the box adds no cell.
-  var steps = offsets.map(offset => seams.shortest(@shape, offset))
-  steps.retain(step => @shape.spans(step))
+  steps = @steps_that_fit(offsets)
   if @quicker_smear(:any, steps_back(steps)) is some(growth) {
     before = @bitmap()
     proof grows_by_bits(self, before.cells(), steps, growth)

@@ -68,6 +68,27 @@ fn Layout.quicker_smear(self, rule: Rule, steps: [Offset]) -> Smear? {
   none
 }
 
+// Shortens each offset to a step. One that doesn't fit in the box can add no cell, so it's dropped.
+fn Layout.steps_that_fit(self, offsets: [Offset]) -> List<Offset> {
+  claim every step in result { @shape.spans(step) }
+  claim every point: Point {
+    is_grown(self, result, point) == is_grown(self, offsets, point)
+  }
+
+  var steps = List<Offset>()
+  steps.reserve_exact(offsets.size)
+  for at, offset in offsets {
+    invariant every point: Point {
+      is_grown(self, steps, point) == is_grown(self, offsets[..at], point)
+    }
+
+    step = seams.shortest(@shape, offset)
+    if @shape.spans(step) { steps.push(step) }
+  }
+
+  steps
+}
+
 // The opposite of each step, and the step that stays put. A smear looks from a new cell to the old
 // ones, so it grows a mask by these.
 fn steps_back(steps: [Offset]) -> List<Offset> {
