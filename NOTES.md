@@ -3,8 +3,9 @@
 ## Rules that must always hold
 1. Every active cell has exactly one packed position, which leads back to it, and an inactive cell
    has none. The positions are 0, 1, 2 and so on in reading order, however the box wraps.
-2. Two layouts are equal exactly when their boxes and masks are, however each was made. So a layout's
-   box and runs lead back to it, with the runs in any order, and even if they were saved and loaded.
+2. Two layouts are equal exactly when their boxes and masks are, however each was made. So a
+   layout's box and runs lead back to it, with the runs in any order, and even if they were saved
+   and loaded.
 3. A neighbor table never links across an inactive cell, at a seam or elsewhere, and has every link
    that crosses none. A diagonal step past an inactive corner crosses that cell.
 4. A change of mask keeps each surviving cell's value, and gives no cell another cell's value. Its

@@ -112,7 +112,7 @@ pub fn Shape.index(self, cell: Cell) -> Size {
 }
 
 // Whether some two cells of the box are this far apart. Adding such an offset to a cell of the box
-// can't overflow.
+// can't overflow. Callers can reach this, but it's meant for the package.
 pub fn Shape.spans(self, offset: Offset) -> Bool {
   -@width < offset.x < @width and -@height < offset.y < @height and -@depth < offset.z < @depth
 }

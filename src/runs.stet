@@ -99,6 +99,9 @@ pub fn scan<E>(shape: Shape, is_active: fn(Cell) -> Bool fails E) -> List<Run> f
   runs
 }
 
+// ## For the package itself
+// Callers can reach these too, so they keep their names and their answers.
+
 pub fn Run.shares_row(self, other: Run) -> Bool { @z == other.z and @y == other.y }
 
 pub fn Run.starts_before(self, other: Run) -> Bool { (@z, @y, @x) < (other.z, other.y, other.x) }
