@@ -71,9 +71,10 @@ pub proof fn directories_are_equal(a: Directory, b: Directory) {
     // If the two starts differed, the key at the lower one would be both before the bucket and not.
     first = min(a.bucket_starts[bucket], b.bucket_starts[bucket])
     if first < a.keys.size {
+      // One directory says which side of the bucket's start that key is on.
       prove (first < a.bucket_starts[bucket]) == (a.keys[first] >> a.shift < bucket)
 
-      // The other directory says the same of that key.
+      // So does the other.
       prove (first < b.bucket_starts[bucket]) == (b.keys[first] >> b.shift < bucket)
     }
   }
